@@ -1,0 +1,122 @@
+// A course is a compass bearing and a distance. Both are whole numbers, so they're kept exactly.
+import decimal
+
+pub const right_angle = 90 * 60 * 60
+
+// Seconds of arc away from north or south.
+pub type Angle = Int where 0 <= it <= right_angle
+
+// Thousandths of a foot. The limit is about the distance around the earth.
+pub type Distance = Int where 1 <= it < 100_000_000_000
+
+pub table Pole | letter: Str | sign: Int {
+  north        | "N"         | 1
+  south        | "S"         | -1
+}
+
+pub table Side | letter: Str | sign: Int {
+  east         | "E"         | 1
+  west         | "W"         | -1
+}
+
+pub fn Pole.opposite(self) -> Pole {
+  if self == :north { :south } else { :north }
+}
+
+pub fn Side.opposite(self) -> Side {
+  if self == :east { :west } else { :east }
+}
+
+// A quadrant bearing: N 30° E faces north, and then turns 30 degrees toward the east.
+pub data Bearing { pole: Pole, angle: Angle, side: Side }
+
+// Seconds of arc clockwise from north. N 90° E and S 90° E have the same azimuth.
+pub fn Bearing.azimuth(self) -> Int {
+  claim 0 <= result < 4 * right_angle
+
+  match (@pole, @side) {
+    (:north, :east) => @angle
+    (:south, :east) => 2 * right_angle - @angle
+    (:south, :west) => 2 * right_angle + @angle
+    (:north, :west) => (4 * right_angle - @angle) % (4 * right_angle)
+  }
+}
+
+pub fn Bearing.reversed(self) -> Bearing {
+  claim (result.azimuth() - @azimuth()).abs() == 2 * right_angle
+
+  Bearing { pole: @pole.opposite(), angle: @angle, side: @side.opposite() }
+}
+
+// The degrees, minutes and seconds.
+pub fn Bearing.parts(self) -> [Int; 3] { [@angle / 3600, @angle / 60 % 60, @angle % 60] }
+
+// Returns none unless the parts make an angle from 0 to 90 degrees.
+pub fn angle_of(degrees: Int, minutes: Int, seconds: Int) -> Angle? {
+  claim if result is some(angle) {
+    angle / 3600 == degrees and angle / 60 % 60 == minutes and angle % 60 == seconds
+  }
+
+  claim if 0 <= degrees < 90 and 0 <= minutes < 60 and 0 <= seconds < 60 { result is not none }
+
+  if not (0 <= degrees <= 90 and 0 <= minutes < 60 and 0 <= seconds < 60) { return none }
+  Angle.of(degrees * 3600 + minutes * 60 + seconds)
+}
+
+pub Bearing is Shown {
+  fn text(self) -> Text {
+    [degrees, minutes, seconds] = @parts()
+    angle = "{degrees.zero_pad(2)}°{minutes.zero_pad(2)}'{seconds.zero_pad(2)}\""
+    "{@pole.letter} {angle} {@side.letter}"
+  }
+}
+
+// Writes thousandths of a foot as a deed would: to the hundredth, unless that would lose a digit.
+pub fn feet_text(thousandths: Int) -> Text {
+  if thousandths % 10 == 0 {
+    decimal.text(thousandths / 10, 2)
+  } else {
+    decimal.text(thousandths, 3)
+  }
+}
+
+pub data Course { bearing: Bearing, distance: Distance }
+
+pub Course is Shown {
+  fn text(self) -> Text { "{@bearing} {feet_text(@distance)}" }
+}
+
+pub fn Course.reversed(self) -> Course {
+  claim result.distance == @distance
+  claim (result.bearing.azimuth() - @bearing.azimuth()).abs() == 2 * right_angle
+
+  Course { bearing: @bearing.reversed(), distance: @distance }
+}
+
+// A movement over the ground, in millionths of a foot. Whole numbers add up to the same total in
+// any order, so a line that's walked backward cancels itself exactly.
+pub data Offset { north: i128, east: i128 }
+
+type Component = Int where 0 <= it <= 100_000_000_000_000
+
+// How much of a distance lies along an axis that's `angle` away from it, in millionths of a foot.
+fn component(distance: Distance, angle: Angle) -> Component {
+  exact = F64(distance) * 1000.0 * (F64(angle) / 3600.0).to_radians().cos()
+  exact.round().to_int(0, 100_000_000_000_000) else panic("a cosine here is from 0 to 1")
+}
+
+pub fn Course.offset(self) -> Offset {
+  Offset {
+    north: @bearing.pole.sign * component(@distance, @bearing.angle),
+    east: @bearing.side.sign * component(@distance, right_angle - @bearing.angle),
+  }
+}
+
+pub proof fn reversing_undoes_a_course(course: Course) {
+  claim course.reversed().reversed() == course
+  claim if course.offset() returns there {
+    if course.reversed().offset() returns back {
+      back.north == -there.north and back.east == -there.east
+    }
+  }
+}
