@@ -1,0 +1,123 @@
+// Reads numbers and courses as deeds write them.
+import decimal
+import scan { Scanner }
+import ./course { Angle, Bearing, Course, Distance, Pole, Side }
+
+// What's wrong with a line, and at which of its bytes.
+pub data Misread { at: Size, message: Text }
+
+const letters = ascii_set_where(c => c.is_letter())
+const digits = ascii_set("0123456789")
+const number_chars = ascii_set("0123456789,.")
+
+// Where the next thing on the line begins.
+pub fn next_offset(edit line: Scanner) -> Size {
+  _ = line.skip_to_token()
+  line.offset()
+}
+
+pub fn misread(edit line: Scanner, message: Str) -> Misread {
+  Misread { at: next_offset(edit line), message }
+}
+
+// Consumes the next word if it's one of these, in any case.
+pub fn eat_keyword(edit line: Scanner, keywords: [Str]) -> Bool {
+  var ahead = line
+  word = ahead.eat_word(letters)
+  if not keywords.any(keyword => word.equals_no_case_ascii(keyword)) { return false }
+  line = ahead
+  true
+}
+
+fn eat_mark(edit line: Scanner, marks: [Str]) -> Bool {
+  for mark in marks {
+    if line.eat_token(mark) { return true }
+  }
+
+  false
+}
+
+// Reads a number such as 1,250.75, in units of its last allowed place. A comma that doesn't
+// separate thousands is refused, since 150,25 may have been meant as 150.25.
+pub fn parse_number(text: Str, places: Int) -> Int? {
+  (whole, fraction) = text.cut('.')
+  groups = whole.split(',').list()
+  if groups.size > 1 {
+    if not (1 <= groups[0].size <= 3) or groups[0].starts_with("0") { return none }
+    if groups[1..].any(group => group.size != 3) { return none }
+  }
+
+  decimal.read("{groups.join("")}.{fraction else ""}", places)
+}
+
+pub fn eat_number(edit line: Scanner) -> Str { line.eat_word(number_chars) }
+
+fn eat_pole(edit line: Scanner) -> Pole? {
+  if eat_keyword(edit line, ["n", "north"]) { return :north }
+  if eat_keyword(edit line, ["s", "south"]) { return :south }
+  none
+}
+
+fn eat_side(edit line: Scanner) -> Side? {
+  if eat_keyword(edit line, ["e", "east"]) { return :east }
+  if eat_keyword(edit line, ["w", "west"]) { return :west }
+  none
+}
+
+// Reads the degrees, the minutes or the seconds, and the mark that may follow them.
+fn read_angle_part(edit line: Scanner, name: Str, most: Int, marks: [Str]) -> Int? {
+  at = next_offset(edit line)
+  text = line.eat_while(digits)
+  if text.is_empty() { return none }
+  if line.rest.starts_with(".") {
+    fail Misread { at, message: "a bearing is in whole degrees, minutes and seconds" }
+  }
+
+  if text.to_int() is some(number) and number <= most {
+    _ = eat_mark(edit line, marks)
+    return number
+  }
+
+  fail Misread { at, message: "the {name} of a bearing go up to {most}, but this is {text}" }
+}
+
+fn read_angle(edit line: Scanner) -> Angle {
+  at = next_offset(edit line)
+  degrees = read_angle_part(edit line, "degrees", 90, ["°", "º", "-"])
+    else fail Misread { at, message: "expected the degrees of a bearing, as in N 12°34'56\" E" }
+  minutes = read_angle_part(edit line, "minutes", 59, ["'", "’", "′", "-"]) else 0
+  seconds = read_angle_part(edit line, "seconds", 59, ["\"", "”", "\u{2033}", "''"]) else 0
+  course.angle_of(degrees, minutes, seconds)
+    else fail Misread { at, message: "a bearing can't be more than 90 degrees" }
+}
+
+fn read_cardinal(edit line: Scanner) -> Bearing {
+  if eat_pole(edit line) is some(pole) { return Bearing { pole, angle: 0, side: :east } }
+  side = eat_side(edit line) else fail misread(edit line, "expected north, south, east or west")
+  Bearing { pole: :north, angle: course.right_angle, side }
+}
+
+fn read_bearing(edit line: Scanner) -> Bearing? {
+  if eat_keyword(edit line, ["due"]) { return read_cardinal(edit line) }
+  pole = try eat_pole(edit line)
+  angle = read_angle(edit line)
+  side = eat_side(edit line) else fail misread(edit line, "expected E or W to end the bearing")
+  Bearing { pole, angle, side }
+}
+
+fn read_distance(edit line: Scanner) -> Distance {
+  at = next_offset(edit line)
+  thousandths = parse_number(eat_number(edit line), 3)
+    else fail Misread { at, message: "expected a distance in feet, with up to three decimals" }
+  distance = Distance.of(thousandths)
+    else fail Misread { at, message: "a distance has to be over 0 and under 100,000,000 feet" }
+  _ = eat_keyword(edit line, ["ft", "feet"]) or eat_mark(edit line, ["'", "’", "′"])
+  distance
+}
+
+// Returns none, and consumes nothing, if what comes next doesn't begin like a course.
+pub fn read_course(edit line: Scanner) -> Course? {
+  bearing = try read_bearing(edit line)
+  _ = line.eat_token(",")
+  Course { bearing, distance: read_distance(edit line) }
+}
