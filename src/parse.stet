@@ -1,0 +1,105 @@
+// Reads deed files, which have one statement on each line.
+import scan { Scanner }
+import unicode
+import ./deed { Call, Parcel, Place, Problem }
+import ./notation { Misread, eat_keyword, misread, next_offset }
+
+// These end a name, so they can't be part of one.
+const reserved_words: List<Text> = ["to"]
+
+const blanks = ascii_set(" \t\r")
+
+// The first spelling of each name, by its key.
+type Spellings { by_key: Map<Text, Text> = Map() }
+
+// Reads the words up to a reserved one or the end of the line.
+fn Spellings.read_name(edit self, edit line: Scanner, kind: Str) -> Text {
+  var words = List<Text>()
+  while line.skip_to_token() is not none {
+    var ahead = line
+    word = ahead.eat_until_one_of(blanks)
+    if reserved_words.has(word.lower_ascii()) { break }
+    words.push(word)
+    line = ahead
+  }
+
+  if words.is_empty() { fail misread(edit line, "expected the name of a {kind}") }
+  name = words.join(" ")
+  @by_key.get_or_insert(unicode.name_key(name), name)
+}
+
+fn expect_keyword(edit line: Scanner, keyword: Str) {
+  if not eat_keyword(edit line, [keyword]) { fail misread(edit line, "expected \"{keyword}\"") }
+}
+
+// All that has been read. If there are problems, the parcels are incomplete.
+pub type Deeds {
+  pub readonly parcels: List<Parcel> = [],
+  pub readonly problems: List<Problem> = [],
+  parcel_names: Spellings = Spellings {},
+  corner_names: Spellings = Spellings {},
+  described: Set<Text> = Set(),
+}
+
+pub fn Deeds.new() -> Deeds { Deeds {} }
+
+fn Deeds.read_heading(edit self, edit line: Scanner, place: Place) {
+  // The parcel is added first, so that a bad heading doesn't give its calls to the one before.
+  @parcels.push(Parcel { name: "", place })
+  at = next_offset(edit line)
+  name = @parcel_names.read_name(edit line, "parcel")
+  if not @described.add(name) { fail Misread { at, message: "{name} is already described" } }
+  @parcels[@parcels.size - 1].name = name
+}
+
+fn Deeds.read_statement(edit self, edit line: Scanner, place: Place) {
+  at = next_offset(edit line)
+  if eat_keyword(edit line, ["parcel"]) { return @read_heading(edit line, place) }
+  if not (@parcels.last() is some(last) and last.place.file == place.file) {
+    fail Misread { at, message: "expected a heading such as \"parcel Lot 1\" before this" }
+  }
+
+  edit parcel = @parcels[@parcels.size - 1]
+  if eat_keyword(edit line, ["begin"]) {
+    if parcel.beginning is not none or not parcel.calls.is_empty() {
+      fail Misread { at, message: "a parcel begins once, before its first call" }
+    }
+
+    expect_keyword(edit line, "at")
+    parcel.beginning = @corner_names.read_name(edit line, "corner")
+  } else if notation.read_course(edit line) is some(course) {
+    var to: Text? = none
+    if eat_keyword(edit line, ["to"]) { to = @corner_names.read_name(edit line, "corner") }
+    parcel.calls.push(Call { place, course, to })
+  } else {
+    fail Misread { at, message: "expected a bearing, \"begin at\" or \"parcel\"" }
+  }
+}
+
+fn Deeds.read_line(edit self, text: Str, place: Place) {
+  var line = scan.new(text)
+  if line.skip_to_token() is none { return }
+  @read_statement(edit line, place)
+  if line.skip_to_token() is not none {
+    fail misread(edit line, "unexpected \"{line.rest.trim()}\"")
+  }
+}
+
+// Adds a file's parcels, and a problem for each line that can't be read.
+pub fn Deeds.read_file(edit self, file: Size, contents: [u8]) {
+  without_mark = contents.strip_prefix("\u{feff}") else contents
+  for index, bytes in without_mark.split('\n').list() {
+    place = Place { file, line: index + 1 }
+    whole = bytes.utf8() else {
+      @problems.push(Problem { place, message: "this line isn't UTF-8 text" })
+      continue
+    }
+
+    // Word processors put no-break spaces inside bearings.
+    text = whole.cut_text("//").0.replace("\u{a0}", " ")
+    @read_line(text, place) catch e {
+      column = text[..e.at].char_count() + 1
+      @problems.push(Problem { place, column, message: e.message })
+    }
+  }
+}

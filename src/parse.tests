@@ -1,0 +1,63 @@
+fn read(files: [Str]) -> Deeds {
+  var deeds = Deeds()
+  for index, text in files { deeds.read_file(index, text) }
+  deeds
+}
+
+fn problems(files: [Str]) -> List<Text> {
+  read(files).problems.map(p => "{p.place.line}:{p.column else 0}: {p.message}")
+}
+
+test "a parcel has a name, a beginning and calls" {
+  deeds = read([
+    "\u{feff}// A note\r\nPARCEL Lot #1\r\n\r\n begin at A\r\n N 1\u{a0}E 5 to old oak // big\r\nS 1 W 5",
+  ])
+  expect deeds.problems == []
+  [parcel] = deeds.parcels else panic("expected one parcel")
+  expect parcel.name == "Lot #1" and parcel.beginning == "A"
+  expect parcel.calls.map(call => "{call.place.line} {call.course} {call.to else "-"}")
+    == ["5 N 01°00'00\" E 5.00 old oak", "6 S 01°00'00\" W 5.00 -"]
+}
+
+test "a name keeps its first spelling" {
+  deeds = read(["parcel 1\nbegin at Old  Oak\nN 1 E 5 to old oak"])
+  expect deeds.parcels[0].calls[0].to == "Old Oak"
+}
+
+test "every bad line is reported, with its column" {
+  text = """
+    parcel Lot 1
+    begin A
+    N 10°75' E 5
+    N 10 E 5 meters
+    N 10 E 5 to
+    curve left
+    begin at A
+    parcel lot 1
+    parcel Road to Mill
+    """
+  expect problems([text]) == [
+    "2:7: expected \"at\"",
+    "3:6: the minutes of a bearing go up to 59, but this is 75",
+    "4:10: unexpected \"meters\"",
+    "5:12: expected the name of a corner",
+    "6:1: expected a bearing, \"begin at\" or \"parcel\"",
+    "7:1: a parcel begins once, before its first call",
+    "8:8: Lot 1 is already described",
+    "9:13: unexpected \"to Mill\"",
+  ]
+}
+
+test "a parcel doesn't run on into the next file" {
+  expect problems(["parcel 1", "N 1 E 5"])
+    == ["1:1: expected a heading such as \"parcel Lot 1\" before this"]
+}
+
+test "a line in another encoding is reported" {
+  var deeds = Deeds()
+  deeds.read_file(0, concat(["parcel 1\nN 1", [0xb0], " E 5"]))
+  expect deeds.problems
+    == [Problem { place: Place { file: 0, line: 2 }, message: "this line isn't UTF-8 text" }]
+}
+
+test "any text can be read without a crash" (text: Text) { _ = read(["parcel 1\n{text}"]) }
