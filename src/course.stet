@@ -97,10 +97,16 @@ pub fn Course.reversed(self) -> Course {
 // any order, so a line that's walked backward cancels itself exactly.
 pub data Offset { north: i128, east: i128 }
 
-type Component = Int where 0 <= it <= 100_000_000_000_000
+pub fn Offset.plus(self, other: Offset) -> Offset {
+  Offset { north: @north + other.north, east: @east + other.east }
+}
+
+pub fn Offset.minus(self, other: Offset) -> Offset {
+  Offset { north: @north - other.north, east: @east - other.east }
+}
 
 // How much of a distance lies along an axis that's `angle` away from it, in millionths of a foot.
-fn component(distance: Distance, angle: Angle) -> Component {
+fn component(distance: Distance, angle: Angle) -> Int {
   exact = F64(distance) * 1000.0 * (F64(angle) / 3600.0).to_radians().cos()
   exact.round().to_int(0, 100_000_000_000_000) else panic("a cosine here is from 0 to 1")
 }

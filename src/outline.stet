@@ -1,0 +1,57 @@
+// An outline is a list of legs, which are straight lines that are walked one after another.
+import ./course { Course, Offset }
+import ./deed { Place }
+
+pub data Leg {
+  course: Course,
+  call: Place,
+  from: Text? = none,  // The corners at its ends, if they have names.
+  to: Text? = none,
+}
+
+// Thousandths of a foot.
+pub type Tolerance = Int where 0 <= it < 100_000_000_000
+
+// Where the legs end, measured from where they begin.
+pub fn gap(legs: [Leg]) -> Offset {
+  claim result.north == legs.sum(leg => leg.course.offset().north)
+  claim result.east == legs.sum(leg => leg.course.offset().east)
+
+  var total = Offset { north: 0, east: 0 }
+  for leg in legs { total = total.plus(leg.course.offset()) }
+  total
+}
+
+// Whether an offset's length, to the nearest thousandth of a foot, is at most the tolerance.
+// Without that rounding, a gap of exactly the tolerance would pass on some bearings and not others.
+pub fn is_within(offset: Offset, tolerance: Tolerance) -> Bool {
+  claim never panics
+  claim result == is_shorter(offset.north, offset.east, tolerance * 1000 + 500)
+
+  limit = i128(tolerance) * 1000 + 500
+  -limit < offset.north < limit
+    and -limit < offset.east < limit
+    and offset.north * offset.north + offset.east * offset.east < limit * limit
+}
+
+spec fn is_shorter(north: Int, east: Int, limit: Int) -> Bool {
+  north * north + east * east < limit * limit
+}
+
+// What it means for an outline to close.
+pub spec fn ends_within(legs: [Leg], tolerance: Int) -> Bool {
+  is_shorter(
+    legs.sum(leg => leg.course.offset().north),
+    legs.sum(leg => leg.course.offset().east),
+    tolerance * 1000 + 500,
+  )
+}
+
+pub fn closes(legs: [Leg], tolerance: Tolerance) -> Bool {
+  claim result == ends_within(legs, tolerance)
+
+  is_within(gap(legs), tolerance)
+}
+
+// In feet.
+pub fn perimeter(legs: [Leg]) -> F64 { F64(legs.sum(leg => i128(leg.course.distance))) / 1000.0 }

@@ -1,0 +1,22 @@
+// Helpers that the tests share.
+import scan
+import ./course { Course }
+import ./deed { Place }
+import ./notation
+import ./outline { Leg }
+
+pub fn course_of(text: Str) -> Course {
+  var line = scan.new(text)
+  notation.read_course(edit line) else panic("not a course")
+}
+
+// Makes legs from courses that are separated by semicolons, as if they were on lines 1, 2, 3 and so
+// on.
+pub fn legs_of(text: Str) -> List<Leg> {
+  var legs = List<Leg>()
+  for part in text.split(';') {
+    legs.push(Leg { course: course_of(part), call: Place { file: 0, line: legs.size + 1 } })
+  }
+
+  legs
+}
