@@ -126,3 +126,22 @@ pub proof fn reversing_undoes_a_course(course: Course) {
     }
   }
 }
+
+// North and east, in feet.
+pub fn Offset.in_feet(self) -> (F64, F64) { (F64(@north) / 1e6, F64(@east) / 1e6) }
+
+// In thousandths of a foot, to the nearest one.
+pub fn Offset.length(self) -> Int {
+  thousandths = F64(@north).hypot(F64(@east)) / 1000.0
+  thousandths.round().to_int() else panic("an outline has fewer than 90 million calls")
+}
+
+// To the nearest second.
+pub fn Offset.bearing(self) -> Bearing {
+  seconds = F64(@east).abs().atan2(F64(@north).abs()).to_degrees() * 3600.0
+  Bearing {
+    pole: if @north < 0 { :south } else { :north },
+    angle: seconds.round().to_int(0, right_angle) else panic("the angle is in the first quadrant"),
+    side: if @east < 0 { :west } else { :east },
+  }
+}

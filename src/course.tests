@@ -23,3 +23,9 @@ test "an offset agrees with the sine and cosine of the azimuth" (any_course: Cou
   expect F64(offset.north).is_near(length * radians.cos(), 1.0)
   expect F64(offset.east).is_near(length * radians.sin(), 1.0)
 }
+
+test "an offset gives back its course" (angle: Angle) {
+  walked = Course { bearing: Bearing { pole: :south, angle, side: :west }, distance: 250_125 }
+  expect walked.offset().length() == 250_125
+  expect walked.offset().bearing().azimuth() == walked.bearing.azimuth()
+}

@@ -1,0 +1,75 @@
+// Words the findings. Each begins with a file and a line, as a compiler's messages do.
+import printf
+import ./course { Offset, feet_text }
+import ./deed { Place, Problem }
+import ./outline { Leg }
+import ./survey { Fault, Survey }
+
+pub type Report {
+  file_names: List<Text>,
+  pub readonly text: Text = "",
+  pub readonly failures: Size = 0,
+}
+
+pub fn Report.new(take file_names: List<Text>) -> Report { Report { file_names } }
+
+// Names come from the input, so they mustn't be able to control the terminal.
+fn Report.add_line(edit self, line: Str) { @text.add("{printf.replace_control_chars(line)}\n") }
+
+fn Report.locate(self, place: Place) -> Text { "{@file_names[place.file]}:{place.line}" }
+
+pub fn Report.add_unreadable_line(edit self, problem: Problem) {
+  column = if problem.column is some(number) { ":{number}" } else { "" }
+  @add_line("{@locate(problem.place)}{column}: {problem.message}")
+}
+
+// The gap as a share of the way around, which is how surveyors judge a closure.
+fn precision(legs: [Leg], gap: Offset) -> Text {
+  ratio = outline.perimeter(legs) * 1000.0 / F64(gap.length())
+  "1 in {ratio.round().to_fixed(0).with_commas()}"
+}
+
+fn describe_closure(legs: [Leg]) -> Text {
+  gap = outline.gap(legs)
+  if gap.length() == 0 { return "closes exactly" }
+  "closes within {feet_text(gap.length())} ft ({precision(legs, gap)})"
+}
+
+fn Report.add_finding(edit self, place: Place, parcel_name: Str, finding: Str) {
+  @add_line("{@locate(place)}: {parcel_name}: {finding}")
+}
+
+fn Report.add_fault(edit self, survey: Survey, index: Size, fault: Fault) {
+  parcel = survey.parcels[index]
+  legs = survey.tracings[index].legs
+  match fault {
+    :open(gap) => {
+      miss = "{feet_text(gap.length())} ft {gap.bearing()} of its beginning"
+      @add_finding(parcel.place, parcel.name, "doesn't close: ends {miss} ({precision(legs, gap)})")
+    }
+  }
+}
+
+// Returns whether the parcel passes.
+fn Report.add_parcel(edit self, survey: Survey, index: Size) -> Bool {
+  parcel = survey.parcels[index]
+  tracing = survey.tracings[index]
+  for problem in tracing.problems { @add_finding(problem.place, parcel.name, problem.message) }
+  if not tracing.problems.is_empty() { return false }
+
+  faults = survey.faults(tracing.legs)
+  for fault in faults { @add_fault(survey, index, fault) }
+  if not faults.is_empty() { return false }
+
+  @add_finding(parcel.place, parcel.name, "ok: {describe_closure(tracing.legs)}")
+  true
+}
+
+pub fn Report.add_survey(edit self, survey: Survey) {
+  count = survey.parcels.size
+  for index in 0..count {
+    if not @add_parcel(survey, index) { @failures += 1 }
+  }
+
+  @add_line("{count.with_noun("parcel", "parcels")}: {count - @failures} ok, {@failures} failed")
+}
