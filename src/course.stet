@@ -1,5 +1,6 @@
 // A course is a compass bearing and a distance. Both are whole numbers, so they're kept exactly.
 import decimal
+import vectors
 
 pub const right_angle = 90 * 60 * 60
 
@@ -127,8 +128,10 @@ pub proof fn reversing_undoes_a_course(course: Course) {
   }
 }
 
-// North and east, in feet.
-pub fn Offset.in_feet(self) -> (F64, F64) { (F64(@north) / 1e6, F64(@east) / 1e6) }
+// A position on a map, in feet, with x to the east and y to the north.
+pub type Point = vectors.Vec2<F64>
+
+pub fn Offset.point(self) -> Point { vectors.vec2(F64(@east) / 1e6, F64(@north) / 1e6) }
 
 // In thousandths of a foot, to the nearest one.
 pub fn Offset.length(self) -> Int {

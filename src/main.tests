@@ -45,6 +45,18 @@ test "a gap over the tolerance fails" with scenarios {
   })
 }
 
+test "a crossing is reported with both of its lines" with scenarios {
+  input = "parcel Bow\nN 30 E 100\ndue west 50\nS 30 E 100\ndue west 50"
+  stdout = """
+    <stdin>:4: Bow: crosses itself: S 30°00'00" E 100.00 meets N 30°00'00" E 100.00 of line 2
+    1 parcel: 0 ok, 1 failed
+
+    """
+  with_tool(() => {
+    expect run_command("", input: input) == CommandResult { exit_code: 1, stdout }
+  })
+}
+
 test "corners that don't fit together fail only their own parcel" with scenarios {
   input = """
     parcel Empty

@@ -55,3 +55,14 @@ pub fn closes(legs: [Leg], tolerance: Tolerance) -> Bool {
 
 // In feet.
 pub fn perimeter(legs: [Leg]) -> F64 { F64(legs.sum(leg => i128(leg.course.distance))) / 1000.0 }
+
+// Where each leg starts, measured from where the first one does.
+pub fn positions(legs: [Leg]) -> List<Offset> {
+  var starts = List<Offset>(), here = Offset { north: 0, east: 0 }
+  for leg in legs {
+    starts.push(here)
+    here = here.plus(leg.course.offset())
+  }
+
+  starts
+}

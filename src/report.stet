@@ -47,6 +47,12 @@ fn Report.add_fault(edit self, survey: Survey, index: Size, fault: Fault) {
       miss = "{feet_text(gap.length())} ft {gap.bearing()} of its beginning"
       @add_finding(parcel.place, parcel.name, "doesn't close: ends {miss} ({precision(legs, gap)})")
     }
+    :crosses(found) => {
+      earlier = legs[found.earlier]
+      later = legs[found.later]
+      finding = "crosses itself: {later.course} meets {earlier.course} of line {earlier.call.line}"
+      @add_finding(later.call, parcel.name, finding)
+    }
   }
 }
 
