@@ -1,4 +1,5 @@
 // Parcels as they're written, before any corner or reference has been resolved.
+import ./area
 import ./course { Course }
 
 // A line of the input. `file` is the file's position on the command line.
@@ -11,4 +12,12 @@ pub data Problem { place: Place, column: Size? = none, message: Text }
 pub data Call { place: Place, course: Course, to: Text? }
 
 // Names that differ only in case or spacing have been given one spelling, so `==` compares them.
-pub data Parcel { name: Text, place: Place, beginning: Text? = none, calls: List<Call> = [] }
+pub data Parcel {
+  name: Text,
+  place: Place,
+  beginning: Text? = none,
+  calls: List<Call> = [],
+  area: StatedArea? = none,
+}
+
+pub data StatedArea { place: Place, figure: area.Stated }

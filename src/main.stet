@@ -10,14 +10,22 @@ import ./survey { Limits, Survey }
 
 type Thousandths = Decimal(3)
 type Feet = Thousandths where 0 <= it < 100_000_000
+type Percent = Thousandths where 0 <= it <= 100
 
 // Checks that the parcels in deed files close. Reads standard input if no file is named.
 data Options {
   files: List<cli.File>,
-  tolerance: Feet = 0.05,  // how far an outline may end from its beginning
+  tolerance: Feet = 0.05,      // how far an outline may end from its beginning
+  area_margin: Percent = 0.1,  // how far an area may be from the stated one
 }
 
-Options is cli.Cli { files as "FILE", tolerance as "-t --tolerance FEET" }
+Options is cli.Cli {
+  files as "FILE", tolerance as "-t --tolerance FEET", area_margin as "--area-margin PERCENT"
+}
+
+fn Options.limits(self) -> Limits {
+  Limits { tolerance: @tolerance.units, area_margin_percent: F64(@area_margin.units) / 1000.0 }
+}
 
 fn read_deeds(files: [cli.File]) -> Deeds {
   var deeds = Deeds()
@@ -41,7 +49,7 @@ fn main() -> u8 {
 
   if deeds.parcels.is_empty() { return io.report(2, "deedcheck: the input has no parcels") }
 
-  report.add_survey(Survey(deeds.parcels, Limits { tolerance: options.tolerance.units }))
+  report.add_survey(Survey(deeds.parcels, options.limits()))
   io.with_stdout(add => add(report.text)) catch e {
     return io.report(3, "deedcheck: the report is incomplete: {e}")
   }

@@ -8,6 +8,7 @@ const square = """
   due east 100 to C
   due south 100 to D
   due west 100 to A
+  area 0.23 acres
   """
 
 const nearly = """
@@ -24,8 +25,8 @@ fn with_tool(scene: fn()) {
 
 test "each parcel of each file is reported" with scenarios {
   stdout = """
-    square:1: Square: ok: closes exactly
-    nearly:1: Nearly: ok: closes within 0.05 ft (1 in 8,000)
+    square:1: Square: ok: closes exactly, encloses 0.230 acres
+    nearly:1: Nearly: ok: closes within 0.05 ft (1 in 8,000), encloses 10,001.5 sq ft (no area is stated)
     2 parcels: 2 ok, 0 failed
 
     """
@@ -57,6 +58,19 @@ test "a crossing is reported with both of its lines" with scenarios {
   })
 }
 
+test "an area has to be within the margin" with scenarios {
+  input = square.replace("0.23 acres", "10,100 sq ft")
+  stdout = """
+    <stdin>:7: Square: encloses 10,000.0 sq ft, but states 10,100 sq ft
+    1 parcel: 0 ok, 1 failed
+
+    """
+  with_tool(() => {
+    expect run_command("", input: input) == CommandResult { exit_code: 1, stdout }
+    expect run_command("--area-margin 1", input: input).exit_code == 0
+  })
+}
+
 test "corners that don't fit together fail only their own parcel" with scenarios {
   input = """
     parcel Empty
@@ -71,7 +85,7 @@ test "corners that don't fit together fail only their own parcel" with scenarios
     <stdin>:1: Empty: an outline needs at least three lines
     <stdin>:5: Stray: the outline comes to Q a second time
     <stdin>:6: Stray: one corner is called both P and R
-    <stdin>:7: Square: ok: closes exactly
+    <stdin>:7: Square: ok: closes exactly, encloses 0.230 acres
     3 parcels: 1 ok, 2 failed
 
     """

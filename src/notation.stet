@@ -1,6 +1,7 @@
-// Reads numbers and courses as deeds write them.
+// Reads courses and areas as deeds write them.
 import decimal
 import scan { Scanner }
+import ./area
 import ./course { Angle, Bearing, Course, Distance, Pole, Side }
 
 // What's wrong with a line, and at which of its bytes.
@@ -39,7 +40,7 @@ fn eat_mark(edit line: Scanner, marks: [Str]) -> Bool {
 
 // Reads a number such as 1,250.75, in units of its last allowed place. A comma that doesn't
 // separate thousands is refused, since 150,25 may have been meant as 150.25.
-pub fn parse_number(text: Str, places: Int) -> Int? {
+fn parse_number(text: Str, places: Int) -> Int? {
   (whole, fraction) = text.cut('.')
   groups = whole.split(',').list()
   if groups.size > 1 {
@@ -50,7 +51,7 @@ pub fn parse_number(text: Str, places: Int) -> Int? {
   decimal.read("{groups.join("")}.{fraction else ""}", places)
 }
 
-pub fn eat_number(edit line: Scanner) -> Str { line.eat_word(number_chars) }
+fn eat_number(edit line: Scanner) -> Str { line.eat_word(number_chars) }
 
 fn eat_pole(edit line: Scanner) -> Pole? {
   if eat_keyword(edit line, ["n", "north"]) { return :north }
@@ -120,4 +121,24 @@ pub fn read_course(edit line: Scanner) -> Course? {
   bearing = try read_bearing(edit line)
   _ = line.eat_token(",")
   Course { bearing, distance: read_distance(edit line) }
+}
+
+fn eat_area_unit(edit line: Scanner) -> area.Unit? {
+  if eat_keyword(edit line, ["acres", "acre", "ac"]) { return :acres }
+  if eat_keyword(edit line, ["sq", "square"]) and eat_keyword(edit line, ["ft", "feet"]) {
+    return :square_feet
+  }
+
+  none
+}
+
+pub fn read_area(edit line: Scanner) -> area.Stated {
+  unclear = misread(edit line, "expected an area over 0, with up to six decimals")
+  number = eat_number(edit line)
+  places = area.Places.of((number.cut('.').1 else "").size) else fail unclear
+  figure = parse_number(number, places) else fail unclear
+  positive = area.Digits.of(figure) else fail unclear
+  no_unit = misread(edit line, "expected \"acres\" or \"sq ft\"")
+  unit = eat_area_unit(edit line) else fail no_unit
+  area.Stated { digits: positive, places, unit }
 }

@@ -51,3 +51,14 @@ test "a course reads back exactly as it was written" (written: Course) {
   var line = scan.new(text)
   expect read_course(edit line) == written
 }
+
+test "an area reads back exactly as it was written" (written: area.Stated) {
+  text = "{written}"
+  var line = scan.new(text)
+  expect read_area(edit line) == written
+}
+
+test "an area needs a clear figure and a unit" {
+  var line = scan.new(each("0 acres", "1,25 acres", "0.1234567 acres", "acres", "5", "5 sq m"))
+  expect read_area(edit line) fails Misread { .. }
+}

@@ -1,7 +1,7 @@
 // Reads deed files, which have one statement on each line.
 import scan { Scanner }
 import unicode
-import ./deed { Call, Parcel, Place, Problem }
+import ./deed { Call, Parcel, Place, Problem, StatedArea }
 import ./notation { Misread, eat_keyword, misread, next_offset }
 
 // These end a name, so they can't be part of one.
@@ -67,12 +67,15 @@ fn Deeds.read_statement(edit self, edit line: Scanner, place: Place) {
 
     expect_keyword(edit line, "at")
     parcel.beginning = @corner_names.read_name(edit line, "corner")
+  } else if eat_keyword(edit line, ["area"]) {
+    if parcel.area is not none { fail Misread { at, message: "the area is already stated" } }
+    parcel.area = StatedArea { place, figure: notation.read_area(edit line) }
   } else if notation.read_course(edit line) is some(course) {
     var to: Text? = none
     if eat_keyword(edit line, ["to"]) { to = @corner_names.read_name(edit line, "corner") }
     parcel.calls.push(Call { place, course, to })
   } else {
-    fail Misread { at, message: "expected a bearing, \"begin at\" or \"parcel\"" }
+    fail Misread { at, message: "expected a bearing, \"begin at\", \"area\" or \"parcel\"" }
   }
 }
 

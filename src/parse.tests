@@ -35,16 +35,19 @@ test "every bad line is reported, with its column" {
     begin at A
     parcel lot 1
     parcel Road to Mill
+    area 1 acre
+    area 2 acres
     """
   expect problems([text]) == [
     "2:7: expected \"at\"",
     "3:6: the minutes of a bearing go up to 59, but this is 75",
     "4:10: unexpected \"meters\"",
     "5:12: expected the name of a corner",
-    "6:1: expected a bearing, \"begin at\" or \"parcel\"",
+    "6:1: expected a bearing, \"begin at\", \"area\" or \"parcel\"",
     "7:1: a parcel begins once, before its first call",
     "8:8: Lot 1 is already described",
     "9:13: unexpected \"to Mill\"",
+    "11:1: the area is already stated",
   ]
 }
 

@@ -1,7 +1,8 @@
 // Words the findings. Each begins with a file and a line, as a compiler's messages do.
 import printf
+import ./area
 import ./course { Offset, feet_text }
-import ./deed { Place, Problem }
+import ./deed { Parcel, Place, Problem }
 import ./outline { Leg }
 import ./survey { Fault, Survey }
 
@@ -35,6 +36,12 @@ fn describe_closure(legs: [Leg]) -> Text {
   "closes within {feet_text(gap.length())} ft ({precision(legs, gap)})"
 }
 
+fn describe_area(parcel: Parcel, legs: [Leg]) -> Text {
+  square_feet = area.enclosed(legs)
+  if parcel.area is some(stated) { return "encloses {stated.figure.in_same_unit(square_feet)}" }
+  "encloses {square_feet.to_fixed(1).with_commas()} sq ft (no area is stated)"
+}
+
 fn Report.add_finding(edit self, place: Place, parcel_name: Str, finding: Str) {
   @add_line("{@locate(place)}: {parcel_name}: {finding}")
 }
@@ -53,6 +60,10 @@ fn Report.add_fault(edit self, survey: Survey, index: Size, fault: Fault) {
       finding = "crosses itself: {later.course} meets {earlier.course} of line {earlier.call.line}"
       @add_finding(later.call, parcel.name, finding)
     }
+    :wrong_area(stated, square_feet) => {
+      measured = stated.figure.in_same_unit(square_feet)
+      @add_finding(stated.place, parcel.name, "encloses {measured}, but states {stated.figure}")
+    }
   }
 }
 
@@ -63,11 +74,12 @@ fn Report.add_parcel(edit self, survey: Survey, index: Size) -> Bool {
   for problem in tracing.problems { @add_finding(problem.place, parcel.name, problem.message) }
   if not tracing.problems.is_empty() { return false }
 
-  faults = survey.faults(tracing.legs)
+  faults = survey.faults(index, tracing.legs)
   for fault in faults { @add_fault(survey, index, fault) }
   if not faults.is_empty() { return false }
 
-  @add_finding(parcel.place, parcel.name, "ok: {describe_closure(tracing.legs)}")
+  summary = "ok: {describe_closure(tracing.legs)}, {describe_area(parcel, tracing.legs)}"
+  @add_finding(parcel.place, parcel.name, summary)
   true
 }
 

@@ -1,13 +1,14 @@
 // Checks the outlines of a set of parcels.
+import ./area
 import ./course { Offset }
 import ./crossing { Crossing }
-import ./deed { Parcel }
+import ./deed { Parcel, StatedArea }
 import ./outline { Leg, Tolerance }
 import ./resolve { Tracing }
 
-pub data Limits { tolerance: Tolerance }
+pub data Limits { tolerance: Tolerance, area_margin_percent: F64 }
 
-pub type Fault = open(gap: Offset) | crosses(Crossing)
+pub type Fault = open(gap: Offset) | crosses(Crossing) | wrong_area(StatedArea, square_feet: F64)
 
 // Parcels are known by their positions in `parcels`, and `tracings` is in the same order.
 pub type Survey {
@@ -21,12 +22,33 @@ pub fn Survey.new(take parcels: List<Parcel>, limits: Limits) -> Survey {
   Survey { parcels, tracings, limits }
 }
 
-// What's wrong with an outline. One that's open has no shape to judge, so that's its only fault.
-pub fn Survey.faults(self, legs: [Leg]) -> List<Fault> {
-  claim result.is_empty()
-    == (outline.ends_within(legs, @limits.tolerance) and crossing.find(legs) is none)
+// What it means for legs to be a sound outline for a parcel.
+spec fn is_sound(legs: [Leg], parcel: Parcel, limits: Limits) -> Bool {
+  outline.ends_within(legs, limits.tolerance)
+    and crossing.find(legs) is none
+    and if parcel.area is some(stated) {
+      stated.figure.matches(area.enclosed(legs), limits.area_margin_percent)
+    }
+}
 
-  if not outline.closes(legs, @limits.tolerance) { return [:open(outline.gap(legs))] }
-  if crossing.find(legs) is some(found) { return [:crosses(found)] }
-  []
+// The first thing that's wrong with an outline. One that's open has no shape to judge, and one that
+// crosses itself has no area.
+fn outline_fault(legs: [Leg], parcel: Parcel, limits: Limits) -> Fault? {
+  claim (result is none) == is_sound(legs, parcel, limits)
+
+  if not outline.closes(legs, limits.tolerance) { return :open(outline.gap(legs)) }
+  if crossing.find(legs) is some(found) { return :crosses(found) }
+  stated = try parcel.area
+  square_feet = area.enclosed(legs)
+  if stated.figure.matches(square_feet, limits.area_margin_percent) { return none }
+  :wrong_area(stated, square_feet)
+}
+
+// What would be wrong with a parcel if these were its legs.
+pub fn Survey.faults(self, index: Size, legs: [Leg]) -> List<Fault> {
+  claim result.is_empty() == is_sound(legs, @parcels[index], @limits)
+
+  var found = List<Fault>()
+  if outline_fault(legs, @parcels[index], @limits) is some(fault) { found.push(fault) }
+  found
 }

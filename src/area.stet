@@ -1,0 +1,46 @@
+// Compares the area inside an outline with the one that its deed states.
+import decimal
+import ./outline { Leg }
+
+// A figure counts as rounded to at least `least_places`, so that 1 acre doesn't match 1.4.
+pub table Unit | label: Str | in_square_feet: F64 | least_places: Int {
+  square_feet  | "sq ft"    | 1.0                 | 0
+  acres        | "acres"    | 43_560.0            | 2
+}
+
+pub const most_places = 6
+pub type Places = Int where 0 <= it <= most_places
+pub type Digits = Int where it > 0
+
+// An area as it was written: 0.250 acres has the digits 250, and 3 places.
+pub data Stated { digits: Digits, places: Places, unit: Unit }
+
+pub Stated is Shown {
+  fn text(self) -> Text {
+    "{decimal.text(@digits, @places).with_commas()} {@unit.label}"
+  }
+}
+
+// In square feet. The last leg is taken to end exactly at the beginning.
+pub fn enclosed(legs: [Leg]) -> F64 {
+  points = outline.positions(legs).map(position => position.point())
+  var doubled = 0.0
+  for at in 1..points.size { doubled += points[at - 1].cross(points[at]) }
+  doubled.abs() / 2.0
+}
+
+// An area matches if it's within the margin of the stated one, or rounds to it.
+pub fn Stated.matches(self, square_feet: F64, margin_percent: F64) -> Bool {
+  stated = F64.from_decimal(@digits, -@places)
+  rounding = F64.from_decimal(5, -max(@places, @unit.least_places) - 1)
+  allowed = max(rounding, stated * margin_percent / 100.0)
+
+  // A thousandth of a square foot keeps the arithmetic's own rounding from deciding a tie.
+  (square_feet - stated * @unit.in_square_feet).abs() <= allowed * @unit.in_square_feet + 0.001
+}
+
+// Writes an area in the stated unit, with enough places to show how the two differ.
+pub fn Stated.in_same_unit(self, square_feet: F64) -> Text {
+  figure = (square_feet / @unit.in_square_feet).to_fixed(max(@places, @unit.least_places) + 1)
+  "{figure.with_commas()} {@unit.label}"
+}
