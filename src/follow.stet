@@ -1,0 +1,68 @@
+// Follows a neighbor's boundary from one named corner to another.
+import ./course { right_angle }
+import ./outline { Leg }
+
+// Forward is the order in which the neighbor's own description goes around.
+pub type Direction = forward | backward
+
+// Whether one path is the other, walked the opposite way.
+pub spec fn retraces(back: [Leg], there: [Leg]) -> Bool {
+  back.size == there.size
+    and every at in 0..back.size { is_opposite(back[at], there[there.size - 1 - at]) }
+}
+
+spec fn is_opposite(back: Leg, there: Leg) -> Bool {
+  (back.course.bearing.azimuth() - there.course.bearing.azimuth()).abs() == 2 * right_angle
+    and back.course.distance == there.course.distance
+    and back.from == there.to
+    and back.to == there.from
+}
+
+fn turned_around(leg: Leg) -> Leg {
+  claim is_opposite(result, leg)
+
+  Leg { ..leg, course: leg.course.reversed(), from: leg.to, to: leg.from }
+}
+
+fn reversed(legs: [Leg]) -> List<Leg> {
+  claim retraces(result, legs)
+
+  List.filled_by(legs.size, at => turned_around(legs[legs.size - 1 - at]))
+}
+
+// The legs from one corner to another, going on past the beginning if need be.
+fn stretch(legs: [Leg], from: Str, to: Str) -> List<Leg>? {
+  claim if result is some(run) {
+    run.size > 0 and run[0].from == from and run[run.size - 1].to == to
+  }
+
+  claim if result is some(run) {
+    every leg in run { legs.has(leg) }
+  }
+
+  first = try legs.find_where(leg => leg.from == from)
+  last = try legs.find_where(leg => leg.to == to)
+  run = if first <= last { copy legs[first..=last] } else { legs[first..] + legs[..=last] }
+  for at in 1..run.size {
+    if run[at - 1].to != run[at].from { return none }
+  }
+
+  run
+}
+
+// Returns none if the neighbor lacks a corner, or if a part of the way between them is missing
+// because it hasn't been resolved yet.
+pub fn along(neighbor: [Leg], direction: Direction, from: Str, to: Str) -> List<Leg>? {
+  match direction {
+    :forward => stretch(neighbor, from, to)
+    :backward => reversed(try stretch(neighbor, to, from))
+  }
+}
+
+pub proof fn backward_retraces_forward(neighbor: [Leg], here: Str, there: Str) {
+  claim if along(neighbor, :forward, here, there) is some(out) {
+    along(neighbor, :backward, there, here) is some(back) and retraces(back, out)
+  } else {
+    along(neighbor, :backward, there, here) is none
+  }
+}
