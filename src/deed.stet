@@ -1,6 +1,7 @@
 // Parcels as they're written, before any corner or reference has been resolved.
 import ./area
 import ./course { Course }
+import ./follow { Direction }
 
 // A line of the input. `file` is the file's position on the command line.
 pub data Place { file: Size, line: Size }
@@ -8,8 +9,27 @@ pub data Place { file: Size, line: Size }
 // Something wrong at a place. `column` is given if one part of the line is at fault.
 pub data Problem { place: Place, column: Size? = none, message: Text }
 
-// A call has a line to itself, so its place identifies it.
-pub data Call { place: Place, course: Course, to: Text? }
+// A part of a neighbor's boundary.
+pub data Reference { neighbor: Text, direction: Direction, from: Text, to: Text }
+
+pub type Line = written(Course, to: Text?) | along(Reference)
+
+// A call has a line of the input to itself, so its place identifies it.
+pub data Call { place: Place, line: Line }
+
+pub fn Call.from(self) -> Text? {
+  match @line {
+    :written(_, _) => none
+    :along(reference) => reference.from
+  }
+}
+
+pub fn Call.to(self) -> Text? {
+  match @line {
+    :written(_, to) => to
+    :along(reference) => reference.to
+  }
+}
 
 // Names that differ only in case or spacing have been given one spelling, so `==` compares them.
 pub data Parcel {

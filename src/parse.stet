@@ -1,11 +1,12 @@
 // Reads deed files, which have one statement on each line.
 import scan { Scanner }
 import unicode
-import ./deed { Call, Parcel, Place, Problem, StatedArea }
+import ./deed { Call, Parcel, Place, Problem, Reference, StatedArea }
+import ./follow { Direction }
 import ./notation { Misread, eat_keyword, misread, next_offset }
 
 // These end a name, so they can't be part of one.
-const reserved_words: List<Text> = ["to"]
+const reserved_words: List<Text> = ["to", "from", "forward", "backward"]
 
 const blanks = ascii_set(" \t\r")
 
@@ -30,6 +31,15 @@ fn Spellings.read_name(edit self, edit line: Scanner, kind: Str) -> Text {
 
 fn expect_keyword(edit line: Scanner, keyword: Str) {
   if not eat_keyword(edit line, [keyword]) { fail misread(edit line, "expected \"{keyword}\"") }
+}
+
+// There are two ways around a neighbor, and both close, so neither is assumed.
+fn read_direction(edit line: Scanner) -> Direction {
+  for direction in Direction.all {
+    if eat_keyword(edit line, [direction.name]) { return direction }
+  }
+
+  fail misread(edit line, "expected \"forward\" or \"backward\"")
 }
 
 // All that has been read. If there are problems, the parcels are incomplete.
@@ -73,9 +83,20 @@ fn Deeds.read_statement(edit self, edit line: Scanner, place: Place) {
   } else if notation.read_course(edit line) is some(course) {
     var to: Text? = none
     if eat_keyword(edit line, ["to"]) { to = @corner_names.read_name(edit line, "corner") }
-    parcel.calls.push(Call { place, course, to })
+    parcel.calls.push(Call { place, line: :written(course, to) })
+  } else if eat_keyword(edit line, ["along"]) {
+    neighbor = @parcel_names.read_name(edit line, "parcel")
+    direction = read_direction(edit line)
+    expect_keyword(edit line, "from")
+    from = @corner_names.read_name(edit line, "corner")
+    expect_keyword(edit line, "to")
+    to = @corner_names.read_name(edit line, "corner")
+    parcel.calls.push(Call { place, line: :along(Reference { neighbor, direction, from, to }) })
   } else {
-    fail Misread { at, message: "expected a bearing, \"begin at\", \"area\" or \"parcel\"" }
+    fail Misread {
+      at,
+      message: "expected a bearing, \"along\", \"begin at\", \"area\" or \"parcel\"",
+    }
   }
 }
 

@@ -1,3 +1,5 @@
+import ./samples { course_of }
+
 fn read(files: [Str]) -> Deeds {
   var deeds = Deeds()
   for index, text in files { deeds.read_file(index, text) }
@@ -15,13 +17,21 @@ test "a parcel has a name, a beginning and calls" {
   expect deeds.problems == []
   [parcel] = deeds.parcels else panic("expected one parcel")
   expect parcel.name == "Lot #1" and parcel.beginning == "A"
-  expect parcel.calls.map(call => "{call.place.line} {call.course} {call.to else "-"}")
-    == ["5 N 01°00'00\" E 5.00 old oak", "6 S 01°00'00\" W 5.00 -"]
+  expect parcel.calls == [
+    Call { place: Place { file: 0, line: 5 }, line: :written(course_of("N 1 E 5"), "old oak") },
+    Call { place: Place { file: 0, line: 6 }, line: :written(course_of("S 1 W 5"), none) },
+  ]
+}
+
+test "a call can follow a neighbor" {
+  deeds = read(["parcel 2\nAlong Lot 1 BACKWARD from iron pin to B"])
+  expect deeds.parcels[0].calls[0].line
+    == :along(Reference { neighbor: "Lot 1", direction: :backward, from: "iron pin", to: "B" })
 }
 
 test "a name keeps its first spelling" {
   deeds = read(["parcel 1\nbegin at Old  Oak\nN 1 E 5 to old oak"])
-  expect deeds.parcels[0].calls[0].to == "Old Oak"
+  expect deeds.parcels[0].calls[0].to() == "Old Oak"
 }
 
 test "every bad line is reported, with its column" {
@@ -37,17 +47,21 @@ test "every bad line is reported, with its column" {
     parcel Road to Mill
     area 1 acre
     area 2 acres
+    along Lot 1 from A to B
+    along Lot 1 forward from A
     """
   expect problems([text]) == [
     "2:7: expected \"at\"",
     "3:6: the minutes of a bearing go up to 59, but this is 75",
     "4:10: unexpected \"meters\"",
     "5:12: expected the name of a corner",
-    "6:1: expected a bearing, \"begin at\", \"area\" or \"parcel\"",
+    "6:1: expected a bearing, \"along\", \"begin at\", \"area\" or \"parcel\"",
     "7:1: a parcel begins once, before its first call",
     "8:8: Lot 1 is already described",
     "9:13: unexpected \"to Mill\"",
     "11:1: the area is already stated",
+    "12:13: expected \"forward\" or \"backward\"",
+    "13:27: expected \"to\"",
   ]
 }
 

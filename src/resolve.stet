@@ -1,12 +1,22 @@
 // Turns each parcel's calls into the legs of its outline.
-import ./deed { Parcel, Place, Problem }
+//
+// References are resolved a call at a time, and not a parcel at a time, so two deeds may each
+// follow the other, as long as every line is written out somewhere.
+import graph
+import ./deed { Parcel, Place, Problem, Reference }
+import ./follow
 import ./outline { Leg }
 
-// The legs are only a whole outline if there are no problems.
+// A call that follows a neighbor, and has no legs yet.
+data Unresolved { place: Place, reference: Reference, is_refused: Bool = false }
+
+// The legs are only a whole outline if there are no problems. Legs and unresolved calls are both in
+// the order that they're written.
 pub type Tracing {
   pub readonly legs: List<Leg> = [],
   pub readonly problems: List<Problem> = [],
   corners: Set<Text> = Set(),
+  unresolved: List<Unresolved> = [],
 }
 
 fn Tracing.complain(edit self, place: Place, message: Str) {
@@ -26,31 +36,180 @@ fn Tracing.name_corner(edit self, edit slot: Text?, name: Str, place: Place) {
   }
 }
 
+// Traces what a parcel writes out itself. If its corners' names conflict, it gets no legs at all.
 fn Tracing.of(parcel: Parcel) -> Tracing {
   var tracing = Tracing {}
   count = parcel.calls.size
-  if count < 3 {
-    tracing.complain(parcel.place, "an outline needs at least three lines")
-    return tracing
-  }
+  if count == 0 { return tracing }
 
   // The corner where each call starts. The last call ends where the first one starts.
   var starts = List<Text?>.filled(count, none)
   if parcel.beginning is some(name) { tracing.name_corner(edit starts[0], name, parcel.place) }
   for at, call in parcel.calls {
-    if call.to is some(name) {
+    if call.from() is some(name) { tracing.name_corner(edit starts[at], name, call.place) }
+    if call.to() is some(name) {
       tracing.name_corner(edit starts[(at + 1) % count], name, call.place)
     }
   }
 
+  if not tracing.problems.is_empty() { return tracing }
+
   for at, call in parcel.calls {
-    from = starts[at]
-    to = starts[(at + 1) % count]
-    tracing.legs.push(Leg { course: call.course, call: call.place, from, to })
+    match call.line {
+      :written(course, _) => {
+        (from, to) = (starts[at], starts[(at + 1) % count])
+        tracing.legs.push(Leg { course, call: call.place, from, to })
+      }
+      :along(reference) => tracing.unresolved.push(Unresolved { place: call.place, reference })
+    }
   }
 
   tracing
 }
 
+// The first corner inside a stretch that the outline already has. Refusing those keeps a name
+// from being ambiguous, and keeps an outline from doubling in size with each reference.
+fn Tracing.repeated_corner(self, stretch: [Leg]) -> Text? {
+  for leg in stretch[1..] {
+    if leg.from is some(name) and @corners.has(name) { return name }
+  }
+
+  none
+}
+
+fn Tracing.insert(edit self, call: Place, stretch: [Leg]) {
+  after = @legs.split_off(@legs.partition_point(leg => leg.call.line < call.line))
+  for leg in stretch {
+    if leg.from is some(name) { @corners.add(name) }
+    @legs.push(Leg { ..leg, call })
+  }
+
+  @legs.append(after)
+}
+
+// Which unresolved call is met first on the way forward from a corner.
+fn Tracing.next_unresolved(self, corner: Str) -> Place {
+  if @unresolved.first_where(call => call.reference.from == corner) is some(call) {
+    return call.place
+  }
+
+  leg = @legs.first_where(each => each.from == corner) else panic("a leg or a call starts there")
+  (@unresolved.first_where(call => call.place.line > leg.call.line) else @unresolved[0]).place
+}
+
+type Resolver { tracings: List<Tracing>, index_of: Map<Text, Size> }
+
+// Returns whether the call was resolved.
+fn Resolver.try_call(edit self, index: Size, edit call: Unresolved) -> Bool {
+  Reference { neighbor, direction, from, to } = call.reference
+  other = @index_of.get(neighbor) else return false
+  if call.is_refused or other == index { return false }
+  stretch = follow.along(@tracings[other].legs, direction, from, to) else return false
+  if @tracings[index].repeated_corner(stretch) is some(name) {
+    message = "going {direction.name} along {neighbor} comes to {name} a second time"
+    @tracings[index].complain(call.place, message)
+    call.is_refused = true
+    return false
+  }
+
+  @tracings[index].insert(call.place, stretch)
+  true
+}
+
+// Resolves those of a parcel's calls that can be so far, and returns whether there were any.
+fn Resolver.advance(edit self, index: Size) -> Bool {
+  var calls = replace(edit @tracings[index].unresolved, []), made_progress = false
+  for edit call in calls {
+    if @try_call(index, edit call) {
+      made_progress = true
+    } else {
+      @tracings[index].unresolved.push(call)
+    }
+  }
+
+  made_progress
+}
+
+// Tries each parcel, and tries it again whenever a neighbor that it follows gains some legs.
+fn Resolver.advance_all(edit self) {
+  var followers = List.filled(@tracings.size, List<Size>()), queue = Deque<Size>()
+  for index, tracing in @tracings {
+    queue.push_back(index)
+    for call in tracing.unresolved {
+      if @index_of.get(call.reference.neighbor) is some(other) { followers[other].push(index) }
+    }
+  }
+
+  var is_queued = List.filled(@tracings.size, true)
+  while queue.pop_front() is some(index) {
+    is_queued[index] = false
+    if not @advance(index) { continue }
+    for follower in followers[index] {
+      if not replace(edit is_queued[follower], true) { queue.push_back(follower) }
+    }
+  }
+}
+
+// Why a reference can't be resolved: it's wrong itself, or it needs a call of the neighbor's.
+type Obstacle = mistake(Text) | needs(Place)
+
+fn Resolver.obstacle(self, index: Size, reference: Reference) -> Obstacle {
+  Reference { neighbor, direction, from, to } = reference
+  other = @index_of.get(neighbor) else return :mistake("no parcel is called {neighbor}")
+  if other == index { return :mistake("a parcel can't follow itself") }
+  tracing = @tracings[other]
+  if tracing.legs.is_empty() and tracing.unresolved.is_empty() {
+    return :mistake("{neighbor} can't be followed until its own errors are fixed")
+  }
+
+  for corner in [from, to] {
+    if tracing.corners.has(corner) { continue }
+    doubt = if tracing.unresolved.is_empty() { "" } else { ", unless an unresolved call passes it" }
+    return :mistake("{neighbor} has no corner called {corner}{doubt}")
+  }
+
+  :needs(tracing.next_unresolved(if direction == :forward { from } else { to }))
+}
+
+// Gives a problem to each call that's still unresolved and has none.
+fn Resolver.explain_the_rest(edit self) {
+  var stuck = List<(Size, Unresolved, Obstacle)>(), needs = List<(Place, Place)>()
+  for index, tracing in @tracings {
+    for call in tracing.unresolved {
+      if call.is_refused { continue }
+      obstacle = @obstacle(index, call.reference)
+      if obstacle is :needs(other) { needs.push((call.place, other)) }
+      stuck.push((index, call, obstacle))
+    }
+  }
+
+  calls = Set.of(needs.flat_map(((call, other)) => [call, other])).keys()
+  groups = graph.strongly_connected_components(calls, needs)
+  in_a_circle = Set.of(groups.filter(group => group.size > 1).flat_map(group => group))
+  for (index, call, obstacle) in stuck {
+    @tracings[index].complain(call.place, match obstacle {
+      :mistake(message) => message
+      :needs(other) => {
+        why = if in_a_circle.has(call.place) { "leads back here" } else { "isn't resolved" }
+        "this follows {call.reference.neighbor}'s call on line {other.line}, which {why}"
+      }
+    })
+  }
+}
+
 // Returns a tracing for each parcel, in the same order.
-pub fn resolve(parcels: [Parcel]) -> List<Tracing> { parcels.map(parcel => Tracing.of(parcel)) }
+pub fn resolve(parcels: [Parcel]) -> List<Tracing> {
+  var resolver = Resolver { tracings: parcels.map(parcel => Tracing.of(parcel)), index_of: Map() }
+  for index, parcel in parcels { resolver.index_of[parcel.name] = index }
+  resolver.advance_all()
+  resolver.explain_the_rest()
+  for index, edit tracing in resolver.tracings {
+    if tracing.problems.is_empty() and tracing.legs.size < 3 {
+      tracing.complain(parcels[index].place, "an outline needs at least three lines")
+    }
+
+    tracing.problems.sort_by(problem => problem.place.line)
+  }
+
+  resolver.tracings
+}

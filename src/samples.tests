@@ -1,9 +1,10 @@
 // Helpers that the tests share.
 import scan
 import ./course { Course }
-import ./deed { Place }
+import ./deed { Parcel, Place }
 import ./notation
 import ./outline { Leg }
+import ./parse { Deeds }
 
 pub fn course_of(text: Str) -> Course {
   var line = scan.new(text)
@@ -19,4 +20,11 @@ pub fn legs_of(text: Str) -> List<Leg> {
   }
 
   legs
+}
+
+pub fn parcels_of(text: Str) -> List<Parcel> {
+  var deeds = Deeds()
+  deeds.read_file(0, text)
+  if deeds.problems.first() is some(problem) { panic("a sample can't be read: {problem.message}") }
+  deeds.parcels
 }
