@@ -71,6 +71,27 @@ test "an area has to be within the margin" with scenarios {
   })
 }
 
+test "parcels that disagree about shared corners both fail" with scenarios {
+  input = """
+    parcel Next door
+    begin at D
+    due north 110 to C
+    due east 50
+    due south 110
+    due west 50
+    {square}
+    """
+  stdout = """
+    <stdin>:3: Next door: disagrees with Square (<stdin>:7): D to C is N 00°00'00" E 110.00 here, but N 00°00'00" E 100.00 there
+    <stdin>:10: Square: disagrees with Next door (<stdin>:1): D to C is N 00°00'00" E 100.00 here, but N 00°00'00" E 110.00 there
+    2 parcels: 0 ok, 2 failed
+
+    """
+  with_tool(() => {
+    expect run_command("", input: input) == CommandResult { exit_code: 1, stdout }
+  })
+}
+
 test "corners that don't fit together fail only their own parcel" with scenarios {
   input = """
     parcel Empty

@@ -36,6 +36,8 @@ fn describe_closure(legs: [Leg]) -> Text {
   "closes within {feet_text(gap.length())} ft ({precision(legs, gap)})"
 }
 
+fn describe_line(line: Offset) -> Text { "{line.bearing()} {feet_text(line.length())}" }
+
 fn describe_area(parcel: Parcel, legs: [Leg]) -> Text {
   square_feet = area.enclosed(legs)
   if parcel.area is some(stated) { return "encloses {stated.figure.in_same_unit(square_feet)}" }
@@ -63,6 +65,17 @@ fn Report.add_fault(edit self, survey: Survey, index: Size, fault: Fault) {
     :wrong_area(stated, square_feet) => {
       measured = stated.figure.in_same_unit(square_feet)
       @add_finding(stated.place, parcel.name, "encloses {measured}, but states {stated.figure}")
+    }
+    :disagrees(dispute) => {
+      leg = legs.first_where(each => each.to == dispute.to) else panic("it's the parcel's corner")
+      neighbor = survey.parcels[dispute.neighbor]
+      @add_finding(
+        leg.call,
+        parcel.name,
+        "disagrees with {neighbor.name} ({@locate(neighbor.place)}): "
+          + "{dispute.from} to {dispute.to} is {describe_line(dispute.ours)} here, "
+          + "but {describe_line(dispute.theirs)} there",
+      )
     }
   }
 }

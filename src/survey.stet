@@ -1,5 +1,6 @@
 // Checks the outlines of a set of parcels.
 import ./area
+import ./corners { Atlas, Disagreement }
 import ./course { Offset }
 import ./crossing { Crossing }
 import ./deed { Parcel, StatedArea }
@@ -8,18 +9,30 @@ import ./resolve { Tracing }
 
 pub data Limits { tolerance: Tolerance, area_margin_percent: F64 }
 
-pub type Fault = open(gap: Offset) | crosses(Crossing) | wrong_area(StatedArea, square_feet: F64)
+pub type Fault =
+  | open(gap: Offset)
+  | crosses(Crossing)
+  | wrong_area(StatedArea, square_feet: F64)
+  | disagrees(Disagreement)
 
 // Parcels are known by their positions in `parcels`, and `tracings` is in the same order.
 pub type Survey {
   pub readonly parcels: List<Parcel>,
   pub readonly tracings: List<Tracing>,
   pub readonly limits: Limits,
+  atlas: Atlas,
 }
 
 pub fn Survey.new(take parcels: List<Parcel>, limits: Limits) -> Survey {
   tracings = resolve.resolve(parcels)
-  Survey { parcels, tracings, limits }
+  var atlas = Atlas()
+  for index, tracing in tracings {
+    if tracing.problems.is_empty() and outline.closes(tracing.legs, limits.tolerance) {
+      atlas.add(index, tracing.legs)
+    }
+  }
+
+  Survey { parcels, tracings, limits, atlas }
 }
 
 // What it means for legs to be a sound outline for a parcel.
@@ -46,9 +59,19 @@ fn outline_fault(legs: [Leg], parcel: Parcel, limits: Limits) -> Fault? {
 
 // What would be wrong with a parcel if these were its legs.
 pub fn Survey.faults(self, index: Size, legs: [Leg]) -> List<Fault> {
-  claim result.is_empty() == is_sound(legs, @parcels[index], @limits)
+  claim result.is_empty()
+    == (is_sound(legs, @parcels[index], @limits)
+      and @atlas.disagreement(index, legs, @limits.tolerance) is none)
 
   var found = List<Fault>()
-  if outline_fault(legs, @parcels[index], @limits) is some(fault) { found.push(fault) }
+  if outline_fault(legs, @parcels[index], @limits) is some(fault) {
+    if fault is :open(_) { return [fault] }
+    found.push(fault)
+  }
+
+  if @atlas.disagreement(index, legs, @limits.tolerance) is some(dispute) {
+    found.push(:disagrees(dispute))
+  }
+
   found
 }

@@ -1,0 +1,88 @@
+// Checks that parcels agree about the corners that they share.
+//
+// Deeds give no coordinates, so one shared corner can't be wrong. But two outlines that name the
+// same two corners have to agree on the line from one to the other.
+import ./course { Offset }
+import ./outline { Leg, Tolerance }
+
+// The line between two corners, by one outline and by its neighbor.
+pub data Disagreement { neighbor: Size, from: Text, to: Text, ours: Offset, theirs: Offset }
+
+// Where a closed outline puts its named corners, and its gap in thousandths of a foot.
+data Plan { corners: Map<Text, Offset>, gap: Int }
+
+fn Plan.of(legs: [Leg]) -> Plan {
+  var corners = Map<Text, Offset>()
+  for at, position in outline.positions(legs) {
+    if legs[at].from is some(name) { corners[name] = position }
+  }
+
+  Plan { corners, gap: outline.gap(legs).length() }
+}
+
+data SharedCorner { name: Str, ours: Offset, theirs: Offset }
+
+// The corners that two plans share, with only one of each set that agree exactly.
+fn Plan.shared_with(self, other: Plan) -> List<SharedCorner> {
+  var found = List<SharedCorner>(), shifts = Set<Offset>()
+  smaller = if @corners.size <= other.corners.size { @corners } else { other.corners }
+  for name, _ in smaller {
+    if @corners.get(name) is some(ours) and other.corners.get(name) is some(theirs) {
+      if shifts.add(ours.minus(theirs)) { found.push(SharedCorner { name, ours, theirs }) }
+    }
+  }
+
+  found
+}
+
+fn Plan.compare(self, other: Plan, neighbor: Size, tolerance: Tolerance) -> Disagreement? {
+  // The way around from one corner to another may include the gap, which was already accepted.
+  allowed = tolerance + @gap + other.gap
+  common = @shared_with(other)
+  for at, from in common {
+    for to in common[at + 1..] {
+      (ours, theirs) = (to.ours.minus(from.ours), to.theirs.minus(from.theirs))
+      if ours.minus(theirs).length() > allowed {
+        return Disagreement { neighbor, from: from.name, to: to.name, ours, theirs }
+      }
+    }
+  }
+
+  none
+}
+
+// The plans of the outlines that close, by parcel, and the parcels that meet at each corner.
+pub type Atlas { plans: Map<Size, Plan> = Map(), parcels_at: Map<Text, List<Size>> = Map() }
+
+pub fn Atlas.new() -> Atlas { Atlas {} }
+
+pub fn Atlas.add(edit self, parcel: Size, legs: [Leg]) {
+  plan = Plan.of(legs)
+  for name, _ in plan.corners { @parcels_at.get_or_insert(name, []).push(parcel) }
+  @plans[parcel] = plan
+}
+
+// Every parcel that shares two corners or more with a plan, and some that share only one.
+fn Atlas.neighbors(self, plan: Plan) -> Set<Size> {
+  names = plan.corners.keys().filter(name => @parcels_at.has(name))
+
+  // One corner can be left out, which saves comparing every pair if all deeds begin at "POB".
+  busiest = names.find_max_by(name => @parcels_at[name].size)
+  var found = Set<Size>()
+  for at, name in names {
+    if at != busiest { found.extend(@parcels_at[name]) }
+  }
+
+  found
+}
+
+// The first neighbor that would disagree with a parcel, if these were its legs.
+pub fn Atlas.disagreement(self, parcel: Size, legs: [Leg], tolerance: Tolerance) -> Disagreement? {
+  plan = Plan.of(legs)
+  for neighbor in @neighbors(plan) {
+    if neighbor == parcel { continue }
+    if plan.compare(@plans[neighbor], neighbor, tolerance) is some(found) { return found }
+  }
+
+  none
+}
