@@ -38,7 +38,8 @@ fn grid_leg(heading: Heading, blocks: Int, tilt: Angle) -> Leg {
     :left => Bearing { pole: :north, angle: right_angle - tilt, side: :west }
   }
 
-  Leg { course: Course { bearing, distance: blocks * 33_330 }, call: Place { file: 0, line: 1 } }
+  place = Place { file: 0, line: 1 }
+  Leg { course: Course { bearing, distance: blocks * 33_330 }, call: place, source: place }
 }
 
 fn agrees_with_the_grid(walk: [(Heading, Int)], tilt: Angle) -> Bool {

@@ -14,6 +14,8 @@ pub spec fn retraces(back: [Leg], there: [Leg]) -> Bool {
 spec fn is_opposite(back: Leg, there: Leg) -> Bool {
   (back.course.bearing.azimuth() - there.course.bearing.azimuth()).abs() == 2 * right_angle
     and back.course.distance == there.course.distance
+    and back.source == there.source
+    and back.is_backward != there.is_backward
     and back.from == there.to
     and back.to == there.from
 }
@@ -21,7 +23,13 @@ spec fn is_opposite(back: Leg, there: Leg) -> Bool {
 fn turned_around(leg: Leg) -> Leg {
   claim is_opposite(result, leg)
 
-  Leg { ..leg, course: leg.course.reversed(), from: leg.to, to: leg.from }
+  Leg {
+    ..leg,
+    course: leg.course.reversed(),
+    is_backward: not leg.is_backward,
+    from: leg.to,
+    to: leg.from,
+  }
 }
 
 fn reversed(legs: [Leg]) -> List<Leg> {

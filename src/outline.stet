@@ -3,9 +3,11 @@ import ./course { Course, Offset }
 import ./deed { Place }
 
 pub data Leg {
-  course: Course,
-  call: Place,
-  from: Text? = none,  // The corners at its ends, if they have names.
+  course: Course,             // As this outline walks it.
+  call: Place,                // The call in this parcel's description that the leg belongs to.
+  source: Place,              // The call where the course is written, which may be a neighbor's.
+  is_backward: Bool = false,  // Whether `course` is the reverse of what's written there.
+  from: Text? = none,         // The corners at its ends, if they have names.
   to: Text? = none,
 }
 

@@ -58,7 +58,7 @@ fn Tracing.of(parcel: Parcel) -> Tracing {
     match call.line {
       :written(course, _) => {
         (from, to) = (starts[at], starts[(at + 1) % count])
-        tracing.legs.push(Leg { course, call: call.place, from, to })
+        tracing.legs.push(Leg { course, call: call.place, source: call.place, from, to })
       }
       :along(reference) => tracing.unresolved.push(Unresolved { place: call.place, reference })
     }

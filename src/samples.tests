@@ -16,7 +16,8 @@ pub fn course_of(text: Str) -> Course {
 pub fn legs_of(text: Str) -> List<Leg> {
   var legs = List<Leg>()
   for part in text.split(';') {
-    legs.push(Leg { course: course_of(part), call: Place { file: 0, line: legs.size + 1 } })
+    place = Place { file: 0, line: legs.size + 1 }
+    legs.push(Leg { course: course_of(part), call: place, source: place })
   }
 
   legs

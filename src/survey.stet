@@ -6,6 +6,7 @@ import ./crossing { Crossing }
 import ./deed { Parcel, StatedArea }
 import ./outline { Leg, Tolerance }
 import ./resolve { Tracing }
+import ./users { Users }
 
 pub data Limits { tolerance: Tolerance, area_margin_percent: F64 }
 
@@ -21,7 +22,9 @@ pub type Survey {
   pub readonly tracings: List<Tracing>,
   pub readonly limits: Limits,
   atlas: Atlas,
+  pub readonly users: Users,
 }
+  claim @users.covers(@tracings)
 
 pub fn Survey.new(take parcels: List<Parcel>, limits: Limits) -> Survey {
   tracings = resolve.resolve(parcels)
@@ -32,7 +35,8 @@ pub fn Survey.new(take parcels: List<Parcel>, limits: Limits) -> Survey {
     }
   }
 
-  Survey { parcels, tracings, limits, atlas }
+  users = Users.of(tracings)
+  Survey { parcels, tracings, limits, atlas, users }
 }
 
 // What it means for legs to be a sound outline for a parcel.

@@ -1,0 +1,80 @@
+// Finds the corrections that would close an outline, and ranks them.
+import ./correction { Retyping }
+import ./outline { Leg }
+import ./survey { Fault, Survey }
+
+pub data Suggestion {
+  correction: Retyping,
+  gap: Int,                 // What would be left, in thousandths of a foot.
+  faults: List<Fault>,      // What would still be wrong.
+  also_closes: List<Size>,  // The other parcels that it would close.
+}
+
+// Whether a correction closes a parcel, and leaves every other closed parcel closed.
+spec fn is_safe(survey: Survey, index: Size, change: Retyping) -> Bool {
+  outline.ends_within(change.apply(survey.tracings[index].legs), survey.limits.tolerance)
+    and opens_no_other(survey, index, change)
+}
+
+spec fn opens_no_other(survey: Survey, index: Size, change: Retyping) -> Bool {
+  every other, tracing in survey.tracings {
+    if other != index and tracing.problems.is_empty() {
+      stays_closed(tracing.legs, change, survey.limits.tolerance)
+    }
+  }
+}
+
+spec fn stays_closed(legs: [Leg], change: Retyping, tolerance: Int) -> Bool {
+  if outline.ends_within(legs, tolerance) { outline.ends_within(change.apply(legs), tolerance) }
+}
+
+// The other parcels that a correction would close, or none if it would open one. A neighbor that
+// closes with the call as it's typed is good evidence that the call is right.
+fn effect_on_neighbors(survey: Survey, index: Size, change: Retyping) -> List<Size>? {
+  claim if result is not none { opens_no_other(survey, index, change) }
+
+  var closed = List<Size>()
+  for other in survey.users.of_call(change.source) {
+    if other == index { continue }
+    legs = survey.tracings[other].legs
+    closed_before = outline.closes(legs, survey.limits.tolerance)
+    closes_after = outline.closes(change.apply(legs), survey.limits.tolerance)
+    if closed_before and not closes_after { return none }
+    if closes_after and not closed_before { closed.push(other) }
+  }
+
+  closed
+}
+
+// Walks the whole corrected outline, so nothing is suggested on the search's word alone.
+fn judge(survey: Survey, index: Size, change: Retyping) -> Suggestion? {
+  claim if result is some(found) {
+    found.correction == change and is_safe(survey, index, change)
+  }
+
+  also_closes = try effect_on_neighbors(survey, index, change)
+  legs = change.apply(survey.tracings[index].legs)
+  if not outline.closes(legs, survey.limits.tolerance) { return none }
+  gap = outline.gap(legs).length()
+  Suggestion { correction: change, gap, faults: survey.faults(index, legs), also_closes }
+}
+
+// Evidence from the shape, the area and the neighbors counts for more than the kind of slip.
+fn Suggestion.rank(self) -> (Bool, Int, Int, Int, Int) {
+  crosses = @faults.any(fault => fault is :crosses(_))
+  (crosses, @faults.size, -@also_closes.size, @correction.guess.slip.rank, @gap)
+}
+
+// The corrections for a parcel that has faults, best first. Ties are in the outline's order.
+pub fn suggestions(survey: Survey, index: Size) -> List<Suggestion> {
+  claim every found in result { is_safe(survey, index, found.correction) }
+
+  legs = survey.tracings[index].legs
+  var found = correction.retypings(legs, survey.limits.tolerance)
+    .filter_map(change => judge(survey, index, change))
+
+  // If the outline closes already, a change explains nothing unless it mends the rest.
+  if outline.closes(legs, survey.limits.tolerance) { found.retain(each => each.faults.is_empty()) }
+  found.sort_by(each => each.rank())
+  found
+}

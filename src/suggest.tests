@@ -1,0 +1,66 @@
+import ./samples { parcels_of }
+import ./survey { Limits }
+
+fn survey_of(text: Str) -> Survey {
+  Survey(parcels_of(text), Limits { tolerance: 50, area_margin_percent: 0.1 })
+}
+
+// The suggestions for one parcel, each as its line and its new course.
+fn suggested(text: Str, index: Size) -> List<Text> {
+  suggestions(survey_of(text), index)
+    .map(found => "{found.correction.source.line}: {found.correction.guess.course}")
+}
+
+// Either the first call or the third could be the wrong one.
+const lot = """
+  parcel Lot
+  N 10 E 105 to B
+  S 80 E 60 to C
+  S 10 W 150 to D
+  N 80 W 60 to A
+
+  """
+
+const lengthen = "2: N 10°00'00\" E 150.00"
+const shorten = "4: S 10°00'00\" W 105.00"
+
+expect suggested(lot, 0) == [lengthen, shorten]
+
+test "the stated area decides between two corrections" {
+  expect suggested("{lot}area 9,000 sq ft", 0) == [lengthen, shorten]
+  expect suggested("{lot}area 6,300 sq ft", 0) == [shorten, lengthen]
+}
+
+test "a neighbor's own measure of a shared line decides too" {
+  neighbor = "parcel Next\nbegin at D\nN 10 E 105 to C\nS 80 E 9\nS 10 W 105\nN 80 W 9"
+  expect suggested(lot + neighbor, 0) == [shorten, lengthen]
+}
+
+fn follower(depth: Int) -> Text {
+  "parcel Next\nalong Lot backward from D to C\nS 80 E 9\nS 10 W {depth}\nN 80 W 9"
+}
+
+test "a correction that closes two parcels comes first for both, as it's written" {
+  expect suggested(lot + follower(105), 0) == [shorten, lengthen]
+  expect suggested(lot + follower(105), 1) == [shorten, "9: S 10°00'00\" W 150.00"]
+  expect suggestions(survey_of(lot + follower(105)), 1)[0].also_closes == [0]
+}
+
+test "a correction that would open a neighbor isn't suggested" {
+  expect suggested(lot + follower(150), 0) == [lengthen]
+}
+
+test "a correction that leaves a crossing comes last" {
+  text = "parcel L\ndue north 30\ndue east 10\ndue south 40\ndue east 10\ndue south 10\ndue west 20"
+  found = suggestions(survey_of(text), 0)
+  expect found.map(each => each.correction.source.line) == [2, 4, 6]
+  expect found[2].correction.guess.slip == :reversed and found[2].faults is [:crosses(_)]
+}
+
+test "two slips get no suggestion" {
+  expect suggested(lot.replace("S 80 E 60", "S 80 E 47"), 0) == []
+}
+
+test "an outline that closes isn't nudged toward a wrong area" {
+  expect suggested("{lot.replace("105", "150.02")}area 9,900 sq ft", 0) == []
+}
