@@ -17,6 +17,7 @@ data Options {
   files: List<cli.File>,
   tolerance: Feet = 0.05,      // how far an outline may end from its beginning
   area_margin: Percent = 0.1,  // how far an area may be from the stated one
+  top: Size = 3,               // how many corrections to show for each parcel
 }
 
 Options is cli.Cli {
@@ -49,7 +50,7 @@ fn main() -> u8 {
 
   if deeds.parcels.is_empty() { return io.report(2, "deedcheck: the input has no parcels") }
 
-  report.add_survey(Survey(deeds.parcels, options.limits()))
+  report.add_survey(Survey(deeds.parcels, options.limits()), options.top)
   io.with_stdout(add => add(report.text)) catch e {
     return io.report(3, "deedcheck: the report is incomplete: {e}")
   }

@@ -38,6 +38,7 @@ test "each parcel of each file is reported" with scenarios {
 test "a gap over the tolerance fails" with scenarios {
   stdout = """
     <stdin>:1: Nearly: doesn't close: ends 0.05 ft S 53°07'48" E of its beginning (1 in 8,000)
+      no common slip in one call explains this
     1 parcel: 0 ok, 1 failed
 
     """
@@ -46,10 +47,44 @@ test "a gap over the tolerance fails" with scenarios {
   })
 }
 
+test "corrections are ranked, and located in the file that has the call" with scenarios {
+  input = """
+    parcel Lot 1
+    area 9,000 sq ft
+    begin at P
+    N 10 E 105 to Q
+    S 80 E 60
+    S 10 W 150
+    N 80 W 60
+    """
+  neighbor = "parcel Lot 2\nalong Lot 1 backward from Q to P\nN 50 W 150\nN 70 E 150"
+  stdout = """
+    two:1: Lot 2: doesn't close: ends 45.00 ft N 10°00'00" E of its beginning (1 in 9)
+      1. one:4: swapped digits
+         change N 10°00'00" E 105.00 to N 10°00'00" E 150.00
+         closes exactly, also closes Lot 1
+    one:1: Lot 1: doesn't close: ends 45.00 ft S 10°00'00" W of its beginning (1 in 8)
+      1. one:4: swapped digits
+         change N 10°00'00" E 105.00 to N 10°00'00" E 150.00
+         closes exactly, matches the stated area, also closes Lot 2
+      2. one:6: swapped digits
+         change S 10°00'00" W 150.00 to S 10°00'00" W 105.00
+         closes exactly, but encloses 6,300.0 sq ft
+    2 parcels: 0 ok, 2 failed
+
+    """
+  scenarios.run(main, autostart: false, files: [("one", input), ("two", neighbor)], () => {
+    expect run_command("two one") == CommandResult { exit_code: 1, stdout }
+    expect run_command("two one --top 1").stdout
+      .contains("closes Lot 2\n  and 1 more, which a larger --top will show\n")
+  })
+}
+
 test "a crossing is reported with both of its lines" with scenarios {
   input = "parcel Bow\nN 30 E 100\ndue west 50\nS 30 E 100\ndue west 50"
   stdout = """
     <stdin>:4: Bow: crosses itself: S 30°00'00" E 100.00 meets N 30°00'00" E 100.00 of line 2
+      no common slip in one call explains this
     1 parcel: 0 ok, 1 failed
 
     """
@@ -62,6 +97,7 @@ test "an area has to be within the margin" with scenarios {
   input = square.replace("0.23 acres", "10,100 sq ft")
   stdout = """
     <stdin>:7: Square: encloses 10,000.0 sq ft, but states 10,100 sq ft
+      no common slip in one call explains this
     1 parcel: 0 ok, 1 failed
 
     """
@@ -83,7 +119,9 @@ test "parcels that disagree about shared corners both fail" with scenarios {
     """
   stdout = """
     <stdin>:3: Next door: disagrees with Square (<stdin>:7): D to C is N 00°00'00" E 110.00 here, but N 00°00'00" E 100.00 there
+      no common slip in one call explains this
     <stdin>:10: Square: disagrees with Next door (<stdin>:1): D to C is N 00°00'00" E 100.00 here, but N 00°00'00" E 110.00 there
+      no common slip in one call explains this
     2 parcels: 0 ok, 2 failed
 
     """

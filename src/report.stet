@@ -4,6 +4,7 @@ import ./area
 import ./course { Offset, feet_text }
 import ./deed { Parcel, Place, Problem }
 import ./outline { Leg }
+import ./suggest { Suggestion }
 import ./survey { Fault, Survey }
 
 pub type Report {
@@ -30,10 +31,14 @@ fn precision(legs: [Leg], gap: Offset) -> Text {
   "1 in {ratio.round().to_fixed(0).with_commas()}"
 }
 
+fn describe_gap(thousandths: Int) -> Text {
+  if thousandths == 0 { "closes exactly" } else { "closes within {feet_text(thousandths)} ft" }
+}
+
 fn describe_closure(legs: [Leg]) -> Text {
   gap = outline.gap(legs)
-  if gap.length() == 0 { return "closes exactly" }
-  "closes within {feet_text(gap.length())} ft ({precision(legs, gap)})"
+  closure = describe_gap(gap.length())
+  if gap.length() == 0 { closure } else { "{closure} ({precision(legs, gap)})" }
 }
 
 fn describe_line(line: Offset) -> Text { "{line.bearing()} {feet_text(line.length())}" }
@@ -80,8 +85,43 @@ fn Report.add_fault(edit self, survey: Survey, index: Size, fault: Fault) {
   }
 }
 
+// What would follow from a correction.
+fn describe_outcome(survey: Survey, index: Size, suggestion: Suggestion) -> Text {
+  var parts: List<Text> = [describe_gap(suggestion.gap)]
+  for fault in suggestion.faults {
+    parts.push(match fault {
+      :open(_) => panic("a suggestion closes its outline")
+      :crosses(_) => "but crosses itself"
+      :wrong_area(stated, square_feet) => "but encloses {stated.figure.in_same_unit(square_feet)}"
+      :disagrees(dispute) => "but disagrees with {survey.parcels[dispute.neighbor].name}"
+    })
+  }
+
+  if suggestion.faults.is_empty() and survey.parcels[index].area is not none {
+    parts.push("matches the stated area")
+  }
+
+  for other in suggestion.also_closes { parts.push("also closes {survey.parcels[other].name}") }
+  parts.join(", ")
+}
+
+fn Report.add_suggestions(edit self, survey: Survey, index: Size, top: Size) {
+  found = suggest.suggestions(survey, index)
+  if found.is_empty() { @add_line("  no common slip in one call explains this") }
+  for at, suggestion in found.first_items(top) {
+    change = suggestion.correction
+    @add_line("  {at + 1}. {@locate(change.source)}: {change.guess.slip.description}")
+    @add_line("     change {change.typed} to {change.guess.course}")
+    @add_line("     {describe_outcome(survey, index, suggestion)}")
+  }
+
+  if found.size > top {
+    @add_line("  and {found.size - top} more, which a larger --top will show")
+  }
+}
+
 // Returns whether the parcel passes.
-fn Report.add_parcel(edit self, survey: Survey, index: Size) -> Bool {
+fn Report.add_parcel(edit self, survey: Survey, index: Size, top: Size) -> Bool {
   parcel = survey.parcels[index]
   tracing = survey.tracings[index]
   for problem in tracing.problems { @add_finding(problem.place, parcel.name, problem.message) }
@@ -89,17 +129,21 @@ fn Report.add_parcel(edit self, survey: Survey, index: Size) -> Bool {
 
   faults = survey.faults(index, tracing.legs)
   for fault in faults { @add_fault(survey, index, fault) }
-  if not faults.is_empty() { return false }
+  if not faults.is_empty() {
+    @add_suggestions(survey, index, top)
+    return false
+  }
 
   summary = "ok: {describe_closure(tracing.legs)}, {describe_area(parcel, tracing.legs)}"
   @add_finding(parcel.place, parcel.name, summary)
   true
 }
 
-pub fn Report.add_survey(edit self, survey: Survey) {
+// `top` is the most corrections to show for one parcel.
+pub fn Report.add_survey(edit self, survey: Survey, top: Size) {
   count = survey.parcels.size
   for index in 0..count {
-    if not @add_parcel(survey, index) { @failures += 1 }
+    if not @add_parcel(survey, index, top) { @failures += 1 }
   }
 
   @add_line("{count.with_noun("parcel", "parcels")}: {count - @failures} ok, {@failures} failed")
