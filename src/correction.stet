@@ -1,8 +1,10 @@
 // Changes to a single call, and what they do to an outline.
 import ./course { Course }
-import ./deed { Place }
+import ./deed { Place, Reference }
+import ./follow
 import ./outline { Leg, Tolerance }
-import ./slips { Guess }
+import ./resolve { Tracing }
+import ./slips { Guess, Slip }
 
 // A new course for the call at `source`, which may be a neighbor's.
 pub data Retyping { source: Place, typed: Course, guess: Guess }
@@ -47,4 +49,70 @@ pub fn retypings(legs: [Leg], tolerance: Tolerance) -> List<Retyping> {
   }
 
   found
+}
+
+// The other way around a neighbor, for the call at `call`, and the legs that it would give.
+pub data Rerouting { call: Place, typed: Reference, stretch: List<Leg> }
+
+pub fn Rerouting.apply(self, legs: [Leg]) -> List<Leg> {
+  claim result.filter(leg => leg.call != @call) == legs.filter(leg => leg.call != @call)
+
+  var changed = List<Leg>(), is_replaced = false
+  for at, leg in legs {
+    invariant changed.filter(each => each.call != @call)
+      == legs[..at].filter(each => each.call != @call)
+
+    if leg.call != @call {
+      changed.push(leg)
+    } else if not is_replaced {
+      for new in @stretch { changed.push(Leg { ..new, call: @call }) }
+      is_replaced = true
+    }
+  }
+
+  changed
+}
+
+fn repeats_a_corner(legs: [Leg]) -> Bool {
+  names = legs.filter_map(leg => leg.from)
+  Set.of(names).size < names.size
+}
+
+// Each way to swap forward and backward in one of a parcel's calls. A call that another parcel
+// follows is left alone, since that parcel would be rerouted too.
+pub fn reroutings(tracings: [Tracing], index: Size) -> List<Rerouting> {
+  tracing = tracings[index]
+  tracing.followed.filter_map(call => {
+    if tracing.lent.has(call.place) { return none }
+    typed = call.reference
+    neighbor = tracings[call.neighbor].legs
+    stretch = try follow.along(neighbor, typed.direction.opposite(), typed.from, typed.to)
+    change = Rerouting { call: call.place, typed, stretch }
+    if repeats_a_corner(change.apply(tracing.legs)) { none } else { change }
+  })
+}
+
+pub type Correction = retype(Retyping) | reroute(Rerouting)
+
+// The one call that's changed.
+pub fn Correction.place(self) -> Place {
+  match self {
+    :retype(change) => change.source
+    :reroute(change) => change.call
+  }
+}
+
+pub fn Correction.apply(self, legs: [Leg]) -> List<Leg> {
+  match self {
+    :retype(change) => change.apply(legs)
+    :reroute(change) => change.apply(legs)
+  }
+}
+
+// Following a neighbor the wrong way is a reversed direction too.
+pub fn Correction.slip(self) -> Slip {
+  match self {
+    :retype(change) => change.guess.slip
+    :reroute(_) => :reversed
+  }
 }

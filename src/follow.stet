@@ -5,6 +5,10 @@ import ./outline { Leg }
 // Forward is the order in which the neighbor's own description goes around.
 pub type Direction = forward | backward
 
+pub fn Direction.opposite(self) -> Direction {
+  if self == :forward { :backward } else { :forward }
+}
+
 // Whether one path is the other, walked the opposite way.
 pub spec fn retraces(back: [Leg], there: [Leg]) -> Bool {
   back.size == there.size

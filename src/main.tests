@@ -80,6 +80,29 @@ test "corrections are ranked, and located in the file that has the call" with sc
   })
 }
 
+test "following a neighbor the wrong way is found by the area" with scenarios {
+  input = """
+    parcel Side yard
+    area 1,000 sq ft
+    along Square forward from D to C
+    due east 10
+    due south 100
+    due west 10
+    """
+  stdout = """
+    yard:2: Side yard: encloses 11,000.0 sq ft, but states 1,000 sq ft
+      1. yard:3: reversed direction
+         change forward to backward along Square
+         closes exactly, matches the stated area
+    square:1: Square: ok: closes exactly, encloses 0.230 acres
+    2 parcels: 1 ok, 1 failed
+
+    """
+  scenarios.run(main, autostart: false, files: [("yard", input), ("square", square)], () => {
+    expect run_command("yard square") == CommandResult { exit_code: 1, stdout }
+  })
+}
+
 test "a crossing is reported with both of its lines" with scenarios {
   input = "parcel Bow\nN 30 E 100\ndue west 50\nS 30 E 100\ndue west 50"
   stdout = """

@@ -1,6 +1,7 @@
 // Words the findings. Each begins with a file and a line, as a compiler's messages do.
 import printf
 import ./area
+import ./correction { Correction }
 import ./course { Offset, feet_text }
 import ./deed { Parcel, Place, Problem }
 import ./outline { Leg }
@@ -85,6 +86,16 @@ fn Report.add_fault(edit self, survey: Survey, index: Size, fault: Fault) {
   }
 }
 
+fn describe_change(correction: Correction) -> Text {
+  match correction {
+    :retype(change) => "change {change.typed} to {change.guess.course}"
+    :reroute(change) => {
+      typed = change.typed.direction
+      "change {typed.name} to {typed.opposite().name} along {change.typed.neighbor}"
+    }
+  }
+}
+
 // What would follow from a correction.
 fn describe_outcome(survey: Survey, index: Size, suggestion: Suggestion) -> Text {
   var parts: List<Text> = [describe_gap(suggestion.gap)]
@@ -110,8 +121,8 @@ fn Report.add_suggestions(edit self, survey: Survey, index: Size, top: Size) {
   if found.is_empty() { @add_line("  no common slip in one call explains this") }
   for at, suggestion in found.first_items(top) {
     change = suggestion.correction
-    @add_line("  {at + 1}. {@locate(change.source)}: {change.guess.slip.description}")
-    @add_line("     change {change.typed} to {change.guess.course}")
+    @add_line("  {at + 1}. {@locate(change.place())}: {change.slip().description}")
+    @add_line("     {describe_change(change)}")
     @add_line("     {describe_outcome(survey, index, suggestion)}")
   }
 

@@ -10,11 +10,16 @@ import ./outline { Leg }
 // A call that follows a neighbor, and has no legs yet.
 data Unresolved { place: Place, reference: Reference, is_refused: Bool = false }
 
+// A call that has been resolved, and the position of the parcel that it follows.
+pub data Followed { place: Place, reference: Reference, neighbor: Size }
+
 // The legs are only a whole outline if there are no problems. Legs and unresolved calls are both in
 // the order that they're written.
 pub type Tracing {
   pub readonly legs: List<Leg> = [],
   pub readonly problems: List<Problem> = [],
+  pub readonly followed: List<Followed> = [],
+  pub readonly lent: Set<Place> = Set(),  // The calls that other parcels follow.
   corners: Set<Text> = Set(),
   unresolved: List<Unresolved> = [],
 }
@@ -113,6 +118,13 @@ fn Resolver.try_call(edit self, index: Size, edit call: Unresolved) -> Bool {
   }
 
   @tracings[index].insert(call.place, stretch)
+  @tracings[index].followed.push(Followed {
+    place: call.place,
+    reference: call.reference,
+    neighbor: other,
+  })
+
+  for leg in stretch { @tracings[other].lent.add(leg.call) }
   true
 }
 

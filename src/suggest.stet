@@ -1,19 +1,19 @@
 // Finds the corrections that would close an outline, and ranks them.
-import ./correction { Retyping }
+import ./correction { Correction, Retyping }
 import ./outline { Leg }
 import ./survey { Fault, Survey }
 
 pub data Suggestion {
-  correction: Retyping,
+  correction: Correction,
   gap: Int,                 // What would be left, in thousandths of a foot.
   faults: List<Fault>,      // What would still be wrong.
   also_closes: List<Size>,  // The other parcels that it would close.
 }
 
-// Whether a correction closes a parcel, and leaves every other closed parcel closed.
-spec fn is_safe(survey: Survey, index: Size, change: Retyping) -> Bool {
+// Whether a correction closes a parcel and, if it changes a course, opens no other.
+spec fn is_safe(survey: Survey, index: Size, change: Correction) -> Bool {
   outline.ends_within(change.apply(survey.tracings[index].legs), survey.limits.tolerance)
-    and opens_no_other(survey, index, change)
+    and if change is :retype(retyping) { opens_no_other(survey, index, retyping) }
 }
 
 spec fn opens_no_other(survey: Survey, index: Size, change: Retyping) -> Bool {
@@ -47,12 +47,16 @@ fn effect_on_neighbors(survey: Survey, index: Size, change: Retyping) -> List<Si
 }
 
 // Walks the whole corrected outline, so nothing is suggested on the search's word alone.
-fn judge(survey: Survey, index: Size, change: Retyping) -> Suggestion? {
+fn judge(survey: Survey, index: Size, change: Correction) -> Suggestion? {
   claim if result is some(found) {
     found.correction == change and is_safe(survey, index, change)
   }
 
-  also_closes = try effect_on_neighbors(survey, index, change)
+  also_closes: List<Size> = match change {
+    :retype(retyping) => try effect_on_neighbors(survey, index, retyping)
+    :reroute(_) => []
+  }
+
   legs = change.apply(survey.tracings[index].legs)
   if not outline.closes(legs, survey.limits.tolerance) { return none }
   gap = outline.gap(legs).length()
@@ -62,7 +66,7 @@ fn judge(survey: Survey, index: Size, change: Retyping) -> Suggestion? {
 // Evidence from the shape, the area and the neighbors counts for more than the kind of slip.
 fn Suggestion.rank(self) -> (Bool, Int, Int, Int, Int) {
   crosses = @faults.any(fault => fault is :crosses(_))
-  (crosses, @faults.size, -@also_closes.size, @correction.guess.slip.rank, @gap)
+  (crosses, @faults.size, -@also_closes.size, @correction.slip().rank, @gap)
 }
 
 // The corrections for a parcel that has faults, best first. Ties are in the outline's order.
@@ -71,10 +75,17 @@ pub fn suggestions(survey: Survey, index: Size) -> List<Suggestion> {
 
   legs = survey.tracings[index].legs
   var found = correction.retypings(legs, survey.limits.tolerance)
-    .filter_map(change => judge(survey, index, change))
+    .filter_map(change => judge(survey, index, :retype(change)))
 
-  // If the outline closes already, a change explains nothing unless it mends the rest.
-  if outline.closes(legs, survey.limits.tolerance) { found.retain(each => each.faults.is_empty()) }
+  if outline.closes(legs, survey.limits.tolerance) {
+    // Both ways around a neighbor end at the same corner, so the wrong one still closes.
+    found += correction.reroutings(survey.tracings, index)
+      .filter_map(change => judge(survey, index, :reroute(change)))
+
+    // As it closes already, a change explains nothing unless it mends the rest.
+    found.retain(each => each.faults.is_empty())
+  }
+
   found.sort_by(each => each.rank())
   found
 }

@@ -5,10 +5,12 @@ fn survey_of(text: Str) -> Survey {
   Survey(parcels_of(text), Limits { tolerance: 50, area_margin_percent: 0.1 })
 }
 
-// The suggestions for one parcel, each as its line and its new course.
+// The suggestions for one parcel, each as its line and what it should say.
 fn suggested(text: Str, index: Size) -> List<Text> {
-  suggestions(survey_of(text), index)
-    .map(found => "{found.correction.source.line}: {found.correction.guess.course}")
+  suggestions(survey_of(text), index).map(found => match found.correction {
+    :retype(change) => "{change.source.line}: {change.guess.course}"
+    :reroute(change) => "{change.call.line}: {change.typed.direction.opposite().name}"
+  })
 }
 
 // Either the first call or the third could be the wrong one.
@@ -53,8 +55,8 @@ test "a correction that would open a neighbor isn't suggested" {
 test "a correction that leaves a crossing comes last" {
   text = "parcel L\ndue north 30\ndue east 10\ndue south 40\ndue east 10\ndue south 10\ndue west 20"
   found = suggestions(survey_of(text), 0)
-  expect found.map(each => each.correction.source.line) == [2, 4, 6]
-  expect found[2].correction.guess.slip == :reversed and found[2].faults is [:crosses(_)]
+  expect found.map(each => each.correction.place().line) == [2, 4, 6]
+  expect found[2].correction.slip() == :reversed and found[2].faults is [:crosses(_)]
 }
 
 test "two slips get no suggestion" {
@@ -63,4 +65,16 @@ test "two slips get no suggestion" {
 
 test "an outline that closes isn't nudged toward a wrong area" {
   expect suggested("{lot.replace("105", "150.02")}area 9,900 sq ft", 0) == []
+}
+
+// The second parcel goes the long way around the first, and so takes it in.
+fn wrong_way() -> Text {
+  "{lot.replace("105", "150")}{follower(150).replace("backward", "forward")}\narea 1,350 sq ft\n"
+}
+
+expect suggested(wrong_way(), 1) == ["7: backward"]
+
+test "a call that another parcel follows isn't rerouted" {
+  strip = "parcel Strip\nalong Next backward from B to A\nN 80 W 1\nN 10 E 150\nS 80 E 1"
+  expect suggested(wrong_way() + strip, 1) == []
 }
