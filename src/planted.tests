@@ -1,0 +1,176 @@
+// Plants a slip in the text of two sound deeds, and judges the printed report by a plain model,
+// which works on the text with ordinary trigonometry and shares no code with the checker.
+import ./report { Report }
+import ./samples { parcels_of }
+import ./survey { Limits, Survey }
+
+type Radius = Int where 40 <= it <= 900
+type Degrees = Int where 0 <= it < 360
+type Digit = Int where 0 <= it <= 9
+
+type Typo =
+  | swap(u8)
+  | mistype(u8, Digit)
+  | drop(u8)
+  | insert(u8, Digit)
+  | lose_point
+  | flip_pole
+  | flip_side
+  | flip_both
+
+// Writes a call in the form "N 12 34 56 E 78.90".
+fn call_between(from: (F64, F64), to: (F64, F64)) -> Text {
+  (east, north) = (to.0 - from.0, to.1 - from.1)
+  seconds =
+    (east.abs().atan2(north.abs()).to_degrees() * 3600.0).round().to_int() else panic("finite")
+  angle = [seconds / 3600, seconds / 60 % 60, seconds % 60].map(part => part.zero_pad(2)).join(" ")
+  pole = if north < 0.0 { "S" } else { "N" }
+  side = if east < 0.0 { "W" } else { "E" }
+  "{pole} {angle} {side} {east.hypot(north).to_fixed(2)}"
+}
+
+// The east and north that a call moves, or none if it isn't a valid call.
+fn movement(call: Str) -> (F64, F64)? {
+  [pole, d, m, s, side, feet] = call.words().list() else return none
+  (degrees, minutes, seconds) = (try d.to_float(), try m.to_float(), try s.to_float())
+  distance = try feet.to_float()
+  angle = degrees + minutes / 60.0 + seconds / 3600.0
+  if angle > 90.0 or minutes >= 60.0 or seconds >= 60.0 or distance == 0.0 { return none }
+  east = distance * angle.to_radians().sin()
+  north = distance * angle.to_radians().cos()
+  (if side == "E" { east } else { -east }, if pole == "N" { north } else { -north })
+}
+
+// Calls 0 to 4 go around the lot. The annex follows calls 1 and 0 backward, and adds calls 5 and 6.
+const lot_signs = [1.0, 1.0, 1.0, 1.0, 1.0, 0.0, 0.0]
+const annex_signs = [-1.0, -1.0, 0.0, 0.0, 0.0, 1.0, 1.0]
+const call_lines = [3, 4, 5, 6, 7, 10, 11]
+
+fn deeds(calls: [Text]) -> Text {
+  "parcel Lot\nbegin at A\n{calls[0]}\n{calls[1]} to C\n{calls[2..5].join("\n")}\n"
+    + "parcel Annex\nalong Lot backward from C to A\n{calls[5..].join("\n")}"
+}
+
+fn model_gap(calls: [Text], signs: [F64]) -> F64 {
+  var east = 0.0, north = 0.0
+  for at, call in calls {
+    moved = movement(call) else panic("not a valid call: {call}")
+    east += signs[at] * moved.0
+    north += signs[at] * moved.1
+  }
+
+  east.hypot(north)
+}
+
+fn sound_calls(radii: [Radius; 5], turn: Degrees) -> List<Text> {
+  points = List.filled_by(6, at => {
+    (radius, step) = if at < 5 { (radii[at], at) } else { (4000, 1) }
+    angle = F64(turn + 72 * step).to_radians()
+    (F64(radius) * angle.sin(), F64(radius) * angle.cos())
+  })
+
+  [(0, 1), (1, 2), (2, 3), (3, 4), (4, 0), (0, 5), (5, 2)].map(
+    ((from, to)) => call_between(points[from], points[to])
+  )
+}
+
+fn exchanged(text: Str, one: Str, other: Str) -> Text {
+  if text.contains(one) { text.replace(one, other) } else { text.replace(other, one) }
+}
+
+fn with_typo(call: Str, typo: Typo) -> Text {
+  var bytes = copy call.bytes
+  places = List.filled_by(bytes.size, at => at).filter(at => bytes[at].is_digit())
+  match typo {
+    :swap(choice) => {
+      at = places[Int(choice) % (places.size - 1)]
+      next = if bytes[at + 1] == '.' { at + 2 } else { at + 1 }
+      if bytes[next].is_digit() { bytes.swap(at, next) }
+    }
+    :mistype(choice, digit) => bytes[places[Int(choice) % places.size]] = '0' + u8(digit)
+    :drop(choice) => _ = bytes.remove(places[Int(choice) % places.size])
+    :insert(choice, digit) => bytes.insert(places[Int(choice) % places.size], '0' + u8(digit))
+    :lose_point => return call.replace(".", "")
+    :flip_pole => return exchanged(call, "N", "S")
+    :flip_side => return exchanged(call, "E", "W")
+    :flip_both => return exchanged(exchanged(call, "N", "S"), "E", "W")
+  }
+
+  bytes.into_text() else panic("it's ASCII")
+}
+
+// The calls as they'd be after each correction that's printed under a parcel.
+fn corrected_versions(printed: Str, parcel: Str, calls: [Text]) -> List<List<Text>> {
+  var versions = List<List<Text>>(), is_inside = false
+  lines = printed.lines()
+  for at, line in lines {
+    if not line.starts_with(" ") { is_inside = line.contains(": {parcel}: ") }
+    if not (is_inside and line.starts_with("     change ")) { continue }
+    number = lines[at - 1].split(':').get(1)?.to_int() else panic("no line number")
+    new = line.cut_text(" to ").1 else panic("no new course")
+    var version = copy calls
+    version[call_lines.find(number) else panic("not a call")] =
+      new.replace("°", " ").replace("'", " ").replace("\"", "")
+    versions.push(version)
+  }
+
+  versions
+}
+
+// With a tolerance of 0.05, gaps round down up to 0.0505. The model's own rounding is left a little
+// room on each side of that.
+const surely_closed = 0.05049
+const surely_open = 0.05051
+
+fn check_planted(sound: [Text], victim: Size, typo: Typo) {
+  var calls = copy sound
+  calls[victim] = with_typo(sound[victim], typo)
+  if movement(calls[victim]) is none { return }
+
+  var report = Report(["deeds"])
+  limits = Limits { tolerance: 50, area_margin_percent: 0.1 }
+  report.add_survey(Survey(parcels_of(deeds(calls)), limits), 1_000_000)
+  for (parcel, signs) in [("Lot", lot_signs), ("Annex", annex_signs)] {
+    versions = corrected_versions(report.text, parcel, calls)
+    gap = model_gap(calls, signs)
+    if gap < surely_closed { expect report.text.contains("{parcel}: ok") }
+    if gap > surely_open {
+      expect report.text.contains("{parcel}: doesn't close")
+      expect versions.any(version => is_same_line(version[victim], sound[victim]))
+    }
+
+    for version in versions {
+      expect model_gap(version, signs) < surely_open
+      for other in [lot_signs, annex_signs] {
+        if model_gap(calls, other) < surely_closed {
+          expect model_gap(version, other) < surely_open
+        }
+      }
+    }
+  }
+}
+
+// Due north can be written N 00 00 00 E or N 00 00 00 W.
+fn is_same_line(one: Str, other: Str) -> Bool {
+  (some(a), some(b)) = (movement(one), movement(other)) else return false
+  (a.0 - b.0).hypot(a.1 - b.1) < 1e-7
+}
+
+test "a planted slip is suggested, and every suggestion closes and opens nothing" (
+  radii: [Radius; 5],
+  turn: Degrees,
+  victim: u8,
+  typo: Typo,
+) {
+  check_planted(sound_calls(radii, turn), Int(victim) % 7, typo)
+}
+
+test "so is a slip in any digit of any call of one pair of deeds" {
+  sound = sound_calls([310, 127, 480, 95, 266], 17)
+  for victim in 0..7 {
+    for choice in 0..u8(12) {
+      typos: List<Typo> = [:swap(choice), :mistype(choice, 1), :drop(choice), :insert(choice, 2)]
+      for typo in typos { check_planted(sound, victim, typo) }
+    }
+  }
+}
