@@ -157,5 +157,6 @@ pub fn Report.add_survey(edit self, survey: Survey, top: Size) {
     if not @add_parcel(survey, index, top) { @failures += 1 }
   }
 
-  @add_line("{count.with_noun("parcel", "parcels")}: {count - @failures} ok, {@failures} failed")
+  tally = "{(count - @failures).with_commas()} ok, {@failures.with_commas()} failed"
+  @add_line("{count.with_noun("parcel", "parcels")}: {tally}")
 }

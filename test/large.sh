@@ -1,0 +1,42 @@
+#!/bin/sh
+# Runs the built program, $PROGRAM, on far more than one subdivision's worth of deeds.
+set -eu
+
+expect_failure() {
+  code=0
+  "$PROGRAM" "$1" > out || code=$?
+  [ "$code" = 1 ] || { echo "$1: expected exit code 1, but got $code"; exit 1; }
+}
+
+expect_count() {
+  count=$(grep -cF -- "$2" out || true)
+  [ "$count" = "$1" ] || { echo "expected '$2' $1 times, but got $count"; exit 1; }
+}
+
+# A row of 20,000 lots. Each follows the next one in the file, and every tenth has a slip.
+awk 'BEGIN {
+  for (i = 1; i <= 20000; i++) {
+    print "parcel Lot " i
+    print "area 9,000 sq ft"
+    if (i == 20000) print "begin at F" i "\nN 12-30 E 150 to R" i
+    else print "along Lot " (i + 1) " backward from F" i " to R" i
+    print "S 77-30 E 60 to R" (i - 1)
+    print "S 12-30 W 150 to F" (i - 1)
+    print "N 77-30 W " (i % 10 == 0 ? "06" : "60")
+  }
+}' > row
+expect_failure row
+expect_count 1 '20,000 parcels: 18,000 ok, 2,000 failed'
+expect_count 2000 'closes exactly, matches the stated area'
+
+# One outline with 4,002 calls: a staircase whose 1,000th tread has a slip.
+awk 'BEGIN {
+  print "parcel Stairs"
+  for (i = 1; i <= 2000; i++) {
+    print "N 20 E 10"
+    print "S 70 E " (i == 1000 ? "21" : "12")
+  }
+  print "S 20 W 20000\nN 70 W 24000"
+}' > stairs
+expect_failure stairs
+expect_count 1 '1. stairs:2001: swapped digits'
