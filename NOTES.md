@@ -3,6 +3,7 @@
 ## Open questions about the spec
 - It gives no file format, units or default tolerance. They were chosen for American deeds, in feet.
 - It names two kinds of call, so there are no curves. A curve can be typed as its chord, which closes correctly but changes the area.
+- "Within the user's tolerance" is read as the tolerance for closing. A correction that closes an open outline but leaves another fault is still shown, lower down and with that fault, since the stated area may be wrong too.
 
 ## Rules that must always hold
 1. An outline passes only if it ends within my tolerance of where it began, doesn't cross itself, and matches its stated area.
@@ -10,5 +11,18 @@
 3. Following a neighbor's line backward gives the same lines in the opposite order, each turned exactly half a circle.
 4. A suggested correction changes only one call, and if I type it in, the outline closes within my tolerance.
 5. A suggested correction never opens a neighbor's outline that closed before.
-6. If one common slip is all that keeps an outline from closing, its correction is among the suggestions.
+6. If one common slip is all that keeps an outline from closing, its correction is among the suggestions, unless that would break rule 5.
 7. Nothing that I typed is skipped or guessed at. What can't be read or resolved is reported with its file and line.
+
+## Other rules
+- If any line can't be read, all such lines are listed on standard error, and no parcel is checked. A parcel's name used twice, or minutes or seconds over 59, count as unreadable.
+- A corner or a reference that can't be resolved fails only its parcel, and those that need that part of it.
+- Files are UTF-8. A distance has up to three decimals, and is over 0 and under 100,000,000 feet. A comma may only separate thousands.
+- An outline needs three lines, and comes to each named corner once.
+- Following a neighbor also takes on the named corners along the way. Two parcels may follow each other, as long as each line is written out somewhere.
+- An open outline isn't checked for anything else, and one that crosses itself isn't checked for area. Only one crossing is reported.
+- For crossings and area, the last line is taken to end exactly at the beginning. Lines within 0.0005 ft of each other touch, which counts as crossing, and so does doubling back.
+- An area also matches if it rounds to the stated figure. Acres are read to at least two decimals, so 1 acre means 1.00.
+- Two closed outlines that name the same two corners must agree on the line between them, within the tolerance plus their own two gaps. Otherwise both fail, and each names one neighbor that it disagrees with. Outlines aren't checked for overlapping each other.
+- An outline that closes but fails another check only gets corrections that mend everything, and a changed bearing or distance has to narrow its gap too.
+- Swapping forward and backward is only suggested for an outline that closes, and not for a call that a third parcel follows.

@@ -23,6 +23,25 @@ fn with_tool(scene: fn()) {
   scenarios.run(main, autostart: false, files: [("square", square), ("nearly", nearly)], scene)
 }
 
+const example: [u8] = embed "../examples/maple-ridge.txt"
+
+test "the example in README.md" with scenarios {
+  stdout = """
+    in:2: Lot 1: ok: closes within 0.009 ft (1 in 54,430), encloses 0.3399 acres
+    in:11: Lot 2: ok: closes within 0.008 ft (1 in 60,070), encloses 12,823.0 sq ft
+    in:18: Lot 3: doesn't close: ends 8.996 ft S 04°14'29" W of its beginning (1 in 53)
+      1. in:22: swapped digits
+         change S 04°16'17" W 154.00 to S 04°16'17" W 145.00
+         closes within 0.006 ft, matches the stated area
+    3 parcels: 2 ok, 1 failed
+
+    """
+  with_tool(() => {
+    scenarios.write_file("in", example)
+    expect run_command("in") == CommandResult { exit_code: 1, stdout }
+  })
+}
+
 test "each parcel of each file is reported" with scenarios {
   stdout = """
     square:1: Square: ok: closes exactly, encloses 0.230 acres
