@@ -34,8 +34,6 @@ pub fn Users.of(tracings: [Tracing]) -> Users {
 
   var users = Users { by_source: Map() }
   for index, tracing in tracings {
-    invariant users.covers(tracings[..index])
-
     if not tracing.problems.is_empty() { continue }
     for at, leg in tracing.legs {
       invariant users.covers(tracings[..index])
