@@ -57,7 +57,7 @@ test "each parcel of each file is reported" with scenarios {
 test "a gap over the tolerance fails" with scenarios {
   stdout = """
     <stdin>:1: Nearly: doesn't close: ends 0.05 ft S 53°07'48" E of its beginning (1 in 8,000)
-      no common slip in one call explains this
+      no correction to a single call was found
     1 parcel: 0 ok, 1 failed
 
     """
@@ -126,7 +126,7 @@ test "a crossing is reported with both of its lines" with scenarios {
   input = "parcel Bow\nN 30 E 100\ndue west 50\nS 30 E 100\ndue west 50"
   stdout = """
     <stdin>:4: Bow: crosses itself: S 30°00'00" E 100.00 meets N 30°00'00" E 100.00 of line 2
-      no common slip in one call explains this
+      no correction to a single call was found
     1 parcel: 0 ok, 1 failed
 
     """
@@ -139,7 +139,7 @@ test "an area has to be within the margin" with scenarios {
   input = square.replace("0.23 acres", "10,100 sq ft")
   stdout = """
     <stdin>:7: Square: encloses 10,000.0 sq ft, but states 10,100 sq ft
-      no common slip in one call explains this
+      no correction to a single call was found
     1 parcel: 0 ok, 1 failed
 
     """
@@ -161,9 +161,9 @@ test "parcels that disagree about shared corners both fail" with scenarios {
     """
   stdout = """
     <stdin>:3: Next door: disagrees with Square (<stdin>:7): D to C is N 00°00'00" E 110.00 here, but N 00°00'00" E 100.00 there
-      no common slip in one call explains this
+      no correction to a single call was found
     <stdin>:10: Square: disagrees with Next door (<stdin>:1): D to C is N 00°00'00" E 100.00 here, but N 00°00'00" E 110.00 there
-      no common slip in one call explains this
+      no correction to a single call was found
     2 parcels: 0 ok, 2 failed
 
     """

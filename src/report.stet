@@ -118,7 +118,7 @@ fn describe_outcome(survey: Survey, index: Size, suggestion: Suggestion) -> Text
 
 fn Report.add_suggestions(edit self, survey: Survey, index: Size, top: Size) {
   found = suggest.suggestions(survey, index)
-  if found.is_empty() { @add_line("  no common slip in one call explains this") }
+  if found.is_empty() { @add_line("  no correction to a single call was found") }
   for at, suggestion in found.first_items(top) {
     change = suggestion.correction
     @add_line("  {at + 1}. {@locate(change.place())}: {change.slip().description}")
