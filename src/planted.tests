@@ -14,6 +14,9 @@ type Typo =
   | drop(u8)
   | insert(u8, Digit)
   | lose_point
+  | move_point(u8)
+  | swap_degrees_and_minutes
+  | swap_minutes_and_seconds
   | flip_pole
   | flip_side
   | flip_both
@@ -91,6 +94,12 @@ fn with_typo(call: Str, typo: Typo) -> Text {
     :drop(choice) => _ = bytes.remove(places[Int(choice) % places.size])
     :insert(choice, digit) => bytes.insert(places[Int(choice) % places.size], '0' + u8(digit))
     :lose_point => return call.replace(".", "")
+    :move_point(choice) => {
+      _ = bytes.remove(bytes.size - 3)
+      bytes.insert(bytes.size - 1 - Int(choice) % 3, '.')
+    }
+    :swap_degrees_and_minutes => return "{call[..2]}{call[5..8]}{call[2..5]}{call[8..]}"
+    :swap_minutes_and_seconds => return "{call[..5]}{call[8..11]}{call[5..8]}{call[11..]}"
     :flip_pole => return exchanged(call, "N", "S")
     :flip_side => return exchanged(call, "E", "W")
     :flip_both => return exchanged(exchanged(call, "N", "S"), "E", "W")
@@ -172,5 +181,21 @@ test "so is a slip in any digit of any call of one pair of deeds" {
       typos: List<Typo> = [:swap(choice), :mistype(choice, 1), :drop(choice), :insert(choice, 2)]
       for typo in typos { check_planted(sound, victim, typo) }
     }
+  }
+}
+
+test "so is a slip of each other kind in any call" {
+  typo: Typo = each(
+    :lose_point,
+    :move_point(0),
+    :move_point(2),
+    :swap_degrees_and_minutes,
+    :swap_minutes_and_seconds,
+    :flip_pole,
+    :flip_side,
+    :flip_both,
+  )
+  for victim in 0..7 {
+    check_planted(sound_calls([310, 127, 480, 95, 266], 17), victim, typo)
   }
 }

@@ -1,3 +1,5 @@
+import scan
+import ./notation
 import ./samples { course_of }
 
 fn slip_between(typed: Str, meant: Str) -> Slip? {
@@ -13,7 +15,9 @@ test "each kind of slip is recognized" {
   expect slip_between(typed, "N 12-34-05 E 176.25") == :swapped_digits
   expect slip_between(typed, "N 12-34-50 E 172.65") == :swapped_digits
   expect slip_between(typed, "N 12-34-50 E 1762.5") == :moved_point
+  expect slip_between(typed, "N 12-34-50 E 176250") == :moved_point
   expect slip_between(typed, "N 12-50-34 E 176.25") == :swapped_parts
+  expect slip_between(typed, "N 34-12-50 E 176.25") == :swapped_parts
   expect slip_between(typed, "N 12-39-50 E 176.25") == :wrong_digit
   expect slip_between(typed, "N 12-34-50 E 16.25") == :extra_digit
   expect slip_between(typed, "N 12-34-50 E 1776.25") == :dropped_digit
@@ -39,3 +43,72 @@ test "a guess changes the letters, the angle or the distance, and only one of th
 }
 
 expect Slip.all.map(slip => slip.rank).is_sorted()
+
+// The model goes the other way: it makes each of README.md's slips in the text of a true call.
+
+// Each way to mistype the digits of one number.
+fn digit_slips(number: Str) -> List<Text> {
+  var found = List<Text>()
+  for at in 0..=number.size {
+    (before, rest) = (number[..at], number[at..])
+    for digit in 0..10 { found.push("{before}{digit}{rest}") }
+    if rest.is_empty() or rest.starts_with(".") { continue }
+    found.push("{before}{rest[1..]}")
+    for digit in 0..10 { found.push("{before}{digit}{rest[1..]}") }
+    if rest.size < 2 { continue }
+    var swapped = copy number.bytes
+    swapped.swap(at, if rest[1] == '.' { at + 2 } else { at + 1 })
+    found.push(swapped.utf8_lossy())
+  }
+
+  found
+}
+
+fn point_slips(number: Str) -> List<Text> {
+  bare = number.replace(".", "")
+  List.filled_by(bare.size + 1, at => "{bare[..at]}.{bare[at..]}")
+}
+
+// Each way to mistype a call of the form "N 12 34 56 E 78.90".
+fn mistypings(call: Str) -> List<Text> {
+  [pole, d, m, s, side, feet] = call.words().list() else panic("not a call")
+  var found: List<Text> = ["{pole} {m} {d} {s} {side} {feet}", "{pole} {d} {s} {m} {side} {feet}"]
+  for (a, b) in [("N", "E"), ("N", "W"), ("S", "E"), ("S", "W")] {
+    found.push("{a} {d} {m} {s} {b} {feet}")
+  }
+
+  for slip in digit_slips(d) { found.push("{pole} {slip} {m} {s} {side} {feet}") }
+  for slip in digit_slips(m) { found.push("{pole} {d} {slip} {s} {side} {feet}") }
+  for slip in digit_slips(s) { found.push("{pole} {d} {m} {slip} {side} {feet}") }
+  for slip in digit_slips(feet) + point_slips(feet) {
+    found.push("{pole} {d} {m} {s} {side} {slip}")
+  }
+
+  found
+}
+
+fn is_same_line(one: Course, other: Course) -> Bool {
+  one.bearing.azimuth() == other.bearing.azimuth() and one.distance == other.distance
+}
+
+// The slips in a call that can be read, and that no guess undoes.
+fn missed_slips(call: Str) -> List<Text> {
+  meant = course_of(call)
+  mistypings(call).filter(text => {
+    var line = scan.new(text)
+    typed = (notation.read_course(edit line) catch _ { none }) else return false
+    not is_same_line(typed, meant)
+      and not guesses(typed).any(guess => is_same_line(guess.course, meant))
+  })
+}
+
+test "every slip in a call is undone by a guess" {
+  call = each(
+    "N 12 34 56 E 176.25",
+    "S 89 59 07 W 9876.543",
+    "S 00 00 00 E 0.125",
+    "N 90 00 00 W 60",
+    "N 05 40 09 W 1234",
+  )
+  expect missed_slips(call) == []
+}
