@@ -10,6 +10,11 @@ pub type Angle = Int where 0 <= it <= right_angle
 // Thousandths of a foot. The limit is about the distance around the earth.
 pub type Distance = Int where 1 <= it < 100_000_000_000
 
+// How many zeros were typed in front of a distance. The one in 05.25 may be all that's left of
+// 105.25, so the search for slips needs it. More than eight say nothing more.
+pub const most_padding = 8
+pub type Padding = Int where 0 <= it <= most_padding
+
 pub table Pole | letter: Str | sign: Int {
   north        | "N"         | 1
   south        | "S"         | -1

@@ -2,7 +2,7 @@
 import decimal
 import scan { Scanner }
 import ./area
-import ./course { Angle, Bearing, Course, Distance, Pole, Side }
+import ./course { Angle, Bearing, Course, Distance, Padding, Pole, Side }
 
 // What's wrong with a line, and at which of its bytes.
 pub data Misread { at: Size, message: Text }
@@ -116,11 +116,22 @@ fn read_distance(edit line: Scanner) -> Distance {
   distance
 }
 
+// The zero in 0.25 isn't padding.
+fn padding_of(number: Str) -> Padding {
+  whole = number.cut('.').0
+  zeros = whole.bytes.find_where(digit => digit != '0') else max(whole.size - 1, 0)
+  min(zeros, course.most_padding)
+}
+
+pub data Written { course: Course, padding: Padding }
+
 // Returns none, and consumes nothing, if what comes next doesn't begin like a course.
-pub fn read_course(edit line: Scanner) -> Course? {
+pub fn read_course(edit line: Scanner) -> Written? {
   bearing = try read_bearing(edit line)
   _ = line.eat_token(",")
-  Course { bearing, distance: read_distance(edit line) }
+  var ahead = copy line
+  padding = padding_of(eat_number(edit ahead))
+  Written { course: Course { bearing, distance: read_distance(edit line) }, padding }
 }
 
 fn eat_area_unit(edit line: Scanner) -> area.Unit? {

@@ -2,7 +2,7 @@
 fn reread(text: Str) -> Text {
   var line = scan.new(text)
   found = read_course(edit line) catch e { return "{e.at}: {e.message}" }
-  if found is some(read) { "{read}{line.rest}" } else { "no course" }
+  if found is some(read) { "{read.course}{line.rest}" } else { "no course" }
 }
 
 test "a course can be written in several ways" {
@@ -49,7 +49,7 @@ test "a distance that's out of range is refused" {
 test "a course reads back exactly as it was written" (written: Course) {
   text = "{written}"
   var line = scan.new(text)
-  expect read_course(edit line) == written
+  expect read_course(edit line)?.course == written
 }
 
 test "an area reads back exactly as it was written" (written: area.Stated) {

@@ -1,5 +1,5 @@
 // An outline is a list of legs, which are straight lines that are walked one after another.
-import ./course { Course, Offset }
+import ./course { Course, Offset, Padding }
 import ./deed { Place }
 
 pub data Leg {
@@ -7,6 +7,7 @@ pub data Leg {
   call: Place,                // The call in this parcel's description that the leg belongs to.
   source: Place,              // The call where the course is written, which may be a neighbor's.
   is_backward: Bool = false,  // Whether `course` is the reverse of what's written there.
+  padding: Padding = 0,       // Of the distance that's written there.
   from: Text? = none,         // The corners at its ends, if they have names.
   to: Text? = none,
 }

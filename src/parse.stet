@@ -3,7 +3,7 @@ import scan { Scanner }
 import unicode
 import ./deed { Call, Parcel, Place, Problem, Reference, StatedArea }
 import ./follow { Direction }
-import ./notation { Misread, eat_keyword, misread, next_offset }
+import ./notation { Misread, Written, eat_keyword, misread, next_offset }
 
 // These end a name, so they can't be part of one.
 const reserved_words: List<Text> = ["to", "from", "forward", "backward"]
@@ -80,10 +80,10 @@ fn Deeds.read_statement(edit self, edit line: Scanner, place: Place) {
   } else if eat_keyword(edit line, ["area"]) {
     if parcel.area is not none { fail Misread { at, message: "the area is already stated" } }
     parcel.area = StatedArea { place, figure: notation.read_area(edit line) }
-  } else if notation.read_course(edit line) is some(course) {
+  } else if notation.read_course(edit line) is some(Written { course, padding }) {
     var to: Text? = none
     if eat_keyword(edit line, ["to"]) { to = @corner_names.read_name(edit line, "corner") }
-    parcel.calls.push(Call { place, line: :written(course, to) })
+    parcel.calls.push(Call { place, line: :written(course, to), padding })
   } else if eat_keyword(edit line, ["along"]) {
     neighbor = @parcel_names.read_name(edit line, "parcel")
     direction = read_direction(edit line)

@@ -3,7 +3,7 @@
 // References are resolved a call at a time, and not a parcel at a time, so two deeds may each
 // follow the other, as long as every line is written out somewhere.
 import graph
-import ./deed { Parcel, Place, Problem, Reference }
+import ./deed { Call, Parcel, Place, Problem, Reference }
 import ./follow
 import ./outline { Leg }
 
@@ -63,7 +63,8 @@ fn Tracing.of(parcel: Parcel) -> Tracing {
     match call.line {
       :written(course, _) => {
         (from, to) = (starts[at], starts[(at + 1) % count])
-        tracing.legs.push(Leg { course, call: call.place, source: call.place, from, to })
+        Call { place, padding, .. } = call
+        tracing.legs.push(Leg { course, call: place, source: place, padding, from, to })
       }
       :along(reference) => tracing.unresolved.push(Unresolved { place: call.place, reference })
     }

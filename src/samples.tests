@@ -8,7 +8,7 @@ import ./parse { Deeds }
 
 pub fn course_of(text: Str) -> Course {
   var line = scan.new(text)
-  notation.read_course(edit line) else panic("not a course")
+  notation.read_course(edit line)?.course else panic("not a course")
 }
 
 // Makes legs from courses that are separated by semicolons, as if they were on lines 1, 2, 3 and so

@@ -3,7 +3,7 @@ import ./notation
 import ./samples { course_of }
 
 fn slip_between(typed: Str, meant: Str) -> Slip? {
-  guesses(course_of(typed)).first_where(guess => guess.course == course_of(meant))?.slip
+  guesses(course_of(typed), 0).first_where(guess => guess.course == course_of(meant))?.slip
 }
 
 test "each kind of slip is recognized" {
@@ -30,8 +30,9 @@ expect slip_between("N 0 E 5", "N 0 W 5") is none
 
 test "a guess changes the letters, the angle or the distance, and only one of them" (
   typed: Course,
+  padding: Padding,
 ) {
-  for guess in guesses(typed) {
+  for guess in guesses(typed, padding) {
     (was, now) = (typed.bearing, guess.course.bearing)
     changes = [
       (was.pole, was.side) != (now.pole, now.side),
@@ -97,8 +98,8 @@ fn missed_slips(call: Str) -> List<Text> {
   mistypings(call).filter(text => {
     var line = scan.new(text)
     typed = (notation.read_course(edit line) catch _ { none }) else return false
-    not is_same_line(typed, meant)
-      and not guesses(typed).any(guess => is_same_line(guess.course, meant))
+    not is_same_line(typed.course, meant)
+      and not guesses(typed.course, typed.padding).any(guess => is_same_line(guess.course, meant))
   })
 }
 
@@ -109,6 +110,9 @@ test "every slip in a call is undone by a guess" {
     "S 00 00 00 E 0.125",
     "N 90 00 00 W 60",
     "N 05 40 09 W 1234",
+    "N 10 00 00 E 105.25",
+    "N 10 00 00 E 3000.007",
+    "N 10 00 00 E 10000002",
   )
   expect missed_slips(call) == []
 }

@@ -48,6 +48,12 @@ test "a correction that closes two parcels comes first for both, as it's written
   expect suggestions(survey_of(lot + follower(105)), 1)[0].also_closes == [0]
 }
 
+test "a zero that a slip left in front of a distance is kept, even for a follower" {
+  text =
+    lot.replace("105", "105.25").replace("150", "05.25") + follower(105).replace("105", "105.25")
+  expect suggested(text, each(0, 1))[0] == "4: S 10°00'00\" W 105.25"
+}
+
 test "a correction that would open a neighbor isn't suggested" {
   expect suggested(lot + follower(150), 0) == [lengthen]
 }
