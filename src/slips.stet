@@ -88,8 +88,11 @@ fn with_number_retyped(
 
 fn with_point_moved(typed: Course) -> List<Course> {
   var distances = List<Int>()
-  for factor in [10, 100, 1000] {
-    distances.push(typed.distance * factor)
+
+  // Zeros may follow the third decimal, so the point can be anywhere: 1.250000 for 12500.00.
+  for places in 1..=10 {
+    factor = 10.pow(places)
+    if typed.distance.checked_mul(factor) is some(larger) { distances.push(larger) }
     if typed.distance % factor == 0 { distances.push(typed.distance / factor) }
   }
 

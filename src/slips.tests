@@ -113,6 +113,18 @@ test "every slip in a call is undone by a guess" {
     "N 10 00 00 E 105.25",
     "N 10 00 00 E 3000.007",
     "N 10 00 00 E 10000002",
+    "N 10 00 00 E 12500.00",
+    "N 10 00 00 E 90000000.000",
   )
   expect missed_slips(call) == []
+}
+
+type Zeros = Int where 0 <= it <= 7
+
+test "so is every slip in a generated call" (meant: Course, zeros: Zeros) {
+  // Random distances seldom have a run of zeros, which is where a slip changes the most.
+  distance = max(meant.distance - meant.distance / 10 % 10.pow(zeros) * 10, 1)
+  Bearing { pole, side, .. } = meant.bearing
+  angle = meant.bearing.parts().map(part => part.zero_pad(2)).join(" ")
+  expect missed_slips("{pole.letter} {angle} {side.letter} {course.feet_text(distance)}") == []
 }
