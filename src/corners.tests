@@ -1,5 +1,8 @@
+import random
+import ./course { feet_text }
 import ./resolve
 import ./samples { parcels_of }
+import ./survey { Limits, Survey }
 
 // For each parcel, the corners that it's in dispute over, with a tolerance of 0.05 ft.
 fn disputes(text: Str) -> List<Text> {
@@ -68,4 +71,75 @@ test "gaps within the tolerance don't put a followed line in dispute" {
     along One backward from A to B
     """
   expect disputes(text) == ["", ""]
+}
+
+// The model tries every pair of corners of every pair of parcels, in whole thousandths of a foot.
+data Stake { name: Int, north: Int, east: Int }
+
+// The corners in the order that they're walked, and how far north of the first the walk ends.
+data Sketch { stakes: List<Stake>, gap: Int }
+
+// Each corner is near its true place, so whether two parcels agree is often a close call.
+fn random_sketch(edit rng: random.Rng) -> Sketch {
+  var stakes = List<Stake>()
+  for name in rng.sample([0, 1, 2, 3, 4, 5], rng.between(2, 5)) {
+    north = 10_000 * name + 10 * rng.between(-3, 3)
+    east = 7000 * name + 10 * rng.between(-2, 2)
+    stakes.push(Stake { name, north, east })
+  }
+
+  Sketch { stakes, gap: [0, 0, 0, 10, 20, 60][rng.below(6)] }
+}
+
+fn Sketch.text(self, name: Int) -> Text {
+  var text = "parcel {name}\n"
+  for at, from in @stakes {
+    to = @stakes[(at + 1) % @stakes.size]
+    north = to.north - from.north + if at == @stakes.size - 1 { @gap } else { 0 }
+    east = to.east - from.east
+    text += "due {if north > 0 { "north" } else { "south" }} {feet_text(north.abs())}\n"
+    text += "due {if east > 0 { "east" } else { "west" }} {feet_text(east.abs())} to {to.name}\n"
+  }
+
+  text
+}
+
+fn Sketch.line(self, from: Int, to: Int) -> (Int, Int)? {
+  start = try @stakes.first_where(stake => stake.name == from)
+  end = try @stakes.first_where(stake => stake.name == to)
+  (end.north - start.north, end.east - start.east)
+}
+
+fn Sketch.disputes(self, other: Sketch, from: Int, to: Int) -> Bool {
+  (some(ours), some(theirs)) = (@line(from, to), other.line(from, to)) else return false
+  squared = (ours.0 - theirs.0).pow(2) + (ours.1 - theirs.1).pow(2)
+  @gap <= 50 and other.gap <= 50 and 4 * squared > (2 * (50 + @gap + other.gap) + 1).pow(2)
+}
+
+fn Sketch.disagrees_with(self, other: Sketch) -> Bool {
+  @stakes.any(from => @stakes.any(to => @disputes(other, from.name, to.name)))
+}
+
+fn check_against_every_pair(sketches: [Sketch]) {
+  text = List.filled_by(sketches.size, at => sketches[at].text(at)).join("")
+  checked = Survey(parcels_of(text), Limits { tolerance: 50, area_margin_percent: 0.1 })
+  for index, sketch in sketches {
+    faults = checked.faults(index, checked.tracings[index].legs)
+    if faults.last() is some(:disagrees(found)) {
+      (from, to) = (found.from.to_int() else -1, found.to.to_int() else -1)
+      expect sketch.disputes(sketches[found.neighbor], from, to)
+      expect sketch.line(from, to) == (Int(found.ours.north / 1000), Int(found.ours.east / 1000))
+    } else {
+      expect not sketches.any(other => sketch.disagrees_with(other))
+    }
+  }
+}
+
+test "a parcel is in dispute just when some pair of corners is, with a neighbor that closes" {
+  for seed in 0..u64(2000) {
+    var rng = random.new(seed)
+    var sketches = List<Sketch>()
+    for _ in 0..rng.between(2, 4) { sketches.push(random_sketch(edit rng)) }
+    check_against_every_pair(sketches)
+  }
 }
