@@ -1,0 +1,148 @@
+// Types each printed correction into the text of the deeds, and checks all the parcels again.
+import random
+import ./outline { Tolerance }
+import ./report { Report }
+import ./samples { parcels_of }
+import ./subdivision { random_deeds }
+import ./survey { Limits, Survey }
+
+fn survey_of(lines: [Text], tolerance: Tolerance) -> Survey {
+  Survey(parcels_of(lines.join("\n")), Limits { tolerance, area_margin_percent: 0.1 })
+}
+
+fn is_resolved(checked: Survey, index: Size) -> Bool { checked.tracings[index].problems.is_empty() }
+
+fn is_closed(checked: Survey, index: Size) -> Bool {
+  is_resolved(checked, index)
+    and outline.closes(checked.tracings[index].legs, checked.limits.tolerance)
+}
+
+fn is_ok(checked: Survey, index: Size) -> Bool {
+  is_resolved(checked, index) and checked.faults(index, checked.tracings[index].legs).is_empty()
+}
+
+// A correction, as the report words it. `at` counts lines from 0.
+data Printed { at: Size, slip: Text, typed: Text, meant: Text, outcome: Text }
+
+fn Printed.is_reroute(self) -> Bool { @typed == "forward" or @typed == "backward" }
+
+// The corrections under each parcel.
+fn printed_corrections(checked: Survey) -> List<List<Printed>> {
+  var report = Report(["deeds"])
+  report.add_survey(checked, 1_000_000)
+  var found = List.filled(checked.parcels.size, List<Printed>()), index = 0
+  lines = report.text.lines()
+  for row, line in lines {
+    if line.starts_with("deeds:") {
+      name = line.split_text(": ").list()[1]
+      index = checked.parcels.find_where(parcel => parcel.name == name) else panic("no such lot")
+    }
+
+    change = line.strip_prefix("     change ") else continue
+    [_, number, slip] = lines[row - 1].split(':').list() else panic("no line number")
+    [typed, meant] = change.cut_text(" along ").0.split_text(" to ").list() else panic("no change")
+    at = (number.to_int() else panic("not a number")) - 1
+    found[index].push(Printed { at, slip: slip.trim(), typed, meant, outcome: lines[row + 1] })
+  }
+
+  found
+}
+
+fn typed_in(lines: [Text], at: Size, typed: Str, meant: Str) -> List<Text> {
+  var changed = copy lines
+  changed[at] = lines[at].replace(typed, meant)
+  changed
+}
+
+fn check_correction(lines: [Text], before: Survey, index: Size, printed: Printed) {
+  expect lines[printed.at].contains(printed.typed)
+  changed = typed_in(lines, printed.at, printed.typed, printed.meant)
+  after = survey_of(changed, before.limits.tolerance)
+  expect is_closed(after, index)
+  if is_closed(before, index) {
+    // A neighbor that had no closed outline until now couldn't be compared with.
+    for fault in after.faults(index, after.tracings[index].legs) {
+      expect fault is :disagrees(dispute) and not is_closed(before, dispute.neighbor)
+    }
+  }
+
+  for other, parcel in before.parcels {
+    if other == index or not is_resolved(before, other) { continue }
+    if is_closed(before, other) {
+      expect is_closed(after, other)
+      if printed.is_reroute() {
+        expect after.tracings[other].legs == before.tracings[other].legs
+      }
+    }
+
+    expect printed.outcome.contains("also closes {parcel.name}")
+      == (is_closed(after, other) and not is_closed(before, other))
+  }
+}
+
+// Returns the corrections that were tried.
+fn check_corrections(lines: [Text], tolerance: Tolerance) -> List<Printed> {
+  before = survey_of(lines, tolerance)
+  corrections = printed_corrections(before)
+  for index, list in corrections {
+    for printed in list { check_correction(lines, before, index, printed) }
+  }
+
+  corrections.flat_map(list => list)
+}
+
+test "lots that were typed without a slip are all ok" (seed: u64) {
+  var rng = random.new(seed)
+  checked = survey_of(random_deeds(edit rng, 0.0), 100)
+  for index in 0..checked.parcels.size { expect is_ok(checked, index) }
+}
+
+test "a correction that's typed in closes its outline, and opens no other" {
+  set_time_limit(120s)
+  var tried = List<Printed>()
+  for seed in 0..u64(1500) {
+    var rng = random.new(seed)
+    tried += check_corrections(random_deeds(edit rng, 0.08), [8, 50][rng.below(2)])
+  }
+
+  // These show that the generator still reaches each kind.
+  expect tried.count(printed => printed.typed == "forward") >= 10
+  expect tried.count(printed => printed.typed == "backward") >= 10
+  expect tried.count(printed => printed.outcome.contains("also closes")) >= 10
+}
+
+// Yard goes the long way around Base, and so has the wrong area.
+const yard = """
+  parcel Base
+  due north 100 to B
+  due east 50 to C
+  due south 100 to D
+  due west 50 to A
+  parcel Yard
+  area 1,000 sq ft
+  begin at E
+  due south 100 to F
+  due west 10
+  along Base forward from D to C
+  due east 10
+  """
+
+fn reroutes(text: Str) -> List<Size> {
+  check_corrections(text.lines().map(line => "{line}"), 50)
+    .filter(printed => printed.is_reroute())
+    .map(printed => printed.at + 1)
+}
+
+expect reroutes(yard) == [11]
+
+test "a call is left alone if a follower only comes to it after another" {
+  follower = "parcel Tail\nalong Yard forward from F to A\ndue south 5\ndue east 60\ndue north 5"
+  expect reroutes("{yard}\n{follower}") == []
+}
+
+test "a call isn't rerouted through a corner that the outline already has" {
+  // Backward from D to C now passes M, which is also what Yard calls its second corner.
+  text = yard.replace("due south 100 to D", "due south 40 to M\ndue south 60 to D")
+  expect reroutes(text) == [12]
+  expect reroutes(text.replace("to F", "to M")) == []
+}
