@@ -1,6 +1,6 @@
 // Changes to a single call, and what they do to an outline.
 import ./course { Course }
-import ./deed { Place, Reference }
+import ./deed { Parcel, Place, Reference }
 import ./follow
 import ./outline { Leg, Tolerance }
 import ./resolve { Tracing }
@@ -71,6 +71,18 @@ pub fn Rerouting.apply(self, legs: [Leg]) -> List<Leg> {
   }
 
   changed
+}
+
+// The deeds as they'd be with the change typed in.
+pub fn Rerouting.typed_into(self, take parcels: List<Parcel>) -> List<Parcel> {
+  swapped = Reference { ..@typed, direction: @typed.direction.opposite() }
+  for edit parcel in parcels {
+    for edit call in parcel.calls {
+      if call.place == @call { call.line = :along(swapped) }
+    }
+  }
+
+  parcels
 }
 
 fn repeats_a_corner(legs: [Leg]) -> Bool {

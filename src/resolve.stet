@@ -24,6 +24,12 @@ pub type Tracing {
   unresolved: List<Unresolved> = [],
 }
 
+// Whether a parcel that has problems passes on another's lines. If two of its calls come to the
+// same corner, the later one to be resolved is refused, so a change elsewhere can take those away.
+pub fn Tracing.lends_in_doubt(self) -> Bool {
+  not @problems.is_empty() and @followed.any(call => @lent.has(call.place))
+}
+
 fn Tracing.complain(edit self, place: Place, message: Str) {
   @problems.push(Problem { place, message })
 }

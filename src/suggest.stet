@@ -1,6 +1,7 @@
 // Finds the corrections that would close an outline, and ranks them.
-import ./correction { Correction, Retyping }
+import ./correction { Correction, Rerouting, Retyping }
 import ./outline { Leg }
+import ./resolve { Tracing }
 import ./survey { Fault, Survey }
 
 pub data Suggestion {
@@ -46,6 +47,23 @@ fn effect_on_neighbors(survey: Survey, index: Size, change: Retyping) -> List<Si
   closed
 }
 
+fn is_closed(tracing: Tracing, survey: Survey) -> Bool {
+  tracing.problems.is_empty() and outline.closes(tracing.legs, survey.limits.tolerance)
+}
+
+// Whether a parcel would close with a rerouting typed in, and so would each one that closes now.
+// Nobody follows the call, so that's only in doubt if lines come by way of a parcel that has
+// problems. That's rare, and then all the deeds are resolved again.
+fn survives_resolving(survey: Survey, index: Size, change: Rerouting) -> Bool {
+  if not survey.has_doubtful_loans { return true }
+  for other, after in resolve.resolve(change.typed_into(survey.parcels)) {
+    has_to_close = other == index or is_closed(survey.tracings[other], survey)
+    if has_to_close and not is_closed(after, survey) { return false }
+  }
+
+  true
+}
+
 // Walks the whole corrected outline, so nothing is suggested on the search's word alone.
 fn judge(survey: Survey, index: Size, change: Correction) -> Suggestion? {
   claim if result is some(found) {
@@ -86,6 +104,9 @@ pub fn suggestions(survey: Survey, index: Size) -> List<Suggestion> {
     found.retain(each => each.faults.is_empty())
   }
 
+  found.retain(
+    each => each.correction is not :reroute(change) or survives_resolving(survey, index, change)
+  )
   found.sort_by(each => each.rank())
   found
 }

@@ -23,6 +23,7 @@ pub type Survey {
   pub readonly limits: Limits,
   atlas: Atlas,
   pub readonly users: Users,
+  pub readonly has_doubtful_loans: Bool,  // Whether any tracing `lends_in_doubt`.
 }
   claim @users.covers(@tracings)
 
@@ -36,7 +37,8 @@ pub fn Survey.new(take parcels: List<Parcel>, limits: Limits) -> Survey {
   }
 
   users = Users.of(tracings)
-  Survey { parcels, tracings, limits, atlas, users }
+  has_doubtful_loans = tracings.any(tracing => tracing.lends_in_doubt())
+  Survey { parcels, tracings, limits, atlas, users, has_doubtful_loans }
 }
 
 // What it means for legs to be a sound outline for a parcel.

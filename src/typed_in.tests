@@ -146,3 +146,17 @@ test "a call isn't rerouted through a corner that the outline already has" {
   expect reroutes(text) == [12]
   expect reroutes(text.replace("to F", "to M")) == []
 }
+
+// Twice has only one call resolved, until Yard is rerouted through M. Then both come to N, so one
+// is refused, and it may be the one that Shed follows.
+test "a call isn't rerouted if that would take a line from a parcel at second hand" {
+  split = "due south 40 to M\ndue south 20 to N\ndue south 40 to D"
+  text = yard.replace("due south 100 to D", split)
+    + "\nparcel Twice\nalong Yard forward from D to M\nalong Base forward from M to D"
+  shed = "\nparcel Shed\nalong Twice forward from M to N\ndue east 5\ndue north 20\ndue west 5"
+  expect reroutes(text) == [13]
+  expect reroutes(text + shed) == []
+
+  // With a corner between them, the two calls no longer meet.
+  expect reroutes(text.replace("from D to M", "from D to N\ndue north 20") + shed) == [13]
+}
