@@ -24,5 +24,5 @@
 - For crossings and area, the last line is taken to end exactly at the beginning. Lines within 0.0005 ft of each other touch, which counts as crossing, and so does doubling back.
 - An area also matches if it rounds to the stated figure. Acres are read to at least two decimals, so 1 acre means 1.00.
 - Two closed outlines that name the same two corners must agree on the line between them, within the tolerance plus their own two gaps. Otherwise both fail, and each names one neighbor that it disagrees with. Outlines aren't checked for overlapping each other.
-- An outline that closes but fails another check only gets corrections that mend everything, and a changed bearing or distance has to narrow its gap too.
-- Swapping forward and backward is only suggested for an outline that closes, and not for a call that a third parcel follows.
+- An outline that closes but fails another check only gets corrections that mend everything, and a changed bearing or distance has to narrow its gap too. A neighbor that only closes or resolves after the correction isn't compared with it until then.
+- Swapping forward and backward is suggested if the outline or the neighbor that it follows closes, and not for a call that a third parcel follows.

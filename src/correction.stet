@@ -52,7 +52,7 @@ pub fn retypings(legs: [Leg], tolerance: Tolerance) -> List<Retyping> {
 }
 
 // The other way around a neighbor, for the call at `call`, and the legs that it would give.
-pub data Rerouting { call: Place, typed: Reference, stretch: List<Leg> }
+pub data Rerouting { call: Place, typed: Reference, neighbor: Size, stretch: List<Leg> }
 
 pub fn Rerouting.apply(self, legs: [Leg]) -> List<Leg> {
   claim result.filter(leg => leg.call != @call) == legs.filter(leg => leg.call != @call)
@@ -99,8 +99,9 @@ pub fn reroutings(tracings: [Tracing], index: Size) -> List<Rerouting> {
     typed = call.reference
     neighbor = tracings[call.neighbor].legs
     stretch = try follow.along(neighbor, typed.direction.opposite(), typed.from, typed.to)
-    change = Rerouting { call: call.place, typed, stretch }
-    if repeats_a_corner(change.apply(tracing.legs)) { none } else { change }
+    change = Rerouting { call: call.place, typed, neighbor: call.neighbor, stretch }
+    legs = change.apply(tracing.legs)
+    if legs.size < resolve.fewest_legs or repeats_a_corner(legs) { none } else { change }
   })
 }
 

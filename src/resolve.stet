@@ -7,6 +7,8 @@ import ./deed { Call, Parcel, Place, Problem, Reference }
 import ./follow
 import ./outline { Leg }
 
+pub const fewest_legs = 3
+
 // A call that follows a neighbor, and has no legs yet.
 data Unresolved { place: Place, reference: Reference, is_refused: Bool = false }
 
@@ -223,7 +225,7 @@ pub fn resolve(parcels: [Parcel]) -> List<Tracing> {
   resolver.advance_all()
   resolver.explain_the_rest()
   for index, edit tracing in resolver.tracings {
-    if tracing.problems.is_empty() and tracing.legs.size < 3 {
+    if tracing.problems.is_empty() and tracing.legs.size < fewest_legs {
       tracing.complain(parcels[index].place, "an outline needs at least three lines")
     }
 

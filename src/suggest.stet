@@ -95,15 +95,15 @@ pub fn suggestions(survey: Survey, index: Size) -> List<Suggestion> {
   var found = correction.retypings(legs, survey.limits.tolerance)
     .filter_map(change => judge(survey, index, :retype(change)))
 
-  if outline.closes(legs, survey.limits.tolerance) {
-    // Both ways around a neighbor end at the same corner, so the wrong one still closes.
-    found += correction.reroutings(survey.tracings, index)
-      .filter_map(change => judge(survey, index, :reroute(change)))
+  // The two ways around a neighbor differ only by its gap. So the wrong one usually still closes,
+  // and if the neighbor is open, it's the neighbor's own mistake that the other way would avoid.
+  closes = outline.closes(legs, survey.limits.tolerance)
+  found += correction.reroutings(survey.tracings, index)
+    .filter(change => closes or is_closed(survey.tracings[change.neighbor], survey))
+    .filter_map(change => judge(survey, index, :reroute(change)))
 
-    // As it closes already, a change explains nothing unless it mends the rest.
-    found.retain(each => each.faults.is_empty())
-  }
-
+  // If it closes already, a change explains nothing unless it mends the rest.
+  if closes { found.retain(each => each.faults.is_empty()) }
   found.retain(
     each => each.correction is not :reroute(change) or survives_resolving(survey, index, change)
   )

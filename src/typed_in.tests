@@ -2,7 +2,7 @@
 import random
 import ./outline { Tolerance }
 import ./report { Report }
-import ./samples { parcels_of }
+import ./samples { course_of, parcels_of }
 import ./subdivision { random_deeds }
 import ./survey { Limits, Survey }
 
@@ -80,12 +80,44 @@ fn check_correction(lines: [Text], before: Survey, index: Size, printed: Printed
   }
 }
 
+// Whether no other parcel, even one that has problems, loses any of its lines.
+fn leaves_others_alone(before: Survey, after: Survey, index: Size) -> Bool {
+  for other, tracing in before.tracings {
+    kept = after.tracings[other].legs
+    if other != index and not tracing.legs.all(leg => kept.has(leg)) { return false }
+  }
+
+  true
+}
+
+// Swaps the direction of each of a failed parcel's calls, and expects to be told of those that
+// help.
+fn check_no_swap_is_missed(lines: [Text], before: Survey, index: Size, printed: [Printed]) {
+  for call in before.tracings[index].followed {
+    (at, typed) = (call.place.line - 1, call.reference.direction)
+    changed = typed_in(lines, at, typed.name, typed.opposite().name)
+    after = survey_of(changed, before.limits.tolerance)
+    helps = if is_closed(before, index) {
+      is_ok(after, index)
+    } else {
+      is_closed(after, index) and is_closed(before, call.neighbor)
+    }
+
+    if helps and leaves_others_alone(before, after, index) {
+      expect printed.any(each => each.at == at)
+    }
+  }
+}
+
 // Returns the corrections that were tried.
 fn check_corrections(lines: [Text], tolerance: Tolerance) -> List<Printed> {
   before = survey_of(lines, tolerance)
   corrections = printed_corrections(before)
   for index, list in corrections {
     for printed in list { check_correction(lines, before, index, printed) }
+    if is_resolved(before, index) and not is_ok(before, index) {
+      check_no_swap_is_missed(lines, before, index, list)
+    }
   }
 
   corrections.flat_map(list => list)
@@ -127,13 +159,32 @@ const yard = """
   due east 10
   """
 
+// Spells a course as the report does, so that a correction can be typed over it.
+fn respelled(line: Str) -> Text {
+  if not line.starts_with("due ") { return line }
+  corner = line.cut_text(" to ").1.map(name => " to {name}") else ""
+  "{course_of(line)}{corner}"
+}
+
+// The lines where a change of direction is suggested.
 fn reroutes(text: Str) -> List<Size> {
-  check_corrections(text.lines().map(line => "{line}"), 50)
+  check_corrections(text.lines().map(line => respelled(line)), 50)
     .filter(printed => printed.is_reroute())
     .map(printed => printed.at + 1)
 }
 
 expect reroutes(yard) == [11]
+
+test "the wrong way is found when it adds a neighbor's small gap to the outline's own" {
+  text = yard.replace("north 100 to B", "north 100.04 to B").replace("100 to F", "99.97 to F")
+  expect not is_closed(survey_of([text], 50), 1)
+  expect reroutes(text) == [11]
+}
+
+test "but not if the other way would leave only two lines" {
+  base = yard.replace("north 100 to B", "north 100.04 to B").cut_text("parcel Yard").0
+  expect reroutes("{base}parcel Slit\nalong Base forward from D to C\ndue south 99.97") == []
+}
 
 test "a call is left alone if a follower only comes to it after another" {
   follower = "parcel Tail\nalong Yard forward from F to A\ndue south 5\ndue east 60\ndue north 5"
