@@ -59,8 +59,9 @@ corner in every parcel. Names may have several words, in any case, but not the w
 It tries a reversed direction (of a bearing, or around a neighbor), north for south, east for west,
 swapped digits, a misplaced decimal point, minutes swapped with degrees or seconds, and one wrong,
 extra or dropped digit. Corrections that leave nothing else wrong come first, then those that also
-close a neighbor, then the more telling kinds of slip, and then the smaller gaps. A correction is a
-lead to check against the original deed, since several may fit equally well.
+close a neighbor, then the more telling kinds of slip, and then the smaller gaps. Of those that leave
+something wrong, fewer faults come first, and a crossing last. A correction is a lead to check
+against the original deed, since several may fit equally well.
 
 ## What's proved, and what isn't
 

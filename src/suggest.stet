@@ -87,9 +87,29 @@ fn Suggestion.rank(self) -> (Bool, Int, Int, Int, Int) {
   (crosses, @faults.size, -@also_closes.size, @correction.slip().rank, @gap)
 }
 
+// README.md's order, in which each test only counts between corrections that tie on those before.
+spec fn is_better(one: Suggestion, other: Suggestion) -> Bool {
+  if one.faults.is_empty() != other.faults.is_empty() { return one.faults.is_empty() }
+  if leaves_a_crossing(one) != leaves_a_crossing(other) { return leaves_a_crossing(other) }
+  if one.faults.size != other.faults.size { return one.faults.size < other.faults.size }
+  if one.also_closes.size != other.also_closes.size {
+    return one.also_closes.size > other.also_closes.size
+  }
+
+  (ours, theirs) = (one.correction.slip().rank, other.correction.slip().rank)
+  if ours != theirs { ours < theirs } else { one.gap < other.gap }
+}
+
+spec fn leaves_a_crossing(suggestion: Suggestion) -> Bool {
+  any fault in suggestion.faults { fault is :crosses(_) }
+}
+
 // The corrections for a parcel that has faults, best first. Ties are in the outline's order.
 pub fn suggestions(survey: Survey, index: Size) -> List<Suggestion> {
   claim every found in result { is_safe(survey, index, found.correction) }
+  claim every later in 0..result.size {
+    every earlier in 0..later { not is_better(result[later], result[earlier]) }
+  }
 
   legs = survey.tracings[index].legs
   var found = correction.retypings(legs, survey.limits.tolerance)

@@ -48,6 +48,28 @@ test "a correction that closes two parcels comes first for both, as it's written
   expect suggestions(survey_of(lot + follower(105)), 1)[0].also_closes == [0]
 }
 
+// This closes if 12 is 21, by swapped digits, or if 19 is 10, which is a less telling slip.
+const uneven = """
+  parcel Lot
+  N 10 E 12 to B
+  S 80 E 60 to C
+  S 10 W 19 to M
+  S 10 W 2 to D
+  N 80 W 60 to A
+
+  """
+
+const by_swap = "2: N 10°00'00\" E 21.00"
+const by_digit = "4: S 10°00'00\" W 10.00"
+
+expect suggested(uneven, 0) == [by_swap, by_digit]
+
+test "closing a neighbor counts for more than the kind of slip, and the area for more still" {
+  next = "parcel Next\nalong Lot backward from M to C\nS 80 E 9\nS 10 W 10\nN 80 W 9"
+  expect suggested(uneven + next, 0) == [by_digit, by_swap]
+  expect suggested("{uneven}area 1,260 sq ft\n{next}", 0) == [by_swap, by_digit]
+}
+
 test "a zero that a slip left in front of a distance is kept, even for a follower" {
   text =
     lot.replace("105", "105.25").replace("150", "05.25") + follower(105).replace("105", "105.25")

@@ -80,6 +80,22 @@ fn check_correction(lines: [Text], before: Survey, index: Size, printed: Printed
   }
 }
 
+// README.md's kinds of slip, from the most telling to the least.
+const kinds: List<List<Text>> = [
+  ["reversed direction", "east and west mixed up", "north and south mixed up"],
+  ["swapped digits", "misplaced decimal point", "swapped parts of the angle"],
+  ["one wrong digit"],
+  ["an extra digit", "a dropped digit"],
+]
+
+// What README.md says that corrections are ordered by, as it's printed.
+fn Printed.standing(self) -> (Bool, Int, Int, Int, F64) {
+  kind = kinds.find_where(names => names.has(@slip)) else panic("an unknown slip")
+  gap = @outcome.words().get(2)?.to_float() else 0.0
+  crosses = @outcome.contains("but crosses")
+  (crosses, @outcome.count(", but "), -@outcome.count("also closes"), kind, gap)
+}
+
 // Whether no other parcel, even one that has problems, loses any of its lines.
 fn leaves_others_alone(before: Survey, after: Survey, index: Size) -> Bool {
   for other, tracing in before.tracings {
@@ -114,6 +130,7 @@ fn check_corrections(lines: [Text], tolerance: Tolerance) -> List<Printed> {
   before = survey_of(lines, tolerance)
   corrections = printed_corrections(before)
   for index, list in corrections {
+    expect list.map(printed => printed.standing()).is_sorted()
     for printed in list { check_correction(lines, before, index, printed) }
     if is_resolved(before, index) and not is_ok(before, index) {
       check_no_swap_is_missed(lines, before, index, list)
