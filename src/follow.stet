@@ -42,14 +42,40 @@ fn reversed(legs: [Leg]) -> List<Leg> {
   List.filled_by(legs.size, at => turned_around(legs[legs.size - 1 - at]))
 }
 
+// Whether each leg starts at the corner where the one before it ends.
+pub spec fn is_unbroken(legs: [Leg]) -> Bool {
+  every at in 1..legs.size { legs[at - 1].to == legs[at].from }
+}
+
+pub spec fn leads(legs: [Leg], from: Str, to: Str) -> Bool {
+  legs.size > 0 and legs[0].from == from and legs[legs.size - 1].to == to and is_unbroken(legs)
+}
+
+// Whether a run has an outline's legs from `first` on, in order, and goes around at most once.
+spec fn is_run_of(run: [Leg], legs: [Leg], first: Int) -> Bool {
+  0 <= first < legs.size
+    and run.size <= legs.size
+    and every at in 0..run.size { run[at] == legs[(first + at) % legs.size] }
+}
+
+// Whether an outline has no part missing.
+spec fn is_whole(legs: [Leg]) -> Bool {
+  legs.size > 0 and is_unbroken(legs) and legs[legs.size - 1].to == legs[0].from
+}
+
 // The legs from one corner to another, going on past the beginning if need be.
 fn stretch(legs: [Leg], from: Str, to: Str) -> List<Leg>? {
+  claim if result is some(run) { leads(run, from, to) }
   claim if result is some(run) {
-    run.size > 0 and run[0].from == from and run[run.size - 1].to == to
+    legs.find_where(leg => leg.from == from) is some(first) and is_run_of(run, legs, first)
   }
 
   claim if result is some(run) {
     every leg in run { legs.has(leg) }
+  }
+
+  claim if is_whole(legs) and legs.any(leg => leg.from == from) and legs.any(leg => leg.to == to) {
+    result is not none
   }
 
   first = try legs.find_where(leg => leg.from == from)
@@ -65,6 +91,9 @@ fn stretch(legs: [Leg], from: Str, to: Str) -> List<Leg>? {
 // Returns none if the neighbor lacks a corner, or if a part of the way between them is missing
 // because it hasn't been resolved yet.
 pub fn along(neighbor: [Leg], direction: Direction, from: Str, to: Str) -> List<Leg>? {
+  claim if result is some(run) { leads(run, from, to) }
+  claim if direction == :forward { result == stretch(neighbor, from, to) }
+
   match direction {
     :forward => stretch(neighbor, from, to)
     :backward => reversed(try stretch(neighbor, to, from))

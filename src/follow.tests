@@ -38,3 +38,26 @@ test "a missing part isn't stepped over" {
   legs[1].to = "C"
   expect along(legs, :forward, "C", "B") is none
 }
+
+// The model steps from corner to corner. Corner n is where side n starts, which is n + 1 feet long.
+test "every way around an outline has each side that's passed, once and in order" {
+  for count in 1..=7 {
+    var legs = legs_of(List.filled_by(count, at => "N 5 E {at + 1}").join(";"))
+    for at, edit leg in legs {
+      leg.from = "{at}"
+      leg.to = "{(at + 1) % count}"
+    }
+
+    for from in 0..count {
+      for steps in 1..=count {
+        ahead = along(legs, :forward, "{from}", "{(from + steps) % count}")
+        expect ahead == List.filled_by(steps, step => legs[(from + step) % count])
+        behind = along(legs, :backward, "{from}", "{(from - steps).floor_mod(count)}") else []
+        expect behind.map(leg => "{leg.course}") == List.filled_by(
+          steps,
+          step => "S 05°00'00\" W {(from - step - 1).floor_mod(count) + 1}.00",
+        )
+      }
+    }
+  }
+}
