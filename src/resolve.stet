@@ -2,6 +2,8 @@
 //
 // References are resolved a call at a time, and not a parcel at a time, so two deeds may each
 // follow the other, as long as every line is written out somewhere.
+part resolve_lemmas
+
 import graph
 import ./deed { Call, Parcel, Place, Problem, Reference }
 import ./follow
@@ -15,6 +17,62 @@ data Unresolved { place: Place, reference: Reference, is_refused: Bool = false }
 // A call that has been resolved, and the position of the parcel that it follows.
 pub data Followed { place: Place, reference: Reference, neighbor: Size }
 
+spec fn legs_for(legs: [Leg], call: Place) -> [Leg] { legs.filter(leg => leg.call == call) }
+
+// Whether these are the right legs for one call.
+spec fn is_traced(call: Call, own: [Leg]) -> Bool {
+  match call.line {
+    :written(course, _) => {
+      own.size == 1
+        and own[0].course == course
+        and own[0].source == call.place
+        and not own[0].is_backward
+    }
+    :along(reference) => follow.leads(own, reference.from, reference.to)
+  }
+}
+
+// Whether every leg belongs to one of the calls, and they're in the order of the calls' lines.
+spec fn keeps_order(legs: [Leg], calls: [Call]) -> Bool {
+  (every leg in legs {
+    any call in calls { call.place == leg.call }
+  })
+    and every later in 0..legs.size {
+      every earlier in 0..later { legs[earlier].call.line <= legs[later].call.line }
+    }
+}
+
+// Whether an outline has each call once, in the order written, and nothing else.
+pub spec fn traces(legs: [Leg], calls: [Call]) -> Bool {
+  keeps_order(legs, calls) and every call in calls { is_traced(call, legs_for(legs, call.place)) }
+}
+
+// Whether each call either has its legs, or has none and is waiting for them.
+spec fn accounts_for(calls: [Call], legs: [Leg], waiting: [Unresolved]) -> Bool {
+  keeps_order(legs, calls)
+    and (every call in calls {
+      if any each in waiting { each.place == call.place } {
+        legs_for(legs, call.place).size == 0
+      } else {
+        is_traced(call, legs_for(legs, call.place))
+      }
+    })
+    and (every each in waiting {
+      not each.is_refused and any call in calls {
+        call.place == each.place and call.line == :along(each.reference)
+      }
+    })
+    and every later in 0..waiting.size {
+      every earlier in 0..later { waiting[earlier].place != waiting[later].place }
+    }
+}
+
+spec fn is_in_order(calls: [Call]) -> Bool {
+  every later in 0..calls.size {
+    every earlier in 0..later { calls[earlier].place.line < calls[later].place.line }
+  }
+}
+
 // The legs are only a whole outline if there are no problems. Legs and unresolved calls are both in
 // the order that they're written.
 pub type Tracing {
@@ -24,7 +82,11 @@ pub type Tracing {
   pub readonly lent: Set<Place> = Set(),  // The calls that other parcels follow.
   corners: Set<Text> = Set(),
   unresolved: List<Unresolved> = [],
+  calls: ProofOnly<List<Call>> = proof_only([]),
 }
+  claim if @problems.is_empty() {
+    is_in_order(@calls) and accounts_for(@calls, @legs, @unresolved)
+  }
 
 // Whether a parcel that has problems passes on another's lines. If two of its calls come to the
 // same corner, the later one to be resolved is refused, so a change elsewhere can take those away.
@@ -51,6 +113,12 @@ fn Tracing.name_corner(edit self, edit slot: Text?, name: Str, place: Place) {
 
 // Traces what a parcel writes out itself. If its corners' names conflict, it gets no legs at all.
 fn Tracing.of(parcel: Parcel) -> Tracing {
+  require every at in 1..parcel.calls.size {
+    parcel.calls[at - 1].place.line < parcel.calls[at].place.line
+  }
+
+  claim if result.problems.is_empty() { result.calls == parcel.calls }
+
   var tracing = Tracing {}
   count = parcel.calls.size
   if count == 0 { return tracing }
@@ -67,18 +135,28 @@ fn Tracing.of(parcel: Parcel) -> Tracing {
 
   if not tracing.problems.is_empty() { return tracing }
 
+  prove is_in_order(parcel.calls)
+  var legs = List<Leg>(), unresolved = List<Unresolved>()
   for at, call in parcel.calls {
+    invariant accounts_for(parcel.calls[..at], legs, unresolved)
+
     match call.line {
       :written(course, _) => {
         (from, to) = (starts[at], starts[(at + 1) % count])
         Call { place, padding, .. } = call
-        tracing.legs.push(Leg { course, call: place, source: place, padding, from, to })
+        leg = Leg { course, call: place, source: place, padding, from, to }
+        proof adding_a_leg(parcel.calls, at, legs, unresolved, leg)
+        legs.push(leg)
       }
-      :along(reference) => tracing.unresolved.push(Unresolved { place: call.place, reference })
+      :along(reference) => {
+        waiting = Unresolved { place: call.place, reference }
+        proof adding_a_reference(parcel.calls, at, legs, unresolved, waiting)
+        unresolved.push(waiting)
+      }
     }
   }
 
-  tracing
+  Tracing { ..tracing, legs, unresolved, calls: proof_only(parcel.calls) }
 }
 
 // The first corner inside a stretch that the outline already has. Refusing those keeps a name
@@ -91,14 +169,38 @@ fn Tracing.repeated_corner(self, stretch: [Leg]) -> Text? {
   none
 }
 
-fn Tracing.insert(edit self, call: Place, stretch: [Leg]) {
-  after = @legs.split_off(@legs.partition_point(leg => leg.call.line < call.line))
-  for leg in stretch {
-    if leg.from is some(name) { @corners.add(name) }
-    @legs.push(Leg { ..leg, call })
+// Gives the unresolved call at `at` its legs, which come from the parcel at `neighbor`.
+fn Tracing.settle(edit self, at: Size, neighbor: Size, stretch: [Leg]) {
+  require at < @unresolved.size
+  proved require follow.leads(stretch, @unresolved[at].reference.from, @unresolved[at].reference.to)
+  claim @calls == old @calls and @problems == old @problems
+
+  Unresolved { place, reference, .. } = @unresolved.remove(at)
+  @corners.extend(stretch.filter_map(leg => leg.from))
+  split = @legs.partition_point(leg => leg.call.line < place.line)
+  own = stretch.map(leg => Leg { ..leg, call: place })
+  prove follow.leads(own, reference.from, reference.to)
+  prove if @problems.is_empty() {
+    accounts_for(@calls, @legs[..split] + own + @legs[split..], @unresolved)
+  } by {
+    settling_a_reference(@calls, @legs, old @unresolved, at, split, own)
   }
 
+  after = @legs.split_off(split)
+  @legs.append(own)
   @legs.append(after)
+  @followed.push(Followed { place, reference, neighbor })
+}
+
+fn Tracing.refuse(edit self, at: Size, message: Str) {
+  @complain(@unresolved[at].place, message)
+  @unresolved[at].is_refused = true
+}
+
+fn Tracing.lend(edit self, stretch: [Leg]) {
+  claim every leg in stretch { @lent.has(leg.call) }
+
+  for leg in stretch { @lent.add(leg.call) }
 }
 
 // Which unresolved call is met first on the way forward from a corner.
@@ -113,39 +215,29 @@ fn Tracing.next_unresolved(self, corner: Str) -> Place {
 
 type Resolver { tracings: List<Tracing>, index_of: Map<Text, Size> }
 
-// Returns whether the call was resolved.
-fn Resolver.try_call(edit self, index: Size, edit call: Unresolved) -> Bool {
+// Returns whether a parcel's unresolved call at `at` was resolved.
+fn Resolver.try_call(edit self, index: Size, at: Size) -> Bool {
+  call = @tracings[index].unresolved[at]
   Reference { neighbor, direction, from, to } = call.reference
   other = @index_of.get(neighbor) else return false
   if call.is_refused or other == index { return false }
   stretch = follow.along(@tracings[other].legs, direction, from, to) else return false
   if @tracings[index].repeated_corner(stretch) is some(name) {
     message = "going {direction.name} along {neighbor} comes to {name} a second time"
-    @tracings[index].complain(call.place, message)
-    call.is_refused = true
+    @tracings[index].refuse(at, message)
     return false
   }
 
-  @tracings[index].insert(call.place, stretch)
-  @tracings[index].followed.push(Followed {
-    place: call.place,
-    reference: call.reference,
-    neighbor: other,
-  })
-
-  for leg in stretch { @tracings[other].lent.add(leg.call) }
+  @tracings[index].settle(at, other, stretch)
+  @tracings[other].lend(stretch)
   true
 }
 
 // Resolves those of a parcel's calls that can be so far, and returns whether there were any.
 fn Resolver.advance(edit self, index: Size) -> Bool {
-  var calls = replace(edit @tracings[index].unresolved, []), made_progress = false
-  for edit call in calls {
-    if @try_call(index, edit call) {
-      made_progress = true
-    } else {
-      @tracings[index].unresolved.push(call)
-    }
+  var at: Size = 0, made_progress = false
+  while at < @tracings[index].unresolved.size {
+    if @try_call(index, at) { made_progress = true } else { at += 1 }
   }
 
   made_progress
@@ -194,9 +286,18 @@ fn Resolver.obstacle(self, index: Size, reference: Reference) -> Obstacle {
 
 // Gives a problem to each call that's still unresolved and has none.
 fn Resolver.explain_the_rest(edit self) {
+  claim every tracing in @tracings {
+    tracing.unresolved.is_empty() or not tracing.problems.is_empty()
+  }
+
   var stuck = List<(Size, Unresolved, Obstacle)>(), needs = List<(Place, Place)>()
   for index, tracing in @tracings {
-    for call in tracing.unresolved {
+    invariant every done in 0..index { is_explained(@tracings[done], done, stuck) }
+
+    for at, call in tracing.unresolved {
+      invariant every done in 0..index { is_explained(@tracings[done], done, stuck) }
+      invariant at == 0 or is_explained(tracing, index, stuck)
+
       if call.is_refused { continue }
       obstacle = @obstacle(index, call.reference)
       if obstacle is :needs(other) { needs.push((call.place, other)) }
@@ -207,7 +308,9 @@ fn Resolver.explain_the_rest(edit self) {
   calls = Set.of(needs.flat_map(((call, other)) => [call, other])).keys()
   groups = graph.strongly_connected_components(calls, needs)
   in_a_circle = Set.of(groups.filter(group => group.size > 1).flat_map(group => group))
-  for (index, call, obstacle) in stuck {
+  for at, (index, call, obstacle) in stuck {
+    invariant every other, tracing in @tracings { is_explained(tracing, other, stuck[at..]) }
+
     @tracings[index].complain(call.place, match obstacle {
       :mistake(message) => message
       :needs(other) => {
@@ -220,6 +323,13 @@ fn Resolver.explain_the_rest(edit self) {
 
 // Returns a tracing for each parcel, in the same order.
 pub fn resolve(parcels: [Parcel]) -> List<Tracing> {
+  claim result.size == parcels.size
+  claim every index, tracing in result {
+    if tracing.problems.is_empty() {
+      tracing.legs.size >= 3 and traces(tracing.legs, parcels[index].calls)
+    }
+  }
+
   var resolver = Resolver { tracings: parcels.map(parcel => Tracing.of(parcel)), index_of: Map() }
   for index, parcel in parcels { resolver.index_of[parcel.name] = index }
   resolver.advance_all()

@@ -1,4 +1,6 @@
+import random
 import ./samples { parcels_of }
+import ./subdivision { random_deeds }
 
 // Each parcel's problems, or else its legs.
 fn traced(text: Str) -> List<Text> {
@@ -123,5 +125,27 @@ test "any tangle gives joined outlines or problems, in whatever order it's writt
     expect legs == in_reverse[index].legs
     expect Set.of(legs.map(leg => leg.call)).size == parcels[index].calls.size
     for at, leg in legs { expect leg.to == legs[(at + 1) % legs.size].from }
+  }
+}
+
+// A call may be resolved while its neighbor is still incomplete, so this looks again at the end.
+test "a reference has the legs that its neighbor ends up with, and no outline is broken" {
+  for seed in 0..u64(1500) {
+    var rng = random.new(seed)
+    tracings = resolve(parcels_of(random_deeds(edit rng, 0.08).join("\n")))
+    for tracing in tracings {
+      for Followed { place, reference, neighbor } in tracing.followed {
+        Reference { direction, from, to, .. } = reference
+        stretch = follow.along(tracings[neighbor].legs, direction, from, to) else []
+        expect tracing.legs.filter(leg => leg.call == place)
+          == stretch.map(leg => Leg { ..leg, call: place })
+        expect stretch.all(leg => tracings[neighbor].lent.has(leg.call))
+      }
+
+      if not tracing.problems.is_empty() { continue }
+      legs = tracing.legs
+      for at, leg in legs { expect leg.to == legs[(at + 1) % legs.size].from }
+      expect Set.of(legs.map(leg => leg.from)).size == legs.size
+    }
   }
 }
