@@ -36,6 +36,26 @@ fn read_deeds(files: [cli.File]) -> Deeds {
 }
 
 fn main() -> u8 {
+  // What's checked is all that was read, with the tolerance that was asked for.
+  claim before Survey.new(parcels, limits) {
+    (any read_deeds(_) returned deeds { deeds.problems.is_empty() and parcels == deeds.parcels })
+      and any cli.read<Options>(_, _, _, _, _) returned options {
+        limits.tolerance == options.tolerance.units
+      }
+  }
+
+  // Apart from a request such as --help, 0 and 1 are only given as the verdict on a survey.
+  claim if result <= 1 { cli.report called or Survey.new returned _ }
+  claim every Survey.new(_, _) returned checked {
+    result == 3 or result == if checked.failure_count() == 0 { 0 } else { 1 }
+  }
+
+  claim if result == 0 {
+    every Survey.new(_, _) returned checked {
+      every index in 0..checked.parcels.size { checked.passes(index) }
+    }
+  }
+
   options = cli.read<Options>("deedcheck") catch e { return cli.report(e) }
   deeds = read_deeds(options.files) catch e { return io.report(2, "deedcheck: {e}") }
   var report = Report(

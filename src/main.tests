@@ -1,5 +1,7 @@
 // These tests run the real main on a simulated machine.
+import random
 import server/scenarios { CommandResult, run_command, start_command }
+import ./subdivision { random_deeds }
 
 const square = """
   parcel Square
@@ -192,6 +194,25 @@ test "corners that don't fit together fail only their own parcel" with scenarios
     """
   with_tool(() => {
     expect run_command("", input: input) == CommandResult { exit_code: 1, stdout }
+  })
+}
+
+test "the count and the exit code agree with what's said of each parcel" (seed: u64)
+    with scenarios {
+  var rng = random.new(seed)
+  lines = random_deeds(edit rng, 0.04)
+  names = lines.filter_map(line => line.strip_prefix("parcel "))
+  with_tool(() => {
+    outcome = run_command("", input: lines.join("\n"))
+    var passed = 0
+    for name in names {
+      (findings, oks) = (outcome.stdout.count(": {name}: "), outcome.stdout.count(": {name}: ok: "))
+      expect findings >= 1 and (oks == 0 or findings == 1)
+      passed += oks
+    }
+
+    expect outcome.stdout.ends_with("parcels: {passed} ok, {names.size - passed} failed\n")
+    expect outcome.exit_code == if passed == names.size { 0 } else { 1 }
   })
 }
 

@@ -131,8 +131,22 @@ fn Report.add_suggestions(edit self, survey: Survey, index: Size, top: Size) {
   }
 }
 
+// This is the only place where a parcel is called ok.
+fn Report.add_pass(edit self, survey: Survey, index: Size) {
+  proved require survey.passes(index)
+
+  parcel = survey.parcels[index]
+  legs = survey.tracings[index].legs
+  summary = "ok: {describe_closure(legs)}, {describe_area(parcel, legs)}"
+  @add_finding(parcel.place, parcel.name, summary)
+}
+
 // Returns whether the parcel passes.
 fn Report.add_parcel(edit self, survey: Survey, index: Size, top: Size) -> Bool {
+  claim result == survey.passes(index)
+  claim Report.add_pass.calls.size == if result { 1 } else { 0 }
+  claim @failures == old @failures
+
   parcel = survey.parcels[index]
   tracing = survey.tracings[index]
   for problem in tracing.problems { @add_finding(problem.place, parcel.name, problem.message) }
@@ -145,15 +159,21 @@ fn Report.add_parcel(edit self, survey: Survey, index: Size, top: Size) -> Bool 
     return false
   }
 
-  summary = "ok: {describe_closure(tracing.legs)}, {describe_area(parcel, tracing.legs)}"
-  @add_finding(parcel.place, parcel.name, summary)
+  @add_pass(survey, index)
   true
 }
 
 // `top` is the most corrections to show for one parcel.
 pub fn Report.add_survey(edit self, survey: Survey, top: Size) {
+  claim @failures == old @failures + survey.failure_count()
+  claim (@failures == old @failures)
+    == every index in 0..survey.parcels.size { survey.passes(index) }
+
   count = survey.parcels.size
   for index in 0..count {
+    invariant @failures
+      == old @failures + range_list(0, index).count(done => not survey.passes(done))
+
     if not @add_parcel(survey, index, top) { @failures += 1 }
   }
 

@@ -26,8 +26,14 @@ pub type Survey {
   pub readonly has_doubtful_loans: Bool,  // Whether any tracing `lends_in_doubt`.
 }
   claim @users.covers(@tracings)
+  claim @tracings.size == @parcels.size
+  claim every index, tracing in @tracings {
+    if tracing.problems.is_empty() { resolve.traces(tracing.legs, @parcels[index].calls) }
+  }
 
 pub fn Survey.new(take parcels: List<Parcel>, limits: Limits) -> Survey {
+  claim result.parcels == parcels and identical(result.limits, limits)
+
   tracings = resolve.resolve(parcels)
   var atlas = Atlas()
   for index, tracing in tracings {
@@ -48,6 +54,18 @@ spec fn is_sound(legs: [Leg], parcel: Parcel, limits: Limits) -> Bool {
     and if parcel.area is some(stated) {
       stated.figure.matches(area.enclosed(legs), limits.area_margin_percent)
     }
+}
+
+// What it means for a parcel to pass: its calls make an outline that's sound and in no dispute.
+pub spec fn Survey.passes(self, index: Int) -> Bool {
+  0 <= index < @parcels.size
+    and @tracings[index].problems.is_empty()
+    and is_sound(@tracings[index].legs, @parcels[index], @limits)
+    and @atlas.disagreement(index, @tracings[index].legs, @limits.tolerance) is none
+}
+
+pub spec fn Survey.failure_count(self) -> Int {
+  range_list(0, @parcels.size).count(index => not @passes(index))
 }
 
 // The first thing that's wrong with an outline. One that's open has no shape to judge, and one that
