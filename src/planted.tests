@@ -47,6 +47,7 @@ fn movement(call: Str) -> (F64, F64)? {
 // Calls 0 to 4 go around the lot. The annex follows calls 1 and 0 backward, and adds calls 5 and 6.
 const lot_signs = [1.0, 1.0, 1.0, 1.0, 1.0, 0.0, 0.0]
 const annex_signs = [-1.0, -1.0, 0.0, 0.0, 0.0, 1.0, 1.0]
+const rerouted_annex_signs = [0.0, 0.0, 1.0, 1.0, 1.0, 1.0, 1.0]
 const call_lines = [3, 4, 5, 6, 7, 10, 11]
 
 fn deeds(calls: [Text]) -> Text {
@@ -108,13 +109,16 @@ fn with_typo(call: Str, typo: Typo) -> Text {
   bytes.into_text() else panic("it's ASCII")
 }
 
-// The calls as they'd be after each correction that's printed under a parcel.
+const reroute = "     change backward to forward along Lot"
+
+// The calls as they'd be after each new course that's printed under a parcel.
 fn corrected_versions(printed: Str, parcel: Str, calls: [Text]) -> List<List<Text>> {
   var versions = List<List<Text>>(), is_inside = false
   lines = printed.lines()
   for at, line in lines {
     if not line.starts_with(" ") { is_inside = line.contains(": {parcel}: ") }
     if not (is_inside and line.starts_with("     change ")) { continue }
+    if line == reroute { continue }
     number = lines[at - 1].split(':').get(1)?.to_int() else panic("no line number")
     new = line.cut_text(" to ").1 else panic("no new course")
     var version = copy calls
@@ -139,6 +143,7 @@ fn check_planted(sound: [Text], victim: Size, typo: Typo) {
   var report = Report(["deeds"])
   limits = Limits { tolerance: 50, area_margin_percent: 0.1 }
   report.add_survey(Survey(parcels_of(deeds(calls)), limits), 1_000_000)
+  if report.text.contains(reroute) { expect model_gap(calls, rerouted_annex_signs) < surely_open }
   for (parcel, signs) in [("Lot", lot_signs), ("Annex", annex_signs)] {
     versions = corrected_versions(report.text, parcel, calls)
     gap = model_gap(calls, signs)
@@ -198,4 +203,8 @@ test "so is a slip of each other kind in any call" {
   for victim in 0..7 {
     check_planted(sound_calls([310, 127, 480, 95, 266], 17), victim, typo)
   }
+}
+
+test "a slip that's too small to open the lot may open the annex" {
+  check_planted(sound_calls([55, 240, 40, 60, 50], 0), 0, :insert(9, 0))
 }
