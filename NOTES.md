@@ -17,7 +17,8 @@
 ## Other rules
 - If any line can't be read, all such lines are listed on standard error, and no parcel is checked. A parcel's name used twice, or minutes or seconds over 59, count as unreadable.
 - A corner or a reference that can't be resolved fails only its parcel, and those that need that part of it.
-- Files are UTF-8. A distance has up to three decimals, and is over 0 and under 100,000,000 feet. A comma may only separate thousands.
+- Files are UTF-8, and lines end with LF or CR LF. A line with another kind of break inside it, such as a lone CR, is unreadable.
+- A distance has up to three decimals, and is over 0 and under 100,000,000 feet. A comma may only separate thousands.
 - An outline needs three lines, and comes to each named corner once.
 - Following a neighbor also takes on the named corners along the way. Two parcels may follow each other, as long as each line is written out somewhere.
 - An open outline isn't checked for anything else, and one that crosses itself isn't checked for area. Only one crossing is reported.

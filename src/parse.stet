@@ -109,6 +109,10 @@ fn Deeds.read_line(edit self, text: Str, place: Place) {
   }
 }
 
+fn is_line_break(c: Char) -> Bool {
+  c is '\r' | '\u{b}' | '\u{c}' | '\u{85}' | '\u{2028}' | '\u{2029}'
+}
+
 // Adds a file's parcels, and a problem for each line that can't be read.
 pub fn Deeds.read_file(edit self, file: Size, contents: [u8]) {
   without_mark = contents.strip_prefix("\u{feff}") else contents
@@ -116,6 +120,14 @@ pub fn Deeds.read_file(edit self, file: Size, contents: [u8]) {
     place = Place { file, line: index + 1 }
     whole = bytes.utf8() else {
       @problems.push(Problem { place, message: "this line isn't UTF-8 text" })
+      continue
+    }
+
+    // An editor shows what follows as a new line, but it would pass for part of a name or a
+    // comment.
+    if unicode.trim(whole).chars.any(c => is_line_break(c)) {
+      message = "this line has a carriage return or another break inside it"
+      @problems.push(Problem { place, message })
       continue
     }
 

@@ -1,3 +1,4 @@
+import ./course { Course }
 import ./samples { course_of }
 
 fn read(files: [Str]) -> Deeds {
@@ -77,4 +78,82 @@ test "a line in another encoding is reported" {
     == [Problem { place: Place { file: 0, line: 2 }, message: "this line isn't UTF-8 text" }]
 }
 
+test "a line break of another kind can't hide a statement in a name or a comment" {
+  mark = each("\r", "\u{b}", "\u{c}", "\u{85}", "\u{2028}", "\u{2029}")
+  expect problems(["parcel 1\nN 1 E 5 {each("to oak", "// 1902")}{mark}area 5 acres"])
+    == ["2:0: this line has a carriage return or another break inside it"]
+}
+
+expect problems(["parcel 1\r\r\n\rN 1 E 5 // 1902\u{c}\r\n"]) == []
+
 test "any text can be read without a crash" (text: Text) { _ = read(["parcel 1\n{text}"]) }
+
+// Each is a line of a file. `stray` has something left over at its end.
+type Statement =
+  | heading
+  | beginning
+  | area
+  | course(Course, has_corner: Bool)
+  | reference(Direction)
+  | comment
+  | blank
+  | stray(Course)
+
+// Its numbers and names come from the line's number, so that no two lines say the same.
+fn Statement.text(self, number: Int) -> Text {
+  match self {
+    :heading => "parcel Lot {number}"
+    :beginning => "begin at pin {number}"
+    :area => "area {number} acres"
+    :course(written, has_corner) => "{written}{if has_corner { " to pin {number}" } else { "" }}"
+    :reference(direction) => "along Lot {number} {direction.name} from pin {number} to oak {number}"
+    :comment => "// N 1 E {number}"
+    :blank => " \t"
+    :stray(written) => "{written} {number}"
+  }
+}
+
+// Writes out again all that was read, each with the line of its parcel's heading.
+fn statements_in(deeds: Deeds) -> List<(Int, Text)> {
+  var found = List<(Int, Text)>()
+  for parcel in deeds.parcels {
+    var texts: List<Text> = ["parcel {parcel.name}"]
+    if parcel.beginning is some(name) { texts.push("begin at {name}") }
+    if parcel.area is some(stated) { texts.push("area {stated.figure}") }
+    for call in parcel.calls {
+      texts.push(match call.line {
+        :written(written, to) => "{written}{to.map(name => " to {name}") else ""}"
+        :along(way) => "along {way.neighbor} {way.direction.name} from {way.from} to {way.to}"
+      })
+    }
+
+    found += texts.map(text => (parcel.place.line, text))
+  }
+
+  found
+}
+
+type Statements = List<Statement> where it.size <= 30
+
+test "each line is kept as it was typed, under its own heading, or else reported" (
+  statements: Statements,
+) {
+  var lines: List<Text> = ["parcel First"]
+  for statement in statements { lines.push(statement.text(lines.size + 1)) }
+  deeds = read([lines.join("\n")])
+  var kept = statements_in(deeds), heading = 1
+  for at, statement in statements {
+    number = at + 2
+    is_reported = deeds.problems.any(problem => problem.place.line == number)
+    if statement is :heading { heading = number }
+    match statement {
+      :comment | :blank => expect not is_reported
+      :stray(_) => expect is_reported
+      :beginning | :area => expect is_reported != kept.has((heading, lines[at + 1]))
+      :heading | :course(_, _) | :reference(_) => {
+        expect not is_reported
+        _ = kept.remove(kept.find((heading, lines[at + 1])) else panic("line {number} is lost"))
+      }
+    }
+  }
+}
