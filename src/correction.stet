@@ -56,16 +56,22 @@ pub data Rerouting { call: Place, typed: Reference, neighbor: Size, stretch: Lis
 
 pub fn Rerouting.apply(self, legs: [Leg]) -> List<Leg> {
   claim result.filter(leg => leg.call != @call) == legs.filter(leg => leg.call != @call)
+  claim if legs.any(leg => leg.call == @call) {
+    result.filter(leg => leg.call == @call) == @stretch.map(leg => Leg { ..leg, call: @call })
+  }
 
   var changed = List<Leg>(), is_replaced = false
   for at, leg in legs {
     invariant changed.filter(each => each.call != @call)
       == legs[..at].filter(each => each.call != @call)
+    invariant is_replaced == legs[..at].any(each => each.call == @call)
+    invariant changed.filter(each => each.call == @call)
+      == if is_replaced { @stretch.map(new => Leg { ..new, call: @call }) } else { [] }
 
     if leg.call != @call {
       changed.push(leg)
     } else if not is_replaced {
-      for new in @stretch { changed.push(Leg { ..new, call: @call }) }
+      changed += @stretch.map(new => Leg { ..new, call: @call })
       is_replaced = true
     }
   }
