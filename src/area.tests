@@ -19,7 +19,7 @@ test "a tilted rectangle's area is its length times its width" (length: u8, widt
 test "the margin is a percentage of the stated area" {
   stated = Stated { digits: 10_000, places: 0, unit: :square_feet }
   expect stated.matches(each(9990.0, 10_010.0), 0.1)
-  expect not stated.matches(each(9989.9, 10_010.1), 0.1)
+  expect not stated.matches(each(9989.9, 9989.998, 10_010.002, 10_010.1), 0.1)
 }
 
 test "an area that rounds to the stated one matches" {

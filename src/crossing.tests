@@ -20,6 +20,18 @@ test "a strip a thousandth of a foot wide doesn't touch itself" {
   expect find(legs_of("N 33 E 500; S 57 E 0.001; S 33 W 500; N 57 W 0.001")) is none
 }
 
+// The west side leans east by a second of arc, so it's nearer to a notch that's further north.
+fn notched_at(north: Int) -> List<Leg> {
+  notch = "due west 9.999; due south 1; due east 9.999"
+  east_side = "due south {200 - north}; {notch}; due south {north - 1}"
+  legs_of("N 0-0-1 E 200; due east 9.999; {east_side}; due west 10")
+}
+
+test "lines touch at 0.00046 ft apart, and not at 0.00053 ft" {
+  expect find(notched_at(105)) is not none
+  expect find(notched_at(90)) is none
+}
+
 // The model walks on a grid, where an outline meets itself just if it comes to some point twice.
 table Heading | north: Int | east: Int {
   up          | 1          | 0

@@ -85,6 +85,9 @@ test "a correction that leaves a crossing comes last" {
   found = suggestions(survey_of(text), 0)
   expect found.map(each => each.correction.place().line) == [2, 4, 6]
   expect found[2].correction.slip() == :reversed and found[2].faults is [:crosses(_)]
+
+  // That's so even if each of the others leaves a fault too.
+  expect suggestions(survey_of("{text}\narea 1 sq ft"), 0)[2].faults is [:crosses(_)]
 }
 
 test "two slips get no suggestion" {
