@@ -138,6 +138,7 @@ fn Tracing.of(parcel: Parcel) -> Tracing {
   prove is_in_order(parcel.calls)
   var legs = List<Leg>(), unresolved = List<Unresolved>()
   for at, call in parcel.calls {
+    // This is where Tracing's claim comes from. After this, only `settle` has to keep it.
     invariant accounts_for(parcel.calls[..at], legs, unresolved)
 
     match call.line {
@@ -179,7 +180,6 @@ fn Tracing.settle(edit self, at: Size, neighbor: Size, stretch: [Leg]) {
   @corners.extend(stretch.filter_map(leg => leg.from))
   split = @legs.partition_point(leg => leg.call.line < place.line)
   own = stretch.map(leg => Leg { ..leg, call: place })
-  prove follow.leads(own, reference.from, reference.to)
   prove if @problems.is_empty() {
     accounts_for(@calls, @legs[..split] + own + @legs[split..], @unresolved)
   } by {
@@ -292,8 +292,6 @@ fn Resolver.explain_the_rest(edit self) {
 
   var stuck = List<(Size, Unresolved, Obstacle)>(), needs = List<(Place, Place)>()
   for index, tracing in @tracings {
-    invariant every done in 0..index { is_explained(@tracings[done], done, stuck) }
-
     for at, call in tracing.unresolved {
       invariant every done in 0..index { is_explained(@tracings[done], done, stuck) }
       invariant at == 0 or is_explained(tracing, index, stuck)

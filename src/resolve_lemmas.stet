@@ -14,12 +14,6 @@ proof fn adding_a_leg(calls: [Call], at: Int, legs: [Leg], waiting: [Unresolved]
   claim accounts_for(calls[..at + 1], legs + [leg], waiting)
 
   prove every each in legs { each.call.line < leg.call.line }
-  prove every each in waiting { each.place != leg.call }
-  prove legs_for(legs + [leg], leg.call) == [leg]
-  prove every call in calls[..at] {
-    legs_for(legs + [leg], call.place) == legs_for(legs, call.place)
-  }
-
   prove keeps_order(legs + [leg], calls[..at + 1])
 }
 
@@ -33,11 +27,6 @@ proof fn adding_a_reference(
   require 0 <= at < calls.size, is_in_order(calls), accounts_for(calls[..at], legs, waiting)
   require new.place == calls[at].place, calls[at].line == :along(new.reference), not new.is_refused
   claim accounts_for(calls[..at + 1], legs, waiting + [new])
-
-  prove every each in legs { each.call != new.place }
-  prove every each in waiting { each.place != new.place }
-  prove legs_for(legs, new.place).size == 0
-  prove keeps_order(legs, calls[..at + 1])
 }
 
 proof fn settling_a_reference(
@@ -66,12 +55,4 @@ proof fn settling_a_reference(
   } by {
     prove legs_for(own, call.place).size == 0
   }
-
-  prove keeps_order(joined, calls)
-  prove every call in calls {
-    if call.place == place { call.line == :along(waiting[at].reference) }
-  }
-
-  prove every each in waiting.without(at) { each.place != place }
-  prove every each in waiting { each.place == place or waiting.without(at).has(each) }
 }
