@@ -4,6 +4,7 @@
 - It gives no file format, units or default tolerance. They were chosen for American deeds, in feet.
 - It names two kinds of call, so there are no curves. A curve can be typed as its chord, which closes correctly but changes the area.
 - "Within the user's tolerance" is read as the tolerance for closing. A correction that closes an open outline but leaves another fault is still shown, lower down and with that fault, since the stated area may be wrong too.
+- Rule 6 and the last rule below differ in one case. If going the wrong way around a neighbor is all that keeps an outline open, and a third parcel follows that call, the swap is withheld even where that parcel would still close, since it would be moved. Should it be shown?
 
 ## Rules that must always hold
 1. An outline passes only if it ends within my tolerance of where it began, doesn't cross itself, and matches its stated area.
@@ -20,6 +21,7 @@
 - Files are UTF-8, and lines end with LF or CR LF. A line with another kind of break inside it, such as a lone CR, is unreadable.
 - A distance has up to three decimals, and is over 0 and under 100,000,000 feet. A comma may only separate thousands.
 - An outline needs three lines, and comes to each named corner once.
+- If two of a parcel's references pass the same corner, the later one to be resolved is refused. So the order of the deeds can decide which, and whether a parcel that follows one of them resolves.
 - Following a neighbor also takes on the named corners along the way. Two parcels may follow each other, as long as each line is written out somewhere.
 - An open outline isn't checked for anything else, and one that crosses itself isn't checked for area. Only one crossing is reported.
 - For crossings and area, the last line is taken to end exactly at the beginning. Lines within 0.0005 ft of each other touch, which counts as crossing, and so does doubling back.

@@ -66,23 +66,41 @@ against the original deed, since several may fit equally well.
 ## What's proved, and what isn't
 
 Proved:
+- A parcel is called ok exactly when it resolves and passes the checks for closing, crossing, area
+  and shared corners, and the count of failures is the number of the others. The last three checks
+  themselves are only tested, and so is the report's wording.
+- Parcels are only checked if the reader found no bad line, and with the tolerance that was asked
+  for. Unless the report is lost, the exit code is then 0 if they all pass, and 1 if any doesn't.
 - The test for closing passes exactly when the lines' movements add up to a gap that's within the
   tolerance, to the nearest thousandth of a foot. The trigonometry for one line is only tested.
 - Degrees, minutes and seconds are stored without loss. Reading them from text is only tested.
-- Following a neighbor backward gives the lines that forward gives, in the opposite order, each of
-  the same length and turned exactly 180°.
-- An outline has no faults exactly when it passes the checks for closing, crossing, area and shared
-  corners. The last three checks themselves are only tested.
-- A correction leaves the lines of every other call as they were.
+- A resolved outline has each of its calls once, in the order written, and nothing else. A written
+  call is one line, with its own course. One that follows a neighbor is an unbroken path between
+  its two corners. That the path comes from the right neighbor is only tested, and so is that
+  whatever can be resolved is.
+- Following an outline forward gives an unbroken run of its lines, in order, from one corner to the
+  other, and never fails if the outline is whole and has both. Backward gives the same lines in the
+  opposite order, each of the same length and turned exactly 180°.
+- A correction gives one call its new lines, and leaves those of every other call as they were.
+- Corrections are sorted in the order given above. What they're sorted by is only tested: the faults
+  that each leaves, the neighbors that it closes, its kind and its gap.
 
 Checked on every suggestion as the program runs, with a proof that none escapes the check:
 - The corrected outline closes within the tolerance.
-- A corrected bearing or distance opens no other outline that closed. That a change between forward
-  and backward leaves other parcels alone is only tested.
+- A corrected bearing or distance opens no other outline that closed.
 
-Only tested: reading files, resolving names and references, the ranking, and the report. Crossings
-are compared with walks on a grid. Slips are planted in generated deeds, and a separate model checks
-that the true call is suggested and that each printed correction works.
+Those two are about an outline's lines. That they still hold once the printed correction is typed
+into the text is only tested, and so is that a change between forward and backward opens no other.
+
+Only tested, on generated input:
+- Each line of a file is either kept as it was typed or reported.
+- Crossings and areas agree with exact arithmetic and with walks on a grid, and shared corners agree
+  with trying every pair.
+- The true call is among the corrections, for each kind of slip that's listed above. NOTES.md says
+  when a change between forward and backward is withheld.
+- Each printed correction is typed into the deeds, and all the parcels are checked again.
 
 20,000 ordinary lots take under a second. Ranking corrections for one very long outline is slower:
-up to about a second for 500 calls, and 20 seconds for 2,000.
+up to about a second for 500 calls, and 20 seconds for 2,000. If a parcel follows a line at second
+hand through one that can't be resolved, all the deeds are resolved again for each change of
+direction that would be suggested.
