@@ -47,7 +47,7 @@ fn main() -> u8 {
   // Apart from a request such as --help, 0 and 1 are only given as the verdict on a survey.
   claim if result <= 1 { cli.report called or Survey.new returned _ }
   claim every Survey.new(_, _) returned checked {
-    result == 3 or result == if checked.failure_count() == 0 { 0 } else { 1 }
+    result == if io.with_stdout failed _ { 3 } else if checked.failure_count() == 0 { 0 } else { 1 }
   }
 
   claim if result == 0 {
