@@ -228,6 +228,14 @@ test "input that can't be read exits with 2" with scenarios {
   })
 }
 
+test "an area on the heading's line isn't passed over as part of the name" with scenarios {
+  input = nearly.replace("Nearly", "Lot 1, area 5 acres")
+  stderr = "<stdin>:1:15: \"area\" needs a line of its own\n"
+  with_tool(() => {
+    expect run_command("", input: input) == CommandResult { exit_code: 2, stderr }
+  })
+}
+
 test "a name can't control the terminal" with scenarios {
   with_tool(() => {
     expect run_command("", input: "parcel \u{1b}[2J").stdout.starts_with("<stdin>:1: \u{fffd}[2J:")
