@@ -1,3 +1,4 @@
+import ./area
 import ./course { Course }
 import ./samples { course_of }
 
@@ -156,4 +157,22 @@ test "each line is kept as it was typed, under its own heading, or else reported
       }
     }
   }
+}
+
+// Either could be lost in a name without making the outline fail.
+test "an area or a beginning that's run on to another statement is reported" (
+  first: Statement,
+  figure: area.Stated,
+) {
+  if first is :comment | :blank { return }
+  second = each("area {figure}", "AREA {figure} more or less", "Begin at pin 3")
+  line = "{first.text(2)}{each(" ", "\t", ",", "; ", " (", " - ", "—")}{second}"
+  expect read(["parcel First\n{line}"]).problems.map(problem => problem.place.line) == [2]
+}
+
+test "a name may only look like a statement" {
+  name = each("Common Area 2", "Subarea 5 acres", "North 40 Acres", "N2 E2 Sec 5", "Begin Farm")
+  deeds = read(["parcel {name}\nN 1 E 5 to {name}"])
+  expect deeds.problems == []
+  expect deeds.parcels[0].name == name and deeds.parcels[0].calls[0].to() == name
 }
