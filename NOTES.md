@@ -17,6 +17,7 @@
 
 ## Other rules
 - If any line can't be read, all such lines are listed on standard error, and no parcel is checked. A parcel's name used twice, or minutes or seconds over 59, count as unreadable.
+- A name runs to the end of its line. One that has an area (`area 5 acres`) or `begin at` inside it is unreadable. Anything else there, such as `(5 acres)` or a course, is just part of the name.
 - A corner or a reference that can't be resolved fails only its parcel, and those that need that part of it.
 - Files are UTF-8, and lines end with LF or CR LF. A line with another kind of break inside it, such as a lone CR, is unreadable.
 - A distance has up to three decimals, and is over 0 and under 100,000,000 feet. A comma may only separate thousands.

@@ -49,10 +49,10 @@ parcel Lot 2
   due west 50
 ```
 
-Each call has its own line, and the last one returns to the beginning. `forward` follows a neighbor
-in the order of its own calls, and `backward` goes against it. A corner's name means the same
-corner in every parcel. Names may have several words, in any case, but not the words `to`, `from`,
-`forward` or `backward`.
+Each statement has its own line, and the last call returns to the beginning. `forward` follows a
+neighbor in the order of its own calls, and `backward` goes against it. A corner's name means the
+same corner in every parcel. Names may have several words, in any case, but not the words `to`,
+`from`, `forward` or `backward`.
 
 ## Corrections
 

@@ -13,8 +13,33 @@ const blanks = ascii_set(" \t\r")
 // The first spelling of each name, by its key.
 type Spellings { by_key: Map<Text, Text> = Map() }
 
+// The keyword of an area or a beginning, if the text starts with one. A course isn't looked for,
+// since names such as "N2 E2" are usual, and an outline that lacks one doesn't close.
+fn leading_statement(text: Str) -> Text? {
+  var line = scan.new(text)
+  if eat_keyword(edit line, ["begin"]) {
+    return if eat_keyword(edit line, ["at"]) { "begin at" } else { none }
+  }
+
+  if not eat_keyword(edit line, ["area"]) { return none }
+  _ = notation.read_area(edit line) catch _ { return none }
+  "area"
+}
+
+// A name runs to the end of its line, so a statement that came after it would never be checked.
+fn refuse_hidden_statement(line: Scanner) {
+  rest = line.rest
+  for at, byte in rest.bytes {
+    starts_a_word = byte.is_letter() and (at == 0 or not rest[at - 1].is_letter())
+    if starts_a_word and leading_statement(rest[at..]) is some(keyword) {
+      fail Misread { at: line.offset() + at, message: "\"{keyword}\" needs a line of its own" }
+    }
+  }
+}
+
 // Reads the words up to a reserved one or the end of the line.
 fn Spellings.read_name(edit self, edit line: Scanner, kind: Str) -> Text {
+  refuse_hidden_statement(line)
   var words = List<Text>()
   while line.skip_to_token() is not none {
     var ahead = line
