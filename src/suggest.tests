@@ -76,6 +76,11 @@ test "a zero that a slip left in front of a distance is kept, even for a followe
   expect suggested(text, each(0, 1))[0] == "4: S 10°00'00\" W 105.25"
 }
 
+test "a swap that leaves a zero in the third decimal is ranked as a swap" {
+  text = lot.replace("105", "12.390").replace("150", "12.309")
+  expect suggested(text, 0)[..2] == ["2: N 10°00'00\" E 12.309", "4: S 10°00'00\" W 12.39"]
+}
+
 test "a correction that would open a neighbor isn't suggested" {
   expect suggested(lot + follower(150), 0) == [lengthen]
 }
