@@ -47,43 +47,58 @@ expect Slip.all.map(slip => slip.rank).is_sorted()
 
 // The model goes the other way: it makes each of README.md's slips in the text of a true call.
 
+data Mistyped { slip: Slip, text: Text }
+
 // Each way to mistype the digits of one number.
-fn digit_slips(number: Str) -> List<Text> {
-  var found = List<Text>()
+fn digit_slips(number: Str) -> List<Mistyped> {
+  var found = List<Mistyped>()
   for at in 0..=number.size {
     (before, rest) = (number[..at], number[at..])
-    for digit in 0..10 { found.push("{before}{digit}{rest}") }
+    for digit in 0..10 {
+      found.push(Mistyped { slip: :extra_digit, text: "{before}{digit}{rest}" })
+    }
+
     if rest.is_empty() or rest.starts_with(".") { continue }
-    found.push("{before}{rest[1..]}")
-    for digit in 0..10 { found.push("{before}{digit}{rest[1..]}") }
+    found.push(Mistyped { slip: :dropped_digit, text: "{before}{rest[1..]}" })
+    for digit in 0..10 {
+      found.push(Mistyped { slip: :wrong_digit, text: "{before}{digit}{rest[1..]}" })
+    }
+
     if rest.size < 2 { continue }
     var swapped = copy number.bytes
     swapped.swap(at, if rest[1] == '.' { at + 2 } else { at + 1 })
-    found.push(swapped.utf8_lossy())
+    found.push(Mistyped { slip: :swapped_digits, text: swapped.utf8_lossy() })
   }
 
   found
 }
 
-fn point_slips(number: Str) -> List<Text> {
+fn point_slips(number: Str) -> List<Mistyped> {
   bare = number.replace(".", "")
-  List.filled_by(bare.size + 1, at => "{bare[..at]}.{bare[at..]}")
+  List.filled_by(bare.size + 1, at => Mistyped {
+    slip: :moved_point,
+    text: "{bare[..at]}.{bare[at..]}",
+  })
 }
 
 // Each way to mistype a call of the form "N 12 34 56 E 78.90".
-fn mistypings(call: Str) -> List<Text> {
+fn mistypings(call: Str) -> List<Mistyped> {
   [pole, d, m, s, side, feet] = call.words().list() else panic("not a call")
-  var found: List<Text> = ["{pole} {m} {d} {s} {side} {feet}", "{pole} {d} {s} {m} {side} {feet}"]
+  var found = ["{pole} {m} {d} {s} {side} {feet}", "{pole} {d} {s} {m} {side} {feet}"].map(
+    text => Mistyped { slip: :swapped_parts, text }
+  )
   for (a, b) in [("N", "E"), ("N", "W"), ("S", "E"), ("S", "W")] {
-    found.push("{a} {d} {m} {s} {b} {feet}")
+    slip: Slip = if a == pole { :wrong_side } else if b == side { :wrong_pole } else { :reversed }
+    found.push(Mistyped { slip, text: "{a} {d} {m} {s} {b} {feet}" })
   }
 
-  for slip in digit_slips(d) { found.push("{pole} {slip} {m} {s} {side} {feet}") }
-  for slip in digit_slips(m) { found.push("{pole} {d} {slip} {s} {side} {feet}") }
-  for slip in digit_slips(s) { found.push("{pole} {d} {m} {slip} {side} {feet}") }
-  for slip in digit_slips(feet) + point_slips(feet) {
-    found.push("{pole} {d} {m} {s} {side} {slip}")
-  }
+  found += digit_slips(d).map(x => Mistyped { ..x, text: "{pole} {x.text} {m} {s} {side} {feet}" })
+  found += digit_slips(m).map(x => Mistyped { ..x, text: "{pole} {d} {x.text} {s} {side} {feet}" })
+  found += digit_slips(s).map(x => Mistyped { ..x, text: "{pole} {d} {m} {x.text} {side} {feet}" })
+  found += (digit_slips(feet) + point_slips(feet)).map(x => Mistyped {
+    ..x,
+    text: "{pole} {d} {m} {s} {side} {x.text}",
+  })
 
   found
 }
@@ -92,18 +107,20 @@ fn is_same_line(one: Course, other: Course) -> Bool {
   one.bearing.azimuth() == other.bearing.azimuth() and one.distance == other.distance
 }
 
-// The slips in a call that can be read, and that no guess undoes.
-fn missed_slips(call: Str) -> List<Text> {
+// The slips in a call that can be read, and that no guess undoes as a kind that's at least as
+// telling.
+fn missed_slips(call: Str) -> List<Mistyped> {
   meant = course_of(call)
-  mistypings(call).filter(text => {
-    var line = scan.new(text)
+  mistypings(call).filter(mistyped => {
+    var line = scan.new(mistyped.text)
     typed = (notation.read_course(edit line) catch _ { none }) else return false
     not is_same_line(typed.course, meant)
-      and not guesses(typed.course, typed.padding).any(guess => is_same_line(guess.course, meant))
+      and not guesses(typed.course, typed.padding)
+        .any(guess => is_same_line(guess.course, meant) and guess.slip.rank <= mistyped.slip.rank)
   })
 }
 
-test "every slip in a call is undone by a guess" {
+test "every slip in a call is undone by a guess, which is ranked no lower than its kind" {
   call = each(
     "N 12 34 56 E 176.25",
     "S 89 59 07 W 9876.543",
