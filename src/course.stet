@@ -10,10 +10,19 @@ pub type Angle = Int where 0 <= it <= right_angle
 // Thousandths of a foot. The limit is about the distance around the earth.
 pub type Distance = Int where 1 <= it < 100_000_000_000
 
-// How many zeros were typed in front of a distance. The one in 05.25 may be all that's left of
-// 105.25, so the search for slips needs it. More than eight say nothing more.
-pub const most_padding = 8
-pub type Padding = Int where 0 <= it <= most_padding
+// More zeros than this in front of a distance say nothing more.
+pub const most_leading_zeros = 8
+pub type LeadingZeros = Int where 0 <= it <= most_leading_zeros
+
+// The zeros that were typed around a distance, which the search for slips needs. The one in 05.25
+// may be all that's left of 105.25, and the one in 12.390 may belong in 12.309.
+pub data Padding { leading_zeros: LeadingZeros = 0, has_third_decimal: Bool = false }
+
+// Writes a distance with those zeros.
+pub fn Padding.around(self, distance: Distance) -> Text {
+  number = if @has_third_decimal { decimal.text(distance, 3) } else { feet_text(distance) }
+  "0".repeat(@leading_zeros) + number
+}
 
 pub table Pole | letter: Str | sign: Int {
   north        | "N"         | 1

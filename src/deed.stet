@@ -15,7 +15,7 @@ pub data Reference { neighbor: Text, direction: Direction, from: Text, to: Text 
 pub type Line = written(Course, to: Text?) | along(Reference)
 
 // A call has a line of the input to itself, so its place identifies it.
-pub data Call { place: Place, line: Line, padding: Padding = 0 }
+pub data Call { place: Place, line: Line, padding: Padding = Padding {} }
 
 pub fn Call.from(self) -> Text? {
   match @line {

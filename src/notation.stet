@@ -118,9 +118,12 @@ fn read_distance(edit line: Scanner) -> Distance {
 
 // The zero in 0.25 isn't padding.
 fn padding_of(number: Str) -> Padding {
-  whole = number.cut('.').0
+  (whole, fraction) = number.cut('.')
   zeros = whole.bytes.find_where(digit => digit != '0') else max(whole.size - 1, 0)
-  min(zeros, course.most_padding)
+  Padding {
+    leading_zeros: min(zeros, course.most_leading_zeros),
+    has_third_decimal: (fraction else "").size >= 3,
+  }
 }
 
 pub data Written { course: Course, padding: Padding }

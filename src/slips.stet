@@ -73,7 +73,7 @@ fn with_number_retyped(
   padding: Padding,
   retype: fn(Str) -> List<Text>,
 ) -> List<Course> {
-  var found = retype("0".repeat(padding) + course.feet_text(typed.distance))
+  var found = retype(padding.around(typed.distance))
     .filter_map(text => with_distance(typed, try decimal.read(text, 3)))
   for at, part in typed.bearing.parts() {
     for text in retype(part.zero_pad(2)) {

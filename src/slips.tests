@@ -3,7 +3,7 @@ import ./notation
 import ./samples { course_of }
 
 fn slip_between(typed: Str, meant: Str) -> Slip? {
-  guesses(course_of(typed), 0).first_where(guess => guess.course == course_of(meant))?.slip
+  guesses(course_of(typed), Padding {}).first_where(guess => guess.course == course_of(meant))?.slip
 }
 
 test "each kind of slip is recognized" {
