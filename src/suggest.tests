@@ -114,3 +114,12 @@ test "a call that another parcel follows isn't rerouted" {
   strip = "parcel Strip\nalong Next backward from B to A\nN 80 W 1\nN 10 E 150\nS 80 E 1"
   expect suggested(wrong_way() + strip, 1) == []
 }
+
+test "each of two lots in a row that go the wrong way gets its correction" {
+  next =
+    wrong_way().replace("S 80 E 9", "S 80 E 9 to E").replace("150\nN 80 W 9", "150 to F\nN 80 W 9")
+  last =
+    "parcel Last\nalong Next forward from F to E\nS 80 E 9\nS 10 W 150\nN 80 W 9\narea 1,350 sq ft"
+  expect suggested(next + last, 1) == ["7: backward"]
+  expect suggested(next + last, 2) == ["13: backward"]
+}
