@@ -96,11 +96,10 @@ fn Printed.standing(self) -> (Bool, Int, Int, Int, F64) {
   (crosses, @outcome.count(", but "), -@outcome.count("also closes"), kind, gap)
 }
 
-// Whether no other parcel, even one that has problems, loses any of its lines.
-fn leaves_others_alone(before: Survey, after: Survey, index: Size) -> Bool {
-  for other, tracing in before.tracings {
-    kept = after.tracings[other].legs
-    if other != index and not tracing.legs.all(leg => kept.has(leg)) { return false }
+// Rule 5.
+fn opens_none(before: Survey, after: Survey) -> Bool {
+  for index in 0..before.parcels.size {
+    if is_closed(before, index) and not is_closed(after, index) { return false }
   }
 
   true
@@ -119,9 +118,7 @@ fn check_no_swap_is_missed(lines: [Text], before: Survey, index: Size, printed: 
       is_closed(after, index) and is_closed(before, call.neighbor)
     }
 
-    if helps and leaves_others_alone(before, after, index) {
-      expect printed.any(each => each.at == at)
-    }
+    if helps and opens_none(before, after) { expect printed.any(each => each.at == at) }
   }
 }
 
