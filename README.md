@@ -101,6 +101,6 @@ Only tested, on generated input:
 - Each printed correction is typed into the deeds, and all the parcels are checked again.
 
 20,000 ordinary lots take under a second. Ranking corrections for one very long outline is slower:
-up to about a second for 500 calls, and 20 seconds for 2,000. If a parcel follows a line at second
-hand through one that can't be resolved, all the deeds are resolved again for each change of
-direction that would be suggested.
+up to about a second for 500 calls, and 20 seconds for 2,000. For a change of direction in a call
+that another parcel follows, the deeds that are linked to it are resolved again. That's done for
+every such change if any parcel follows a line at second hand through one that can't be resolved.

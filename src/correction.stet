@@ -96,12 +96,10 @@ fn repeats_a_corner(legs: [Leg]) -> Bool {
   Set.of(names).size < names.size
 }
 
-// Each way to swap forward and backward in one of a parcel's calls. A call that another parcel
-// follows is left alone, since that parcel would be rerouted too.
+// Each way to swap forward and backward in one of a parcel's calls.
 pub fn reroutings(tracings: [Tracing], index: Size) -> List<Rerouting> {
   tracing = tracings[index]
   tracing.followed.filter_map(call => {
-    if tracing.lent.has(call.place) { return none }
     typed = call.reference
     neighbor = tracings[call.neighbor].legs
     stretch = try follow.along(neighbor, typed.direction.opposite(), typed.from, typed.to)

@@ -51,34 +51,46 @@ fn is_closed(tracing: Tracing, survey: Survey) -> Bool {
   tracing.problems.is_empty() and outline.closes(tracing.legs, survey.limits.tolerance)
 }
 
-// Whether a parcel would close with a rerouting typed in, and so would each one that closes now.
-// Nobody follows the call, so that's only in doubt if lines come by way of a parcel that has
-// problems. That's rare, and then all the deeds are resolved again.
-fn survives_resolving(survey: Survey, index: Size, change: Rerouting) -> Bool {
-  if not survey.has_doubtful_loans { return true }
-  for other, after in resolve.resolve(change.typed_into(survey.parcels)) {
-    has_to_close = other == index or is_closed(survey.tracings[other], survey)
-    if has_to_close and not is_closed(after, survey) { return false }
+// The other parcels that a rerouting would close once it's typed in, or none if it would open one
+// or wouldn't give its own parcel the expected legs. It can only reach a parcel that follows the
+// call, or one whose lines come by way of a parcel that has problems.
+fn effect_of_resolving(survey: Survey, index: Size, change: Rerouting) -> List<Size>? {
+  tracing = survey.tracings[index]
+  if not tracing.lent.has(change.call) and not survey.has_doubtful_loans { return [] }
+
+  var closed = List<Size>()
+  around = survey.links.around(index)
+  for at, after in resolve.resolve(change.typed_into(around.map(other => survey.parcels[other]))) {
+    other = around[at]
+    before = survey.tracings[other]
+    if other == index {
+      if not after.problems.is_empty() or after.legs != change.apply(before.legs) { return none }
+    } else if before.problems.is_empty() {
+      (closed_before, closes_after) = (is_closed(before, survey), is_closed(after, survey))
+      if closed_before and not closes_after { return none }
+      if closes_after and not closed_before { closed.push(other) }
+    }
   }
 
-  true
+  closed
 }
 
 // Walks the whole corrected outline, so nothing is suggested on the search's word alone.
-fn judge(survey: Survey, index: Size, change: Correction) -> Suggestion? {
+fn judge(survey: Survey, index: Size, change: Correction, has_to_mend_all: Bool) -> Suggestion? {
   claim if result is some(found) {
     found.correction == change and is_safe(survey, index, change)
   }
 
-  also_closes: List<Size> = match change {
-    :retype(retyping) => try effect_on_neighbors(survey, index, retyping)
-    :reroute(_) => []
-  }
-
   legs = change.apply(survey.tracings[index].legs)
   if not outline.closes(legs, survey.limits.tolerance) { return none }
-  gap = outline.gap(legs).length()
-  Suggestion { correction: change, gap, faults: survey.faults(index, legs), also_closes }
+  faults = survey.faults(index, legs)
+  if has_to_mend_all and not faults.is_empty() { return none }
+  also_closes = match change {
+    :retype(retyping) => try effect_on_neighbors(survey, index, retyping)
+    :reroute(rerouting) => try effect_of_resolving(survey, index, rerouting)
+  }
+
+  Suggestion { correction: change, gap: outline.gap(legs).length(), faults, also_closes }
 }
 
 // Evidence from the shape, the area and the neighbors counts for more than the kind of slip.
@@ -111,22 +123,17 @@ pub fn suggestions(survey: Survey, index: Size) -> List<Suggestion> {
     every earlier in 0..later { not is_better(result[later], result[earlier]) }
   }
 
+  // If it closes already, a change explains nothing unless it mends the rest.
   legs = survey.tracings[index].legs
+  closes = outline.closes(legs, survey.limits.tolerance)
   var found = correction.retypings(legs, survey.limits.tolerance)
-    .filter_map(change => judge(survey, index, :retype(change)))
+    .filter_map(change => judge(survey, index, :retype(change), has_to_mend_all: closes))
 
   // The two ways around a neighbor differ only by its gap. So the wrong one usually still closes,
   // and if the neighbor is open, it's the neighbor's own mistake that the other way would avoid.
-  closes = outline.closes(legs, survey.limits.tolerance)
   found += correction.reroutings(survey.tracings, index)
     .filter(change => closes or is_closed(survey.tracings[change.neighbor], survey))
-    .filter_map(change => judge(survey, index, :reroute(change)))
-
-  // If it closes already, a change explains nothing unless it mends the rest.
-  if closes { found.retain(each => each.faults.is_empty()) }
-  found.retain(
-    each => each.correction is not :reroute(change) or survives_resolving(survey, index, change)
-  )
+    .filter_map(change => judge(survey, index, :reroute(change), has_to_mend_all: closes))
   found.sort_by(each => each.rank())
   found
 }

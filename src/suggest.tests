@@ -110,7 +110,7 @@ fn wrong_way() -> Text {
 
 expect suggested(wrong_way(), 1) == ["7: backward"]
 
-test "a call that another parcel follows isn't rerouted" {
+test "a call isn't rerouted if its follower needs the corners along it" {
   strip = "parcel Strip\nalong Next backward from B to A\nN 80 W 1\nN 10 E 150\nS 80 E 1"
   expect suggested(wrong_way() + strip, 1) == []
 }

@@ -4,6 +4,7 @@ import ./corners { Atlas, Disagreement }
 import ./course { Offset }
 import ./crossing { Crossing }
 import ./deed { Parcel, StatedArea }
+import ./links { Links }
 import ./outline { Leg, Tolerance }
 import ./resolve { Tracing }
 import ./users { Users }
@@ -23,6 +24,7 @@ pub type Survey {
   pub readonly limits: Limits,
   atlas: Atlas,
   pub readonly users: Users,
+  pub readonly links: Links,
   pub readonly has_doubtful_loans: Bool,  // Whether any tracing `lends_in_doubt`.
 }
   claim @users.covers(@tracings)
@@ -43,8 +45,9 @@ pub fn Survey.new(take parcels: List<Parcel>, limits: Limits) -> Survey {
   }
 
   users = Users.of(tracings)
+  links = Links.of(parcels)
   has_doubtful_loans = tracings.any(tracing => tracing.lends_in_doubt())
-  Survey { parcels, tracings, limits, atlas, users, has_doubtful_loans }
+  Survey { parcels, tracings, limits, atlas, users, links, has_doubtful_loans }
 }
 
 // What it means for legs to be a sound outline for a parcel.

@@ -1,5 +1,6 @@
 // Types each printed correction into the text of the deeds, and checks all the parcels again.
 import random
+import ./deed { Place }
 import ./outline { Tolerance }
 import ./report { Report }
 import ./samples { course_of, parcels_of }
@@ -66,11 +67,12 @@ fn check_correction(lines: [Text], before: Survey, index: Size, printed: Printed
     }
   }
 
+  place = Place { file: 0, line: printed.at + 1 }
   for other, parcel in before.parcels {
     if other == index or not is_resolved(before, other) { continue }
     if is_closed(before, other) {
       expect is_closed(after, other)
-      if printed.is_reroute() {
+      if printed.is_reroute() and not before.tracings[index].lent.has(place) {
         expect after.tracings[other].legs == before.tracings[other].legs
       }
     }
@@ -198,6 +200,24 @@ test "the wrong way is found when it adds a neighbor's small gap to the outline'
 test "but not if the other way would leave only two lines" {
   base = yard.replace("north 100 to B", "north 100.04 to B").cut_text("parcel Yard").0
   expect reroutes("{base}parcel Slit\nalong Base forward from D to C\ndue south 99.97") == []
+}
+
+test "a call is rerouted if its follower would be moved and still close, or would only then close" {
+  follower = "parcel Over\nalong Yard forward from F to C\ndue east 5\ndue south 100\ndue east 5"
+  expect reroutes("{yard}\n{follower}") == [11]
+
+  text = "{yard}\n{follower}"
+    .replace("north 100 to B", "north 100.04 to B")
+    .replace("east 5\ndue south 100\n", "east 5\ndue south 99.97\n")
+  expect reroutes(text) == [11, 14]
+  expect printed_corrections(survey_of([text], 50))[1][0].outcome.ends_with("also closes Over")
+}
+
+test "a call isn't rerouted if the outline comes back along it by way of a follower" {
+  base = yard.cut_text("parcel Yard").0
+  slit = "parcel Slit\nalong Base forward from D to C\nalong Over backward from C to D"
+  over = "parcel Over\nalong Slit forward from D to C\ndue east 5\ndue south 100\ndue west 5"
+  expect reroutes("{base}{slit}\n{over}") == []
 }
 
 test "a call is left alone if a follower only comes to it after another" {
