@@ -123,3 +123,10 @@ test "each of two lots in a row that go the wrong way gets its correction" {
   expect suggested(next + last, 1) == ["7: backward"]
   expect suggested(next + last, 2) == ["13: backward"]
 }
+
+// No one slip explains the gap in Lot, and Next only has that gap by going the wrong way.
+fn around_an_open_lot() -> Text { wrong_way().replace("N 10 E 150 to B", "N 10 E 187 to B") }
+
+test "the wrong way around an open neighbor is found by the area" {
+  expect suggested(around_an_open_lot(), 1) == ["7: backward"]
+}
