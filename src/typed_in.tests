@@ -114,11 +114,12 @@ fn check_no_swap_is_missed(lines: [Text], before: Survey, index: Size, printed: 
     (at, typed) = (call.place.line - 1, call.reference.direction)
     changed = typed_in(lines, at, typed.name, typed.opposite().name)
     after = survey_of(changed, before.limits.tolerance)
-    helps = if is_closed(before, index) {
-      is_ok(after, index)
-    } else {
-      is_closed(after, index) and is_closed(before, call.neighbor)
-    }
+    is_confirmed =
+      is_ok(after, index) and (is_closed(before, index) or before.parcels[index].area is not none)
+    helps = is_confirmed
+      or (not is_closed(before, index)
+        and is_closed(after, index)
+        and is_closed(before, call.neighbor))
 
     if helps and opens_none(before, after) { expect printed.any(each => each.at == at) }
   }
