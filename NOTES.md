@@ -4,6 +4,7 @@
 - It gives no file format, units or default tolerance. They were chosen for American deeds, in feet.
 - It names two kinds of call, so there are no curves. A curve can be typed as its chord, which closes correctly but changes the area.
 - "Within the user's tolerance" is read as the tolerance for closing. A correction that closes an open outline but leaves another fault is still shown, lower down and with that fault, since the stated area may be wrong too.
+- Rule 6 and the last rule below differ in one case. If an outline and the neighbor that it follows are both open, going the other way around often closes it just by avoiding the neighbor's mistake, and takes in the neighbor's land. So that swap is withheld unless the stated area confirms it. Should it always be shown?
 
 ## Rules that must always hold
 1. An outline passes only if it ends within my tolerance of where it began, doesn't cross itself, and matches its stated area.
@@ -28,4 +29,4 @@
 - An area also matches if it rounds to the stated figure. Acres are read to at least two decimals, so 1 acre means 1.00.
 - Two closed outlines that name the same two corners must agree on the line between them, within the tolerance plus their own two gaps. Otherwise both fail, and each names one neighbor that it disagrees with. Outlines aren't checked for overlapping each other.
 - An outline that closes but fails another check only gets corrections that mend everything, and a changed bearing or distance has to narrow its gap too. A neighbor that only closes or resolves after the correction isn't compared with it until then.
-- Swapping forward and backward is suggested if the outline or the neighbor that it follows closes. A parcel that follows that call moves with it.
+- Swapping forward and backward is suggested if the outline or the neighbor that it follows closes, or if it mends everything in a parcel that states its area. A parcel that follows that call moves with it.

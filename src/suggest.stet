@@ -130,10 +130,15 @@ pub fn suggestions(survey: Survey, index: Size) -> List<Suggestion> {
     .filter_map(change => judge(survey, index, :retype(change), has_to_mend_all: closes))
 
   // The two ways around a neighbor differ only by its gap. So the wrong one usually still closes,
-  // and if the neighbor is open, it's the neighbor's own mistake that the other way would avoid.
-  found += correction.reroutings(survey.tracings, index)
-    .filter(change => closes or is_closed(survey.tracings[change.neighbor], survey))
-    .filter_map(change => judge(survey, index, :reroute(change), has_to_mend_all: closes))
+  // and if the neighbor is open, the other way may only avoid the neighbor's own mistake. Then it
+  // takes the stated area to show that it's the right one.
+  has_area = survey.parcels[index].area is not none
+  found += correction.reroutings(survey.tracings, index).filter_map(change => {
+    needs_area = not closes and not is_closed(survey.tracings[change.neighbor], survey)
+    if needs_area and not has_area { return none }
+    judge(survey, index, :reroute(change), has_to_mend_all: closes or needs_area)
+  })
+
   found.sort_by(each => each.rank())
   found
 }

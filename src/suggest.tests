@@ -130,3 +130,8 @@ fn around_an_open_lot() -> Text { wrong_way().replace("N 10 E 150 to B", "N 10 E
 test "the wrong way around an open neighbor is found by the area" {
   expect suggested(around_an_open_lot(), 1) == ["7: backward"]
 }
+
+test "but with no area that says so, it could be the right way" {
+  expect suggested(around_an_open_lot().replace("area 1,350 sq ft", each("", "area 9 acres")), 1)
+    == []
+}
