@@ -215,10 +215,13 @@ test "a call is rerouted if its follower would be moved and still close, or woul
 }
 
 test "a call isn't rerouted if the outline comes back along it by way of a follower" {
-  base = yard.cut_text("parcel Yard").0
+  // Each way around has two lines and no named corner, so only the crossing is wrong with Slit.
+  base = "parcel Base\ndue north 100\ndue east 50 to C\ndue south 100\ndue west 50 to D\n"
   slit = "parcel Slit\nalong Base forward from D to C\nalong Over backward from C to D"
-  over = "parcel Over\nalong Slit forward from D to C\ndue east 5\ndue south 100\ndue west 5"
-  expect reroutes("{base}{slit}\n{over}") == []
+  over = "parcel Over\nalong Slit forward from D to C\ndue east 5\ndue south 100\ndue west 55"
+
+  // Swapping its first call would move its second too, so only the second is suggested.
+  expect reroutes("{base}{slit}\n{over}") == [8]
 }
 
 test "a call is left alone if a follower only comes to it after another" {
