@@ -5,6 +5,10 @@
 - It names two kinds of call, so there are no curves. A curve can be typed as its chord, which closes correctly but changes the area.
 - "Within the user's tolerance" is read as the tolerance for closing. A correction that closes an open outline but leaves another fault is still shown, lower down and with that fault, since the stated area may be wrong too.
 - Rule 6 and the last rule below differ in one case. If an outline and the neighbor that it follows are both open, going the other way around often closes it just by avoiding the neighbor's mistake, and takes in the neighbor's land. So that swap is withheld unless the stated area confirms it. Should it always be shown?
+- Should overlapping outlines fail? They aren't compared, so a lot that goes the wrong way around its neighbor, and takes it in, is ok unless it states an area.
+- Should corners be checked around a ring of parcels? Only two parcels that share two corners are compared. Three that each share one corner with the next are ok, however far apart they put them.
+- Should a corner's name that's nearly another's be reported? `oak,` and `oak` are two corners, so the line that they share isn't compared.
+- Should `due north` get corrections to its angle? It's treated as N 00°00'00" E, so it can be said to have a wrong digit, and `due east` isn't tried in its place.
 
 ## Rules that must always hold
 1. An outline passes only if it ends within my tolerance of where it began, doesn't cross itself, and matches its stated area.
@@ -18,12 +22,12 @@
 ## Other rules
 - If any line can't be read, all such lines are listed on standard error, and no parcel is checked. A parcel's name used twice, or minutes or seconds over 59, count as unreadable.
 - A name runs to the end of its line. One that has an area (`area 5 acres`) or `begin at` inside it is unreadable. Anything else there, such as `(5 acres)` or a course, is just part of the name.
-- A corner or a reference that can't be resolved fails only its parcel, and those that need that part of it.
+- A corner or a reference that can't be resolved fails only its parcel, and those that need that part of it. But if the corners that a parcel names itself conflict, no part of it can be followed.
 - Files are UTF-8, and lines end with LF or CR LF. A line with another kind of break inside it, such as a lone CR, is unreadable.
 - A distance has up to three decimals, and is over 0 and under 100,000,000 feet. A comma may only separate thousands.
 - An outline needs three lines, and comes to each named corner once.
 - If two of a parcel's references pass the same corner, the later one to be resolved is refused. So the order of the deeds can decide which, and whether a parcel that follows one of them resolves.
-- Following a neighbor also takes on the named corners along the way. Two parcels may follow each other, as long as each line is written out somewhere.
+- Following a neighbor also takes on the named corners along the way. Two parcels may follow each other, as long as each line is written out somewhere. A call is only resolved whole, so calls that each need a part of the next, in a circle, are all reported.
 - An open outline isn't checked for anything else, and one that crosses itself isn't checked for area. Only one crossing is reported.
 - For crossings and area, the last line is taken to end exactly at the beginning. Lines within 0.0005 ft of each other touch, which counts as crossing, and so does doubling back.
 - An area also matches if it rounds to the stated figure. Acres are read to at least two decimals, so 1 acre means 1.00.

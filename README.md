@@ -77,7 +77,7 @@ Proved:
 - A resolved outline has each of its calls once, in the order written, and nothing else. A written
   call is one line, with its own course. One that follows a neighbor is an unbroken path between
   its two corners. That the path comes from the right neighbor is only tested, and so is that
-  whatever can be resolved is.
+  sound deeds do resolve.
 - Following an outline forward gives an unbroken run of its lines, in order, from one corner to the
   other, and never fails if the outline is whole and has both. Backward gives the same lines in the
   opposite order, each of the same length and turned exactly 180°.
@@ -93,14 +93,18 @@ Those two are about an outline's lines. That they still hold once the printed co
 into the text is only tested, and so is that a change between forward and backward opens no other.
 
 Only tested, on generated input:
-- Each line of a file is either kept as it was typed or reported.
+- Each line of a file is either kept as it was typed or reported, and so is an area or a beginning
+  that's run on to another statement.
 - Crossings and areas agree with exact arithmetic and with walks on a grid, and shared corners agree
   with trying every pair.
-- The true call is among the corrections, for each kind of slip that's listed above. NOTES.md says
-  when a change between forward and backward is withheld.
+- The true call is among the corrections, for each kind of slip that's listed above, and is ranked
+  no lower than that kind. NOTES.md says when a change between forward and backward is withheld.
 - Each printed correction is typed into the deeds, and all the parcels are checked again.
 
-20,000 ordinary lots take under a second. Ranking corrections for one very long outline is slower:
-up to about a second for 500 calls, and 20 seconds for 2,000. For a change of direction in a call
-that another parcel follows, the deeds that are linked to it are resolved again. That's done for
-every such change if any parcel follows a line at second hand through one that can't be resolved.
+20,000 ordinary lots take under a second. Two things are much slower:
+- Ranking corrections for one very long outline takes up to about 2 seconds for 500 calls. For 2,000
+  it takes up to 25 seconds, or 90 if the outline is a strip that runs north and south.
+- All the deeds that are linked to a call are resolved again before its direction is questioned, if
+  another parcel follows that call, or follows any line at second hand through a broken parcel. That
+  only shows in one long chain of lots: 400 that all go the wrong way take 25 seconds, and 20,000
+  with a tenth wrong and such a broken parcel take 2 minutes.
