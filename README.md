@@ -81,7 +81,8 @@ Proved:
 - Following an outline forward gives an unbroken run of its lines, in order, from one corner to the
   other, and never fails if the outline is whole and has both. Backward gives the same lines in the
   opposite order, each of the same length and turned exactly 180°.
-- A correction gives one call its new lines, and leaves those of every other call as they were.
+- In the outline that it's for, a correction gives one call its new lines, and leaves those of every
+  other call as they were. Parcels that follow that call move with it.
 - Corrections are sorted in the order given above. What they're sorted by is only tested: the faults
   that each leaves, the neighbors that it closes, its kind and its gap.
 
