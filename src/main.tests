@@ -174,6 +174,72 @@ test "parcels that disagree about shared corners both fail" with scenarios {
   })
 }
 
+fn expect_result(deeds: Str, expected: CommandResult) {
+  scenarios.run(main, autostart: false, files: [("deeds.txt", deeds)], () => {
+    expect run_command("deeds.txt") == expected
+  })
+}
+
+const lot_1 = """
+  parcel Lot 1
+    begin at a
+    due north 80 to b
+    due east 60 to c
+    due south 80 to d
+    due west 60
+  """
+
+test "a lot that takes in its neighbor fails, though it states no area" with scenarios {
+  deeds = """
+    {lot_1}
+    parcel Lot 2
+      along Lot 1 forward from d to c
+      due east 45
+      due south 80
+      due west 45
+    """
+  stdout = """
+    deeds.txt:1: Lot 1: ok: closes exactly, encloses 4,800.0 sq ft (no area is stated)
+    deeds.txt:8: Lot 2: overlaps Lot 1, which it follows, and states no area
+      1. deeds.txt:8: reversed direction
+         change forward to backward along Lot 1
+         closes exactly
+    2 parcels: 1 ok, 1 failed
+
+    """
+  expect_result(deeds, CommandResult { exit_code: 1, stdout })
+}
+
+test "an overlap passes only with a stated area, from inside or outside" with scenarios {
+  deeds = """
+    {lot_1}
+    parcel Whole Tract
+      area 8,400 sq ft
+      along Lot 1 forward from d to c
+      due east 45
+      due south 80
+      due west 45
+    parcel Easement
+      along Lot 1 forward from b to d
+      N 36°52'12" W 100.00
+    parcel Lot 2
+      along Lot 1 forward from c to d
+      due east 45
+      due north 80
+      due west 45
+    """
+  stdout = """
+    deeds.txt:1: Lot 1: ok: closes exactly, encloses 4,800.0 sq ft (no area is stated)
+    deeds.txt:7: Whole Tract: ok: closes exactly, encloses 8,400.0 sq ft
+    deeds.txt:14: Easement: overlaps Lot 1, which it follows, and states no area
+      no correction to a single call was found
+    deeds.txt:16: Lot 2: ok: closes exactly, encloses 3,600.0 sq ft (no area is stated)
+    4 parcels: 3 ok, 1 failed
+
+    """
+  expect_result(deeds, CommandResult { exit_code: 1, stdout })
+}
+
 test "corners that don't fit together fail only their own parcel" with scenarios {
   input = """
     parcel Empty
