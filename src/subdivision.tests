@@ -1,6 +1,6 @@
-// Generates the deeds of a few lots on a grid of corners. The lots may overlap, which isn't
-// checked, so they follow each other in many ways: either direction, past a beginning, and at
-// second hand.
+// Generates the deeds of a few lots on a grid of corners. The lots may overlap, which their
+// stated areas allow, so they follow each other in many ways: either direction, past a beginning,
+// and at second hand.
 import random { Rng }
 import ./course { Course, Offset }
 
@@ -117,4 +117,14 @@ pub fn random_deeds(edit rng: Rng, slip_rate: F64) -> List<Text> {
   // A lot may come before one that it follows.
   rng.shuffle(edit deeds)
   deeds.flat_map(lines => lines)
+}
+
+// The same, but about half of the lots state no area.
+pub fn random_deeds_with_few_areas(edit rng: Rng, slip_rate: F64) -> List<Text> {
+  var lines = List<Text>()
+  for line in random_deeds(edit rng, slip_rate) {
+    if not line.starts_with("area ") or rng.chance(0.5) { lines.push(line) }
+  }
+
+  lines
 }
