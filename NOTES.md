@@ -5,7 +5,6 @@
 - It names two kinds of call, so there are no curves. A curve can be typed as its chord, which closes correctly but changes the area.
 - "Within the user's tolerance" is read as the tolerance for closing. A correction that closes an open outline but leaves another fault is still shown, lower down and with that fault, since the stated area may be wrong too.
 - Rule 6 and the last rule below differ in one case. If an outline and the neighbor that it follows are both open, going the other way around often closes it just by avoiding the neighbor's mistake, and takes in the neighbor's land. So that swap is withheld unless the stated area confirms it. Should it always be shown?
-- Should overlapping outlines fail? They aren't compared, so a lot that goes the wrong way around its neighbor, and takes it in, is ok unless it states an area.
 - Should corners be checked around a ring of parcels? Only two parcels that share two corners are compared. Three that each share one corner with the next are ok, however far apart they put them.
 - Should a corner's name that's nearly another's be reported? `oak,` and `oak` are two corners, so the line that they share isn't compared.
 - Should `due north` get corrections to its angle? It's treated as N 00°00'00" E, so it can be said to have a wrong digit, and `due east` isn't tried in its place.
@@ -18,6 +17,7 @@
 5. A suggested correction never opens a neighbor's outline that closed before.
 6. If one common slip is all that keeps an outline from closing, its correction is among the suggestions, unless that would break rule 5.
 7. Nothing that I typed is skipped or guessed at. What can't be read or resolved is reported with its file and line.
+8. A parcel with no stated area never passes while it overlaps a neighbor that it follows.
 
 ## Other rules
 - If any line can't be read, all such lines are listed on standard error, and no parcel is checked. A parcel's name used twice, or minutes or seconds over 59, count as unreadable.
@@ -31,6 +31,8 @@
 - An open outline isn't checked for anything else, and one that crosses itself isn't checked for area. Only one crossing is reported.
 - For crossings and area, the last line is taken to end exactly at the beginning. Lines within 0.0005 ft of each other touch, which counts as crossing, and so does doubling back.
 - An area also matches if it rounds to the stated figure. Acres are read to at least two decimals, so 1 acre means 1.00.
-- Two closed outlines that name the same two corners must agree on the line between them, within the tolerance plus their own two gaps. Otherwise both fail, and each names one neighbor that it disagrees with. Outlines aren't checked for overlapping each other.
-- An outline that closes but fails another check only gets corrections that mend everything, and a changed bearing or distance has to narrow its gap too. A neighbor that only closes or resolves after the correction isn't compared with it until then.
+- Two closed outlines that name the same two corners must agree on the line between them, within the tolerance plus their own two gaps. Otherwise both fail, and each names one neighbor that it disagrees with.
+- An overlap is only judged where both outlines close and neither crosses itself. It's reported once, at the first `along` call that overlaps, and before any disagreement about corners. It doesn't fail the neighbor.
+- An outline that closes but fails another check only gets corrections that mend everything, and a changed bearing or distance has to narrow its gap too.
+- What a correction leaves wrong includes an overlap with a neighbor that it closes, but that neighbor's corners aren't compared until it's typed in. A neighbor that only resolves after the correction isn't compared at all until then.
 - Swapping forward and backward is suggested if the outline or the neighbor that it follows closes, or if it mends everything in a parcel that states its area. A parcel that follows that call moves with it.

@@ -54,6 +54,15 @@ neighbor in the order of its own calls, and `backward` goes against it. A corner
 same corner in every parcel. Names may have several words, in any case, but not the words `to`,
 `from`, `forward` or `backward`.
 
+## Overlaps
+
+A parcel overlaps a neighbor that it follows when the two lie on the same side of the followed
+lines, as when `forward` is typed for `backward`. If it states no area, it fails. A parent tract or
+an easement overlaps on purpose: to pass one, state its area, which is then checked as usual.
+
+No other overlap is looked for. Parcels may cover the same ground unnoticed if neither follows the
+other, or if they only do so away from the followed lines.
+
 ## Corrections
 
 It tries a reversed direction (of a bearing, or around a neighbor), north for south, east for west,
@@ -66,9 +75,13 @@ against the original deed, since several may fit equally well.
 ## What's proved, and what isn't
 
 Proved:
-- A parcel is called ok exactly when it resolves and passes the checks for closing, crossing, area
-  and shared corners, and the count of failures is the number of the others. The last three checks
-  themselves are only tested, and so is the report's wording.
+- A parcel is called ok exactly when it resolves and passes the checks for closing, crossing, area,
+  overlap and shared corners, and the count of failures is the number of the others. The checks for
+  crossing, area and corners themselves are only tested, and so is the report's wording.
+- A parcel with no stated area is never ok if it follows a neighbor forward and they go around the
+  same way, or backward and they go opposite ways, where that neighbor closes and doesn't cross
+  itself. Telling which way an outline goes around is only tested, and so is the list of the
+  neighbors that a parcel follows.
 - Parcels are only checked if the reader found no bad line, and with the tolerance that was asked
   for. Unless the report is lost, the exit code is then 0 if they all pass, and 1 if any doesn't.
 - The test for closing passes exactly when the lines' movements add up to a gap that's within the
@@ -97,7 +110,7 @@ Only tested, on generated input:
 - Each line of a file is either kept as it was typed or reported, and so is an area or a beginning
   that's run on to another statement.
 - Crossings and areas agree with exact arithmetic and with walks on a grid, and shared corners agree
-  with trying every pair.
+  with trying every pair. Overlaps agree with testing whose land is beside the followed line.
 - The true call is among the corrections, for each kind of slip that's listed above, and is ranked
   no lower than that kind. NOTES.md says when a change between forward and backward is withheld.
 - Each printed correction is typed into the deeds, and all the parcels are checked again.

@@ -21,13 +21,16 @@ pub Stated is Shown {
   }
 }
 
-// In square feet. The last leg is taken to end exactly at the beginning.
-pub fn enclosed(legs: [Leg]) -> F64 {
+// In square feet, and negative if the outline goes around clockwise. The last leg is taken to end
+// exactly at the beginning.
+pub fn signed(legs: [Leg]) -> F64 {
   points = outline.positions(legs).map(position => position.point())
   var doubled = 0.0
   for at in 1..points.size { doubled += points[at - 1].cross(points[at]) }
-  doubled.abs() / 2.0
+  doubled / 2.0
 }
+
+pub fn enclosed(legs: [Leg]) -> F64 { signed(legs).abs() }
 
 // An area matches if it's within the margin of the stated one, or rounds to it.
 pub fn Stated.matches(self, square_feet: F64, margin_percent: F64) -> Bool {

@@ -124,7 +124,7 @@ fn check_against_every_pair(sketches: [Sketch]) {
   text = List.filled_by(sketches.size, at => sketches[at].text(at)).join("")
   checked = Survey(parcels_of(text), Limits { tolerance: 50, area_margin_percent: 0.1 })
   for index, sketch in sketches {
-    faults = checked.faults(index, checked.tracings[index].legs)
+    faults = checked.faults(index)
     if faults.last() is some(:disagrees(found)) {
       (from, to) = (found.from.to_int() else -1, found.to.to_int() else -1)
       expect sketch.disputes(sketches[found.neighbor], from, to)

@@ -2,13 +2,10 @@
 // is. It doesn't look at the words forward and backward, or at which way an outline goes around.
 import random
 import ./course { Point }
-import ./deed { Place }
-import ./outline { Leg }
 import ./report { Report }
 import ./samples { parcels_of }
 import ./subdivision { random_deeds_with_few_areas }
 import ./survey { Limits, Survey }
-import ./crossing
 
 // Whether the ground that's a step from the middle of a leg is inside the outline. If it is, a ray
 // from there crosses the outline an odd number of times.

@@ -72,6 +72,10 @@ fn Report.add_fault(edit self, survey: Survey, index: Size, fault: Fault) {
       measured = stated.figure.in_same_unit(square_feet)
       @add_finding(stated.place, parcel.name, "encloses {measured}, but states {stated.figure}")
     }
+    :overlaps(call) => {
+      finding = "overlaps {call.reference.neighbor}, which it follows, and states no area"
+      @add_finding(call.place, parcel.name, finding)
+    }
     :disagrees(dispute) => {
       leg = legs.first_where(each => each.to == dispute.to) else panic("it's the parcel's corner")
       neighbor = survey.parcels[dispute.neighbor]
@@ -104,6 +108,7 @@ fn describe_outcome(survey: Survey, index: Size, suggestion: Suggestion) -> Text
       :open(_) => panic("a suggestion closes its outline")
       :crosses(_) => "but crosses itself"
       :wrong_area(stated, square_feet) => "but encloses {stated.figure.in_same_unit(square_feet)}"
+      :overlaps(call) => "but overlaps {call.reference.neighbor}"
       :disagrees(dispute) => "but disagrees with {survey.parcels[dispute.neighbor].name}"
     })
   }
@@ -152,7 +157,7 @@ fn Report.add_parcel(edit self, survey: Survey, index: Size, top: Size) -> Bool 
   for problem in tracing.problems { @add_finding(problem.place, parcel.name, problem.message) }
   if not tracing.problems.is_empty() { return false }
 
-  faults = survey.faults(index, tracing.legs)
+  faults = survey.faults(index)
   for fault in faults { @add_fault(survey, index, fault) }
   if not faults.is_empty() {
     @add_suggestions(survey, index, top)

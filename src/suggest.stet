@@ -1,8 +1,9 @@
 // Finds the corrections that would close an outline, and ranks them.
 import ./correction { Correction, Rerouting, Retyping }
 import ./outline { Leg }
+import ./overlap { Borders }
 import ./resolve { Tracing }
-import ./survey { Fault, Survey }
+import ./survey { Fault, Survey, winding_of }
 
 pub data Suggestion {
   correction: Correction,
@@ -29,36 +30,44 @@ spec fn stays_closed(legs: [Leg], change: Retyping, tolerance: Int) -> Bool {
   if outline.ends_within(legs, tolerance) { outline.ends_within(change.apply(legs), tolerance) }
 }
 
-// The other parcels that a correction would close, or none if it would open one. A neighbor that
-// closes with the call as it's typed is good evidence that the call is right.
-fn effect_on_neighbors(survey: Survey, index: Size, change: Retyping) -> List<Size>? {
+// The other parcels that a correction would close, and its own parcel's borders once it's made.
+data Effect { also_closes: List<Size> = [], borders: Borders }
+
+// Returns none if a correction would open another parcel. A neighbor that closes with the call as
+// it's typed is good evidence that the call is right.
+fn effect_on_neighbors(survey: Survey, index: Size, change: Retyping) -> Effect? {
   claim if result is not none { opens_no_other(survey, index, change) }
 
-  var closed = List<Size>()
+  var effect = Effect { borders: survey.borders(index) }
   for other in survey.users.of_call(change.source) {
     if other == index { continue }
     legs = survey.tracings[other].legs
+    moved = change.apply(legs)
     closed_before = outline.closes(legs, survey.limits.tolerance)
-    closes_after = outline.closes(change.apply(legs), survey.limits.tolerance)
+    closes_after = outline.closes(moved, survey.limits.tolerance)
     if closed_before and not closes_after { return none }
-    if closes_after and not closed_before { closed.push(other) }
+    if closes_after and not closed_before { effect.also_closes.push(other) }
+    if effect.borders.windings.has(other) {
+      effect.borders.windings[other] = overlap.winding(moved, survey.limits.tolerance)
+    }
   }
 
-  closed
+  effect
 }
 
 fn is_closed(tracing: Tracing, survey: Survey) -> Bool {
   tracing.problems.is_empty() and outline.closes(tracing.legs, survey.limits.tolerance)
 }
 
-// The other parcels that a rerouting would close once it's typed in, or none if it would open one
-// or wouldn't give its own parcel the expected legs. It can only reach a parcel that follows the
-// call, or one whose lines come by way of a parcel that has problems.
-fn effect_of_resolving(survey: Survey, index: Size, change: Rerouting) -> List<Size>? {
+// What a rerouting would do once it's typed in, or none if it would open another parcel or wouldn't
+// give its own parcel the expected legs. It can only reach a parcel that follows the call, or one
+// whose lines come by way of a parcel that has problems.
+fn effect_of_resolving(survey: Survey, index: Size, change: Rerouting) -> Effect? {
+  var effect = Effect { borders: survey.borders(index) }
+  effect.borders.swap_direction(change.call)
   tracing = survey.tracings[index]
-  if not tracing.lent.has(change.call) and not survey.has_doubtful_loans { return [] }
+  if not tracing.lent.has(change.call) and not survey.has_doubtful_loans { return effect }
 
-  var closed = List<Size>()
   around = survey.links.around(index)
   for at, after in resolve.resolve(change.typed_into(around.map(other => survey.parcels[other]))) {
     other = around[at]
@@ -68,11 +77,14 @@ fn effect_of_resolving(survey: Survey, index: Size, change: Rerouting) -> List<S
     } else if before.problems.is_empty() {
       (closed_before, closes_after) = (is_closed(before, survey), is_closed(after, survey))
       if closed_before and not closes_after { return none }
-      if closes_after and not closed_before { closed.push(other) }
+      if closes_after and not closed_before { effect.also_closes.push(other) }
+      if effect.borders.windings.has(other) {
+        effect.borders.windings[other] = winding_of(after, survey.limits.tolerance)
+      }
     }
   }
 
-  closed
+  effect
 }
 
 // Walks the whole corrected outline, so nothing is suggested on the search's word alone.
@@ -83,13 +95,16 @@ fn judge(survey: Survey, index: Size, change: Correction, has_to_mend_all: Bool)
 
   legs = change.apply(survey.tracings[index].legs)
   if not outline.closes(legs, survey.limits.tolerance) { return none }
-  faults = survey.faults(index, legs)
-  if has_to_mend_all and not faults.is_empty() { return none }
-  also_closes = match change {
+
+  // The effect can be slow to find, so the faults that don't depend on it are looked for first.
+  if has_to_mend_all and not survey.faults_with(index, legs, Borders {}).is_empty() { return none }
+  Effect { also_closes, borders } = match change {
     :retype(retyping) => try effect_on_neighbors(survey, index, retyping)
     :reroute(rerouting) => try effect_of_resolving(survey, index, rerouting)
   }
 
+  faults = survey.faults_with(index, legs, borders)
+  if has_to_mend_all and not faults.is_empty() { return none }
   Suggestion { correction: change, gap: outline.gap(legs).length(), faults, also_closes }
 }
 

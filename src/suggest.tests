@@ -110,6 +110,14 @@ fn wrong_way() -> Text {
 
 expect suggested(wrong_way(), 1) == ["7: backward"]
 
+test "a correction that leaves an overlap comes after one that doesn't" {
+  // Next closes inside Lot if its first written call is reversed, and beside it if its last is.
+  next = "parcel Next\nalong Lot backward from D to C\nS 80 E 9\nS 10 W 150\nS 80 E 9"
+  found = suggestions(survey_of(lot.replace("105", "150") + next), 1)
+  expect found.map(each => each.correction.place().line) == [10, 8]
+  expect found[0].faults == [] and found[1].faults is [:overlaps(_)]
+}
+
 test "a call isn't rerouted if its follower needs the corners along it" {
   strip = "parcel Strip\nalong Next backward from B to A\nN 80 W 1\nN 10 E 150\nS 80 E 1"
   expect suggested(wrong_way() + strip, 1) == []

@@ -6,7 +6,8 @@ import ./crossing { Crossing }
 import ./deed { Parcel, StatedArea }
 import ./links { Links }
 import ./outline { Leg, Tolerance }
-import ./resolve { Tracing }
+import ./overlap { Borders, Winding }
+import ./resolve { Followed, Tracing }
 import ./users { Users }
 
 pub data Limits { tolerance: Tolerance, area_margin_percent: F64 }
@@ -15,6 +16,7 @@ pub type Fault =
   | open(gap: Offset)
   | crosses(Crossing)
   | wrong_area(StatedArea, square_feet: F64)
+  | overlaps(Followed)
   | disagrees(Disagreement)
 
 // Parcels are known by their positions in `parcels`, and `tracings` is in the same order.
@@ -23,15 +25,24 @@ pub type Survey {
   pub readonly tracings: List<Tracing>,
   pub readonly limits: Limits,
   atlas: Atlas,
+  windings: Map<Size, Winding?>,  // Of each parcel that's followed by one with no stated area.
   pub readonly users: Users,
   pub readonly links: Links,
   pub readonly has_doubtful_loans: Bool,  // Whether any tracing `lends_in_doubt`.
 }
   claim @users.covers(@tracings)
   claim @tracings.size == @parcels.size
+  claim every index, found in @windings {
+    index < @tracings.size and found == winding_of(@tracings[index], @limits.tolerance)
+  }
   claim every index, tracing in @tracings {
     if tracing.problems.is_empty() { resolve.traces(tracing.legs, @parcels[index].calls) }
   }
+
+// A parcel that doesn't resolve has no outline to go around.
+pub fn winding_of(tracing: Tracing, tolerance: Tolerance) -> Winding? {
+  if tracing.problems.is_empty() { overlap.winding(tracing.legs, tolerance) } else { none }
+}
 
 pub fn Survey.new(take parcels: List<Parcel>, limits: Limits) -> Survey {
   claim result.parcels == parcels and identical(result.limits, limits)
@@ -44,10 +55,20 @@ pub fn Survey.new(take parcels: List<Parcel>, limits: Limits) -> Survey {
     }
   }
 
+  var windings = Map<Size, Winding?>()
+  for index, tracing in tracings {
+    if parcels[index].area is not none { continue }
+    for Followed { neighbor, .. } in tracing.followed {
+      if not windings.has(neighbor) {
+        windings[neighbor] = winding_of(tracings[neighbor], limits.tolerance)
+      }
+    }
+  }
+
   users = Users.of(tracings)
   links = Links.of(parcels)
   has_doubtful_loans = tracings.any(tracing => tracing.lends_in_doubt())
-  Survey { parcels, tracings, limits, atlas, users, links, has_doubtful_loans }
+  Survey { parcels, tracings, limits, atlas, windings, users, links, has_doubtful_loans }
 }
 
 // What it means for legs to be a sound outline for a parcel.
@@ -59,11 +80,23 @@ spec fn is_sound(legs: [Leg], parcel: Parcel, limits: Limits) -> Bool {
     }
 }
 
-// What it means for a parcel to pass: its calls make an outline that's sound and in no dispute.
+// What it means for a parcel with a sound outline to overlap a neighbor that it follows.
+spec fn Survey.overlaps(self, index: Int) -> Bool {
+  opaque
+
+  @tracings.get(index) is some(tracing) and any call in tracing.followed {
+    @tracings.get(call.neighbor) is some(neighbor)
+      and overlap.shares_a_side(tracing.legs, call, winding_of(neighbor, @limits.tolerance))
+  }
+}
+
+// What it means for a parcel to pass: its calls make an outline that's sound and in no dispute, and
+// that only overlaps a neighbor if it states its area.
 pub spec fn Survey.passes(self, index: Int) -> Bool {
   0 <= index < @parcels.size
     and @tracings[index].problems.is_empty()
     and is_sound(@tracings[index].legs, @parcels[index], @limits)
+    and (@parcels[index].area is not none or not @overlaps(index))
     and @atlas.disagreement(index, @tracings[index].legs, @limits.tolerance) is none
 }
 
@@ -84,16 +117,51 @@ fn outline_fault(legs: [Leg], parcel: Parcel, limits: Limits) -> Fault? {
   :wrong_area(stated, square_feet)
 }
 
-// What would be wrong with a parcel if these were its legs.
-pub fn Survey.faults(self, index: Size, legs: [Leg]) -> List<Fault> {
+// A stated area shows that an overlap is meant, so a parcel that has one has no borders to keep.
+pub fn Survey.borders(self, index: Size) -> Borders {
+  claim result.overlap(@tracings[index].legs) == (@parcels[index].area is none and @overlaps(index))
+
+  if @parcels[index].area is not none { return Borders {} }
+  calls = @tracings[index].followed
+  var windings = Map<Size, Winding?>()
+  for at, call in calls {
+    invariant every done in calls[..at] { windings.has(done.neighbor) }
+    invariant every other, found in windings {
+      other < @tracings.size and found == winding_of(@tracings[other], @limits.tolerance)
+    }
+
+    windings[call.neighbor] = @windings[call.neighbor]
+  }
+
+  prove every call in calls {
+    @tracings.get(call.neighbor) is some(neighbor)
+      and windings.get(call.neighbor) is some(found)
+      and found == winding_of(neighbor, @limits.tolerance)
+  }
+
+  Borders { calls, windings }
+}
+
+// What's wrong with a parcel that resolves.
+pub fn Survey.faults(self, index: Size) -> List<Fault> {
+  claim if @tracings[index].problems.is_empty() { result.is_empty() == @passes(index) }
+
+  @faults_with(index, @tracings[index].legs, @borders(index))
+}
+
+// What would be wrong with a parcel if these were its legs and its borders.
+pub fn Survey.faults_with(self, index: Size, legs: [Leg], borders: Borders) -> List<Fault> {
   claim result.is_empty()
     == (is_sound(legs, @parcels[index], @limits)
+      and not borders.overlap(legs)
       and @atlas.disagreement(index, legs, @limits.tolerance) is none)
 
   var found = List<Fault>()
   if outline_fault(legs, @parcels[index], @limits) is some(fault) {
     if fault is :open(_) { return [fault] }
     found.push(fault)
+  } else if borders.first_overlap(legs) is some(call) {
+    found.push(:overlaps(call))
   }
 
   if @atlas.disagreement(index, legs, @limits.tolerance) is some(dispute) {

@@ -58,7 +58,7 @@ fn deed_of(spots: [Spot], doubled_square_feet: Int, miss: F64) -> Text {
 
 fn faults_of(text: Str) -> List<Fault> {
   checked = Survey(parcels_of(text), Limits { tolerance: 50, area_margin_percent: 0.1 })
-  checked.faults(0, checked.tracings[0].legs)
+  checked.faults(0)
 }
 
 test "an outline of any shape passes just if it closes, doesn't cross and has its area" {

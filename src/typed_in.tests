@@ -4,7 +4,7 @@ import ./deed { Place }
 import ./outline { Tolerance }
 import ./report { Report }
 import ./samples { course_of, parcels_of }
-import ./subdivision { random_deeds }
+import ./subdivision { random_deeds, random_deeds_with_few_areas }
 import ./survey { Limits, Survey }
 
 fn survey_of(lines: [Text], tolerance: Tolerance) -> Survey {
@@ -19,7 +19,7 @@ fn is_closed(checked: Survey, index: Size) -> Bool {
 }
 
 fn is_ok(checked: Survey, index: Size) -> Bool {
-  is_resolved(checked, index) and checked.faults(index, checked.tracings[index].legs).is_empty()
+  is_resolved(checked, index) and checked.faults(index).is_empty()
 }
 
 // A correction, as the report words it. `at` counts lines from 0.
@@ -62,10 +62,17 @@ fn check_correction(lines: [Text], before: Survey, index: Size, printed: Printed
   expect is_closed(after, index)
   if is_closed(before, index) {
     // A neighbor that had no closed outline until now couldn't be compared with.
-    for fault in after.faults(index, after.tracings[index].legs) {
+    for fault in after.faults(index) {
       expect fault is :disagrees(dispute) and not is_closed(before, dispute.neighbor)
     }
   }
+
+  overlapped = after.faults(index).filter_map(fault => {
+    if fault is :overlaps(call) { "but overlaps {call.reference.neighbor}" } else { none }
+  })
+
+  said = printed.outcome.split_text(", ").filter(part => part.contains("overlaps"))
+  expect said.join(", ") == overlapped.join(", ")
 
   place = Place { file: 0, line: printed.at + 1 }
   for other, parcel in before.parcels {
@@ -160,6 +167,20 @@ test "a correction that's typed in closes its outline, and opens no other" {
   expect tried.count(printed => printed.outcome.contains("also closes")) >= 10
 }
 
+test "a correction that's typed in leaves an overlap just if it said that it would" {
+  set_time_limit(120s)
+  var tried = List<Printed>()
+  for seed in 0..u64(1500) {
+    var rng = random.new(seed)
+    tried += check_corrections(random_deeds_with_few_areas(edit rng, 0.08), 50)
+  }
+
+  // In some, the neighbor that's overlapped only closes once the correction is made.
+  overlapping = tried.filter(printed => printed.outcome.contains("but overlaps"))
+  expect overlapping.count(printed => printed.outcome.contains("also closes")) >= 10
+  expect overlapping.count(printed => not printed.outcome.contains("also closes")) >= 10
+}
+
 // Yard goes the long way around Base, and so has the wrong area.
 const yard = """
   parcel Base
@@ -218,10 +239,27 @@ test "a call isn't rerouted if the outline comes back along it by way of a follo
   // Each way around has two lines and no named corner, so only the crossing is wrong with Slit.
   base = "parcel Base\ndue north 100\ndue east 50 to C\ndue south 100\ndue west 50 to D\n"
   slit = "parcel Slit\nalong Base forward from D to C\nalong Over backward from C to D"
-  over = "parcel Over\nalong Slit forward from D to C\ndue east 5\ndue south 100\ndue west 55"
+  over = "parcel Over\nalong Slit forward from D to C\n"
+    + "due east 5\ndue south 50\ndue west 10\ndue south 50\ndue west 45"
 
-  // Swapping its first call would move its second too, so only the second is suggested.
-  expect reroutes("{base}{slit}\n{over}") == [8]
+  // Either swap seems to give this area. But swapping its first call would move its second too, so
+  // only the second is suggested.
+  expect reroutes("{base}{slit}\narea 5,000 sq ft\n{over}") == [8]
+
+  // With no area, the second leaves it on top of Base.
+  expect reroutes("{base}{slit}\n{over}") == []
+}
+
+test "a rerouting says that it leaves an overlap with a follower that it closes" {
+  text = yard
+      .replace("north 100 to B", "north 100.04 to B")
+      .replace("area 1,000 sq ft\n", "")
+      .replace("due south 100 to F", "along Over forward from E to F")
+    + "\nparcel Over\nalong Yard forward from F to C\ndue east 10 to E\ndue south 99.97"
+  expect reroutes(text).has(10)
+  expect printed_corrections(survey_of([text], 50))[1].any(
+    printed => printed.at == 9 and printed.outcome.ends_with("overlaps Over, also closes Over")
+  )
 }
 
 test "a call is left alone if a follower only comes to it after another" {

@@ -40,3 +40,17 @@ awk 'BEGIN {
 }' > stairs
 expect_failure stairs
 expect_count 1 '1. stairs:2001: swapped digits'
+
+# 2,000 lots with no stated area, each on one tread of a staircase. Every tenth is on its inside.
+awk 'BEGIN {
+  print "parcel Stairs"
+  for (i = 1; i <= 2000; i++) print "N 20 E 10 to L" i "\nS 70 E 12 to R" i
+  print "S 20 W 20000\nN 70 W 24000"
+  for (i = 1; i <= 2000; i++) {
+    print "parcel Lot " i "\nalong Stairs backward from R" i " to L" i
+    print (i % 10 == 0 ? "S 20 W 5\nS 70 E 12\nN 20 E 5" : "N 20 E 5\nS 70 E 12\nS 20 W 5")
+  }
+}' > treads
+expect_failure treads
+expect_count 1 '2,001 parcels: 1,801 ok, 200 failed'
+expect_count 200 'overlaps Stairs, which it follows'
