@@ -1,6 +1,10 @@
+import random
 import ./area
 import ./course { Course }
-import ./samples { course_of }
+import ./report { Report }
+import ./samples { course_of, parcels_of }
+import ./subdivision { random_deeds_with_few_areas }
+import ./survey { Limits, Survey }
 
 fn read(files: [Str]) -> Deeds {
   var deeds = Deeds()
@@ -175,4 +179,53 @@ test "a name may only look like a statement" {
   deeds = read(["parcel {name}\nN 1 E 5 to {name}"])
   expect deeds.problems == []
   expect deeds.parcels[0].name == name and deeds.parcels[0].calls[0].to() == name
+}
+
+// What a typist may leave after a name.
+fn random_ending(edit rng: random.Rng) -> Text {
+  pieces = [",", ";", ".", ",", ";", ".", " ", "\t", "\u{a0}", "\u{2009}"]
+  var ending = ""
+  for _ in 0..rng.below(5) { ending += pieces[rng.below(pieces.size)] }
+  ending
+}
+
+fn report_on(lines: [Text]) -> Text {
+  limits = Limits { tolerance: 50, area_margin_percent: 0.1 }
+  var printed = Report(["deeds"])
+  printed.add_survey(Survey(parcels_of(lines.join("\n")), limits), 1_000_000)
+  printed.text
+}
+
+test "marks at the ends of names change nothing in the report" (seed: u64) {
+  var rng = random.new(seed), marked = List<Text>()
+  lines = random_deeds_with_few_areas(edit rng, 0.08)
+  for line in lines {
+    var text = "", previous = ""
+    for word in line.words() {
+      // The generator's names are like "Lot 1" and "P12".
+      ends_a_name = previous == "Lot" or word.starts_with("P")
+      text += "{word}{if ends_a_name { random_ending(edit rng) } else { "" }} "
+      previous = word
+    }
+
+    marked.push(text)
+  }
+
+  expect report_on(marked) == report_on(lines)
+}
+
+test "nor do they change what any name is, or whether its line can be read" {
+  line = each(
+    "parcel _",
+    "begin at _",
+    "N 1 E 5 to _ // a note",
+    "along _ forward from A to B",
+    "along L backward from _ to B",
+    "along L forward from A to _",
+  )
+  name = each("", "oak", "no. 4, rebar", ";é", "first", "Road to", "forward", "area 5 ac")
+  plain = read(["parcel First\n{line.replace("_", name)}"])
+  marked = read(["parcel First\n{line.replace("_", name + each(",", ";", ".", " .;\t, "))}"])
+  expect marked.problems.map(problem => problem.place) == plain.problems.map(each => each.place)
+  if plain.problems.is_empty() { expect marked.parcels == plain.parcels }
 }
