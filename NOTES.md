@@ -6,7 +6,6 @@
 - "Within the user's tolerance" is read as the tolerance for closing. A correction that closes an open outline but leaves another fault is still shown, lower down and with that fault, since the stated area may be wrong too.
 - Rule 6 and the last rule below differ in one case. If an outline and the neighbor that it follows are both open, going the other way around often closes it just by avoiding the neighbor's mistake, and takes in the neighbor's land. So that swap is withheld unless the stated area confirms it. Should it always be shown?
 - Should corners be checked around a ring of parcels? Only two parcels that share two corners are compared. Three that each share one corner with the next are ok, however far apart they put them.
-- Should a corner's name that's nearly another's be reported? `oak,` and `oak` are two corners, so the line that they share isn't compared.
 - Should `due north` get corrections to its angle? It's treated as N 00°00'00" E, so it can be said to have a wrong digit, and `due east` isn't tried in its place.
 
 ## Rules that must always hold
@@ -18,10 +17,12 @@
 6. If one common slip is all that keeps an outline from closing, its correction is among the suggestions, unless that would break rule 5.
 7. Nothing that I typed is skipped or guessed at. What can't be read or resolved is reported with its file and line.
 8. A parcel with no stated area never passes while it overlaps a neighbor that it follows.
+9. Commas, semicolons and full stops at the ends of names change no verdict and no correction.
 
 ## Other rules
 - If any line can't be read, all such lines are listed on standard error, and no parcel is checked. A parcel's name used twice, or minutes or seconds over 59, count as unreadable.
 - A name runs to the end of its line. One that has an area (`area 5 acres`) or `begin at` inside it is unreadable. Anything else there, such as `(5 acres)` or a course, is just part of the name.
+- A name that has only commas, semicolons and full stops is missing, so its line is unreadable. Those marks are only dropped after a name: `due west 60;` and `backward, from` are unreadable too.
 - A corner or a reference that can't be resolved fails only its parcel, and those that need that part of it. But if the corners that a parcel names itself conflict, no part of it can be followed.
 - Files are UTF-8, and lines end with LF or CR LF. A line with another kind of break inside it, such as a lone CR, is unreadable.
 - A distance has up to three decimals, and is over 0 and under 100,000,000 feet. A comma may only separate thousands.

@@ -52,7 +52,8 @@ parcel Lot 2
 Each statement has its own line, and the last call returns to the beginning. `forward` follows a
 neighbor in the order of its own calls, and `backward` goes against it. A corner's name means the
 same corner in every parcel. Names may have several words, in any case, but not the words `to`,
-`from`, `forward` or `backward`.
+`from`, `forward` or `backward`. Commas, semicolons and full stops at the end of a name are no part
+of it, so `oak,` is `oak`. Those inside it stay, so `no. 4 rebar` and `no 4 rebar` are two corners.
 
 ## Overlaps
 
@@ -109,6 +110,7 @@ into the text is only tested, and so is that a change between forward and backwa
 Only tested, on generated input:
 - Each line of a file is either kept as it was typed or reported, and so is an area or a beginning
   that's run on to another statement.
+- Marks at the ends of names change nothing in the report.
 - Crossings and areas agree with exact arithmetic and with walks on a grid, and shared corners agree
   with trying every pair. Overlaps agree with testing whose land is beside the followed line.
 - The true call is among the corrections, for each kind of slip that's listed above, and is ranked

@@ -37,9 +37,21 @@ fn refuse_hidden_statement(line: Scanner) {
   }
 }
 
+// Deeds end their calls with punctuation, and typists copy it.
+fn without_end_marks(text: Str) -> Str {
+  var size = 0, kept = 0
+  for c in text.chars {
+    size += c.utf8_size()
+    if not (c is ',' | ';' | '.' or c.is_space()) { kept = size }
+  }
+
+  text[..kept]
+}
+
 // Reads the words up to a reserved one or the end of the line.
 fn Spellings.read_name(edit self, edit line: Scanner, kind: Str) -> Text {
   refuse_hidden_statement(line)
+  at = next_offset(edit line)
   var words = List<Text>()
   while line.skip_to_token() is not none {
     var ahead = line
@@ -49,8 +61,14 @@ fn Spellings.read_name(edit self, edit line: Scanner, kind: Str) -> Text {
     line = ahead
   }
 
-  if words.is_empty() { fail misread(edit line, "expected the name of a {kind}") }
-  name = words.join(" ")
+  spelled = words.join(" ")
+  name = without_end_marks(spelled)
+  last_word = name.words().last() else fail Misread { at, message: "expected the name of a {kind}" }
+  if reserved_words.has(last_word.lower_ascii()) {
+    mark = at + without_end_marks(line.text_since(at)).size
+    fail Misread { at: mark, message: "unexpected mark after \"{last_word}\"" }
+  }
+
   @by_key.get_or_insert(unicode.name_key(name), name)
 }
 

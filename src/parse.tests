@@ -71,6 +71,9 @@ test "every bad line is reported, with its column" {
   ]
 }
 
+expect problems(["parcel 1\nalong Lot 2 backward, from A to B"])
+  == ["2:21: unexpected mark after \"backward\""]
+
 test "a parcel doesn't run on into the next file" {
   expect problems(["parcel 1", "N 1 E 5"])
     == ["1:1: expected a heading such as \"parcel Lot 1\" before this"]
