@@ -40,7 +40,7 @@ pub fn retypings(legs: [Leg], tolerance: Tolerance) -> List<Retyping> {
   for leg in legs {
     rest = gap.minus(leg.course.offset())
     typed = oriented(leg.course, leg)
-    for guess in slips.guesses(typed, leg.padding) {
+    for guess in slips.guesses(typed, leg.style) {
       new_gap = rest.plus(oriented(guess.course, leg).offset())
       if outline.is_within(new_gap, tolerance) and new_gap.length() < gap.length() {
         found.push(Retyping { source: leg.source, typed, guess })

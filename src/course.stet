@@ -14,12 +14,12 @@ pub type Distance = Int where 1 <= it < 100_000_000_000
 pub const most_leading_zeros = 8
 pub type LeadingZeros = Int where 0 <= it <= most_leading_zeros
 
-// The zeros that were typed around a distance, which the search for slips needs. The one in 05.25
-// may be all that's left of 105.25, and the one in 12.390 may belong in 12.309.
-pub data Padding { leading_zeros: LeadingZeros = 0, has_third_decimal: Bool = false }
+// How a course was typed, which the search for slips needs. The zero in 05.25 may be all that's
+// left of 105.25, and the one in 12.390 may belong in 12.309.
+pub data Style { leading_zeros: LeadingZeros = 0, has_third_decimal: Bool = false }
 
-// Writes a distance with those zeros.
-pub fn Padding.around(self, distance: Distance) -> Text {
+// Writes a distance with the zeros that were typed around it.
+pub fn Style.padded(self, distance: Distance) -> Text {
   number = if @has_third_decimal { decimal.text(distance, 3) } else { feet_text(distance) }
   "0".repeat(@leading_zeros) + number
 }

@@ -1,6 +1,6 @@
 // Parcels as they're written, before any corner or reference has been resolved.
 import ./area
-import ./course { Course, Padding }
+import ./course { Course, Style }
 import ./follow { Direction }
 
 // A line of the input. `file` is the file's position on the command line.
@@ -15,7 +15,7 @@ pub data Reference { neighbor: Text, direction: Direction, from: Text, to: Text 
 pub type Line = written(Course, to: Text?) | along(Reference)
 
 // A call has a line of the input to itself, so its place identifies it.
-pub data Call { place: Place, line: Line, padding: Padding = Padding {} }
+pub data Call { place: Place, line: Line, style: Style = Style {} }
 
 pub fn Call.from(self) -> Text? {
   match @line {

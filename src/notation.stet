@@ -2,7 +2,7 @@
 import decimal
 import scan { Scanner }
 import ./area
-import ./course { Angle, Bearing, Course, Distance, Padding, Pole, Side }
+import ./course { Angle, Bearing, Course, Distance, Style, Pole, Side }
 
 // What's wrong with a line, and at which of its bytes.
 pub data Misread { at: Size, message: Text }
@@ -117,24 +117,24 @@ fn read_distance(edit line: Scanner) -> Distance {
 }
 
 // The zero in 0.25 isn't padding.
-fn padding_of(number: Str) -> Padding {
+fn style_of(number: Str) -> Style {
   (whole, fraction) = number.cut('.')
   zeros = whole.bytes.find_where(digit => digit != '0') else max(whole.size - 1, 0)
-  Padding {
+  Style {
     leading_zeros: min(zeros, course.most_leading_zeros),
     has_third_decimal: (fraction else "").size >= 3,
   }
 }
 
-pub data Written { course: Course, padding: Padding }
+pub data Written { course: Course, style: Style }
 
 // Returns none, and consumes nothing, if what comes next doesn't begin like a course.
 pub fn read_course(edit line: Scanner) -> Written? {
   bearing = try read_bearing(edit line)
   _ = line.eat_token(",")
   var ahead = copy line
-  padding = padding_of(eat_number(edit ahead))
-  Written { course: Course { bearing, distance: read_distance(edit line) }, padding }
+  style = style_of(eat_number(edit ahead))
+  Written { course: Course { bearing, distance: read_distance(edit line) }, style }
 }
 
 fn eat_area_unit(edit line: Scanner) -> area.Unit? {

@@ -1,14 +1,14 @@
 // An outline is a list of legs, which are straight lines that are walked one after another.
-import ./course { Course, Offset, Padding }
+import ./course { Course, Offset, Style }
 import ./deed { Place }
 
 pub data Leg {
-  course: Course,  // As this outline walks it.
-  call: Place,  // The call in this parcel's description that the leg belongs to.
-  source: Place,  // The call where the course is written, which may be a neighbor's.
+  course: Course,             // As this outline walks it.
+  call: Place,                // The call in this parcel's description that the leg belongs to.
+  source: Place,              // The call where the course is written, which may be a neighbor's.
   is_backward: Bool = false,  // Whether `course` is the reverse of what's written there.
-  padding: Padding = Padding {},  // Of the distance that's written there.
-  from: Text? = none,  // The corners at its ends, if they have names.
+  style: Style = Style {},    // Of the course that's written there.
+  from: Text? = none,         // The corners at its ends, if they have names.
   to: Text? = none,
 }
 

@@ -123,10 +123,10 @@ fn Deeds.read_statement(edit self, edit line: Scanner, place: Place) {
   } else if eat_keyword(edit line, ["area"]) {
     if parcel.area is not none { fail Misread { at, message: "the area is already stated" } }
     parcel.area = StatedArea { place, figure: notation.read_area(edit line) }
-  } else if notation.read_course(edit line) is some(Written { course, padding }) {
+  } else if notation.read_course(edit line) is some(Written { course, style }) {
     var to: Text? = none
     if eat_keyword(edit line, ["to"]) { to = @corner_names.read_name(edit line, "corner") }
-    parcel.calls.push(Call { place, line: :written(course, to), padding })
+    parcel.calls.push(Call { place, line: :written(course, to), style })
   } else if eat_keyword(edit line, ["along"]) {
     neighbor = @parcel_names.read_name(edit line, "parcel")
     direction = read_direction(edit line)

@@ -144,8 +144,8 @@ fn Tracing.of(parcel: Parcel) -> Tracing {
     match call.line {
       :written(course, _) => {
         (from, to) = (starts[at], starts[(at + 1) % count])
-        Call { place, padding, .. } = call
-        leg = Leg { course, call: place, source: place, padding, from, to }
+        Call { place, style, .. } = call
+        leg = Leg { course, call: place, source: place, style, from, to }
         proof adding_a_leg(parcel.calls, at, legs, unresolved, leg)
         legs.push(leg)
       }

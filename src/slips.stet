@@ -1,6 +1,6 @@
 // Lists what a course might have been before one slip in retyping it.
 import decimal
-import ./course { Bearing, Course, Distance, Padding }
+import ./course { Bearing, Course, Distance, Style }
 
 // A lower rank is a better explanation. A slip that can turn a course into only a few others
 // seldom closes an outline by chance, while some wrong digit often does.
@@ -68,12 +68,8 @@ fn with_distance(typed: Course, thousandths: Int) -> Course? {
 
 // Retypes one number at a time: the distance, the degrees, the minutes and the seconds. What
 // wouldn't be a valid course is left out.
-fn with_number_retyped(
-  typed: Course,
-  padding: Padding,
-  retype: fn(Str) -> List<Text>,
-) -> List<Course> {
-  var found = retype(padding.around(typed.distance))
+fn with_number_retyped(typed: Course, style: Style, retype: fn(Str) -> List<Text>) -> List<Course> {
+  var found = retype(style.padded(typed.distance))
     .filter_map(text => with_distance(typed, try decimal.read(text, 3)))
   for at, part in typed.bearing.parts() {
     for text in retype(part.zero_pad(2)) {
@@ -107,7 +103,7 @@ fn with_parts_swapped(typed: Course) -> List<Course> {
 }
 
 // The courses that this slip could have turned into the typed one.
-fn undo(slip: Slip, typed: Course, padding: Padding) -> List<Course> {
+fn undo(slip: Slip, typed: Course, style: Style) -> List<Course> {
   bearing = typed.bearing
   match slip {
     :reversed => [typed.reversed()]
@@ -117,21 +113,20 @@ fn undo(slip: Slip, typed: Course, padding: Padding) -> List<Course> {
     :wrong_pole => [
       Course { ..typed, bearing: Bearing { ..bearing, pole: bearing.pole.opposite() } },
     ]
-    :swapped_digits => with_number_retyped(typed, padding, number => with_digits_swapped(number))
+    :swapped_digits => with_number_retyped(typed, style, number => with_digits_swapped(number))
     :moved_point => with_point_moved(typed)
     :swapped_parts => with_parts_swapped(typed)
-    :wrong_digit =>
-      with_number_retyped(typed, padding, number => with_digit_replaced(number, digits))
-    :extra_digit => with_number_retyped(typed, padding, number => with_digit_replaced(number, [""]))
-    :dropped_digit => with_number_retyped(typed, padding, number => with_digit_inserted(number))
+    :wrong_digit => with_number_retyped(typed, style, number => with_digit_replaced(number, digits))
+    :extra_digit => with_number_retyped(typed, style, number => with_digit_replaced(number, [""]))
+    :dropped_digit => with_number_retyped(typed, style, number => with_digit_inserted(number))
   }
 }
 
 // Each different line is listed once, under the first slip that explains it.
-pub fn guesses(typed: Course, padding: Padding) -> List<Guess> {
+pub fn guesses(typed: Course, style: Style) -> List<Guess> {
   var found = List<Guess>(), seen = Set.of([(typed.bearing.azimuth(), typed.distance)])
   for slip in Slip.all {
-    for meant in undo(slip, typed, padding) {
+    for meant in undo(slip, typed, style) {
       if seen.add((meant.bearing.azimuth(), meant.distance)) {
         found.push(Guess { slip, course: meant })
       }

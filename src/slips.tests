@@ -3,7 +3,7 @@ import ./notation
 import ./samples { course_of }
 
 fn slip_between(typed: Str, meant: Str) -> Slip? {
-  guesses(course_of(typed), Padding {}).first_where(guess => guess.course == course_of(meant))?.slip
+  guesses(course_of(typed), Style {}).first_where(guess => guess.course == course_of(meant))?.slip
 }
 
 test "each kind of slip is recognized" {
@@ -30,9 +30,9 @@ expect slip_between("N 0 E 5", "N 0 W 5") is none
 
 test "a guess changes the letters, the angle or the distance, and only one of them" (
   typed: Course,
-  padding: Padding,
+  style: Style,
 ) {
-  for guess in guesses(typed, padding) {
+  for guess in guesses(typed, style) {
     (was, now) = (typed.bearing, guess.course.bearing)
     changes = [
       (was.pole, was.side) != (now.pole, now.side),
@@ -115,7 +115,7 @@ fn missed_slips(call: Str) -> List<Mistyped> {
     var line = scan.new(mistyped.text)
     typed = (notation.read_course(edit line) catch _ { none }) else return false
     not is_same_line(typed.course, meant)
-      and not guesses(typed.course, typed.padding)
+      and not guesses(typed.course, typed.style)
         .any(guess => is_same_line(guess.course, meant) and guess.slip.rank <= mistyped.slip.rank)
   })
 }
