@@ -289,6 +289,71 @@ test "a name that's only a mark is missing" with scenarios {
   expect_result(deeds, CommandResult { exit_code: 2, stderr })
 }
 
+test "a bearing that's typed with due has no digit to blame" with scenarios {
+  deeds = """
+    parcel Lot 4
+      due north 100
+      S 87°00'00" E 60
+      S 03°00'00" W 100.00
+      N 87°00'00" W 60.00
+    """
+  stdout = """
+    deeds.txt:1: Lot 4: doesn't close: ends 5.235 ft N 88°30'00" W of its beginning (1 in 61)
+      1. deeds.txt:4: one wrong digit
+         change S 03°00'00" W 100.00 to S 00°00'00" W 100.00
+         closes exactly
+    1 parcel: 0 ok, 1 failed
+
+    """
+  expect_result(deeds, CommandResult { exit_code: 1, stdout })
+}
+
+test "the wrong one of the four directions is corrected" with scenarios {
+  deeds = """
+    parcel Lot 5
+      due north 100
+      due north 60
+      due south 100
+      due east 60
+    """
+  stdout = """
+    deeds.txt:1: Lot 5: doesn't close: ends 84.853 ft N 45°00'00" E of its beginning (1 in 4)
+      1. deeds.txt:3: wrong direction
+         change due north 60.00 to due west 60.00
+         closes exactly
+      2. deeds.txt:5: wrong direction
+         change due east 60.00 to due south 60.00
+         closes exactly, but crosses itself
+    1 parcel: 0 ok, 1 failed
+
+    """
+  expect_result(deeds, CommandResult { exit_code: 1, stdout })
+}
+
+test "a due call's distance is corrected as it's typed, here leaving an overlap" with scenarios {
+  deeds = """
+    {lot_1}
+    parcel Lot 2
+      along Lot 1 forward from d to c
+      due east 54
+      due south 80
+      due west 45
+    """
+  stdout = """
+    deeds.txt:1: Lot 1: ok: closes exactly, encloses 4,800.0 sq ft (no area is stated)
+    deeds.txt:7: Lot 2: doesn't close: ends 9.00 ft N 90°00'00" E of its beginning (1 in 42)
+      1. deeds.txt:9: swapped digits
+         change due east 54.00 to due east 45.00
+         closes exactly, but overlaps Lot 1
+      2. deeds.txt:11: swapped digits
+         change due west 45.00 to due west 54.00
+         closes exactly, but overlaps Lot 1
+    2 parcels: 1 ok, 1 failed
+
+    """
+  expect_result(deeds, CommandResult { exit_code: 1, stdout })
+}
+
 test "corners that don't fit together fail only their own parcel" with scenarios {
   input = """
     parcel Empty
