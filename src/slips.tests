@@ -145,3 +145,33 @@ test "so is every slip in a generated call" (meant: Course, zeros: Zeros) {
   angle = meant.bearing.parts().map(part => part.zero_pad(2)).join(" ")
   expect missed_slips("{pole.letter} {angle} {side.letter} {course.feet_text(distance)}") == []
 }
+
+fn guesses_for(call: Str) -> List<Guess> {
+  var line = scan.new(call)
+  typed = notation.read_course(edit line) else panic("not a course")
+  guesses(typed.course, typed.style)
+}
+
+test "a due call may have been any other direction, and its distance has the usual slips" {
+  (call, degrees) = each(
+    ("due north", "N 0 E"),
+    ("Due East", "N 90 E"),
+    ("DUE S", "S 0 E"),
+    ("due west,", "N 90 W"),
+  )
+  feet = each("54", "05.25", "12.390", "9,876.543")
+  typed = course_of("{call} {feet}")
+  found = guesses_for("{call} {feet}")
+  turns = found.filter(guess => guess.course.distance == typed.distance).map(guess => {
+    turn = (guess.course.bearing.azimuth() - typed.bearing.azimuth()).floor_mod(360 * 3600)
+    "{F64(turn) / 3600.0}: {guess.slip.description}, rank {guess.slip.rank}"
+  })
+
+  expect turns.sorted() == [
+    "180: reversed direction, rank 0",
+    "270: wrong direction, rank 0",
+    "90: wrong direction, rank 0",
+  ]
+  expect found.filter(guess => guess.course.distance != typed.distance)
+    == guesses_for("{degrees} {feet}").filter(guess => guess.course.distance != typed.distance)
+}

@@ -91,7 +91,7 @@ fn check_correction(lines: [Text], before: Survey, index: Size, printed: Printed
 
 // README.md's kinds of slip, from the most telling to the least.
 const kinds: List<List<Text>> = [
-  ["reversed direction", "east and west mixed up", "north and south mixed up"],
+  ["reversed direction", "east and west mixed up", "north and south mixed up", "wrong direction"],
   ["swapped digits", "misplaced decimal point", "swapped parts of the angle"],
   ["one wrong digit"],
   ["an extra digit", "a dropped digit"],
@@ -179,6 +179,56 @@ test "a correction that's typed in leaves an overlap just if it said that it wou
   overlapping = tried.filter(printed => printed.outcome.contains("but overlaps"))
   expect overlapping.count(printed => printed.outcome.contains("also closes")) >= 10
   expect overlapping.count(printed => not printed.outcome.contains("also closes")) >= 10
+}
+
+const compass: List<Text> = ["north", "east", "south", "west"]
+
+// Types about half of the written calls as due, mostly toward the nearest of the four directions.
+fn with_due_calls(edit rng: random.Rng, lines: [Text]) -> List<Text> {
+  var changed = copy lines
+  for at, line in lines {
+    [pole, angle, side, ..] = line.words().list() else continue
+    if not angle.contains("°") or rng.chance(0.5) { continue }
+    nearest = (course_of(line).bearing.azimuth() + 45 * 3600) / (90 * 3600) % 4
+    direction = compass[if rng.chance(0.1) { rng.below(4) } else { nearest }]
+    changed[at] = line.replace("{pole} {angle} {side}", "due {direction}")
+  }
+
+  changed
+}
+
+// The quarter turns from north, and the distance.
+fn read_due(call: Str) -> (Int, Text) {
+  ["due", direction, feet] = call.words().list() else panic("not due: {call}")
+  (compass.find(direction) else panic("not a direction"), feet)
+}
+
+test "a correction to a due call says due, and blames either its direction or its distance" {
+  set_time_limit(120s)
+  var seen = Set<Text>()
+  for seed in 0..u64(1000) {
+    var rng = random.new(seed)
+    sound = random_deeds(edit rng, 0.04)
+    lines = with_due_calls(edit rng, sound)
+    for printed in check_corrections(lines, 50) {
+      if not lines[printed.at].starts_with("due ") {
+        expect not printed.meant.contains("due") and printed.slip != "wrong direction"
+        continue
+      }
+
+      ((was, typed_feet), (now, meant_feet)) = (read_due(printed.typed), read_due(printed.meant))
+      expect (was == now) != (typed_feet == meant_feet)
+      expect match (now - was).abs() {
+        0 => printed.slip.contains("digit") or printed.slip == "misplaced decimal point"
+        2 => printed.slip == "reversed direction"
+        else => printed.slip == "wrong direction"
+      }
+
+      seen.add(printed.slip)
+    }
+  }
+
+  expect ["reversed direction", "wrong direction", "one wrong digit"].all(slip => seen.has(slip))
 }
 
 // Yard goes the long way around Base, and so has the wrong area.
