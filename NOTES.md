@@ -6,7 +6,6 @@
 - "Within the user's tolerance" is read as the tolerance for closing. A correction that closes an open outline but leaves another fault is still shown, lower down and with that fault, since the stated area may be wrong too.
 - Rule 6 and the last rule below differ in one case. If an outline and the neighbor that it follows are both open, going the other way around often closes it just by avoiding the neighbor's mistake, and takes in the neighbor's land. So that swap is withheld unless the stated area confirms it. Should it always be shown?
 - Should corners be checked around a ring of parcels? Only two parcels that share two corners are compared. Three that each share one corner with the next are ok, however far apart they put them.
-- Should `due north` get corrections to its angle? It's treated as N 00°00'00" E, so it can be said to have a wrong digit, and `due east` isn't tried in its place.
 
 ## Rules that must always hold
 1. An outline passes only if it ends within my tolerance of where it began, doesn't cross itself, and matches its stated area.
@@ -18,6 +17,7 @@
 7. Nothing that I typed is skipped or guessed at. What can't be read or resolved is reported with its file and line.
 8. A parcel with no stated area never passes while it overlaps a neighbor that it follows.
 9. Commas, semicolons and full stops at the ends of names change no verdict and no correction.
+10. No correction blames a digit in a bearing that I typed as `due`.
 
 ## Other rules
 - If any line can't be read, all such lines are listed on standard error, and no parcel is checked. A parcel's name used twice, or minutes or seconds over 59, count as unreadable.
@@ -36,4 +36,5 @@
 - An overlap is only judged where both outlines close and neither crosses itself. It's reported once, at the first `along` call that overlaps, and before any disagreement about corners. It doesn't fail the neighbor.
 - An outline that closes but fails another check only gets corrections that mend everything, and a changed bearing or distance has to narrow its gap too.
 - What a correction leaves wrong includes an overlap with a neighbor that it closes, but that neighbor's corners aren't compared until it's typed in. A neighbor that only resolves after the correction isn't compared at all until then.
+- A correction to a call that's typed with `due` says `due` on both sides, also for a parcel that follows the call. Other findings print bearings in degrees. A bearing that's typed in degrees, even N 00°00'00" E, never counts as `due`.
 - Swapping forward and backward is suggested if the outline or the neighbor that it follows closes, or if it mends everything in a parcel that states its area. A parcel that follows that call moves with it.

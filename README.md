@@ -73,6 +73,10 @@ close a neighbor, then the more telling kinds of slip, and then the smaller gaps
 something wrong, fewer faults come first, and a crossing last. A correction is a lead to check
 against the original deed, since several may fit equally well.
 
+A bearing that's typed with `due` has no digits, so its only slips are the other three directions.
+The opposite one is a reversed direction, and the other two are a wrong direction, which ranks
+with it.
+
 ## What's proved, and what isn't
 
 Proved:
@@ -97,6 +101,9 @@ Proved:
   opposite order, each of the same length and turned exactly 180°.
 - In the outline that it's for, a correction gives one call its new lines, and leaves those of every
   other call as they were. Parcels that follow that call move with it.
+- The search for slips only changes a `due` bearing as a reversed or a wrong direction, and never
+  for a digit. That a call is still known to be `due` by then, also to its followers, is only
+  tested.
 - Corrections are sorted in the order given above. What they're sorted by is only tested: the faults
   that each leaves, the neighbors that it closes, its kind and its gap.
 

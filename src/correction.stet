@@ -1,5 +1,5 @@
 // Changes to a single call, and what they do to an outline.
-import ./course { Course }
+import ./course { Course, Style }
 import ./deed { Parcel, Place, Reference }
 import ./follow
 import ./outline { Leg, Tolerance }
@@ -7,7 +7,7 @@ import ./resolve { Tracing }
 import ./slips { Guess, Slip }
 
 // A new course for the call at `source`, which may be a neighbor's.
-pub data Retyping { source: Place, typed: Course, guess: Guess }
+pub data Retyping { source: Place, typed: Course, style: Style, guess: Guess }
 
 // Turns a course as it's written into the way that a leg walks it, or back.
 fn oriented(course: Course, leg: Leg) -> Course {
@@ -43,7 +43,7 @@ pub fn retypings(legs: [Leg], tolerance: Tolerance) -> List<Retyping> {
     for guess in slips.guesses(typed, leg.style) {
       new_gap = rest.plus(oriented(guess.course, leg).offset())
       if outline.is_within(new_gap, tolerance) and new_gap.length() < gap.length() {
-        found.push(Retyping { source: leg.source, typed, guess })
+        found.push(Retyping { source: leg.source, typed, style: leg.style, guess })
       }
     }
   }

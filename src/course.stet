@@ -16,7 +16,11 @@ pub type LeadingZeros = Int where 0 <= it <= most_leading_zeros
 
 // How a course was typed, which the search for slips needs. The zero in 05.25 may be all that's
 // left of 105.25, and the one in 12.390 may belong in 12.309.
-pub data Style { leading_zeros: LeadingZeros = 0, has_third_decimal: Bool = false }
+pub data Style {
+  is_due: Bool = false,  // The bearing is a word, as in "due north", and so has no digits.
+  leading_zeros: LeadingZeros = 0,
+  has_third_decimal: Bool = false,
+}
 
 // Writes a distance with the zeros that were typed around it.
 pub fn Style.padded(self, distance: Distance) -> Text {
@@ -99,6 +103,15 @@ pub data Course { bearing: Bearing, distance: Distance }
 
 pub Course is Shown {
   fn text(self) -> Text { "{@bearing} {feet_text(@distance)}" }
+}
+
+// Writes a course with "due" if it was typed that way, and otherwise in degrees.
+pub fn Course.worded(self, style: Style) -> Text {
+  require not style.is_due or @bearing.angle % right_angle == 0
+
+  if not style.is_due { return "{self}" }
+  direction = if @bearing.angle == 0 { @bearing.pole.name } else { @bearing.side.name }
+  "due {direction} {feet_text(@distance)}"
 }
 
 pub fn Course.reversed(self) -> Course {

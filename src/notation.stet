@@ -99,7 +99,6 @@ fn read_cardinal(edit line: Scanner) -> Bearing {
 }
 
 fn read_bearing(edit line: Scanner) -> Bearing? {
-  if eat_keyword(edit line, ["due"]) { return read_cardinal(edit line) }
   pole = try eat_pole(edit line)
   angle = read_angle(edit line)
   side = eat_side(edit line) else fail misread(edit line, "expected E or W to end the bearing")
@@ -117,10 +116,11 @@ fn read_distance(edit line: Scanner) -> Distance {
 }
 
 // The zero in 0.25 isn't padding.
-fn style_of(number: Str) -> Style {
+fn style_of(is_due: Bool, number: Str) -> Style {
   (whole, fraction) = number.cut('.')
   zeros = whole.bytes.find_where(digit => digit != '0') else max(whole.size - 1, 0)
   Style {
+    is_due,
     leading_zeros: min(zeros, course.most_leading_zeros),
     has_third_decimal: (fraction else "").size >= 3,
   }
@@ -130,10 +130,11 @@ pub data Written { course: Course, style: Style }
 
 // Returns none, and consumes nothing, if what comes next doesn't begin like a course.
 pub fn read_course(edit line: Scanner) -> Written? {
-  bearing = try read_bearing(edit line)
+  is_due = eat_keyword(edit line, ["due"])
+  bearing = if is_due { read_cardinal(edit line) } else { try read_bearing(edit line) }
   _ = line.eat_token(",")
   var ahead = copy line
-  style = style_of(eat_number(edit ahead))
+  style = style_of(is_due, eat_number(edit ahead))
   Written { course: Course { bearing, distance: read_distance(edit line) }, style }
 }
 

@@ -92,7 +92,9 @@ fn Report.add_fault(edit self, survey: Survey, index: Size, fault: Fault) {
 
 fn describe_change(correction: Correction) -> Text {
   match correction {
-    :retype(change) => "change {change.typed} to {change.guess.course}"
+    :retype(change) => {
+      "change {change.typed.worded(change.style)} to {change.guess.course.worded(change.style)}"
+    }
     :reroute(change) => {
       typed = change.typed.direction
       "change {typed.name} to {typed.opposite().name} along {change.typed.neighbor}"

@@ -4,16 +4,17 @@ import ./course { Bearing, Course, Distance, Style }
 
 // A lower rank is a better explanation. A slip that can turn a course into only a few others
 // seldom closes an outline by chance, while some wrong digit often does.
-pub table Slip   | rank: Int | description: Str {
-  reversed       | 0         | "reversed direction"
-  wrong_side     | 0         | "east and west mixed up"
-  wrong_pole     | 0         | "north and south mixed up"
-  swapped_digits | 1         | "swapped digits"
-  moved_point    | 1         | "misplaced decimal point"
-  swapped_parts  | 1         | "swapped parts of the angle"
-  wrong_digit    | 2         | "one wrong digit"
-  extra_digit    | 3         | "an extra digit"
-  dropped_digit  | 3         | "a dropped digit"
+pub table Slip    | rank: Int | description: Str {
+  reversed        | 0         | "reversed direction"
+  wrong_direction | 0         | "wrong direction"
+  wrong_side      | 0         | "east and west mixed up"
+  wrong_pole      | 0         | "north and south mixed up"
+  swapped_digits  | 1         | "swapped digits"
+  moved_point     | 1         | "misplaced decimal point"
+  swapped_parts   | 1         | "swapped parts of the angle"
+  wrong_digit     | 2         | "one wrong digit"
+  extra_digit     | 3         | "an extra digit"
+  dropped_digit   | 3         | "a dropped digit"
 }
 
 pub data Guess { slip: Slip, course: Course }
@@ -66,11 +67,12 @@ fn with_distance(typed: Course, thousandths: Int) -> Course? {
   Course { ..typed, distance: try Distance.of(thousandths) }
 }
 
-// Retypes one number at a time: the distance, the degrees, the minutes and the seconds. What
+// Retypes one number at a time: the distance, and any degrees, minutes and seconds. What
 // wouldn't be a valid course is left out.
 fn with_number_retyped(typed: Course, style: Style, retype: fn(Str) -> List<Text>) -> List<Course> {
   var found = retype(style.padded(typed.distance))
     .filter_map(text => with_distance(typed, try decimal.read(text, 3)))
+  if style.is_due { return found }
   for at, part in typed.bearing.parts() {
     for text in retype(part.zero_pad(2)) {
       var parts = typed.bearing.parts()
@@ -102,11 +104,20 @@ fn with_parts_swapped(typed: Course) -> List<Course> {
   )
 }
 
+// The two directions that are square to a due one.
+fn with_quarter_turn(typed: Course) -> List<Course> {
+  angle = course.right_angle - typed.bearing.angle
+  turned = Course { ..typed, bearing: Bearing { ..typed.bearing, angle } }
+  [turned, turned.reversed()]
+}
+
 // The courses that this slip could have turned into the typed one.
 fn undo(slip: Slip, typed: Course, style: Style) -> List<Course> {
   bearing = typed.bearing
   match slip {
     :reversed => [typed.reversed()]
+    :wrong_direction => if style.is_due { with_quarter_turn(typed) } else { [] }
+    :wrong_side | :wrong_pole | :swapped_parts if style.is_due => []
     :wrong_side => [
       Course { ..typed, bearing: Bearing { ..bearing, side: bearing.side.opposite() } },
     ]
@@ -124,6 +135,13 @@ fn undo(slip: Slip, typed: Course, style: Style) -> List<Course> {
 
 // Each different line is listed once, under the first slip that explains it.
 pub fn guesses(typed: Course, style: Style) -> List<Guess> {
+  // No digit is blamed in a bearing that has none.
+  claim every guess in result {
+    if style.is_due and guess.course.bearing != typed.bearing {
+      guess.slip is :reversed | :wrong_direction
+    }
+  }
+
   var found = List<Guess>(), seen = Set.of([(typed.bearing.azimuth(), typed.distance)])
   for slip in Slip.all {
     for meant in undo(slip, typed, style) {

@@ -34,11 +34,13 @@ test "a guess changes the letters, the angle or the distance, and only one of th
 ) {
   for guess in guesses(typed, style) {
     (was, now) = (typed.bearing, guess.course.bearing)
-    changes = [
-      (was.pole, was.side) != (now.pole, now.side),
-      was.angle != now.angle,
-      typed.distance != guess.course.distance,
-    ]
+    var changes: List<Bool> = [typed.distance != guess.course.distance]
+    if style.is_due {
+      changes.push(was != now)  // One word gives both the letters and the angle.
+    } else {
+      changes += [(was.pole, was.side) != (now.pole, now.side), was.angle != now.angle]
+    }
+
     expect changes.count(is_changed => is_changed) == 1
   }
 }

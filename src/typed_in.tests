@@ -1,5 +1,6 @@
 // Types each printed correction into the text of the deeds, and checks all the parcels again.
 import random
+import ./course { Style }
 import ./deed { Place }
 import ./outline { Tolerance }
 import ./report { Report }
@@ -247,11 +248,11 @@ const yard = """
   due east 10
   """
 
-// Spells a course as the report does, so that a correction can be typed over it.
+// Spells a distance as the report does, so that a correction can be typed over it.
 fn respelled(line: Str) -> Text {
   if not line.starts_with("due ") { return line }
   corner = line.cut_text(" to ").1.map(name => " to {name}") else ""
-  "{course_of(line)}{corner}"
+  "{course_of(line).worded(Style { is_due: true })}{corner}"
 }
 
 // The lines where a change of direction is suggested.
