@@ -1,11 +1,7 @@
 # Notes
 
 ## Open questions about the spec
-- It gives no file format, units or default tolerance. They were chosen for American deeds, in feet.
 - It names two kinds of call, so there are no curves. A curve can be typed as its chord, which closes correctly but changes the area.
-- "Within the user's tolerance" is read as the tolerance for closing. A correction that closes an open outline but leaves another fault is still shown, lower down and with that fault, since the stated area may be wrong too.
-- Rule 6 and the last rule below differ in one case. If an outline and the neighbor that it follows are both open, going the other way around often closes it just by avoiding the neighbor's mistake, and takes in the neighbor's land. So that swap is withheld unless the stated area confirms it. Should it always be shown?
-- Should corners be checked around a ring of parcels? Only two parcels that share two corners are compared. Three that each share one corner with the next are ok, however far apart they put them.
 
 ## Rules that must always hold
 1. An outline passes only if it ends within my tolerance of where it began, doesn't cross itself, and matches its stated area.
@@ -13,7 +9,7 @@
 3. Following a neighbor's line backward gives the same lines in the opposite order, each turned exactly half a circle.
 4. A suggested correction changes only one call, and if I type it in, the outline closes within my tolerance.
 5. A suggested correction never opens a neighbor's outline that closed before.
-6. If one common slip is all that keeps an outline from closing, its correction is among the suggestions, unless that would break rule 5.
+6. If one common slip is all that keeps an outline from closing, its correction is among the suggestions, unless that would break rule 5. A swap of forward and backward around a neighbor that's open too is withheld unless my stated area confirms it.
 7. Nothing that I typed is skipped or guessed at. What can't be read or resolved is reported with its file and line.
 8. A parcel with no stated area never passes while it overlaps a neighbor that it follows.
 9. Commas, semicolons and full stops at the ends of names change no verdict and no correction.
@@ -34,6 +30,7 @@
 - An area also matches if it rounds to the stated figure. Acres are read to at least two decimals, so 1 acre means 1.00.
 - Two closed outlines that name the same two corners must agree on the line between them, within the tolerance plus their own two gaps. Otherwise both fail, and each names one neighbor that it disagrees with.
 - An overlap is only judged where both outlines close and neither crosses itself. It's reported once, at the first `along` call that overlaps, and before any disagreement about corners. It doesn't fail the neighbor.
+- A correction that closes an open outline but leaves another fault is still shown, lower down and with that fault.
 - An outline that closes but fails another check only gets corrections that mend everything, and a changed bearing or distance has to narrow its gap too.
 - What a correction leaves wrong includes an overlap with a neighbor that it closes, but that neighbor's corners aren't compared until it's typed in. A neighbor that only resolves after the correction isn't compared at all until then.
 - A correction to a call that's typed with `due` says `due` on both sides, also for a parcel that follows the call. Other findings print bearings in degrees. A bearing that's typed in degrees, even N 00°00'00" E, never counts as `due`.

@@ -55,6 +55,10 @@ same corner in every parcel. Names may have several words, in any case, but not 
 `from`, `forward` or `backward`. Commas, semicolons and full stops at the end of a name are no part
 of it, so `oak,` is `oak`. Those inside it stay, so `no. 4 rebar` and `no 4 rebar` are two corners.
 
+Two parcels that name the same two corners have to agree on the line between them. Corners aren't
+checked around a ring of parcels: three that each share one corner with the next pass, however far
+apart they put those corners.
+
 ## Overlaps
 
 A parcel overlaps a neighbor that it follows when the two lie on the same side of the followed
