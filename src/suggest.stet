@@ -39,7 +39,14 @@ fn effect_on_neighbors(survey: Survey, index: Size, change: Retyping) -> Effect?
   claim if result is not none { opens_no_other(survey, index, change) }
 
   var effect = Effect { borders: survey.borders(index) }
-  for other in survey.users.of_call(change.source) {
+  users = survey.users.of_call(change.source)
+  for at, other in users {
+    invariant every done in users[..at] {
+      done == index
+        or (done < survey.tracings.size
+          and stays_closed(survey.tracings[done].legs, change, survey.limits.tolerance))
+    }
+
     if other == index { continue }
     legs = survey.tracings[other].legs
     moved = change.apply(legs)
@@ -49,6 +56,12 @@ fn effect_on_neighbors(survey: Survey, index: Size, change: Retyping) -> Effect?
     if closes_after and not closed_before { effect.also_closes.push(other) }
     if effect.borders.windings.has(other) {
       effect.borders.windings[other] = overlap.winding(moved, survey.limits.tolerance)
+    }
+  }
+
+  prove every other, tracing in survey.tracings {
+    if tracing.problems.is_empty() and not users.has(other) {
+      tracing.legs.all(leg => leg.source != change.source)
     }
   }
 
