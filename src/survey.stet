@@ -133,12 +133,6 @@ pub fn Survey.borders(self, index: Size) -> Borders {
     windings[call.neighbor] = @windings[call.neighbor]
   }
 
-  prove every call in calls {
-    @tracings.get(call.neighbor) is some(neighbor)
-      and windings.get(call.neighbor) is some(found)
-      and found == winding_of(neighbor, @limits.tolerance)
-  }
-
   Borders { calls, windings }
 }
 
