@@ -41,6 +41,11 @@ pub type Survey {
 
 // A parcel that doesn't resolve has no outline to go around.
 pub fn winding_of(tracing: Tracing, tolerance: Tolerance) -> Winding? {
+  claim (result is not none)
+    == (tracing.problems.is_empty()
+      and outline.ends_within(tracing.legs, tolerance)
+      and crossing.find(tracing.legs) is none)
+
   if tracing.problems.is_empty() { overlap.winding(tracing.legs, tolerance) } else { none }
 }
 
