@@ -1,7 +1,7 @@
 # Notes
 
 ## Open questions about the spec
-- It names two kinds of call, so there are no curves. A curve can be typed as its chord, which closes correctly but changes the area.
+None.
 
 ## Rules that must always hold
 1. An outline passes only if it ends within my tolerance of where it began, doesn't cross itself, and matches its stated area.
@@ -14,6 +14,8 @@
 8. A parcel with no stated area never passes while it overlaps a neighbor that it follows.
 9. Commas, semicolons and full stops at the ends of names change no verdict and no correction.
 10. No correction blames a digit in a bearing that I typed as `due`.
+11. A parcel never passes while one of its curves, written or followed, doesn't fit.
+12. A curve that's followed backward is the same arc on the ground, so what it adds to one lot it takes from the other.
 
 ## Other rules
 - If any line can't be read, all such lines are listed on standard error, and no parcel is checked. A parcel's name used twice, or minutes or seconds over 59, count as unreadable.
@@ -22,16 +24,23 @@
 - A corner or a reference that can't be resolved fails only its parcel, and those that need that part of it. But if the corners that a parcel names itself conflict, no part of it can be followed.
 - Files are UTF-8, and lines end with LF or CR LF. A line with another kind of break inside it, such as a lone CR, is unreadable.
 - A distance has up to three decimals, and is over 0 and under 100,000,000 feet. A comma may only separate thousands.
-- An outline needs three lines, and comes to each named corner once.
+- An outline needs three lines, or two if one is a curve, and comes to each named corner once.
 - If two of a parcel's references pass the same corner, the later one to be resolved is refused. So the order of the deeds can decide which, and whether a parcel that follows one of them resolves.
 - Following a neighbor also takes on the named corners along the way. Two parcels may follow each other, as long as each line is written out somewhere. A call is only resolved whole, so calls that each need a part of the next, in a circle, are all reported.
-- An open outline isn't checked for anything else, and one that crosses itself isn't checked for area. Only one crossing is reported.
+- Each curve that doesn't fit is reported once for each parcel that has it, before that parcel's other faults, at the line where it's written. That's so even if the parcel doesn't resolve. Its outline is still checked for closing and shared corners, but not for crossing, area or overlap.
+- An open outline isn't checked for anything else but the fit of its curves, and one that crosses itself isn't checked for area. Only one crossing is reported.
 - For crossings and area, the last line is taken to end exactly at the beginning. Lines within 0.0005 ft of each other touch, which counts as crossing, and so does doubling back.
+- If the last line is a curve, the area between its arc and its chord still goes by the typed chord, to keep rule 12.
+- Where a curve and the line next to it, straight or curved, come to a sharp point, a touch or a crossing doesn't count if they stay within 0.01 ft of each other from the corner to there.
+- A curve doubles back along the one before it if it has the same radius, turns the other way, and by their typed figures stays within 0.01 ft of it until one of them ends. So does an outline of two lines that touch all the way.
 - An area also matches if it rounds to the stated figure. Acres are read to at least two decimals, so 1 acre means 1.00.
 - Two closed outlines that name the same two corners must agree on the line between them, within the tolerance plus their own two gaps. Otherwise both fail, and each names one neighbor that it disagrees with.
-- An overlap is only judged where both outlines close and neither crosses itself. It's reported once, at the first `along` call that overlaps, and before any disagreement about corners. It doesn't fail the neighbor.
-- A correction that closes an open outline but leaves another fault is still shown, lower down and with that fault.
-- An outline that closes but fails another check only gets corrections that mend everything, and a changed bearing or distance has to narrow its gap too.
+- An overlap is only judged where both outlines close, and neither crosses itself or has a curve that doesn't fit. It's reported once, at the first `along` call that overlaps, and before any disagreement about corners. It doesn't fail the neighbor.
+- A correction that closes an open outline but leaves another fault is still shown, lower down and with that fault. Any curves that it leaves unfit count as one fault.
+- An outline that closes but fails another check only gets corrections that mend everything, and a changed bearing or distance has to narrow its gap too. That goes for a chord as well.
+- A change of radius, arc or side needn't narrow the gap, but has to mend everything. It's withheld if it would make another parcel, which passes now, cross itself or miss its stated area. It isn't withheld for making another parcel overlap.
+- Of changes to one curve that tie, the closer fit comes first, before it's rounded to the thousandth.
 - What a correction leaves wrong includes an overlap with a neighbor that it closes, but that neighbor's corners aren't compared until it's typed in. A neighbor that only resolves after the correction isn't compared at all until then.
 - A correction to a call that's typed with `due` says `due` on both sides, also for a parcel that follows the call. Other findings print bearings in degrees. A bearing that's typed in degrees, even N 00°00'00" E, never counts as `due`.
 - Swapping forward and backward is suggested if the outline or the neighbor that it follows closes, or if it mends everything in a parcel that states its area. A parcel that follows that call moves with it.
+- If all that's wrong with a closed outline is a neighbor's curve that doesn't fit, swapping forward and backward is only suggested if a stated area confirms it.
