@@ -1,6 +1,7 @@
 // Parcels as they're written, before any corner or reference has been resolved.
 import ./area
 import ./course { Course, Style }
+import ./curve { Curve }
 import ./follow { Direction }
 
 // A line of the input. `file` is the file's position on the command line.
@@ -12,21 +13,22 @@ pub data Problem { place: Place, column: Size? = none, message: Text }
 // A part of a neighbor's boundary.
 pub data Reference { neighbor: Text, direction: Direction, from: Text, to: Text }
 
-pub type Line = written(Course, to: Text?) | along(Reference)
+// A curve's course is its chord.
+pub type Line = written(Course, curve: Curve?, to: Text?) | along(Reference)
 
 // A call has a line of the input to itself, so its place identifies it.
 pub data Call { place: Place, line: Line, style: Style = Style {} }
 
 pub fn Call.from(self) -> Text? {
   match @line {
-    :written(_, _) => none
+    :written(_, _, _) => none
     :along(reference) => reference.from
   }
 }
 
 pub fn Call.to(self) -> Text? {
   match @line {
-    :written(_, to) => to
+    :written(_, _, to) => to
     :along(reference) => reference.to
   }
 }

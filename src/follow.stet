@@ -18,10 +18,20 @@ pub spec fn retraces(back: [Leg], there: [Leg]) -> Bool {
 spec fn is_opposite(back: Leg, there: Leg) -> Bool {
   (back.course.bearing.azimuth() - there.course.bearing.azimuth()).abs() == 2 * right_angle
     and back.course.distance == there.course.distance
+    and is_same_arc(back, there)
     and back.source == there.source
     and back.is_backward != there.is_backward
     and back.from == there.to
     and back.to == there.from
+}
+
+// Whether both are straight, or else have the same radius and arc, and turn opposite ways.
+spec fn is_same_arc(back: Leg, there: Leg) -> Bool {
+  if back.curve is some(one) and there.curve is some(other) {
+    one.turn != other.turn and one.radius == other.radius and one.arc == other.arc
+  } else {
+    back.curve is none and there.curve is none
+  }
 }
 
 fn turned_around(leg: Leg) -> Leg {
@@ -30,6 +40,7 @@ fn turned_around(leg: Leg) -> Leg {
   Leg {
     ..leg,
     course: leg.course.reversed(),
+    curve: leg.curve.map(curve => curve.reversed()),
     is_backward: not leg.is_backward,
     from: leg.to,
     to: leg.from,

@@ -29,6 +29,16 @@ test "going out and coming back cancels exactly" {
   expect outline.gap(out + back) == Offset { north: 0, east: 0 }
 }
 
+test "a curve that's followed backward turns the other way, with the same radius and arc" {
+  var legs = legs_of("curve right radius 25 arc 39.27 chord S 45 E 35.36")
+  legs[0].from = "PC"
+  legs[0].to = "PT"
+  back = (along(legs, :backward, "PT", "PC") else panic("it has those corners"))[0]
+  typed = legs_of("curve left radius 25 arc 39.27 chord N 45 W 35.36")[0]
+  expect back.course == typed.course and back.curve == typed.curve
+  expect along(legs, :forward, "PC", "PT") == legs
+}
+
 test "a missing part isn't stepped over" {
   var legs = lot()
   _ = legs.remove(3)

@@ -354,6 +354,21 @@ test "a due call's distance is corrected as it's typed, here leaving an overlap"
   expect_result(deeds, CommandResult { exit_code: 1, stdout })
 }
 
+test "a curve with no chord is unreadable" with scenarios {
+  deeds = """
+    parcel Lot 1
+    due north 100
+    due east 75
+    curve right radius 25.00 arc 39.27
+    due south 75
+    due west 100
+    """
+  expect_result(deeds, CommandResult {
+    exit_code: 2,
+    stderr: "deeds.txt:4:35: expected \"chord\"\n",
+  })
+}
+
 test "corners that don't fit together fail only their own parcel" with scenarios {
   input = """
     parcel Empty

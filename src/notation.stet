@@ -1,8 +1,9 @@
-// Reads courses and areas as deeds write them.
+// Reads courses, curves and areas as deeds write them.
 import decimal
 import scan { Scanner }
 import ./area
 import ./course { Angle, Bearing, Course, Distance, Style, Pole, Side }
+import ./curve { Curve, Turn }
 
 // What's wrong with a line, and at which of its bytes.
 pub data Misread { at: Size, message: Text }
@@ -28,6 +29,10 @@ pub fn eat_keyword(edit line: Scanner, keywords: [Str]) -> Bool {
   if not keywords.any(keyword => word.equals_no_case_ascii(keyword)) { return false }
   line = ahead
   true
+}
+
+pub fn expect_keyword(edit line: Scanner, keyword: Str) {
+  if not eat_keyword(edit line, [keyword]) { fail misread(edit line, "expected \"{keyword}\"") }
 }
 
 fn eat_mark(edit line: Scanner, marks: [Str]) -> Bool {
@@ -126,16 +131,42 @@ fn style_of(is_due: Bool, number: Str) -> Style {
   }
 }
 
-pub data Written { course: Course, style: Style }
+fn read_styled_distance(edit line: Scanner, is_due: Bool = false) -> (Distance, Style) {
+  var ahead = copy line
+  style = style_of(is_due, eat_number(edit ahead))
+  (read_distance(edit line), style)
+}
+
+pub data Written { course: Course, style: Style, curve: Curve? = none }
 
 // Returns none, and consumes nothing, if what comes next doesn't begin like a course.
 pub fn read_course(edit line: Scanner) -> Written? {
   is_due = eat_keyword(edit line, ["due"])
   bearing = if is_due { read_cardinal(edit line) } else { try read_bearing(edit line) }
   _ = line.eat_token(",")
-  var ahead = copy line
-  style = style_of(is_due, eat_number(edit ahead))
-  Written { course: Course { bearing, distance: read_distance(edit line) }, style }
+  (distance, style) = read_styled_distance(edit line, is_due)
+  Written { course: Course { bearing, distance }, style }
+}
+
+fn read_turn(edit line: Scanner) -> Turn {
+  for turn in Turn.all {
+    if eat_keyword(edit line, [turn.name]) { return turn }
+  }
+
+  fail misread(edit line, "expected \"left\" or \"right\"")
+}
+
+// Reads a curve or a course. Returns none, and consumes nothing, if neither comes next.
+pub fn read_written(edit line: Scanner) -> Written? {
+  if not eat_keyword(edit line, ["curve"]) { return read_course(edit line) }
+  turn = read_turn(edit line)
+  expect_keyword(edit line, "radius")
+  (radius, radius_style) = read_styled_distance(edit line)
+  expect_keyword(edit line, "arc")
+  (arc, arc_style) = read_styled_distance(edit line)
+  expect_keyword(edit line, "chord")
+  chord = read_course(edit line) else fail misread(edit line, "expected the bearing of the chord")
+  Written { ..chord, curve: Curve { turn, radius, arc, radius_style, arc_style } }
 }
 
 fn eat_area_unit(edit line: Scanner) -> area.Unit? {

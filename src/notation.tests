@@ -52,6 +52,18 @@ test "a course reads back exactly as it was written" (written: Course) {
   expect read_course(edit line)?.course == written
 }
 
+test "a curve's radius and arc are written as distances are, and its chord as a course is" {
+  var line = scan.new(
+    each(
+      "curve right radius 1250.00 arc 39.27 chord N 90°00'00\" E 39.27",
+      "CURVE Right Radius 1,250 ft Arc 39.27' Chord due east, 39.27 feet",
+    )
+  )
+  written = read_written(edit line) else panic("not a curve")
+  expect written.curve == Curve { turn: :right, radius: 1_250_000, arc: 39_270 }
+  expect "{written.course}{line.rest}" == "N 90°00'00\" E 39.27"
+}
+
 test "an area reads back exactly as it was written" (written: area.Stated) {
   text = "{written}"
   var line = scan.new(text)

@@ -1,9 +1,12 @@
-// An outline is a list of legs, which are straight lines that are walked one after another.
+// An outline is a list of legs, which are straight lines or curves that are walked one after
+// another.
 import ./course { Course, Offset, Style }
+import ./curve { Curve }
 import ./deed { Place }
 
 pub data Leg {
-  course: Course,             // As this outline walks it.
+  course: Course,             // As this outline walks it. For a curve, this is the chord.
+  curve: Curve? = none,       // As this outline walks it too.
   call: Place,                // The call in this parcel's description that the leg belongs to.
   source: Place,              // The call where the course is written, which may be a neighbor's.
   is_backward: Bool = false,  // Whether `course` is the reverse of what's written there.
@@ -56,8 +59,10 @@ pub fn closes(legs: [Leg], tolerance: Tolerance) -> Bool {
   is_within(gap(legs), tolerance)
 }
 
-// In feet.
-pub fn perimeter(legs: [Leg]) -> F64 { F64(legs.sum(leg => i128(leg.course.distance))) / 1000.0 }
+// In feet, along the arc of each curve.
+pub fn perimeter(legs: [Leg]) -> F64 {
+  F64(legs.sum(leg => i128(leg.curve?.arc else leg.course.distance))) / 1000.0
+}
 
 // Where each leg starts, measured from where the first one does.
 pub fn positions(legs: [Leg]) -> List<Offset> {

@@ -18,3 +18,9 @@ test "a gap of exactly the tolerance passes on every bearing" (bearing: Bearing)
   expect closes(legs, 50)
   expect not closes(legs, 49)
 }
+
+test "a curve closes by its chord, but its arc counts toward the way around" {
+  legs = legs_of("due north 30; due east 40; curve right radius 25 arc 78.5 chord due south 30")
+  expect gap(legs) == Offset { north: 0, east: 40_000_000 }
+  expect perimeter(legs) == 148.5
+}

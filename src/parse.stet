@@ -3,7 +3,7 @@ import scan { Scanner }
 import unicode
 import ./deed { Call, Parcel, Place, Problem, Reference, StatedArea }
 import ./follow { Direction }
-import ./notation { Misread, Written, eat_keyword, misread, next_offset }
+import ./notation { Misread, Written, eat_keyword, expect_keyword, misread, next_offset }
 
 // These end a name, so they can't be part of one.
 const reserved_words: List<Text> = ["to", "from", "forward", "backward"]
@@ -72,10 +72,6 @@ fn Spellings.read_name(edit self, edit line: Scanner, kind: Str) -> Text {
   @by_key.get_or_insert(unicode.name_key(name), name)
 }
 
-fn expect_keyword(edit line: Scanner, keyword: Str) {
-  if not eat_keyword(edit line, [keyword]) { fail misread(edit line, "expected \"{keyword}\"") }
-}
-
 // There are two ways around a neighbor, and both close, so neither is assumed.
 fn read_direction(edit line: Scanner) -> Direction {
   for direction in Direction.all {
@@ -123,10 +119,10 @@ fn Deeds.read_statement(edit self, edit line: Scanner, place: Place) {
   } else if eat_keyword(edit line, ["area"]) {
     if parcel.area is not none { fail Misread { at, message: "the area is already stated" } }
     parcel.area = StatedArea { place, figure: notation.read_area(edit line) }
-  } else if notation.read_course(edit line) is some(Written { course, style }) {
+  } else if notation.read_written(edit line) is some(Written { course, style, curve }) {
     var to: Text? = none
     if eat_keyword(edit line, ["to"]) { to = @corner_names.read_name(edit line, "corner") }
-    parcel.calls.push(Call { place, line: :written(course, to), style })
+    parcel.calls.push(Call { place, line: :written(course, curve, to), style })
   } else if eat_keyword(edit line, ["along"]) {
     neighbor = @parcel_names.read_name(edit line, "parcel")
     direction = read_direction(edit line)

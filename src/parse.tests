@@ -1,6 +1,7 @@
 import random
 import ./area
-import ./course { Course }
+import ./course { Course, Distance }
+import ./curve { Turn }
 import ./report { Report }
 import ./samples { course_of, parcels_of }
 import ./subdivision { random_deeds_with_few_areas }
@@ -24,8 +25,11 @@ test "a parcel has a name, a beginning and calls" {
   [parcel] = deeds.parcels else panic("expected one parcel")
   expect parcel.name == "Lot #1" and parcel.beginning == "A"
   expect parcel.calls == [
-    Call { place: Place { file: 0, line: 5 }, line: :written(course_of("N 1 E 5"), "old oak") },
-    Call { place: Place { file: 0, line: 6 }, line: :written(course_of("S 1 W 5"), none) },
+    Call {
+      place: Place { file: 0, line: 5 },
+      line: :written(course_of("N 1 E 5"), none, "old oak"),
+    },
+    Call { place: Place { file: 0, line: 6 }, line: :written(course_of("S 1 W 5"), none, none) },
   ]
 }
 
@@ -47,7 +51,7 @@ test "every bad line is reported, with its column" {
     N 10°75' E 5
     N 10 E 5 meters
     N 10 E 5 to
-    curve left
+    spiral left
     begin at A
     parcel lot 1
     parcel Road to Mill
@@ -68,6 +72,34 @@ test "every bad line is reported, with its column" {
     "11:1: the area is already stated",
     "12:13: expected \"forward\" or \"backward\"",
     "13:27: expected \"to\"",
+  ]
+}
+
+test "a curve needs all of its parts, in order" {
+  text = """
+    parcel Lot 1
+    curve radius 25 arc 39.27 chord S 45 E 35.36
+    curve left
+    curve left arc 39.27 radius 25 chord S 45 E 35.36
+    curve left radius 25 chord S 45 E 35.36
+    curve left radius 25 arc 39.27 S 45 E 35.36
+    curve left radius 25 arc 39.27 chord 35.36
+    curve left radius 25 arc 39.27 chord S 45 E
+    curve left radius 0 arc 39.27 chord S 45 E 35.36
+    curve left radius 25 arc 39.27, chord S 45 E 35.36
+    curve left radius 25 arc 39.27 chord S 45 E 35.36 delta 90
+    """
+  expect problems([text]) == [
+    "2:7: expected \"left\" or \"right\"",
+    "3:11: expected \"radius\"",
+    "4:12: expected \"radius\"",
+    "5:22: expected \"arc\"",
+    "6:32: expected \"chord\"",
+    "7:38: expected the bearing of the chord",
+    "8:44: expected a distance in feet, with up to three decimals",
+    "9:19: a distance has to be over 0 and under 100,000,000 feet",
+    "10:26: expected a distance in feet, with up to three decimals",
+    "11:51: unexpected \"delta 90\"",
   ]
 }
 
@@ -102,10 +134,15 @@ type Statement =
   | beginning
   | area
   | course(Course, has_corner: Bool)
+  | curve(Turn, radius: Distance, arc: Distance, Course, has_corner: Bool)
   | reference(Direction)
   | comment
   | blank
   | stray(Course)
+
+fn curve_text(turn: Turn, radius: Distance, arc: Distance) -> Text {
+  "curve {turn.name} radius {course.feet_text(radius)} arc {course.feet_text(arc)} chord "
+}
 
 // Its numbers and names come from the line's number, so that no two lines say the same.
 fn Statement.text(self, number: Int) -> Text {
@@ -114,6 +151,9 @@ fn Statement.text(self, number: Int) -> Text {
     :beginning => "begin at pin {number}"
     :area => "area {number} acres"
     :course(written, has_corner) => "{written}{if has_corner { " to pin {number}" } else { "" }}"
+    :curve(turn, radius, arc, chord, has_corner) => {
+      curve_text(turn, radius, arc) + Statement.course(chord, has_corner).text(number)
+    }
     :reference(direction) => "along Lot {number} {direction.name} from pin {number} to oak {number}"
     :comment => "// N 1 E {number}"
     :blank => " \t"
@@ -130,7 +170,10 @@ fn statements_in(deeds: Deeds) -> List<(Int, Text)> {
     if parcel.area is some(stated) { texts.push("area {stated.figure}") }
     for call in parcel.calls {
       texts.push(match call.line {
-        :written(written, to) => "{written}{to.map(name => " to {name}") else ""}"
+        :written(written, bend, to) => {
+          start = bend.map(each => curve_text(each.turn, each.radius, each.arc)) else ""
+          "{start}{written}{to.map(name => " to {name}") else ""}"
+        }
         :along(way) => "along {way.neighbor} {way.direction.name} from {way.from} to {way.to}"
       })
     }
@@ -158,7 +201,7 @@ test "each line is kept as it was typed, under its own heading, or else reported
       :comment | :blank => expect not is_reported
       :stray(_) => expect is_reported
       :beginning | :area => expect is_reported != kept.has((heading, lines[at + 1]))
-      :heading | :course(_, _) | :reference(_) => {
+      :heading | :course(_, _) | :curve(_, _, _, _, _) | :reference(_) => {
         expect not is_reported
         _ = kept.remove(kept.find((heading, lines[at + 1])) else panic("line {number} is lost"))
       }
@@ -222,6 +265,7 @@ test "nor do they change what any name is, or whether its line can be read" {
     "parcel _",
     "begin at _",
     "N 1 E 5 to _ // a note",
+    "curve left radius 9 arc 5 chord N 1 E 5 to _",
     "along _ forward from A to B",
     "along L backward from _ to B",
     "along L forward from A to _",

@@ -22,9 +22,10 @@ spec fn legs_for(legs: [Leg], call: Place) -> [Leg] { legs.filter(leg => leg.cal
 // Whether these are the right legs for one call.
 spec fn is_traced(call: Call, own: [Leg]) -> Bool {
   match call.line {
-    :written(course, _) => {
+    :written(course, curve, _) => {
       own.size == 1
         and own[0].course == course
+        and own[0].curve == curve
         and own[0].source == call.place
         and not own[0].is_backward
     }
@@ -142,10 +143,10 @@ fn Tracing.of(parcel: Parcel) -> Tracing {
     invariant accounts_for(parcel.calls[..at], legs, unresolved)
 
     match call.line {
-      :written(course, _) => {
+      :written(course, curve, _) => {
         (from, to) = (starts[at], starts[(at + 1) % count])
         Call { place, style, .. } = call
-        leg = Leg { course, call: place, source: place, style, from, to }
+        leg = Leg { course, curve, call: place, source: place, style, from, to }
         proof adding_a_leg(parcel.calls, at, legs, unresolved, leg)
         legs.push(leg)
       }

@@ -11,13 +11,15 @@ pub fn course_of(text: Str) -> Course {
   notation.read_course(edit line)?.course else panic("not a course")
 }
 
-// Makes legs from courses that are separated by semicolons, as if they were on lines 1, 2, 3 and so
-// on.
+// Makes legs from courses and curves that are separated by semicolons, as if they were on lines 1,
+// 2, 3 and so on.
 pub fn legs_of(text: Str) -> List<Leg> {
   var legs = List<Leg>()
   for part in text.split(';') {
     place = Place { file: 0, line: legs.size + 1 }
-    legs.push(Leg { course: course_of(part), call: place, source: place })
+    var line = scan.new(part)
+    written = notation.read_written(edit line) else panic("not a course or a curve")
+    legs.push(Leg { course: written.course, curve: written.curve, call: place, source: place })
   }
 
   legs
