@@ -105,7 +105,7 @@ pub fn reroutings(tracings: [Tracing], index: Size) -> List<Rerouting> {
     stretch = try follow.along(neighbor, typed.direction.opposite(), typed.from, typed.to)
     change = Rerouting { call: call.place, typed, neighbor: call.neighbor, stretch }
     legs = change.apply(tracing.legs)
-    if legs.size < resolve.fewest_legs or repeats_a_corner(legs) { none } else { change }
+    if legs.size < resolve.fewest_legs(legs) or repeats_a_corner(legs) { none } else { change }
   })
 }
 

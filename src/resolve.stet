@@ -9,7 +9,10 @@ import ./deed { Call, Parcel, Place, Problem, Reference }
 import ./follow
 import ./outline { Leg }
 
-pub const fewest_legs = 3
+// Two straight lines enclose nothing.
+pub fn fewest_legs(legs: [Leg]) -> Int {
+  if legs.any(leg => leg.curve is not none) { 2 } else { 3 }
+}
 
 // A call that follows a neighbor, and has no legs yet.
 data Unresolved { place: Place, reference: Reference, is_refused: Bool = false }
@@ -325,7 +328,9 @@ pub fn resolve(parcels: [Parcel]) -> List<Tracing> {
   claim result.size == parcels.size
   claim every index, tracing in result {
     if tracing.problems.is_empty() {
-      tracing.legs.size >= 3 and traces(tracing.legs, parcels[index].calls)
+      (tracing.legs.size >= 3
+          or (tracing.legs.size == 2 and tracing.legs.any(leg => leg.curve is not none)))
+        and traces(tracing.legs, parcels[index].calls)
     }
   }
 
@@ -334,8 +339,10 @@ pub fn resolve(parcels: [Parcel]) -> List<Tracing> {
   resolver.advance_all()
   resolver.explain_the_rest()
   for index, edit tracing in resolver.tracings {
-    if tracing.problems.is_empty() and tracing.legs.size < fewest_legs {
-      tracing.complain(parcels[index].place, "an outline needs at least three lines")
+    fewest = fewest_legs(tracing.legs)
+    if tracing.problems.is_empty() and tracing.legs.size < fewest {
+      needs = if fewest == 2 { "with a curve needs at least two" } else { "needs at least three" }
+      tracing.complain(parcels[index].place, "an outline {needs} lines")
     }
 
     tracing.problems.sort_by(problem => problem.place.line)

@@ -91,6 +91,28 @@ test "a reference has to start where the call before it ended" {
     == "3: one corner is called both A and B"
 }
 
+test "an outline needs only two lines if one is a curve, written or followed" {
+  text = """
+    parcel Half
+    curve left radius 2 arc 6.28 chord N 1 E 4 to A
+    S 1 W 4 to B
+    parcel Follower
+    along Half backward from A to B
+    N 1 E 4
+    parcel Straight
+    along Half backward from B to A
+    S 1 W 4
+    parcel Alone
+    curve left radius 2 arc 12.55 chord N 1 E 0.02
+    """
+  expect traced(text) == [
+    "B 4, A 4",
+    "A 4, B 4",
+    "7: an outline needs at least three lines",
+    "10: an outline with a curve needs at least two lines",
+  ]
+}
+
 type Corner = a | b | c | d | e
 type Lot = Int where 0 <= it <= 2
 
