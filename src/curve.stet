@@ -1,4 +1,5 @@
 // A curve is a circular arc from one end of a course to the other. That course is its chord.
+import math { tau }
 import ./course { Distance, Style }
 
 // The way that a curve turns as it's walked.
@@ -17,3 +18,24 @@ pub data Curve {
 }
 
 pub fn Curve.reversed(self) -> Curve { Curve { ..self, turn: @turn.opposite() } }
+
+// How far it turns, in radians.
+pub fn Curve.angle(self) -> F64 { F64(@arc) / F64(@radius) }
+
+// The chord that the radius and the arc give, in thousandths of a foot. Returns none if they make a
+// full circle or more.
+fn Curve.exact_chord(self) -> F64? {
+  if @angle() < tau { 2.0 * F64(@radius) * (@angle() / 2.0).sin() } else { none }
+}
+
+// The same, to the nearest thousandth.
+pub fn Curve.chord(self) -> Int? {
+  (try @exact_chord()).round().to_int(0, 200_000_000_000) else panic("it's at most the diameter")
+}
+
+// Whether the radius and the arc agree with the typed chord.
+pub fn Curve.fits(self, typed: Distance, tolerance: Int) -> Bool {
+  claim result == (@chord() is some(given) and typed - tolerance <= given <= typed + tolerance)
+
+  @chord() is some(given) and (given - typed).abs() <= tolerance
+}

@@ -354,6 +354,77 @@ test "a due call's distance is corrected as it's typed, here leaving an overlap"
   expect_result(deeds, CommandResult { exit_code: 1, stdout })
 }
 
+// What's said of each parcel, without the corrections and the count.
+fn expect_findings(deeds: Str, expected: [Str]) {
+  scenarios.run(main, autostart: false, () => {
+    lines = run_command("", input: deeds).stdout.lines().map(line => "{line}")
+    expect lines.filter_map(line => line.strip_prefix("<stdin>:")) == expected
+  })
+}
+
+const too_tight = "curve left radius 5 arc 80 chord due south 80"
+const full_circle = "curve doesn't fit: radius 5.00 and arc 80.00 make a full circle or more"
+
+test "each curve that doesn't fit is reported first, where it's written" with scenarios {
+  deeds = """
+    {lot_1.replace("due south 80", too_tight)}
+    parcel Lot 2
+      along Lot 1 backward from d to c
+      curve right radius 200.00 arc 54.17 chord due east 45.00
+      due south 80
+      due west 54
+    """
+  expect_findings(deeds, [
+    "5: Lot 1: {full_circle}",
+    "5: Lot 2: {full_circle}",
+    "9: Lot 2: curve doesn't fit: radius 200.00 and arc 54.17 give a chord of 54.005, not 45.00",
+    "7: Lot 2: doesn't close: ends 9.00 ft N 90°00'00\" W of its beginning (1 in 30)",
+  ])
+}
+
+test "such an outline is checked for corners, but not for crossing, area or overlap"
+    with scenarios {
+  deeds = """
+    {lot_1.replace("due south 80", too_tight)}
+    parcel Inside
+      along Lot 1 forward from a to b
+      due east 5
+      due south 80
+      due west 5
+    parcel Knot
+      area 9 acres
+      begin at c
+      {too_tight}
+      due north 10 to d
+      due north 70
+    """
+  (ours, theirs) = ("S 00°00'00\" E 70.00", "S 00°00'00\" E 80.00")
+  expect_findings(deeds, [
+    "5: Lot 1: {full_circle}",
+    "5: Lot 1: disagrees with Knot (<stdin>:12): c to d is {theirs} here, but {ours} there",
+    "7: Inside: ok: closes exactly, encloses 400.0 sq ft (no area is stated)",
+    "15: Knot: {full_circle}",
+    "16: Knot: disagrees with Lot 1 (<stdin>:1): c to d is {ours} here, but {theirs} there",
+  ])
+}
+
+test "a curve that doesn't fit is reported even if its parcel doesn't resolve" with scenarios {
+  deeds = """
+    parcel Lost
+      along Nowhere forward from a to b
+      {too_tight}
+    parcel Twice
+      due north 80 to a
+      {too_tight} to a
+    """
+  expect_findings(deeds, [
+    "3: Lost: {full_circle}",
+    "2: Lost: no parcel is called Nowhere",
+    "6: Twice: {full_circle}",
+    "6: Twice: the outline comes to a a second time",
+  ])
+}
+
 test "a curve with no chord is unreadable" with scenarios {
   deeds = """
     parcel Lot 1

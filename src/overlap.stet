@@ -5,20 +5,23 @@
 import ./area
 import ./crossing
 import ./deed { Place }
+import ./fit
 import ./follow { Direction }
 import ./outline { Leg, Tolerance }
 import ./resolve { Followed }
 
 pub type Winding = clockwise | counterclockwise
 
-// Which way an outline goes around. This means nothing unless it closes and doesn't cross itself.
+// Which way an outline goes around. This means nothing unless it has an inside.
 fn way_around(legs: [Leg]) -> Winding {
   if area.signed(legs) < 0.0 { :clockwise } else { :counterclockwise }
 }
 
 // Returns none for an outline that has no inside to overlap.
 pub fn winding(legs: [Leg], tolerance: Tolerance) -> Winding? {
-  if outline.closes(legs, tolerance) and crossing.find(legs) is none {
+  if outline.closes(legs, tolerance)
+      and fit.misfits(legs, tolerance).is_empty()
+      and crossing.find(legs) is none {
     way_around(legs)
   } else {
     none

@@ -4,6 +4,7 @@ import ./area
 import ./correction { Correction }
 import ./course { Offset, feet_text }
 import ./deed { Parcel, Place, Problem }
+import ./fit { Misfit }
 import ./outline { Leg }
 import ./suggest { Suggestion }
 import ./survey { Fault, Survey }
@@ -54,10 +55,23 @@ fn Report.add_finding(edit self, place: Place, parcel_name: Str, finding: Str) {
   @add_line("{@locate(place)}: {parcel_name}: {finding}")
 }
 
+fn Report.add_misfits(edit self, parcel_name: Str, misfits: [Misfit]) {
+  for Misfit { source, curve, chord } in misfits {
+    figures = "radius {feet_text(curve.radius)} and arc {feet_text(curve.arc)}"
+    why = match curve.chord() {
+      some(given) => "give a chord of {feet_text(given)}, not {feet_text(chord)}"
+      none => "make a full circle or more"
+    }
+
+    @add_finding(source, parcel_name, "curve doesn't fit: {figures} {why}")
+  }
+}
+
 fn Report.add_fault(edit self, survey: Survey, index: Size, fault: Fault) {
   parcel = survey.parcels[index]
   legs = survey.tracings[index].legs
   match fault {
+    :unfit(misfits) => @add_misfits(parcel.name, misfits)
     :open(gap) => {
       miss = "{feet_text(gap.length())} ft {gap.bearing()} of its beginning"
       @add_finding(parcel.place, parcel.name, "doesn't close: ends {miss} ({precision(legs, gap)})")
@@ -107,6 +121,7 @@ fn describe_outcome(survey: Survey, index: Size, suggestion: Suggestion) -> Text
   var parts: List<Text> = [describe_gap(suggestion.gap)]
   for fault in suggestion.faults {
     parts.push(match fault {
+      :unfit(_) => "but a curve doesn't fit"
       :open(_) => panic("a suggestion closes its outline")
       :crosses(_) => "but crosses itself"
       :wrong_area(stated, square_feet) => "but encloses {stated.figure.in_same_unit(square_feet)}"
@@ -141,6 +156,7 @@ fn Report.add_suggestions(edit self, survey: Survey, index: Size, top: Size) {
 // This is the only place where a parcel is called ok.
 fn Report.add_pass(edit self, survey: Survey, index: Size) {
   proved require survey.passes(index)
+  proved require fit.all_fit(survey.tracings[index].legs, survey.limits.tolerance)
 
   parcel = survey.parcels[index]
   legs = survey.tracings[index].legs
@@ -156,8 +172,11 @@ fn Report.add_parcel(edit self, survey: Survey, index: Size, top: Size) -> Bool 
 
   parcel = survey.parcels[index]
   tracing = survey.tracings[index]
-  for problem in tracing.problems { @add_finding(problem.place, parcel.name, problem.message) }
-  if not tracing.problems.is_empty() { return false }
+  if not tracing.problems.is_empty() {
+    @add_misfits(parcel.name, survey.known_misfits(index))
+    for problem in tracing.problems { @add_finding(problem.place, parcel.name, problem.message) }
+    return false
+  }
 
   faults = survey.faults(index)
   for fault in faults { @add_fault(survey, index, fault) }

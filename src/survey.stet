@@ -4,6 +4,7 @@ import ./corners { Atlas, Disagreement }
 import ./course { Offset }
 import ./crossing { Crossing }
 import ./deed { Parcel, StatedArea }
+import ./fit { Misfit }
 import ./links { Links }
 import ./outline { Leg, Tolerance }
 import ./overlap { Borders, Winding }
@@ -13,6 +14,7 @@ import ./users { Users }
 pub data Limits { tolerance: Tolerance, area_margin_percent: F64 }
 
 pub type Fault =
+  | unfit(List<Misfit>)
   | open(gap: Offset)
   | crosses(Crossing)
   | wrong_area(StatedArea, square_feet: F64)
@@ -44,6 +46,7 @@ pub fn winding_of(tracing: Tracing, tolerance: Tolerance) -> Winding? {
   claim (result is not none)
     == (tracing.problems.is_empty()
       and outline.ends_within(tracing.legs, tolerance)
+      and fit.all_fit(tracing.legs, tolerance)
       and crossing.find(tracing.legs) is none)
 
   if tracing.problems.is_empty() { overlap.winding(tracing.legs, tolerance) } else { none }
@@ -78,7 +81,8 @@ pub fn Survey.new(take parcels: List<Parcel>, limits: Limits) -> Survey {
 
 // What it means for legs to be a sound outline for a parcel.
 spec fn is_sound(legs: [Leg], parcel: Parcel, limits: Limits) -> Bool {
-  outline.ends_within(legs, limits.tolerance)
+  fit.all_fit(legs, limits.tolerance)
+    and outline.ends_within(legs, limits.tolerance)
     and crossing.find(legs) is none
     and if parcel.area is some(stated) {
       stated.figure.matches(area.enclosed(legs), limits.area_margin_percent)
@@ -109,12 +113,13 @@ pub spec fn Survey.failure_count(self) -> Int {
   range_list(0, @parcels.size).count(index => not @passes(index))
 }
 
-// The first thing that's wrong with an outline. One that's open has no shape to judge, and one that
-// crosses itself has no area.
-fn outline_fault(legs: [Leg], parcel: Parcel, limits: Limits) -> Fault? {
-  claim (result is none) == is_sound(legs, parcel, limits)
+// The first thing that's wrong with the shape of an outline that closes, and whose curves fit. One
+// that crosses itself has no area.
+fn shape_fault(legs: [Leg], parcel: Parcel, limits: Limits) -> Fault? {
+  claim if fit.all_fit(legs, limits.tolerance) and outline.ends_within(legs, limits.tolerance) {
+    (result is none) == is_sound(legs, parcel, limits)
+  }
 
-  if not outline.closes(legs, limits.tolerance) { return :open(outline.gap(legs)) }
   if crossing.find(legs) is some(found) { return :crosses(found) }
   stated = try parcel.area
   square_feet = area.enclosed(legs)
@@ -141,6 +146,17 @@ pub fn Survey.borders(self, index: Size) -> Borders {
   Borders { calls, windings }
 }
 
+// The curves that are known not to fit in a parcel that doesn't resolve. If its corners conflict,
+// it has no legs, but its own calls can still be read.
+pub fn Survey.known_misfits(self, index: Size) -> List<Misfit> {
+  legs = @tracings[index].legs
+  if legs.is_empty() {
+    return fit.written_misfits(@parcels[index].calls, @limits.tolerance)
+  }
+
+  fit.misfits(legs, @limits.tolerance)
+}
+
 // What's wrong with a parcel that resolves.
 pub fn Survey.faults(self, index: Size) -> List<Fault> {
   claim if @tracings[index].problems.is_empty() { result.is_empty() == @passes(index) }
@@ -156,11 +172,17 @@ pub fn Survey.faults_with(self, index: Size, legs: [Leg], borders: Borders) -> L
       and @atlas.disagreement(index, legs, @limits.tolerance) is none)
 
   var found = List<Fault>()
-  if outline_fault(legs, @parcels[index], @limits) is some(fault) {
-    if fault is :open(_) { return [fault] }
-    found.push(fault)
-  } else if borders.first_overlap(legs) is some(call) {
-    found.push(:overlaps(call))
+  misfits = fit.misfits(legs, @limits.tolerance)
+  if not misfits.is_empty() { found.push(:unfit(misfits)) }
+  if not outline.closes(legs, @limits.tolerance) { return found + [:open(outline.gap(legs))] }
+
+  // With a curve that doesn't fit, there's no shape to judge.
+  if misfits.is_empty() {
+    if shape_fault(legs, @parcels[index], @limits) is some(fault) {
+      found.push(fault)
+    } else if borders.first_overlap(legs) is some(call) {
+      found.push(:overlaps(call))
+    }
   }
 
   if @atlas.disagreement(index, legs, @limits.tolerance) is some(dispute) {
