@@ -22,12 +22,18 @@ pub Stated is Shown {
 }
 
 // In square feet, and negative if the outline goes around clockwise. The last leg is taken to end
-// exactly at the beginning.
+// exactly at the beginning. But what a curve adds goes by its typed chord even there, so that it's
+// the same for the parcels on both sides.
 pub fn signed(legs: [Leg]) -> F64 {
   points = outline.positions(legs).map(position => position.point())
   var doubled = 0.0
   for at in 1..points.size { doubled += points[at - 1].cross(points[at]) }
-  doubled / 2.0
+  var total = doubled / 2.0
+  for leg in legs {
+    if leg.curve is some(curve) { total += curve.added_area(leg.course.distance) }
+  }
+
+  total
 }
 
 pub fn enclosed(legs: [Leg]) -> F64 { signed(legs).abs() }

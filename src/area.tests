@@ -1,3 +1,4 @@
+import math { pi }
 import ./samples { legs_of }
 
 test "a concave outline has the same area whichever way it's walked" {
@@ -14,6 +15,29 @@ test "a tilted rectangle's area is its length times its width" (length: u8, widt
   (long, wide) = (Int(length) + 1, Int(width) + 1)
   legs = legs_of("N 27-30 E {long}; S 62-30 E {wide}; S 27-30 W {long}; N 62-30 W {wide}")
   expect enclosed(legs).is_near(F64(long * wide), 0.001)
+}
+
+test "a curve adds to an outline or takes from it, by the way that it turns" {
+  square =
+    "due north 100; due east 100; curve _ radius 50 arc 157.080 chord due south 100; due west 100"
+  half_circle = pi * 50.0 * 50.0 / 2.0
+  expect enclosed(legs_of(square.replace("_", "right"))).is_near(10_000.0 + half_circle, 0.05)
+  expect enclosed(legs_of(square.replace("_", "left"))).is_near(10_000.0 - half_circle, 0.05)
+}
+
+test "a curve may be more than half a circle" {
+  legs = legs_of("due north 50; curve right radius 50 arc 235.619 chord S 45 E 70.711; due west 50")
+  expect signed(legs).is_near(-(0.75 * pi + 1.0) * 50.0 * 50.0, 0.1)
+}
+
+test "the arc joins the ends of the typed chord, whatever its radius would give" {
+  legs = legs_of("curve left radius 50 arc 157.080 chord due north 100.04; due south 100.04")
+  expect signed(legs).is_near(pi * 50.02 * 50.02 / 2.0, 0.05)
+}
+
+test "a curve adds the same area when it's the last call, and there's a gap" {
+  (bulb, neck) = ("curve left radius 50 arc 310 chord due north 4.158", "due south 4.12")
+  expect signed(legs_of("{neck}; {bulb}")) == signed(legs_of("{bulb}; {neck}"))
 }
 
 test "the margin is a percentage of the stated area" {

@@ -39,3 +39,16 @@ pub fn Curve.fits(self, typed: Distance, tolerance: Int) -> Bool {
 
   @chord() is some(given) and (given - typed).abs() <= tolerance
 }
+
+// The square feet between the arc and a chord of this length.
+fn segment_area(angle: F64, chord: Distance) -> F64 {
+  radius = F64(chord) / 2000.0 / (angle / 2.0).sin()
+  radius * radius * (angle - angle.sin()) / 2.0
+}
+
+// What the arc adds to an outline that goes around counterclockwise. A curve that turns left swings
+// out to the right of its chord.
+pub fn Curve.added_area(self, chord: Distance) -> F64 {
+  square_feet = segment_area(@angle(), chord)
+  if @turn == :left { square_feet } else { -square_feet }
+}

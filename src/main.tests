@@ -354,6 +354,29 @@ test "a due call's distance is corrected as it's typed, here leaving an overlap"
   expect_result(deeds, CommandResult { exit_code: 1, stdout })
 }
 
+test "a corner lot and the street share a curve" with scenarios {
+  deeds = """
+    parcel Lot 1
+    area 9,866 sq ft
+    due north 100
+    due east 75 to PC
+    curve right radius 25.00 arc 39.27 chord S 45°00'00" E 35.36 to PT
+    due south 75
+    due west 100
+    parcel Street Corner
+    along Lot 1 backward from PT to PC
+    due east 25
+    due south 25
+    """
+  stdout = """
+    deeds.txt:1: Lot 1: ok: closes within 0.005 ft (1 in 77,854), encloses 9,866.3 sq ft
+    deeds.txt:8: Street Corner: ok: closes within 0.005 ft (1 in 17,854), encloses 134.1 sq ft (no area is stated)
+    2 parcels: 2 ok, 0 failed
+
+    """
+  expect_result(deeds, CommandResult { stdout })
+}
+
 // What's said of each parcel, without the corrections and the count.
 fn expect_findings(deeds: Str, expected: [Str]) {
   scenarios.run(main, autostart: false, () => {
