@@ -1,4 +1,6 @@
 // Finds where a closed outline crosses or touches itself.
+import math { pi }
+import ./arc { Arc }
 import ./course { Point }
 import ./outline { Leg }
 
@@ -6,6 +8,10 @@ import ./outline { Leg }
 // written, and far more than the rounding in a position, so the answer doesn't depend on which way
 // the parcel faces.
 const touching = 0.0005
+
+// Where a curve comes to a sharp point with its neighbor, rounding can push one through the other.
+// They may meet beside their corner if they've stayed this close, in feet, all the way there.
+const sliver = 0.01
 
 // The positions of two legs.
 pub data Crossing { earlier: Size, later: Size }
@@ -46,8 +52,68 @@ fn doubles_back(legs: [Leg], segments: [Segment], first: Size, second: Size) -> 
     or segments[second].touches(segments[first].start)
 }
 
+// The line that a leg takes between these ends.
+fn Segment.arc(self, leg: Leg) -> Arc {
+  curve = leg.curve else return Arc(@start, @end, 0.0)
+  Arc(@start, @end, if curve.turn == :left { curve.angle() } else { -curve.angle() })
+}
+
+// If two arcs meet, this is true of one of them at least.
+fn reaches(one: Arc, other: Arc) -> Bool {
+  one.stations(other).any(point => other.distance_to(point) < touching)
+}
+
+// Whether an arc that starts at the same corner as the other leaves it, and then meets it again.
+fn returns_to(one: Arc, other: Arc) -> Bool {
+  is_sharp = one.heading().dot(other.heading()) > 0.0
+  var has_left = false
+  for point in one.stations(other) {
+    distance = other.distance_to(point)
+    apart = if is_sharp { distance } else { (point - one.start).length() }
+    if apart > sliver { has_left = true }
+    if has_left and distance < touching { return true }
+  }
+
+  false
+}
+
+fn typed_arc(leg: Leg) -> Arc {
+  Segment { start: Point.zero(), end: leg.course.offset().point() }.arc(leg)
+}
+
+// Whether a curve runs back along the one before it. This goes by the typed figures, since a small
+// gap at the beginning shifts the last leg's end.
+fn runs_back(first: Leg, second: Leg) -> Bool {
+  (some(there), some(back)) = (first.curve, second.curve) else return false
+  if there.radius != back.radius or there.turn == back.turn { return false }
+  (behind, onward) = (typed_arc(first).reversed().heading(), typed_arc(second).heading())
+
+  // Equal circles through one point part from each other for a quarter of a turn.
+  reach = F64(there.radius) / 1000.0 * min(min(there.angle(), back.angle()), pi / 2.0).sin()
+  behind.dot(onward) > 0.0 and behind.cross(onward).abs() * reach <= sliver
+}
+
+// The same as `conflict`, where either leg is a curve.
+fn curves_conflict(legs: [Leg], segments: [Segment], pair: Crossing) -> Bool {
+  (first, second) = if pair.earlier == 0 and pair.later == legs.size - 1 {
+    (pair.later, pair.earlier)
+  } else {
+    (pair.earlier, pair.later)
+  }
+
+  (one, other) = (segments[first].arc(legs[first]), segments[second].arc(legs[second]))
+  if (first + 1) % legs.size != second { return reaches(one, other) or reaches(other, one) }
+  if runs_back(legs[first], legs[second]) { return true }
+
+  // Two arcs with the same two ends are farthest apart at their middles.
+  if legs.size == 2 { return other.distance_to(one.middle) < touching }
+  returns_to(one.reversed(), other) or returns_to(other, one.reversed())
+}
+
 fn conflict(legs: [Leg], segments: [Segment], pair: Crossing) -> Bool {
-  if pair.later == pair.earlier + 1 {
+  if legs[pair.earlier].curve is not none or legs[pair.later].curve is not none {
+    curves_conflict(legs, segments, pair)
+  } else if pair.later == pair.earlier + 1 {
     doubles_back(legs, segments, pair.earlier, pair.later)
   } else if pair.earlier == 0 and pair.later == legs.size - 1 {
     doubles_back(legs, segments, pair.later, pair.earlier)
@@ -59,10 +125,16 @@ fn conflict(legs: [Leg], segments: [Segment], pair: Crossing) -> Bool {
 // A rectangle around a leg, with room for touching.
 data Bounds { leg: Size, west: F64, east: F64, south: F64, north: F64 }
 
-fn Segment.bounds(self, leg: Size) -> Bounds {
-  low = @start.min(@end)
-  high = @start.max(@end)
-  Bounds { leg, west: low.x, east: high.x + touching, south: low.y, north: high.y + touching }
+fn Segment.bounds(self, leg: Leg, at: Size) -> Bounds {
+  var low = @start.min(@end), high = @start.max(@end)
+  if leg.curve is not none {
+    for point in @arc(leg).extremes() {
+      low = low.min(point)
+      high = high.max(point)
+    }
+  }
+
+  Bounds { leg: at, west: low.x, east: high.x + touching, south: low.y, north: high.y + touching }
 }
 
 // Returns two legs that meet where they shouldn't, if any do. The last leg is taken to end exactly
@@ -75,7 +147,7 @@ pub fn find(legs: [Leg]) -> Crossing? {
   })
 
   // Sweep from west to east, and compare only the legs whose rectangles overlap.
-  var sweep = List.filled_by(segments.size, at => segments[at].bounds(at))
+  var sweep = List.filled_by(segments.size, at => segments[at].bounds(legs[at], at))
   sweep.sort_by(bounds => bounds.west)
   for at, one in sweep {
     for other in sweep[at + 1..] {

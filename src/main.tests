@@ -377,6 +377,34 @@ test "a corner lot and the street share a curve" with scenarios {
   expect_result(deeds, CommandResult { stdout })
 }
 
+test "a curve may be over half a circle, and two lines may be a whole outline" with scenarios {
+  deeds = """
+    parcel Turnaround
+    begin at A
+    curve right radius 50.00 arc 261.80 chord due east 50.00 to B
+    due west 50
+    parcel Common Ground
+    along Turnaround forward from A to B
+    due east 75
+    due north 150
+    due west 200
+    due south 150
+    due east 75
+    parcel Well Site
+    area 0.72 acres
+    curve left radius 100.00 arc 314.16 chord due north 200.00
+    curve left radius 100.00 arc 314.16 chord due south 200.00
+    """
+  stdout = """
+    deeds.txt:1: Turnaround: ok: closes exactly, encloses 7,627.7 sq ft (no area is stated)
+    deeds.txt:5: Common Ground: ok: closes exactly, encloses 22,372.3 sq ft (no area is stated)
+    deeds.txt:12: Well Site: ok: closes exactly, encloses 0.721 acres
+    3 parcels: 3 ok, 0 failed
+
+    """
+  expect_result(deeds, CommandResult { stdout })
+}
+
 // What's said of each parcel, without the corrections and the count.
 fn expect_findings(deeds: Str, expected: [Str]) {
   scenarios.run(main, autostart: false, () => {
@@ -445,6 +473,27 @@ test "a curve that doesn't fit is reported even if its parcel doesn't resolve" w
     "2: Lost: no parcel is called Nowhere",
     "6: Twice: {full_circle}",
     "6: Twice: the outline comes to a a second time",
+  ])
+}
+
+test "a crossing names a curve by its chord, on either side" with scenarios {
+  curve = "curve left radius 100 arc 104.72 chord due west 100"
+  deeds = """
+    parcel Last
+    due north 10
+    due east 100
+    due south 10
+    {curve}
+    parcel First
+    {curve}
+    due north 10
+    due east 100
+    due south 10
+    """
+  (curved, straight) = ("the curve with chord N 90°00'00\" W 100.00", "N 90°00'00\" E 100.00")
+  expect_findings(deeds, [
+    "5: Last: crosses itself: {curved} meets {straight} of line 3",
+    "9: First: crosses itself: {straight} meets {curved} of line 7",
   ])
 }
 

@@ -45,6 +45,10 @@ fn describe_closure(legs: [Leg]) -> Text {
 
 fn describe_line(line: Offset) -> Text { "{line.bearing()} {feet_text(line.length())}" }
 
+fn describe_leg(leg: Leg) -> Text {
+  if leg.curve is none { "{leg.course}" } else { "the curve with chord {leg.course}" }
+}
+
 fn describe_area(parcel: Parcel, legs: [Leg]) -> Text {
   square_feet = area.enclosed(legs)
   if parcel.area is some(stated) { return "encloses {stated.figure.in_same_unit(square_feet)}" }
@@ -79,8 +83,8 @@ fn Report.add_fault(edit self, survey: Survey, index: Size, fault: Fault) {
     :crosses(found) => {
       earlier = legs[found.earlier]
       later = legs[found.later]
-      finding = "crosses itself: {later.course} meets {earlier.course} of line {earlier.call.line}"
-      @add_finding(later.call, parcel.name, finding)
+      meeting = "{describe_leg(later)} meets {describe_leg(earlier)} of line {earlier.call.line}"
+      @add_finding(later.call, parcel.name, "crosses itself: {meeting}")
     }
     :wrong_area(stated, square_feet) => {
       measured = stated.figure.in_same_unit(square_feet)
