@@ -7,7 +7,7 @@ import ./resolve { Tracing }
 import ./slips { Guess, Slip }
 
 // A new course for the call at `source`, which may be a neighbor's.
-pub data Retyping { source: Place, typed: Course, style: Style, guess: Guess }
+pub data Retyping { source: Place, typed: Course, style: Style, is_chord: Bool, guess: Guess }
 
 // Turns a course as it's written into the way that a leg walks it, or back.
 fn oriented(course: Course, leg: Leg) -> Course {
@@ -33,18 +33,24 @@ pub fn Retyping.apply(self, legs: [Leg]) -> List<Leg> {
 }
 
 // Every slip whose undoing narrows the gap and leaves it within the tolerance. Each guess is judged
-// by how far it moves the outline's end, so the outline isn't walked again for each one.
+// by how far it moves the outline's end, so the outline isn't walked again for each one. They're
+// in the outline's order, and for one curve, the closer fit comes first.
 pub fn retypings(legs: [Leg], tolerance: Tolerance) -> List<Retyping> {
   gap = outline.gap(legs)
   var found = List<Retyping>()
   for leg in legs {
     rest = gap.minus(leg.course.offset())
     typed = oriented(leg.course, leg)
+    (is_chord, first) = (leg.curve is not none, found.size)
     for guess in slips.guesses(typed, leg.style) {
       new_gap = rest.plus(oriented(guess.course, leg).offset())
       if outline.is_within(new_gap, tolerance) and new_gap.length() < gap.length() {
-        found.push(Retyping { source: leg.source, typed, style: leg.style, guess })
+        found.push(Retyping { source: leg.source, typed, style: leg.style, is_chord, guess })
       }
+    }
+
+    if leg.curve is some(curve) {
+      found[first..].sort_by(change => curve.miss(change.guess.course.distance))
     }
   }
 

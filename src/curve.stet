@@ -40,6 +40,11 @@ pub fn Curve.fits(self, typed: Distance, tolerance: Int) -> Bool {
   @chord() is some(given) and (given - typed).abs() <= tolerance
 }
 
+// How far the typed chord is from the one that's given, in thousandths of a foot.
+pub fn Curve.miss(self, typed: Distance) -> F64 {
+  if @exact_chord() is some(given) { (given - F64(typed)).abs() } else { F64.infinity() }
+}
+
 // The square feet between the arc and a chord of this length.
 fn segment_area(angle: F64, chord: Distance) -> F64 {
   radius = F64(chord) / 2000.0 / (angle / 2.0).sin()

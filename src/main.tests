@@ -497,6 +497,39 @@ test "a crossing names a curve by its chord, on either side" with scenarios {
   ])
 }
 
+test "a chord is corrected as it's written, also for a parcel that follows it" with scenarios {
+  deeds = """
+    {lot_1.replace("due south 80", "curve right radius 500 arc 80.09 chord due south 08")}
+    parcel Lot 2
+      along Lot 1 backward from d to c
+      due east 45
+      due south 80
+      due west 45
+    """
+  misfit = "curve doesn't fit: radius 500.00 and arc 80.09 give a chord of 80.004, not 8.00"
+  stdout = """
+    deeds.txt:5: Lot 1: {misfit}
+    deeds.txt:1: Lot 1: doesn't close: ends 72.00 ft N 00°00'00" E of its beginning (1 in 4)
+      1. deeds.txt:5: swapped digits
+         change chord due south 8.00 to chord due south 80.00
+         closes exactly, also closes Lot 2
+      2. deeds.txt:3: swapped digits
+         change due north 80.00 to due north 8.00
+         closes exactly, but a curve doesn't fit
+    deeds.txt:5: Lot 2: {misfit}
+    deeds.txt:7: Lot 2: doesn't close: ends 72.00 ft S 00°00'00" E of its beginning (1 in 3)
+      1. deeds.txt:5: swapped digits
+         change chord due south 8.00 to chord due south 80.00
+         closes exactly, also closes Lot 1
+      2. deeds.txt:10: swapped digits
+         change due south 80.00 to due south 8.00
+         closes exactly, but a curve doesn't fit
+    2 parcels: 0 ok, 2 failed
+
+    """
+  expect_result(deeds, CommandResult { exit_code: 1, stdout })
+}
+
 test "a curve with no chord is unreadable" with scenarios {
   deeds = """
     parcel Lot 1

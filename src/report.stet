@@ -111,7 +111,9 @@ fn Report.add_fault(edit self, survey: Survey, index: Size, fault: Fault) {
 fn describe_change(correction: Correction) -> Text {
   match correction {
     :retype(change) => {
-      "change {change.typed.worded(change.style)} to {change.guess.course.worded(change.style)}"
+      part = if change.is_chord { "chord " } else { "" }
+      (typed, meant) = (change.typed.worded(change.style), change.guess.course.worded(change.style))
+      "change {part}{typed} to {part}{meant}"
     }
     :reroute(change) => {
       typed = change.typed.direction

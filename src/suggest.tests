@@ -143,3 +143,25 @@ test "but with no area that says so, it could be the right way" {
   expect suggested(around_an_open_lot().replace("area 1,350 sq ft", each("", "area 9 acres")), 1)
     == []
 }
+
+test "all the curves that a correction leaves unfit are one fault" {
+  text = lot
+    .replace("S 80 E 60", "curve left radius 500 arc 99 chord S 80 E 60")
+    .replace("N 80 W 60", "curve left radius 500 arc 99 chord N 80 W 60")
+  expect suggested(text, 0) == [lengthen, shorten]
+  expect suggestions(survey_of(text), 0).all(found => found.faults is [:unfit([_, _])])
+}
+
+// The chord should be 101.02 long. Of the two that are 0.01 from that, the arc decides.
+test "of two chords that tie, the closer fit comes first" {
+  (arc, best, next) = each(("101.03", "101.03", "101.01"), ("101.01", "101.01", "101.03"))
+  text = """
+    parcel Lot
+    curve left radius 90,000 arc {arc} chord due north 101.09
+    due east 60
+    due south 101.02
+    due west 60
+    """
+  expect suggested(text, 0).filter(found => found.starts_with("2: "))[..3]
+    == ["101.02", best, next].map(feet => "2: N 00°00'00\" E {feet}")
+}
