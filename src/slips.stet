@@ -1,6 +1,7 @@
-// Lists what a course might have been before one slip in retyping it.
+// Lists what a course or a curve might have been before one slip in retyping it.
 import decimal
 import ./course { Bearing, Course, Distance, Style }
+import ./curve { Curve }
 
 // A lower rank is a better explanation. A slip that can turn a course into only a few others
 // seldom closes an outline by chance, while some wrong digit often does.
@@ -9,6 +10,7 @@ pub table Slip    | rank: Int | description: Str {
   wrong_direction | 0         | "wrong direction"
   wrong_side      | 0         | "east and west mixed up"
   wrong_pole      | 0         | "north and south mixed up"
+  wrong_turn      | 0         | "left and right mixed up"
   swapped_digits  | 1         | "swapped digits"
   moved_point     | 1         | "misplaced decimal point"
   swapped_parts   | 1         | "swapped parts of the angle"
@@ -58,23 +60,54 @@ fn with_digit_inserted(number: Str) -> List<Text> {
   found
 }
 
+// The numbers that this slip could have turned into the typed one, if it's a slip in the digits.
+fn undo_in_digits(slip: Slip, number: Str) -> List<Text> {
+  match slip {
+    :swapped_digits => with_digits_swapped(number)
+    :wrong_digit => with_digit_replaced(number, digits)
+    :extra_digit => with_digit_replaced(number, [""])
+    :dropped_digit => with_digit_inserted(number)
+    else => []
+  }
+}
+
 fn with_parts(typed: Course, parts: [Int; 3]) -> Course? {
   angle = try course.angle_of(parts[0], parts[1], parts[2])
   Course { ..typed, bearing: Bearing { ..typed.bearing, angle } }
 }
 
-fn with_distance(typed: Course, thousandths: Int) -> Course? {
-  Course { ..typed, distance: try Distance.of(thousandths) }
+fn with_point_moved(typed: Distance) -> List<Int> {
+  var distances = List<Int>()
+
+  // Zeros may follow the third decimal, so the point can be anywhere: 1.250000 for 12500.00.
+  for places in 1..=10 {
+    factor = 10.pow(places)
+    if typed.checked_mul(factor) is some(larger) { distances.push(larger) }
+    if typed % factor == 0 { distances.push(typed / factor) }
+  }
+
+  distances
+}
+
+// The valid distances that this slip could have turned into the typed one.
+fn undo_in_distance(slip: Slip, typed: Distance, style: Style) -> List<Distance> {
+  numbers = if slip == :moved_point {
+    with_point_moved(typed)
+  } else {
+    undo_in_digits(slip, style.padded(typed)).filter_map(text => decimal.read(text, 3))
+  }
+
+  numbers.filter_map(thousandths => Distance.of(thousandths))
 }
 
 // Retypes one number at a time: the distance, and any degrees, minutes and seconds. What
 // wouldn't be a valid course is left out.
-fn with_number_retyped(typed: Course, style: Style, retype: fn(Str) -> List<Text>) -> List<Course> {
-  var found = retype(style.padded(typed.distance))
-    .filter_map(text => with_distance(typed, try decimal.read(text, 3)))
+fn with_number_retyped(slip: Slip, typed: Course, style: Style) -> List<Course> {
+  var found =
+    undo_in_distance(slip, typed.distance, style).map(distance => Course { ..typed, distance })
   if style.is_due { return found }
   for at, part in typed.bearing.parts() {
-    for text in retype(part.zero_pad(2)) {
+    for text in undo_in_digits(slip, part.zero_pad(2)) {
       var parts = typed.bearing.parts()
       parts[at] = text.to_int() else panic("only digits were put in")
       if with_parts(typed, parts) is some(changed) { found.push(changed) }
@@ -82,19 +115,6 @@ fn with_number_retyped(typed: Course, style: Style, retype: fn(Str) -> List<Text
   }
 
   found
-}
-
-fn with_point_moved(typed: Course) -> List<Course> {
-  var distances = List<Int>()
-
-  // Zeros may follow the third decimal, so the point can be anywhere: 1.250000 for 12500.00.
-  for places in 1..=10 {
-    factor = 10.pow(places)
-    if typed.distance.checked_mul(factor) is some(larger) { distances.push(larger) }
-    if typed.distance % factor == 0 { distances.push(typed.distance / factor) }
-  }
-
-  distances.filter_map(distance => with_distance(typed, distance))
 }
 
 fn with_parts_swapped(typed: Course) -> List<Course> {
@@ -124,12 +144,11 @@ fn undo(slip: Slip, typed: Course, style: Style) -> List<Course> {
     :wrong_pole => [
       Course { ..typed, bearing: Bearing { ..bearing, pole: bearing.pole.opposite() } },
     ]
-    :swapped_digits => with_number_retyped(typed, style, number => with_digits_swapped(number))
-    :moved_point => with_point_moved(typed)
+    :wrong_turn => []
     :swapped_parts => with_parts_swapped(typed)
-    :wrong_digit => with_number_retyped(typed, style, number => with_digit_replaced(number, digits))
-    :extra_digit => with_number_retyped(typed, style, number => with_digit_replaced(number, [""]))
-    :dropped_digit => with_number_retyped(typed, style, number => with_digit_inserted(number))
+    :swapped_digits | :moved_point | :wrong_digit | :extra_digit | :dropped_digit => {
+      with_number_retyped(slip, typed, style)
+    }
   }
 }
 
@@ -147,6 +166,37 @@ pub fn guesses(typed: Course, style: Style) -> List<Guess> {
     for meant in undo(slip, typed, style) {
       if seen.add((meant.bearing.azimuth(), meant.distance)) {
         found.push(Guess { slip, course: meant })
+      }
+    }
+  }
+
+  found
+}
+
+pub data CurveGuess { slip: Slip, curve: Curve }
+
+spec fn parts_changed(typed: Curve, meant: Curve) -> Int {
+  (if typed.turn == meant.turn { 0 } else { 1 })
+    + (if typed.radius == meant.radius { 0 } else { 1 })
+    + (if typed.arc == meant.arc { 0 } else { 1 })
+}
+
+// The same for a curve's side, radius and arc. Its chord is a course.
+pub fn curve_guesses(typed: Curve) -> List<CurveGuess> {
+  claim every guess in result { parts_changed(typed, guess.curve) == 1 }
+
+  var found: List<CurveGuess> = [CurveGuess { slip: :wrong_turn, curve: typed.reversed() }]
+  var radii = Set<Distance>(), arcs = Set<Distance>()
+  for slip in Slip.all {
+    for radius in undo_in_distance(slip, typed.radius, typed.radius_style) {
+      if radius != typed.radius and radii.add(radius) {
+        found.push(CurveGuess { slip, curve: Curve { ..typed, radius } })
+      }
+    }
+
+    for arc in undo_in_distance(slip, typed.arc, typed.arc_style) {
+      if arc != typed.arc and arcs.add(arc) {
+        found.push(CurveGuess { slip, curve: Curve { ..typed, arc } })
       }
     }
   }

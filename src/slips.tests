@@ -1,6 +1,6 @@
 import scan
 import ./notation
-import ./samples { course_of }
+import ./samples { course_of, legs_of }
 
 fn slip_between(typed: Str, meant: Str) -> Slip? {
   guesses(course_of(typed), Style {}).first_where(guess => guess.course == course_of(meant))?.slip
@@ -177,3 +177,25 @@ test "a due call may have been any other direction, and its distance has the usu
   expect found.filter(guess => guess.course.distance != typed.distance)
     == guesses_for("{degrees} {feet}").filter(guess => guess.course.distance != typed.distance)
 }
+
+test "a curve may have turned the other way, and its radius and arc have a distance's slips" {
+  (radius, arc) = each(("25", "39.27"), ("05.25", "12.390"), ("1,250.000", "007"))
+  typed =
+    legs_of("curve left radius {radius} arc {arc} chord N 1 E 5")[0].curve else panic("a curve")
+  var expected: List<CurveGuess> = [
+    CurveGuess { slip: :wrong_turn, curve: Curve { ..typed, turn: :right } },
+  ]
+  for Guess { slip, course } in guesses_for("due north {radius}") {
+    if course.distance == typed.radius { continue }
+    expected.push(CurveGuess { slip, curve: Curve { ..typed, radius: course.distance } })
+  }
+
+  for Guess { slip, course } in guesses_for("due north {arc}") {
+    if course.distance == typed.arc { continue }
+    expected.push(CurveGuess { slip, curve: Curve { ..typed, arc: course.distance } })
+  }
+
+  expect curve_guesses(typed) == expected.sorted_by(guess => Int(guess.slip))
+}
+
+expect Slip.wrong_turn.rank == Slip.reversed.rank
