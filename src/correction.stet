@@ -1,10 +1,11 @@
 // Changes to a single call, and what they do to an outline.
 import ./course { Course, Style }
+import ./curve { Curve }
 import ./deed { Parcel, Place, Reference }
 import ./follow
 import ./outline { Leg, Tolerance }
 import ./resolve { Tracing }
-import ./slips { Guess, Slip }
+import ./slips { CurveGuess, Guess, Slip }
 
 // A new course for the call at `source`, which may be a neighbor's.
 pub data Retyping { source: Place, typed: Course, style: Style, is_chord: Bool, guess: Guess }
@@ -55,6 +56,44 @@ pub fn retypings(legs: [Leg], tolerance: Tolerance) -> List<Retyping> {
   }
 
   found
+}
+
+// A new side, radius or arc for the curve at `source`, which may be a neighbor's.
+pub data Reshaping { source: Place, typed: Curve, guess: CurveGuess }
+
+fn oriented_curve(curve: Curve, leg: Leg) -> Curve {
+  if leg.is_backward { curve.reversed() } else { curve }
+}
+
+pub fn Reshaping.apply(self, legs: [Leg]) -> List<Leg> {
+  claim result.size == legs.size
+  claim if legs.all(leg => leg.source != @source) { result == legs }
+  claim every at, leg in legs {
+    result[at].course == leg.course and if leg.source != @source { result[at] == leg }
+  }
+
+  claim every at, leg in legs {
+    if leg.source == @source {
+      result[at].curve == if leg.is_backward { @guess.curve.reversed() } else { @guess.curve }
+    }
+  }
+
+  legs.map(leg => {
+    if leg.source == @source {
+      Leg { ..leg, curve: oriented_curve(@guess.curve, leg) }
+    } else {
+      leg
+    }
+  })
+}
+
+// Every slip in a leg's curve whose undoing leaves it fit, with the closer fit first.
+pub fn reshapings(leg: Leg, tolerance: Tolerance) -> List<Reshaping> {
+  typed = oriented_curve(leg.curve else return [], leg)
+  slips.curve_guesses(typed)
+    .filter(guess => guess.curve.fits(leg.course.distance, tolerance))
+    .sorted_by(guess => guess.curve.miss(leg.course.distance))
+    .map(guess => Reshaping { source: leg.source, typed, guess })
 }
 
 // The other way around a neighbor, for the call at `call`, and the legs that it would give.
@@ -115,12 +154,13 @@ pub fn reroutings(tracings: [Tracing], index: Size) -> List<Rerouting> {
   })
 }
 
-pub type Correction = retype(Retyping) | reroute(Rerouting)
+pub type Correction = retype(Retyping) | reshape(Reshaping) | reroute(Rerouting)
 
 // The one call that's changed.
 pub fn Correction.place(self) -> Place {
   match self {
     :retype(change) => change.source
+    :reshape(change) => change.source
     :reroute(change) => change.call
   }
 }
@@ -128,6 +168,7 @@ pub fn Correction.place(self) -> Place {
 pub fn Correction.apply(self, legs: [Leg]) -> List<Leg> {
   match self {
     :retype(change) => change.apply(legs)
+    :reshape(change) => change.apply(legs)
     :reroute(change) => change.apply(legs)
   }
 }
@@ -136,6 +177,7 @@ pub fn Correction.apply(self, legs: [Leg]) -> List<Leg> {
 pub fn Correction.slip(self) -> Slip {
   match self {
     :retype(change) => change.guess.slip
+    :reshape(change) => change.guess.slip
     :reroute(_) => :reversed
   }
 }

@@ -115,6 +115,16 @@ fn describe_change(correction: Correction) -> Text {
       (typed, meant) = (change.typed.worded(change.style), change.guess.course.worded(change.style))
       "change {part}{typed} to {part}{meant}"
     }
+    :reshape(change) => {
+      (typed, meant) = (change.typed, change.guess.curve)
+      if typed.turn != meant.turn {
+        "change curve {typed.turn.name} to curve {meant.turn.name}"
+      } else if typed.radius != meant.radius {
+        "change radius {feet_text(typed.radius)} to radius {feet_text(meant.radius)}"
+      } else {
+        "change arc {feet_text(typed.arc)} to arc {feet_text(meant.arc)}"
+      }
+    }
     :reroute(change) => {
       typed = change.typed.direction
       "change {typed.name} to {typed.opposite().name} along {change.typed.neighbor}"

@@ -1,9 +1,9 @@
 // Finds the corrections that would close an outline, and ranks them.
-import ./correction { Correction, Rerouting, Retyping }
+import ./correction { Correction, Rerouting, Reshaping, Retyping }
 import ./outline { Leg }
 import ./overlap { Borders }
 import ./resolve { Tracing }
-import ./survey { Fault, Survey, winding_of }
+import ./survey { Fault, Survey, has_sound_shape, is_sound, winding_of }
 
 pub data Suggestion {
   correction: Correction,
@@ -12,10 +12,18 @@ pub data Suggestion {
   also_closes: List<Size>,  // The other parcels that it would close.
 }
 
-// Whether a correction closes a parcel and, if it changes a course, opens no other.
+// Whether a correction closes a parcel and, if it changes a course, opens no other. If it changes a
+// curve's shape, it has to leave its own outline sound, and spoil no other.
 spec fn is_safe(survey: Survey, index: Size, change: Correction) -> Bool {
   outline.ends_within(change.apply(survey.tracings[index].legs), survey.limits.tolerance)
-    and if change is :retype(retyping) { opens_no_other(survey, index, retyping) }
+    and match change {
+      :retype(retyping) => opens_no_other(survey, index, retyping)
+      :reshape(reshaping) => {
+        is_sound(change.apply(survey.tracings[index].legs), survey.parcels[index], survey.limits)
+          and spoils_no_other(survey, index, reshaping)
+      }
+      :reroute(_) => true
+    }
 }
 
 spec fn opens_no_other(survey: Survey, index: Size, change: Retyping) -> Bool {
@@ -28,6 +36,18 @@ spec fn opens_no_other(survey: Survey, index: Size, change: Retyping) -> Bool {
 
 spec fn stays_closed(legs: [Leg], change: Retyping, tolerance: Int) -> Bool {
   if outline.ends_within(legs, tolerance) { outline.ends_within(change.apply(legs), tolerance) }
+}
+
+spec fn spoils_no_other(survey: Survey, index: Size, change: Reshaping) -> Bool {
+  every other in 0..survey.tracings.size {
+    if other != index { keeps_its_shape(survey, other, change) }
+  }
+}
+
+spec fn keeps_its_shape(survey: Survey, index: Int, change: Reshaping) -> Bool {
+  if survey.passes(index) {
+    has_sound_shape(change.apply(survey.tracings[index].legs), survey.parcels[index], survey.limits)
+  }
 }
 
 // The other parcels that a correction would close, and its own parcel's borders once it's made.
@@ -68,6 +88,23 @@ fn effect_on_neighbors(survey: Survey, index: Size, change: Retyping) -> Effect?
   effect
 }
 
+// Returns none if a curve's new shape would spoil a parcel that passes with it as it's typed.
+fn effect_of_reshaping(survey: Survey, index: Size, change: Reshaping) -> Effect? {
+  claim if result is not none { spoils_no_other(survey, index, change) }
+
+  var effect = Effect { borders: survey.borders(index) }
+  for other in survey.users.of_call(change.source) {
+    if other == index { continue }
+    reshaped = change.apply(survey.tracings[other].legs)
+    if survey.is_spoiled_by(other, reshaped) { return none }
+    if effect.borders.windings.has(other) {
+      effect.borders.windings[other] = overlap.winding(reshaped, survey.limits.tolerance)
+    }
+  }
+
+  effect
+}
+
 fn is_closed(tracing: Tracing, survey: Survey) -> Bool {
   tracing.problems.is_empty() and outline.closes(tracing.legs, survey.limits.tolerance)
 }
@@ -102,6 +139,7 @@ fn effect_of_resolving(survey: Survey, index: Size, change: Rerouting) -> Effect
 
 // Walks the whole corrected outline, so nothing is suggested on the search's word alone.
 fn judge(survey: Survey, index: Size, change: Correction, has_to_mend_all: Bool) -> Suggestion? {
+  require has_to_mend_all or change is not :reshape(_)
   claim if result is some(found) {
     found.correction == change and is_safe(survey, index, change)
   }
@@ -113,6 +151,7 @@ fn judge(survey: Survey, index: Size, change: Correction, has_to_mend_all: Bool)
   if has_to_mend_all and not survey.faults_with(index, legs, Borders {}).is_empty() { return none }
   Effect { also_closes, borders } = match change {
     :retype(retyping) => try effect_on_neighbors(survey, index, retyping)
+    :reshape(reshaping) => try effect_of_reshaping(survey, index, reshaping)
     :reroute(rerouting) => try effect_of_resolving(survey, index, rerouting)
   }
 
@@ -156,6 +195,13 @@ pub fn suggestions(survey: Survey, index: Size) -> List<Suggestion> {
   closes = outline.closes(legs, survey.limits.tolerance)
   var found = correction.retypings(legs, survey.limits.tolerance)
     .filter_map(change => judge(survey, index, :retype(change), has_to_mend_all: closes))
+
+  // A curve's shape can't move the gap.
+  if closes {
+    found += legs
+      .flat_map(leg => correction.reshapings(leg, survey.limits.tolerance))
+      .filter_map(change => judge(survey, index, :reshape(change), has_to_mend_all: true))
+  }
 
   // The two ways around a neighbor differ only by its gap. So the wrong one usually still closes,
   // and if the neighbor is open, the other way may only avoid the neighbor's own mistake. Then it

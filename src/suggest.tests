@@ -1,3 +1,4 @@
+import ./course { feet_text }
 import ./samples { parcels_of }
 import ./survey { Limits }
 
@@ -9,6 +10,10 @@ fn survey_of(text: Str) -> Survey {
 fn suggested(text: Str, index: Size) -> List<Text> {
   suggestions(survey_of(text), index).map(found => match found.correction {
     :retype(change) => "{change.source.line}: {change.guess.course}"
+    :reshape(change) => {
+      meant = change.guess.curve
+      "{change.source.line}: {meant.turn.name} {feet_text(meant.radius)} {feet_text(meant.arc)}"
+    }
     :reroute(change) => "{change.call.line}: {change.typed.direction.opposite().name}"
   })
 }
@@ -164,4 +169,53 @@ test "of two chords that tie, the closer fit comes first" {
     """
   expect suggested(text, 0).filter(found => found.starts_with("2: "))[..3]
     == ["101.02", best, next].map(feet => "2: N 00°00'00\" E {feet}")
+}
+
+// The curve swells 13.4 ft to the east, which would give Lot 10,906 sq ft.
+const swollen = """
+  parcel Lot
+  area 9,094 sq ft
+  due north 100
+  due east 100 to A
+  curve right radius 100.00 arc 104.72 chord due south 100.00 to B
+  due west 100
+
+  """
+
+const turn_left = "5: left 100.00 104.72"
+
+expect suggested(swollen, 0) == [turn_left]
+
+test "a curve's shape is only changed if that mends everything" {
+  expect suggested(swollen.replace("due west 100", "due west 147"), 0) == []
+  unfit = "curve left radius 5 arc 80 chord due west 100"
+  expect suggested(swollen.replace("due west 100", unfit), 0) == []
+}
+
+test "it isn't changed if a neighbor that passes would miss its area" {
+  next = "parcel Next\nalong Lot backward from B to A\ndue east 100\ndue south 100\ndue west 100\n"
+  expect suggested("{swollen}{next}area 9,094 sq ft", 0) == []
+  expect suggested("{swollen}{next}{each("", "area 10,906 sq ft", "area 5 acres")}", 0)
+    == [turn_left]
+}
+
+test "or would cross itself" {
+  strip = "parcel Strip\nalong Lot forward from A to B\ndue west 10\ndue north 100\ndue east 10\n"
+  expect suggested("{swollen}{strip}area 1,906 sq ft", 0) == []
+
+  // With no area, Strip already fails, for lying on top of Lot.
+  expect suggested(swollen + strip, 0) == [turn_left]
+}
+
+test "a follower's correction gives the side as it's written" {
+  next = "parcel Next\nalong Lot backward from B to A\ndue east 10\ndue south 100\ndue west 10"
+  expect suggested(swollen + next, 1) == [turn_left]
+}
+
+test "a curve's change is judged against the neighbor as it would leave it" {
+  // Turning the curve puts Cap on the other side of its chord, and then Next no longer overlaps.
+  cap =
+    "parcel Cap\ncurve right radius 100 arc 104.72 chord due south 100 to B\ndue north 100 to A\n"
+  next = "parcel Next\nalong Cap backward from B to A\ndue west 50\ndue south 100\ndue east 50"
+  expect suggested(cap + next, 1) == ["2: left 100.00 104.72", "5: forward"]
 }

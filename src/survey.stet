@@ -80,10 +80,15 @@ pub fn Survey.new(take parcels: List<Parcel>, limits: Limits) -> Survey {
 }
 
 // What it means for legs to be a sound outline for a parcel.
-spec fn is_sound(legs: [Leg], parcel: Parcel, limits: Limits) -> Bool {
+pub spec fn is_sound(legs: [Leg], parcel: Parcel, limits: Limits) -> Bool {
   fit.all_fit(legs, limits.tolerance)
     and outline.ends_within(legs, limits.tolerance)
-    and crossing.find(legs) is none
+    and has_sound_shape(legs, parcel, limits)
+}
+
+// Whether they don't cross themselves, and match any stated area.
+pub spec fn has_sound_shape(legs: [Leg], parcel: Parcel, limits: Limits) -> Bool {
+  crossing.find(legs) is none
     and if parcel.area is some(stated) {
       stated.figure.matches(area.enclosed(legs), limits.area_margin_percent)
     }
@@ -116,9 +121,7 @@ pub spec fn Survey.failure_count(self) -> Int {
 // The first thing that's wrong with the shape of an outline that closes, and whose curves fit. One
 // that crosses itself has no area.
 fn shape_fault(legs: [Leg], parcel: Parcel, limits: Limits) -> Fault? {
-  claim if fit.all_fit(legs, limits.tolerance) and outline.ends_within(legs, limits.tolerance) {
-    (result is none) == is_sound(legs, parcel, limits)
-  }
+  claim (result is none) == has_sound_shape(legs, parcel, limits)
 
   if crossing.find(legs) is some(found) { return :crosses(found) }
   stated = try parcel.area
@@ -162,6 +165,15 @@ pub fn Survey.faults(self, index: Size) -> List<Fault> {
   claim if @tracings[index].problems.is_empty() { result.is_empty() == @passes(index) }
 
   @faults_with(index, @tracings[index].legs, @borders(index))
+}
+
+// Whether a parcel that passes now would cross itself or miss its stated area with these legs.
+pub fn Survey.is_spoiled_by(self, index: Size, legs: [Leg]) -> Bool {
+  claim if @tracings[index].problems.is_empty() {
+    result == (@passes(index) and not has_sound_shape(legs, @parcels[index], @limits))
+  }
+
+  @faults(index).is_empty() and shape_fault(legs, @parcels[index], @limits) is not none
 }
 
 // What would be wrong with a parcel if these were its legs and its borders.
