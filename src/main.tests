@@ -426,6 +426,35 @@ test "a curve that turns the wrong way is found by the area" with scenarios {
   expect_result(deeds, CommandResult { exit_code: 1, stdout })
 }
 
+test "a curve that doesn't fit fails its follower, which isn't sent around it" with scenarios {
+  deeds = """
+    parcel Lot 1
+    area 9,866 sq ft
+    due north 100
+    due east 75 to PC
+    curve right radius 2.50 arc 39.27 chord S 45°00'00" E 35.36 to PT
+    due south 75
+    due west 100
+    parcel Street Corner
+    along Lot 1 backward from PT to PC
+    due east 25
+    due south 25
+    """
+  stdout = """
+    deeds.txt:5: Lot 1: curve doesn't fit: radius 2.50 and arc 39.27 make a full circle or more
+      1. deeds.txt:5: misplaced decimal point
+         change radius 2.50 to radius 25.00
+         closes within 0.005 ft, matches the stated area
+    deeds.txt:5: Street Corner: curve doesn't fit: radius 2.50 and arc 39.27 make a full circle or more
+      1. deeds.txt:5: misplaced decimal point
+         change radius 2.50 to radius 25.00
+         closes within 0.005 ft
+    2 parcels: 0 ok, 2 failed
+
+    """
+  expect_result(deeds, CommandResult { exit_code: 1, stdout })
+}
+
 test "a curve that doesn't fit gets corrections to its chord, radius or arc" with scenarios {
   deeds = """
     parcel Lot 1

@@ -205,10 +205,13 @@ pub fn suggestions(survey: Survey, index: Size) -> List<Suggestion> {
 
   // The two ways around a neighbor differ only by its gap. So the wrong one usually still closes,
   // and if the neighbor is open, the other way may only avoid the neighbor's own mistake. Then it
-  // takes the stated area to show that it's the right one.
+  // takes the stated area to show that it's the right one. So it does if the other way only avoids
+  // a curve that doesn't fit.
   has_area = survey.parcels[index].area is not none
+  is_only_unfit = survey.faults(index) is [:unfit(_)]
   found += correction.reroutings(survey.tracings, index).filter_map(change => {
-    needs_area = not closes and not is_closed(survey.tracings[change.neighbor], survey)
+    needs_area =
+      is_only_unfit or (not closes and not is_closed(survey.tracings[change.neighbor], survey))
     if needs_area and not has_area { return none }
     judge(survey, index, :reroute(change), has_to_mend_all: closes or needs_area)
   })

@@ -219,3 +219,15 @@ test "a curve's change is judged against the neighbor as it would leave it" {
   next = "parcel Next\nalong Cap backward from B to A\ndue west 50\ndue south 100\ndue east 50"
   expect suggested(cap + next, 1) == ["2: left 100.00 104.72", "5: forward"]
 }
+
+test "the other way around a curve that doesn't fit needs the area to confirm it" {
+  text = wrong_way().replace("S 80 E 60", "curve left radius 7 arc 888 chord S 80 E 60")
+  expect suggested(text, 1) == ["7: backward"]
+  expect suggested(text.replace("area 1,350 sq ft", each("", "area 9 acres")), 1) == []
+}
+
+test "but not if it also ends a dispute about a corner" {
+  unfit = wrong_way().replace("S 80 E 60", "curve left radius 7 arc 888 chord S 80 E 60")
+  far = "parcel Far\nbegin at A\nN 10 E 77 to B\nS 80 E 9\nS 10 W 77\nN 80 W 9"
+  expect suggested(unfit.replace("area 1,350 sq ft", far), 1) == ["7: backward"]
+}
