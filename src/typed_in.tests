@@ -1,6 +1,7 @@
 // Types each printed correction into the text of the deeds, and checks all the parcels again.
 import random
-import ./course { Style }
+import ./area
+import ./course { Style, feet_text }
 import ./deed { Place }
 import ./outline { Tolerance }
 import ./report { Report }
@@ -27,6 +28,10 @@ fn is_ok(checked: Survey, index: Size) -> Bool {
 data Printed { at: Size, slip: Text, typed: Text, meant: Text, outcome: Text }
 
 fn Printed.is_reroute(self) -> Bool { @typed == "forward" or @typed == "backward" }
+
+fn Printed.is_reshape(self) -> Bool {
+  ["curve ", "radius ", "arc "].any(part => @typed.starts_with(part))
+}
 
 // The corrections under each parcel.
 fn printed_corrections(checked: Survey) -> List<List<Printed>> {
@@ -56,6 +61,18 @@ fn typed_in(lines: [Text], at: Size, typed: Str, meant: Str) -> List<Text> {
   changed
 }
 
+// Whether a parcel that passed has come to cross itself or to miss its area.
+fn spoils_any(before: Survey, after: Survey) -> Bool {
+  for index in 0..before.parcels.size {
+    if is_ok(before, index)
+        and after.faults(index).any(each => each is :crosses(_) | :wrong_area(_, _)) {
+      return true
+    }
+  }
+
+  false
+}
+
 fn check_correction(lines: [Text], before: Survey, index: Size, printed: Printed) {
   expect lines[printed.at].contains(printed.typed)
   changed = typed_in(lines, printed.at, printed.typed, printed.meant)
@@ -67,6 +84,10 @@ fn check_correction(lines: [Text], before: Survey, index: Size, printed: Printed
       expect fault is :disagrees(dispute) and not is_closed(before, dispute.neighbor)
     }
   }
+
+  if printed.is_reshape() { expect is_ok(after, index) and not spoils_any(before, after) }
+  expect printed.outcome.count("but a curve doesn't fit")
+    == after.faults(index).count(fault => fault is :unfit(_))
 
   overlapped = after.faults(index).filter_map(fault => {
     if fault is :overlaps(call) { "but overlaps {call.reference.neighbor}" } else { none }
@@ -92,7 +113,13 @@ fn check_correction(lines: [Text], before: Survey, index: Size, printed: Printed
 
 // README.md's kinds of slip, from the most telling to the least.
 const kinds: List<List<Text>> = [
-  ["reversed direction", "east and west mixed up", "north and south mixed up", "wrong direction"],
+  [
+    "reversed direction",
+    "east and west mixed up",
+    "north and south mixed up",
+    "wrong direction",
+    "left and right mixed up",
+  ],
   ["swapped digits", "misplaced decimal point", "swapped parts of the angle"],
   ["one wrong digit"],
   ["an extra digit", "a dropped digit"],
@@ -122,8 +149,9 @@ fn check_no_swap_is_missed(lines: [Text], before: Survey, index: Size, printed: 
     (at, typed) = (call.place.line - 1, call.reference.direction)
     changed = typed_in(lines, at, typed.name, typed.opposite().name)
     after = survey_of(changed, before.limits.tolerance)
+    needs_area = not is_closed(before, index) or before.faults(index) is [:unfit(_)]
     is_confirmed =
-      is_ok(after, index) and (is_closed(before, index) or before.parcels[index].area is not none)
+      is_ok(after, index) and (not needs_area or before.parcels[index].area is not none)
     helps = is_confirmed
       or (not is_closed(before, index)
         and is_closed(after, index)
@@ -230,6 +258,96 @@ test "a correction to a due call says due, and blames either its direction or it
   }
 
   expect ["reversed direction", "wrong direction", "one wrong digit"].all(slip => seen.has(slip))
+}
+
+// Makes about half of the written calls into curves, and states the areas that they then give.
+fn with_curves(edit rng: random.Rng, lines: [Text]) -> List<Text> {
+  var changed = copy lines
+  for at, line in lines {
+    if not line.contains("°") or rng.chance(0.5) { continue }
+    angle = 0.1 + 1.5 * rng.float()
+    radius = F64(course_of(line).distance) / 2000.0 / (angle / 2.0).sin()
+    figures = "radius {radius.to_fixed(2)} arc {(radius * angle).to_fixed(2)}"
+    changed[at] = "curve {["left", "right"][rng.below(2)]} {figures} chord {line}"
+  }
+
+  checked = survey_of(changed, 50)
+  for index, parcel in checked.parcels {
+    stated = parcel.area else continue
+
+    // One that's broken, or that goes out and back, has no area to state.
+    if survey.winding_of(checked.tracings[index], 50) is none { continue }
+    square_feet = area.enclosed(checked.tracings[index].legs)
+    changed[stated.place.line - 1] = "area {square_feet.to_fixed(0)} sq ft"
+  }
+
+  changed
+}
+
+// Turns a curve the other way, or mistypes one digit of its radius, its arc or its chord's length.
+fn with_slip(edit rng: random.Rng, curve: Str) -> Text {
+  var words = curve.words().map(word => "{word}")
+  at = [1, 3, 5, 10][rng.below(4)]
+  if at == 1 {
+    words[at] = if words[at] == "left" { "right" } else { "left" }
+  } else {
+    hundredths = words[at].replace(".", "").to_int() else panic("not a distance")
+    place = 10.pow(rng.below(4))
+    words[at] = feet_text(10 * (hundredths + (rng.between(1, 9) - hundredths / place % 10) * place))
+  }
+
+  words.join(" ")
+}
+
+// Rule 11, from the words of a call.
+fn is_far_from_fitting(call: Str) -> Bool {
+  ["curve", _, _, radius, _, arc, _, _, _, _, chord, ..] = call.words().list() else return false
+  [r, a, c] = [radius, arc, chord].filter_map(word => word.to_float()) else panic("not numbers")
+  a / r >= 6.2832 or (2.0 * r * (a / r / 2.0).sin() - c).abs() > 0.051
+}
+
+test "a slip in a curve is among the corrections, and each does what it says when it's typed in" {
+  set_time_limit(120s)
+  var tried = List<Printed>(), found = 0
+  for seed in 0..u64(800) {
+    var rng = random.new(seed)
+    straight = random_deeds_with_few_areas(edit rng, [0.0, 0.08][rng.below(2)])
+    sound = with_curves(edit rng, straight)
+    curves = List.filled_by(sound.size, at => at).filter(at => sound[at].starts_with("curve "))
+    victim = rng.choice(curves) else continue
+    var lines = copy sound
+    lines[victim] = with_slip(edit rng, sound[victim])
+    tried += check_corrections(lines, 50)
+
+    (meant, typed) = (survey_of(sound, 50), survey_of(lines, 50))
+    for index, list in printed_corrections(typed) {
+      if typed.tracings[index].legs.any(leg => is_far_from_fitting(lines[leg.source.line - 1])) {
+        expect not is_ok(typed, index)
+      }
+
+      if not is_ok(meant, index) or is_ok(typed, index) or not opens_none(typed, meant) { continue }
+
+      // In an outline that closes, a chord has to narrow the gap, and a shape to spoil no other.
+      if is_closed(typed, index) {
+        gaps = [meant, typed].map(each => outline.gap(each.tracings[index].legs).length())
+        is_chord = lines[victim].cut_text("chord").1 != sound[victim].cut_text("chord").1
+        is_withheld = if is_chord { gaps[0] >= gaps[1] } else { spoils_any(typed, meant) }
+        if is_withheld { continue }
+      }
+
+      expect list.any(each => typed_in(lines, each.at, each.typed, each.meant) == sound)
+      found += 1
+    }
+  }
+
+  // These show that the generator still reaches each kind.
+  expect found >= 300
+  for part in ["curve ", "radius ", "arc ", "chord "] {
+    expect tried.count(printed => printed.typed.starts_with(part)) >= 50
+  }
+
+  expect tried.count(printed => printed.is_reroute()) >= 10
+  expect tried.count(printed => printed.outcome.contains("but a curve")) >= 10
 }
 
 // Yard goes the long way around Base, and so has the wrong area.
