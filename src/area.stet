@@ -21,6 +21,11 @@ pub Stated is Shown {
   }
 }
 
+// What a leg's curve adds to the signed area, in square feet.
+pub fn added_by(leg: Leg) -> F64 {
+  if leg.curve is some(curve) { curve.added_area(leg.course.distance) } else { 0.0 }
+}
+
 // In square feet, and negative if the outline goes around clockwise. The last leg is taken to end
 // exactly at the beginning. But what a curve adds goes by its typed chord even there, so that it's
 // the same for the parcels on both sides.
@@ -29,10 +34,7 @@ pub fn signed(legs: [Leg]) -> F64 {
   var doubled = 0.0
   for at in 1..points.size { doubled += points[at - 1].cross(points[at]) }
   var total = doubled / 2.0
-  for leg in legs {
-    if leg.curve is some(curve) { total += curve.added_area(leg.course.distance) }
-  }
-
+  for leg in legs { total += added_by(leg) }
   total
 }
 

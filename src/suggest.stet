@@ -1,4 +1,5 @@
 // Finds the corrections that would close an outline, and ranks them.
+import ./area
 import ./correction { Correction, Rerouting, Reshaping, Retyping }
 import ./outline { Leg }
 import ./overlap { Borders }
@@ -160,6 +161,27 @@ fn judge(survey: Survey, index: Size, change: Correction, has_to_mend_all: Bool)
   Suggestion { correction: change, gap: outline.gap(legs).length(), faults, also_closes }
 }
 
+// The changes to curves that have a chance of mending a parcel's first fault. A flat curve has
+// dozens of guesses that fit, and this saves walking a long outline for each of them.
+fn likely_reshapings(survey: Survey, index: Size, fault: Fault) -> List<Reshaping> {
+  legs = survey.tracings[index].legs
+  suspects = match fault {
+    :open(_) | :disagrees(_) => return []  // A curve's shape moves no corner.
+    :unfit(misfits) => legs.filter(leg => misfits.all(misfit => misfit.source == leg.source))
+    :crosses(found) => [legs[found.earlier], legs[found.later]]
+    :wrong_area(_, _) | :overlaps(_) => legs.filter(leg => leg.curve is not none)
+  }
+
+  signed = area.signed(legs)
+  suspects.flat_map(leg => {
+    correction.reshapings(leg, survey.limits.tolerance).filter(change => {
+      :wrong_area(stated, _) = fault else return true
+      after = signed - area.added_by(leg) + area.added_by(change.apply([leg])[0])
+      stated.figure.matches(after.abs(), survey.limits.area_margin_percent)
+    })
+  })
+}
+
 // Evidence from the shape, the area and the neighbors counts for more than the kind of slip.
 fn Suggestion.rank(self) -> (Bool, Int, Int, Int, Int) {
   crosses = @faults.any(fault => fault is :crosses(_))
@@ -196,10 +218,9 @@ pub fn suggestions(survey: Survey, index: Size) -> List<Suggestion> {
   var found = correction.retypings(legs, survey.limits.tolerance)
     .filter_map(change => judge(survey, index, :retype(change), has_to_mend_all: closes))
 
-  // A curve's shape can't move the gap.
-  if closes {
-    found += legs
-      .flat_map(leg => correction.reshapings(leg, survey.limits.tolerance))
+  faults = survey.faults(index)
+  if closes and faults.first() is some(fault) {
+    found += likely_reshapings(survey, index, fault)
       .filter_map(change => judge(survey, index, :reshape(change), has_to_mend_all: true))
   }
 
@@ -208,7 +229,7 @@ pub fn suggestions(survey: Survey, index: Size) -> List<Suggestion> {
   // takes the stated area to show that it's the right one. So it does if the other way only avoids
   // a curve that doesn't fit.
   has_area = survey.parcels[index].area is not none
-  is_only_unfit = survey.faults(index) is [:unfit(_)]
+  is_only_unfit = faults is [:unfit(_)]
   found += correction.reroutings(survey.tracings, index).filter_map(change => {
     needs_area =
       is_only_unfit or (not closes and not is_closed(survey.tracings[change.neighbor], survey))

@@ -231,3 +231,36 @@ test "but not if it also ends a dispute about a corner" {
   far = "parcel Far\nbegin at A\nN 10 E 77 to B\nS 80 E 9\nS 10 W 77\nN 80 W 9"
   expect suggested(unfit.replace("area 1,350 sq ft", far), 1) == ["7: backward"]
 }
+
+test "no change to a curve is passed over that would have been accepted" {
+  var kinds = Set<Text>()
+  for feet in ["1.00", "10.00", "100.00"] {
+    for bend in ["left radius 100.00", "right radius 100.00", "left radius 10.00"] {
+      for stated in ["", "area 9,094 sq ft", "area 10,880 sq ft", "area 1,906 sq ft"] {
+        checked = survey_of("""
+          parcel Lot
+          {stated}
+          curve left radius 9000.00 arc 100.00 chord due north 100.00
+          due east {feet} to A
+          curve {bend} arc 104.72 chord due south 100.00 to B
+          due west {feet}
+          parcel Next
+          along Lot backward from B to A
+          due south 100
+          """)
+        for index in 0..2 {
+          fault = checked.faults(index).first() else continue
+          accepted = checked.tracings[index].legs
+            .flat_map(leg => correction.reshapings(leg, 50))
+            .filter(change => judge(checked, index, :reshape(change), true) is not none)
+          likely = likely_reshapings(checked, index, fault)
+          expect likely.filter(change => accepted.has(change)) == accepted
+          if not accepted.is_empty() { kinds.add("{fault}".cut('(').0) }
+        }
+      }
+    }
+  }
+
+  // An unfit curve, a crossing, a wrong area and an overlap were each mended.
+  expect kinds.size == 4
+}

@@ -54,3 +54,32 @@ awk 'BEGIN {
 expect_failure treads
 expect_count 1 '2,001 parcels: 1,801 ok, 200 failed'
 expect_count 200 'overlaps Stairs, which it follows'
+
+# 20,000 lots, each with a curve that the next one follows. Every tenth curve has a wrong arc.
+awk 'BEGIN {
+  for (i = 1; i <= 20000; i++) {
+    print "parcel Lot " i
+    print "area 9,000 sq ft"
+    if (i == 1) print "begin at F0\ncurve right radius 500.00 arc 150.57 chord N 12 E 150 to R0"
+    else print "along Lot " (i - 1) " backward from F" (i - 1) " to R" (i - 1)
+    print "S 78 E 60 to R" i
+    print "curve left radius 500.00 arc " (i % 10 == 5 ? "105.57" : "150.57") " chord S 12 W 150 to F" i
+    print "N 78 W 60"
+  }
+}' > curved
+expect_failure curved
+expect_count 1 '20,000 parcels: 16,000 ok, 4,000 failed'
+expect_count 4000 'change arc 105.57 to arc 150.57'
+
+# One outline with 2,000 curves. Two are deeper, and one of those turns the wrong way, which only
+# the area shows.
+awk 'BEGIN {
+  print "parcel Scallops\narea 5,195,200 sq ft\nN 20 E 200"
+  for (i = 1; i <= 2000; i++) {
+    if (i == 999 || i == 1000) print "curve left radius 1300.00 arc 1026.46 chord S 70 E 1000"
+    else print "curve " (i % 2 ? "left" : "right") " radius 100.00 arc 12.01 chord S 70 E 12"
+  }
+  print "S 20 W 200\nN 70 W 25976"
+}' > scallops
+expect_failure scallops
+expect_count 2 'change curve left to curve right'
