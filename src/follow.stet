@@ -1,4 +1,5 @@
 // Follows a neighbor's boundary from one named corner to another.
+import ./area
 import ./course { right_angle }
 import ./outline { Leg }
 
@@ -117,4 +118,10 @@ pub proof fn backward_retraces_forward(neighbor: [Leg], here: Str, there: Str) {
   } else {
     along(neighbor, :backward, there, here) is none
   }
+}
+
+// What a curve adds to one lot, it takes from a lot that follows it backward.
+pub proof fn backward_takes_what_forward_adds(back: [Leg], there: [Leg], at: Size) {
+  require retraces(back, there), at < there.size, there[at].curve is not none
+  claim identical(area.added_by(back[there.size - 1 - at]), -area.added_by(there[at]))
 }

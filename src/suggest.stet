@@ -94,12 +94,21 @@ fn effect_of_reshaping(survey: Survey, index: Size, change: Reshaping) -> Effect
   claim if result is not none { spoils_no_other(survey, index, change) }
 
   var effect = Effect { borders: survey.borders(index) }
-  for other in survey.users.of_call(change.source) {
+  users = survey.users.of_call(change.source)
+  for at, other in users {
+    invariant every done in users[..at] { done == index or keeps_its_shape(survey, done, change) }
+
     if other == index { continue }
     reshaped = change.apply(survey.tracings[other].legs)
     if survey.is_spoiled_by(other, reshaped) { return none }
     if effect.borders.windings.has(other) {
       effect.borders.windings[other] = overlap.winding(reshaped, survey.limits.tolerance)
+    }
+  }
+
+  prove every other, tracing in survey.tracings {
+    if tracing.problems.is_empty() and not users.has(other) {
+      tracing.legs.all(leg => leg.source != change.source)
     }
   }
 

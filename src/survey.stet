@@ -183,6 +183,7 @@ pub fn Survey.faults_with(self, index: Size, legs: [Leg], borders: Borders) -> L
       and not borders.overlap(legs)
       and @atlas.disagreement(index, legs, @limits.tolerance) is none)
 
+  parcel = @parcels[index]
   var found = List<Fault>()
   misfits = fit.misfits(legs, @limits.tolerance)
   if not misfits.is_empty() { found.push(:unfit(misfits)) }
@@ -190,7 +191,7 @@ pub fn Survey.faults_with(self, index: Size, legs: [Leg], borders: Borders) -> L
 
   // With a curve that doesn't fit, there's no shape to judge.
   if misfits.is_empty() {
-    if shape_fault(legs, @parcels[index], @limits) is some(fault) {
+    if shape_fault(legs, parcel, @limits) is some(fault) {
       found.push(fault)
     } else if borders.first_overlap(legs) is some(call) {
       found.push(:overlaps(call))
