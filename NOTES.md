@@ -32,7 +32,7 @@ None.
 - For crossings and area, the last line is taken to end exactly at the beginning. Lines within 0.0005 ft of each other touch, which counts as crossing, and so does doubling back.
 - If the last line is a curve, the area between its arc and its chord still goes by the typed chord, to keep rule 12.
 - Where a curve and the line next to it, straight or curved, come to a sharp point, a touch or a crossing doesn't count if they stay within 0.01 ft of each other from the corner to there.
-- A curve doubles back along the one before it if it has the same radius, turns the other way, and by their typed figures stays within 0.01 ft of it until one of them ends. So does an outline of two lines that touch all the way.
+- A curve doubles back along the one before it if it has the same radius, turns the other way, and by their typed figures stays within 0.01 ft of it until one of them ends, allowing a second for their bearings. So does an outline of two lines that touch all the way.
 - An area also matches if it rounds to the stated figure. Acres are read to at least two decimals, so 1 acre means 1.00.
 - Two closed outlines that name the same two corners must agree on the line between them, within the tolerance plus their own two gaps. Otherwise both fail, and each names one neighbor that it disagrees with.
 - An overlap is only judged where both outlines close, and neither crosses itself or has a curve that doesn't fit. It's reported once, at the first `along` call that overlaps, and before any disagreement about corners. It doesn't fail the neighbor.

@@ -13,6 +13,9 @@ const touching = 0.0005
 // They may meet beside their corner if they've stayed this close, in feet, all the way there.
 const sliver = 0.01
 
+// In radians. Two bearings that are each rounded to the second can be this far out between them.
+const one_second = pi / 180.0 / 3600.0
+
 // The positions of two legs.
 pub data Crossing { earlier: Size, later: Size }
 
@@ -90,7 +93,7 @@ fn runs_back(first: Leg, second: Leg) -> Bool {
 
   // Equal circles through one point part from each other for a quarter of a turn.
   reach = F64(there.radius) / 1000.0 * min(min(there.angle(), back.angle()), pi / 2.0).sin()
-  behind.dot(onward) > 0.0 and behind.cross(onward).abs() * reach <= sliver
+  behind.dot(onward) > 0.0 and (behind.cross(onward).abs() - one_second) * reach <= sliver
 }
 
 // The same as `conflict`, where either leg is a curve.

@@ -167,6 +167,12 @@ test "so is running back along a part of it, whichever way that's rounded" {
   expect crosses("{quarter}; {back}; due north 20; due west 17.68; due south 12.68")
 }
 
+test "even on a curve so long that a second of its bearing is more than 0.01 ft" {
+  out = "curve right radius 5000.00 arc 3142.29 chord S 83-40-58 W 3090.84"
+  back = "curve left radius 5000.00 arc 2432.13 chord N 87-45-7 E 2408.22"
+  expect crosses("{out}; {back}; N 38-47-3 E 413.74; S 79-17-18 E 413.74")
+}
+
 test "two lines may make a crescent or a sliver, but mayn't touch all the way" {
   expect not crosses("{quarter}; curve left radius 26 arc 38.88 chord N 45 W 35.36")
   expect not crosses("curve left radius 10,000 arc 10 chord due north 10; due south 10")
