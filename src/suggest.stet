@@ -182,11 +182,19 @@ fn likely_reshapings(survey: Survey, index: Size, fault: Fault) -> List<Reshapin
   }
 
   signed = area.signed(legs)
+
+  // A neighbor that passes has to keep its shape. So an overlap with it only ends if one of the two
+  // is turned inside out, by a change that's as large as its whole area.
+  var least_change = 0.0
+  if fault is :overlaps(call) and survey.faults(call.neighbor).is_empty() {
+    least_change = min(signed.abs(), area.enclosed(survey.tracings[call.neighbor].legs))
+  }
+
   suspects.flat_map(leg => {
     correction.reshapings(leg, survey.limits.tolerance).filter(change => {
-      :wrong_area(stated, _) = fault else return true
-      after = signed - area.added_by(leg) + area.added_by(change.apply([leg])[0])
-      stated.figure.matches(after.abs(), survey.limits.area_margin_percent)
+      gain = area.added_by(change.apply([leg])[0]) - area.added_by(leg)
+      :wrong_area(stated, _) = fault else return gain.abs() >= least_change
+      stated.figure.matches((signed + gain).abs(), survey.limits.area_margin_percent)
     })
   })
 }
