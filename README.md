@@ -59,6 +59,25 @@ Two parcels that name the same two corners have to agree on the line between the
 checked around a ring of parcels: three that each share one corner with the next pass, however far
 apart they put those corners.
 
+## Curves
+
+    curve right radius 25.00 arc 39.27 chord S 45°00'00" E 35.36 to PT
+
+`left` or `right` is the way that it turns as it's walked. The radius and the arc are written as
+distances are, and the chord as any course is, `due` included. All four are needed, in that order,
+or the line is unreadable, so a curve that a deed gives with no chord, or only by its central angle,
+has to be worked out first. `to` is optional. An outline with a curve needs only two lines.
+
+Closing and shared corners go by the chord, and the "1 in N" counts the arc. A curve turns through
+θ = arc ÷ radius, in radians. It fits if that's under a full circle, and 2 × radius × sin(θ/2), to
+the thousandth, is within the tolerance of the typed chord. One that doesn't fit fails every parcel
+that has it, written or followed.
+
+Area, crossing and overlap go by the circular arc that joins the chord's ends and turns through θ,
+which may be over half a circle. Where a curve and the line next to it come to a sharp point, they
+may touch or cross beside their corner, as long as they stay within 0.01 ft of each other up to
+there. Following a curve backward turns its chord half a circle, and swaps left and right.
+
 ## Overlaps
 
 A parcel overlaps a neighbor that it follows when the two lie on the same side of the followed
@@ -81,41 +100,56 @@ A bearing that's typed with `due` has no digits, so its only slips are the other
 The opposite one is a reversed direction, and the other two are a wrong direction, which ranks
 with it.
 
+A correction changes one part of a curve, and shows that part as it's written in the deed. The chord
+has the slips of any course, and the radius and the arc those of a distance. Left and right mixed up
+ranks with a reversed direction. A new radius, arc or side has to mend everything, and is withheld
+if it would make a parcel that passes cross itself or miss its area. Of changes to one curve that
+tie, the closer fit comes first.
+
 ## What's proved, and what isn't
 
 Proved:
-- A parcel is called ok exactly when it resolves and passes the checks for closing, crossing, area,
-  overlap and shared corners, and the count of failures is the number of the others. The checks for
-  crossing, area and corners themselves are only tested, and so is the report's wording.
+- A parcel is called ok exactly when it resolves and passes the checks for fit, closing,
+  crossing, area, overlap and shared corners, and the count of failures is the number of the others.
+  The checks for crossing, area and corners themselves are only tested, and so is the report's
+  wording.
+- A parcel is never ok while a curve in its outline, written or followed, gives a chord that's more
+  than the tolerance from the typed one. Working out that chord, and refusing a full circle, are
+  only tested.
 - A parcel with no stated area is never ok if it follows a neighbor forward and they go around the
-  same way, or backward and they go opposite ways, where that neighbor closes and doesn't cross
-  itself. Telling which way an outline goes around is only tested, and so is the list of the
-  neighbors that a parcel follows.
+  same way, or backward and they go opposite ways, where that neighbor closes, doesn't cross
+  itself and has only curves that fit. Telling which way an outline goes around is only tested, and
+  so is the list of the neighbors that a parcel follows.
 - Parcels are only checked if the reader found no bad line, and with the tolerance that was asked
   for. Unless the report is lost, the exit code is then 0 if they all pass, and 1 if any doesn't.
 - The test for closing passes exactly when the lines' movements add up to a gap that's within the
   tolerance, to the nearest thousandth of a foot. The trigonometry for one line is only tested.
 - Degrees, minutes and seconds are stored without loss. Reading them from text is only tested.
 - A resolved outline has each of its calls once, in the order written, and nothing else. A written
-  call is one line, with its own course. One that follows a neighbor is an unbroken path between
-  its two corners. That the path comes from the right neighbor is only tested, and so is that
-  sound deeds do resolve.
+  call is one line, with its own course and any curve. One that follows a neighbor is an unbroken
+  path between its two corners. That the path comes from the right neighbor is only tested, and so
+  is that sound deeds do resolve.
 - Following an outline forward gives an unbroken run of its lines, in order, from one corner to the
   other, and never fails if the outline is whole and has both. Backward gives the same lines in the
-  opposite order, each of the same length and turned exactly 180°.
+  opposite order, each of the same length and turned exactly 180°. A curve keeps its radius and
+  arc, and turns the other way, so the area between its arc and its chord is exactly the same, with
+  the opposite sign. The size of that area, and adding it to a lot's, are only tested.
 - In the outline that it's for, a correction gives one call its new lines, and leaves those of every
   other call as they were. Parcels that follow that call move with it.
+- A guess at a curve's side, radius or arc changes just one of the three, and moves no chord.
 - The search for slips only changes a `due` bearing as a reversed or a wrong direction, and never
   for a digit. That a call is still known to be `due` by then, also to its followers, is only
   tested.
 - Corrections are sorted in the order given above. What they're sorted by is only tested: the faults
-  that each leaves, the neighbors that it closes, its kind and its gap.
+  that each leaves, the neighbors that it closes, its kind and its gap. So is the order of ties.
 
 Checked on every suggestion as the program runs, with a proof that none escapes the check:
 - The corrected outline closes within the tolerance.
 - A corrected bearing or distance opens no other outline that closed.
+- A corrected radius, arc or side leaves an outline whose curves all fit, and that doesn't cross
+  itself or miss its area. Nor does it make any other parcel that passes do either.
 
-Those two are about an outline's lines. That they still hold once the printed correction is typed
+Those three are about an outline's lines. That they still hold once the printed correction is typed
 into the text is only tested, and so is that a change between forward and backward opens no other.
 
 Only tested, on generated input:
@@ -124,13 +158,17 @@ Only tested, on generated input:
 - Marks at the ends of names change nothing in the report.
 - Crossings and areas agree with exact arithmetic and with walks on a grid, and shared corners agree
   with trying every pair. Overlaps agree with testing whose land is beside the followed line.
+- With curves, crossings and areas agree with a walk along each arc in small steps.
 - The true call is among the corrections, for each kind of slip that's listed above, and is ranked
   no lower than that kind. NOTES.md says when a change between forward and backward is withheld.
+- A wrong digit in a curve, or a wrong side, is among the corrections unless a rule withholds it.
 - Each printed correction is typed into the deeds, and all the parcels are checked again.
 
-20,000 ordinary lots take under a second. Two things are much slower:
+20,000 ordinary lots take under a second, with or without curves. Three things are much slower:
 - Ranking corrections for one very long outline takes up to about 2 seconds for 500 calls. For 2,000
   it takes up to 25 seconds, or 90 if the outline is a strip that runs north and south.
+- If a parcel overlaps a neighbor that fails too, each of its curves is tried in every shape that
+  fits. With 250 flat curves among 500 calls, that takes 45 seconds.
 - All the deeds that are linked to a call are resolved again before its direction is questioned, if
   another parcel follows that call, or follows any line at second hand through a broken parcel. That
   only shows in one long chain of lots: 400 that all go the wrong way take 25 seconds, and 20,000
