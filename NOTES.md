@@ -1,10 +1,10 @@
 # Notes
 
 ## Open questions about the spec
-None.
+- With `--ratio`, a longer arc can close an open outline, so rule 6 meets the rule that a new radius, arc or side has to mend everything. For now rule 6 wins, and such an arc is shown with any fault that it leaves. But an arc that doesn't fit its chord, or that spoils a parcel which passes, isn't taken for the slip. Is that right?
 
 ## Rules that must always hold
-1. An outline passes only if it ends within my tolerance of where it began, doesn't cross itself, and matches its stated area.
+1. An outline passes only if it ends within my tolerance of where it began, doesn't cross itself, and matches its stated area. If I give a ratio, that's my tolerance for closing, in all of these rules.
 2. A bearing is kept in whole seconds of arc, exactly as I typed it.
 3. Following a neighbor's line backward gives the same lines in the opposite order, each turned exactly half a circle.
 4. A suggested correction changes only one call, and if I type it in, the outline closes within my tolerance.
@@ -16,6 +16,8 @@ None.
 10. No correction blames a digit in a bearing that I typed as `due`.
 11. A parcel never passes while one of its curves, written or followed, doesn't fit.
 12. A curve that's followed backward is the same arc on the ground, so what it adds to one lot it takes from the other.
+13. With a ratio, no parcel passes whose "1 in" figure is under it.
+14. Without a ratio, the way around an outline has no say in a verdict or a correction.
 
 ## Other rules
 - If any line can't be read, all such lines are listed on standard error, and no parcel is checked. A parcel's name used twice, or minutes or seconds over 59, count as unreadable.
@@ -28,6 +30,7 @@ None.
 - If two of a parcel's references pass the same corner, the later one to be resolved is refused. So the order of the deeds can decide which, and whether a parcel that follows one of them resolves.
 - Following a neighbor also takes on the named corners along the way. Two parcels may follow each other, as long as each line is written out somewhere. A call is only resolved whole, so calls that each need a part of the next, in a circle, are all reported.
 - Each curve that doesn't fit is reported once for each parcel that has it, before that parcel's other faults, at the line where it's written. That's so even if the parcel doesn't resolve. Its outline is still checked for closing and shared corners, but not for crossing, area or overlap.
+- The "1 in" figure is the way around divided by the gap as it's printed, to the thousandth of a foot, and is rounded to a whole number. A figure that ends in exactly a half nearly always rounds up, and a ratio judges it as it's printed.
 - An open outline isn't checked for anything else but the fit of its curves, and one that crosses itself isn't checked for area. Only one crossing is reported.
 - For crossings and area, the last line is taken to end exactly at the beginning. Lines within 0.0005 ft of each other touch, which counts as crossing, and so does doubling back.
 - If the last line is a curve, the area between its arc and its chord still goes by the typed chord, to keep rule 12.
@@ -37,8 +40,9 @@ None.
 - Two closed outlines that name the same two corners must agree on the line between them, within the tolerance plus their own two gaps. Otherwise both fail, and each names one neighbor that it disagrees with.
 - An overlap is only judged where both outlines close, and neither crosses itself or has a curve that doesn't fit. It's reported once, at the first `along` call that overlaps, and before any disagreement about corners. It doesn't fail the neighbor.
 - A correction that closes an open outline but leaves another fault is still shown, lower down and with that fault. Any curves that it leaves unfit count as one fault.
+- With a ratio, a correction is judged by the way around that it would leave, for its own outline and for each neighbor. So a longer line or arc may close an open outline without narrowing its gap, and a shorter arc is withheld if it would open a neighbor.
 - An outline that closes but fails another check only gets corrections that mend everything, and a changed bearing or distance has to narrow its gap too. That goes for a chord as well.
-- A change of radius, arc or side needn't narrow the gap, but has to mend everything. It's withheld if it would make another parcel, which passes now, cross itself or miss its stated area. It isn't withheld for making another parcel overlap.
+- A change of radius, arc or side needn't narrow the gap, but has to leave its curve fit, and in an outline that closes, to mend everything. It's withheld if it would make another parcel, which passes now, cross itself or miss its stated area. It isn't withheld for making another parcel overlap.
 - Of changes to one curve that tie, the closer fit comes first, before it's rounded to the thousandth.
 - What a correction leaves wrong includes an overlap with a neighbor that it closes, but that neighbor's corners aren't compared until it's typed in. A neighbor that only resolves after the correction isn't compared at all until then.
 - A correction to a call that's typed with `due` says `due` on both sides, also for a parcel that follows the call. Other findings print bearings in degrees. A bearing that's typed in degrees, even N 00°00'00" E, never counts as `due`.
