@@ -677,6 +677,15 @@ test "a curve with no chord is unreadable" with scenarios {
   })
 }
 
+test "the message for an unknown statement lists curve with the others" with scenarios {
+  deeds = "parcel Lot 1\n  due north 100\n  bend right radius 50 arc 157.08 chord due south 100\n"
+  statements = `a bearing, "curve", "along", "begin at", "area" or "parcel"`
+  expect_result(deeds, CommandResult {
+    exit_code: 2,
+    stderr: "deeds.txt:3:3: expected {statements}\n",
+  })
+}
+
 test "corners that don't fit together fail only their own parcel" with scenarios {
   input = """
     parcel Empty

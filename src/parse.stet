@@ -134,7 +134,7 @@ fn Deeds.read_statement(edit self, edit line: Scanner, place: Place) {
   } else {
     fail Misread {
       at,
-      message: "expected a bearing, \"along\", \"begin at\", \"area\" or \"parcel\"",
+      message: "expected a bearing, \"curve\", \"along\", \"begin at\", \"area\" or \"parcel\"",
     }
   }
 }

@@ -65,7 +65,7 @@ test "every bad line is reported, with its column" {
     "3:6: the minutes of a bearing go up to 59, but this is 75",
     "4:10: unexpected \"meters\"",
     "5:12: expected the name of a corner",
-    "6:1: expected a bearing, \"along\", \"begin at\", \"area\" or \"parcel\"",
+    "6:1: expected a bearing, \"curve\", \"along\", \"begin at\", \"area\" or \"parcel\"",
     "7:1: a parcel begins once, before its first call",
     "8:8: Lot 1 is already described",
     "9:13: unexpected \"to Mill\"",
