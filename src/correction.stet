@@ -3,7 +3,7 @@ import ./course { Course, Style }
 import ./curve { Curve }
 import ./deed { Parcel, Place, Reference }
 import ./follow
-import ./outline { Leg, Tolerance }
+import ./outline { Closure, Leg, Tolerance }
 import ./resolve { Tracing }
 import ./slips { CurveGuess, Guess, Slip }
 
@@ -33,11 +33,12 @@ pub fn Retyping.apply(self, legs: [Leg]) -> List<Leg> {
   })
 }
 
-// Every slip whose undoing narrows the gap and leaves it within the tolerance. Each guess is judged
-// by how far it moves the outline's end, so the outline isn't walked again for each one. They're
-// in the outline's order, and for one curve, the closer fit comes first.
-pub fn retypings(legs: [Leg], tolerance: Tolerance) -> List<Retyping> {
-  gap = outline.gap(legs)
+// Every slip whose undoing narrows the gap and leaves the outline closed. Each guess is judged by
+// how far it moves the outline's end and what it adds to the way around, so the outline isn't
+// walked again for each one. They're in the outline's order, and for one curve, the closer fit
+// comes first.
+pub fn retypings(legs: [Leg], closure: Closure) -> List<Retyping> {
+  (gap, perimeter) = (outline.gap(legs), outline.perimeter(legs))
   var found = List<Retyping>()
   for leg in legs {
     rest = gap.minus(leg.course.offset())
@@ -45,7 +46,8 @@ pub fn retypings(legs: [Leg], tolerance: Tolerance) -> List<Retyping> {
     (is_chord, first) = (leg.curve is not none, found.size)
     for guess in slips.guesses(typed, leg.style) {
       new_gap = rest.plus(oriented(guess.course, leg).offset())
-      if outline.is_within(new_gap, tolerance) and new_gap.length() < gap.length() {
+      added = if is_chord { 0 } else { guess.course.distance - typed.distance }
+      if closure.allows(new_gap, perimeter + added) and new_gap.length() < gap.length() {
         found.push(Retyping { source: leg.source, typed, style: leg.style, is_chord, guess })
       }
     }

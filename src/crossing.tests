@@ -102,7 +102,7 @@ fn crosses(text: Str) -> Bool {
     Leg { ..leg, course: leg.course.reversed(), curve: leg.curve.map(curve => curve.reversed()) }
   })
 
-  expect outline.closes(legs, 50) and fit.misfits(legs, 50).is_empty()
+  expect outline.closes(legs, :feet(50)) and fit.misfits(legs, 50).is_empty()
   answer = find(legs) is not none
   for at in 0..legs.size {
     expect (find(legs[at..] + legs[..at]) is not none) == answer

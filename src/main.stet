@@ -4,6 +4,7 @@
 // can't be read, and with 3 if the report can't be written.
 import cli
 import io
+import ./outline { Ratio }
 import ./parse { Deeds }
 import ./report { Report }
 import ./survey { Limits, Survey }
@@ -16,16 +17,24 @@ type Percent = Thousandths where 0 <= it <= 100
 data Options {
   files: List<cli.File>,
   tolerance: Feet = 0.05,      // how far an outline may end from its beginning
+  ratio: Ratio?,               // close to 1 in N instead, leaving FEET for curves and corners
   area_margin: Percent = 0.1,  // how far an area may be from the stated one
   top: Size = 3,               // how many corrections to show for each parcel
 }
 
 Options is cli.Cli {
-  files as "FILE", tolerance as "-t --tolerance FEET", area_margin as "--area-margin PERCENT"
+  files as "FILE",
+  tolerance as "-t --tolerance FEET",
+  ratio as "--ratio N",
+  area_margin as "--area-margin PERCENT"
 }
 
 fn Options.limits(self) -> Limits {
-  Limits { tolerance: @tolerance.units, area_margin_percent: F64(@area_margin.units) / 1000.0 }
+  Limits {
+    tolerance: @tolerance.units,
+    ratio: @ratio,
+    area_margin_percent: F64(@area_margin.units) / 1000.0,
+  }
 }
 
 fn read_deeds(files: [cli.File]) -> Deeds {
@@ -36,11 +45,11 @@ fn read_deeds(files: [cli.File]) -> Deeds {
 }
 
 fn main() -> u8 {
-  // What's checked is all that was read, with the tolerance that was asked for.
+  // What's checked is all that was read, with the tolerance and the ratio that were asked for.
   claim before Survey.new(parcels, limits) {
     (any read_deeds(_) returned deeds { deeds.problems.is_empty() and parcels == deeds.parcels })
       and any cli.read<Options>(_, _, _, _, _) returned options {
-        limits.tolerance == options.tolerance.units
+        limits.tolerance == options.tolerance.units and limits.ratio == options.ratio
       }
   }
 

@@ -18,6 +18,12 @@ pub data Leg {
 // Thousandths of a foot.
 pub type Tolerance = Int where 0 <= it < 100_000_000_000
 
+// The N of "1 in N".
+pub type Ratio = Int where 100 <= it <= 1_000_000
+
+// How nearly an outline has to close.
+pub type Closure = feet(Tolerance) | ratio(Ratio)
+
 // Where the legs end, measured from where they begin.
 pub fn gap(legs: [Leg]) -> Offset {
   claim result.north == legs.sum(leg => leg.course.offset().north)
@@ -30,7 +36,7 @@ pub fn gap(legs: [Leg]) -> Offset {
 
 // Whether an offset's length, to the nearest thousandth of a foot, is at most the tolerance.
 // Without that rounding, a gap of exactly the tolerance would pass on some bearings and not others.
-pub fn is_within(offset: Offset, tolerance: Tolerance) -> Bool {
+fn is_within(offset: Offset, tolerance: Tolerance) -> Bool {
   claim never panics
   claim result == is_shorter(offset.north, offset.east, tolerance * 1000 + 500)
 
@@ -44,24 +50,50 @@ spec fn is_shorter(north: Int, east: Int, limit: Int) -> Bool {
   north * north + east * east < limit * limit
 }
 
+// In thousandths of a foot, along the arc of each curve.
+pub fn perimeter(legs: [Leg]) -> i128 {
+  legs.sum(leg => i128(leg.curve?.arc else leg.course.distance))
+}
+
+// The "1 in" figure, which is how surveyors judge a closure. The report prints this, and a ratio is
+// compared with it. Returns none for an outline that closes exactly.
+pub fn one_in(offset: Offset, way_around: i128) -> Int? {
+  claim (result is none) == (offset.length() == 0)
+
+  thousandths = offset.length()
+  if thousandths == 0 { return none }
+  feet = F64(way_around) / 1000.0
+  (feet * 1000.0 / F64(thousandths)).round().to_int()
+    else panic("an outline has fewer than 90 million calls")
+}
+
+// Whether an outline with this gap and this perimeter closes.
+pub fn Closure.allows(self, offset: Offset, way_around: i128) -> Bool {
+  match self {
+    :feet(tolerance) => is_within(offset, tolerance)
+    :ratio(least) => one_in(offset, way_around) is not some(figure) or figure >= least
+  }
+}
+
 // What it means for an outline to close.
-pub spec fn ends_within(legs: [Leg], tolerance: Int) -> Bool {
-  is_shorter(
-    legs.sum(leg => leg.course.offset().north),
-    legs.sum(leg => leg.course.offset().east),
-    tolerance * 1000 + 500,
-  )
+pub spec fn ends_within(legs: [Leg], closure: Closure) -> Bool {
+  match closure {
+    :feet(tolerance) => is_shorter(
+      legs.sum(leg => leg.course.offset().north),
+      legs.sum(leg => leg.course.offset().east),
+      tolerance * 1000 + 500,
+    )
+    :ratio(least) => {
+      gap(legs).length() == 0
+        or (one_in(gap(legs), perimeter(legs)) is some(figure) and figure >= least)
+    }
+  }
 }
 
-pub fn closes(legs: [Leg], tolerance: Tolerance) -> Bool {
-  claim result == ends_within(legs, tolerance)
+pub fn closes(legs: [Leg], closure: Closure) -> Bool {
+  claim result == ends_within(legs, closure)
 
-  is_within(gap(legs), tolerance)
-}
-
-// In feet, along the arc of each curve.
-pub fn perimeter(legs: [Leg]) -> F64 {
-  F64(legs.sum(leg => i128(leg.curve?.arc else leg.course.distance))) / 1000.0
+  closure.allows(gap(legs), perimeter(legs))
 }
 
 // Where each leg starts, measured from where the first one does.

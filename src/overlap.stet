@@ -7,7 +7,7 @@ import ./crossing
 import ./deed { Place }
 import ./fit
 import ./follow { Direction }
-import ./outline { Leg, Tolerance }
+import ./outline { Closure, Leg, Tolerance }
 import ./resolve { Followed }
 
 pub type Winding = clockwise | counterclockwise
@@ -18,8 +18,8 @@ fn way_around(legs: [Leg]) -> Winding {
 }
 
 // Returns none for an outline that has no inside to overlap.
-pub fn winding(legs: [Leg], tolerance: Tolerance) -> Winding? {
-  if outline.closes(legs, tolerance)
+pub fn winding(legs: [Leg], closure: Closure, tolerance: Tolerance) -> Winding? {
+  if outline.closes(legs, closure)
       and fit.misfits(legs, tolerance).is_empty()
       and crossing.find(legs) is none {
     way_around(legs)

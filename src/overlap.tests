@@ -37,7 +37,7 @@ fn shares_ground(ours: [Leg], call: Place, theirs: [Leg]) -> Bool {
 fn has_a_shape(checked: Survey, index: Size) -> Bool {
   tracing = checked.tracings[index]
   tracing.problems.is_empty()
-    and outline.closes(tracing.legs, checked.limits.tolerance)
+    and outline.closes(tracing.legs, checked.limits.closure())
     and crossing.find(tracing.legs) is none
 }
 

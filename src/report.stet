@@ -27,10 +27,10 @@ pub fn Report.add_unreadable_line(edit self, problem: Problem) {
   @add_line("{@locate(problem.place)}{column}: {problem.message}")
 }
 
-// The gap as a share of the way around, which is how surveyors judge a closure.
+// The gap as a share of the way around.
 fn precision(legs: [Leg], gap: Offset) -> Text {
-  ratio = outline.perimeter(legs) * 1000.0 / F64(gap.length())
-  "1 in {ratio.round().to_fixed(0).with_commas()}"
+  figure = outline.one_in(gap, outline.perimeter(legs)) else panic("there's a gap")
+  "1 in {figure.with_commas()}"
 }
 
 fn describe_gap(thousandths: Int) -> Text {

@@ -1,7 +1,7 @@
 // Finds the corrections that would close an outline, and ranks them.
 import ./area
 import ./correction { Correction, Rerouting, Reshaping, Retyping }
-import ./outline { Leg }
+import ./outline { Closure, Leg }
 import ./overlap { Borders }
 import ./resolve { Tracing }
 import ./survey { Fault, Survey, has_sound_shape, is_sound, winding_of }
@@ -16,7 +16,7 @@ pub data Suggestion {
 // Whether a correction closes a parcel and, if it changes a course, opens no other. If it changes a
 // curve's shape, it has to leave its own outline sound, and spoil no other.
 spec fn is_safe(survey: Survey, index: Size, change: Correction) -> Bool {
-  outline.ends_within(change.apply(survey.tracings[index].legs), survey.limits.tolerance)
+  outline.ends_within(change.apply(survey.tracings[index].legs), survey.limits.closure())
     and match change {
       :retype(retyping) => opens_no_other(survey, index, retyping)
       :reshape(reshaping) => {
@@ -30,13 +30,13 @@ spec fn is_safe(survey: Survey, index: Size, change: Correction) -> Bool {
 spec fn opens_no_other(survey: Survey, index: Size, change: Retyping) -> Bool {
   every other, tracing in survey.tracings {
     if other != index and tracing.problems.is_empty() {
-      stays_closed(tracing.legs, change, survey.limits.tolerance)
+      stays_closed(tracing.legs, change, survey.limits.closure())
     }
   }
 }
 
-spec fn stays_closed(legs: [Leg], change: Retyping, tolerance: Int) -> Bool {
-  if outline.ends_within(legs, tolerance) { outline.ends_within(change.apply(legs), tolerance) }
+spec fn stays_closed(legs: [Leg], change: Retyping, closure: Closure) -> Bool {
+  if outline.ends_within(legs, closure) { outline.ends_within(change.apply(legs), closure) }
 }
 
 spec fn spoils_no_other(survey: Survey, index: Size, change: Reshaping) -> Bool {
@@ -65,18 +65,19 @@ fn effect_on_neighbors(survey: Survey, index: Size, change: Retyping) -> Effect?
     invariant every done in users[..at] {
       done == index
         or (done < survey.tracings.size
-          and stays_closed(survey.tracings[done].legs, change, survey.limits.tolerance))
+          and stays_closed(survey.tracings[done].legs, change, survey.limits.closure()))
     }
 
     if other == index { continue }
     legs = survey.tracings[other].legs
     moved = change.apply(legs)
-    closed_before = outline.closes(legs, survey.limits.tolerance)
-    closes_after = outline.closes(moved, survey.limits.tolerance)
+    closed_before = outline.closes(legs, survey.limits.closure())
+    closes_after = outline.closes(moved, survey.limits.closure())
     if closed_before and not closes_after { return none }
     if closes_after and not closed_before { effect.also_closes.push(other) }
     if effect.borders.windings.has(other) {
-      effect.borders.windings[other] = overlap.winding(moved, survey.limits.tolerance)
+      effect.borders.windings[other] =
+        overlap.winding(moved, survey.limits.closure(), survey.limits.tolerance)
     }
   }
 
@@ -102,7 +103,8 @@ fn effect_of_reshaping(survey: Survey, index: Size, change: Reshaping) -> Effect
     reshaped = change.apply(survey.tracings[other].legs)
     if survey.is_spoiled_by(other, reshaped) { return none }
     if effect.borders.windings.has(other) {
-      effect.borders.windings[other] = overlap.winding(reshaped, survey.limits.tolerance)
+      effect.borders.windings[other] =
+        overlap.winding(reshaped, survey.limits.closure(), survey.limits.tolerance)
     }
   }
 
@@ -116,7 +118,7 @@ fn effect_of_reshaping(survey: Survey, index: Size, change: Reshaping) -> Effect
 }
 
 fn is_closed(tracing: Tracing, survey: Survey) -> Bool {
-  tracing.problems.is_empty() and outline.closes(tracing.legs, survey.limits.tolerance)
+  tracing.problems.is_empty() and outline.closes(tracing.legs, survey.limits.closure())
 }
 
 // What a rerouting would do once it's typed in, or none if it would open another parcel or wouldn't
@@ -139,7 +141,7 @@ fn effect_of_resolving(survey: Survey, index: Size, change: Rerouting) -> Effect
       if closed_before and not closes_after { return none }
       if closes_after and not closed_before { effect.also_closes.push(other) }
       if effect.borders.windings.has(other) {
-        effect.borders.windings[other] = winding_of(after, survey.limits.tolerance)
+        effect.borders.windings[other] = winding_of(after, survey.limits)
       }
     }
   }
@@ -155,7 +157,7 @@ fn judge(survey: Survey, index: Size, change: Correction, has_to_mend_all: Bool)
   }
 
   legs = change.apply(survey.tracings[index].legs)
-  if not outline.closes(legs, survey.limits.tolerance) { return none }
+  if not outline.closes(legs, survey.limits.closure()) { return none }
 
   // The effect can be slow to find, so the faults that don't depend on it are looked for first.
   if has_to_mend_all and not survey.faults_with(index, legs, Borders {}).is_empty() { return none }
@@ -231,8 +233,8 @@ pub fn suggestions(survey: Survey, index: Size) -> List<Suggestion> {
 
   // If it closes already, a change explains nothing unless it mends the rest.
   legs = survey.tracings[index].legs
-  closes = outline.closes(legs, survey.limits.tolerance)
-  var found = correction.retypings(legs, survey.limits.tolerance)
+  closes = outline.closes(legs, survey.limits.closure())
+  var found = correction.retypings(legs, survey.limits.closure())
     .filter_map(change => judge(survey, index, :retype(change), has_to_mend_all: closes))
 
   faults = survey.faults(index)

@@ -6,12 +6,17 @@ import ./crossing { Crossing }
 import ./deed { Parcel, StatedArea }
 import ./fit { Misfit }
 import ./links { Links }
-import ./outline { Leg, Tolerance }
+import ./outline { Closure, Leg, Ratio, Tolerance }
 import ./overlap { Borders, Winding }
 import ./resolve { Followed, Tracing }
 import ./users { Users }
 
-pub data Limits { tolerance: Tolerance, area_margin_percent: F64 }
+pub data Limits { tolerance: Tolerance, ratio: Ratio? = none, area_margin_percent: F64 }
+
+// A ratio takes the place of the feet for closing, but not for a curve's fit or for shared corners.
+pub fn Limits.closure(self) -> Closure {
+  if @ratio is some(least) { :ratio(least) } else { :feet(@tolerance) }
+}
 
 pub type Fault =
   | unfit(List<Misfit>)
@@ -35,21 +40,22 @@ pub type Survey {
   claim @users.covers(@tracings)
   claim @tracings.size == @parcels.size
   claim every index, found in @windings {
-    index < @tracings.size and found == winding_of(@tracings[index], @limits.tolerance)
+    index < @tracings.size and found == winding_of(@tracings[index], @limits)
   }
   claim every index, tracing in @tracings {
     if tracing.problems.is_empty() { resolve.traces(tracing.legs, @parcels[index].calls) }
   }
 
 // A parcel that doesn't resolve has no outline to go around.
-pub fn winding_of(tracing: Tracing, tolerance: Tolerance) -> Winding? {
+pub fn winding_of(tracing: Tracing, limits: Limits) -> Winding? {
   claim (result is not none)
     == (tracing.problems.is_empty()
-      and outline.ends_within(tracing.legs, tolerance)
-      and fit.all_fit(tracing.legs, tolerance)
+      and outline.ends_within(tracing.legs, limits.closure())
+      and fit.all_fit(tracing.legs, limits.tolerance)
       and crossing.find(tracing.legs) is none)
 
-  if tracing.problems.is_empty() { overlap.winding(tracing.legs, tolerance) } else { none }
+  if not tracing.problems.is_empty() { return none }
+  overlap.winding(tracing.legs, limits.closure(), limits.tolerance)
 }
 
 pub fn Survey.new(take parcels: List<Parcel>, limits: Limits) -> Survey {
@@ -58,7 +64,7 @@ pub fn Survey.new(take parcels: List<Parcel>, limits: Limits) -> Survey {
   tracings = resolve.resolve(parcels)
   var atlas = Atlas()
   for index, tracing in tracings {
-    if tracing.problems.is_empty() and outline.closes(tracing.legs, limits.tolerance) {
+    if tracing.problems.is_empty() and outline.closes(tracing.legs, limits.closure()) {
       atlas.add(index, tracing.legs)
     }
   }
@@ -67,9 +73,7 @@ pub fn Survey.new(take parcels: List<Parcel>, limits: Limits) -> Survey {
   for index, tracing in tracings {
     if parcels[index].area is not none { continue }
     for Followed { neighbor, .. } in tracing.followed {
-      if not windings.has(neighbor) {
-        windings[neighbor] = winding_of(tracings[neighbor], limits.tolerance)
-      }
+      if not windings.has(neighbor) { windings[neighbor] = winding_of(tracings[neighbor], limits) }
     }
   }
 
@@ -82,7 +86,7 @@ pub fn Survey.new(take parcels: List<Parcel>, limits: Limits) -> Survey {
 // What it means for legs to be a sound outline for a parcel.
 pub spec fn is_sound(legs: [Leg], parcel: Parcel, limits: Limits) -> Bool {
   fit.all_fit(legs, limits.tolerance)
-    and outline.ends_within(legs, limits.tolerance)
+    and outline.ends_within(legs, limits.closure())
     and has_sound_shape(legs, parcel, limits)
 }
 
@@ -100,7 +104,7 @@ spec fn Survey.overlaps(self, index: Int) -> Bool {
 
   @tracings.get(index) is some(tracing) and any call in tracing.followed {
     @tracings.get(call.neighbor) is some(neighbor)
-      and overlap.shares_a_side(tracing.legs, call, winding_of(neighbor, @limits.tolerance))
+      and overlap.shares_a_side(tracing.legs, call, winding_of(neighbor, @limits))
   }
 }
 
@@ -140,7 +144,7 @@ pub fn Survey.borders(self, index: Size) -> Borders {
   for at, call in calls {
     invariant every done in calls[..at] { windings.has(done.neighbor) }
     invariant every other, found in windings {
-      other < @tracings.size and found == winding_of(@tracings[other], @limits.tolerance)
+      other < @tracings.size and found == winding_of(@tracings[other], @limits)
     }
 
     windings[call.neighbor] = @windings[call.neighbor]
@@ -187,7 +191,7 @@ pub fn Survey.faults_with(self, index: Size, legs: [Leg], borders: Borders) -> L
   var found = List<Fault>()
   misfits = fit.misfits(legs, @limits.tolerance)
   if not misfits.is_empty() { found.push(:unfit(misfits)) }
-  if not outline.closes(legs, @limits.tolerance) { return found + [:open(outline.gap(legs))] }
+  if not outline.closes(legs, @limits.closure()) { return found + [:open(outline.gap(legs))] }
 
   // With a curve that doesn't fit, there's no shape to judge.
   if misfits.is_empty() {

@@ -17,7 +17,7 @@ fn is_resolved(checked: Survey, index: Size) -> Bool { checked.tracings[index].p
 
 fn is_closed(checked: Survey, index: Size) -> Bool {
   is_resolved(checked, index)
-    and outline.closes(checked.tracings[index].legs, checked.limits.tolerance)
+    and outline.closes(checked.tracings[index].legs, checked.limits.closure())
 }
 
 fn is_ok(checked: Survey, index: Size) -> Bool {
@@ -276,7 +276,7 @@ fn with_curves(edit rng: random.Rng, lines: [Text]) -> List<Text> {
     stated = parcel.area else continue
 
     // One that's broken, or that goes out and back, has no area to state.
-    if survey.winding_of(checked.tracings[index], 50) is none { continue }
+    if survey.winding_of(checked.tracings[index], checked.limits) is none { continue }
     square_feet = area.enclosed(checked.tracings[index].legs)
     changed[stated.place.line - 1] = "area {square_feet.to_fixed(0)} sq ft"
   }
