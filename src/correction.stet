@@ -33,12 +33,13 @@ pub fn Retyping.apply(self, legs: [Leg]) -> List<Leg> {
   })
 }
 
-// Every slip whose undoing narrows the gap and leaves the outline closed. Each guess is judged by
-// how far it moves the outline's end and what it adds to the way around, so the outline isn't
-// walked again for each one. They're in the outline's order, and for one curve, the closer fit
-// comes first.
+// Every slip whose undoing leaves the outline closed and, if it closes already, narrows the gap.
+// Each guess is judged by how far it moves the outline's end and what it adds to the way around, so
+// the outline isn't walked again for each one. They're in the outline's order, and for one curve,
+// the closer fit comes first.
 pub fn retypings(legs: [Leg], closure: Closure) -> List<Retyping> {
   (gap, perimeter) = (outline.gap(legs), outline.perimeter(legs))
+  is_open = not closure.allows(gap, perimeter)
   var found = List<Retyping>()
   for leg in legs {
     rest = gap.minus(leg.course.offset())
@@ -47,7 +48,8 @@ pub fn retypings(legs: [Leg], closure: Closure) -> List<Retyping> {
     for guess in slips.guesses(typed, leg.style) {
       new_gap = rest.plus(oriented(guess.course, leg).offset())
       added = if is_chord { 0 } else { guess.course.distance - typed.distance }
-      if closure.allows(new_gap, perimeter + added) and new_gap.length() < gap.length() {
+      if closure.allows(new_gap, perimeter + added)
+          and (is_open or new_gap.length() < gap.length()) {
         found.push(Retyping { source: leg.source, typed, style: leg.style, is_chord, guess })
       }
     }

@@ -7,8 +7,8 @@ fn survey_of(text: Str) -> Survey {
 }
 
 // The suggestions for one parcel, each as its line and what it should say.
-fn suggested(text: Str, index: Size) -> List<Text> {
-  suggestions(survey_of(text), index).map(found => match found.correction {
+fn described(checked: Survey, index: Size) -> List<Text> {
+  suggestions(checked, index).map(found => match found.correction {
     :retype(change) => "{change.source.line}: {change.guess.course}"
     :reshape(change) => {
       meant = change.guess.curve
@@ -17,6 +17,8 @@ fn suggested(text: Str, index: Size) -> List<Text> {
     :reroute(change) => "{change.call.line}: {change.typed.direction.opposite().name}"
   })
 }
+
+fn suggested(text: Str, index: Size) -> List<Text> { described(survey_of(text), index) }
 
 // Either the first call or the third could be the wrong one.
 const lot = """
@@ -263,4 +265,39 @@ test "no change to a curve is passed over that would have been accepted" {
 
   // An unfit curve, a crossing, a wrong area and an overlap were each mended.
   expect kinds.size == 4
+}
+
+fn ratio_survey_of(text: Str) -> Survey {
+  Survey(parcels_of(text), Limits { tolerance: 50, ratio: 10_000, area_margin_percent: 0.1 })
+}
+
+// It's 0.05 ft out, and 499.95 ft around. That's 1 in 9,999.
+const just_out = """
+  parcel Lot
+  due north 150.05
+  due east 99.90 to A
+  due south 150.10 to B
+  due west 99.90
+
+  """
+
+const overshoot = "2: N 00°00'00\" E 150.15"
+
+test "with a ratio, a longer line can close an outline without narrowing its gap" {
+  found = described(ratio_survey_of(just_out), 0)
+  expect found.has(overshoot)
+
+  // This leaves the same gap, but a shorter way around.
+  expect not found.has("4: S 00°00'00\" E 150.00")
+}
+
+test "but one that closes already still has to have its gap narrowed" {
+  // Only the overshoot gives this area. The lot is now 1 in 10,003.
+  text = "{just_out.replace("99.90", "100.00")}area 15,012.5 sq ft"
+  limits = Limits { tolerance: 50, ratio: 10_000, area_margin_percent: 0.0 }
+  meant = text.replace("150.05", "150.15")
+  expect Survey(parcels_of(meant), limits).faults(0) == []
+  checked = Survey(parcels_of(text), limits)
+  expect checked.faults(0) is [:wrong_area(_, _)]
+  expect not described(checked, 0).has(overshoot)
 }
