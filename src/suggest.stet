@@ -13,21 +13,22 @@ pub data Suggestion {
   also_closes: List<Size>,  // The other parcels that it would close.
 }
 
-// Whether a correction closes a parcel and, if it changes a course, opens no other. If it changes a
-// curve's shape, it has to leave its own outline sound, and spoil no other.
+// Whether a correction closes a parcel and, if it changes a course or a curve, opens no other. If
+// it changes a curve's shape, it also has to leave its own outline sound, and spoil no other.
 spec fn is_safe(survey: Survey, index: Size, change: Correction) -> Bool {
   outline.ends_within(change.apply(survey.tracings[index].legs), survey.limits.closure())
     and match change {
-      :retype(retyping) => opens_no_other(survey, index, retyping)
+      :retype(_) => opens_no_other(survey, index, change)
       :reshape(reshaping) => {
         is_sound(change.apply(survey.tracings[index].legs), survey.parcels[index], survey.limits)
+          and opens_no_other(survey, index, change)
           and spoils_no_other(survey, index, reshaping)
       }
       :reroute(_) => true
     }
 }
 
-spec fn opens_no_other(survey: Survey, index: Size, change: Retyping) -> Bool {
+spec fn opens_no_other(survey: Survey, index: Size, change: Correction) -> Bool {
   every other, tracing in survey.tracings {
     if other != index and tracing.problems.is_empty() {
       stays_closed(tracing.legs, change, survey.limits.closure())
@@ -35,7 +36,7 @@ spec fn opens_no_other(survey: Survey, index: Size, change: Retyping) -> Bool {
   }
 }
 
-spec fn stays_closed(legs: [Leg], change: Retyping, closure: Closure) -> Bool {
+spec fn stays_closed(legs: [Leg], change: Correction, closure: Closure) -> Bool {
   if outline.ends_within(legs, closure) { outline.ends_within(change.apply(legs), closure) }
 }
 
@@ -54,10 +55,29 @@ spec fn keeps_its_shape(survey: Survey, index: Int, change: Reshaping) -> Bool {
 // The other parcels that a correction would close, and its own parcel's borders once it's made.
 data Effect { also_closes: List<Size> = [], borders: Borders }
 
-// Returns none if a correction would open another parcel. A neighbor that closes with the call as
-// it's typed is good evidence that the call is right.
+// Notes what new legs would do to a neighbor. Returns false if they would open it. A neighbor that
+// closes with the call as it's typed is good evidence that the call is right.
+fn Effect.add_neighbor(edit self, survey: Survey, other: Size, changed: [Leg]) -> Bool {
+  claim result
+    == if outline.ends_within(survey.tracings[other].legs, survey.limits.closure()) {
+      outline.ends_within(changed, survey.limits.closure())
+    }
+
+  closure = survey.limits.closure()
+  closed_before = outline.closes(survey.tracings[other].legs, closure)
+  closes_after = outline.closes(changed, closure)
+  if closed_before and not closes_after { return false }
+  if closes_after and not closed_before { @also_closes.push(other) }
+  if @borders.windings.has(other) {
+    @borders.windings[other] = overlap.winding(changed, closure, survey.limits.tolerance)
+  }
+
+  true
+}
+
+// Returns none if a correction would open another parcel.
 fn effect_on_neighbors(survey: Survey, index: Size, change: Retyping) -> Effect? {
-  claim if result is not none { opens_no_other(survey, index, change) }
+  claim if result is not none { opens_no_other(survey, index, :retype(change)) }
 
   var effect = Effect { borders: survey.borders(index) }
   users = survey.users.of_call(change.source)
@@ -65,20 +85,12 @@ fn effect_on_neighbors(survey: Survey, index: Size, change: Retyping) -> Effect?
     invariant every done in users[..at] {
       done == index
         or (done < survey.tracings.size
-          and stays_closed(survey.tracings[done].legs, change, survey.limits.closure()))
+          and stays_closed(survey.tracings[done].legs, :retype(change), survey.limits.closure()))
     }
 
     if other == index { continue }
-    legs = survey.tracings[other].legs
-    moved = change.apply(legs)
-    closed_before = outline.closes(legs, survey.limits.closure())
-    closes_after = outline.closes(moved, survey.limits.closure())
-    if closed_before and not closes_after { return none }
-    if closes_after and not closed_before { effect.also_closes.push(other) }
-    if effect.borders.windings.has(other) {
-      effect.borders.windings[other] =
-        overlap.winding(moved, survey.limits.closure(), survey.limits.tolerance)
-    }
+    moved = change.apply(survey.tracings[other].legs)
+    if not effect.add_neighbor(survey, other, moved) { return none }
   }
 
   prove every other, tracing in survey.tracings {
@@ -90,22 +102,26 @@ fn effect_on_neighbors(survey: Survey, index: Size, change: Retyping) -> Effect?
   effect
 }
 
-// Returns none if a curve's new shape would spoil a parcel that passes with it as it's typed.
+// Returns none if a curve's new shape would spoil a parcel that passes with it as it's typed, or
+// open one that closes. With a ratio, a shorter arc can do that.
 fn effect_of_reshaping(survey: Survey, index: Size, change: Reshaping) -> Effect? {
   claim if result is not none { spoils_no_other(survey, index, change) }
+  claim if result is not none { opens_no_other(survey, index, :reshape(change)) }
 
   var effect = Effect { borders: survey.borders(index) }
   users = survey.users.of_call(change.source)
   for at, other in users {
     invariant every done in users[..at] { done == index or keeps_its_shape(survey, done, change) }
+    invariant every done in users[..at] {
+      done == index
+        or (done < survey.tracings.size
+          and stays_closed(survey.tracings[done].legs, :reshape(change), survey.limits.closure()))
+    }
 
     if other == index { continue }
     reshaped = change.apply(survey.tracings[other].legs)
     if survey.is_spoiled_by(other, reshaped) { return none }
-    if effect.borders.windings.has(other) {
-      effect.borders.windings[other] =
-        overlap.winding(reshaped, survey.limits.closure(), survey.limits.tolerance)
-    }
+    if not effect.add_neighbor(survey, other, reshaped) { return none }
   }
 
   prove every other, tracing in survey.tracings {

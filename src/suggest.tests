@@ -301,3 +301,34 @@ test "but one that closes already still has to have its gap narrowed" {
   expect checked.faults(0) is [:wrong_area(_, _)]
   expect not described(checked, 0).has(overshoot)
 }
+
+// The arc should be 104.72, which makes it 404.72 ft around. Lot closes exactly with any arc.
+fn with_arc(arc: Str, next_gap: Str) -> Text {
+  """
+    parcel Lot
+    due north 100
+    due east 100 to A
+    curve right radius 100.00 arc {arc} chord due south 100.00 to B
+    due west 100
+    parcel Next
+    along Lot backward from B to A
+    due east 100
+    due south 100{next_gap}
+    due west 100
+
+    """
+}
+
+const true_arc = "4: right 100.00 104.72"
+
+test "with a ratio, a shorter arc is withheld if it would open a neighbor" {
+  expect described(ratio_survey_of(with_arc("604.72", ".04")), 0).has(true_arc)
+  expect not described(ratio_survey_of(with_arc("604.72", ".05")), each(0, 1)).has(true_arc)
+}
+
+test "and a longer one says which neighbors it closes" {
+  checked = ratio_survey_of(with_arc("14.72", ".04"))
+  expect checked.faults(1) is [:unfit(_), :open(_)]
+  expect described(checked, 0) == [true_arc]
+  expect suggestions(checked, 0)[0].also_closes == [1]
+}
