@@ -100,6 +100,15 @@ pub fn reshapings(leg: Leg, tolerance: Tolerance) -> List<Reshaping> {
     .map(guess => Reshaping { source: leg.source, typed, guess })
 }
 
+// Those that close an open outline. They move no corner, so it takes a ratio and a longer arc.
+pub fn closing_arcs(legs: [Leg], closure: Closure, tolerance: Tolerance) -> List<Reshaping> {
+  if closure is :feet(_) { return [] }
+  (gap, perimeter) = (outline.gap(legs), outline.perimeter(legs))
+  legs
+    .flat_map(leg => reshapings(leg, tolerance))
+    .filter(change => closure.allows(gap, perimeter + change.guess.curve.arc - change.typed.arc))
+}
+
 // The other way around a neighbor, for the call at `call`, and the legs that it would give.
 pub data Rerouting { call: Place, typed: Reference, neighbor: Size, stretch: List<Leg> }
 

@@ -14,18 +14,21 @@ pub data Suggestion {
 }
 
 // Whether a correction closes a parcel and, if it changes a course or a curve, opens no other. If
-// it changes a curve's shape, it also has to leave its own outline sound, and spoil no other.
+// it changes a curve's shape, it also has to spoil no other, and to leave its own outline sound if
+// that closed already.
 spec fn is_safe(survey: Survey, index: Size, change: Correction) -> Bool {
-  outline.ends_within(change.apply(survey.tracings[index].legs), survey.limits.closure())
-    and match change {
-      :retype(_) => opens_no_other(survey, index, change)
-      :reshape(reshaping) => {
-        is_sound(change.apply(survey.tracings[index].legs), survey.parcels[index], survey.limits)
-          and opens_no_other(survey, index, change)
-          and spoils_no_other(survey, index, reshaping)
-      }
-      :reroute(_) => true
+  legs = survey.tracings[index].legs
+  outline.ends_within(change.apply(legs), survey.limits.closure()) and match change {
+    :retype(_) => opens_no_other(survey, index, change)
+    :reshape(reshaping) => {
+      opens_no_other(survey, index, change)
+        and spoils_no_other(survey, index, reshaping)
+        and if survey.limits.ratio is none or outline.ends_within(legs, survey.limits.closure()) {
+          is_sound(change.apply(legs), survey.parcels[index], survey.limits)
+        }
     }
+    :reroute(_) => true
+  }
 }
 
 spec fn opens_no_other(survey: Survey, index: Size, change: Correction) -> Bool {
@@ -167,7 +170,10 @@ fn effect_of_resolving(survey: Survey, index: Size, change: Rerouting) -> Effect
 
 // Walks the whole corrected outline, so nothing is suggested on the search's word alone.
 fn judge(survey: Survey, index: Size, change: Correction, has_to_mend_all: Bool) -> Suggestion? {
-  require has_to_mend_all or change is not :reshape(_)
+  require has_to_mend_all
+    or change is not :reshape(_)
+    or (survey.limits.ratio is not none
+      and not outline.closes(survey.tracings[index].legs, survey.limits.closure()))
   claim if result is some(found) {
     found.correction == change and is_safe(survey, index, change)
   }
@@ -257,6 +263,9 @@ pub fn suggestions(survey: Survey, index: Size) -> List<Suggestion> {
   if closes and faults.first() is some(fault) {
     found += likely_reshapings(survey, index, fault)
       .filter_map(change => judge(survey, index, :reshape(change), has_to_mend_all: true))
+  } else if not closes {
+    found += correction.closing_arcs(legs, survey.limits.closure(), survey.limits.tolerance)
+      .filter_map(change => judge(survey, index, :reshape(change), has_to_mend_all: false))
   }
 
   // The two ways around a neighbor differ only by its gap. So the wrong one usually still closes,

@@ -332,3 +332,44 @@ test "and a longer one says which neighbors it closes" {
   expect described(checked, 0) == [true_arc]
   expect suggestions(checked, 0)[0].also_closes == [1]
 }
+
+test "a longer arc that fits is suggested for an outline that it closes" {
+  checked = ratio_survey_of(with_arc("14.72", ".04"))
+
+  // Going the long way around Lot closes Next too, and is a more telling kind of slip.
+  expect described(checked, 1)[..2] == ["7: forward", true_arc]
+  found = suggestions(checked, 1).filter(each => each.correction is :reshape(_))
+  expect found is [only] and only.faults == [] and only.gap == 40
+
+  expect not described(ratio_survey_of(with_arc("14.72", ".05")), 1).has(true_arc)
+}
+
+test "even if it leaves another fault" {
+  checked = ratio_survey_of("{with_arc("14.72", ".04")}area 5 acres")
+  at = described(checked, 1).find(true_arc) else panic("it isn't suggested")
+  expect suggestions(checked, 1)[at].faults is [:wrong_area(_, _)]
+}
+
+// Half a circle fits its chord with an arc of 1570.80 or of 1579.80. Pond is 1 in 9,965.
+const pond = """
+  parcel Pond
+  begin at A
+  due north 1000.258 to B
+  curve right radius 500.00 arc 1570.80 chord due south 1000.00
+  parcel Field
+  along Pond backward from A to B
+  due north 100
+  due east 600
+  due south 1200
+  due west 600
+  due north 100
+
+  """
+
+test "but not if a neighbor that passes would miss its area" {
+  longer = "4: right 500.00 1579.80"
+  expect described(ratio_survey_of(pond), 0).has(longer)
+  checked = ratio_survey_of("{pond}area 327,300 sq ft")
+  expect checked.faults(1) == []
+  expect not described(checked, 0).has(longer)
+}
