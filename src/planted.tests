@@ -1,5 +1,6 @@
 // Plants a slip in the text of two sound deeds, and judges the printed report by a plain model,
 // which works on the text with ordinary trigonometry and shares no code with the checker.
+import ./outline { Ratio }
 import ./report { Report }
 import ./samples { parcels_of }
 import ./survey { Limits, Survey }
@@ -135,29 +136,59 @@ fn corrected_versions(printed: Str, parcel: Str, calls: [Text]) -> List<List<Tex
 const surely_closed = 0.05049
 const surely_open = 0.05051
 
-fn check_planted(sound: [Text], victim: Size, typo: Typo) {
+// With a ratio, a gap is judged by the way around, once each has been rounded as it's printed.
+fn meets(ratio: Ratio, feet: F64, gap: F64) -> Bool {
+  thousandths = (gap * 1000.0).round()
+  thousandths == 0.0 or feet * 1000.0 / thousandths >= F64(ratio) - 0.5
+}
+
+// Whether the calls close, or none if that's too near for the model to tell.
+fn model_closes(calls: [Text], signs: [F64], ratio: Ratio?) -> Bool? {
+  gap = model_gap(calls, signs)
+  least = ratio else {
+    return if gap < surely_closed { true } else if gap > surely_open { false } else { none }
+  }
+
+  var feet = 0.0
+  for at, call in calls {
+    feet += signs[at].abs() * (call.words().last()?.to_float() else panic("no distance"))
+  }
+
+  at_worst = meets(least, feet - 1e-6, gap + 1e-5)
+  if at_worst == meets(least, feet + 1e-6, max(gap - 1e-5, 0.0)) { at_worst } else { none }
+}
+
+fn check_planted(sound: [Text], victim: Size, typo: Typo, ratio: Ratio? = none) {
   var calls = copy sound
   calls[victim] = with_typo(sound[victim], typo)
   if movement(calls[victim]) is none { return }
 
   var report = Report(["deeds"])
-  limits = Limits { tolerance: 50, area_margin_percent: 0.1 }
+  limits = Limits { tolerance: 50, ratio, area_margin_percent: 0.1 }
   report.add_survey(Survey(parcels_of(deeds(calls)), limits), 1_000_000)
-  if report.text.contains(reroute) { expect model_gap(calls, rerouted_annex_signs) < surely_open }
+  if report.text.contains(reroute) {
+    expect model_closes(calls, rerouted_annex_signs, ratio) != false
+  }
+
   for (parcel, signs) in [("Lot", lot_signs), ("Annex", annex_signs)] {
     versions = corrected_versions(report.text, parcel, calls)
-    gap = model_gap(calls, signs)
-    if gap < surely_closed { expect report.text.contains("{parcel}: ok") }
-    if gap > surely_open {
+    closes = model_closes(calls, signs, ratio)
+    if closes == true {
+      // A ratio can let a slip through that's large enough to make the annex cross itself.
+      crosses = ratio is not none and report.text.contains("{parcel}: crosses itself")
+      expect report.text.contains("{parcel}: ok") or crosses
+    }
+
+    if closes == false {
       expect report.text.contains("{parcel}: doesn't close")
       expect versions.any(version => is_same_line(version[victim], sound[victim]))
     }
 
     for version in versions {
-      expect model_gap(version, signs) < surely_open
+      expect model_closes(version, signs, ratio) != false
       for other in [lot_signs, annex_signs] {
-        if model_gap(calls, other) < surely_closed {
-          expect model_gap(version, other) < surely_open
+        if model_closes(calls, other, ratio) == true {
+          expect model_closes(version, other, ratio) != false
         }
       }
     }
@@ -177,6 +208,19 @@ test "a planted slip is suggested, and every suggestion closes and opens nothing
   typo: Typo,
 ) {
   check_planted(sound_calls(radii, turn), Int(victim) % 7, typo)
+}
+
+// Sound calls are rounded to the hundredth, so the smallest lot may be no better than 1 in 8,000.
+type UsualRatio = Int where 100 <= it <= 8000
+
+test "so is one with a ratio" (
+  radii: [Radius; 5],
+  turn: Degrees,
+  victim: u8,
+  typo: Typo,
+  ratio: UsualRatio,
+) {
+  check_planted(sound_calls(radii, turn), Int(victim) % 7, typo, ratio)
 }
 
 test "so is a slip in any digit of any call of one pair of deeds" {

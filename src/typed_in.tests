@@ -3,14 +3,14 @@ import random
 import ./area
 import ./course { Style, feet_text }
 import ./deed { Place }
-import ./outline { Tolerance }
+import ./outline { Ratio, Tolerance }
 import ./report { Report }
 import ./samples { course_of, parcels_of }
 import ./subdivision { random_deeds, random_deeds_with_few_areas }
 import ./survey { Limits, Survey }
 
-fn survey_of(lines: [Text], tolerance: Tolerance) -> Survey {
-  Survey(parcels_of(lines.join("\n")), Limits { tolerance, area_margin_percent: 0.1 })
+fn survey_of(lines: [Text], tolerance: Tolerance, ratio: Ratio? = none) -> Survey {
+  Survey(parcels_of(lines.join("\n")), Limits { tolerance, ratio, area_margin_percent: 0.1 })
 }
 
 fn is_resolved(checked: Survey, index: Size) -> Bool { checked.tracings[index].problems.is_empty() }
@@ -76,7 +76,7 @@ fn spoils_any(before: Survey, after: Survey) -> Bool {
 fn check_correction(lines: [Text], before: Survey, index: Size, printed: Printed) {
   expect lines[printed.at].contains(printed.typed)
   changed = typed_in(lines, printed.at, printed.typed, printed.meant)
-  after = survey_of(changed, before.limits.tolerance)
+  after = survey_of(changed, before.limits.tolerance, before.limits.ratio)
   expect is_closed(after, index)
   if is_closed(before, index) {
     // A neighbor that had no closed outline until now couldn't be compared with.
@@ -85,7 +85,13 @@ fn check_correction(lines: [Text], before: Survey, index: Size, printed: Printed
     }
   }
 
-  if printed.is_reshape() { expect is_ok(after, index) and not spoils_any(before, after) }
+  if printed.is_reshape() {
+    expect not spoils_any(before, after)
+
+    // Only with a ratio can an arc close an outline, its own or a neighbor's.
+    if before.limits.ratio is none { expect is_ok(after, index) }
+  }
+
   expect printed.outcome.count("but a curve doesn't fit")
     == after.faults(index).count(fault => fault is :unfit(_))
 
@@ -148,7 +154,7 @@ fn check_no_swap_is_missed(lines: [Text], before: Survey, index: Size, printed: 
   for call in before.tracings[index].followed {
     (at, typed) = (call.place.line - 1, call.reference.direction)
     changed = typed_in(lines, at, typed.name, typed.opposite().name)
-    after = survey_of(changed, before.limits.tolerance)
+    after = survey_of(changed, before.limits.tolerance, before.limits.ratio)
     needs_area = not is_closed(before, index) or before.faults(index) is [:unfit(_)]
     is_confirmed =
       is_ok(after, index) and (not needs_area or before.parcels[index].area is not none)
@@ -162,8 +168,8 @@ fn check_no_swap_is_missed(lines: [Text], before: Survey, index: Size, printed: 
 }
 
 // Returns the corrections that were tried.
-fn check_corrections(lines: [Text], tolerance: Tolerance) -> List<Printed> {
-  before = survey_of(lines, tolerance)
+fn check_corrections(lines: [Text], tolerance: Tolerance, ratio: Ratio? = none) -> List<Printed> {
+  before = survey_of(lines, tolerance, ratio)
   corrections = printed_corrections(before)
   for index, list in corrections {
     expect list.map(printed => printed.standing()).is_sorted()
@@ -348,6 +354,57 @@ test "a slip in a curve is among the corrections, and each does what it says whe
 
   expect tried.count(printed => printed.is_reroute()) >= 10
   expect tried.count(printed => printed.outcome.contains("but a curve")) >= 10
+}
+
+// Each parcel's printed figure, by its name. One that closes exactly or doesn't resolve has none.
+fn printed_figures(checked: Survey) -> Map<Text, Int> {
+  var report = Report(["deeds"]), figures = Map<Text, Int>()
+  report.add_survey(checked, 0)
+  for line in report.text.lines() {
+    rest = line.cut_text("(1 in ").1 else continue
+    figure = rest.cut(')').0.replace(",", "").to_int() else panic("not a figure")
+    figures[line.split_text(": ").list()[1]] = figure
+    expect line.contains(": ok: ") == (figure >= (checked.limits.ratio else 0))
+  }
+
+  figures
+}
+
+test "with a ratio, the verdict goes by the printed figure, and corrections do what they say" {
+  set_time_limit(120s)
+  var tried = List<Printed>(), found = 0
+  for seed in 0..u64(700) {
+    var rng = random.new(seed)
+    straight = random_deeds_with_few_areas(edit rng, [0.0, 0.08][rng.below(2)])
+    sound = with_curves(edit rng, straight)
+    curves = List.filled_by(sound.size, at => at).filter(at => sound[at].starts_with("curve "))
+    victim = rng.choice(curves) else continue
+    var lines = copy sound
+    lines[victim] = with_slip(edit rng, sound[victim])
+
+    // The ratio is one that a lot only just meets, so that a change to its way around matters.
+    figure = rng.choice(printed_figures(survey_of(sound, 50, 100)).values()) else continue
+    ratio = Ratio.of(figure + rng.below(2)) else continue
+    (meant, typed) = (survey_of(sound, 50, ratio), survey_of(lines, 50, ratio))
+    _ = printed_figures(meant)
+    tried += check_corrections(lines, 50, ratio)
+
+    // Rule 6.
+    for index, list in printed_corrections(typed) {
+      if is_closed(typed, index) or not is_closed(meant, index) { continue }
+      is_chord = lines[victim].cut_text("chord").1 != sound[victim].cut_text("chord").1
+      if not opens_none(typed, meant) or (not is_chord and spoils_any(typed, meant)) { continue }
+      expect list.any(each => typed_in(lines, each.at, each.typed, each.meant) == sound)
+      if not is_chord { found += 1 }
+    }
+  }
+
+  // These show that the generator still reaches each kind.
+  expect found >= 10
+  arcs = tried.filter(printed => printed.typed.starts_with("arc "))
+  expect arcs.any(printed => printed.outcome.contains("also closes"))
+  expect arcs.any(printed => printed.outcome.contains(", but "))
+  expect tried.count(printed => printed.is_reroute()) >= 10
 }
 
 // Yard goes the long way around Base, and so has the wrong area.
