@@ -174,6 +174,14 @@ fn Report.add_pass(edit self, survey: Survey, index: Size) {
   proved require survey.passes(index)
   proved require fit.all_fit(survey.tracings[index].legs, survey.limits.tolerance)
 
+  // With a ratio, none passes whose figure is under it.
+  proved require if survey.limits.ratio is some(least) {
+    outline.one_in(
+      outline.gap(survey.tracings[index].legs),
+      outline.perimeter(survey.tracings[index].legs),
+    ) is not some(figure) or figure >= least
+  }
+
   parcel = survey.parcels[index]
   legs = survey.tracings[index].legs
   summary = "ok: {describe_closure(legs)}, {describe_area(parcel, legs)}"

@@ -17,6 +17,8 @@ pub data Suggestion {
 // it changes a curve's shape, it also has to spoil no other, and to leave its own outline sound if
 // that closed already.
 spec fn is_safe(survey: Survey, index: Size, change: Correction) -> Bool {
+  opaque
+
   legs = survey.tracings[index].legs
   outline.ends_within(change.apply(legs), survey.limits.closure()) and match change {
     :retype(_) => opens_no_other(survey, index, change)
@@ -223,6 +225,25 @@ fn likely_reshapings(survey: Survey, index: Size, fault: Fault) -> List<Reshapin
   })
 }
 
+// Those of the changes that are worth suggesting, in the same order.
+fn judge_all(
+  survey: Survey,
+  index: Size,
+  changes: [Correction],
+  has_to_mend_all: Bool,
+) -> List<Suggestion> {
+  claim every found in result { is_safe(survey, index, found.correction) }
+
+  var found = List<Suggestion>()
+  for change in changes {
+    invariant every each in found { is_safe(survey, index, each.correction) }
+
+    if judge(survey, index, change, has_to_mend_all) is some(one) { found.push(one) }
+  }
+
+  found
+}
+
 // Evidence from the shape, the area and the neighbors counts for more than the kind of slip.
 fn Suggestion.rank(self) -> (Bool, Int, Int, Int, Int) {
   crosses = @faults.any(fault => fault is :crosses(_))
@@ -246,6 +267,19 @@ spec fn leaves_a_crossing(suggestion: Suggestion) -> Bool {
   any fault in suggestion.faults { fault is :crosses(_) }
 }
 
+// The same suggestions, best first.
+fn ranked(found: [Suggestion]) -> List<Suggestion> {
+  claim every one in result {
+    any each in found { identical(each, one) }
+  }
+
+  claim every later in 0..result.size {
+    every earlier in 0..later { not is_better(result[later], result[earlier]) }
+  }
+
+  found.sorted_by(each => each.rank())
+}
+
 // The corrections for a parcel that has faults, best first. Ties are in the outline's order.
 pub fn suggestions(survey: Survey, index: Size) -> List<Suggestion> {
   claim every found in result { is_safe(survey, index, found.correction) }
@@ -255,18 +289,20 @@ pub fn suggestions(survey: Survey, index: Size) -> List<Suggestion> {
 
   // If it closes already, a change explains nothing unless it mends the rest.
   legs = survey.tracings[index].legs
-  closes = outline.closes(legs, survey.limits.closure())
-  var found = correction.retypings(legs, survey.limits.closure())
-    .filter_map(change => judge(survey, index, :retype(change), has_to_mend_all: closes))
-
+  closure = survey.limits.closure()
+  closes = outline.closes(legs, closure)
   faults = survey.faults(index)
-  if closes and faults.first() is some(fault) {
-    found += likely_reshapings(survey, index, fault)
-      .filter_map(change => judge(survey, index, :reshape(change), has_to_mend_all: true))
-  } else if not closes {
-    found += correction.closing_arcs(legs, survey.limits.closure(), survey.limits.tolerance)
-      .filter_map(change => judge(survey, index, :reshape(change), has_to_mend_all: false))
+  reshapings = if not closes {
+    correction.closing_arcs(legs, closure, survey.limits.tolerance)
+  } else if faults.first() is some(fault) {
+    likely_reshapings(survey, index, fault)
+  } else {
+    []
   }
+
+  changes = correction.retypings(legs, closure).map(change => Correction.retype(change))
+    + reshapings.map(change => Correction.reshape(change))
+  var found = judge_all(survey, index, changes, has_to_mend_all: closes)
 
   // The two ways around a neighbor differ only by its gap. So the wrong one usually still closes,
   // and if the neighbor is open, the other way may only avoid the neighbor's own mistake. Then it
@@ -274,13 +310,18 @@ pub fn suggestions(survey: Survey, index: Size) -> List<Suggestion> {
   // a curve that doesn't fit.
   has_area = survey.parcels[index].area is not none
   is_only_unfit = faults is [:unfit(_)]
-  found += correction.reroutings(survey.tracings, index).filter_map(change => {
+  for change in correction.reroutings(survey.tracings, index) {
+    invariant every each in found { is_safe(survey, index, each.correction) }
+
     needs_area =
       is_only_unfit or (not closes and not is_closed(survey.tracings[change.neighbor], survey))
-    if needs_area and not has_area { return none }
-    judge(survey, index, :reroute(change), has_to_mend_all: closes or needs_area)
-  })
+    if needs_area and not has_area { continue }
+    if judge(survey, index, :reroute(change), has_to_mend_all: closes or needs_area) is some(one) {
+      found.push(one)
+    }
+  }
 
-  found.sort_by(each => each.rank())
-  found
+  best_first = ranked(found)
+  prove every at in 0..best_first.size { is_safe(survey, index, best_first[at].correction) }
+  best_first
 }

@@ -15,6 +15,8 @@ pub data Limits { tolerance: Tolerance, ratio: Ratio? = none, area_margin_percen
 
 // A ratio takes the place of the feet for closing, but not for a curve's fit or for shared corners.
 pub fn Limits.closure(self) -> Closure {
+  claim if @ratio is none { result == :feet(@tolerance) }
+
   if @ratio is some(least) { :ratio(least) } else { :feet(@tolerance) }
 }
 
