@@ -4,7 +4,7 @@ set -eu
 
 expect_failure() {
   code=0
-  "$PROGRAM" "$1" > out || code=$?
+  "$PROGRAM" "$@" > out || code=$?
   [ "$code" = 1 ] || { echo "$1: expected exit code 1, but got $code"; exit 1; }
 }
 
@@ -69,6 +69,13 @@ awk 'BEGIN {
 }' > curved
 expect_failure curved
 expect_count 1 '20,000 parcels: 16,000 ok, 4,000 failed'
+expect_count 4000 'change arc 105.57 to arc 150.57'
+
+# The same lots, each 0.04 ft out. That's 1 in 10,530 with the true arc, but 9,405 with the slip.
+sed 's/^N 78 W 60$/N 78 W 60.04/' curved > loose
+expect_failure loose --ratio 10000
+expect_count 1 '20,000 parcels: 16,000 ok, 4,000 failed'
+expect_count 4000 "doesn't close"
 expect_count 4000 'change arc 105.57 to arc 150.57'
 
 # One outline with 2,000 curves. Two are deeper, and one of those turns the wrong way, which only
