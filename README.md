@@ -25,11 +25,17 @@ They're never changed.
 | Option | Default | Meaning |
 |-|-|-|
 | `-t`, `--tolerance FEET` | 0.05 | How far an outline may end from its beginning |
+| `--ratio N` | none | Judge closing by 1 in N, in place of the feet |
 | `--area-margin PERCENT` | 0.1 | How far an area may be from the stated one |
 | `--top N` | 3 | How many corrections to show for each parcel |
 
 It exits with 0 if every parcel passes, 1 if any fails, 2 if the options or the input can't be read,
 and 3 if the report can't be written.
+
+With `--ratio`, an outline closes if it closes exactly, or if its "1 in" figure, rounded as the
+report prints it, is N or more. That can be stricter than the feet as well as looser. The way around
+counts followed lines, and a curve by its arc. `--tolerance` then only sets the feet for a curve's
+fit and for shared corners. N is a whole number from 100 to 1,000,000, written without commas.
 
 ## Writing deeds
 
@@ -106,6 +112,10 @@ ranks with a reversed direction. A new radius, arc or side has to mend everythin
 if it would make a parcel that passes cross itself or miss its area. Of changes to one curve that
 tie, the closer fit comes first.
 
+With a ratio, an arc counts toward closing. So a longer one that fits is also suggested for an open
+outline that it closes, even if it leaves another fault, and a shorter one is withheld if it would
+open a neighbor.
+
 ## What's proved, and what isn't
 
 Proved:
@@ -113,6 +123,8 @@ Proved:
   crossing, area, overlap and shared corners, and the count of failures is the number of the others.
   The checks for crossing, area and corners themselves are only tested, and so is the report's
   wording.
+- With a ratio, a parcel is never ok if its "1 in" figure is under it. Working out that figure, and
+  printing it, are only tested.
 - A parcel is never ok while a curve in its outline, written or followed, gives a chord that's more
   than the tolerance from the typed one. Working out that chord, and refusing a full circle, are
   only tested.
@@ -120,10 +132,13 @@ Proved:
   same way, or backward and they go opposite ways, where that neighbor closes, doesn't cross
   itself and has only curves that fit. Telling which way an outline goes around is only tested, and
   so is the list of the neighbors that a parcel follows.
-- Parcels are only checked if the reader found no bad line, and with the tolerance that was asked
-  for. Unless the report is lost, the exit code is then 0 if they all pass, and 1 if any doesn't.
-- The test for closing passes exactly when the lines' movements add up to a gap that's within the
-  tolerance, to the nearest thousandth of a foot. The trigonometry for one line is only tested.
+- Parcels are only checked if the reader found no bad line, and with the tolerance and any ratio
+  that were asked for. Unless the report is lost, the exit code is then 0 if they all pass, and 1 if
+  any doesn't.
+- With no ratio, the test for closing passes exactly when the lines' movements add up to a gap
+  that's within the tolerance, to the nearest thousandth of a foot. With one, it passes exactly when
+  that gap rounds to nothing, or the figure is N or more. The trigonometry for one line is only
+  tested.
 - Degrees, minutes and seconds are stored without loss. Reading them from text is only tested.
 - A resolved outline has each of its calls once, in the order written, and nothing else. A written
   call is one line, with its own course and any curve. One that follows a neighbor is an unbroken
@@ -144,10 +159,11 @@ Proved:
   that each leaves, the neighbors that it closes, its kind and its gap. So is the order of ties.
 
 Checked on every suggestion as the program runs, with a proof that none escapes the check:
-- The corrected outline closes within the tolerance.
-- A corrected bearing or distance opens no other outline that closed.
-- A corrected radius, arc or side leaves an outline whose curves all fit, and that doesn't cross
-  itself or miss its area. Nor does it make any other parcel that passes do either.
+- The corrected outline closes within the tolerance, or by the ratio if there is one.
+- A corrected bearing, distance, radius, arc or side opens no other outline that closed.
+- A corrected radius, arc or side makes no other parcel that passes cross itself or miss its area.
+  Unless it closes an open outline by a ratio, it also leaves an outline whose curves all fit, and
+  that doesn't cross itself or miss its area.
 
 Those three are about an outline's lines. That they still hold once the printed correction is typed
 into the text is only tested, and so is that a change between forward and backward opens no other.
@@ -162,11 +178,16 @@ Only tested, on generated input:
 - The true call is among the corrections, for each kind of slip that's listed above, and is ranked
   no lower than that kind. NOTES.md says when a change between forward and backward is withheld.
 - A wrong digit in a curve, or a wrong side, is among the corrections unless a rule withholds it.
+- With a ratio, closing and corrections agree with a plain model, and a slip that opens an outline
+  is among the corrections, also if it's in an arc.
 - Each printed correction is typed into the deeds, and all the parcels are checked again.
 
-20,000 ordinary lots take under a second, with or without curves. Three things are much slower:
+20,000 ordinary lots take under a second, with or without curves. Four things are much slower:
 - Ranking corrections for one very long outline takes up to about 2 seconds for 500 calls. For 2,000
   it takes up to 25 seconds, or 90 if the outline is a strip that runs north and south.
+- A ratio allows a very long outline a gap of several feet. If it fails with a gap of about that
+  size, thousands of changes close it, and each is checked, as with a tolerance that wide. That
+  takes 40 seconds for 4,000 calls, and nearly 2 minutes for 2,000 curves.
 - If a parcel overlaps a neighbor that fails too, each of its curves is tried in every shape that
   fits. With 250 flat curves among 500 calls, that takes 45 seconds.
 - All the deeds that are linked to a call are resolved again before its direction is questioned, if

@@ -17,7 +17,7 @@ type Percent = Thousandths where 0 <= it <= 100
 data Options {
   files: List<cli.File>,
   tolerance: Feet = 0.05,      // how far an outline may end from its beginning
-  ratio: Ratio?,               // close to 1 in N instead, leaving FEET for curves and corners
+  ratio: Ratio?,               // judge closing by 1 in N, and only curves and corners by FEET
   area_margin: Percent = 0.1,  // how far an area may be from the stated one
   top: Size = 3,               // how many corrections to show for each parcel
 }
