@@ -118,45 +118,49 @@ open a neighbor.
 
 ## What's proved, and what isn't
 
-Proved:
-- A parcel is called ok exactly when it resolves and passes the checks for fit, closing,
-  crossing, area, overlap and shared corners, and the count of failures is the number of the others.
-  The checks for crossing, area and corners themselves are only tested, and so is the report's
-  wording.
-- With a ratio, a parcel is never ok if its "1 in" figure is under it. Working out that figure, and
-  printing it, are only tested.
-- A parcel is never ok while a curve in its outline, written or followed, gives a chord that's more
-  than the tolerance from the typed one. Working out that chord, and refusing a full circle, are
-  only tested.
+The proofs cover the decisions, but not the reading of the text, the geometry or the wording of the
+report. So these are only tested, wherever a rule below relies on them: how far north and east a
+line goes, the "1 in" figure, the chord that a radius and an arc give, whether a curve is a full
+circle, an outline's area, whether it crosses itself, which way it goes around, and whether two
+parcels agree about their corners.
+
+Proved about verdicts:
+- A parcel is called ok exactly when it resolves and passes the checks for fit, closing, crossing,
+  area, overlap and shared corners. All the others are counted as failed.
+- With no ratio, an outline closes exactly when its gap, to the nearest thousandth of a foot, is
+  within the tolerance.
+- With a ratio, a parcel is never ok if its "1 in" figure is under N. An outline closes exactly when
+  its gap rounds to nothing or its figure reaches the ratio, but it's only tested that this ratio is
+  no stricter than your N.
+- A parcel is never ok while one of its curves, written or followed, gives a chord that's more than
+  the tolerance from the typed one.
 - A parcel with no stated area is never ok if it follows a neighbor forward and they go around the
-  same way, or backward and they go opposite ways, where that neighbor closes, doesn't cross
-  itself and has only curves that fit. Telling which way an outline goes around is only tested, and
-  so is the list of the neighbors that a parcel follows.
-- Parcels are only checked if the reader found no bad line, and with the tolerance and any ratio
-  that were asked for. Unless the report is lost, the exit code is then 0 if they all pass, and 1 if
-  any doesn't.
-- With no ratio, the test for closing passes exactly when the lines' movements add up to a gap
-  that's within the tolerance, to the nearest thousandth of a foot. With one, it passes exactly when
-  that gap rounds to nothing, or the figure is N or more. The trigonometry for one line is only
-  tested.
-- Degrees, minutes and seconds are stored without loss. Reading them from text is only tested.
+  same way, or backward and they go opposite ways. That's for a neighbor that closes, doesn't cross
+  itself and has only curves that fit. Listing the neighbors that a parcel follows is only tested.
+- Parcels are only checked if no line was found unreadable, and with the tolerance and any ratio
+  that you gave. Unless the report can't be written, the exit code is then 0 if they all pass, and 1
+  if any doesn't.
+
+Proved about outlines:
+- Degrees, minutes and seconds are stored without loss.
 - A resolved outline has each of its calls once, in the order written, and nothing else. A written
-  call is one line, with its own course and any curve. One that follows a neighbor is an unbroken
-  path between its two corners. That the path comes from the right neighbor is only tested, and so
-  is that sound deeds do resolve.
-- Following an outline forward gives an unbroken run of its lines, in order, from one corner to the
-  other, and never fails if the outline is whole and has both. Backward gives the same lines in the
-  opposite order, each of the same length and turned exactly 180°. A curve keeps its radius and
-  arc, and turns the other way, so the area between its arc and its chord is exactly the same, with
-  the opposite sign. The size of that area, and adding it to a lot's, are only tested.
-- In the outline that it's for, a correction gives one call its new lines, and leaves those of every
-  other call as they were. Parcels that follow that call move with it.
-- A guess at a curve's side, radius or arc changes just one of the three, and moves no chord.
-- The search for slips only changes a `due` bearing as a reversed or a wrong direction, and never
-  for a digit. That a call is still known to be `due` by then, also to its followers, is only
-  tested.
-- Corrections are sorted in the order given above. What they're sorted by is only tested: the faults
-  that each leaves, the neighbors that it closes, its kind and its gap. So is the order of ties.
+  call is one line, with its own course and any curve, and an `along` call is an unbroken path
+  between its two corners. That sound deeds do resolve is only tested.
+- Following an outline forward gives its lines in order, from one corner to the other, and never
+  fails if the outline is whole and has both corners. Backward gives the same lines in the opposite
+  order, each of the same length and turned exactly 180°. It's only tested that an `along` call gets
+  these lines from the neighbor that it names, in the direction that it gives.
+- A curve that's followed backward keeps its radius and arc, and turns the other way. The area
+  between its arc and its chord is exactly the same, with the opposite sign.
+
+Proved about corrections:
+- A correction changes one call of the outline that it's for, and no other.
+- A correction to a curve's side, radius or arc changes just one of the three, and moves no chord.
+- A `due` bearing is only changed as a reversed or a wrong direction, and never for a digit. It's
+  only tested that a call typed with `due` is remembered as one, also where it's followed.
+- Corrections are sorted in the order given above. Finding what they're sorted by is only tested:
+  the faults that each leaves, the neighbors that it closes, its kind and its gap. So is the order
+  of ties.
 
 Checked on every suggestion as the program runs, with a proof that none escapes the check:
 - The corrected outline closes within the tolerance, or by the ratio if there is one.
@@ -180,7 +184,8 @@ Only tested, on generated input:
 - A wrong digit in a curve, or a wrong side, is among the corrections unless a rule withholds it.
 - With a ratio, closing and corrections agree with a plain model, and a slip that opens an outline
   is among the corrections, also if it's in an arc.
-- Each printed correction is typed into the deeds, and all the parcels are checked again.
+- Each printed correction is typed into the deeds, and all the parcels are checked again. That
+  doesn't check a warning of "but disagrees with", which with a ratio can be false (see REVIEWS.md).
 
 20,000 ordinary lots take under a second, with or without curves. Four things are much slower:
 - Ranking corrections for one very long outline takes up to about 2 seconds for 500 calls. For 2,000
