@@ -936,3 +936,42 @@ test "a ratio is a whole number from 100 to 1,000,000" with scenarios {
     expect run_command("--help").stdout.contains("--ratio N")
   })
 }
+
+test "curly quotes and odd spaces in names don't hide a disagreement or a neighbor" with scenarios {
+  deeds = """
+    parcel Lot 1
+      begin at O'Brien pin
+      due north 100 to old oak
+      due east 60
+      due south 100
+      due west 60
+    parcel Lot 2
+      begin at O’Brien pin
+      due north 110 to old\u{2009}oak
+      due west 60
+      due south 110
+      due east 60
+    parcel Lot 3
+      begin at iron pin
+      due north 120 to curb
+      due east 50
+      due south 120
+      due west 50
+    parcel Lot 4
+      along Lot\u{202f}3 forward from iron\u{2009}pin to curb\u{200b}
+      due west 40
+      due south 120
+      due east 40
+    """
+  stdout = """
+    deeds.txt:3: Lot 1: disagrees with Lot 2 (deeds.txt:7): O'Brien pin to old oak is N 00°00'00" E 100.00 here, but N 00°00'00" E 110.00 there
+      no correction to a single call was found
+    deeds.txt:9: Lot 2: disagrees with Lot 1 (deeds.txt:1): O'Brien pin to old oak is N 00°00'00" E 110.00 here, but N 00°00'00" E 100.00 there
+      no correction to a single call was found
+    deeds.txt:13: Lot 3: ok: closes exactly, encloses 6,000.0 sq ft (no area is stated)
+    deeds.txt:19: Lot 4: ok: closes exactly, encloses 4,800.0 sq ft (no area is stated)
+    4 parcels: 2 ok, 2 failed
+
+    """
+  expect_result(deeds, CommandResult { exit_code: 1, stdout })
+}
