@@ -276,3 +276,65 @@ test "nor do they change what any name is, or whether its line can be read" {
   expect marked.problems.map(problem => problem.place) == plain.problems.map(each => each.place)
   if plain.problems.is_empty() { expect marked.parcels == plain.parcels }
 }
+
+const odd_spaces = "\u{a0}\u{1680}\u{2000}\u{2001}\u{2002}\u{2003}\u{2004}\u{2005}\u{2006}\u{2007}"
+  + "\u{2008}\u{2009}\u{200a}\u{202f}\u{205f}\u{3000}"
+
+const invisibles = "\u{200b}\u{200c}\u{200d}\u{2060}\u{feff}"
+
+// The same text to the eye, as a word processor might have it.
+fn as_pasted(edit rng: random.Rng, text: Str) -> Text {
+  var pasted = ""
+  for c in text.chars {
+    look_alikes = match c {
+      '\'' => "'‘’".char_list()
+      '"' => "\"“”".char_list()
+      ' ' => odd_spaces.char_list()
+      else => [c]
+    }
+
+    pasted.push_char(look_alikes[rng.below(look_alikes.size)])
+    if rng.chance(0.2) { pasted.push_char(invisibles.char_list()[rng.below(5)]) }
+  }
+
+  pasted
+}
+
+test "curly quotes, odd spaces and invisible characters change no verdict or correction" (
+  seed: u64,
+) {
+  var rng = random.new(seed), pasted = List<Text>()
+  lines = random_deeds_with_few_areas(edit rng, 0.08)
+    .map(line => line.replace("Lot ", "Ann's \"lot\" ").replace(" P", " O'Day \"pin\" "))
+
+  // A bearing has its own rules for quotes, so it's left as it is.
+  for line in lines {
+    start = if line.contains("°") { line.cut_text(" to ").0.size } else { 0 }
+    pasted.push(line[..start] + as_pasted(edit rng, line[start..]))
+  }
+
+  // A name is printed with the quotes that it was first given.
+  straight = report_on(pasted).replace("‘", "'").replace("’", "'").replace("“", "\"")
+  expect straight.replace("”", "\"") == report_on(lines)
+}
+
+test "nor do they change whether a line can be read" (seed: u64) {
+  var rng = random.new(seed)
+  for name in ["", ";", "oak.", "Road to Mill", "Road to.", "oak area 5 ac", "oak // to"] {
+    line = "N 1 E 5 to {name}"
+    pasted = read(["parcel First\n{as_pasted(edit rng, line)}"])
+    plain = read(["parcel First\n{line}"])
+    expect pasted.problems.map(each => each.message) == plain.problems.map(each => each.message)
+    expect pasted.parcels == plain.parcels
+  }
+}
+
+test "a column counts the invisible characters before it" {
+  expect problems(["parcel \u{200b}Old\u{2009}Ro\u{2060}ad \u{feff}to Mill"])
+    == ["1:20: unexpected \"to Mill\""]
+}
+
+test "other look-alikes are different names" {
+  other = each("O′Day 1-A", "O`Day 1-A", "OʼDay 1-A", "O'Day 1–A", "O'Day 1-А", "O'D\u{ad}ay 1-A")
+  expect problems(["parcel O'Day 1-A\nparcel {other}"]) == []
+}
