@@ -18,11 +18,13 @@
 12. A curve that's followed backward is the same arc on the ground, so what it adds to one lot it takes from the other.
 13. With a ratio, no parcel passes whose "1 in" figure is under it.
 14. Without a ratio, the way around an outline has no say in a verdict or a correction.
+15. Curly quotes, odd spaces and the invisible characters U+200B to U+200D, U+2060 and U+FEFF in names change no verdict and no correction.
 
 ## Other rules
 - If any line can't be read, all such lines are listed on standard error, and no parcel is checked. A parcel's name used twice, or minutes or seconds over 59, count as unreadable.
 - A name runs to the end of its line. One that has an area (`area 5 acres`) or `begin at` inside it is unreadable. Anything else there, such as `(5 acres)` or a course, is just part of the name.
 - A name that has only commas, semicolons and full stops is missing, so its line is unreadable. Those marks are only dropped after a name: `due west 60;` and `backward, from` are unreadable too.
+- A name is printed as it was first spelled, with plain spaces and no invisible characters. Odd spaces and invisible characters are read the same way anywhere in a line, and a column counts them.
 - A corner or a reference that can't be resolved fails only its parcel, and those that need that part of it. But if the corners that a parcel names itself conflict, no part of it can be followed.
 - Files are UTF-8, and lines end with LF or CR LF. A line with another kind of break inside it, such as a lone CR, is unreadable.
 - A distance has up to three decimals, and is over 0 and under 100,000,000 feet. A comma may only separate thousands.

@@ -61,6 +61,11 @@ same corner in every parcel. Names may have several words, in any case, but not 
 `from`, `forward` or `backward`. Commas, semicolons and full stops at the end of a name are no part
 of it, so `oak,` is `oak`. Those inside it stay, so `no. 4 rebar` and `no 4 rebar` are two corners.
 
+In a name, ‘ and ’ count as ', and “ and ” as ". Every kind of space counts as a space, and the
+invisible characters U+200B to U+200D, U+2060 and U+FEFF are ignored. Other look-alikes make
+different names, with no warning: a dash and a hyphen, a prime (′) and an apostrophe, or a Cyrillic
+letter and a Latin one.
+
 Two parcels that name the same two corners have to agree on the line between them. Corners aren't
 checked around a ring of parcels: three that each share one corner with the next pass, however far
 apart they put those corners.
@@ -175,7 +180,8 @@ into the text is only tested, and so is that a change between forward and backwa
 Only tested, on generated input:
 - Each line of a file is either kept as it was typed or reported, and so is an area or a beginning
   that's run on to another statement.
-- Marks at the ends of names change nothing in the report.
+- Marks at the ends of names change nothing in the report. Curly quotes, odd spaces and invisible
+  characters change no verdict and no correction.
 - Crossings and areas agree with exact arithmetic and with walks on a grid, and shared corners agree
   with trying every pair. Overlaps agree with testing whose land is beside the followed line.
 - With curves, crossings and areas agree with a walk along each arc in small steps.

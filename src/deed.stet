@@ -33,7 +33,7 @@ pub fn Call.to(self) -> Text? {
   }
 }
 
-// Names that differ only in case or spacing have been given one spelling, so `==` compares them.
+// Names that differ only in case, spacing or curly quotes have one spelling, so `==` compares them.
 pub data Parcel {
   name: Text,
   place: Place,

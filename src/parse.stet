@@ -13,6 +13,12 @@ const blanks = ascii_set(" \t\r")
 // The first spelling of each name, by its key.
 type Spellings { by_key: Map<Text, Text> = Map() }
 
+// Names that have the same key are one name.
+fn key_of(name: Str) -> Text {
+  straight = name.replace("‘", "'").replace("’", "'").replace("“", "\"").replace("”", "\"")
+  unicode.name_key(straight)
+}
+
 // The keyword of an area or a beginning, if the text starts with one. A course isn't looked for,
 // since names such as "N2 E2" are usual, and an outline that lacks one doesn't close.
 fn leading_statement(text: Str) -> Text? {
@@ -69,7 +75,7 @@ fn Spellings.read_name(edit self, edit line: Scanner, kind: Str) -> Text {
     fail Misread { at: mark, message: "unexpected mark after \"{last_word}\"" }
   }
 
-  @by_key.get_or_insert(unicode.name_key(name), name)
+  @by_key.get_or_insert(key_of(name), name)
 }
 
 // There are two ways around a neighbor, and both close, so neither is assumed.
@@ -152,6 +158,32 @@ fn is_line_break(c: Char) -> Bool {
   c is '\r' | '\u{b}' | '\u{c}' | '\u{85}' | '\u{2028}' | '\u{2029}'
 }
 
+fn is_invisible(c: Char) -> Bool { c is '\u{200b}'..='\u{200d}' | '\u{2060}' | '\u{feff}' }
+
+// A line as its typist sees it. Pasted text has odd spaces, and characters that don't show.
+fn as_seen(line: Str) -> Text {
+  if line.is_ascii() { return line }
+  var seen = ""
+  for c in line.chars {
+    if is_invisible(c) { continue }
+    seen.push_char(if c.is_space() and c != '\t' and not is_line_break(c) { ' ' } else { c })
+  }
+
+  seen
+}
+
+// The column in a line of the character that's seen after `count` others.
+fn column_after(line: Str, count: Size) -> Size {
+  var column: Size = 1, seen = 0
+  for c in line.chars {
+    if not is_invisible(c) { seen += 1 }
+    if seen > count { break }
+    column += 1
+  }
+
+  column
+}
+
 // Adds a file's parcels, and a problem for each line that can't be read.
 pub fn Deeds.read_file(edit self, file: Size, contents: [u8]) {
   without_mark = contents.strip_prefix("\u{feff}") else contents
@@ -170,10 +202,10 @@ pub fn Deeds.read_file(edit self, file: Size, contents: [u8]) {
       continue
     }
 
-    // Word processors put no-break spaces inside bearings.
-    text = whole.cut_text("//").0.replace("\u{a0}", " ")
+    seen = as_seen(whole)
+    text = seen.cut_text("//").0
     @read_line(text, place) catch e {
-      column = text[..e.at].char_count() + 1
+      column = column_after(whole, text[..e.at].char_count())
       @problems.push(Problem { place, column, message: e.message })
     }
   }
