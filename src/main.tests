@@ -975,3 +975,62 @@ test "curly quotes and odd spaces in names don't hide a disagreement or a neighb
     """
   expect_result(deeds, CommandResult { exit_code: 1, stdout })
 }
+
+test "a corner lot that goes the wrong way, through its own corner, gets the swap" with scenarios {
+  deeds = """
+    parcel Street
+      begin at a
+      due north 100 to b
+      due east 100 to c
+      due north 50
+      due west 150
+      due south 150
+      due east 50
+    parcel Lot 1
+      area 10,000 sq ft
+      along Street backward from a to b
+      along Street forward from b to c
+      due south 100
+      due west 100
+    """
+  stdout = """
+    deeds.txt:1: Street: ok: closes exactly, encloses 12,500.0 sq ft (no area is stated)
+    deeds.txt:11: Lot 1: going backward along Street comes to c a second time
+      1. deeds.txt:11: reversed direction
+         change backward to forward along Street
+         closes exactly, matches the stated area
+    2 parcels: 1 ok, 1 failed
+
+    """
+  expect_result(deeds, CommandResult { exit_code: 1, stdout })
+}
+
+test "so does a lot that the wrong way leaves with two lines" with scenarios {
+  deeds = """
+    parcel Tract
+      begin at a
+      due north 100
+      due east 60
+      due south 100 to b
+      due west 60
+    parcel Easement
+      area 6,000 sq ft
+      along Tract backward from a to b
+      due west 60
+    parcel Lot 2
+      along Tract forward from a to x
+      due west 60
+      due south 100
+    """
+  stdout = """
+    deeds.txt:1: Tract: ok: closes exactly, encloses 6,000.0 sq ft (no area is stated)
+    deeds.txt:7: Easement: an outline needs at least three lines
+      1. deeds.txt:9: reversed direction
+         change backward to forward along Tract
+         closes exactly, matches the stated area
+    deeds.txt:12: Lot 2: Tract has no corner called x
+    3 parcels: 1 ok, 2 failed
+
+    """
+  expect_result(deeds, CommandResult { exit_code: 1, stdout })
+}
