@@ -151,20 +151,27 @@ fn opens_none(before: Survey, after: Survey) -> Bool {
 // Swaps the direction of each of a failed parcel's calls, and expects to be told of those that
 // help.
 fn check_no_swap_is_missed(lines: [Text], before: Survey, index: Size, printed: [Printed]) {
-  for call in before.tracings[index].followed {
-    (at, typed) = (call.place.line - 1, call.reference.direction)
+  for call in before.parcels[index].calls {
+    :along(reference) = call.line else continue
+    neighbor = before.parcels.find_where(each => each.name == reference.neighbor) else continue
+    (at, typed) = (call.place.line - 1, reference.direction)
     changed = typed_in(lines, at, typed.name, typed.opposite().name)
     after = survey_of(changed, before.limits.tolerance, before.limits.ratio)
     needs_area = not is_closed(before, index) or before.faults(index) is [:unfit(_)]
     is_confirmed =
       is_ok(after, index) and (not needs_area or before.parcels[index].area is not none)
     helps = is_confirmed
-      or (not is_closed(before, index)
-        and is_closed(after, index)
-        and is_closed(before, call.neighbor))
+      or (not is_closed(before, index) and is_closed(after, index) and is_closed(before, neighbor))
 
     if helps and opens_none(before, after) { expect printed.any(each => each.at == at) }
   }
+}
+
+// Whether a parcel is told that a call comes to a corner twice, or that it has too few lines.
+fn is_misrouted(checked: Survey, index: Size) -> Bool {
+  checked.tracings[index].problems.any(
+    problem => problem.message.starts_with("going ") or problem.message.contains("needs at least")
+  )
 }
 
 // Returns the corrections that were tried.
@@ -174,8 +181,10 @@ fn check_corrections(lines: [Text], tolerance: Tolerance, ratio: Ratio? = none) 
   for index, list in corrections {
     expect list.map(printed => printed.standing()).is_sorted()
     for printed in list { check_correction(lines, before, index, printed) }
-    if is_resolved(before, index) and not is_ok(before, index) {
+    if (is_resolved(before, index) and not is_ok(before, index)) or is_misrouted(before, index) {
       check_no_swap_is_missed(lines, before, index, list)
+    } else {
+      expect list == []
     }
   }
 
@@ -214,6 +223,31 @@ test "a correction that's typed in leaves an overlap just if it said that it wou
   overlapping = tried.filter(printed => printed.outcome.contains("but overlaps"))
   expect overlapping.count(printed => printed.outcome.contains("also closes")) >= 10
   expect overlapping.count(printed => not printed.outcome.contains("also closes")) >= 10
+}
+
+test "a swap is suggested by the same rules where the wrong way leaves no outline" {
+  set_time_limit(120s)
+  var tried = List<Printed>(), elsewhere = 0
+  for seed in 0..u64(1500) {
+    var rng = random.new(seed)
+    var lines = random_deeds_with_few_areas(edit rng, [0.0, 0.04][rng.below(2)])
+    calls = List.filled_by(lines.size, at => at).filter(at => lines[at].contains(" forward "))
+    victim = rng.choice(calls) else continue
+    lines[victim] = lines[victim].replace("forward", "backward")
+    _ = check_corrections(lines, 50)
+    checked = survey_of(lines, 50)
+    for index, list in printed_corrections(checked) {
+      if is_resolved(checked, index) { continue }
+      tried += list
+      refused = checked.tracings[index].problems.map(problem => problem.place.line - 1)
+      elsewhere += list.count(printed => not refused.has(printed.at))
+    }
+  }
+
+  // These show that the generator still reaches each kind. The call that's refused needn't be the
+  // wrong one.
+  expect tried.size >= 100 and elsewhere >= 10
+  expect tried.count(printed => printed.outcome.contains("but overlaps")) >= 10
 }
 
 const compass: List<Text> = ["north", "east", "south", "west"]
