@@ -2,6 +2,7 @@
 
 ## Open questions about the spec
 - With `--ratio`, a longer arc can close an open outline, so rule 6 meets the rule that a new radius, arc or side has to mend everything. For now rule 6 wins, and such an arc is shown with any fault that it leaves. But an arc that doesn't fit its chord, or that spoils a parcel which passes, isn't taken for the slip. Is that right?
+- A parcel that comes to a corner a second time, or has too few lines, is taken as one that doesn't close. So its swap of forward and backward is shown with any fault that it leaves. But no swap is tried if a call's way can't be found, as when the wrong way runs into a call of the neighbor's that isn't resolved. Should those get one too?
 
 ## Rules that must always hold
 1. An outline passes only if it ends within my tolerance of where it began, doesn't cross itself, and matches its stated area. If I give a ratio, that's my tolerance for closing, in all of these rules.
@@ -49,4 +50,5 @@
 - What a correction leaves wrong includes an overlap with a neighbor that it closes, but that neighbor's corners aren't compared until it's typed in. A neighbor that only resolves after the correction isn't compared at all until then.
 - A correction to a call that's typed with `due` says `due` on both sides, also for a parcel that follows the call. Other findings print bearings in degrees. A bearing that's typed in degrees, even N 00°00'00" E, never counts as `due`.
 - Swapping forward and backward is suggested if the outline or the neighbor that it follows closes, or if it mends everything in a parcel that states its area. A parcel that follows that call moves with it.
+- If an `along` call comes to a corner a second time, or an outline has too few lines, a swap is tried for each of the parcel's `along` calls, as for an open outline. Those that qualify are listed under its last message, and if none does, nothing is added.
 - If all that's wrong with a closed outline is a neighbor's curve that doesn't fit, swapping forward and backward is only suggested if a stated area confirms it.

@@ -107,6 +107,9 @@ close a neighbor, then the more telling kinds of slip, and then the smaller gaps
 something wrong, fewer faults come first, and a crossing last. A correction is a lead to check
 against the original deed, since several may fit equally well.
 
+The wrong way around a neighbor can also bring a lot to one of its corners a second time, or leave
+it too few lines. Then only swaps of forward and backward are tried.
+
 A bearing that's typed with `due` has no digits, so its only slips are the other three directions.
 The opposite one is a reversed direction, and the other two are a wrong direction, which ranks
 with it.

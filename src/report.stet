@@ -154,9 +154,7 @@ fn describe_outcome(survey: Survey, index: Size, suggestion: Suggestion) -> Text
   parts.join(", ")
 }
 
-fn Report.add_suggestions(edit self, survey: Survey, index: Size, top: Size) {
-  found = suggest.suggestions(survey, index)
-  if found.is_empty() { @add_line("  no correction to a single call was found") }
+fn Report.add_suggestions(edit self, survey: Survey, index: Size, found: [Suggestion], top: Size) {
   for at, suggestion in found.first_items(top) {
     change = suggestion.correction
     @add_line("  {at + 1}. {@locate(change.place())}: {change.slip().description}")
@@ -199,13 +197,16 @@ fn Report.add_parcel(edit self, survey: Survey, index: Size, top: Size) -> Bool 
   if not tracing.problems.is_empty() {
     @add_misfits(parcel.name, survey.known_misfits(index))
     for problem in tracing.problems { @add_finding(problem.place, parcel.name, problem.message) }
+    @add_suggestions(survey, index, suggest.suggestions_to_resolve(survey, index), top)
     return false
   }
 
   faults = survey.faults(index)
   for fault in faults { @add_fault(survey, index, fault) }
   if not faults.is_empty() {
-    @add_suggestions(survey, index, top)
+    found = suggest.suggestions(survey, index)
+    if found.is_empty() { @add_line("  no correction to a single call was found") }
+    @add_suggestions(survey, index, found, top)
     return false
   }
 

@@ -17,8 +17,9 @@ pub fn fewest_legs(legs: [Leg]) -> Int {
 // A call that follows a neighbor, and has no legs yet.
 data Unresolved { place: Place, reference: Reference, is_refused: Bool = false }
 
-// A call that has been resolved, and the position of the parcel that it follows.
-pub data Followed { place: Place, reference: Reference, neighbor: Size }
+// A call whose way along its neighbor was found, and that neighbor's position. One that's refused,
+// for coming to a corner a second time, gives its outline no legs.
+pub data Followed { place: Place, reference: Reference, neighbor: Size, is_refused: Bool = false }
 
 spec fn legs_for(legs: [Leg], call: Place) -> [Leg] { legs.filter(leg => leg.call == call) }
 
@@ -97,6 +98,9 @@ pub type Tracing {
 pub fn Tracing.lends_in_doubt(self) -> Bool {
   not @problems.is_empty() and @followed.any(call => @lent.has(call.place))
 }
+
+// Whether the way of each call was found, even if it was refused.
+pub fn Tracing.has_every_way(self) -> Bool { @unresolved.all(call => call.is_refused) }
 
 fn Tracing.complain(edit self, place: Place, message: Str) {
   @problems.push(Problem { place, message })
@@ -196,8 +200,10 @@ fn Tracing.settle(edit self, at: Size, neighbor: Size, stretch: [Leg]) {
   @followed.push(Followed { place, reference, neighbor })
 }
 
-fn Tracing.refuse(edit self, at: Size, message: Str) {
-  @complain(@unresolved[at].place, message)
+fn Tracing.refuse(edit self, at: Size, neighbor: Size, message: Str) {
+  Unresolved { place, reference, .. } = @unresolved[at]
+  @followed.push(Followed { place, reference, neighbor, is_refused: true })
+  @complain(place, message)
   @unresolved[at].is_refused = true
 }
 
@@ -228,7 +234,7 @@ fn Resolver.try_call(edit self, index: Size, at: Size) -> Bool {
   stretch = follow.along(@tracings[other].legs, direction, from, to) else return false
   if @tracings[index].repeated_corner(stretch) is some(name) {
     message = "going {direction.name} along {neighbor} comes to {name} a second time"
-    @tracings[index].refuse(at, message)
+    @tracings[index].refuse(at, other, message)
     return false
   }
 

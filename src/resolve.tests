@@ -156,7 +156,12 @@ test "a reference has the legs that its neighbor ends up with, and no outline is
     var rng = random.new(seed)
     tracings = resolve(parcels_of(random_deeds(edit rng, 0.08).join("\n")))
     for tracing in tracings {
-      for Followed { place, reference, neighbor } in tracing.followed {
+      for Followed { place, reference, neighbor, is_refused } in tracing.followed {
+        if is_refused {
+          expect tracing.legs.all(leg => leg.call != place)
+          continue
+        }
+
         Reference { direction, from, to, .. } = reference
         stretch = follow.along(tracings[neighbor].legs, direction, from, to) else []
         expect tracing.legs.filter(leg => leg.call == place)

@@ -13,13 +13,12 @@ pub data Suggestion {
   also_closes: List<Size>,  // The other parcels that it would close.
 }
 
-// Whether a correction closes a parcel and, if it changes a course or a curve, opens no other. If
-// it changes a curve's shape, it also has to spoil no other, and to leave its own outline sound if
-// that closed already.
-spec fn is_safe(survey: Survey, index: Size, change: Correction) -> Bool {
+// Whether a correction closes a parcel's legs and, if it changes a course or a curve, opens no
+// other. If it changes a curve's shape, it also has to spoil no other, and to leave its own outline
+// sound if that closed already.
+spec fn is_safe(survey: Survey, index: Size, legs: [Leg], change: Correction) -> Bool {
   opaque
 
-  legs = survey.tracings[index].legs
   outline.ends_within(change.apply(legs), survey.limits.closure()) and match change {
     :retype(_) => opens_no_other(survey, index, change)
     :reshape(reshaping) => {
@@ -145,7 +144,7 @@ fn is_closed(tracing: Tracing, survey: Survey) -> Bool {
 // What a rerouting would do once it's typed in, or none if it would open another parcel or wouldn't
 // give its own parcel the expected legs. It can only reach a parcel that follows the call, or one
 // whose lines come by way of a parcel that has problems.
-fn effect_of_resolving(survey: Survey, index: Size, change: Rerouting) -> Effect? {
+fn effect_of_resolving(survey: Survey, index: Size, change: Rerouting, expected: [Leg]) -> Effect? {
   var effect = Effect { borders: survey.borders(index) }
   effect.borders.swap_direction(change.call)
   tracing = survey.tracings[index]
@@ -156,7 +155,7 @@ fn effect_of_resolving(survey: Survey, index: Size, change: Rerouting) -> Effect
     other = around[at]
     before = survey.tracings[other]
     if other == index {
-      if not after.problems.is_empty() or after.legs != change.apply(before.legs) { return none }
+      if not after.problems.is_empty() or after.legs != expected { return none }
     } else if before.problems.is_empty() {
       (closed_before, closes_after) = (is_closed(before, survey), is_closed(after, survey))
       if closed_before and not closes_after { return none }
@@ -171,16 +170,21 @@ fn effect_of_resolving(survey: Survey, index: Size, change: Rerouting) -> Effect
 }
 
 // Walks the whole corrected outline, so nothing is suggested on the search's word alone.
-fn judge(survey: Survey, index: Size, change: Correction, has_to_mend_all: Bool) -> Suggestion? {
+fn judge(
+  survey: Survey,
+  index: Size,
+  typed: [Leg],
+  change: Correction,
+  has_to_mend_all: Bool,
+) -> Suggestion? {
   require has_to_mend_all
     or change is not :reshape(_)
-    or (survey.limits.ratio is not none
-      and not outline.closes(survey.tracings[index].legs, survey.limits.closure()))
+    or (survey.limits.ratio is not none and not outline.closes(typed, survey.limits.closure()))
   claim if result is some(found) {
-    found.correction == change and is_safe(survey, index, change)
+    found.correction == change and is_safe(survey, index, typed, change)
   }
 
-  legs = change.apply(survey.tracings[index].legs)
+  legs = change.apply(typed)
   if not outline.closes(legs, survey.limits.closure()) { return none }
 
   // The effect can be slow to find, so the faults that don't depend on it are looked for first.
@@ -188,7 +192,7 @@ fn judge(survey: Survey, index: Size, change: Correction, has_to_mend_all: Bool)
   Effect { also_closes, borders } = match change {
     :retype(retyping) => try effect_on_neighbors(survey, index, retyping)
     :reshape(reshaping) => try effect_of_reshaping(survey, index, reshaping)
-    :reroute(rerouting) => try effect_of_resolving(survey, index, rerouting)
+    :reroute(rerouting) => try effect_of_resolving(survey, index, rerouting, legs)
   }
 
   faults = survey.faults_with(index, legs, borders)
@@ -229,16 +233,44 @@ fn likely_reshapings(survey: Survey, index: Size, fault: Fault) -> List<Reshapin
 fn judge_all(
   survey: Survey,
   index: Size,
+  typed: [Leg],
   changes: [Correction],
   has_to_mend_all: Bool,
 ) -> List<Suggestion> {
-  claim every found in result { is_safe(survey, index, found.correction) }
+  claim every found in result { is_safe(survey, index, typed, found.correction) }
 
   var found = List<Suggestion>()
   for change in changes {
-    invariant every each in found { is_safe(survey, index, each.correction) }
+    invariant every each in found { is_safe(survey, index, typed, each.correction) }
 
-    if judge(survey, index, change, has_to_mend_all) is some(one) { found.push(one) }
+    if judge(survey, index, typed, change, has_to_mend_all) is some(one) { found.push(one) }
+  }
+
+  found
+}
+
+// The swaps of forward and backward that are worth suggesting.
+//
+// The two ways around a neighbor differ only by its gap. So the wrong one usually still closes, and
+// if the neighbor is open, the other way may only avoid the neighbor's own mistake. Then it takes
+// the stated area to show that it's the right one. So it does if the other way only avoids a curve
+// that doesn't fit.
+fn swaps(survey: Survey, index: Size, typed: [Leg], is_only_unfit: Bool) -> List<Suggestion> {
+  claim every found in result { is_safe(survey, index, typed, found.correction) }
+
+  closes = is_closed(survey.tracings[index], survey)
+  has_area = survey.parcels[index].area is not none
+  var found = List<Suggestion>()
+  for change in correction.reroutings(survey.tracings, index, typed) {
+    invariant every each in found { is_safe(survey, index, typed, each.correction) }
+
+    needs_area =
+      is_only_unfit or (not closes and not is_closed(survey.tracings[change.neighbor], survey))
+    if needs_area and not has_area { continue }
+    has_to_mend_all = closes or needs_area
+    if judge(survey, index, typed, :reroute(change), has_to_mend_all) is some(one) {
+      found.push(one)
+    }
   }
 
   found
@@ -282,7 +314,10 @@ fn ranked(found: [Suggestion]) -> List<Suggestion> {
 
 // The corrections for a parcel that has faults, best first. Ties are in the outline's order.
 pub fn suggestions(survey: Survey, index: Size) -> List<Suggestion> {
-  claim every found in result { is_safe(survey, index, found.correction) }
+  claim every found in result {
+    is_safe(survey, index, survey.tracings[index].legs, found.correction)
+  }
+
   claim every later in 0..result.size {
     every earlier in 0..later { not is_better(result[later], result[earlier]) }
   }
@@ -302,26 +337,25 @@ pub fn suggestions(survey: Survey, index: Size) -> List<Suggestion> {
 
   changes = correction.retypings(legs, closure).map(change => Correction.retype(change))
     + reshapings.map(change => Correction.reshape(change))
-  var found = judge_all(survey, index, changes, has_to_mend_all: closes)
+  found = judge_all(survey, index, legs, changes, has_to_mend_all: closes)
+    + swaps(survey, index, legs, is_only_unfit: faults is [:unfit(_)])
+  best_first = ranked(found)
+  prove every at in 0..best_first.size { is_safe(survey, index, legs, best_first[at].correction) }
+  best_first
+}
 
-  // The two ways around a neighbor differ only by its gap. So the wrong one usually still closes,
-  // and if the neighbor is open, the other way may only avoid the neighbor's own mistake. Then it
-  // takes the stated area to show that it's the right one. So it does if the other way only avoids
-  // a curve that doesn't fit.
-  has_area = survey.parcels[index].area is not none
-  is_only_unfit = faults is [:unfit(_)]
-  for change in correction.reroutings(survey.tracings, index) {
-    invariant every each in found { is_safe(survey, index, each.correction) }
-
-    needs_area =
-      is_only_unfit or (not closes and not is_closed(survey.tracings[change.neighbor], survey))
-    if needs_area and not has_area { continue }
-    if judge(survey, index, :reroute(change), has_to_mend_all: closes or needs_area) is some(one) {
-      found.push(one)
-    }
+// The same for a parcel that doesn't resolve. The wrong way around a neighbor can bring it to a
+// corner twice, or leave it too few lines. The call that's refused needn't be the wrong one.
+pub fn suggestions_to_resolve(survey: Survey, index: Size) -> List<Suggestion> {
+  claim every found in result {
+    is_safe(survey, index, correction.legs_as_typed(survey.tracings, index), found.correction)
   }
 
-  best_first = ranked(found)
-  prove every at in 0..best_first.size { is_safe(survey, index, best_first[at].correction) }
-  best_first
+  claim every later in 0..result.size {
+    every earlier in 0..later { not is_better(result[later], result[earlier]) }
+  }
+
+  if not survey.tracings[index].has_every_way() { return [] }
+  typed = correction.legs_as_typed(survey.tracings, index)
+  ranked(swaps(survey, index, typed, is_only_unfit: false))
 }

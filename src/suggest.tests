@@ -252,9 +252,10 @@ test "no change to a curve is passed over that would have been accepted" {
           """)
         for index in 0..2 {
           fault = checked.faults(index).first() else continue
-          accepted = checked.tracings[index].legs
+          legs = checked.tracings[index].legs
+          accepted = legs
             .flat_map(leg => correction.reshapings(leg, 50))
-            .filter(change => judge(checked, index, :reshape(change), true) is not none)
+            .filter(change => judge(checked, index, legs, :reshape(change), true) is not none)
           likely = likely_reshapings(checked, index, fault)
           expect likely.filter(change => accepted.has(change)) == accepted
           if not accepted.is_empty() { kinds.add("{fault}".cut('(').0) }
