@@ -1,7 +1,6 @@
 # Notes
 
 ## Open questions about the spec
-- With `--ratio`, a longer arc can close an open outline, so rule 6 meets the rule that a new radius, arc or side has to mend everything. For now rule 6 wins, and such an arc is shown with any fault that it leaves. But an arc that doesn't fit its chord, or that spoils a parcel which passes, isn't taken for the slip. Is that right?
 - A parcel that comes to a corner a second time, or has too few lines, is taken as one that doesn't close. So its swap of forward and backward is shown with any fault that it leaves. But no swap is tried if a call's way can't be found, as when the wrong way runs into a call of the neighbor's that isn't resolved. Should those get one too?
 
 ## Rules that must always hold
@@ -10,9 +9,9 @@
 3. Following a neighbor's line backward gives the same lines in the opposite order, each turned exactly half a circle.
 4. A suggested correction changes only one call, and if I type it in, the outline closes within my tolerance.
 5. A suggested correction never opens a neighbor's outline that closed before.
-6. If one common slip is all that keeps an outline from closing, its correction is among the suggestions, unless that would break rule 5. A swap of forward and backward around a neighbor that's open too is withheld unless my stated area confirms it.
+6. If one common slip is all that keeps an outline from closing, its correction is among the suggestions, unless that would break rule 5. A swap of forward and backward around a neighbor that's open too is withheld unless my stated area confirms it. With a ratio, a longer arc that closes an open outline is such a correction, and is shown with any fault that it leaves. But an arc that doesn't fit its chord, or that spoils a parcel which passes, isn't taken for the slip.
 7. Nothing that I typed is skipped or guessed at. What can't be read or resolved is reported with its file and line.
-8. A parcel with no stated area never passes while it overlaps a neighbor that it follows.
+8. A parcel with no stated area never passes while it overlaps a neighbor along the lines that it follows from it. No other overlap is looked for.
 9. Commas, semicolons and full stops at the ends of names change no verdict and no correction.
 10. No correction blames a digit in a bearing that I typed as `due`.
 11. A parcel never passes while one of its curves, written or followed, doesn't fit.
