@@ -1034,3 +1034,117 @@ test "so does a lot that the wrong way leaves with two lines" with scenarios {
     """
   expect_result(deeds, CommandResult { exit_code: 1, stdout })
 }
+
+test "a correction to a followed line isn't said to disagree with the line's owner" with scenarios {
+  deeds = """
+    parcel Farm
+      begin at a
+      due north 120.30 to b
+      due north 1200.00
+      due west 1500.00
+      due south 1320.30
+      due east 1500.00
+    parcel Lot 1
+      area 7,200 sq ft
+      along Farm forward from a to b
+      due east 60.00
+      due south 120.00
+      due west 60.00
+    """
+  stdout = """
+    deeds.txt:1: Farm: ok: closes exactly, encloses 1,980,450.0 sq ft (no area is stated)
+    deeds.txt:8: Lot 1: doesn't close: ends 0.30 ft N 00°00'00" E of its beginning (1 in 1,201)
+      1. deeds.txt:3: swapped digits
+         change due north 120.30 to due north 120.03
+         closes within 0.03 ft, matches the stated area
+      2. deeds.txt:3: one wrong digit
+         change due north 120.30 to due north 120.00
+         closes exactly, matches the stated area
+      3. deeds.txt:10: reversed direction
+         change forward to backward along Farm
+         closes within 0.30 ft, but encloses 1,987,659.0 sq ft
+      and 1 more, which a larger --top will show
+    2 parcels: 1 ok, 1 failed
+
+    """
+  expect_result(deeds, CommandResult { exit_code: 1, stdout }, "--ratio 10000")
+}
+
+test "nor is it withheld for that" with scenarios {
+  deeds = """
+    parcel Farm
+      begin at a
+      curve left radius 100.00 arc 314.16 chord due north 200.30 to b
+      due north 1100.00
+      due west 1500.00
+      due south 1300.30
+      due east 1500.00
+    parcel Tract
+      along Farm forward from a to b
+      due east 1500.00
+      due south 200.00
+      due west 1500.00
+    """
+  stdout = """
+    deeds.txt:3: Farm: curve doesn't fit: radius 100.00 and arc 314.16 give a chord of 200.00, not 200.30
+      no correction to a single call was found
+    deeds.txt:3: Tract: curve doesn't fit: radius 100.00 and arc 314.16 give a chord of 200.00, not 200.30
+      1. deeds.txt:3: swapped digits
+         change chord due north 200.30 to chord due north 200.03
+         closes within 0.03 ft
+      2. deeds.txt:3: one wrong digit
+         change chord due north 200.30 to chord due north 200.00
+         closes exactly
+    2 parcels: 0 ok, 2 failed
+
+    """
+  expect_result(deeds, CommandResult { exit_code: 1, stdout }, "--ratio 10000")
+}
+
+test "with no tolerance, lots that differ by less than their two gaps agree" with scenarios {
+  deeds = """
+    parcel Lot 1
+      S 09°49'13" E 87.72
+      N 52°43'46" E 737.95
+      N 29°52'07" E 135.61 to a
+      S 54°28'54" W 822.86 to b
+    parcel Lot 2
+      S 85°30'24" W 105.24
+      N 54°24'36" E 1126.94
+      S 39°53'49" W 221.01
+      along Lot 1 forward from a to b
+    """
+  stdout = """
+    deeds.txt:1: Lot 1: ok: closes within 0.004 ft (1 in 446,035), encloses 51,959.8 sq ft (no area is stated)
+    deeds.txt:6: Lot 2: ok: closes within 0.006 ft (1 in 379,342), encloses 53,524.8 sq ft (no area is stated)
+    2 parcels: 2 ok, 0 failed
+
+    """
+  expect_result(deeds, CommandResult { stdout }, "--ratio 10000 --tolerance 0")
+}
+
+test "a ratio doesn't excuse a real disagreement" with scenarios {
+  deeds = """
+    parcel East tract
+      begin at a
+      due north 2000.00 to b
+      due east 1500.00
+      due south 2000.30
+      due west 1500.00
+    parcel West tract
+      begin at a
+      due north 2010.00 to b
+      due west 1500.00
+      due south 2010.40
+      due east 1500.00
+    """
+  stdout = """
+    deeds.txt:3: East tract: disagrees with West tract (deeds.txt:7): a to b is N 00°00'00" E 2000.00 here, but N 00°00'00" E 2010.00 there
+      no correction to a single call was found
+    deeds.txt:9: West tract: disagrees with East tract (deeds.txt:1): a to b is N 00°00'00" E 2010.00 here, but N 00°00'00" E 2000.00 there
+      no correction to a single call was found
+    2 parcels: 0 ok, 2 failed
+
+    """
+  expect_result(deeds, CommandResult { exit_code: 1, stdout }, "--ratio 5000")
+}
