@@ -143,3 +143,40 @@ test "a parcel is in dispute just when some pair of corners is, with a neighbor 
     check_against_every_pair(sketches)
   }
 }
+
+// The line from a to b is written once. Each lot has its own gap, and begins at any of its corners.
+test "a parcel never disagrees with a neighbor about a line that it follows, with no tolerance" {
+  for seed in 0..u64(3000) {
+    var rng = random.new(seed), text = ""
+    angle = "{rng.below(90)} {rng.below(60)}"
+    ahead = "N {angle} {rng.below(60)} E"
+    direction = ["forward", "backward"][rng.below(2)]
+    shared: List<List<Text>> = [
+      ["{ahead} 40", "{ahead} 60 to b"],
+      ["along 0 {direction} from a to b"],
+    ]
+
+    for name, first in shared {
+      // The gaps are often in one line, which is when they add up to the most.
+      back = "S {angle} {rng.below(60)} W {["100", "100", "100.003"][rng.below(3)]}"
+      calls = first + ["due east 50", back, "due west 50 to a"]
+      start = rng.below(calls.size)
+      text += "parcel {name}\n{(calls[start..] + calls[..start]).join("\n")}\n"
+    }
+
+    limits = Limits { tolerance: 0, ratio: 100, area_margin_percent: 0.1 }
+    checked = Survey(parcels_of(text), limits)
+    for index in 0..2 {
+      expect checked.tracings[index].problems == []
+      expect not checked.faults(index).any(fault => fault is :open(_) | :disagrees(_))
+    }
+  }
+}
+
+test "but a thousandth more than the two gaps is a dispute" {
+  west = rectangle("West", "100", "A B C D").replace("north 100", "north 100.004")
+  east = rectangle("East", "100.061", "D C E F").replace("south 100.061", "south 100.067")
+  expect disputes(west + east) == ["C-D", "D-C"]
+  expect disputes(west + east.replace("100.061", "100.060").replace("100.067", "100.066"))
+    == ["", ""]
+}

@@ -1,6 +1,7 @@
 // Types each printed correction into the text of the deeds, and checks all the parcels again.
 import random
 import ./area
+import ./corners
 import ./course { Style, feet_text }
 import ./deed { Place }
 import ./outline { Ratio, Tolerance }
@@ -73,6 +74,26 @@ fn spoils_any(before: Survey, after: Survey) -> Bool {
   false
 }
 
+// Whether two parcels disagree, whatever the others do.
+fn disagree(checked: Survey, index: Size, other: Size) -> Bool {
+  var atlas = corners.Atlas()
+  atlas.add(other, checked.tracings[other].legs)
+  atlas.disagreement(index, checked.tracings[index].legs, checked.limits.tolerance) is not none
+}
+
+// A correction warns of a disagreement just if it leaves one with a neighbor that closed already.
+fn check_warning_of_dispute(before: Survey, after: Survey, index: Size, printed: Printed) {
+  var rivals = List<Text>()
+  for other, parcel in before.parcels {
+    if is_closed(before, other) and disagree(after, index, other) { rivals.push(parcel.name) }
+  }
+
+  match printed.outcome.cut_text("but disagrees with ").1 {
+    some(rest) => expect rivals.has(rest.cut(',').0)
+    none => expect rivals == []
+  }
+}
+
 fn check_correction(lines: [Text], before: Survey, index: Size, printed: Printed) {
   expect lines[printed.at].contains(printed.typed)
   changed = typed_in(lines, printed.at, printed.typed, printed.meant)
@@ -102,6 +123,7 @@ fn check_correction(lines: [Text], before: Survey, index: Size, printed: Printed
   said = printed.outcome.split_text(", ").filter(part => part.contains("overlaps"))
   expect said.join(", ") == overlapped.join(", ")
 
+  check_warning_of_dispute(before, after, index, printed)
   place = Place { file: 0, line: printed.at + 1 }
   for other, parcel in before.parcels {
     if other == index or not is_resolved(before, other) { continue }
@@ -439,6 +461,37 @@ test "with a ratio, the verdict goes by the printed figure, and corrections do w
   expect arcs.any(printed => printed.outcome.contains("also closes"))
   expect arcs.any(printed => printed.outcome.contains(", but "))
   expect tried.count(printed => printed.is_reroute()) >= 10
+}
+
+// Each lot passes by the ratio with a slip that's far over the tolerance for its corners.
+test "a small slip in a shared line is corrected, with no word of a dispute that it ends" {
+  set_time_limit(120s)
+  var found = 0, warnings = 0
+  for seed in 0..u64(300) {
+    var rng = random.new(seed)
+    straight = random_deeds(edit rng, 0.0)
+    sound = with_curves(edit rng, straight)
+    calls = List.filled_by(sound.size, at => at).filter(at => sound[at].contains("°"))
+    victim = rng.choice(calls) else continue
+    feet = sound[victim].cut_text(" to ").0.cut_last(' ').1 else panic("no distance")
+    tenths = (feet[feet.size - 2] - '0' + u8(rng.between(3, 7))) % 10
+    var lines = copy sound
+    slipped = "{feet[..feet.size - 2]}{tenths}{feet[feet.size - 1..]}"
+    lines[victim] = sound[victim].replace("{feet} to ", "{slipped} to ")
+    tried = check_corrections(lines, 50, 800)
+    warnings += tried.count(printed => printed.outcome.contains("but disagrees"))
+
+    (meant, typed) = (survey_of(sound, 50, 800), survey_of(lines, 50, 800))
+    for index, list in printed_corrections(typed) {
+      has_slip = typed.tracings[index].legs.any(leg => leg.source.line == victim + 1)
+      if not has_slip or is_ok(typed, index) or not is_ok(meant, index) { continue }
+      expect list.any(each => typed_in(lines, each.at, each.typed, each.meant) == sound)
+      found += 1
+    }
+  }
+
+  // These show that the generator still reaches each kind.
+  expect found >= 100 and warnings >= 10
 }
 
 // Yard goes the long way around Base, and so has the wrong area.
