@@ -19,6 +19,7 @@
 13. With a ratio, no parcel passes whose "1 in" figure is under it.
 14. Without a ratio, the way around an outline has no say in a verdict or a correction.
 15. Curly quotes, odd spaces and the invisible characters U+200B to U+200D, U+2060 and U+FEFF in names change no verdict and no correction.
+16. A parcel never disagrees with a neighbor about a line that it follows from it.
 
 ## Other rules
 - If any line can't be read, all such lines are listed on standard error, and no parcel is checked. A parcel's name used twice, or minutes or seconds over 59, count as unreadable.
@@ -39,7 +40,7 @@
 - Where a curve and the line next to it, straight or curved, come to a sharp point, a touch or a crossing doesn't count if they stay within 0.01 ft of each other from the corner to there.
 - A curve doubles back along the one before it if it has the same radius, turns the other way, and by their typed figures stays within 0.01 ft of it until one of them ends, allowing a second for their bearings. So does an outline of two lines that touch all the way.
 - An area also matches if it rounds to the stated figure. Acres are read to at least two decimals, so 1 acre means 1.00.
-- Two closed outlines that name the same two corners must agree on the line between them, within the tolerance plus their own two gaps. Otherwise both fail, and each names one neighbor that it disagrees with.
+- Two closed outlines that name the same two corners must agree on the line between them, within the tolerance plus their own two gaps, either exactly or with each figure rounded to the thousandth. Otherwise both fail, and each names one neighbor that it disagrees with.
 - An overlap is only judged where both outlines close, and neither crosses itself or has a curve that doesn't fit. It's reported once, at the first `along` call that overlaps, and before any disagreement about corners. It doesn't fail the neighbor.
 - A correction that closes an open outline but leaves another fault is still shown, lower down and with that fault. Any curves that it leaves unfit count as one fault.
 - With a ratio, a correction is judged by the way around that it would leave, for its own outline and for each neighbor. So a longer line or arc may close an open outline without narrowing its gap, and a shorter arc is withheld if it would open a neighbor.

@@ -8,8 +8,8 @@ import ./outline { Leg, Tolerance }
 // The line between two corners, by one outline and by its neighbor.
 pub data Disagreement { neighbor: Size, from: Text, to: Text, ours: Offset, theirs: Offset }
 
-// Where a closed outline puts its named corners, and its gap in thousandths of a foot.
-data Plan { corners: Map<Text, Offset>, gap: Int }
+// Where a closed outline puts its named corners, and its gap.
+data Plan { corners: Map<Text, Offset>, gap: Offset }
 
 fn Plan.of(legs: [Leg]) -> Plan {
   var corners = Map<Text, Offset>()
@@ -17,7 +17,7 @@ fn Plan.of(legs: [Leg]) -> Plan {
     if legs[at].from is some(name) { corners[name] = position }
   }
 
-  Plan { corners, gap: outline.gap(legs).length() }
+  Plan { corners, gap: outline.gap(legs) }
 }
 
 data SharedCorner { name: Str, ours: Offset, theirs: Offset }
@@ -35,14 +35,23 @@ fn Plan.shared_with(self, other: Plan) -> List<SharedCorner> {
   found
 }
 
+fn feet(offset: Offset) -> F64 { offset.point().length() }
+
+// Whether two plans may differ by this much about a line. The way around from one corner to another
+// may include the gap, which was already accepted, so a line that they share differs by up to both
+// gaps. Those can each round down while their sum rounds up, so the exact figures count too, with a
+// millionth of a foot for the arithmetic's own rounding.
+fn Plan.allows(self, other: Plan, difference: Offset, tolerance: Tolerance) -> Bool {
+  difference.length() <= tolerance + @gap.length() + other.gap.length()
+    or feet(difference) <= F64(tolerance) / 1000.0 + feet(@gap) + feet(other.gap) + 1e-6
+}
+
 fn Plan.compare(self, other: Plan, neighbor: Size, tolerance: Tolerance) -> Disagreement? {
-  // The way around from one corner to another may include the gap, which was already accepted.
-  allowed = tolerance + @gap + other.gap
   common = @shared_with(other)
   for at, from in common {
     for to in common[at + 1..] {
       (ours, theirs) = (to.ours.minus(from.ours), to.theirs.minus(from.theirs))
-      if ours.minus(theirs).length() > allowed {
+      if not @allows(other, ours.minus(theirs), tolerance) {
         return Disagreement { neighbor, from: from.name, to: to.name, ours, theirs }
       }
     }
