@@ -20,6 +20,7 @@
 14. Without a ratio, the way around an outline has no say in a verdict or a correction.
 15. Curly quotes, odd spaces and the invisible characters U+200B to U+200D, U+2060 and U+FEFF in names change no verdict and no correction.
 16. A parcel never disagrees with a neighbor about a line that it follows from it.
+17. No correction is marked down or withheld for a disagreement that's gone once I type it in.
 
 ## Other rules
 - If any line can't be read, all such lines are listed on standard error, and no parcel is checked. A parcel's name used twice, or minutes or seconds over 59, count as unreadable.

@@ -193,8 +193,9 @@ Only tested, on generated input:
 - A wrong digit in a curve, or a wrong side, is among the corrections unless a rule withholds it.
 - With a ratio, closing and corrections agree with a plain model, and a slip that opens an outline
   is among the corrections, also if it's in an arc.
-- Each printed correction is typed into the deeds, and all the parcels are checked again. That
-  doesn't check a warning of "but disagrees with", which with a ratio can be false (see REVIEWS.md).
+- Each printed correction is typed into the deeds, and all the parcels are checked again. It
+  says "but disagrees with" just if it leaves a disagreement with a neighbor that closed already.
+- A parcel never disagrees with a neighbor about a line that it follows from it.
 
 20,000 ordinary lots take under a second, with or without curves. Four things are much slower:
 - Ranking corrections for one very long outline takes up to about 2 seconds for 500 calls. For 2,000

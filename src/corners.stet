@@ -85,12 +85,28 @@ fn Atlas.neighbors(self, plan: Plan) -> Set<Size> {
   found
 }
 
+// The new plans of the neighbors that a correction would move.
+pub type Moves { plans: Map<Size, Plan> = Map() }
+
+pub fn Moves.new() -> Moves { Moves {} }
+
+pub fn Moves.add(edit self, parcel: Size, legs: [Leg]) { @plans[parcel] = Plan.of(legs) }
+
 // The first neighbor that would disagree with a parcel, if these were its legs.
-pub fn Atlas.disagreement(self, parcel: Size, legs: [Leg], tolerance: Tolerance) -> Disagreement? {
+pub fn Atlas.disagreement(
+  self,
+  parcel: Size,
+  legs: [Leg],
+  tolerance: Tolerance,
+  moves: Moves = Moves(),
+) -> Disagreement? {
   plan = Plan.of(legs)
-  for neighbor in @neighbors(plan) {
+  var neighbors = @neighbors(plan)
+  neighbors.extend(moves.plans.keys())
+  for neighbor in neighbors {
     if neighbor == parcel { continue }
-    if plan.compare(@plans[neighbor], neighbor, tolerance) is some(found) { return found }
+    theirs = moves.plans.get(neighbor) else @plans[neighbor]
+    if plan.compare(theirs, neighbor, tolerance) is some(found) { return found }
   }
 
   none

@@ -1,5 +1,6 @@
 // Finds the corrections that would close an outline, and ranks them.
 import ./area
+import ./corners { Moves }
 import ./correction { Correction, Rerouting, Reshaping, Retyping }
 import ./outline { Closure, Leg }
 import ./overlap { Borders }
@@ -56,8 +57,9 @@ spec fn keeps_its_shape(survey: Survey, index: Int, change: Reshaping) -> Bool {
   }
 }
 
-// The other parcels that a correction would close, and its own parcel's borders once it's made.
-data Effect { also_closes: List<Size> = [], borders: Borders }
+// The other parcels that a correction would close, the closed ones that it would move, and its own
+// parcel's borders once it's made.
+data Effect { also_closes: List<Size> = [], moves: Moves = Moves(), borders: Borders }
 
 // Notes what new legs would do to a neighbor. Returns false if they would open it. A neighbor that
 // closes with the call as it's typed is good evidence that the call is right.
@@ -72,6 +74,7 @@ fn Effect.add_neighbor(edit self, survey: Survey, other: Size, changed: [Leg]) -
   closes_after = outline.closes(changed, closure)
   if closed_before and not closes_after { return false }
   if closes_after and not closed_before { @also_closes.push(other) }
+  if closed_before { @moves.add(other, changed) }
   if @borders.windings.has(other) {
     @borders.windings[other] = overlap.winding(changed, closure, survey.limits.tolerance)
   }
@@ -141,14 +144,18 @@ fn is_closed(tracing: Tracing, survey: Survey) -> Bool {
   tracing.problems.is_empty() and outline.closes(tracing.legs, survey.limits.closure())
 }
 
+// A rerouting can only reach a parcel that follows the call, or one whose lines come by way of a
+// parcel that has problems.
+fn reaches_others(survey: Survey, index: Size, change: Rerouting) -> Bool {
+  survey.tracings[index].lent.has(change.call) or survey.has_doubtful_loans
+}
+
 // What a rerouting would do once it's typed in, or none if it would open another parcel or wouldn't
-// give its own parcel the expected legs. It can only reach a parcel that follows the call, or one
-// whose lines come by way of a parcel that has problems.
+// give its own parcel the expected legs.
 fn effect_of_resolving(survey: Survey, index: Size, change: Rerouting, expected: [Leg]) -> Effect? {
   var effect = Effect { borders: survey.borders(index) }
   effect.borders.swap_direction(change.call)
-  tracing = survey.tracings[index]
-  if not tracing.lent.has(change.call) and not survey.has_doubtful_loans { return effect }
+  if not reaches_others(survey, index, change) { return effect }
 
   around = survey.links.around(index)
   for at, after in resolve.resolve(change.typed_into(around.map(other => survey.parcels[other]))) {
@@ -160,6 +167,7 @@ fn effect_of_resolving(survey: Survey, index: Size, change: Rerouting, expected:
       (closed_before, closes_after) = (is_closed(before, survey), is_closed(after, survey))
       if closed_before and not closes_after { return none }
       if closes_after and not closed_before { effect.also_closes.push(other) }
+      if closed_before and after.legs != before.legs { effect.moves.add(other, after.legs) }
       if effect.borders.windings.has(other) {
         effect.borders.windings[other] = winding_of(after, survey.limits)
       }
@@ -167,6 +175,15 @@ fn effect_of_resolving(survey: Survey, index: Size, change: Rerouting, expected:
   }
 
   effect
+}
+
+// Whether a fault is a dispute with a neighbor that the change may move too.
+fn may_be_settled(survey: Survey, index: Size, change: Correction, fault: Fault) -> Bool {
+  fault is :disagrees(dispute) and match change {
+    :retype(retyping) => survey.users.of_call(retyping.source).has(dispute.neighbor)
+    :reshape(_) => false
+    :reroute(rerouting) => reaches_others(survey, index, rerouting)
+  }
 }
 
 // Walks the whole corrected outline, so nothing is suggested on the search's word alone.
@@ -188,14 +205,18 @@ fn judge(
   if not outline.closes(legs, survey.limits.closure()) { return none }
 
   // The effect can be slow to find, so the faults that don't depend on it are looked for first.
-  if has_to_mend_all and not survey.faults_with(index, legs, Borders {}).is_empty() { return none }
-  Effect { also_closes, borders } = match change {
+  if has_to_mend_all {
+    alone = survey.faults_with(index, legs, Borders {}, Moves())
+    if not alone.all(fault => may_be_settled(survey, index, change, fault)) { return none }
+  }
+
+  Effect { also_closes, moves, borders } = match change {
     :retype(retyping) => try effect_on_neighbors(survey, index, retyping)
     :reshape(reshaping) => try effect_of_reshaping(survey, index, reshaping)
     :reroute(rerouting) => try effect_of_resolving(survey, index, rerouting, legs)
   }
 
-  faults = survey.faults_with(index, legs, borders)
+  faults = survey.faults_with(index, legs, borders, moves)
   if has_to_mend_all and not faults.is_empty() { return none }
   Suggestion { correction: change, gap: outline.gap(legs).length(), faults, also_closes }
 }

@@ -1,6 +1,6 @@
 // Checks the outlines of a set of parcels.
 import ./area
-import ./corners { Atlas, Disagreement }
+import ./corners { Atlas, Disagreement, Moves }
 import ./course { Offset }
 import ./crossing { Crossing }
 import ./deed { Parcel, StatedArea }
@@ -170,7 +170,7 @@ pub fn Survey.known_misfits(self, index: Size) -> List<Misfit> {
 pub fn Survey.faults(self, index: Size) -> List<Fault> {
   claim if @tracings[index].problems.is_empty() { result.is_empty() == @passes(index) }
 
-  @faults_with(index, @tracings[index].legs, @borders(index))
+  @faults_with(index, @tracings[index].legs, @borders(index), Moves())
 }
 
 // Whether a parcel that passes now would cross itself or miss its stated area with these legs.
@@ -182,12 +182,19 @@ pub fn Survey.is_spoiled_by(self, index: Size, legs: [Leg]) -> Bool {
   @faults(index).is_empty() and shape_fault(legs, @parcels[index], @limits) is not none
 }
 
-// What would be wrong with a parcel if these were its legs and its borders.
-pub fn Survey.faults_with(self, index: Size, legs: [Leg], borders: Borders) -> List<Fault> {
+// What would be wrong with a parcel if these were its legs and its borders, and those neighbors
+// moved.
+pub fn Survey.faults_with(
+  self,
+  index: Size,
+  legs: [Leg],
+  borders: Borders,
+  moves: Moves,
+) -> List<Fault> {
   claim result.is_empty()
     == (is_sound(legs, @parcels[index], @limits)
       and not borders.overlap(legs)
-      and @atlas.disagreement(index, legs, @limits.tolerance) is none)
+      and @atlas.disagreement(index, legs, @limits.tolerance, moves) is none)
 
   parcel = @parcels[index]
   var found = List<Fault>()
@@ -204,7 +211,7 @@ pub fn Survey.faults_with(self, index: Size, legs: [Leg], borders: Borders) -> L
     }
   }
 
-  if @atlas.disagreement(index, legs, @limits.tolerance) is some(dispute) {
+  if @atlas.disagreement(index, legs, @limits.tolerance, moves) is some(dispute) {
     found.push(:disagrees(dispute))
   }
 
