@@ -396,8 +396,8 @@ test "a curve may be over half a circle, and two lines may be a whole outline" w
     curve left radius 100.00 arc 314.16 chord due south 200.00
     """
   stdout = """
-    deeds.txt:1: Turnaround: ok: closes exactly, encloses 7,627.7 sq ft (no area is stated)
-    deeds.txt:5: Common Ground: ok: closes exactly, encloses 22,372.3 sq ft (no area is stated)
+    deeds.txt:1: Turnaround: ok: closes exactly, encloses 7,627.5 sq ft (no area is stated)
+    deeds.txt:5: Common Ground: ok: closes exactly, encloses 22,372.5 sq ft (no area is stated)
     deeds.txt:12: Well Site: ok: closes exactly, encloses 0.721 acres
     3 parcels: 3 ok, 0 failed
 
@@ -1147,4 +1147,23 @@ test "a ratio doesn't excuse a real disagreement" with scenarios {
 
     """
   expect_result(deeds, CommandResult { exit_code: 1, stdout }, "--ratio 5000")
+}
+
+test "a curve that's nearly a circle has the area of its radius" with scenarios {
+  deeds = """
+    parcel Well site
+      area 7,854 sq ft
+      curve right radius 50.00 arc 314.15 chord due east 0.05
+      due west 0.05
+    parcel Turnaround
+      curve left radius 50.00 arc 314.00 chord due east 0.20
+      due west 0.20
+    """
+  stdout = """
+    deeds.txt:1: Well site: ok: closes exactly, encloses 7,854.0 sq ft
+    deeds.txt:5: Turnaround: ok: closes exactly, encloses 7,854.0 sq ft (no area is stated)
+    2 parcels: 2 ok, 0 failed
+
+    """
+  expect_result(deeds, CommandResult { stdout })
 }
