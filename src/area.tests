@@ -35,6 +35,20 @@ test "the arc joins the ends of the typed chord, whatever its radius would give"
   expect signed(legs).is_near(pi * 50.02 * 50.02 / 2.0, 0.05)
 }
 
+test "over three quarters of a circle, it's the radius that counts and not the arc" {
+  under = legs_of("curve left radius 50 arc 235.619 chord due north 70")
+  expect signed(under).is_near((0.75 * pi + 0.5) * 70.0 * 70.0 / 2.0, 0.1)
+  over = legs_of("curve left radius 50 arc {each("235.62", "300")} chord due north 50")
+  expect signed(over).is_near((5.0 * pi / 6.0 + 0.75.sqrt() / 2.0) * 50.0 * 50.0, 0.001)
+}
+
+test "unless the radius is too short to join the ends of the chord" {
+  // With an arc of 5.236, it turns through five sixths of a circle.
+  curve = "curve left radius 1 arc 5.236 chord due north"
+  expect signed(legs_of("{curve} 2")).is_near(pi / 2.0, 0.001)
+  expect signed(legs_of("{curve} 2.001")).is_near((5.0 * pi / 6.0 + 0.433) * 2.001 * 2.001, 0.01)
+}
+
 test "a curve adds the same area when it's the last call, and there's a gap" {
   (bulb, neck) = ("curve left radius 50 arc 310 chord due north 4.158", "due south 4.12")
   expect signed(legs_of("{neck}; {bulb}")) == signed(legs_of("{bulb}; {neck}"))

@@ -84,17 +84,22 @@ fn walked_area(paths: [Path]) -> F64 {
   List.filled_by(points.size - 1, at => points[at].cross(points[at + 1])).sum() / 2.0
 }
 
+// Over three quarters of a circle, a curve is the longer arc of its radius, if that joins its ends.
+fn path_of(leg: Leg, from: Point, to: Point) -> Path {
+  curve = leg.curve else return Path { from, to, turn: 0.0 }
+  (radius, half_chord) = (F64(curve.radius) / 1000.0, (to - from).length() / 2.0)
+  var turn = F64(curve.arc) / F64(curve.radius)
+  if turn > 1.5 * pi and half_chord <= radius {
+    to_center = (radius * radius - half_chord * half_chord).sqrt()
+    turn = 2.0 * half_chord.atan2(-to_center)
+  }
+
+  Path { from, to, turn: if curve.turn == :left { turn } else { -turn } }
+}
+
 fn paths_of(legs: [Leg]) -> List<Path> {
   points = outline.positions(legs).map(position => position.point())
-  List.filled_by(legs.size, at => Path {
-    from: points[at],
-    to: points[(at + 1) % legs.size],
-    turn: match legs[at].curve {
-      some(curve) =>
-        F64(if curve.turn == :left { curve.arc } else { -curve.arc }) / F64(curve.radius)
-      none => 0.0
-    },
-  })
+  List.filled_by(legs.size, at => path_of(legs[at], points[at], points[(at + 1) % legs.size]))
 }
 
 // As a deed would have it, to the second and the thousandth.
@@ -159,6 +164,46 @@ test "crossings and areas agree with a walk along each curve" {
 
   // These show that the generator still reaches each kind.
   expect clear >= 500 and slivers >= 50 and barely >= 20
+}
+
+// A round pond on a short neck, with its figures rounded as a deed's are. It's `room` feet from the
+// fence on each side, which is a crossing if that's under 0.
+fn fenced_circle(radius: Int, neck: F64, arc_error: F64, room: F64) -> List<Text> {
+  r = F64(radius)
+  arc = r * (2.0 * pi - 2.0 * (neck / 2.0 / r).asin()) + arc_error
+  (depth, width) = ((2.0 * r + 10.0).to_fixed(2), (r + room - neck / 2.0).to_fixed(3))
+  [
+    "curve right radius {radius} arc {arc.to_fixed(2)} chord due east {neck.to_fixed(2)}",
+    "due south 5",
+    "due east {width}",
+    "due north {depth}",
+    "due west {(2.0 * (r + room)).to_fixed(3)}",
+    "due south {depth}",
+    "due east {width}",
+    "due north 5",
+  ]
+}
+
+test "a curve that's nearly a circle has the size of its radius, for area and for crossing" {
+  for seed in 0..u64(1000) {
+    var rng = random.new(seed)
+    (radius, neck) = (rng.between(5, 2000), F64(rng.between(2, [9, 300][rng.below(2)])) / 100.0)
+    room = [-0.05, 0.05][rng.below(2)]
+    calls = fenced_circle(radius, neck, -0.01 - 0.02 * rng.float(), room)
+    start = rng.below(calls.size)
+    legs = legs_of((calls[start..] + calls[..start]).join(";"))
+    expect (seed, crossing.find(legs) is not none) == (seed, room < 0.0)
+
+    // The neck cuts less than a square foot off the circle.
+    expect area.added_by(legs_of(calls[0])[0]).is_near(-pi * F64(radius * radius), 1.0)
+  }
+}
+
+test "so it does as the last line, when a gap makes its ends nearer or farther apart" {
+  (room, gap) = (each(-0.05, 0.05), each("0.02", "0.08"))
+  calls = fenced_circle(50, 0.05, 0.0, room)
+  curve = calls[0].replace("east 0.05", "east {gap}")
+  expect (crossing.find(legs_of((calls[1..] + [curve]).join(";"))) is not none) == (room < 0.0)
 }
 
 // Rule 12. West's first line is the one that East follows.
