@@ -37,7 +37,7 @@
 - The "1 in" figure is the way around divided by the gap as it's printed, to the thousandth of a foot, and is rounded to a whole number. A figure that ends in exactly a half nearly always rounds up, and a ratio judges it as it's printed.
 - An open outline isn't checked for anything else but the fit of its curves, and one that crosses itself isn't checked for area. Only one crossing is reported.
 - For crossings and area, the last line is taken to end exactly at the beginning. Lines within 0.0005 ft of each other touch, which counts as crossing, and so does doubling back.
-- If the last line is a curve, the area between its arc and its chord still goes by the typed chord, to keep rule 12.
+- If the last line is a curve, the area between its arc and its chord still goes by the typed chord, to keep rule 12. One that turns through over three quarters of a circle keeps its typed radius for crossings too, though the gap moves its end.
 - Where a curve and the line next to it, straight or curved, come to a sharp point, a touch or a crossing doesn't count if they stay within 0.01 ft of each other from the corner to there.
 - A curve doubles back along the one before it if it has the same radius, turns the other way, and by their typed figures stays within 0.01 ft of it until one of them ends, allowing a second for their bearings. So does an outline of two lines that touch all the way.
 - An area also matches if it rounds to the stated figure. Acres are read to at least two decimals, so 1 acre means 1.00.

@@ -85,9 +85,12 @@ the thousandth, is within the tolerance of the typed chord. One that doesn't fit
 that has it, written or followed.
 
 Area, crossing and overlap go by the circular arc that joins the chord's ends and turns through θ,
-which may be over half a circle. Where a curve and the line next to it come to a sharp point, they
-may touch or cross beside their corner, as long as they stay within 0.01 ft of each other up to
-there. Following a curve backward turns its chord half a circle, and swaps left and right.
+which may be over half a circle. If θ is over three quarters of a circle, they go by the longer arc
+of the typed radius that joins those ends, unless the radius is too short to join them.
+
+Where a curve and the line next to it come to a sharp point, they may touch or cross beside their
+corner, as long as they stay within 0.01 ft of each other up to there. Following a curve backward
+turns its chord half a circle, and swaps left and right.
 
 ## Overlaps
 

@@ -58,7 +58,8 @@ fn doubles_back(legs: [Leg], segments: [Segment], first: Size, second: Size) -> 
 // The line that a leg takes between these ends.
 fn Segment.arc(self, leg: Leg) -> Arc {
   curve = leg.curve else return Arc(@start, @end, 0.0)
-  Arc(@start, @end, if curve.turn == :left { curve.angle() } else { -curve.angle() })
+  angle = curve.angle_on_ground(leg.course.distance, (@end - @start).length())
+  Arc(@start, @end, if curve.turn == :left { angle } else { -angle })
 }
 
 // If two arcs meet, this is true of one of them at least.

@@ -45,15 +45,34 @@ pub fn Curve.miss(self, typed: Distance) -> F64 {
   if @exact_chord() is some(given) { (given - F64(typed)).abs() } else { F64.infinity() }
 }
 
-// The square feet between the arc and a chord of this length.
-fn segment_area(angle: F64, chord: Distance) -> F64 {
-  radius = F64(chord) / 2000.0 / (angle / 2.0).sin()
+// Whether its shape on the ground goes by its radius, and not by how far it turns. Near a full
+// circle, the chord and the turn say almost nothing about the size.
+fn Curve.keeps_radius(self, chord: Distance) -> Bool {
+  @angle() > 0.75 * tau and chord <= 2 * @radius
+}
+
+// How far its shape turns between ends that are `span` feet apart. That's the typed chord, unless a
+// gap has moved one of them, which may leave them too far apart for more than half a circle.
+pub fn Curve.angle_on_ground(self, chord: Distance, span: F64) -> F64 {
+  if not @keeps_radius(chord) { return @angle() }
+  tau - 2.0 * min(span * 500.0 / F64(@radius), 1.0).asin()
+}
+
+// The square feet between the arc and its chord.
+fn Curve.segment_area(self, chord: Distance) -> F64 {
+  angle = @angle_on_ground(chord, F64(chord) / 1000.0)
+  radius = if @keeps_radius(chord) {
+    F64(@radius) / 1000.0
+  } else {
+    F64(chord) / 2000.0 / (angle / 2.0).sin()
+  }
+
   radius * radius * (angle - angle.sin()) / 2.0
 }
 
 // What the arc adds to an outline that goes around counterclockwise. A curve that turns left swings
 // out to the right of its chord.
 pub fn Curve.added_area(self, chord: Distance) -> F64 {
-  square_feet = segment_area(@angle(), chord)
+  square_feet = @segment_area(chord)
   if @turn == :left { square_feet } else { -square_feet }
 }
