@@ -9,7 +9,7 @@ expect_failure() {
   code=0
   "$PROGRAM" "$@" > out || code=$?
   [ "$code" = 1 ] || { echo "$1: expected exit code 1 in time, but got $code"; exit 1; }
-  expect_count 1 '1,001 parcels: 1 ok, 1,000 failed'
+  expect_count 1 ' parcels: 1 ok, '
 }
 
 expect_count() {
@@ -39,3 +39,28 @@ expect_failure ways
 expect_count 1000 'overlaps Road, which it follows'
 expect_count 1000 'change forward to backward along Road'
 expect_count 0 '  2. '
+
+# The same with a ratio, and with a road that runs north and states its area.
+sed 's/north/W/; s/south/E/; s/east/north/; s/west/south/; s/due W/due west/; s/due E/due east/
+  /^begin/a\
+area 3,000,000 sq ft' areas > turned
+expect_failure turned --ratio 10000
+expect_count 1000 'and 52 more'
+
+# A lot in ten goes the wrong way, so each curve of the others is in a hundred long outlines.
+awk '/^parcel Lot/ { wrong = $3 % 10 == 0 } wrong { sub("backward", "forward") } 1' areas > mixed
+expect_failure mixed
+expect_count 900 'and 52 more'
+
+# Lots that go the wrong way, and state their true areas.
+awk '/^parcel Lot/ { odd = $3 % 2 } { sub("7200", odd ? 7218 : 7182); sub("backward", "forward") } 1' \
+  areas > stated
+expect_failure stated
+expect_count 1000 'change forward to backward along Road'
+
+# A real road doesn't close exactly, so some change to each of its lines narrows the gap.
+for input in ways stated; do
+  sed 's/due west 60000/&.01/; /^parcel Lot 101$/,$d' $input > gap
+  expect_failure gap
+  expect_count 100 'change forward to backward along Road'
+done
