@@ -1,6 +1,6 @@
 // Finds the corrections that would close an outline, and ranks them.
 import ./area
-import ./corners { Moves }
+import ./corners { Plans }
 import ./correction { Correction, Rerouting, Reshaping, Retyping }
 import ./outline { Closure, Leg }
 import ./overlap { Borders }
@@ -59,7 +59,7 @@ spec fn keeps_its_shape(survey: Survey, index: Int, change: Reshaping) -> Bool {
 
 // The other parcels that a correction would close, the closed ones that it would move, and its own
 // parcel's borders once it's made.
-data Effect { also_closes: List<Size> = [], moves: Moves = Moves(), borders: Borders }
+data Effect { also_closes: List<Size> = [], moves: Plans = Plans(), borders: Borders }
 
 // Notes what new legs would do to a neighbor. Returns false if they would open it. A neighbor that
 // closes with the call as it's typed is good evidence that the call is right.
@@ -206,7 +206,7 @@ fn judge(
 
   // The effect can be slow to find, so the faults that don't depend on it are looked for first.
   if has_to_mend_all {
-    alone = survey.faults_with(index, legs, Borders {}, Moves())
+    alone = survey.faults_with(index, legs, Borders {}, Plans())
     if not alone.all(fault => may_be_settled(survey, index, change, fault)) { return none }
   }
 

@@ -1,6 +1,6 @@
 // Checks the outlines of a set of parcels.
 import ./area
-import ./corners { Atlas, Disagreement, Moves }
+import ./corners { Atlas, Disagreement, Plans }
 import ./course { Offset }
 import ./crossing { Crossing }
 import ./deed { Parcel, StatedArea }
@@ -64,10 +64,10 @@ pub fn Survey.new(take parcels: List<Parcel>, limits: Limits) -> Survey {
   claim result.parcels == parcels and identical(result.limits, limits)
 
   tracings = resolve.resolve(parcels)
-  var atlas = Atlas()
+  var plans = Plans()
   for index, tracing in tracings {
     if tracing.problems.is_empty() and outline.closes(tracing.legs, limits.closure()) {
-      atlas.add(index, tracing.legs)
+      plans.add(index, tracing.legs)
     }
   }
 
@@ -79,6 +79,7 @@ pub fn Survey.new(take parcels: List<Parcel>, limits: Limits) -> Survey {
     }
   }
 
+  atlas = Atlas(plans)
   users = Users.of(tracings)
   links = Links.of(parcels)
   has_doubtful_loans = tracings.any(tracing => tracing.lends_in_doubt())
@@ -170,7 +171,7 @@ pub fn Survey.known_misfits(self, index: Size) -> List<Misfit> {
 pub fn Survey.faults(self, index: Size) -> List<Fault> {
   claim if @tracings[index].problems.is_empty() { result.is_empty() == @passes(index) }
 
-  @faults_with(index, @tracings[index].legs, @borders(index), Moves())
+  @faults_with(index, @tracings[index].legs, @borders(index), Plans())
 }
 
 // Whether a parcel that passes now would cross itself or miss its stated area with these legs.
@@ -189,7 +190,7 @@ pub fn Survey.faults_with(
   index: Size,
   legs: [Leg],
   borders: Borders,
-  moves: Moves,
+  moves: Plans,
 ) -> List<Fault> {
   claim result.is_empty()
     == (is_sound(legs, @parcels[index], @limits)

@@ -76,8 +76,9 @@ fn spoils_any(before: Survey, after: Survey) -> Bool {
 
 // Whether two parcels disagree, whatever the others do.
 fn disagree(checked: Survey, index: Size, other: Size) -> Bool {
-  var atlas = corners.Atlas()
-  atlas.add(other, checked.tracings[other].legs)
+  var plans = corners.Plans()
+  plans.add(other, checked.tracings[other].legs)
+  atlas = corners.Atlas(plans)
   atlas.disagreement(index, checked.tracings[index].legs, checked.limits.tolerance) is not none
 }
 
