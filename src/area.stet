@@ -42,12 +42,17 @@ pub fn enclosed(legs: [Leg]) -> F64 { signed(legs).abs() }
 
 // An area matches if it's within the margin of the stated one, or rounds to it.
 pub fn Stated.matches(self, square_feet: F64, margin_percent: F64) -> Bool {
+  @miss(square_feet, margin_percent) <= 0.0
+}
+
+// How many square feet an area is from the nearest one that matches, if it doesn't.
+pub fn Stated.miss(self, square_feet: F64, margin_percent: F64) -> F64 {
   stated = F64.from_decimal(@digits, -@places)
   rounding = F64.from_decimal(5, -max(@places, @unit.least_places) - 1)
   allowed = max(rounding, stated * margin_percent / 100.0)
 
   // A thousandth of a square foot keeps the arithmetic's own rounding from deciding a tie.
-  (square_feet - stated * @unit.in_square_feet).abs() <= allowed * @unit.in_square_feet + 0.001
+  (square_feet - stated * @unit.in_square_feet).abs() - (allowed * @unit.in_square_feet + 0.001)
 }
 
 // Writes an area in the stated unit, with enough places to show how the two differ.

@@ -1,4 +1,5 @@
 // Changes to a single call, and what they do to an outline.
+import ./area
 import ./course { Course, Style }
 import ./curve { Curve }
 import ./deed { Parcel, Place, Reference }
@@ -33,6 +34,13 @@ pub fn Retyping.apply(self, legs: [Leg]) -> List<Leg> {
   })
 }
 
+// The most that it can change the area of an outline that has this leg once, if no two of its
+// corners are more than `span` feet apart. It shifts all the corners after the leg alike.
+pub fn Retyping.most_gain(self, leg: Leg, span: F64) -> F64 {
+  shift = @guess.course.offset().minus(@typed.offset()).point().length()
+  shift * span + (area.added_by(@apply([leg])[0]) - area.added_by(leg)).abs()
+}
+
 // Every slip whose undoing leaves the outline closed and, if it closes already, narrows the gap.
 // Each guess is judged by how far it moves the outline's end and what it adds to the way around, so
 // the outline isn't walked again for each one. They're in the outline's order, and for one curve,
@@ -40,6 +48,7 @@ pub fn Retyping.apply(self, legs: [Leg]) -> List<Leg> {
 pub fn retypings(legs: [Leg], closure: Closure) -> List<Retyping> {
   (gap, perimeter) = (outline.gap(legs), outline.perimeter(legs))
   is_open = not closure.allows(gap, perimeter)
+  if gap.length() == 0 { return [] }  // There's nothing to narrow.
   var found = List<Retyping>()
   for leg in legs {
     rest = gap.minus(leg.course.offset())
@@ -89,6 +98,11 @@ pub fn Reshaping.apply(self, legs: [Leg]) -> List<Leg> {
       leg
     }
   })
+}
+
+// What it adds to the signed area of an outline, at a leg that has the curve.
+pub fn Reshaping.gain(self, leg: Leg) -> F64 {
+  area.added_by(@apply([leg])[0]) - area.added_by(leg)
 }
 
 // Every slip in a leg's curve whose undoing leaves it fit, with the closer fit first.

@@ -5,6 +5,7 @@ import ./correction { Correction }
 import ./course { Offset, feet_text }
 import ./deed { Parcel, Place, Problem }
 import ./fit { Misfit }
+import ./memo { Memo }
 import ./outline { Leg }
 import ./suggest { Suggestion }
 import ./survey { Fault, Survey }
@@ -187,7 +188,7 @@ fn Report.add_pass(edit self, survey: Survey, index: Size) {
 }
 
 // Returns whether the parcel passes.
-fn Report.add_parcel(edit self, survey: Survey, index: Size, top: Size) -> Bool {
+fn Report.add_parcel(edit self, survey: Survey, edit memo: Memo, index: Size, top: Size) -> Bool {
   claim result == survey.passes(index)
   claim Report.add_pass.calls.size == if result { 1 } else { 0 }
   claim @failures == old @failures
@@ -204,7 +205,7 @@ fn Report.add_parcel(edit self, survey: Survey, index: Size, top: Size) -> Bool 
   faults = survey.faults(index)
   for fault in faults { @add_fault(survey, index, fault) }
   if not faults.is_empty() {
-    found = suggest.suggestions(survey, index)
+    found = suggest.suggestions(edit memo, index)
     if found.is_empty() { @add_line("  no correction to a single call was found") }
     @add_suggestions(survey, index, found, top)
     return false
@@ -221,11 +222,12 @@ pub fn Report.add_survey(edit self, survey: Survey, top: Size) {
     == every index in 0..survey.parcels.size { survey.passes(index) }
 
   count = survey.parcels.size
+  var memo = Memo(survey)
   for index in 0..count {
     invariant @failures
       == old @failures + range_list(0, index).count(done => not survey.passes(done))
 
-    if not @add_parcel(survey, index, top) { @failures += 1 }
+    if not @add_parcel(survey, edit memo, index, top) { @failures += 1 }
   }
 
   tally = "{(count - @failures).with_commas()} ok, {@failures.with_commas()} failed"

@@ -2,6 +2,7 @@
 import ./area
 import ./corners { Plans }
 import ./correction { Correction, Rerouting, Reshaping, Retyping }
+import ./memo { Memo }
 import ./outline { Closure, Leg }
 import ./overlap { Borders }
 import ./resolve { Tracing }
@@ -221,9 +222,33 @@ fn judge(
   Suggestion { correction: change, gap: outline.gap(legs).length(), faults, also_closes }
 }
 
+// The new courses that have a chance of mending an outline that closes, by its first fault. Each
+// only narrows a small gap, so few can mend an area, and a long outline has thousands.
+fn likely_retypings(edit memo: Memo, index: Size, fault: Fault) -> List<Retyping> {
+  survey = memo.survey
+  legs = survey.tracings[index].legs
+  changes = correction.retypings(legs, survey.limits.closure())
+  least_change = match fault {
+    :wrong_area(stated, square_feet) => {
+      stated.figure.miss(square_feet, survey.limits.area_margin_percent)
+    }
+    :overlaps(_) => area.enclosed(legs)  // That would turn it inside out.
+    else => return changes
+  }
+
+  leg_at = Map.of(legs, leg => (leg.source, leg))
+  if leg_at.size < legs.size { return changes }
+  span = legs.sum(leg => F64(leg.course.distance) / 1000.0)
+  changes.filter(change => {
+    change.most_gain(leg_at[change.source], span) >= least_change
+      or (fault is :overlaps(call) and memo.upsets(call.neighbor, change))
+  })
+}
+
 // The changes to curves that have a chance of mending a parcel's first fault. A flat curve has
 // dozens of guesses that fit, and this saves walking a long outline for each of them.
-fn likely_reshapings(survey: Survey, index: Size, fault: Fault) -> List<Reshaping> {
+fn likely_reshapings(edit memo: Memo, index: Size, fault: Fault) -> List<Reshaping> {
+  survey = memo.survey
   legs = survey.tracings[index].legs
   suspects = match fault {
     :open(_) | :disagrees(_) => return []  // A curve's shape moves no corner.
@@ -239,13 +264,16 @@ fn likely_reshapings(survey: Survey, index: Size, fault: Fault) -> List<Reshapin
   var least_change = 0.0
   if fault is :overlaps(call) and survey.faults(call.neighbor).is_empty() {
     least_change = min(signed.abs(), area.enclosed(survey.tracings[call.neighbor].legs))
+  } else if fault is :wrong_area(stated, square_feet) {
+    // Half of it is well clear of any rounding.
+    least_change = stated.figure.miss(square_feet, survey.limits.area_margin_percent) / 2.0
   }
 
   suspects.flat_map(leg => {
-    correction.reshapings(leg, survey.limits.tolerance).filter(change => {
-      gain = area.added_by(change.apply([leg])[0]) - area.added_by(leg)
-      :wrong_area(stated, _) = fault else return gain.abs() >= least_change
-      stated.figure.matches((signed + gain).abs(), survey.limits.area_margin_percent)
+    changes = memo.reshapings(leg, least_change)
+    :wrong_area(stated, _) = fault else return changes
+    changes.filter(change => {
+      stated.figure.matches((signed + change.gain(leg)).abs(), survey.limits.area_margin_percent)
     })
   })
 }
@@ -334,9 +362,9 @@ fn ranked(found: [Suggestion]) -> List<Suggestion> {
 }
 
 // The corrections for a parcel that has faults, best first. Ties are in the outline's order.
-pub fn suggestions(survey: Survey, index: Size) -> List<Suggestion> {
+pub fn suggestions(edit memo: Memo, index: Size) -> List<Suggestion> {
   claim every found in result {
-    is_safe(survey, index, survey.tracings[index].legs, found.correction)
+    is_safe(memo.survey, index, memo.survey.tracings[index].legs, found.correction)
   }
 
   claim every later in 0..result.size {
@@ -344,19 +372,22 @@ pub fn suggestions(survey: Survey, index: Size) -> List<Suggestion> {
   }
 
   // If it closes already, a change explains nothing unless it mends the rest.
+  survey = memo.survey
   legs = survey.tracings[index].legs
   closure = survey.limits.closure()
   closes = outline.closes(legs, closure)
   faults = survey.faults(index)
-  reshapings = if not closes {
-    correction.closing_arcs(legs, closure, survey.limits.tolerance)
-  } else if faults.first() is some(fault) {
-    likely_reshapings(survey, index, fault)
+  fault = faults.first() else return []
+  (retypings, reshapings) = if closes {
+    (likely_retypings(edit memo, index, fault), likely_reshapings(edit memo, index, fault))
   } else {
-    []
+    (
+      correction.retypings(legs, closure),
+      correction.closing_arcs(legs, closure, survey.limits.tolerance),
+    )
   }
 
-  changes = correction.retypings(legs, closure).map(change => Correction.retype(change))
+  changes = retypings.map(change => Correction.retype(change))
     + reshapings.map(change => Correction.reshape(change))
   found = judge_all(survey, index, legs, changes, has_to_mend_all: closes)
     + swaps(survey, index, legs, is_only_unfit: faults is [:unfit(_)])

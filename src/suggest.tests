@@ -1,3 +1,4 @@
+import random
 import ./course { feet_text }
 import ./samples { parcels_of }
 import ./survey { Limits }
@@ -6,9 +7,14 @@ fn survey_of(text: Str) -> Survey {
   Survey(parcels_of(text), Limits { tolerance: 50, area_margin_percent: 0.1 })
 }
 
+fn found_for(checked: Survey, index: Size) -> List<Suggestion> {
+  var memo = Memo(checked)
+  suggestions(edit memo, index)
+}
+
 // The suggestions for one parcel, each as its line and what it should say.
 fn described(checked: Survey, index: Size) -> List<Text> {
-  suggestions(checked, index).map(found => match found.correction {
+  found_for(checked, index).map(found => match found.correction {
     :retype(change) => "{change.source.line}: {change.guess.course}"
     :reshape(change) => {
       meant = change.guess.curve
@@ -52,7 +58,7 @@ fn follower(depth: Int) -> Text {
 test "a correction that closes two parcels comes first for both, as it's written" {
   expect suggested(lot + follower(105), 0) == [shorten, lengthen]
   expect suggested(lot + follower(105), 1) == [shorten, "9: S 10°00'00\" W 150.00"]
-  expect suggestions(survey_of(lot + follower(105)), 1)[0].also_closes == [0]
+  expect found_for(survey_of(lot + follower(105)), 1)[0].also_closes == [0]
 }
 
 // This closes if 12 is 21, by swapped digits, or if 19 is 10, which is a less telling slip.
@@ -94,12 +100,12 @@ test "a correction that would open a neighbor isn't suggested" {
 
 test "a correction that leaves a crossing comes last" {
   text = "parcel L\ndue north 30\ndue east 10\ndue south 40\ndue east 10\ndue south 10\ndue west 20"
-  found = suggestions(survey_of(text), 0)
+  found = found_for(survey_of(text), 0)
   expect found.map(each => each.correction.place().line) == [2, 4, 6]
   expect found[2].correction.slip() == :reversed and found[2].faults is [:crosses(_)]
 
   // That's so even if each of the others leaves a fault too.
-  expect suggestions(survey_of("{text}\narea 1 sq ft"), 0)[2].faults is [:crosses(_)]
+  expect found_for(survey_of("{text}\narea 1 sq ft"), 0)[2].faults is [:crosses(_)]
 }
 
 test "two slips get no suggestion" {
@@ -120,7 +126,7 @@ expect suggested(wrong_way(), 1) == ["7: backward"]
 test "a correction that leaves an overlap comes after one that doesn't" {
   // Next closes inside Lot if its first written call is reversed, and beside it if its last is.
   next = "parcel Next\nalong Lot backward from D to C\nS 80 E 9\nS 10 W 150\nS 80 E 9"
-  found = suggestions(survey_of(lot.replace("105", "150") + next), 1)
+  found = found_for(survey_of(lot.replace("105", "150") + next), 1)
   expect found.map(each => each.correction.place().line) == [10, 8]
   expect found[0].faults == [] and found[1].faults is [:overlaps(_)]
 }
@@ -156,7 +162,7 @@ test "all the curves that a correction leaves unfit are one fault" {
     .replace("S 80 E 60", "curve left radius 500 arc 99 chord S 80 E 60")
     .replace("N 80 W 60", "curve left radius 500 arc 99 chord N 80 W 60")
   expect suggested(text, 0) == [lengthen, shorten]
-  expect suggestions(survey_of(text), 0).all(found => found.faults is [:unfit([_, _])])
+  expect found_for(survey_of(text), 0).all(found => found.faults is [:unfit([_, _])])
 }
 
 // The chord should be 101.02 long. Of the two that are 0.01 from that, the arc decides.
@@ -250,13 +256,14 @@ test "no change to a curve is passed over that would have been accepted" {
           along Lot backward from B to A
           due south 100
           """)
+        var memo = Memo(checked)
         for index in 0..2 {
           fault = checked.faults(index).first() else continue
           legs = checked.tracings[index].legs
           accepted = legs
             .flat_map(leg => correction.reshapings(leg, 50))
             .filter(change => judge(checked, index, legs, :reshape(change), true) is not none)
-          likely = likely_reshapings(checked, index, fault)
+          likely = likely_reshapings(edit memo, index, fault)
           expect likely.filter(change => accepted.has(change)) == accepted
           if not accepted.is_empty() { kinds.add("{fault}".cut('(').0) }
         }
@@ -266,6 +273,71 @@ test "no change to a curve is passed over that would have been accepted" {
 
   // An unfit curve, a crossing, a wrong area and an overlap were each mended.
   expect kinds.size == 4
+}
+
+// What's accepted for a parcel's first fault, which has to be the same without the shortcut.
+fn mending_courses(checked: Survey, index: Size) -> List<Retyping> {
+  var memo = Memo(checked)
+  fault = checked.faults(index).first() else return []
+  legs = checked.tracings[index].legs
+  accepted = correction.retypings(legs, checked.limits.closure())
+    .filter(change => judge(checked, index, legs, :retype(change), true) is not none)
+  expect likely_retypings(edit memo, index, fault).filter(change => accepted.has(change))
+    == accepted
+  accepted
+}
+
+test "no new course is passed over that would have mended an area" {
+  var mended = 0
+  for seed in 0..u64(200) {
+    var rng = random.new(seed)
+    side = [
+      "due east",
+      "curve left radius 60 arc 118.2 chord due east",
+      "curve left radius 50 arc 157.1 chord due east",
+    ][rng.below(3)]
+
+    // The area is the one that it would have with this width, and no gap.
+    (depth, width) = (rng.between(1, 300), feet_text(100_000 + 100 * rng.below(10)))
+    calls = ["due north {depth}", "{side} _", "due south {depth}", "due west {width}"]
+    start = rng.below(4)
+    text = "parcel Lot\n{(calls[start..] + calls[..start]).join("\n")}\n"
+    meant = area.enclosed(survey_of(text.replace("_", width)).tracings[0].legs)
+    typed =
+      "{text.replace("_", feet_text(100_000 + 100 * rng.below(10)))}area {meant.to_fixed(1)} sq ft"
+    limits = Limits { tolerance: 1000, area_margin_percent: 0.0 }
+    if mending_courses(Survey(parcels_of(typed), limits), 0) != [] { mended += 1 }
+  }
+
+  expect mended >= 50
+}
+
+test "or an overlap, by turning a sliver inside out" {
+  base = "parcel Base\nbegin at A\ndue north 100 to B\ndue east 50\ndue south 100\ndue west 50\n"
+  sliver = "parcel Sliver\nalong Base forward from A to B\ndue east 0.01\nS 0-0-50 E 100"
+  expect mending_courses(survey_of(base + sliver), 1) != []
+}
+
+test "or by leaving the neighbor with no inside" {
+  // Base's notch is 0.01 ft from its west side, and Lot takes in all of Base.
+  text = """
+    parcel Base
+    begin at A
+    due north 100
+    due east 50.01 to B
+    due south 40
+    due west 50
+    due south 10
+    due east 50
+    due south 50 to C
+    due west 50.01
+    parcel Lot
+    along Base forward from A to B
+    due east 10
+    due south 100
+    due west 60
+    """
+  expect mending_courses(survey_of(text), 1).any(change => change.source.line == 4)
 }
 
 fn ratio_survey_of(text: Str) -> Survey {
@@ -331,7 +403,7 @@ test "and a longer one says which neighbors it closes" {
   checked = ratio_survey_of(with_arc("14.72", ".04"))
   expect checked.faults(1) is [:unfit(_), :open(_)]
   expect described(checked, 0) == [true_arc]
-  expect suggestions(checked, 0)[0].also_closes == [1]
+  expect found_for(checked, 0)[0].also_closes == [1]
 }
 
 test "a longer arc that fits is suggested for an outline that it closes" {
@@ -339,7 +411,7 @@ test "a longer arc that fits is suggested for an outline that it closes" {
 
   // Going the long way around Lot closes Next too, and is a more telling kind of slip.
   expect described(checked, 1)[..2] == ["7: forward", true_arc]
-  found = suggestions(checked, 1).filter(each => each.correction is :reshape(_))
+  found = found_for(checked, 1).filter(each => each.correction is :reshape(_))
   expect found is [only] and only.faults == [] and only.gap == 40
 
   expect not described(ratio_survey_of(with_arc("14.72", ".05")), 1).has(true_arc)
@@ -348,7 +420,7 @@ test "a longer arc that fits is suggested for an outline that it closes" {
 test "even if it leaves another fault" {
   checked = ratio_survey_of("{with_arc("14.72", ".04")}area 5 acres")
   at = described(checked, 1).find(true_arc) else panic("it isn't suggested")
-  expect suggestions(checked, 1)[at].faults is [:wrong_area(_, _)]
+  expect found_for(checked, 1)[at].faults is [:wrong_area(_, _)]
 }
 
 // Half a circle fits its chord with an arc of 1570.80 or of 1579.80. Pond is 1 in 9,965.

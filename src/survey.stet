@@ -137,6 +137,9 @@ fn shape_fault(legs: [Leg], parcel: Parcel, limits: Limits) -> Fault? {
   :wrong_area(stated, square_feet)
 }
 
+// Which way a parcel goes around, for one that's followed by a parcel with no stated area.
+pub fn Survey.winding(self, neighbor: Size) -> Winding? { @windings[neighbor] }
+
 // A stated area shows that an overlap is meant, so a parcel that has one has no borders to keep.
 pub fn Survey.borders(self, index: Size) -> Borders {
   claim result.overlap(@tracings[index].legs) == (@parcels[index].area is none and @overlaps(index))

@@ -1,5 +1,5 @@
 #!/bin/sh
-# Runs the built program, $PROGRAM, on 1,000 lots that all fail along one curved road.
+# Runs the built program, $PROGRAM, on many lots that all fail along one curved road.
 set -eu
 
 # Each run should take a few seconds. This stops one that takes 30 seconds of the processor's time.
@@ -17,18 +17,22 @@ expect_count() {
   [ "$count" = "$1" ] || { echo "expected '$2' $1 times, but got $count"; exit 1; }
 }
 
-# Each lot's area leaves out its curve.
-awk 'BEGIN {
-  print "parcel Road\nbegin at p0"
-  for (i = 1; i <= 1000; i++)
-    print "curve " (i % 2 ? "left" : "right") " radius 1000.00 arc 60.01 chord due east 60.00 to p" i
-  print "due south 50\ndue west 60000\ndue north 50"
-  for (i = 1; i <= 1000; i++) {
-    print "parcel Lot " i "\narea 7200 sq ft"
-    print "along Road backward from p" i " to p" i - 1
-    print "due north 120\ndue east 60\ndue south 120"
-  }
-}' > areas
+# A road with this many curves, and a lot on each whose area leaves out its curve.
+road() {
+  awk -v n="$1" 'BEGIN {
+    print "parcel Road\nbegin at p0"
+    for (i = 1; i <= n; i++)
+      print "curve " (i % 2 ? "left" : "right") " radius 1000.00 arc 60.01 chord due east 60.00 to p" i
+    print "due south 50\ndue west " 60 * n "\ndue north 50"
+    for (i = 1; i <= n; i++) {
+      print "parcel Lot " i "\narea 7200 sq ft"
+      print "along Road backward from p" i " to p" i - 1
+      print "due north 120\ndue east 60\ndue south 120"
+    }
+  }'
+}
+
+road 1000 > areas
 expect_failure areas
 expect_count 1000 'but states 7,200 sq ft'
 expect_count 1000 'and 52 more'
@@ -59,8 +63,9 @@ expect_failure stated
 expect_count 1000 'change forward to backward along Road'
 
 # A real road doesn't close exactly, so some change to each of its lines narrows the gap.
-for input in ways stated; do
-  sed 's/due west 60000/&.01/; /^parcel Lot 101$/,$d' $input > gap
-  expect_failure gap
-  expect_count 100 'change forward to backward along Road'
-done
+road 200 | sed 's/due west 12000/&.01/; s/backward/forward/' > gap
+expect_failure gap
+expect_count 200 'no correction'
+sed '/^area/d' gap > gap_and_ways
+expect_failure gap_and_ways
+expect_count 200 'change forward to backward along Road'
