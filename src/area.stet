@@ -1,5 +1,6 @@
 // Compares the area inside an outline with the one that its deed states.
 import decimal
+import ./course { Offset }
 import ./outline { Leg }
 
 // A figure counts as rounded to at least `least_places`, so that 1 acre doesn't match 1.4.
@@ -26,17 +27,31 @@ pub fn added_by(leg: Leg) -> F64 {
   if leg.curve is some(curve) { curve.added_area(leg.course.distance) } else { 0.0 }
 }
 
-// In square feet, and negative if the outline goes around clockwise. The last leg is taken to end
-// exactly at the beginning. But what a curve adds goes by its typed chord even there, so that it's
-// the same for the parcels on both sides.
-pub fn signed(legs: [Leg]) -> F64 {
-  points = outline.positions(legs).map(position => position.point())
+// The signed area inside an outline's corners, and what each leg adds to that.
+pub data Parts { polygon: F64, added: List<F64> }
+
+// The last leg is taken to end exactly at the beginning.
+fn polygon_area(positions: [Offset]) -> F64 {
+  points = positions.map(position => position.point())
   var doubled = 0.0
   for at in 1..points.size { doubled += points[at - 1].cross(points[at]) }
-  var total = doubled / 2.0
-  for leg in legs { total += added_by(leg) }
+  doubled / 2.0
+}
+
+// What a curve adds goes by its typed chord even in the last leg, so that it's the same for the
+// parcels on both sides.
+pub fn parts(legs: [Leg]) -> Parts {
+  Parts { polygon: polygon_area(outline.positions(legs)), added: legs.map(leg => added_by(leg)) }
+}
+
+// In square feet, and negative if the outline goes around clockwise.
+pub fn Parts.signed(self) -> F64 {
+  var total = @polygon
+  for square_feet in @added { total += square_feet }
   total
 }
+
+pub fn signed(legs: [Leg]) -> F64 { parts(legs).signed() }
 
 pub fn enclosed(legs: [Leg]) -> F64 { signed(legs).abs() }
 

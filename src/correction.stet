@@ -100,6 +100,11 @@ pub fn Reshaping.apply(self, legs: [Leg]) -> List<Leg> {
   })
 }
 
+// The way around an outline once it's made.
+pub fn Reshaping.perimeter(self, legs: [Leg]) -> i128 {
+  legs.sum(leg => i128(if leg.source == @source { @guess.curve.arc } else { leg.length() }))
+}
+
 // What it adds to the signed area of an outline, at a leg that has the curve.
 pub fn Reshaping.gain(self, leg: Leg) -> F64 {
   area.added_by(@apply([leg])[0]) - area.added_by(leg)

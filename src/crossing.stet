@@ -1,7 +1,8 @@
 // Finds where a closed outline crosses or touches itself.
 import math { pi }
 import ./arc { Arc }
-import ./course { Point }
+import ./course { Course, Point }
+import ./curve { Curve }
 import ./outline { Leg }
 
 // Lines that come this close, in feet, are touching. It's less than any distance that can be
@@ -47,19 +48,23 @@ fn Segment.meets(self, other: Segment) -> Bool {
     or other.touches(@end)
 }
 
+// A leg as it lies on the map, and its position in its outline.
+data Line { at: Size, course: Course, curve: Curve?, segment: Segment }
+
 // Two legs in a row share a corner, so they only overlap if the second runs back along the first.
 // The bearings are compared too, since a small gap at the beginning shifts the last leg's end.
-fn doubles_back(legs: [Leg], segments: [Segment], first: Size, second: Size) -> Bool {
-  legs[first].course.bearing.reversed().azimuth() == legs[second].course.bearing.azimuth()
-    or segments[first].touches(segments[second].end)
-    or segments[second].touches(segments[first].start)
+fn doubles_back(first: Line, second: Line) -> Bool {
+  first.course.bearing.reversed().azimuth() == second.course.bearing.azimuth()
+    or first.segment.touches(second.segment.end)
+    or second.segment.touches(first.segment.start)
 }
 
-// The line that a leg takes between these ends.
-fn Segment.arc(self, leg: Leg) -> Arc {
-  curve = leg.curve else return Arc(@start, @end, 0.0)
-  angle = curve.angle_on_ground(leg.course.distance, (@end - @start).length())
-  Arc(@start, @end, if curve.turn == :left { angle } else { -angle })
+// The way that it takes between its ends.
+fn Line.arc(self) -> Arc {
+  Segment { start, end } = @segment
+  curve = @curve else return Arc(start, end, 0.0)
+  angle = curve.angle_on_ground(@course.distance, (end - start).length())
+  Arc(start, end, if curve.turn == :left { angle } else { -angle })
 }
 
 // If two arcs meet, this is true of one of them at least.
@@ -81,13 +86,13 @@ fn returns_to(one: Arc, other: Arc) -> Bool {
   false
 }
 
-fn typed_arc(leg: Leg) -> Arc {
-  Segment { start: Point.zero(), end: leg.course.offset().point() }.arc(leg)
+fn typed_arc(line: Line) -> Arc {
+  Line { ..line, segment: Segment { start: Point.zero(), end: line.course.offset().point() } }.arc()
 }
 
 // Whether a curve runs back along the one before it. This goes by the typed figures, since a small
 // gap at the beginning shifts the last leg's end.
-fn runs_back(first: Leg, second: Leg) -> Bool {
+fn runs_back(first: Line, second: Line) -> Bool {
   (some(there), some(back)) = (first.curve, second.curve) else return false
   if there.radius != back.radius or there.turn == back.turn { return false }
   (behind, onward) = (typed_arc(first).reversed().heading(), typed_arc(second).heading())
@@ -97,68 +102,102 @@ fn runs_back(first: Leg, second: Leg) -> Bool {
   behind.dot(onward) > 0.0 and (behind.cross(onward).abs() - one_second) * reach <= sliver
 }
 
-// The same as `conflict`, where either leg is a curve.
-fn curves_conflict(legs: [Leg], segments: [Segment], pair: Crossing) -> Bool {
-  (first, second) = if pair.earlier == 0 and pair.later == legs.size - 1 {
-    (pair.later, pair.earlier)
-  } else {
-    (pair.earlier, pair.later)
-  }
-
-  (one, other) = (segments[first].arc(legs[first]), segments[second].arc(legs[second]))
-  if (first + 1) % legs.size != second { return reaches(one, other) or reaches(other, one) }
-  if runs_back(legs[first], legs[second]) { return true }
+// The same as `conflict`, where either line is a curve.
+fn curves_conflict(first: Line, second: Line, are_in_a_row: Bool, count: Int) -> Bool {
+  (one, other) = (first.arc(), second.arc())
+  if not are_in_a_row { return reaches(one, other) or reaches(other, one) }
+  if runs_back(first, second) { return true }
 
   // Two arcs with the same two ends are farthest apart at their middles.
-  if legs.size == 2 { return other.distance_to(one.middle) < touching }
+  if count == 2 { return other.distance_to(one.middle) < touching }
   returns_to(one.reversed(), other) or returns_to(other, one.reversed())
 }
 
-fn conflict(legs: [Leg], segments: [Segment], pair: Crossing) -> Bool {
-  if legs[pair.earlier].curve is not none or legs[pair.later].curve is not none {
-    curves_conflict(legs, segments, pair)
-  } else if pair.later == pair.earlier + 1 {
-    doubles_back(legs, segments, pair.earlier, pair.later)
-  } else if pair.earlier == 0 and pair.later == legs.size - 1 {
-    doubles_back(legs, segments, pair.later, pair.earlier)
+// Whether two of an outline's `count` lines meet where they shouldn't.
+fn conflict(earlier: Line, later: Line, count: Int) -> Bool {
+  wraps = earlier.at == 0 and later.at == count - 1
+  is_next = later.at == earlier.at + 1
+  if earlier.curve is not none or later.curve is not none {
+    (first, second) = if wraps { (later, earlier) } else { (earlier, later) }
+    curves_conflict(first, second, wraps or is_next, count)
+  } else if is_next {
+    doubles_back(earlier, later)
+  } else if wraps {
+    doubles_back(later, earlier)
   } else {
-    segments[pair.earlier].meets(segments[pair.later])
+    earlier.segment.meets(later.segment)
   }
 }
 
-// A rectangle around a leg, with room for touching.
-data Bounds { leg: Size, west: F64, east: F64, south: F64, north: F64 }
+// A rectangle around a line, with room for touching.
+data Bounds { line: Size, west: F64, east: F64, south: F64, north: F64 }
 
-fn Segment.bounds(self, leg: Leg, at: Size) -> Bounds {
-  var low = @start.min(@end), high = @start.max(@end)
-  if leg.curve is not none {
-    for point in @arc(leg).extremes() {
+fn Line.bounds(self) -> Bounds {
+  Segment { start, end } = @segment
+  var low = start.min(end), high = start.max(end)
+  if @curve is not none {
+    for point in @arc().extremes() {
       low = low.min(point)
       high = high.max(point)
     }
   }
 
-  Bounds { leg: at, west: low.x, east: high.x + touching, south: low.y, north: high.y + touching }
+  Bounds { line: @at, west: low.x, east: high.x + touching, south: low.y, north: high.y + touching }
 }
 
-// Returns two legs that meet where they shouldn't, if any do. The last leg is taken to end exactly
-// at the beginning, so that overshooting it within the tolerance isn't a crossing.
-pub fn find(legs: [Leg]) -> Crossing? {
+fn Bounds.overlap(self, other: Bounds) -> Bool {
+  not (other.west > @east or @west > other.east or other.south > @north or @south > other.north)
+}
+
+// An outline's lines, and the rectangle around each.
+pub type Layout { lines: List<Line>, bounds: List<Bounds> }
+
+// The last leg is taken to end exactly at the beginning, so that overshooting it within the
+// tolerance isn't a crossing.
+pub fn Layout.of(legs: [Leg]) -> Layout {
   points = outline.positions(legs).map(position => position.point())
-  segments = List.filled_by(points.size, at => Segment {
-    start: points[at],
-    end: points[(at + 1) % points.size],
+  lines = List.filled_by(points.size, at => Line {
+    at,
+    course: legs[at].course,
+    curve: legs[at].curve,
+    segment: Segment { start: points[at], end: points[(at + 1) % points.size] },
   })
 
+  Layout { bounds: lines.map(line => line.bounds()), lines }
+}
+
+// Gives one line another curve between the same ends.
+pub fn Layout.bend(edit self, at: Size, curve: Curve?) {
+  @lines[at].curve = curve
+  @bounds[at] = @lines[at].bounds()
+}
+
+// Whether two lines meet where they shouldn't.
+fn Layout.meet(self, earlier: Size, later: Size) -> Bool {
+  @bounds[earlier].overlap(@bounds[later]) and conflict(@lines[earlier], @lines[later], @lines.size)
+}
+
+// Whether one line meets any other where it shouldn't.
+pub fn Layout.crosses_at(self, at: Size) -> Bool {
+  for other in 0..@lines.size {
+    if other != at and @meet(min(at, other), max(at, other)) { return true }
+  }
+
+  false
+}
+
+// Returns two legs that meet where they shouldn't, if any do.
+pub fn find(legs: [Leg]) -> Crossing? {
+  layout = Layout.of(legs)
+
   // Sweep from west to east, and compare only the legs whose rectangles overlap.
-  var sweep = List.filled_by(segments.size, at => segments[at].bounds(legs[at], at))
-  sweep.sort_by(bounds => bounds.west)
+  sweep = layout.bounds.sorted_by(bounds => bounds.west)
   for at, one in sweep {
     for other in sweep[at + 1..] {
       if other.west > one.east { break }
-      if other.south > one.north or one.south > other.north { continue }
-      pair = Crossing { earlier: min(one.leg, other.leg), later: max(one.leg, other.leg) }
-      if conflict(legs, segments, pair) { return pair }
+      if not one.overlap(other) { continue }
+      (earlier, later) = (min(one.line, other.line), max(one.line, other.line))
+      if layout.meet(earlier, later) { return Crossing { earlier, later } }
     }
   }
 

@@ -1,19 +1,38 @@
 // Keeps what the search for corrections learns about a line or a neighbor. Many failing lots may
 // share those, as they do along a road.
 import ./correction { Reshaping, Retyping }
-import ./course { Course }
+import ./course { Course, Offset }
 import ./deed { Place }
+import ./drawing { Drawing }
 import ./outline { Leg }
 import ./overlap
 import ./survey { Survey }
 
+// What it takes to judge a new shape for one of a parcel's curves. Only one that passes is drawn.
+pub data Profile { gap: Offset, closes: Bool, drawing: Drawing? }
+
+fn profile_of(survey: Survey, index: Size) -> Profile {
+  legs = survey.tracings[index].legs
+  Profile {
+    gap: outline.gap(legs),
+    closes: outline.closes(legs, survey.limits.closure()),
+    drawing: if survey.faults(index).is_empty() { Drawing.of(legs) } else { none },
+  }
+}
+
 pub type Memo {
   pub readonly survey: read Survey,
+  pub readonly profiles: Map<Size, Profile> = Map(),
   most_gains: Map<Place, F64> = Map(),
   upsets: Map<(Size, Place, Course), Bool> = Map(),
 }
 
 pub fn Memo.new(survey: Survey) -> Memo { Memo { survey } }
+
+// Makes sure that a parcel has its profile.
+pub fn Memo.study(edit self, index: Size) {
+  if not @profiles.has(index) { @profiles[index] = profile_of(@survey, index) }
+}
 
 // The changes to a leg's curve that fit, and that add or take at least this many square feet.
 pub fn Memo.reshapings(edit self, leg: Leg, least_gain: F64) -> List<Reshaping> {

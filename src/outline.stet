@@ -1,6 +1,6 @@
 // An outline is a list of legs, which are straight lines or curves that are walked one after
 // another.
-import ./course { Course, Offset, Style }
+import ./course { Course, Distance, Offset, Style }
 import ./curve { Curve }
 import ./deed { Place }
 
@@ -50,10 +50,11 @@ spec fn is_shorter(north: Int, east: Int, limit: Int) -> Bool {
   north * north + east * east < limit * limit
 }
 
-// In thousandths of a foot, along the arc of each curve.
-pub fn perimeter(legs: [Leg]) -> i128 {
-  legs.sum(leg => i128(leg.curve?.arc else leg.course.distance))
-}
+// Along the arc, for a curve.
+pub fn Leg.length(self) -> Distance { @curve?.arc else @course.distance }
+
+// In thousandths of a foot.
+pub fn perimeter(legs: [Leg]) -> i128 { legs.sum(leg => i128(leg.length())) }
 
 // The "1 in" figure, which is how surveyors judge a closure. The report prints this, and a ratio is
 // compared with it. Returns none for an outline that closes exactly.

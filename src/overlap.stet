@@ -12,10 +12,12 @@ import ./resolve { Followed }
 
 pub type Winding = clockwise | counterclockwise
 
-// Which way an outline goes around. This means nothing unless it has an inside.
-fn way_around(legs: [Leg]) -> Winding {
-  if area.signed(legs) < 0.0 { :clockwise } else { :counterclockwise }
+pub fn Winding.of(signed_area: F64) -> Winding {
+  if signed_area < 0.0 { :clockwise } else { :counterclockwise }
 }
+
+// Which way an outline goes around. This means nothing unless it has an inside.
+fn way_around(legs: [Leg]) -> Winding { Winding.of(area.signed(legs)) }
 
 // Returns none for an outline that has no inside to overlap.
 pub fn winding(legs: [Leg], closure: Closure, tolerance: Tolerance) -> Winding? {

@@ -198,7 +198,7 @@ fn Report.add_parcel(edit self, survey: Survey, edit memo: Memo, index: Size, to
   if not tracing.problems.is_empty() {
     @add_misfits(parcel.name, survey.known_misfits(index))
     for problem in tracing.problems { @add_finding(problem.place, parcel.name, problem.message) }
-    @add_suggestions(survey, index, suggest.suggestions_to_resolve(survey, index), top)
+    @add_suggestions(survey, index, suggest.suggestions_to_resolve(edit memo, index), top)
     return false
   }
 

@@ -2,9 +2,9 @@
 import ./area
 import ./corners { Plans }
 import ./correction { Correction, Rerouting, Reshaping, Retyping }
-import ./memo { Memo }
+import ./memo { Memo, Profile }
 import ./outline { Closure, Leg }
-import ./overlap { Borders }
+import ./overlap { Borders, Winding }
 import ./resolve { Tracing }
 import ./survey { Fault, Survey, has_sound_shape, is_sound, winding_of }
 
@@ -110,12 +110,44 @@ fn effect_on_neighbors(survey: Survey, index: Size, change: Retyping) -> Effect?
   effect
 }
 
-// Returns none if a curve's new shape would spoil a parcel that passes with it as it's typed, or
-// open one that closes. With a ratio, a shorter arc can do that.
-fn effect_of_reshaping(survey: Survey, index: Size, change: Reshaping) -> Effect? {
-  claim if result is not none { spoils_no_other(survey, index, change) }
-  claim if result is not none { opens_no_other(survey, index, :reshape(change)) }
+// Notes what a curve's new shape would do to a neighbor, which may be a whole road. Returns false
+// if it would spoil one that passes, or open one that closes. With a ratio, a shorter arc can do
+// that.
+fn Effect.add_reshaped(
+  edit self,
+  survey: Survey,
+  other: Size,
+  profile: Profile,
+  change: Reshaping,
+) -> Bool {
+  (legs, closure) = (survey.tracings[other].legs, survey.limits.closure())
+  if closure is :ratio(_) {
+    closes_after = closure.allows(profile.gap, change.perimeter(legs))
+    if profile.closes and not closes_after { return false }
+    if closes_after and not profile.closes { @also_closes.push(other) }
+  }
 
+  if profile.drawing is some(drawing) {
+    signed = drawing.area_with(legs, change) else return false
+    if survey.parcels[other].area is some(stated)
+        and not stated.figure.matches(signed.abs(), survey.limits.area_margin_percent) {
+      return false
+    }
+
+    if @borders.windings.has(other) { @borders.windings[other] = Winding.of(signed) }
+  } else if @borders.windings.has(other) {
+    @borders.windings[other] = overlap.winding(change.apply(legs), closure, survey.limits.tolerance)
+  }
+
+  true
+}
+
+// Returns none if a curve's new shape would spoil or open another parcel.
+fn effect_of_reshaping(edit memo: Memo, index: Size, change: Reshaping) -> Effect? {
+  claim if result is not none { spoils_no_other(memo.survey, index, change) }
+  claim if result is not none { opens_no_other(memo.survey, index, :reshape(change)) }
+
+  survey = memo.survey
   var effect = Effect { borders: survey.borders(index) }
   users = survey.users.of_call(change.source)
   for at, other in users {
@@ -127,9 +159,8 @@ fn effect_of_reshaping(survey: Survey, index: Size, change: Reshaping) -> Effect
     }
 
     if other == index { continue }
-    reshaped = change.apply(survey.tracings[other].legs)
-    if survey.is_spoiled_by(other, reshaped) { return none }
-    if not effect.add_neighbor(survey, other, reshaped) { return none }
+    memo.study(other)
+    if not effect.add_reshaped(survey, other, memo.profiles[other], change) { return none }
   }
 
   prove every other, tracing in survey.tracings {
@@ -189,7 +220,7 @@ fn may_be_settled(survey: Survey, index: Size, change: Correction, fault: Fault)
 
 // Walks the whole corrected outline, so nothing is suggested on the search's word alone.
 fn judge(
-  survey: Survey,
+  edit memo: Memo,
   index: Size,
   typed: [Leg],
   change: Correction,
@@ -197,11 +228,13 @@ fn judge(
 ) -> Suggestion? {
   require has_to_mend_all
     or change is not :reshape(_)
-    or (survey.limits.ratio is not none and not outline.closes(typed, survey.limits.closure()))
+    or (memo.survey.limits.ratio is not none
+      and not outline.closes(typed, memo.survey.limits.closure()))
   claim if result is some(found) {
-    found.correction == change and is_safe(survey, index, typed, change)
+    found.correction == change and is_safe(memo.survey, index, typed, change)
   }
 
+  survey = memo.survey
   legs = change.apply(typed)
   if not outline.closes(legs, survey.limits.closure()) { return none }
 
@@ -213,7 +246,7 @@ fn judge(
 
   Effect { also_closes, moves, borders } = match change {
     :retype(retyping) => try effect_on_neighbors(survey, index, retyping)
-    :reshape(reshaping) => try effect_of_reshaping(survey, index, reshaping)
+    :reshape(reshaping) => try effect_of_reshaping(edit memo, index, reshaping)
     :reroute(rerouting) => try effect_of_resolving(survey, index, rerouting, legs)
   }
 
@@ -280,19 +313,19 @@ fn likely_reshapings(edit memo: Memo, index: Size, fault: Fault) -> List<Reshapi
 
 // Those of the changes that are worth suggesting, in the same order.
 fn judge_all(
-  survey: Survey,
+  edit memo: Memo,
   index: Size,
   typed: [Leg],
   changes: [Correction],
   has_to_mend_all: Bool,
 ) -> List<Suggestion> {
-  claim every found in result { is_safe(survey, index, typed, found.correction) }
+  claim every found in result { is_safe(memo.survey, index, typed, found.correction) }
 
   var found = List<Suggestion>()
   for change in changes {
-    invariant every each in found { is_safe(survey, index, typed, each.correction) }
+    invariant every each in found { is_safe(memo.survey, index, typed, each.correction) }
 
-    if judge(survey, index, typed, change, has_to_mend_all) is some(one) { found.push(one) }
+    if judge(edit memo, index, typed, change, has_to_mend_all) is some(one) { found.push(one) }
   }
 
   found
@@ -304,20 +337,21 @@ fn judge_all(
 // if the neighbor is open, the other way may only avoid the neighbor's own mistake. Then it takes
 // the stated area to show that it's the right one. So it does if the other way only avoids a curve
 // that doesn't fit.
-fn swaps(survey: Survey, index: Size, typed: [Leg], is_only_unfit: Bool) -> List<Suggestion> {
-  claim every found in result { is_safe(survey, index, typed, found.correction) }
+fn swaps(edit memo: Memo, index: Size, typed: [Leg], is_only_unfit: Bool) -> List<Suggestion> {
+  claim every found in result { is_safe(memo.survey, index, typed, found.correction) }
 
+  survey = memo.survey
   closes = is_closed(survey.tracings[index], survey)
   has_area = survey.parcels[index].area is not none
   var found = List<Suggestion>()
   for change in correction.reroutings(survey.tracings, index, typed) {
-    invariant every each in found { is_safe(survey, index, typed, each.correction) }
+    invariant every each in found { is_safe(memo.survey, index, typed, each.correction) }
 
     needs_area =
       is_only_unfit or (not closes and not is_closed(survey.tracings[change.neighbor], survey))
     if needs_area and not has_area { continue }
     has_to_mend_all = closes or needs_area
-    if judge(survey, index, typed, :reroute(change), has_to_mend_all) is some(one) {
+    if judge(edit memo, index, typed, :reroute(change), has_to_mend_all) is some(one) {
       found.push(one)
     }
   }
@@ -389,8 +423,8 @@ pub fn suggestions(edit memo: Memo, index: Size) -> List<Suggestion> {
 
   changes = retypings.map(change => Correction.retype(change))
     + reshapings.map(change => Correction.reshape(change))
-  found = judge_all(survey, index, legs, changes, has_to_mend_all: closes)
-    + swaps(survey, index, legs, is_only_unfit: faults is [:unfit(_)])
+  found = judge_all(edit memo, index, legs, changes, has_to_mend_all: closes)
+    + swaps(edit memo, index, legs, is_only_unfit: faults is [:unfit(_)])
   best_first = ranked(found)
   prove every at in 0..best_first.size { is_safe(survey, index, legs, best_first[at].correction) }
   best_first
@@ -398,16 +432,22 @@ pub fn suggestions(edit memo: Memo, index: Size) -> List<Suggestion> {
 
 // The same for a parcel that doesn't resolve. The wrong way around a neighbor can bring it to a
 // corner twice, or leave it too few lines. The call that's refused needn't be the wrong one.
-pub fn suggestions_to_resolve(survey: Survey, index: Size) -> List<Suggestion> {
+pub fn suggestions_to_resolve(edit memo: Memo, index: Size) -> List<Suggestion> {
   claim every found in result {
-    is_safe(survey, index, correction.legs_as_typed(survey.tracings, index), found.correction)
+    is_safe(
+      memo.survey,
+      index,
+      correction.legs_as_typed(memo.survey.tracings, index),
+      found.correction,
+    )
   }
 
   claim every later in 0..result.size {
     every earlier in 0..later { not is_better(result[later], result[earlier]) }
   }
 
+  survey = memo.survey
   if not survey.tracings[index].has_every_way() { return [] }
   typed = correction.legs_as_typed(survey.tracings, index)
-  ranked(swaps(survey, index, typed, is_only_unfit: false))
+  ranked(swaps(edit memo, index, typed, is_only_unfit: false))
 }

@@ -262,7 +262,7 @@ test "no change to a curve is passed over that would have been accepted" {
           legs = checked.tracings[index].legs
           accepted = legs
             .flat_map(leg => correction.reshapings(leg, 50))
-            .filter(change => judge(checked, index, legs, :reshape(change), true) is not none)
+            .filter(change => judge(edit memo, index, legs, :reshape(change), true) is not none)
           likely = likely_reshapings(edit memo, index, fault)
           expect likely.filter(change => accepted.has(change)) == accepted
           if not accepted.is_empty() { kinds.add("{fault}".cut('(').0) }
@@ -281,7 +281,7 @@ fn mending_courses(checked: Survey, index: Size) -> List<Retyping> {
   fault = checked.faults(index).first() else return []
   legs = checked.tracings[index].legs
   accepted = correction.retypings(legs, checked.limits.closure())
-    .filter(change => judge(checked, index, legs, :retype(change), true) is not none)
+    .filter(change => judge(edit memo, index, legs, :retype(change), true) is not none)
   expect likely_retypings(edit memo, index, fault).filter(change => accepted.has(change))
     == accepted
   accepted

@@ -177,15 +177,6 @@ pub fn Survey.faults(self, index: Size) -> List<Fault> {
   @faults_with(index, @tracings[index].legs, @borders(index), Plans())
 }
 
-// Whether a parcel that passes now would cross itself or miss its stated area with these legs.
-pub fn Survey.is_spoiled_by(self, index: Size, legs: [Leg]) -> Bool {
-  claim if @tracings[index].problems.is_empty() {
-    result == (@passes(index) and not has_sound_shape(legs, @parcels[index], @limits))
-  }
-
-  @faults(index).is_empty() and shape_fault(legs, @parcels[index], @limits) is not none
-}
-
 // What would be wrong with a parcel if these were its legs and its borders, and those neighbors
 // moved.
 pub fn Survey.faults_with(
