@@ -78,6 +78,11 @@ fn oriented_curve(curve: Curve, leg: Leg) -> Curve {
   if leg.is_backward { curve.reversed() } else { curve }
 }
 
+// What it makes of a leg that has the curve.
+pub fn Reshaping.bend(self, leg: Leg) -> Leg {
+  Leg { ..leg, curve: oriented_curve(@guess.curve, leg) }
+}
+
 pub fn Reshaping.apply(self, legs: [Leg]) -> List<Leg> {
   claim result.size == legs.size
   claim if legs.all(leg => leg.source != @source) { result == legs }
@@ -91,24 +96,18 @@ pub fn Reshaping.apply(self, legs: [Leg]) -> List<Leg> {
     }
   }
 
-  legs.map(leg => {
-    if leg.source == @source {
-      Leg { ..leg, curve: oriented_curve(@guess.curve, leg) }
-    } else {
-      leg
-    }
-  })
+  legs.map(leg => if leg.source == @source { @bend(leg) } else { leg })
 }
 
 // The way around an outline once it's made.
 pub fn Reshaping.perimeter(self, legs: [Leg]) -> i128 {
+  claim result == outline.perimeter(@apply(legs))
+
   legs.sum(leg => i128(if leg.source == @source { @guess.curve.arc } else { leg.length() }))
 }
 
 // What it adds to the signed area of an outline, at a leg that has the curve.
-pub fn Reshaping.gain(self, leg: Leg) -> F64 {
-  area.added_by(@apply([leg])[0]) - area.added_by(leg)
-}
+pub fn Reshaping.gain(self, leg: Leg) -> F64 { area.added_by(@bend(leg)) - area.added_by(leg) }
 
 // Every slip in a leg's curve whose undoing leaves it fit, with the closer fit first.
 pub fn reshapings(leg: Leg, tolerance: Tolerance) -> List<Reshaping> {

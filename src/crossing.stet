@@ -20,7 +20,7 @@ const one_second = pi / 180.0 / 3600.0
 // The positions of two legs.
 pub data Crossing { earlier: Size, later: Size }
 
-data Segment { start: Point, end: Point }
+pub data Segment { start: Point, end: Point }
 
 fn Segment.touches(self, point: Point) -> Bool {
   along = @end - @start
@@ -49,7 +49,7 @@ fn Segment.meets(self, other: Segment) -> Bool {
 }
 
 // A leg as it lies on the map, and its position in its outline.
-data Line { at: Size, course: Course, curve: Curve?, segment: Segment }
+pub data Line { at: Size, course: Course, curve: Curve?, segment: Segment }
 
 // Two legs in a row share a corner, so they only overlap if the second runs back along the first.
 // The bearings are compared too, since a small gap at the beginning shifts the last leg's end.
@@ -130,9 +130,11 @@ fn conflict(earlier: Line, later: Line, count: Int) -> Bool {
 }
 
 // A rectangle around a line, with room for touching.
-data Bounds { line: Size, west: F64, east: F64, south: F64, north: F64 }
+data Bounds { line: Size, west: F64, east: F64, south: F64, north: F64 } where west <= east
 
 fn Line.bounds(self) -> Bounds {
+  claim result.line == @at
+
   Segment { start, end } = @segment
   var low = start.min(end), high = start.max(end)
   if @curve is not none {
@@ -150,7 +152,11 @@ fn Bounds.overlap(self, other: Bounds) -> Bool {
 }
 
 // An outline's lines, and the rectangle around each.
-pub type Layout { lines: List<Line>, bounds: List<Bounds> }
+pub type Layout { pub readonly lines: List<Line>, bounds: List<Bounds> }
+  claim @bounds.size == @lines.size
+  claim every at, line in @lines {
+    line.at == at and @bounds[at].line == at and identical(@bounds[at], line.bounds())
+  }
 
 // The last leg is taken to end exactly at the beginning, so that overshooting it within the
 // tolerance isn't a crossing.
@@ -168,6 +174,9 @@ pub fn Layout.of(legs: [Leg]) -> Layout {
 
 // Gives one line another curve between the same ends.
 pub fn Layout.bend(edit self, at: Size, curve: Curve?) {
+  require at < @lines.size
+  claim identical(@lines, (old @lines).with_item_at(at, Line { ..(old @lines)[at], curve }))
+
   @lines[at].curve = curve
   @bounds[at] = @lines[at].bounds()
 }
@@ -177,8 +186,19 @@ fn Layout.meet(self, earlier: Size, later: Size) -> Bool {
   @bounds[earlier].overlap(@bounds[later]) and conflict(@lines[earlier], @lines[later], @lines.size)
 }
 
+// What it means for an outline not to cross itself.
+pub spec fn Layout.is_clear(self) -> Bool {
+  every later in 0..@lines.size {
+    every earlier in 0..later { not @meet(earlier, later) }
+  }
+}
+
 // Whether one line meets any other where it shouldn't.
-pub fn Layout.crosses_at(self, at: Size) -> Bool {
+fn Layout.crosses_at(self, at: Size) -> Bool {
+  require at < @lines.size
+  claim result
+    == any other in 0..@lines.size { other != at and @meet(min(at, other), max(at, other)) }
+
   for other in 0..@lines.size {
     if other != at and @meet(min(at, other), max(at, other)) { return true }
   }
@@ -186,18 +206,71 @@ pub fn Layout.crosses_at(self, at: Size) -> Bool {
   false
 }
 
+// Whether an outline crosses itself, if it didn't before these lines were bent.
+pub fn Layout.crosses_at_any(self, bent: [Size], before: Layout) -> Bool {
+  proved require before.is_clear() and before.lines.size == @lines.size
+  proved require every at in bent { at < @lines.size }
+  proved require every at, line in @lines { bent.has(at) or identical(line, before.lines[at]) }
+  claim result != @is_clear()
+
+  for at in bent {
+    if @crosses_at(at) { return true }
+  }
+
+  false
+}
+
+// Layouts that have the same lines are the same.
+pub proof fn lines_decide(one: Layout, other: Layout) {
+  require identical(one.lines, other.lines)
+  claim identical(one, other)
+}
+
 // Returns two legs that meet where they shouldn't, if any do.
 pub fn find(legs: [Leg]) -> Crossing? {
-  layout = Layout.of(legs)
+  claim (result is none) == Layout.of(legs).is_clear()
 
-  // Sweep from west to east, and compare only the legs whose rectangles overlap.
-  sweep = layout.bounds.sorted_by(bounds => bounds.west)
+  Layout.of(legs).first_crossing()
+}
+
+// Sweeps from west to east, and compares only the lines whose rectangles overlap.
+pub fn Layout.first_crossing(self) -> Crossing? {
+  claim (result is none) == @is_clear()
+
+  sweep = @bounds.sorted_by(bounds => bounds.west)
+  prove every b in 0..sweep.size {
+    every a in 0..b { sweep[a].west <= sweep[b].west }
+  }
+
+  prove every b in 0..sweep.size {
+    every a in 0..b { sweep[a].line != sweep[b].line }
+  }
+
+  prove every each in sweep {
+    each.line < @lines.size and identical(each, @bounds[each.line])
+  }
+
+  prove every line in 0..@lines.size {
+    any a in 0..sweep.size { sweep[a].line == line }
+  }
+
   for at, one in sweep {
-    for other in sweep[at + 1..] {
+    invariant every a in 0..at {
+      every b in a + 1..sweep.size {
+        not @meet(min(sweep[a].line, sweep[b].line), max(sweep[a].line, sweep[b].line))
+      }
+    }
+
+    for next in at + 1..sweep.size {
+      invariant every b in at + 1..next {
+        not @meet(min(one.line, sweep[b].line), max(one.line, sweep[b].line))
+      }
+
+      other = sweep[next]
       if other.west > one.east { break }
       if not one.overlap(other) { continue }
       (earlier, later) = (min(one.line, other.line), max(one.line, other.line))
-      if layout.meet(earlier, later) { return Crossing { earlier, later } }
+      if @meet(earlier, later) { return Crossing { earlier, later } }
     }
   }
 

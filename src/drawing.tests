@@ -17,8 +17,7 @@ test "a new curve is judged on the drawing just as it is by walking the whole ou
     // The second has straight ends, and is only 20 ft deep.
     strip = text.replace(calls[1], "due south 20").replace(calls[3], "due north 20")
     legs = legs_of(if turn % 2 == 0 { text } else { strip })
-    expect crossing.find(legs) is none
-    drawing = Drawing.of(legs)
+    drawing = Drawing.of(legs) else panic("it doesn't cross itself as it's typed")
     for change in legs.flat_map(leg => correction.reshapings(leg, 60_000)) {
       changed = change.apply(legs)
       crosses = crossing.find(changed) is not none

@@ -24,6 +24,11 @@ pub type Ratio = Int where 100 <= it <= 1_000_000
 // How nearly an outline has to close.
 pub type Closure = feet(Tolerance) | ratio(Ratio)
 
+pub spec fn is_end_of(end: Offset, legs: [Leg]) -> Bool {
+  end.north == legs.sum(leg => leg.course.offset().north)
+    and end.east == legs.sum(leg => leg.course.offset().east)
+}
+
 // Where the legs end, measured from where they begin.
 pub fn gap(legs: [Leg]) -> Offset {
   claim result.north == legs.sum(leg => leg.course.offset().north)
@@ -99,11 +104,32 @@ pub fn closes(legs: [Leg], closure: Closure) -> Bool {
 
 // Where each leg starts, measured from where the first one does.
 pub fn positions(legs: [Leg]) -> List<Offset> {
+  claim result.size == legs.size
+  claim every at, start in result { is_end_of(start, legs[..at]) }
+
   var starts = List<Offset>(), here = Offset { north: 0, east: 0 }
-  for leg in legs {
+  for at, leg in legs {
+    invariant starts.size == at
+    invariant is_end_of(here, legs[..at])
+    invariant every done, start in starts { is_end_of(start, legs[..done]) }
+
     starts.push(here)
     here = here.plus(leg.course.offset())
   }
 
   starts
+}
+
+// Whether two outlines differ at most in their curves' shapes.
+pub spec fn have_same_courses(one: [Leg], other: [Leg]) -> Bool {
+  one.size == other.size and every at, leg in one { leg.course == other[at].course }
+}
+
+pub proof fn courses_decide_corners(one: [Leg], other: [Leg]) {
+  require have_same_courses(one, other)
+  claim if positions(one) returns ours {
+    if positions(other) returns theirs { ours == theirs }
+  }
+
+  claim every end: Offset { is_end_of(end, one) == is_end_of(end, other) }
 }

@@ -1,12 +1,12 @@
 // Finds the corrections that would close an outline, and ranks them.
 import ./area
 import ./corners { Plans }
-import ./correction { Correction, Rerouting, Reshaping, Retyping }
+import ./correction { Correction, Rerouting, Reshaping, Retyping, legs_as_typed }
 import ./memo { Memo, Profile }
 import ./outline { Closure, Leg }
 import ./overlap { Borders, Winding }
 import ./resolve { Tracing }
-import ./survey { Fault, Survey, has_sound_shape, is_sound, winding_of }
+import ./survey { Fault, Survey, is_sound, shape_fault, winding_of }
 
 pub data Suggestion {
   correction: Correction,
@@ -21,17 +21,19 @@ pub data Suggestion {
 spec fn is_safe(survey: Survey, index: Size, legs: [Leg], change: Correction) -> Bool {
   opaque
 
-  outline.ends_within(change.apply(legs), survey.limits.closure()) and match change {
-    :retype(_) => opens_no_other(survey, index, change)
-    :reshape(reshaping) => {
-      opens_no_other(survey, index, change)
-        and spoils_no_other(survey, index, reshaping)
-        and if survey.limits.ratio is none or outline.ends_within(legs, survey.limits.closure()) {
-          is_sound(change.apply(legs), survey.parcels[index], survey.limits)
-        }
+  index < survey.parcels.size
+    and outline.ends_within(change.apply(legs), survey.limits.closure())
+    and match change {
+      :retype(_) => opens_no_other(survey, index, change)
+      :reshape(reshaping) => {
+        opens_no_other(survey, index, change)
+          and spoils_no_other(survey, index, reshaping)
+          and if survey.limits.ratio is none or outline.ends_within(legs, survey.limits.closure()) {
+            is_sound(change.apply(legs), survey.parcels[index], survey.limits)
+          }
+      }
+      :reroute(_) => true
     }
-    :reroute(_) => true
-  }
 }
 
 spec fn opens_no_other(survey: Survey, index: Size, change: Correction) -> Bool {
@@ -43,7 +45,9 @@ spec fn opens_no_other(survey: Survey, index: Size, change: Correction) -> Bool 
 }
 
 spec fn stays_closed(legs: [Leg], change: Correction, closure: Closure) -> Bool {
-  if outline.ends_within(legs, closure) { outline.ends_within(change.apply(legs), closure) }
+  if outline.ends_within(legs, closure) {
+    if outline.closes(change.apply(legs), closure) returns still_closes { still_closes }
+  }
 }
 
 spec fn spoils_no_other(survey: Survey, index: Size, change: Reshaping) -> Bool {
@@ -54,7 +58,19 @@ spec fn spoils_no_other(survey: Survey, index: Size, change: Reshaping) -> Bool 
 
 spec fn keeps_its_shape(survey: Survey, index: Int, change: Reshaping) -> Bool {
   if survey.passes(index) {
-    has_sound_shape(change.apply(survey.tracings[index].legs), survey.parcels[index], survey.limits)
+    reshaped = change.apply(survey.tracings[index].legs)
+    shape_fault(reshaped, survey.parcels[index], survey.limits) is none
+  }
+}
+
+// Whether new legs would open a parcel that closes, or spoil one that passes.
+spec fn does_harm(survey: Survey, index: Int, changed: [Leg]) -> Bool {
+  closure = survey.limits.closure()
+  if outline.closes(changed, closure) returns still_closes {
+    if shape_fault(changed, survey.parcels[index], survey.limits) returns fault {
+      (outline.ends_within(survey.tracings[index].legs, closure) and not still_closes)
+        or (survey.passes(index) and fault is not none)
+    }
   }
 }
 
@@ -120,7 +136,18 @@ fn Effect.add_reshaped(
   profile: Profile,
   change: Reshaping,
 ) -> Bool {
+  proved require profile.is_of(survey, other)
+  claim if result { keeps_its_shape(survey, other, change) }
+  claim if result {
+    stays_closed(survey.tracings[other].legs, :reshape(change), survey.limits.closure())
+  }
+
+  claim if not result and survey.tracings[other].problems.is_empty() {
+    does_harm(survey, other, change.apply(survey.tracings[other].legs))
+  }
+
   (legs, closure) = (survey.tracings[other].legs, survey.limits.closure())
+  proof outline.courses_decide_corners(legs, change.apply(legs))
   if closure is :ratio(_) {
     closes_after = closure.allows(profile.gap, change.perimeter(legs))
     if profile.closes and not closes_after { return false }
@@ -311,52 +338,23 @@ fn likely_reshapings(edit memo: Memo, index: Size, fault: Fault) -> List<Reshapi
   })
 }
 
-// Those of the changes that are worth suggesting, in the same order.
-fn judge_all(
-  edit memo: Memo,
-  index: Size,
-  typed: [Leg],
-  changes: [Correction],
-  has_to_mend_all: Bool,
-) -> List<Suggestion> {
-  claim every found in result { is_safe(memo.survey, index, typed, found.correction) }
+// A change to be judged.
+data Trial { change: Correction, has_to_mend_all: Bool }
 
-  var found = List<Suggestion>()
-  for change in changes {
-    invariant every each in found { is_safe(memo.survey, index, typed, each.correction) }
-
-    if judge(edit memo, index, typed, change, has_to_mend_all) is some(one) { found.push(one) }
-  }
-
-  found
-}
-
-// The swaps of forward and backward that are worth suggesting.
+// The swaps of forward and backward to try.
 //
 // The two ways around a neighbor differ only by its gap. So the wrong one usually still closes, and
 // if the neighbor is open, the other way may only avoid the neighbor's own mistake. Then it takes
 // the stated area to show that it's the right one. So it does if the other way only avoids a curve
 // that doesn't fit.
-fn swaps(edit memo: Memo, index: Size, typed: [Leg], is_only_unfit: Bool) -> List<Suggestion> {
-  claim every found in result { is_safe(memo.survey, index, typed, found.correction) }
-
-  survey = memo.survey
+fn swaps(survey: Survey, index: Size, typed: [Leg], is_only_unfit: Bool) -> List<Trial> {
   closes = is_closed(survey.tracings[index], survey)
-  has_area = survey.parcels[index].area is not none
-  var found = List<Suggestion>()
-  for change in correction.reroutings(survey.tracings, index, typed) {
-    invariant every each in found { is_safe(memo.survey, index, typed, each.correction) }
-
+  correction.reroutings(survey.tracings, index, typed).filter_map(change => {
     needs_area =
       is_only_unfit or (not closes and not is_closed(survey.tracings[change.neighbor], survey))
-    if needs_area and not has_area { continue }
-    has_to_mend_all = closes or needs_area
-    if judge(edit memo, index, typed, :reroute(change), has_to_mend_all) is some(one) {
-      found.push(one)
-    }
-  }
-
-  found
+    if needs_area and survey.parcels[index].area is none { return none }
+    Trial { change: :reroute(change), has_to_mend_all: closes or needs_area }
+  })
 }
 
 // Evidence from the shape, the area and the neighbors counts for more than the kind of slip.
@@ -382,17 +380,41 @@ spec fn leaves_a_crossing(suggestion: Suggestion) -> Bool {
   any fault in suggestion.faults { fault is :crosses(_) }
 }
 
+spec fn is_best_first(found: [Suggestion]) -> Bool {
+  every later in 0..found.size {
+    every earlier in 0..later { not is_better(found[later], found[earlier]) }
+  }
+}
+
 // The same suggestions, best first.
 fn ranked(found: [Suggestion]) -> List<Suggestion> {
   claim every one in result {
     any each in found { identical(each, one) }
   }
 
-  claim every later in 0..result.size {
-    every earlier in 0..later { not is_better(result[later], result[earlier]) }
-  }
+  claim is_best_first(result)
 
   found.sorted_by(each => each.rank())
+}
+
+// Those of the changes that are worth suggesting, best first.
+fn judge_all(edit memo: Memo, index: Size, typed: [Leg], trials: [Trial]) -> List<Suggestion> {
+  claim every found in result { is_safe(memo.survey, index, typed, found.correction) }
+  claim is_best_first(result)
+
+  var found = List<Suggestion>()
+  for Trial { change, has_to_mend_all } in trials {
+    invariant every each in found { is_safe(memo.survey, index, typed, each.correction) }
+
+    if judge(edit memo, index, typed, change, has_to_mend_all) is some(one) { found.push(one) }
+  }
+
+  best_first = ranked(found)
+  prove every at in 0..best_first.size {
+    is_safe(memo.survey, index, typed, best_first[at].correction)
+  }
+
+  best_first
 }
 
 // The corrections for a parcel that has faults, best first. Ties are in the outline's order.
@@ -401,11 +423,8 @@ pub fn suggestions(edit memo: Memo, index: Size) -> List<Suggestion> {
     is_safe(memo.survey, index, memo.survey.tracings[index].legs, found.correction)
   }
 
-  claim every later in 0..result.size {
-    every earlier in 0..later { not is_better(result[later], result[earlier]) }
-  }
+  claim is_best_first(result)
 
-  // If it closes already, a change explains nothing unless it mends the rest.
   survey = memo.survey
   legs = survey.tracings[index].legs
   closure = survey.limits.closure()
@@ -415,39 +434,28 @@ pub fn suggestions(edit memo: Memo, index: Size) -> List<Suggestion> {
   (retypings, reshapings) = if closes {
     (likely_retypings(edit memo, index, fault), likely_reshapings(edit memo, index, fault))
   } else {
-    (
-      correction.retypings(legs, closure),
-      correction.closing_arcs(legs, closure, survey.limits.tolerance),
-    )
+    arcs = correction.closing_arcs(legs, closure, survey.limits.tolerance)
+    (correction.retypings(legs, closure), arcs)
   }
 
-  changes = retypings.map(change => Correction.retype(change))
-    + reshapings.map(change => Correction.reshape(change))
-  found = judge_all(edit memo, index, legs, changes, has_to_mend_all: closes)
-    + swaps(edit memo, index, legs, is_only_unfit: faults is [:unfit(_)])
-  best_first = ranked(found)
-  prove every at in 0..best_first.size { is_safe(survey, index, legs, best_first[at].correction) }
-  best_first
+  // If it closes already, a change explains nothing unless it mends the rest.
+  trials = retypings.map(each => Trial { change: :retype(each), has_to_mend_all: closes })
+    + reshapings.map(each => Trial { change: :reshape(each), has_to_mend_all: closes })
+    + swaps(survey, index, legs, is_only_unfit: faults is [:unfit(_)])
+  judge_all(edit memo, index, legs, trials)
 }
 
 // The same for a parcel that doesn't resolve. The wrong way around a neighbor can bring it to a
 // corner twice, or leave it too few lines. The call that's refused needn't be the wrong one.
 pub fn suggestions_to_resolve(edit memo: Memo, index: Size) -> List<Suggestion> {
   claim every found in result {
-    is_safe(
-      memo.survey,
-      index,
-      correction.legs_as_typed(memo.survey.tracings, index),
-      found.correction,
-    )
+    is_safe(memo.survey, index, legs_as_typed(memo.survey.tracings, index), found.correction)
   }
 
-  claim every later in 0..result.size {
-    every earlier in 0..later { not is_better(result[later], result[earlier]) }
-  }
+  claim is_best_first(result)
 
   survey = memo.survey
   if not survey.tracings[index].has_every_way() { return [] }
-  typed = correction.legs_as_typed(survey.tracings, index)
-  ranked(swaps(edit memo, index, typed, is_only_unfit: false))
+  typed = legs_as_typed(survey.tracings, index)
+  judge_all(edit memo, index, typed, swaps(survey, index, typed, is_only_unfit: false))
 }

@@ -127,7 +127,7 @@ pub spec fn Survey.failure_count(self) -> Int {
 
 // The first thing that's wrong with the shape of an outline that closes, and whose curves fit. One
 // that crosses itself has no area.
-fn shape_fault(legs: [Leg], parcel: Parcel, limits: Limits) -> Fault? {
+pub fn shape_fault(legs: [Leg], parcel: Parcel, limits: Limits) -> Fault? {
   claim (result is none) == has_sound_shape(legs, parcel, limits)
 
   if crossing.find(legs) is some(found) { return :crosses(found) }
