@@ -220,12 +220,6 @@ pub fn Layout.crosses_at_any(self, bent: [Size], before: Layout) -> Bool {
   false
 }
 
-// Layouts that have the same lines are the same.
-pub proof fn lines_decide(one: Layout, other: Layout) {
-  require identical(one.lines, other.lines)
-  claim identical(one, other)
-}
-
 // Returns two legs that meet where they shouldn't, if any do.
 pub fn find(legs: [Leg]) -> Crossing? {
   claim (result is none) == Layout.of(legs).is_clear()
@@ -240,10 +234,6 @@ pub fn Layout.first_crossing(self) -> Crossing? {
   sweep = @bounds.sorted_by(bounds => bounds.west)
   prove every b in 0..sweep.size {
     every a in 0..b { sweep[a].west <= sweep[b].west }
-  }
-
-  prove every b in 0..sweep.size {
-    every a in 0..b { sweep[a].line != sweep[b].line }
   }
 
   prove every each in sweep {

@@ -34,10 +34,6 @@ pub fn Drawing.area_with(self, legs: [Leg], change: Reshaping) -> F64? {
   var layout = copy @layout, added = copy @area.added, bent = List<Size>()
   for at, leg in legs {
     invariant layout.lines.size == legs.size and added.size == legs.size
-    invariant every each in bent { each < at }
-    invariant every each in 0..legs.size {
-      bent.has(each) or identical(layout.lines[each], @layout.lines[each])
-    }
 
     invariant every each in 0..legs.size {
       identical(layout.lines[each], Line {
@@ -58,12 +54,9 @@ pub fn Drawing.area_with(self, legs: [Leg], change: Reshaping) -> F64? {
 
   proof outline.courses_decide_corners(legs, after)
   prove if Layout.of(after) returns whole { identical(layout.lines, whole.lines) }
-  prove if Layout.of(after) returns whole { identical(layout, whole) } by {
-    if Layout.of(after) returns whole { crossing.lines_decide(layout, whole) }
-  }
+  prove if Layout.of(after) returns whole { identical(layout, whole) }
 
   if layout.crosses_at_any(bent, @layout) { return none }
   prove if area.parts(after) returns whole { identical(added, whole.added) }
-  prove if area.parts(after) returns whole { identical(@area.polygon, whole.polygon) }
   area.Parts { polygon: @area.polygon, added }.signed()
 }

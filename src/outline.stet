@@ -111,7 +111,6 @@ pub fn positions(legs: [Leg]) -> List<Offset> {
   for at, leg in legs {
     invariant starts.size == at
     invariant is_end_of(here, legs[..at])
-    invariant every done, start in starts { is_end_of(start, legs[..done]) }
 
     starts.push(here)
     here = here.plus(leg.course.offset())

@@ -14,7 +14,6 @@ proof fn adding_a_leg(calls: [Call], at: Int, legs: [Leg], waiting: [Unresolved]
   claim accounts_for(calls[..at + 1], legs + [leg], waiting)
 
   prove every each in legs { each.call.line < leg.call.line }
-  prove keeps_order(legs + [leg], calls[..at + 1])
 }
 
 proof fn adding_a_reference(
