@@ -190,9 +190,12 @@ Only tested, on generated input:
   characters change no verdict and no correction.
 - Crossings and areas agree with exact arithmetic and with walks on a grid, and shared corners agree
   with trying every pair. Overlaps agree with testing whose land is beside the followed line.
-- With curves, crossings and areas agree with a walk along each arc in small steps.
+- With curves, crossings and areas agree with a walk along each arc in small steps. A curve that's
+  nearly a circle has the size of its radius.
 - The true call is among the corrections, for each kind of slip that's listed above, and is ranked
   no lower than that kind. NOTES.md says when a change between forward and backward is withheld.
+- A swap of forward and backward that the rules allow is among the corrections, also where the wrong
+  way comes to a corner a second time or leaves too few lines.
 - A wrong digit in a curve, or a wrong side, is among the corrections unless a rule withholds it.
 - With a ratio, closing and corrections agree with a plain model, and a slip that opens an outline
   is among the corrections, also if it's in an arc.
@@ -200,9 +203,14 @@ Only tested, on generated input:
   says "but disagrees with" just if it leaves a disagreement with a neighbor that closed already.
 - A parcel never disagrees with a neighbor about a line that it follows from it.
 
-20,000 ordinary lots take under a second, with or without curves. Four things are much slower:
+20,000 ordinary lots take under a second, with or without curves. 1,000 lots that all fail along a
+road of 1,000 curves take 3 to 5 seconds, and twice as many take four times as long. Five things are
+much slower:
 - Ranking corrections for one very long outline takes up to about 2 seconds for 500 calls. For 2,000
   it takes up to 25 seconds, or 90 if the outline is a strip that runs north and south.
+- A lot that goes the wrong way around a long road has all of the road's calls, and unless it closes
+  exactly, their slips are listed again for each lot. 200 such lots on a road of 200 curves take 2
+  seconds, and 1,000 on a road of 1,000 take 45.
 - A ratio allows a very long outline a gap of several feet. If it fails with a gap of about that
   size, thousands of changes close it, and each is checked, as with a tolerance that wide. That
   takes 40 seconds for 4,000 calls, and nearly 2 minutes for 2,000 curves.
