@@ -206,7 +206,7 @@ test "so it does as the last line, when a gap makes its ends nearer or farther a
   expect (crossing.find(legs_of((calls[1..] + [curve]).join(";"))) is not none) == (room < 0.0)
 }
 
-// Rule 12. West's first line is the one that East follows.
+// Rule 3. West's first line is the one that East follows.
 fn areas_beside(line: Str) -> (F64, F64) {
   text = """
     parcel West

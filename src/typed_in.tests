@@ -362,7 +362,7 @@ fn with_slip(edit rng: random.Rng, curve: Str) -> Text {
   words.join(" ")
 }
 
-// Rule 11, from the words of a call.
+// Rule 1, for curves, from the words of a call.
 fn is_far_from_fitting(call: Str) -> Bool {
   ["curve", _, _, radius, _, arc, _, _, _, _, chord, ..] = call.words().list() else return false
   [r, a, c] = [radius, arc, chord].filter_map(word => word.to_float()) else panic("not numbers")
