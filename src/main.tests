@@ -1167,3 +1167,243 @@ test "a curve that's nearly a circle has the area of its radius" with scenarios 
     """
   expect_result(deeds, CommandResult { stdout })
 }
+
+test "--top limits the corrections that are shown, and counts the rest" with scenarios {
+  lots = """
+    parcel Lot 2
+      along Lot 1 backward from curb to oak
+      S 80°00'00" E 45.00
+      S 10°00'00" W 150.00
+      N 80°00'00" W 45.00
+    """
+  tract = """
+    parcel Lot 1
+      area 9,000 sq ft
+      N 10°00'00" E 150.00
+      S 80°00'00" E 60.00 to oak
+      S 10°00'00" W 105.00 to curb
+      N 80°00'00" W 60.00
+    """
+  stdout = """
+    lots.txt:1: Lot 2: doesn't close: ends 45.00 ft S 10°00'00" W of its beginning (1 in 8)
+      1. tract.txt:5: swapped digits
+         change S 10°00'00" W 105.00 to S 10°00'00" W 150.00
+         closes exactly, also closes Lot 1
+      and 1 more, which a larger --top will show
+    tract.txt:1: Lot 1: doesn't close: ends 45.00 ft N 10°00'00" E of its beginning (1 in 8)
+      1. tract.txt:5: swapped digits
+         change S 10°00'00" W 105.00 to S 10°00'00" W 150.00
+         closes exactly, matches the stated area, also closes Lot 2
+      and 1 more, which a larger --top will show
+    2 parcels: 0 ok, 2 failed
+
+    """
+  scenarios.run(main, autostart: false, files: [("lots.txt", lots), ("tract.txt", tract)], () => {
+    expect run_command("--top 1 lots.txt tract.txt") == CommandResult { exit_code: 1, stdout }
+  })
+}
+
+test "an area margin is a percentage of the stated area" with scenarios {
+  input = """
+    parcel Inside
+      area 10,100 sq ft
+      due north 100
+      due east 100
+      due south 100
+      due west 100
+    parcel Outside
+      area 10,102 sq ft
+      due north 100
+      due east 100
+      due south 100
+      due west 100
+    """
+  stdout = """
+    <stdin>:1: Inside: ok: closes exactly, encloses 10,000.0 sq ft
+    <stdin>:8: Outside: encloses 10,000.0 sq ft, but states 10,102 sq ft
+      no correction to a single call was found
+    2 parcels: 1 ok, 1 failed
+
+    """
+  with_tool(() => {
+    expect run_command("--area-margin 1", input: input) == CommandResult { exit_code: 1, stdout }
+  })
+}
+
+test "two parcels may follow each other, unless neither writes the line out" with scenarios {
+  deeds = """
+    parcel West
+      begin at a
+      due north 60 to b
+      along East backward from b to c
+      due west 50
+      due south 100
+      due east 50
+    parcel East
+      along West backward from b to a
+      due east 30
+      due north 100
+      due west 30 to c
+      due south 40
+    parcel North
+      along South backward from p to q
+      due north 20
+      due west 20
+    parcel South
+      along North backward from q to p
+      due south 20
+      due east 20
+    """
+  stdout = """
+    deeds.txt:1: West: ok: closes exactly, encloses 5,000.0 sq ft (no area is stated)
+    deeds.txt:8: East: ok: closes exactly, encloses 3,000.0 sq ft (no area is stated)
+    deeds.txt:15: North: this follows South's call on line 19, which leads back here
+    deeds.txt:19: South: this follows North's call on line 15, which leads back here
+    4 parcels: 2 ok, 2 failed
+
+    """
+  expect_result(deeds, CommandResult { exit_code: 1, stdout })
+}
+
+test "no swap is tried where a call's way can't be found" with scenarios {
+  deeds = """
+    parcel Street
+      begin at a
+      due north 100 to b
+      due east 50 to c
+      along Park forward from c to d
+      due west 50
+    parcel Lot 1
+      area 6,000 sq ft
+      along Street backward from a to b
+      due west 60
+      due south 100
+      due east 60
+    """
+  stdout = """
+    deeds.txt:5: Street: no parcel is called Park
+    deeds.txt:9: Lot 1: this follows Street's call on line 5, which isn't resolved
+    2 parcels: 0 ok, 2 failed
+
+    """
+  expect_result(deeds, CommandResult { exit_code: 1, stdout })
+}
+
+test "a swap for a parcel that doesn't resolve is shown with the fault that it leaves"
+    with scenarios {
+  deeds = """
+    parcel Street
+      begin at a
+      due north 100 to b
+      due east 80 to c
+      due north 50
+      due west 130
+      due south 150
+      due east 50
+    parcel Lot 1
+      area 9,000 sq ft
+      along Street backward from a to b
+      along Street forward from b to c
+      due south 100
+      due west 80
+    """
+  stdout = """
+    deeds.txt:1: Street: ok: closes exactly, encloses 11,500.0 sq ft (no area is stated)
+    deeds.txt:11: Lot 1: going backward along Street comes to c a second time
+      1. deeds.txt:11: reversed direction
+         change backward to forward along Street
+         closes exactly, but encloses 8,000.0 sq ft
+    2 parcels: 1 ok, 1 failed
+
+    """
+  expect_result(deeds, CommandResult { exit_code: 1, stdout })
+}
+
+test "a swap is judged against a follower as the swap would leave it" with scenarios {
+  deeds = """
+    parcel Farm
+      begin at a
+      due north 120.00 to b
+      due north 1200.00
+      due west 1500.00
+      due south 1320.30
+      due east 1500.00
+    parcel Lot 1
+      area 7,200 sq ft
+      along Farm backward from a to b
+      due east 60.00 to c
+      due south 120.00 to d
+      due west 60.00
+    parcel Parent Tract
+      area 4.30 acres
+      along Lot 1 forward from d to c
+      due east 1500.00
+      due south 120.30
+      due west 1500.00
+    """
+  stdout = """
+    deeds.txt:1: Farm: ok: closes within 0.30 ft (1 in 18,801), encloses 1,980,225.0 sq ft (no area is stated)
+    deeds.txt:9: Lot 1: encloses 1,987,659.0 sq ft, but states 7,200 sq ft
+      1. deeds.txt:10: reversed direction
+         change backward to forward along Farm
+         closes exactly, matches the stated area
+    deeds.txt:15: Parent Tract: encloses 49.773 acres, but states 4.30 acres
+      no correction to a single call was found
+    3 parcels: 1 ok, 2 failed
+
+    """
+  expect_result(deeds, CommandResult { exit_code: 1, stdout }, "--ratio 10000")
+}
+
+test "a curve isn't turned if the road that has it would then miss its area" with scenarios {
+  deeds = """
+    parcel Road
+      area 10,000 sq ft
+      begin at a
+      curve left radius 100.00 arc 104.72 chord due east 100.00 to b
+      curve right radius 100.00 arc 104.72 chord due east 100.00 to c
+      due south 50
+      due west 200
+      due north 50
+    parcel Lot 1
+      area 11,094 sq ft
+      along Road backward from b to a
+      due north 120
+      due east 100
+      due south 120
+    parcel Lot 2
+      along Road forward from c to b
+      due north 120
+      due east 100
+      due south 120
+    """
+  stdout = """
+    deeds.txt:1: Road: ok: closes exactly, encloses 10,000.0 sq ft
+    deeds.txt:10: Lot 1: encloses 12,905.9 sq ft, but states 11,094 sq ft
+      no correction to a single call was found
+    deeds.txt:16: Lot 2: overlaps Road, which it follows, and states no area
+      1. deeds.txt:16: reversed direction
+         change forward to backward along Road
+         closes exactly
+    3 parcels: 1 ok, 2 failed
+
+    """
+  expect_result(deeds, CommandResult { exit_code: 1, stdout })
+}
+
+test "every unreadable line is listed, and no parcel is checked" with scenarios {
+  deeds = """
+    parcel Lot 1
+      N 12°75'00" E 100.00
+      S 77°30'00" E 150,25
+      S 12°30'00" W 100.00
+    parcel lot 1.
+    """
+  stderr = """
+    deeds.txt:2:8: the minutes of a bearing go up to 59, but this is 75
+    deeds.txt:3:17: expected a distance in feet, with up to three decimals
+    deeds.txt:5:8: Lot 1 is already described
+
+    """
+  expect_result(deeds, CommandResult { exit_code: 2, stderr })
+}
