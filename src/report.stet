@@ -7,7 +7,8 @@ import ./deed { Parcel, Place, Problem }
 import ./fit { Misfit }
 import ./memo { Memo }
 import ./outline { Leg }
-import ./suggest { Suggestion }
+import ./ranking { Suggestion }
+import ./suggest
 import ./survey { Fault, Survey }
 
 pub type Report {

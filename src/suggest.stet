@@ -3,76 +3,14 @@ import ./area
 import ./corners { Plans }
 import ./correction { Correction, Rerouting, Reshaping, Retyping, legs_as_typed }
 import ./memo { Memo, Profile }
-import ./outline { Closure, Leg }
+import ./outline { Leg }
 import ./overlap { Borders, Winding }
+import ./ranking { Suggestion, is_best_first, ranked }
 import ./resolve { Tracing }
-import ./survey { Fault, Survey, is_sound, shape_fault, winding_of }
-
-pub data Suggestion {
-  correction: Correction,
-  gap: Int,                 // What would be left, in thousandths of a foot.
-  faults: List<Fault>,      // What would still be wrong.
-  also_closes: List<Size>,  // The other parcels that it would close.
+import ./safety {
+  does_harm, is_safe, keeps_its_shape, opens_no_other, spoils_no_other, stays_closed,
 }
-
-// Whether a correction closes a parcel's legs and, if it changes a course or a curve, opens no
-// other. If it changes a curve's shape, it also has to spoil no other, and to leave its own outline
-// sound if that closed already.
-spec fn is_safe(survey: Survey, index: Size, legs: [Leg], change: Correction) -> Bool {
-  opaque
-
-  index < survey.parcels.size
-    and outline.ends_within(change.apply(legs), survey.limits.closure())
-    and match change {
-      :retype(_) => opens_no_other(survey, index, change)
-      :reshape(reshaping) => {
-        opens_no_other(survey, index, change)
-          and spoils_no_other(survey, index, reshaping)
-          and if survey.limits.ratio is none or outline.ends_within(legs, survey.limits.closure()) {
-            is_sound(change.apply(legs), survey.parcels[index], survey.limits)
-          }
-      }
-      :reroute(_) => true
-    }
-}
-
-spec fn opens_no_other(survey: Survey, index: Size, change: Correction) -> Bool {
-  every other, tracing in survey.tracings {
-    if other != index and tracing.problems.is_empty() {
-      stays_closed(tracing.legs, change, survey.limits.closure())
-    }
-  }
-}
-
-spec fn stays_closed(legs: [Leg], change: Correction, closure: Closure) -> Bool {
-  if outline.ends_within(legs, closure) {
-    if outline.closes(change.apply(legs), closure) returns still_closes { still_closes }
-  }
-}
-
-spec fn spoils_no_other(survey: Survey, index: Size, change: Reshaping) -> Bool {
-  every other in 0..survey.tracings.size {
-    if other != index { keeps_its_shape(survey, other, change) }
-  }
-}
-
-spec fn keeps_its_shape(survey: Survey, index: Int, change: Reshaping) -> Bool {
-  if survey.passes(index) {
-    reshaped = change.apply(survey.tracings[index].legs)
-    shape_fault(reshaped, survey.parcels[index], survey.limits) is none
-  }
-}
-
-// Whether new legs would open a parcel that closes, or spoil one that passes.
-spec fn does_harm(survey: Survey, index: Int, changed: [Leg]) -> Bool {
-  closure = survey.limits.closure()
-  if outline.closes(changed, closure) returns still_closes {
-    if shape_fault(changed, survey.parcels[index], survey.limits) returns fault {
-      (outline.ends_within(survey.tracings[index].legs, closure) and not still_closes)
-        or (survey.passes(index) and fault is not none)
-    }
-  }
-}
+import ./survey { Fault, Survey, winding_of }
 
 // The other parcels that a correction would close, the closed ones that it would move, and its own
 // parcel's borders once it's made.
@@ -355,46 +293,6 @@ fn swaps(survey: Survey, index: Size, typed: [Leg], is_only_unfit: Bool) -> List
     if needs_area and survey.parcels[index].area is none { return none }
     Trial { change: :reroute(change), has_to_mend_all: closes or needs_area }
   })
-}
-
-// Evidence from the shape, the area and the neighbors counts for more than the kind of slip.
-fn Suggestion.rank(self) -> (Bool, Int, Int, Int, Int) {
-  crosses = @faults.any(fault => fault is :crosses(_))
-  (crosses, @faults.size, -@also_closes.size, @correction.slip().rank, @gap)
-}
-
-// README.md's order, in which each test only counts between corrections that tie on those before.
-spec fn is_better(one: Suggestion, other: Suggestion) -> Bool {
-  if one.faults.is_empty() != other.faults.is_empty() { return one.faults.is_empty() }
-  if leaves_a_crossing(one) != leaves_a_crossing(other) { return leaves_a_crossing(other) }
-  if one.faults.size != other.faults.size { return one.faults.size < other.faults.size }
-  if one.also_closes.size != other.also_closes.size {
-    return one.also_closes.size > other.also_closes.size
-  }
-
-  (ours, theirs) = (one.correction.slip().rank, other.correction.slip().rank)
-  if ours != theirs { ours < theirs } else { one.gap < other.gap }
-}
-
-spec fn leaves_a_crossing(suggestion: Suggestion) -> Bool {
-  any fault in suggestion.faults { fault is :crosses(_) }
-}
-
-spec fn is_best_first(found: [Suggestion]) -> Bool {
-  every later in 0..found.size {
-    every earlier in 0..later { not is_better(found[later], found[earlier]) }
-  }
-}
-
-// The same suggestions, best first.
-fn ranked(found: [Suggestion]) -> List<Suggestion> {
-  claim every one in result {
-    any each in found { identical(each, one) }
-  }
-
-  claim is_best_first(result)
-
-  found.sorted_by(each => each.rank())
 }
 
 // Those of the changes that are worth suggesting, best first.
