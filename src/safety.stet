@@ -1,5 +1,5 @@
-// Says what a safe correction is. These are the words of the claims in suggest.stet, and none
-// of them ever runs.
+// Says what a safe correction is. These are the words of the claims in effect.stet and
+// suggest.stet, and none of them ever runs.
 import ./correction { Correction, Reshaping }
 import ./outline { Closure, Leg }
 import ./survey { Survey, is_sound, shape_fault }

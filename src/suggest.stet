@@ -1,186 +1,18 @@
 // Finds the corrections that would close an outline, and ranks them.
 import ./area
 import ./corners { Plans }
-import ./correction { Correction, Rerouting, Reshaping, Retyping, legs_as_typed }
-import ./memo { Memo, Profile }
+import ./correction { Correction, Reshaping, Retyping, legs_as_typed }
+import ./effect { Effect, may_move }
+import ./memo { Memo }
 import ./outline { Leg }
-import ./overlap { Borders, Winding }
+import ./overlap { Borders }
 import ./ranking { Suggestion, is_best_first, ranked }
-import ./resolve { Tracing }
-import ./safety {
-  does_harm, is_safe, keeps_its_shape, opens_no_other, spoils_no_other, stays_closed,
-}
-import ./survey { Fault, Survey, winding_of }
-
-// The other parcels that a correction would close, the closed ones that it would move, and its own
-// parcel's borders once it's made.
-data Effect { also_closes: List<Size> = [], moves: Plans = Plans(), borders: Borders }
-
-// Notes what new legs would do to a neighbor. Returns false if they would open it. A neighbor that
-// closes with the call as it's typed is good evidence that the call is right.
-fn Effect.add_neighbor(edit self, survey: Survey, other: Size, changed: [Leg]) -> Bool {
-  claim result
-    == if outline.ends_within(survey.tracings[other].legs, survey.limits.closure()) {
-      outline.ends_within(changed, survey.limits.closure())
-    }
-
-  closure = survey.limits.closure()
-  closed_before = outline.closes(survey.tracings[other].legs, closure)
-  closes_after = outline.closes(changed, closure)
-  if closed_before and not closes_after { return false }
-  if closes_after and not closed_before { @also_closes.push(other) }
-  if closed_before { @moves.add(other, changed) }
-  if @borders.windings.has(other) {
-    @borders.windings[other] = overlap.winding(changed, closure, survey.limits.tolerance)
-  }
-
-  true
-}
-
-// Returns none if a correction would open another parcel.
-fn effect_on_neighbors(survey: Survey, index: Size, change: Retyping) -> Effect? {
-  claim if result is not none { opens_no_other(survey, index, :retype(change)) }
-
-  var effect = Effect { borders: survey.borders(index) }
-  users = survey.users.of_call(change.source)
-  for at, other in users {
-    invariant every done in users[..at] {
-      done == index
-        or (done < survey.tracings.size
-          and stays_closed(survey.tracings[done].legs, :retype(change), survey.limits.closure()))
-    }
-
-    if other == index { continue }
-    moved = change.apply(survey.tracings[other].legs)
-    if not effect.add_neighbor(survey, other, moved) { return none }
-  }
-
-  prove every other, tracing in survey.tracings {
-    if tracing.problems.is_empty() and not users.has(other) {
-      tracing.legs.all(leg => leg.source != change.source)
-    }
-  }
-
-  effect
-}
-
-// Notes what a curve's new shape would do to a neighbor, which may be a whole road. Returns false
-// if it would spoil one that passes, or open one that closes. With a ratio, a shorter arc can do
-// that.
-fn Effect.add_reshaped(
-  edit self,
-  survey: Survey,
-  other: Size,
-  profile: Profile,
-  change: Reshaping,
-) -> Bool {
-  proved require profile.is_of(survey, other)
-  claim if result { keeps_its_shape(survey, other, change) }
-  claim if result {
-    stays_closed(survey.tracings[other].legs, :reshape(change), survey.limits.closure())
-  }
-
-  claim if not result and survey.tracings[other].problems.is_empty() {
-    does_harm(survey, other, change.apply(survey.tracings[other].legs))
-  }
-
-  (legs, closure) = (survey.tracings[other].legs, survey.limits.closure())
-  proof outline.courses_decide_corners(legs, change.apply(legs))
-  if closure is :ratio(_) {
-    closes_after = closure.allows(profile.gap, change.perimeter(legs))
-    if profile.closes and not closes_after { return false }
-    if closes_after and not profile.closes { @also_closes.push(other) }
-  }
-
-  if profile.drawing is some(drawing) {
-    signed = drawing.area_with(legs, change) else return false
-    if survey.parcels[other].area is some(stated)
-        and not stated.figure.matches(signed.abs(), survey.limits.area_margin_percent) {
-      return false
-    }
-
-    if @borders.windings.has(other) { @borders.windings[other] = Winding.of(signed) }
-  } else if @borders.windings.has(other) {
-    @borders.windings[other] = overlap.winding(change.apply(legs), closure, survey.limits.tolerance)
-  }
-
-  true
-}
-
-// Returns none if a curve's new shape would spoil or open another parcel.
-fn effect_of_reshaping(edit memo: Memo, index: Size, change: Reshaping) -> Effect? {
-  claim if result is not none { spoils_no_other(memo.survey, index, change) }
-  claim if result is not none { opens_no_other(memo.survey, index, :reshape(change)) }
-
-  survey = memo.survey
-  var effect = Effect { borders: survey.borders(index) }
-  users = survey.users.of_call(change.source)
-  for at, other in users {
-    invariant every done in users[..at] { done == index or keeps_its_shape(survey, done, change) }
-    invariant every done in users[..at] {
-      done == index
-        or (done < survey.tracings.size
-          and stays_closed(survey.tracings[done].legs, :reshape(change), survey.limits.closure()))
-    }
-
-    if other == index { continue }
-    memo.study(other)
-    if not effect.add_reshaped(survey, other, memo.profiles[other], change) { return none }
-  }
-
-  prove every other, tracing in survey.tracings {
-    if tracing.problems.is_empty() and not users.has(other) {
-      tracing.legs.all(leg => leg.source != change.source)
-    }
-  }
-
-  effect
-}
-
-fn is_closed(tracing: Tracing, survey: Survey) -> Bool {
-  tracing.problems.is_empty() and outline.closes(tracing.legs, survey.limits.closure())
-}
-
-// A rerouting can only reach a parcel that follows the call, or one whose lines come by way of a
-// parcel that has problems.
-fn reaches_others(survey: Survey, index: Size, change: Rerouting) -> Bool {
-  survey.tracings[index].lent.has(change.call) or survey.has_doubtful_loans
-}
-
-// What a rerouting would do once it's typed in, or none if it would open another parcel or wouldn't
-// give its own parcel the expected legs.
-fn effect_of_resolving(survey: Survey, index: Size, change: Rerouting, expected: [Leg]) -> Effect? {
-  var effect = Effect { borders: survey.borders(index) }
-  effect.borders.swap_direction(change.call)
-  if not reaches_others(survey, index, change) { return effect }
-
-  around = survey.links.around(index)
-  for at, after in resolve.resolve(change.typed_into(around.map(other => survey.parcels[other]))) {
-    other = around[at]
-    before = survey.tracings[other]
-    if other == index {
-      if not after.problems.is_empty() or after.legs != expected { return none }
-    } else if before.problems.is_empty() {
-      (closed_before, closes_after) = (is_closed(before, survey), is_closed(after, survey))
-      if closed_before and not closes_after { return none }
-      if closes_after and not closed_before { effect.also_closes.push(other) }
-      if closed_before and after.legs != before.legs { effect.moves.add(other, after.legs) }
-      if effect.borders.windings.has(other) {
-        effect.borders.windings[other] = winding_of(after, survey.limits)
-      }
-    }
-  }
-
-  effect
-}
+import ./safety { is_safe }
+import ./survey { Fault, Survey }
 
 // Whether a fault is a dispute with a neighbor that the change may move too.
 fn may_be_settled(survey: Survey, index: Size, change: Correction, fault: Fault) -> Bool {
-  fault is :disagrees(dispute) and match change {
-    :retype(retyping) => survey.users.of_call(retyping.source).has(dispute.neighbor)
-    :reshape(_) => false
-    :reroute(rerouting) => reaches_others(survey, index, rerouting)
-  }
+  fault is :disagrees(dispute) and may_move(survey, index, change, dispute.neighbor)
 }
 
 // Walks the whole corrected outline, so nothing is suggested on the search's word alone.
@@ -209,12 +41,7 @@ fn judge(
     if not alone.all(fault => may_be_settled(survey, index, change, fault)) { return none }
   }
 
-  Effect { also_closes, moves, borders } = match change {
-    :retype(retyping) => try effect_on_neighbors(survey, index, retyping)
-    :reshape(reshaping) => try effect_of_reshaping(edit memo, index, reshaping)
-    :reroute(rerouting) => try effect_of_resolving(survey, index, rerouting, legs)
-  }
-
+  Effect { also_closes, moves, borders } = try Effect.of(edit memo, index, change, legs)
   faults = survey.faults_with(index, legs, borders, moves)
   if has_to_mend_all and not faults.is_empty() { return none }
   Suggestion { correction: change, gap: outline.gap(legs).length(), faults, also_closes }
@@ -286,10 +113,9 @@ data Trial { change: Correction, has_to_mend_all: Bool }
 // the stated area to show that it's the right one. So it does if the other way only avoids a curve
 // that doesn't fit.
 fn swaps(survey: Survey, index: Size, typed: [Leg], is_only_unfit: Bool) -> List<Trial> {
-  closes = is_closed(survey.tracings[index], survey)
+  closes = survey.closes(index)
   correction.reroutings(survey.tracings, index, typed).filter_map(change => {
-    needs_area =
-      is_only_unfit or (not closes and not is_closed(survey.tracings[change.neighbor], survey))
+    needs_area = is_only_unfit or (not closes and not survey.closes(change.neighbor))
     if needs_area and survey.parcels[index].area is none { return none }
     Trial { change: :reroute(change), has_to_mend_all: closes or needs_area }
   })

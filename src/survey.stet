@@ -137,6 +137,11 @@ pub fn shape_fault(legs: [Leg], parcel: Parcel, limits: Limits) -> Fault? {
   :wrong_area(stated, square_feet)
 }
 
+// Whether a parcel resolves, and its outline closes.
+pub fn Survey.closes(self, index: Size) -> Bool {
+  @tracings[index].problems.is_empty() and outline.closes(@tracings[index].legs, @limits.closure())
+}
+
 // Which way a parcel goes around, for one that's followed by a parcel with no stated area.
 pub fn Survey.winding(self, neighbor: Size) -> Winding? { @windings[neighbor] }
 
