@@ -34,13 +34,6 @@ pub fn Retyping.apply(self, legs: [Leg]) -> List<Leg> {
   })
 }
 
-// The most that it can change the area of an outline that has this leg once, if no two of its
-// corners are more than `span` feet apart. It shifts all the corners after the leg alike.
-pub fn Retyping.most_gain(self, leg: Leg, span: F64) -> F64 {
-  shift = @guess.course.offset().minus(@typed.offset()).point().length()
-  shift * span + (area.added_by(@apply([leg])[0]) - area.added_by(leg)).abs()
-}
-
 // Every slip whose undoing leaves the outline closed and, if it closes already, narrows the gap.
 // Each guess is judged by how far it moves the outline's end and what it adds to the way around, so
 // the outline isn't walked again for each one. They're in the outline's order, and for one curve,
