@@ -1,9 +1,9 @@
 // Finds what a correction would do to the other parcels.
 import ./corners { Plans }
 import ./correction { Correction, Rerouting, Reshaping }
-import ./memo { Memo, Profile }
 import ./outline { Leg }
 import ./overlap { Borders, Winding }
+import ./profile { Profile, Profiles }
 import ./resolve
 import ./safety { does_harm, keeps_its_shape, opens_no_other, spoils_no_other, stays_closed }
 import ./survey { Survey }
@@ -129,16 +129,23 @@ fn effect_of_rerouting(survey: Survey, index: Size, change: Rerouting, expected:
 
 // What a correction would do to the others, if it gives its own parcel the `corrected` legs.
 // Returns none if it would open one, or if it's a curve's new shape that would spoil one.
-pub fn Effect.of(edit memo: Memo, index: Size, change: Correction, corrected: [Leg]) -> Effect? {
+pub fn Effect.of(
+  survey: Survey,
+  edit profiles: Profiles,
+  index: Size,
+  change: Correction,
+  corrected: [Leg],
+) -> Effect? {
+  proved require profiles.are_of(survey)
+  claim profiles.are_of(survey)
   claim if result is not none and change is not :reroute(_) {
-    opens_no_other(memo.survey, index, change)
+    opens_no_other(survey, index, change)
   }
 
   claim if result is not none and change is :reshape(reshaping) {
-    spoils_no_other(memo.survey, index, reshaping)
+    spoils_no_other(survey, index, reshaping)
   }
 
-  survey = memo.survey
   if change is :reroute(rerouting) {
     return effect_of_rerouting(survey, index, rerouting, corrected)
   }
@@ -147,6 +154,7 @@ pub fn Effect.of(edit memo: Memo, index: Size, change: Correction, corrected: [L
   var effect = Effect { borders: survey.borders(index) }
   users = survey.users.of_call(change.place())
   for at, other in users {
+    invariant profiles.are_of(survey)
     invariant every done in users[..at] {
       done == index
         or (done < survey.tracings.size
@@ -159,8 +167,7 @@ pub fn Effect.of(edit memo: Memo, index: Size, change: Correction, corrected: [L
 
     if other == index { continue }
     is_allowed = if change is :reshape(reshaping) {
-      memo.study(other)
-      effect.add_reshaped(survey, other, memo.profiles[other], reshaping)
+      effect.add_reshaped(survey, other, profiles.get(survey, other), reshaping)
     } else {
       effect.add_moved(survey, other, change.apply(survey.tracings[other].legs))
     }

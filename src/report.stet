@@ -5,10 +5,9 @@ import ./correction { Correction }
 import ./course { Offset, feet_text }
 import ./deed { Parcel, Place, Problem }
 import ./fit { Misfit }
-import ./memo { Memo }
 import ./outline { Leg }
 import ./ranking { Suggestion }
-import ./suggest
+import ./suggest { Search }
 import ./survey { Fault, Survey }
 
 pub type Report {
@@ -189,24 +188,25 @@ fn Report.add_pass(edit self, survey: Survey, index: Size) {
 }
 
 // Returns whether the parcel passes.
-fn Report.add_parcel(edit self, survey: Survey, edit memo: Memo, index: Size, top: Size) -> Bool {
-  claim result == survey.passes(index)
+fn Report.add_parcel(edit self, edit search: Search, index: Size, top: Size) -> Bool {
+  claim result == search.survey.passes(index)
   claim Report.add_pass.calls.size == if result { 1 } else { 0 }
   claim @failures == old @failures
 
+  survey = search.survey
   parcel = survey.parcels[index]
   tracing = survey.tracings[index]
   if not tracing.problems.is_empty() {
     @add_misfits(parcel.name, survey.known_misfits(index))
     for problem in tracing.problems { @add_finding(problem.place, parcel.name, problem.message) }
-    @add_suggestions(survey, index, suggest.suggestions_to_resolve(edit memo, index), top)
+    @add_suggestions(survey, index, search.suggestions_to_resolve(index), top)
     return false
   }
 
   faults = survey.faults(index)
   for fault in faults { @add_fault(survey, index, fault) }
   if not faults.is_empty() {
-    found = suggest.suggestions(edit memo, index)
+    found = search.suggestions(index)
     if found.is_empty() { @add_line("  no correction to a single call was found") }
     @add_suggestions(survey, index, found, top)
     return false
@@ -223,12 +223,12 @@ pub fn Report.add_survey(edit self, survey: Survey, top: Size) {
     == every index in 0..survey.parcels.size { survey.passes(index) }
 
   count = survey.parcels.size
-  var memo = Memo(survey)
+  var search = Search(survey)
   for index in 0..count {
     invariant @failures
       == old @failures + range_list(0, index).count(done => not survey.passes(done))
 
-    if not @add_parcel(survey, edit memo, index, top) { @failures += 1 }
+    if not @add_parcel(edit search, index, top) { @failures += 1 }
   }
 
   tally = "{(count - @failures).with_commas()} ok, {@failures.with_commas()} failed"

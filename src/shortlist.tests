@@ -1,9 +1,8 @@
 // Judges every change, and expects the shortlist to have each one that's accepted.
 import random
 import ./course { feet_text }
-import ./memo { Memo }
 import ./samples { parcels_of }
-import ./suggest { mends, survey_of }
+import ./suggest { that_mend, survey_of }
 import ./survey { Limits }
 
 test "no change to a curve is passed over that would have been accepted" {
@@ -22,14 +21,13 @@ test "no change to a curve is passed over that would have been accepted" {
           along Lot backward from B to A
           due south 100
           """)
-        var memo = Memo(checked)
+        var listed = Shortlist()
         for index in 0..2 {
           fault = checked.faults(index).first() else continue
           legs = checked.tracings[index].legs
-          accepted = legs
-            .flat_map(leg => correction.reshapings(leg, 50))
-            .filter(change => mends(edit memo, index, :reshape(change)))
-          likely = memo.shortlist.reshapings(checked, index, fault)
+          changes = legs.flat_map(leg => correction.reshapings(leg, 50))
+          accepted = that_mend(checked, index, changes.map(each => Correction.reshape(each)))
+          likely = listed.reshapings(checked, index, fault).map(each => Correction.reshape(each))
           expect likely.filter(change => accepted.has(change)) == accepted
           if not accepted.is_empty() { kinds.add("{fault}".cut('(').0) }
         }
@@ -42,14 +40,14 @@ test "no change to a curve is passed over that would have been accepted" {
 }
 
 // What's accepted for a parcel's first fault, which has to be the same without the shortcut.
-fn mending_courses(checked: Survey, index: Size) -> List<Retyping> {
-  var memo = Memo(checked)
+fn mending_courses(checked: Survey, index: Size) -> List<Correction> {
+  var listed = Shortlist()
   fault = checked.faults(index).first() else return []
   legs = checked.tracings[index].legs
-  accepted = correction.retypings(legs, checked.limits.closure())
-    .filter(change => mends(edit memo, index, :retype(change)))
-  expect memo.shortlist.retypings(checked, index, fault).filter(change => accepted.has(change))
-    == accepted
+  changes = correction.retypings(legs, checked.limits.closure())
+  accepted = that_mend(checked, index, changes.map(each => Correction.retype(each)))
+  likely = listed.retypings(checked, index, fault).map(each => Correction.retype(each))
+  expect likely.filter(change => accepted.has(change)) == accepted
   accepted
 }
 
@@ -103,5 +101,5 @@ test "or by leaving the neighbor with no inside" {
     due south 100
     due west 60
     """
-  expect mending_courses(survey_of(text), 1).any(change => change.source.line == 4)
+  expect mending_courses(survey_of(text), 1).any(change => change.place().line == 4)
 }

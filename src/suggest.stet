@@ -2,13 +2,21 @@
 import ./corners { Plans }
 import ./correction { Correction, legs_as_typed }
 import ./effect { Effect, may_move }
-import ./memo { Memo }
 import ./outline { Leg }
 import ./overlap { Borders }
+import ./profile { Profiles }
 import ./ranking { Suggestion, is_best_first, ranked }
 import ./safety { is_safe }
-import ./shortlist { Trial, swaps }
+import ./shortlist { Shortlist, Trial, swaps }
 import ./survey { Fault, Survey }
+
+// A search for corrections in one survey, and what it has learned so far.
+pub type Search { pub readonly survey: read Survey, shortlist: Shortlist, profiles: Profiles }
+  claim @profiles.are_of(@survey)
+
+pub fn Search.new(survey: Survey) -> Search {
+  Search { survey, shortlist: Shortlist(), profiles: Profiles() }
+}
 
 // Whether a fault is a dispute with a neighbor that the change may move too.
 fn may_be_settled(survey: Survey, index: Size, change: Correction, fault: Fault) -> Bool {
@@ -16,8 +24,8 @@ fn may_be_settled(survey: Survey, index: Size, change: Correction, fault: Fault)
 }
 
 // Walks the whole corrected outline, so nothing is suggested on the search's word alone.
-fn judge(
-  edit memo: Memo,
+fn Search.judge(
+  edit self,
   index: Size,
   typed: [Leg],
   change: Correction,
@@ -25,72 +33,67 @@ fn judge(
 ) -> Suggestion? {
   require has_to_mend_all
     or change is not :reshape(_)
-    or (memo.survey.limits.ratio is not none
-      and not outline.closes(typed, memo.survey.limits.closure()))
+    or (@survey.limits.ratio is not none and not outline.closes(typed, @survey.limits.closure()))
   claim if result is some(found) {
-    found.correction == change and is_safe(memo.survey, index, typed, change)
+    found.correction == change and is_safe(@survey, index, typed, change)
   }
 
-  survey = memo.survey
   legs = change.apply(typed)
-  if not outline.closes(legs, survey.limits.closure()) { return none }
+  if not outline.closes(legs, @survey.limits.closure()) { return none }
 
   // The effect can be slow to find, so the faults that don't depend on it are looked for first.
   if has_to_mend_all {
-    alone = survey.faults_with(index, legs, Borders {}, Plans())
-    if not alone.all(fault => may_be_settled(survey, index, change, fault)) { return none }
+    alone = @survey.faults_with(index, legs, Borders {}, Plans())
+    if not alone.all(fault => may_be_settled(@survey, index, change, fault)) { return none }
   }
 
-  Effect { also_closes, moves, borders } = try Effect.of(edit memo, index, change, legs)
-  faults = survey.faults_with(index, legs, borders, moves)
+  Effect { also_closes, moves, borders } =
+    try Effect.of(@survey, edit @profiles, index, change, legs)
+  faults = @survey.faults_with(index, legs, borders, moves)
   if has_to_mend_all and not faults.is_empty() { return none }
   Suggestion { correction: change, gap: outline.gap(legs).length(), faults, also_closes }
 }
 
 // Those of the changes that are worth suggesting, best first.
-fn judge_all(edit memo: Memo, index: Size, typed: [Leg], trials: [Trial]) -> List<Suggestion> {
-  claim every found in result { is_safe(memo.survey, index, typed, found.correction) }
+fn Search.judge_all(edit self, index: Size, typed: [Leg], trials: [Trial]) -> List<Suggestion> {
+  claim every found in result { is_safe(@survey, index, typed, found.correction) }
   claim is_best_first(result)
 
   var found = List<Suggestion>()
   for Trial { change, has_to_mend_all } in trials {
-    invariant every each in found { is_safe(memo.survey, index, typed, each.correction) }
+    invariant every each in found { is_safe(@survey, index, typed, each.correction) }
 
-    if judge(edit memo, index, typed, change, has_to_mend_all) is some(one) { found.push(one) }
+    if @judge(index, typed, change, has_to_mend_all) is some(one) { found.push(one) }
   }
 
   best_first = ranked(found)
-  prove every at in 0..best_first.size {
-    is_safe(memo.survey, index, typed, best_first[at].correction)
-  }
+  prove every at in 0..best_first.size { is_safe(@survey, index, typed, best_first[at].correction) }
 
   best_first
 }
 
 // The corrections for a parcel that has faults, best first. Ties are in the outline's order.
-pub fn suggestions(edit memo: Memo, index: Size) -> List<Suggestion> {
+pub fn Search.suggestions(edit self, index: Size) -> List<Suggestion> {
   claim every found in result {
-    is_safe(memo.survey, index, memo.survey.tracings[index].legs, found.correction)
+    is_safe(@survey, index, @survey.tracings[index].legs, found.correction)
   }
 
   claim is_best_first(result)
 
-  survey = memo.survey
-  trials = memo.shortlist.trials(survey, index)
-  judge_all(edit memo, index, survey.tracings[index].legs, trials)
+  trials = @shortlist.trials(@survey, index)
+  @judge_all(index, @survey.tracings[index].legs, trials)
 }
 
 // The same for a parcel that doesn't resolve. The wrong way around a neighbor can bring it to a
 // corner twice, or leave it too few lines. The call that's refused needn't be the wrong one.
-pub fn suggestions_to_resolve(edit memo: Memo, index: Size) -> List<Suggestion> {
+pub fn Search.suggestions_to_resolve(edit self, index: Size) -> List<Suggestion> {
   claim every found in result {
-    is_safe(memo.survey, index, legs_as_typed(memo.survey.tracings, index), found.correction)
+    is_safe(@survey, index, legs_as_typed(@survey.tracings, index), found.correction)
   }
 
   claim is_best_first(result)
 
-  survey = memo.survey
-  if not survey.tracings[index].has_every_way() { return [] }
-  typed = legs_as_typed(survey.tracings, index)
-  judge_all(edit memo, index, typed, swaps(survey, index, typed, is_only_unfit: false))
+  if not @survey.tracings[index].has_every_way() { return [] }
+  typed = legs_as_typed(@survey.tracings, index)
+  @judge_all(index, typed, swaps(@survey, index, typed, is_only_unfit: false))
 }

@@ -7,8 +7,8 @@ pub fn survey_of(text: Str) -> Survey {
 }
 
 fn found_for(checked: Survey, index: Size) -> List<Suggestion> {
-  var memo = Memo(checked)
-  suggestions(edit memo, index)
+  var search = Search(checked)
+  search.suggestions(index)
 }
 
 // The suggestions for one parcel, each as its line and what it should say.
@@ -239,10 +239,11 @@ test "but not if it also ends a dispute about a corner" {
   expect suggested(unfit.replace("area 1,350 sq ft", far), 1) == ["7: backward"]
 }
 
-// Whether a change mends everything in a parcel, whatever the shortlist would say.
-pub fn mends(edit memo: Memo, index: Size, change: Correction) -> Bool {
-  legs = memo.survey.tracings[index].legs
-  judge(edit memo, index, legs, change, has_to_mend_all: true) is not none
+// The changes that mend everything in a parcel, whatever the shortlist would say.
+pub fn that_mend(checked: Survey, index: Size, changes: [Correction]) -> List<Correction> {
+  var search = Search(checked)
+  legs = checked.tracings[index].legs
+  changes.filter(change => search.judge(index, legs, change, has_to_mend_all: true) is not none)
 }
 
 fn ratio_survey_of(text: Str) -> Survey {

@@ -1,9 +1,8 @@
-// Keeps what the search for corrections learns about a line or a neighbor. Many failing lots may
-// share those, as they do along a road.
+// Keeps what's known about each neighbor whose curves the search tries to change. Many failing lots
+// may share one, as they do along a road, so it's only walked once.
 import ./course { Offset }
 import ./drawing { Drawing }
 import ./outline
-import ./shortlist { Shortlist }
 import ./survey { Survey }
 
 // What it takes to judge a new shape for one of a parcel's curves. Only one that passes is drawn.
@@ -29,18 +28,20 @@ fn profile_of(survey: Survey, index: Size) -> Profile {
   Profile { gap: outline.gap(legs), closes: outline.closes(legs, survey.limits.closure()), drawing }
 }
 
-pub type Memo {
-  pub readonly survey: read Survey,
-  pub readonly profiles: Map<Size, Profile> = Map(),
-  pub shortlist: Shortlist = Shortlist(),
+// The profiles that have been asked for so far.
+pub type Profiles { by_parcel: Map<Size, Frozen<Profile>> = Map() }
+
+pub fn Profiles.new() -> Profiles { Profiles {} }
+
+pub spec fn Profiles.are_of(self, survey: Survey) -> Bool {
+  every index, profile in @by_parcel { profile.is_of(survey, index) }
 }
-  claim every index, profile in @profiles { profile.is_of(@survey, index) }
 
-pub fn Memo.new(survey: Survey) -> Memo { Memo { survey } }
+// A parcel's profile, which is made the first time that it's asked for.
+pub fn Profiles.get(edit self, survey: Survey, index: Size) -> Frozen<Profile> {
+  proved require @are_of(survey)
+  claim @are_of(survey) and result.is_of(survey, index)
 
-// Makes sure that a parcel has its profile.
-pub fn Memo.study(edit self, index: Size) {
-  claim @profiles.has(index)
-
-  if not @profiles.has(index) { @profiles[index] = profile_of(@survey, index) }
+  if not @by_parcel.has(index) { @by_parcel[index] = Frozen.of(profile_of(survey, index)) }
+  @by_parcel[index]
 }
