@@ -1,14 +1,12 @@
 // Finds the corrections that would close an outline, and ranks them.
-import ./corners { Plans }
 import ./correction { Correction, legs_as_typed }
 import ./effect { Effect, may_move }
 import ./outline { Leg }
-import ./overlap { Borders }
 import ./profile { Profiles }
 import ./ranking { Suggestion, is_best_first, ranked }
 import ./safety { is_safe }
 import ./shortlist { Shortlist, Trial, swaps }
-import ./survey { Fault, Survey }
+import ./survey { Survey, own_faults }
 
 // A search for corrections in one survey, and what it has learned so far.
 pub type Search { pub readonly survey: read Survey, shortlist: Shortlist, profiles: Profiles }
@@ -18,9 +16,12 @@ pub fn Search.new(survey: Survey) -> Search {
   Search { survey, shortlist: Shortlist(), profiles: Profiles() }
 }
 
-// Whether a fault is a dispute with a neighbor that the change may move too.
-fn may_be_settled(survey: Survey, index: Size, change: Correction, fault: Fault) -> Bool {
-  fault is :disagrees(dispute) and may_move(survey, index, change, dispute.neighbor)
+// Whether a change that gives a parcel these legs may mend everything. Its effect on the neighbors
+// can be slow to find, so this only looks for the faults that no such effect could end.
+fn may_mend_all(survey: Survey, index: Size, change: Correction, legs: [Leg]) -> Bool {
+  if not own_faults(legs, survey.parcels[index], survey.limits).is_empty() { return false }
+  dispute = survey.disagreement(index, legs) else return true
+  may_move(survey, index, change, dispute.neighbor)
 }
 
 // Walks the whole corrected outline, so nothing is suggested on the search's word alone.
@@ -40,13 +41,7 @@ fn Search.judge(
 
   legs = change.apply(typed)
   if not outline.closes(legs, @survey.limits.closure()) { return none }
-
-  // The effect can be slow to find, so the faults that don't depend on it are looked for first.
-  if has_to_mend_all {
-    alone = @survey.faults_with(index, legs, Borders {}, Plans())
-    if not alone.all(fault => may_be_settled(@survey, index, change, fault)) { return none }
-  }
-
+  if has_to_mend_all and not may_mend_all(@survey, index, change, legs) { return none }
   Effect { also_closes, moves, borders } =
     try Effect.of(@survey, edit @profiles, index, change, legs)
   faults = @survey.faults_with(index, legs, borders, moves)

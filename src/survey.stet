@@ -137,6 +137,20 @@ pub fn shape_fault(legs: [Leg], parcel: Parcel, limits: Limits) -> Fault? {
   :wrong_area(stated, square_feet)
 }
 
+// What's wrong with an outline by itself, whatever its neighbors are like.
+pub fn own_faults(legs: [Leg], parcel: Parcel, limits: Limits) -> List<Fault> {
+  claim result.is_empty() == is_sound(legs, parcel, limits)
+
+  var found = List<Fault>()
+  misfits = fit.misfits(legs, limits.tolerance)
+  if not misfits.is_empty() { found.push(:unfit(misfits)) }
+  if not outline.closes(legs, limits.closure()) { return found + [:open(outline.gap(legs))] }
+
+  // With a curve that doesn't fit, there's no shape to judge.
+  if misfits.is_empty() and shape_fault(legs, parcel, limits) is some(fault) { found.push(fault) }
+  found
+}
+
 // Whether a parcel resolves, and its outline closes.
 pub fn Survey.closes(self, index: Size) -> Bool {
   @tracings[index].problems.is_empty() and outline.closes(@tracings[index].legs, @limits.closure())
@@ -175,42 +189,35 @@ pub fn Survey.known_misfits(self, index: Size) -> List<Misfit> {
   fit.misfits(legs, @limits.tolerance)
 }
 
+// The first neighbor, as it lies now, that a parcel would disagree with if these were its legs.
+pub fn Survey.disagreement(self, index: Size, legs: [Leg]) -> Disagreement? {
+  @atlas.disagreement(index, legs, @limits.tolerance)
+}
+
 // What's wrong with a parcel that resolves.
 pub fn Survey.faults(self, index: Size) -> List<Fault> {
   claim if @tracings[index].problems.is_empty() { result.is_empty() == @passes(index) }
 
-  @faults_with(index, @tracings[index].legs, @borders(index), Plans())
+  @faults_with(index, @tracings[index].legs, @borders(index))
 }
 
-// What would be wrong with a parcel if these were its legs and its borders, and those neighbors
-// moved.
+// What would be wrong with a parcel if these were its legs and its borders. `moves` has any
+// neighbors that would move too.
 pub fn Survey.faults_with(
   self,
   index: Size,
   legs: [Leg],
   borders: Borders,
-  moves: Plans,
+  moves: Plans = Plans(),
 ) -> List<Fault> {
   claim result.is_empty()
     == (is_sound(legs, @parcels[index], @limits)
       and not borders.overlap(legs)
       and @atlas.disagreement(index, legs, @limits.tolerance, moves) is none)
 
-  parcel = @parcels[index]
-  var found = List<Fault>()
-  misfits = fit.misfits(legs, @limits.tolerance)
-  if not misfits.is_empty() { found.push(:unfit(misfits)) }
-  if not outline.closes(legs, @limits.closure()) { return found + [:open(outline.gap(legs))] }
-
-  // With a curve that doesn't fit, there's no shape to judge.
-  if misfits.is_empty() {
-    if shape_fault(legs, parcel, @limits) is some(fault) {
-      found.push(fault)
-    } else if borders.first_overlap(legs) is some(call) {
-      found.push(:overlaps(call))
-    }
-  }
-
+  var found = own_faults(legs, @parcels[index], @limits)
+  if found.last() is some(:open(_)) { return found }
+  if found.is_empty() and borders.first_overlap(legs) is some(call) { found.push(:overlaps(call)) }
   if @atlas.disagreement(index, legs, @limits.tolerance, moves) is some(dispute) {
     found.push(:disagrees(dispute))
   }
