@@ -165,20 +165,6 @@ fn repeats_a_corner(legs: [Leg]) -> Bool {
   Set.of(names).size < names.size
 }
 
-// The legs that a parcel would have if none of its calls had been refused.
-pub fn legs_as_typed(tracings: [Tracing], index: Size) -> List<Leg> {
-  var legs = copy tracings[index].legs
-  for call in tracings[index].followed {
-    if not call.is_refused { continue }
-    Reference { direction, from, to, .. } = call.reference
-    stretch = follow.along(tracings[call.neighbor].legs, direction, from, to)
-      else panic("its way was found, and an outline only gains legs")
-    legs += stretch.map(leg => Leg { ..leg, call: call.place })
-  }
-
-  legs.sorted_by(leg => leg.call.line)
-}
-
 // Each way to swap forward and backward in one of a parcel's calls, which give it these legs.
 pub fn reroutings(tracings: [Tracing], index: Size, typed_legs: [Leg]) -> List<Rerouting> {
   tracings[index].followed.filter_map(call => {

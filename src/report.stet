@@ -199,7 +199,7 @@ fn Report.add_parcel(edit self, edit search: Search, index: Size, top: Size) -> 
   if not tracing.problems.is_empty() {
     @add_misfits(parcel.name, survey.known_misfits(index))
     for problem in tracing.problems { @add_finding(problem.place, parcel.name, problem.message) }
-    @add_suggestions(survey, index, search.suggestions_to_resolve(index), top)
+    @add_suggestions(survey, index, search.suggestions(index), top)
     return false
   }
 

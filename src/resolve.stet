@@ -14,12 +14,11 @@ pub fn fewest_legs(legs: [Leg]) -> Int {
   if legs.any(leg => leg.curve is not none) { 2 } else { 3 }
 }
 
-// A call that follows a neighbor, and has no legs yet.
-data Unresolved { place: Place, reference: Reference, is_refused: Bool = false }
+// A call that follows a neighbor, whose way hasn't been found yet.
+data Unresolved { place: Place, reference: Reference }
 
-// A call whose way along its neighbor was found, and that neighbor's position. One that's refused,
-// for coming to a corner a second time, gives its outline no legs.
-pub data Followed { place: Place, reference: Reference, neighbor: Size, is_refused: Bool = false }
+// A call whose way along its neighbor was found, and that neighbor's position.
+pub data Followed { place: Place, reference: Reference, neighbor: Size }
 
 spec fn legs_for(legs: [Leg], call: Place) -> [Leg] { legs.filter(leg => leg.call == call) }
 
@@ -63,7 +62,7 @@ spec fn accounts_for(calls: [Call], legs: [Leg], waiting: [Unresolved]) -> Bool 
       }
     })
     and (every each in waiting {
-      not each.is_refused and any call in calls {
+      any call in calls {
         call.place == each.place and call.line == :along(each.reference)
       }
     })
@@ -79,7 +78,8 @@ spec fn is_in_order(calls: [Call]) -> Bool {
 }
 
 // The legs are only a whole outline if there are no problems. Legs and unresolved calls are both in
-// the order that they're written.
+// the order that they're written. A followed call is refused if its way comes to a corner a second
+// time. Its legs are then set aside in `refused`, where no other parcel can follow them.
 pub type Tracing {
   pub readonly legs: List<Leg> = [],
   pub readonly problems: List<Problem> = [],
@@ -87,6 +87,7 @@ pub type Tracing {
   pub readonly lent: Set<Place> = Set(),  // The calls that other parcels follow.
   corners: Set<Text> = Set(),
   unresolved: List<Unresolved> = [],
+  refused: List<List<Leg>> = [],
   calls: ProofOnly<List<Call>> = proof_only([]),
 }
   claim if @problems.is_empty() {
@@ -99,8 +100,20 @@ pub fn Tracing.lends_in_doubt(self) -> Bool {
   not @problems.is_empty() and @followed.any(call => @lent.has(call.place))
 }
 
-// Whether the way of each call was found, even if it was refused.
-pub fn Tracing.has_every_way(self) -> Bool { @unresolved.all(call => call.is_refused) }
+// The legs of all the calls, even the refused ones. Returns none if a call's way wasn't found.
+pub fn Tracing.legs_as_typed(self) -> List<Leg>? {
+  claim if @problems.is_empty() { result == @legs }
+
+  if @problems.is_empty() { return copy @legs }
+  if not @unresolved.is_empty() { return none }
+  var legs = copy @legs
+  for way in @refused { legs.extend(way) }
+  legs.sort_by(leg => leg.call.line)
+  legs
+}
+
+// Whether some call has no legs in the outline.
+fn Tracing.lacks_a_call(self) -> Bool { not (@unresolved.is_empty() and @refused.is_empty()) }
 
 fn Tracing.complain(edit self, place: Place, message: Str) {
   @problems.push(Problem { place, message })
@@ -184,7 +197,7 @@ fn Tracing.settle(edit self, at: Size, neighbor: Size, stretch: [Leg]) {
   proved require follow.leads(stretch, @unresolved[at].reference.from, @unresolved[at].reference.to)
   claim @calls == old @calls and @problems == old @problems
 
-  Unresolved { place, reference, .. } = @unresolved.remove(at)
+  Unresolved { place, reference } = @unresolved.remove(at)
   @corners.extend(stretch.filter_map(leg => leg.from))
   split = @legs.partition_point(leg => leg.call.line < place.line)
   own = stretch.map(leg => Leg { ..leg, call: place })
@@ -200,11 +213,15 @@ fn Tracing.settle(edit self, at: Size, neighbor: Size, stretch: [Leg]) {
   @followed.push(Followed { place, reference, neighbor })
 }
 
-fn Tracing.refuse(edit self, at: Size, neighbor: Size, message: Str) {
-  Unresolved { place, reference, .. } = @unresolved[at]
-  @followed.push(Followed { place, reference, neighbor, is_refused: true })
-  @complain(place, message)
-  @unresolved[at].is_refused = true
+// The same for a call whose way comes to `corner` a second time. Its legs stay out of the outline.
+fn Tracing.refuse(edit self, at: Size, neighbor: Size, take stretch: List<Leg>, corner: Str) {
+  Unresolved { place, reference } = copy @unresolved[at]
+  way = "{reference.direction.name} along {reference.neighbor}"
+  @complain(place, "going {way} comes to {corner} a second time")
+  for edit leg in stretch { leg.call = place }
+  @refused.push(stretch)
+  @followed.push(Followed { place, reference, neighbor })
+  _ = @unresolved.remove(at)
 }
 
 fn Tracing.lend(edit self, stretch: [Leg]) {
@@ -213,44 +230,52 @@ fn Tracing.lend(edit self, stretch: [Leg]) {
   for leg in stretch { @lent.add(leg.call) }
 }
 
-// Which unresolved call is met first on the way forward from a corner.
-fn Tracing.next_unresolved(self, corner: Str) -> Place {
+// Which call that has no legs in the outline is met first on the way forward from a corner.
+fn Tracing.next_missing_call(self, corner: Str) -> Place {
   if @unresolved.first_where(call => call.reference.from == corner) is some(call) {
     return call.place
   }
 
+  if @refused.first_where(way => way[0].from == corner) is some(way) { return way[0].call }
   leg = @legs.first_where(each => each.from == corner) else panic("a leg or a call starts there")
-  (@unresolved.first_where(call => call.place.line > leg.call.line) else @unresolved[0]).place
+  missing = @unresolved.map(call => call.place) + @refused.map(way => way[0].call)
+
+  // The way goes on past the beginning, so the calls that are written earlier come last.
+  missing.min_by(call => (call.line <= leg.call.line, call.line)) else panic("the way is broken")
 }
 
 type Resolver { tracings: List<Tracing>, index_of: Map<Text, Size> }
 
-// Returns whether a parcel's unresolved call at `at` was resolved.
-fn Resolver.try_call(edit self, index: Size, at: Size) -> Bool {
-  call = @tracings[index].unresolved[at]
-  Reference { neighbor, direction, from, to } = call.reference
-  other = @index_of.get(neighbor) else return false
-  if call.is_refused or other == index { return false }
-  stretch = follow.along(@tracings[other].legs, direction, from, to) else return false
+type Attempt = settled | refused | not_yet
+
+// Looks for the way of a parcel's unresolved call at `at`.
+fn Resolver.try_call(edit self, index: Size, at: Size) -> Attempt {
+  Reference { neighbor, direction, from, to } = @tracings[index].unresolved[at].reference
+  other = @index_of.get(neighbor) else return :not_yet
+  if other == index { return :not_yet }
+  stretch = follow.along(@tracings[other].legs, direction, from, to) else return :not_yet
   if @tracings[index].repeated_corner(stretch) is some(name) {
-    message = "going {direction.name} along {neighbor} comes to {name} a second time"
-    @tracings[index].refuse(at, other, message)
-    return false
+    @tracings[index].refuse(at, other, stretch, name)
+    return :refused
   }
 
   @tracings[index].settle(at, other, stretch)
   @tracings[other].lend(stretch)
-  true
+  :settled
 }
 
-// Resolves those of a parcel's calls that can be so far, and returns whether there were any.
+// Tries each of a parcel's unresolved calls, and returns whether its outline gained any legs.
 fn Resolver.advance(edit self, index: Size) -> Bool {
-  var at: Size = 0, made_progress = false
+  var at: Size = 0, has_gained = false
   while at < @tracings[index].unresolved.size {
-    if @try_call(index, at) { made_progress = true } else { at += 1 }
+    match @try_call(index, at) {
+      :settled => has_gained = true
+      :refused => {}
+      :not_yet => at += 1
+    }
   }
 
-  made_progress
+  has_gained
 }
 
 // Tries each parcel, and tries it again whenever a neighbor that it follows gains some legs.
@@ -281,20 +306,20 @@ fn Resolver.obstacle(self, index: Size, reference: Reference) -> Obstacle {
   other = @index_of.get(neighbor) else return :mistake("no parcel is called {neighbor}")
   if other == index { return :mistake("a parcel can't follow itself") }
   tracing = @tracings[other]
-  if tracing.legs.is_empty() and tracing.unresolved.is_empty() {
+  if tracing.legs.is_empty() and not tracing.lacks_a_call() {
     return :mistake("{neighbor} can't be followed until its own errors are fixed")
   }
 
   for corner in [from, to] {
     if tracing.corners.has(corner) { continue }
-    doubt = if tracing.unresolved.is_empty() { "" } else { ", unless an unresolved call passes it" }
+    doubt = if tracing.lacks_a_call() { ", unless an unresolved call passes it" } else { "" }
     return :mistake("{neighbor} has no corner called {corner}{doubt}")
   }
 
-  :needs(tracing.next_unresolved(if direction == :forward { from } else { to }))
+  :needs(tracing.next_missing_call(if direction == :forward { from } else { to }))
 }
 
-// Gives a problem to each call that's still unresolved and has none.
+// Gives a problem to each call that's still unresolved.
 fn Resolver.explain_the_rest(edit self) {
   claim every tracing in @tracings {
     tracing.unresolved.is_empty() or not tracing.problems.is_empty()
@@ -306,7 +331,6 @@ fn Resolver.explain_the_rest(edit self) {
       invariant every done in 0..index { is_explained(@tracings[done], done, stuck) }
       invariant at == 0 or is_explained(tracing, index, stuck)
 
-      if call.is_refused { continue }
       obstacle = @obstacle(index, call.reference)
       if obstacle is :needs(other) { needs.push((call.place, other)) }
       stuck.push((index, call, obstacle))

@@ -86,6 +86,23 @@ test "each bad reference is explained" {
   ]
 }
 
+test "a follower is told of the first call on its way that's refused or unresolved" {
+  (from, to, line) = each(("A", "C", 2), ("E", "C", 2), ("C", "F", 4), ("B", "F", 4))
+  text = """
+    parcel Round
+    along Base forward from A to C
+    N 1 E 1 to B
+    along Nowhere forward from B to E
+    N 1 E 1 to F
+    N 1 E 1
+    parcel Next
+    along Round forward from {from} to {to}
+    N 1 E 1
+    {base}
+    """
+  expect traced(text)[1] == "8: this follows Round's call on line {line}, which isn't resolved"
+}
+
 test "a reference has to start where the call before it ended" {
   expect traced("parcel P\nN 1 E 1 to A\nalong Base forward from B to D\n{base}")[0]
     == "3: one corner is called both A and B"
@@ -156,16 +173,16 @@ test "a reference has the legs that its neighbor ends up with, and no outline is
     var rng = random.new(seed)
     tracings = resolve(parcels_of(random_deeds(edit rng, 0.08).join("\n")))
     for tracing in tracings {
-      for Followed { place, reference, neighbor, is_refused } in tracing.followed {
-        if is_refused {
-          expect tracing.legs.all(leg => leg.call != place)
+      for Followed { place, reference, neighbor } in tracing.followed {
+        Reference { direction, from, to, .. } = reference
+        stretch = follow.along(tracings[neighbor].legs, direction, from, to) else []
+        own = stretch.map(leg => Leg { ..leg, call: place })
+        if tracing.problems.any(problem => problem.place == place) {
+          expect tracing.legs.all(leg => leg.call != place) and tracing.refused.has(own)
           continue
         }
 
-        Reference { direction, from, to, .. } = reference
-        stretch = follow.along(tracings[neighbor].legs, direction, from, to) else []
-        expect tracing.legs.filter(leg => leg.call == place)
-          == stretch.map(leg => Leg { ..leg, call: place })
+        expect tracing.legs.filter(leg => leg.call == place) == own
         expect stretch.all(leg => tracings[neighbor].lent.has(leg.call))
       }
 

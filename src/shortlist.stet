@@ -119,7 +119,7 @@ fn Shortlist.reshapings(edit self, survey: Survey, index: Size, fault: Fault) ->
 // if the neighbor is open, the other way may only avoid the neighbor's own mistake. Then it takes
 // the stated area to show that it's the right one. So it does if the other way only avoids a curve
 // that doesn't fit.
-pub fn swaps(survey: Survey, index: Size, typed: [Leg], is_only_unfit: Bool) -> List<Trial> {
+fn swaps(survey: Survey, index: Size, typed: [Leg], is_only_unfit: Bool) -> List<Trial> {
   closes = survey.closes(index)
   correction.reroutings(survey.tracings, index, typed).filter_map(change => {
     needs_area = is_only_unfit or (not closes and not survey.closes(change.neighbor))
@@ -128,9 +128,14 @@ pub fn swaps(survey: Survey, index: Size, typed: [Leg], is_only_unfit: Bool) -> 
   })
 }
 
-// The changes to judge for a parcel that resolves. There are none if it passes.
-pub fn Shortlist.trials(edit self, survey: Survey, index: Size) -> List<Trial> {
-  legs = survey.tracings[index].legs
+// The changes to judge for a parcel whose calls give it these legs. There are none if it passes.
+pub fn Shortlist.trials(edit self, survey: Survey, index: Size, legs: [Leg]) -> List<Trial> {
+  // The wrong way around a neighbor can bring it to a corner twice, or leave it too few lines. The
+  // call that's refused needn't be the wrong one.
+  if not survey.tracings[index].problems.is_empty() {
+    return swaps(survey, index, legs, is_only_unfit: false)
+  }
+
   closure = survey.limits.closure()
   closes = outline.closes(legs, closure)
   faults = survey.faults(index)

@@ -1,11 +1,11 @@
 // Finds the corrections that would close an outline, and ranks them.
-import ./correction { Correction, legs_as_typed }
+import ./correction { Correction }
 import ./effect { Effect, may_move }
 import ./outline { Leg }
 import ./profile { Profiles }
 import ./ranking { Suggestion, is_best_first, ranked }
 import ./safety { is_safe }
-import ./shortlist { Shortlist, Trial, swaps }
+import ./shortlist { Shortlist, Trial }
 import ./survey { Survey, own_faults }
 
 // A search for corrections in one survey, and what it has learned so far.
@@ -67,28 +67,17 @@ fn Search.judge_all(edit self, index: Size, typed: [Leg], trials: [Trial]) -> Li
   best_first
 }
 
-// The corrections for a parcel that has faults, best first. Ties are in the outline's order.
+// The corrections for a parcel that fails, best first. Ties are in the outline's order. There are
+// none if a call's way can't be found, since the neighbor has to be mended first.
 pub fn Search.suggestions(edit self, index: Size) -> List<Suggestion> {
   claim every found in result {
-    is_safe(@survey, index, @survey.tracings[index].legs, found.correction)
+    @survey.tracings[index].legs_as_typed() is some(typed)
+      and is_safe(@survey, index, typed, found.correction)
   }
 
   claim is_best_first(result)
 
-  trials = @shortlist.trials(@survey, index)
-  @judge_all(index, @survey.tracings[index].legs, trials)
-}
-
-// The same for a parcel that doesn't resolve. The wrong way around a neighbor can bring it to a
-// corner twice, or leave it too few lines. The call that's refused needn't be the wrong one.
-pub fn Search.suggestions_to_resolve(edit self, index: Size) -> List<Suggestion> {
-  claim every found in result {
-    is_safe(@survey, index, legs_as_typed(@survey.tracings, index), found.correction)
-  }
-
-  claim is_best_first(result)
-
-  if not @survey.tracings[index].has_every_way() { return [] }
-  typed = legs_as_typed(@survey.tracings, index)
-  @judge_all(index, typed, swaps(@survey, index, typed, is_only_unfit: false))
+  typed = @survey.tracings[index].legs_as_typed() else return []
+  trials = @shortlist.trials(@survey, index, typed)
+  @judge_all(index, typed, trials)
 }
