@@ -85,18 +85,12 @@ fn Effect.add_reshaped(
   stated.figure.matches(signed.abs(), survey.limits.area_margin_percent)
 }
 
-// A rerouting can only reach a parcel that follows the call, or one whose lines come by way of a
-// parcel that has problems.
-fn reaches_others(survey: Survey, index: Size, change: Rerouting) -> Bool {
-  survey.tracings[index].lent.has(change.call) or survey.has_doubtful_loans
-}
-
 // Whether a correction to one parcel may move another's corners. This is quick, unlike its effect.
 pub fn may_move(survey: Survey, index: Size, change: Correction, other: Size) -> Bool {
   match change {
     :retype(retyping) => survey.users.of_call(retyping.source).has(other)
     :reshape(_) => false
-    :reroute(rerouting) => reaches_others(survey, index, rerouting)
+    :reroute(rerouting) => survey.swap_may_move_others(index, rerouting.call)
   }
 }
 
@@ -105,7 +99,7 @@ pub fn may_move(survey: Survey, index: Size, change: Correction, other: Size) ->
 fn effect_of_rerouting(survey: Survey, index: Size, change: Rerouting, expected: [Leg]) -> Effect? {
   var effect = Effect { borders: survey.borders(index) }
   effect.borders.swap_direction(change.call)
-  if not reaches_others(survey, index, change) { return effect }
+  if not survey.swap_may_move_others(index, change.call) { return effect }
 
   around = survey.links.around(index)
   for at, after in resolve.resolve(change.typed_into(around.map(other => survey.parcels[other]))) {

@@ -94,9 +94,10 @@ pub type Tracing {
     is_in_order(@calls) and accounts_for(@calls, @legs, @unresolved)
   }
 
-// Whether a parcel that has problems passes on another's lines. If two of its calls come to the
-// same corner, the later one to be resolved is refused, so a change elsewhere can take those away.
-pub fn Tracing.lends_in_doubt(self) -> Bool {
+// Whether a swap of forward and backward in some other parcel could take away legs that are
+// followed from this one. If two of its calls come to the same corner, the later one to be resolved
+// is refused, and a swap can change which that is. It takes a parcel that has problems already.
+pub fn Tracing.could_strand_a_follower(self) -> Bool {
   not @problems.is_empty() and @followed.any(call => @lent.has(call.place))
 }
 

@@ -3,7 +3,7 @@ import ./area
 import ./corners { Atlas, Disagreement, Plans }
 import ./course { Offset }
 import ./crossing { Crossing }
-import ./deed { Parcel, StatedArea }
+import ./deed { Parcel, Place, StatedArea }
 import ./fit { Misfit }
 import ./links { Links }
 import ./outline { Closure, Leg, Ratio, Tolerance }
@@ -37,7 +37,7 @@ pub type Survey {
   windings: Map<Size, Winding?>,  // Of each parcel that's followed by one with no stated area.
   pub readonly users: Users,
   pub readonly links: Links,
-  pub readonly has_doubtful_loans: Bool,  // Whether any tracing `lends_in_doubt`.
+  any_swap_may_move_others: Bool,
 }
   claim @users.covers(@tracings)
   claim @tracings.size == @parcels.size
@@ -82,8 +82,8 @@ pub fn Survey.new(take parcels: List<Parcel>, limits: Limits) -> Survey {
   atlas = Atlas(plans)
   users = Users.of(tracings)
   links = Links.of(parcels)
-  has_doubtful_loans = tracings.any(tracing => tracing.lends_in_doubt())
-  Survey { parcels, tracings, limits, atlas, windings, users, links, has_doubtful_loans }
+  any_swap_may_move_others = tracings.any(tracing => tracing.could_strand_a_follower())
+  Survey { parcels, tracings, limits, atlas, windings, users, links, any_swap_may_move_others }
 }
 
 // What it means for legs to be a sound outline for a parcel.
@@ -154,6 +154,12 @@ pub fn own_faults(legs: [Leg], parcel: Parcel, limits: Limits) -> List<Fault> {
 // Whether a parcel resolves, and its outline closes.
 pub fn Survey.closes(self, index: Size) -> Bool {
   @tracings[index].problems.is_empty() and outline.closes(@tracings[index].legs, @limits.closure())
+}
+
+// Whether swapping forward and backward in one of a parcel's calls may change another's legs. If it
+// can't, the deeds needn't be resolved again to judge the swap.
+pub fn Survey.swap_may_move_others(self, index: Size, call: Place) -> Bool {
+  @tracings[index].lent.has(call) or @any_swap_may_move_others
 }
 
 // Which way a parcel goes around, for one that's followed by a parcel with no stated area.
