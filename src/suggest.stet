@@ -49,6 +49,21 @@ fn Search.judge(
   Suggestion { correction: change, gap: outline.gap(legs).length(), faults, also_closes }
 }
 
+proof fn ranking_keeps_safety(
+  survey: Survey,
+  index: Size,
+  typed: [Leg],
+  found: [Suggestion],
+  best_first: [Suggestion],
+) {
+  require every each in found { is_safe(survey, index, typed, each.correction) }
+  require every one in best_first {
+    any each in found { identical(each, one) }
+  }
+
+  claim every one in best_first { is_safe(survey, index, typed, one.correction) }
+}
+
 // Those of the changes that are worth suggesting, best first.
 fn Search.judge_all(edit self, index: Size, typed: [Leg], trials: [Trial]) -> List<Suggestion> {
   claim every found in result { is_safe(@survey, index, typed, found.correction) }
@@ -62,8 +77,7 @@ fn Search.judge_all(edit self, index: Size, typed: [Leg], trials: [Trial]) -> Li
   }
 
   best_first = ranked(found)
-  prove every at in 0..best_first.size { is_safe(@survey, index, typed, best_first[at].correction) }
-
+  proof ranking_keeps_safety(@survey, index, typed, found, best_first)
   best_first
 }
 
