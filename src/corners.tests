@@ -7,9 +7,9 @@ import ./survey { Limits, Survey }
 // For each parcel, the corners that it's in dispute over, with a tolerance of 0.05 ft.
 fn disputes(text: Str) -> List<Text> {
   tracings = resolve.resolve(parcels_of(text))
-  var plans = Plans()
-  for index, tracing in tracings { plans.add(index, tracing.legs) }
-  atlas = Atlas(plans)
+  var closed = CornersByParcel()
+  for index, tracing in tracings { closed.add(index, tracing.legs) }
+  atlas = Atlas(closed)
   List.filled_by(tracings.size, index => {
     atlas.disagreement(index, tracings[index].legs, 50).map(d => "{d.from}-{d.to}") else ""
   })

@@ -153,7 +153,7 @@ pub fn Rerouting.typed_into(self, take parcels: List<Parcel>) -> List<Parcel> {
   swapped = Reference { ..@typed, direction: @typed.direction.opposite() }
   for edit parcel in parcels {
     for edit call in parcel.calls {
-      if call.place == @call { call.line = :along(swapped) }
+      if call.place == @call { call.kind = :along(swapped) }
     }
   }
 

@@ -33,27 +33,27 @@ pub table Pole | letter: Str | sign: Int {
   south        | "S"         | -1
 }
 
-pub table Side | letter: Str | sign: Int {
-  east         | "E"         | 1
-  west         | "W"         | -1
+pub table EastOrWest | letter: Str | sign: Int {
+  east               | "E"         | 1
+  west               | "W"         | -1
 }
 
 pub fn Pole.opposite(self) -> Pole {
   if self == :north { :south } else { :north }
 }
 
-pub fn Side.opposite(self) -> Side {
+pub fn EastOrWest.opposite(self) -> EastOrWest {
   if self == :east { :west } else { :east }
 }
 
 // A quadrant bearing: N 30° E faces north, and then turns 30 degrees toward the east.
-pub data Bearing { pole: Pole, angle: Angle, side: Side }
+pub data Bearing { pole: Pole, angle: Angle, toward: EastOrWest }
 
 // Seconds of arc clockwise from north. N 90° E and S 90° E have the same azimuth.
 pub fn Bearing.azimuth(self) -> Int {
   claim 0 <= result < 4 * right_angle
 
-  match (@pole, @side) {
+  match (@pole, @toward) {
     (:north, :east) => @angle
     (:south, :east) => 2 * right_angle - @angle
     (:south, :west) => 2 * right_angle + @angle
@@ -64,7 +64,7 @@ pub fn Bearing.azimuth(self) -> Int {
 pub fn Bearing.reversed(self) -> Bearing {
   claim (result.azimuth() - @azimuth()).abs() == 2 * right_angle
 
-  Bearing { pole: @pole.opposite(), angle: @angle, side: @side.opposite() }
+  Bearing { pole: @pole.opposite(), angle: @angle, toward: @toward.opposite() }
 }
 
 // The degrees, minutes and seconds.
@@ -86,7 +86,7 @@ pub Bearing is Shown {
   fn text(self) -> Text {
     [degrees, minutes, seconds] = @parts()
     angle = "{degrees.zero_pad(2)}°{minutes.zero_pad(2)}'{seconds.zero_pad(2)}\""
-    "{@pole.letter} {angle} {@side.letter}"
+    "{@pole.letter} {angle} {@toward.letter}"
   }
 }
 
@@ -110,7 +110,7 @@ pub fn Course.worded(self, style: Style) -> Text {
   require not style.is_due or @bearing.angle % right_angle == 0
 
   if not style.is_due { return "{self}" }
-  direction = if @bearing.angle == 0 { @bearing.pole.name } else { @bearing.side.name }
+  direction = if @bearing.angle == 0 { @bearing.pole.name } else { @bearing.toward.name }
   "due {direction} {feet_text(@distance)}"
 }
 
@@ -142,7 +142,7 @@ fn component(distance: Distance, angle: Angle) -> Int {
 pub fn Course.offset(self) -> Offset {
   Offset {
     north: @bearing.pole.sign * component(@distance, @bearing.angle),
-    east: @bearing.side.sign * component(@distance, right_angle - @bearing.angle),
+    east: @bearing.toward.sign * component(@distance, right_angle - @bearing.angle),
   }
 }
 
@@ -172,6 +172,6 @@ pub fn Offset.bearing(self) -> Bearing {
   Bearing {
     pole: if @north < 0 { :south } else { :north },
     angle: seconds.round().to_int(0, right_angle) else panic("the angle is in the first quadrant"),
-    side: if @east < 0 { :west } else { :east },
+    toward: if @east < 0 { :west } else { :east },
   }
 }

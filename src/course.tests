@@ -1,5 +1,5 @@
-fn course(pole: Pole, degrees: Int, side: Side, distance: Distance) -> Course {
-  Course { bearing: Bearing { pole, angle: degrees * 3600, side }, distance }
+fn course(pole: Pole, degrees: Int, toward: EastOrWest, distance: Distance) -> Course {
+  Course { bearing: Bearing { pole, angle: degrees * 3600, toward }, distance }
 }
 
 expect angle_of(12, 34, 56) == 45_296
@@ -25,7 +25,7 @@ test "an offset agrees with the sine and cosine of the azimuth" (any_course: Cou
 }
 
 test "an offset gives back its course" (angle: Angle) {
-  walked = Course { bearing: Bearing { pole: :south, angle, side: :west }, distance: 250_125 }
+  walked = Course { bearing: Bearing { pole: :south, angle, toward: :west }, distance: 250_125 }
   expect walked.offset().length() == 250_125
   expect walked.offset().bearing().azimuth() == walked.bearing.azimuth()
 }

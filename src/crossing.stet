@@ -49,18 +49,18 @@ fn Segment.meets(self, other: Segment) -> Bool {
 }
 
 // A leg as it lies on the map, and its position in its outline.
-pub data Line { at: Size, course: Course, curve: Curve?, segment: Segment }
+pub data PlacedLeg { at: Size, course: Course, curve: Curve?, segment: Segment }
 
 // Two legs in a row share a corner, so they only overlap if the second runs back along the first.
 // The bearings are compared too, since a small gap at the beginning shifts the last leg's end.
-fn doubles_back(first: Line, second: Line) -> Bool {
+fn doubles_back(first: PlacedLeg, second: PlacedLeg) -> Bool {
   first.course.bearing.reversed().azimuth() == second.course.bearing.azimuth()
     or first.segment.touches(second.segment.end)
     or second.segment.touches(first.segment.start)
 }
 
 // The way that it takes between its ends.
-fn Line.arc(self) -> Arc {
+fn PlacedLeg.arc(self) -> Arc {
   Segment { start, end } = @segment
   curve = @curve else return Arc(start, end, 0.0)
   angle = curve.angle_on_ground(@course.distance, (end - start).length())
@@ -86,13 +86,16 @@ fn returns_to(one: Arc, other: Arc) -> Bool {
   false
 }
 
-fn typed_arc(line: Line) -> Arc {
-  Line { ..line, segment: Segment { start: Point.zero(), end: line.course.offset().point() } }.arc()
+fn typed_arc(leg: PlacedLeg) -> Arc {
+  PlacedLeg {
+    ..leg,
+    segment: Segment { start: Point.zero(), end: leg.course.offset().point() },
+  }.arc()
 }
 
 // Whether a curve runs back along the one before it. This goes by the typed figures, since a small
 // gap at the beginning shifts the last leg's end.
-fn runs_back(first: Line, second: Line) -> Bool {
+fn runs_back(first: PlacedLeg, second: PlacedLeg) -> Bool {
   (some(there), some(back)) = (first.curve, second.curve) else return false
   if there.radius != back.radius or there.turn == back.turn { return false }
   (behind, onward) = (typed_arc(first).reversed().heading(), typed_arc(second).heading())
@@ -102,8 +105,8 @@ fn runs_back(first: Line, second: Line) -> Bool {
   behind.dot(onward) > 0.0 and (behind.cross(onward).abs() - one_second) * reach <= sliver
 }
 
-// The same as `conflict`, where either line is a curve.
-fn curves_conflict(first: Line, second: Line, are_in_a_row: Bool, count: Int) -> Bool {
+// The same as `conflict`, where either leg is a curve.
+fn curves_conflict(first: PlacedLeg, second: PlacedLeg, are_in_a_row: Bool, count: Int) -> Bool {
   (one, other) = (first.arc(), second.arc())
   if not are_in_a_row { return reaches(one, other) or reaches(other, one) }
   if runs_back(first, second) { return true }
@@ -113,8 +116,8 @@ fn curves_conflict(first: Line, second: Line, are_in_a_row: Bool, count: Int) ->
   returns_to(one.reversed(), other) or returns_to(other, one.reversed())
 }
 
-// Whether two of an outline's `count` lines meet where they shouldn't.
-fn conflict(earlier: Line, later: Line, count: Int) -> Bool {
+// Whether two of an outline's `count` legs meet where they shouldn't.
+fn conflict(earlier: PlacedLeg, later: PlacedLeg, count: Int) -> Bool {
   wraps = earlier.at == 0 and later.at == count - 1
   is_next = later.at == earlier.at + 1
   if earlier.curve is not none or later.curve is not none {
@@ -129,11 +132,11 @@ fn conflict(earlier: Line, later: Line, count: Int) -> Bool {
   }
 }
 
-// A rectangle around a line, with room for touching.
-data Bounds { line: Size, west: F64, east: F64, south: F64, north: F64 } where west <= east
+// A rectangle around a leg, with room for touching.
+data Bounds { leg: Size, west: F64, east: F64, south: F64, north: F64 } where west <= east
 
-fn Line.bounds(self) -> Bounds {
-  claim result.line == @at
+fn PlacedLeg.bounds(self) -> Bounds {
+  claim result.leg == @at
 
   Segment { start, end } = @segment
   var low = start.min(end), high = start.max(end)
@@ -144,73 +147,73 @@ fn Line.bounds(self) -> Bounds {
     }
   }
 
-  Bounds { line: @at, west: low.x, east: high.x + touching, south: low.y, north: high.y + touching }
+  Bounds { leg: @at, west: low.x, east: high.x + touching, south: low.y, north: high.y + touching }
 }
 
 fn Bounds.overlap(self, other: Bounds) -> Bool {
   not (other.west > @east or @west > other.east or other.south > @north or @south > other.north)
 }
 
-// An outline's lines, and the rectangle around each.
-pub type Layout { pub readonly lines: List<Line>, bounds: List<Bounds> }
-  claim @bounds.size == @lines.size
-  claim every at, line in @lines {
-    line.at == at and @bounds[at].line == at and identical(@bounds[at], line.bounds())
+// An outline's legs and the rectangle around each, for finding those that meet.
+pub type CrossingIndex { pub readonly legs: List<PlacedLeg>, bounds: List<Bounds> }
+  claim @bounds.size == @legs.size
+  claim every at, leg in @legs {
+    leg.at == at and @bounds[at].leg == at and identical(@bounds[at], leg.bounds())
   }
 
 // The last leg is taken to end exactly at the beginning, so that overshooting it within the
 // tolerance isn't a crossing.
-pub fn Layout.of(legs: [Leg]) -> Layout {
+pub fn CrossingIndex.of(legs: [Leg]) -> CrossingIndex {
   points = outline.positions(legs).map(position => position.point())
-  lines = List.filled_by(points.size, at => Line {
+  placed = List.filled_by(points.size, at => PlacedLeg {
     at,
     course: legs[at].course,
     curve: legs[at].curve,
     segment: Segment { start: points[at], end: points[(at + 1) % points.size] },
   })
 
-  Layout { bounds: lines.map(line => line.bounds()), lines }
+  CrossingIndex { bounds: placed.map(leg => leg.bounds()), legs: placed }
 }
 
-// Gives one line another curve between the same ends.
-pub fn Layout.bend(edit self, at: Size, curve: Curve?) {
-  require at < @lines.size
-  claim identical(@lines, (old @lines).with_item_at(at, Line { ..(old @lines)[at], curve }))
+// Gives one leg another curve between the same ends.
+pub fn CrossingIndex.bend(edit self, at: Size, curve: Curve?) {
+  require at < @legs.size
+  claim identical(@legs, (old @legs).with_item_at(at, PlacedLeg { ..(old @legs)[at], curve }))
 
-  @lines[at].curve = curve
-  @bounds[at] = @lines[at].bounds()
+  @legs[at].curve = curve
+  @bounds[at] = @legs[at].bounds()
 }
 
-// Whether two lines meet where they shouldn't.
-fn Layout.meet(self, earlier: Size, later: Size) -> Bool {
-  @bounds[earlier].overlap(@bounds[later]) and conflict(@lines[earlier], @lines[later], @lines.size)
+// Whether two legs meet where they shouldn't.
+fn CrossingIndex.meet(self, earlier: Size, later: Size) -> Bool {
+  @bounds[earlier].overlap(@bounds[later]) and conflict(@legs[earlier], @legs[later], @legs.size)
 }
 
 // What it means for an outline not to cross itself.
-pub spec fn Layout.is_clear(self) -> Bool {
-  every later in 0..@lines.size {
+pub spec fn CrossingIndex.is_clear(self) -> Bool {
+  every later in 0..@legs.size {
     every earlier in 0..later { not @meet(earlier, later) }
   }
 }
 
-// Whether one line meets any other where it shouldn't.
-fn Layout.crosses_at(self, at: Size) -> Bool {
-  require at < @lines.size
+// Whether one leg meets any other where it shouldn't.
+fn CrossingIndex.crosses_at(self, at: Size) -> Bool {
+  require at < @legs.size
   claim result
-    == any other in 0..@lines.size { other != at and @meet(min(at, other), max(at, other)) }
+    == any other in 0..@legs.size { other != at and @meet(min(at, other), max(at, other)) }
 
-  for other in 0..@lines.size {
+  for other in 0..@legs.size {
     if other != at and @meet(min(at, other), max(at, other)) { return true }
   }
 
   false
 }
 
-// Whether an outline crosses itself, if it didn't before these lines were bent.
-pub fn Layout.crosses_at_any(self, bent: [Size], before: Layout) -> Bool {
-  proved require before.is_clear() and before.lines.size == @lines.size
-  proved require every at in bent { at < @lines.size }
-  proved require every at, line in @lines { bent.has(at) or identical(line, before.lines[at]) }
+// Whether an outline crosses itself, if it didn't before these legs were bent.
+pub fn CrossingIndex.crosses_at_any(self, bent: [Size], before: CrossingIndex) -> Bool {
+  proved require before.is_clear() and before.legs.size == @legs.size
+  proved require every at in bent { at < @legs.size }
+  proved require every at, leg in @legs { bent.has(at) or identical(leg, before.legs[at]) }
   claim result != @is_clear()
 
   for at in bent {
@@ -222,13 +225,13 @@ pub fn Layout.crosses_at_any(self, bent: [Size], before: Layout) -> Bool {
 
 // Returns two legs that meet where they shouldn't, if any do.
 pub fn find(legs: [Leg]) -> Crossing? {
-  claim (result is none) == Layout.of(legs).is_clear()
+  claim (result is none) == CrossingIndex.of(legs).is_clear()
 
-  Layout.of(legs).first_crossing()
+  CrossingIndex.of(legs).first_crossing()
 }
 
-// Sweeps from west to east, and compares only the lines whose rectangles overlap.
-pub fn Layout.first_crossing(self) -> Crossing? {
+// Sweeps from west to east, and compares only the legs whose rectangles overlap.
+pub fn CrossingIndex.first_crossing(self) -> Crossing? {
   claim (result is none) == @is_clear()
 
   sweep = @bounds.sorted_by(bounds => bounds.west)
@@ -236,30 +239,28 @@ pub fn Layout.first_crossing(self) -> Crossing? {
     every a in 0..b { sweep[a].west <= sweep[b].west }
   }
 
-  prove every each in sweep {
-    each.line < @lines.size and identical(each, @bounds[each.line])
-  }
+  prove every each in sweep { each.leg < @legs.size and identical(each, @bounds[each.leg]) }
 
-  prove every line in 0..@lines.size {
-    any a in 0..sweep.size { sweep[a].line == line }
+  prove every leg in 0..@legs.size {
+    any a in 0..sweep.size { sweep[a].leg == leg }
   }
 
   for at, one in sweep {
     invariant every a in 0..at {
       every b in a + 1..sweep.size {
-        not @meet(min(sweep[a].line, sweep[b].line), max(sweep[a].line, sweep[b].line))
+        not @meet(min(sweep[a].leg, sweep[b].leg), max(sweep[a].leg, sweep[b].leg))
       }
     }
 
     for next in at + 1..sweep.size {
       invariant every b in at + 1..next {
-        not @meet(min(one.line, sweep[b].line), max(one.line, sweep[b].line))
+        not @meet(min(one.leg, sweep[b].leg), max(one.leg, sweep[b].leg))
       }
 
       other = sweep[next]
       if other.west > one.east { break }
       if not one.overlap(other) { continue }
-      (earlier, later) = (min(one.line, other.line), max(one.line, other.line))
+      (earlier, later) = (min(one.leg, other.leg), max(one.leg, other.leg))
       if @meet(earlier, later) { return Crossing { earlier, later } }
     }
   }

@@ -45,10 +45,10 @@ type Blocks = Int where 1 <= it <= 3
 
 fn grid_leg(heading: Heading, blocks: Int, tilt: Angle) -> Leg {
   bearing = match heading {
-    :up => Bearing { pole: :north, angle: tilt, side: :east }
-    :right => Bearing { pole: :south, angle: right_angle - tilt, side: :east }
-    :down => Bearing { pole: :south, angle: tilt, side: :west }
-    :left => Bearing { pole: :north, angle: right_angle - tilt, side: :west }
+    :up => Bearing { pole: :north, angle: tilt, toward: :east }
+    :right => Bearing { pole: :south, angle: right_angle - tilt, toward: :east }
+    :down => Bearing { pole: :south, angle: tilt, toward: :west }
+    :left => Bearing { pole: :north, angle: right_angle - tilt, toward: :west }
   }
 
   place = Place { file: 0, line: 1 }

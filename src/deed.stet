@@ -14,20 +14,20 @@ pub data Problem { place: Place, column: Size? = none, message: Text }
 pub data Reference { neighbor: Text, direction: Direction, from: Text, to: Text }
 
 // A curve's course is its chord.
-pub type Line = written(Course, curve: Curve?, to: Text?) | along(Reference)
+pub type CallKind = written(Course, curve: Curve?, to: Text?) | along(Reference)
 
 // A call has a line of the input to itself, so its place identifies it.
-pub data Call { place: Place, line: Line, style: Style = Style {} }
+pub data Call { place: Place, kind: CallKind, style: Style = Style {} }
 
 pub fn Call.from(self) -> Text? {
-  match @line {
+  match @kind {
     :written(_, _, _) => none
     :along(reference) => reference.from
   }
 }
 
 pub fn Call.to(self) -> Text? {
-  match @line {
+  match @kind {
     :written(_, _, to) => to
     :along(reference) => reference.to
   }

@@ -1,5 +1,5 @@
 // Finds what a correction would do to the other parcels.
-import ./corners { Plans }
+import ./corners { CornersByParcel }
 import ./correction { Correction, Rerouting, Reshaping }
 import ./outline { Leg }
 import ./overlap { Borders, Winding }
@@ -10,8 +10,9 @@ import ./survey { Survey }
 
 pub data Effect {
   also_closes: List<Size> = [],  // The other parcels that it would close.
-  moves: Plans = Plans(),        // Where it would put the corners of those that close already.
-  borders: Borders,              // Its own parcel's, once it's made.
+  // Where it would put the corners of those that close already.
+  moves: CornersByParcel = CornersByParcel(),
+  borders: Borders,  // Its own parcel's, once it's made.
 }
 
 // Notes whether a neighbor closes before a correction and after it. Returns false if it's opened,
@@ -72,14 +73,14 @@ fn Effect.add_reshaped(
   }
 
   if not @note_closing(other, profile.closes, closes_after) { return false }
-  drawing = profile.drawing else {
+  shape = profile.shape else {
     // It fails already, so it can't be spoiled.
     tolerance = survey.limits.tolerance
     @note_winding(other, () => overlap.winding(change.apply(legs), closure, tolerance))
     return true
   }
 
-  signed = drawing.area_with(legs, change) else return false
+  signed = shape.area_with(legs, change) else return false
   @note_winding(other, () => Winding.of(signed))
   stated = survey.parcels[other].area else return true
   stated.figure.matches(signed.abs(), survey.limits.area_margin_percent)

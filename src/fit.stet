@@ -34,7 +34,7 @@ pub fn misfits(legs: [Leg], tolerance: Tolerance) -> List<Misfit> {
 // The same, for the curves that these calls write out.
 pub fn written_misfits(calls: [Call], tolerance: Tolerance) -> List<Misfit> {
   calls.filter_map(call => {
-    :written(course, some(curve), _) = call.line else return none
+    :written(course, some(curve), _) = call.kind else return none
     if curve.fits(course.distance, tolerance) { return none }
     Misfit { source: call.place, curve, chord: course.distance }
   })

@@ -10,7 +10,7 @@ pub fn Links.of(parcels: [Parcel]) -> Links {
   for index, parcel in parcels { index_of[parcel.name] = index }
   follows = Graph.of(parcels, (edit edges, parcel) => {
     for call in parcel.calls {
-      if call.line is :along(reference) and index_of.get(reference.neighbor) is some(other) {
+      if call.kind is :along(reference) and index_of.get(reference.neighbor) is some(other) {
         edges.add(other)
       }
     }

@@ -2,7 +2,7 @@
 import decimal
 import scan { Scanner }
 import ./area
-import ./course { Angle, Bearing, Course, Distance, Style, Pole, Side }
+import ./course { Angle, Bearing, Course, Distance, Style, Pole, EastOrWest }
 import ./curve { Curve, Turn }
 
 // What's wrong with a line, and at which of its bytes.
@@ -64,7 +64,7 @@ fn eat_pole(edit line: Scanner) -> Pole? {
   none
 }
 
-fn eat_side(edit line: Scanner) -> Side? {
+fn eat_east_or_west(edit line: Scanner) -> EastOrWest? {
   if eat_keyword(edit line, ["e", "east"]) { return :east }
   if eat_keyword(edit line, ["w", "west"]) { return :west }
   none
@@ -98,16 +98,18 @@ fn read_angle(edit line: Scanner) -> Angle {
 }
 
 fn read_cardinal(edit line: Scanner) -> Bearing {
-  if eat_pole(edit line) is some(pole) { return Bearing { pole, angle: 0, side: :east } }
-  side = eat_side(edit line) else fail misread(edit line, "expected north, south, east or west")
-  Bearing { pole: :north, angle: course.right_angle, side }
+  if eat_pole(edit line) is some(pole) { return Bearing { pole, angle: 0, toward: :east } }
+  toward =
+    eat_east_or_west(edit line) else fail misread(edit line, "expected north, south, east or west")
+  Bearing { pole: :north, angle: course.right_angle, toward }
 }
 
 fn read_bearing(edit line: Scanner) -> Bearing? {
   pole = try eat_pole(edit line)
   angle = read_angle(edit line)
-  side = eat_side(edit line) else fail misread(edit line, "expected E or W to end the bearing")
-  Bearing { pole, angle, side }
+  toward =
+    eat_east_or_west(edit line) else fail misread(edit line, "expected E or W to end the bearing")
+  Bearing { pole, angle, toward }
 }
 
 fn read_distance(edit line: Scanner) -> Distance {

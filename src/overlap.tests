@@ -45,7 +45,7 @@ fn expected_finding(checked: Survey, index: Size) -> Text? {
   parcel = checked.parcels[index]
   if parcel.area is not none or not has_a_shape(checked, index) { return none }
   for call in parcel.calls {
-    :along(reference) = call.line else continue
+    :along(reference) = call.kind else continue
     name = reference.neighbor
     other = checked.parcels.find_where(each => each.name == name) else panic("it's resolved")
     if has_a_shape(checked, other)

@@ -128,7 +128,7 @@ fn Deeds.read_statement(edit self, edit line: Scanner, place: Place) {
   } else if notation.read_written(edit line) is some(Written { course, style, curve }) {
     var to: Text? = none
     if eat_keyword(edit line, ["to"]) { to = @corner_names.read_name(edit line, "corner") }
-    parcel.calls.push(Call { place, line: :written(course, curve, to), style })
+    parcel.calls.push(Call { place, kind: :written(course, curve, to), style })
   } else if eat_keyword(edit line, ["along"]) {
     neighbor = @parcel_names.read_name(edit line, "parcel")
     direction = read_direction(edit line)
@@ -136,7 +136,7 @@ fn Deeds.read_statement(edit self, edit line: Scanner, place: Place) {
     from = @corner_names.read_name(edit line, "corner")
     expect_keyword(edit line, "to")
     to = @corner_names.read_name(edit line, "corner")
-    parcel.calls.push(Call { place, line: :along(Reference { neighbor, direction, from, to }) })
+    parcel.calls.push(Call { place, kind: :along(Reference { neighbor, direction, from, to }) })
   } else {
     fail Misread {
       at,

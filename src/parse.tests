@@ -27,15 +27,15 @@ test "a parcel has a name, a beginning and calls" {
   expect parcel.calls == [
     Call {
       place: Place { file: 0, line: 5 },
-      line: :written(course_of("N 1 E 5"), none, "old oak"),
+      kind: :written(course_of("N 1 E 5"), none, "old oak"),
     },
-    Call { place: Place { file: 0, line: 6 }, line: :written(course_of("S 1 W 5"), none, none) },
+    Call { place: Place { file: 0, line: 6 }, kind: :written(course_of("S 1 W 5"), none, none) },
   ]
 }
 
 test "a call can follow a neighbor" {
   deeds = read(["parcel 2\nAlong Lot 1 BACKWARD from iron pin to B"])
-  expect deeds.parcels[0].calls[0].line
+  expect deeds.parcels[0].calls[0].kind
     == :along(Reference { neighbor: "Lot 1", direction: :backward, from: "iron pin", to: "B" })
 }
 
@@ -169,7 +169,7 @@ fn statements_in(deeds: Deeds) -> List<(Int, Text)> {
     if parcel.beginning is some(name) { texts.push("begin at {name}") }
     if parcel.area is some(stated) { texts.push("area {stated.figure}") }
     for call in parcel.calls {
-      texts.push(match call.line {
+      texts.push(match call.kind {
         :written(written, bend, to) => {
           start = bend.map(each => curve_text(each.turn, each.radius, each.arc)) else ""
           "{start}{written}{to.map(name => " to {name}") else ""}"

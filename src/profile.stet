@@ -1,31 +1,32 @@
 // Keeps what's known about each neighbor whose curves the search tries to change. Many failing lots
 // may share one, as they do along a road, so it's only walked once.
 import ./course { Offset }
-import ./drawing { Drawing }
+import ./checked_shape { CheckedShape }
 import ./outline
 import ./survey { Survey }
 
-// What it takes to judge a new shape for one of a parcel's curves. Only one that passes is drawn.
-pub data Profile { gap: Offset, closes: Bool, drawing: Drawing? }
+// What it takes to judge a new shape for one of a parcel's curves. Only one that passes has
+// a `shape` to spoil.
+pub data Profile { gap: Offset, closes: Bool, shape: CheckedShape? }
 
 pub spec fn Profile.is_of(self, survey: Survey, index: Int) -> Bool {
   survey.tracings.get(index) is some(tracing)
     and outline.is_end_of(@gap, tracing.legs)
     and @closes == outline.ends_within(tracing.legs, survey.limits.closure())
-    and (if tracing.problems.is_empty() { (@drawing is not none) == survey.passes(index) })
-    and if @drawing is some(drawing) { drawing.is_of(tracing.legs) }
+    and (if tracing.problems.is_empty() { (@shape is not none) == survey.passes(index) })
+    and if @shape is some(shape) { shape.is_of(tracing.legs) }
 }
 
 fn profile_of(survey: Survey, index: Size) -> Profile {
   claim result.is_of(survey, index)
 
   legs = survey.tracings[index].legs
-  var drawing: Drawing? = none
+  var shape: CheckedShape? = none
   if survey.faults(index).is_empty() {
-    drawing = Drawing.of(legs) else panic("a parcel that passes doesn't cross itself")
+    shape = CheckedShape.of(legs) else panic("a parcel that passes doesn't cross itself")
   }
 
-  Profile { gap: outline.gap(legs), closes: outline.closes(legs, survey.limits.closure()), drawing }
+  Profile { gap: outline.gap(legs), closes: outline.closes(legs, survey.limits.closure()), shape }
 }
 
 // The profiles that have been asked for so far.

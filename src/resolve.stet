@@ -24,7 +24,7 @@ spec fn legs_for(legs: [Leg], call: Place) -> [Leg] { legs.filter(leg => leg.cal
 
 // Whether these are the right legs for one call.
 spec fn is_traced(call: Call, own: [Leg]) -> Bool {
-  match call.line {
+  match call.kind {
     :written(course, curve, _) => {
       own.size == 1
         and own[0].course == course
@@ -63,7 +63,7 @@ spec fn accounts_for(calls: [Call], legs: [Leg], waiting: [Unresolved]) -> Bool 
     })
     and (every each in waiting {
       any call in calls {
-        call.place == each.place and call.line == :along(each.reference)
+        call.place == each.place and call.kind == :along(each.reference)
       }
     })
     and every later in 0..waiting.size {
@@ -163,7 +163,7 @@ fn Tracing.of(parcel: Parcel) -> Tracing {
     // This is where Tracing's claim comes from. After this, only `settle` has to keep it.
     invariant accounts_for(parcel.calls[..at], legs, unresolved)
 
-    match call.line {
+    match call.kind {
       :written(course, curve, _) => {
         (from, to) = (starts[at], starts[(at + 1) % count])
         Call { place, style, .. } = call

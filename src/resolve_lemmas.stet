@@ -24,7 +24,7 @@ proof fn adding_a_reference(
   new: Unresolved,
 ) {
   require 0 <= at < calls.size, is_in_order(calls), accounts_for(calls[..at], legs, waiting)
-  require new.place == calls[at].place, calls[at].line == :along(new.reference)
+  require new.place == calls[at].place, calls[at].kind == :along(new.reference)
   claim accounts_for(calls[..at + 1], legs, waiting + [new])
 }
 

@@ -8,9 +8,9 @@ import ./curve { Curve }
 pub table Slip    | rank: Int | description: Str {
   reversed        | 0         | "reversed direction"
   wrong_direction | 0         | "wrong direction"
-  wrong_side      | 0         | "east and west mixed up"
-  wrong_pole      | 0         | "north and south mixed up"
-  wrong_turn      | 0         | "left and right mixed up"
+  east_for_west   | 0         | "east and west mixed up"
+  north_for_south | 0         | "north and south mixed up"
+  left_for_right  | 0         | "left and right mixed up"
   swapped_digits  | 1         | "swapped digits"
   moved_point     | 1         | "misplaced decimal point"
   swapped_parts   | 1         | "swapped parts of the angle"
@@ -137,14 +137,14 @@ fn undo(slip: Slip, typed: Course, style: Style) -> List<Course> {
   match slip {
     :reversed => [typed.reversed()]
     :wrong_direction => if style.is_due { with_quarter_turn(typed) } else { [] }
-    :wrong_side | :wrong_pole | :swapped_parts if style.is_due => []
-    :wrong_side => [
-      Course { ..typed, bearing: Bearing { ..bearing, side: bearing.side.opposite() } },
+    :east_for_west | :north_for_south | :swapped_parts if style.is_due => []
+    :east_for_west => [
+      Course { ..typed, bearing: Bearing { ..bearing, toward: bearing.toward.opposite() } },
     ]
-    :wrong_pole => [
+    :north_for_south => [
       Course { ..typed, bearing: Bearing { ..bearing, pole: bearing.pole.opposite() } },
     ]
-    :wrong_turn => []
+    :left_for_right => []
     :swapped_parts => with_parts_swapped(typed)
     :swapped_digits | :moved_point | :wrong_digit | :extra_digit | :dropped_digit => {
       with_number_retyped(slip, typed, style)
@@ -185,7 +185,7 @@ spec fn parts_changed(typed: Curve, meant: Curve) -> Int {
 pub fn curve_guesses(typed: Curve) -> List<CurveGuess> {
   claim every guess in result { parts_changed(typed, guess.curve) == 1 }
 
-  var found: List<CurveGuess> = [CurveGuess { slip: :wrong_turn, curve: typed.reversed() }]
+  var found: List<CurveGuess> = [CurveGuess { slip: :left_for_right, curve: typed.reversed() }]
   var radii = Set<Distance>(), arcs = Set<Distance>()
   for slip in Slip.all {
     for radius in undo_in_distance(slip, typed.radius, typed.radius_style) {

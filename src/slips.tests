@@ -9,8 +9,8 @@ fn slip_between(typed: Str, meant: Str) -> Slip? {
 test "each kind of slip is recognized" {
   typed = "N 12-34-50 E 176.25"
   expect slip_between(typed, "S 12-34-50 W 176.25") == :reversed
-  expect slip_between(typed, "N 12-34-50 W 176.25") == :wrong_side
-  expect slip_between(typed, "S 12-34-50 E 176.25") == :wrong_pole
+  expect slip_between(typed, "N 12-34-50 W 176.25") == :east_for_west
+  expect slip_between(typed, "S 12-34-50 E 176.25") == :north_for_south
   expect slip_between(typed, "N 21-34-50 E 176.25") == :swapped_digits
   expect slip_between(typed, "N 12-34-05 E 176.25") == :swapped_digits
   expect slip_between(typed, "N 12-34-50 E 172.65") == :swapped_digits
@@ -38,7 +38,7 @@ test "a guess changes the letters, the angle or the distance, and only one of th
     if style.is_due {
       changes.push(was != now)  // One word gives both the letters and the angle.
     } else {
-      changes += [(was.pole, was.side) != (now.pole, now.side), was.angle != now.angle]
+      changes += [(was.pole, was.toward) != (now.pole, now.toward), was.angle != now.angle]
     }
 
     expect changes.count(is_changed => is_changed) == 1
@@ -90,7 +90,14 @@ fn mistypings(call: Str) -> List<Mistyped> {
     text => Mistyped { slip: :swapped_parts, text }
   )
   for (a, b) in [("N", "E"), ("N", "W"), ("S", "E"), ("S", "W")] {
-    slip: Slip = if a == pole { :wrong_side } else if b == side { :wrong_pole } else { :reversed }
+    slip: Slip = if a == pole {
+      :east_for_west
+    } else if b == side {
+      :north_for_south
+    } else {
+      :reversed
+    }
+
     found.push(Mistyped { slip, text: "{a} {d} {m} {s} {b} {feet}" })
   }
 
@@ -143,9 +150,9 @@ type Zeros = Int where 0 <= it <= 7
 test "so is every slip in a generated call" (meant: Course, zeros: Zeros) {
   // Random distances seldom have a run of zeros, which is where a slip changes the most.
   distance = max(meant.distance - meant.distance / 10 % 10.pow(zeros) * 10, 1)
-  Bearing { pole, side, .. } = meant.bearing
+  Bearing { pole, toward, .. } = meant.bearing
   angle = meant.bearing.parts().map(part => part.zero_pad(2)).join(" ")
-  expect missed_slips("{pole.letter} {angle} {side.letter} {course.feet_text(distance)}") == []
+  expect missed_slips("{pole.letter} {angle} {toward.letter} {course.feet_text(distance)}") == []
 }
 
 fn guesses_for(call: Str) -> List<Guess> {
@@ -183,7 +190,7 @@ test "a curve may have turned the other way, and its radius and arc have a dista
   typed =
     legs_of("curve left radius {radius} arc {arc} chord N 1 E 5")[0].curve else panic("a curve")
   var expected: List<CurveGuess> = [
-    CurveGuess { slip: :wrong_turn, curve: Curve { ..typed, turn: :right } },
+    CurveGuess { slip: :left_for_right, curve: Curve { ..typed, turn: :right } },
   ]
   for Guess { slip, course } in guesses_for("due north {radius}") {
     if course.distance == typed.radius { continue }
@@ -198,4 +205,4 @@ test "a curve may have turned the other way, and its radius and arc have a dista
   expect curve_guesses(typed) == expected.sorted_by(guess => Int(guess.slip))
 }
 
-expect Slip.wrong_turn.rank == Slip.reversed.rank
+expect Slip.left_for_right.rank == Slip.reversed.rank

@@ -1,6 +1,6 @@
 // Checks the outlines of a set of parcels.
 import ./area
-import ./corners { Atlas, Disagreement, Plans }
+import ./corners { Atlas, Disagreement, CornersByParcel }
 import ./course { Offset }
 import ./crossing { Crossing }
 import ./deed { Parcel, Place, StatedArea }
@@ -64,10 +64,10 @@ pub fn Survey.new(take parcels: List<Parcel>, limits: Limits) -> Survey {
   claim result.parcels == parcels and identical(result.limits, limits)
 
   tracings = resolve.resolve(parcels)
-  var plans = Plans()
+  var closed = CornersByParcel()
   for index, tracing in tracings {
     if tracing.problems.is_empty() and outline.closes(tracing.legs, limits.closure()) {
-      plans.add(index, tracing.legs)
+      closed.add(index, tracing.legs)
     }
   }
 
@@ -79,7 +79,7 @@ pub fn Survey.new(take parcels: List<Parcel>, limits: Limits) -> Survey {
     }
   }
 
-  atlas = Atlas(plans)
+  atlas = Atlas(closed)
   users = Users.of(tracings)
   links = Links.of(parcels)
   any_swap_may_move_others = tracings.any(tracing => tracing.could_strand_a_follower())
@@ -214,7 +214,7 @@ pub fn Survey.faults_with(
   index: Size,
   legs: [Leg],
   borders: Borders,
-  moves: Plans = Plans(),
+  moves: CornersByParcel = CornersByParcel(),
 ) -> List<Fault> {
   claim result.is_empty()
     == (is_sound(legs, @parcels[index], @limits)

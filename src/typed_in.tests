@@ -76,9 +76,9 @@ fn spoils_any(before: Survey, after: Survey) -> Bool {
 
 // Whether two parcels disagree, whatever the others do.
 fn disagree(checked: Survey, index: Size, other: Size) -> Bool {
-  var plans = corners.Plans()
-  plans.add(other, checked.tracings[other].legs)
-  atlas = corners.Atlas(plans)
+  var closed = corners.CornersByParcel()
+  closed.add(other, checked.tracings[other].legs)
+  atlas = corners.Atlas(closed)
   atlas.disagreement(index, checked.tracings[index].legs, checked.limits.tolerance) is not none
 }
 
@@ -175,7 +175,7 @@ fn opens_none(before: Survey, after: Survey) -> Bool {
 // help.
 fn check_no_swap_is_missed(lines: [Text], before: Survey, index: Size, printed: [Printed]) {
   for call in before.parcels[index].calls {
-    :along(reference) = call.line else continue
+    :along(reference) = call.kind else continue
     neighbor = before.parcels.find_where(each => each.name == reference.neighbor) else continue
     (at, typed) = (call.place.line - 1, reference.direction)
     changed = typed_in(lines, at, typed.name, typed.opposite().name)
