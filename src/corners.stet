@@ -4,6 +4,7 @@
 // same two corners have to agree on the line from one to the other.
 import ./course { Offset, Point }
 import ./outline { Leg, Tolerance }
+import ./units { millionths_per_foot, to_feet }
 
 // The line between two corners, by one outline and by its neighbor.
 pub data Disagreement { neighbor: Size, from: Text, to: Text, ours: Offset, theirs: Offset }
@@ -35,15 +36,14 @@ fn Corners.shared_with(self, other: Corners) -> List<SharedCorner> {
   found
 }
 
-fn feet(offset: Offset) -> F64 { offset.point().length() }
-
 // Whether two outlines may differ by this much about a line. The way around from one corner to
 // another may include the gap, which was already accepted, so a line that they share differs by up
 // to both gaps. Those can each round down while their sum rounds up, so the exact figures count
 // too, with a millionth of a foot for the arithmetic's own rounding.
 fn Corners.allows(self, other: Corners, difference: Offset, tolerance: Tolerance) -> Bool {
   difference.length() <= tolerance + @gap.length() + other.gap.length()
-    or feet(difference) <= F64(tolerance) / 1000.0 + feet(@gap) + feet(other.gap) + 1e-6
+    or difference.feet()
+      <= to_feet(tolerance) + @gap.feet() + other.gap.feet() + 1.0 / millionths_per_foot
 }
 
 fn Corners.compare(self, other: Corners, neighbor: Size, tolerance: Tolerance) -> Disagreement? {
@@ -87,7 +87,7 @@ fn Corners.strain(self, sites: Map<Text, Site>) -> F64 {
     high = high.max(point)
   }
 
-  (high - low).length() - feet(@gap)
+  (high - low).length() - @gap.feet()
 }
 
 // Puts an outline's new corners on the map, measured from one that's there already.
@@ -121,7 +121,7 @@ pub fn Atlas.new(take closed: CornersByParcel) -> Atlas {
 // Every parcel that disagrees with an outline, and some others that share a corner with it.
 fn Atlas.suspects(self, corners: Corners, tolerance: Tolerance) -> Set<Size> {
   names = corners.positions.keys().filter(name => @sites.has(name))
-  harmless = F64(tolerance) / 1000.0 - corners.strain(@sites)
+  harmless = to_feet(tolerance) - corners.strain(@sites)
 
   // One corner can be left out, which saves comparing every pair if all deeds begin at "POB".
   busiest = names.find_max_by(name => @sites[name].parcels.size)

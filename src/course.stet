@@ -1,6 +1,7 @@
 // A course is a compass bearing and a distance. Both are whole numbers, so they're kept exactly.
 import decimal
 import vectors
+import ./units { millionths_per_foot, millionths_per_thousandth }
 
 pub const right_angle = 90 * 60 * 60
 
@@ -135,7 +136,7 @@ pub fn Offset.minus(self, other: Offset) -> Offset {
 
 // How much of a distance lies along an axis that's `angle` away from it, in millionths of a foot.
 fn component(distance: Distance, angle: Angle) -> Int {
-  exact = F64(distance) * 1000.0 * (F64(angle) / 3600.0).to_radians().cos()
+  exact = F64(distance) * F64(millionths_per_thousandth) * (F64(angle) / 3600.0).to_radians().cos()
   exact.round().to_int(0, 100_000_000_000_000) else panic("a cosine here is from 0 to 1")
 }
 
@@ -158,11 +159,16 @@ pub proof fn reversing_undoes_a_course(course: Course) {
 // A position on a map, in feet, with x to the east and y to the north.
 pub type Point = vectors.Vec2<F64>
 
-pub fn Offset.point(self) -> Point { vectors.vec2(F64(@east) / 1e6, F64(@north) / 1e6) }
+pub fn Offset.point(self) -> Point {
+  vectors.vec2(F64(@east) / millionths_per_foot, F64(@north) / millionths_per_foot)
+}
+
+// Its length in feet, with no rounding.
+pub fn Offset.feet(self) -> F64 { @point().length() }
 
 // In thousandths of a foot, to the nearest one.
 pub fn Offset.length(self) -> Int {
-  thousandths = F64(@north).hypot(F64(@east)) / 1000.0
+  thousandths = F64(@north).hypot(F64(@east)) / F64(millionths_per_thousandth)
   thousandths.round().to_int() else panic("an outline has fewer than 90 million calls")
 }
 

@@ -4,6 +4,7 @@ import ./arc { Arc }
 import ./course { Course, Point }
 import ./curve { Curve }
 import ./outline { Leg }
+import ./units { to_feet }
 
 // Lines that come this close, in feet, are touching. It's less than any distance that can be
 // written, and far more than the rounding in a position, so the answer doesn't depend on which way
@@ -101,7 +102,7 @@ fn runs_back(first: PlacedLeg, second: PlacedLeg) -> Bool {
   (behind, onward) = (typed_arc(first).reversed().heading(), typed_arc(second).heading())
 
   // Equal circles through one point part from each other for a quarter of a turn.
-  reach = F64(there.radius) / 1000.0 * min(min(there.angle(), back.angle()), pi / 2.0).sin()
+  reach = to_feet(there.radius) * min(min(there.angle(), back.angle()), pi / 2.0).sin()
   behind.dot(onward) > 0.0 and (behind.cross(onward).abs() - one_second) * reach <= sliver
 }
 

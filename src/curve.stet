@@ -1,6 +1,7 @@
 // A curve is a circular arc from one end of a course to the other. That course is its chord.
 import math { tau }
 import ./course { Distance, Style }
+import ./units { thousandths_per_foot, to_feet }
 
 // The way that a curve turns as it's walked.
 pub type Turn = left | right
@@ -55,16 +56,17 @@ fn Curve.keeps_radius(self, chord: Distance) -> Bool {
 // gap has moved one of them, which may leave them too far apart for more than half a circle.
 pub fn Curve.angle_on_ground(self, chord: Distance, span: F64) -> F64 {
   if not @keeps_radius(chord) { return @angle() }
-  tau - 2.0 * min(span * 500.0 / F64(@radius), 1.0).asin()
+  share_of_diameter = span * thousandths_per_foot / F64(2 * @radius)
+  tau - 2.0 * min(share_of_diameter, 1.0).asin()
 }
 
 // The square feet between the arc and its chord.
 fn Curve.segment_area(self, chord: Distance) -> F64 {
-  angle = @angle_on_ground(chord, F64(chord) / 1000.0)
+  angle = @angle_on_ground(chord, to_feet(chord))
   radius = if @keeps_radius(chord) {
-    F64(@radius) / 1000.0
+    to_feet(@radius)
   } else {
-    F64(chord) / 2000.0 / (angle / 2.0).sin()
+    to_feet(chord) / 2.0 / (angle / 2.0).sin()
   }
 
   radius * radius * (angle - angle.sin()) / 2.0

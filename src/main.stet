@@ -9,9 +9,11 @@ import ./parse { Deeds }
 import ./report { Report }
 import ./survey { Limits, Survey }
 
-type Thousandths = Decimal(3)
-type Feet = Thousandths where 0 <= it < 100_000_000
-type Percent = Thousandths where 0 <= it <= 100
+type ThreePlaces = Decimal(3)
+type Feet = ThreePlaces where 0 <= it < 100_000_000
+type Percent = ThreePlaces where 0 <= it <= 100
+
+const units_per_percent = 1000.0
 
 // Checks that the parcels in deed files close. Reads standard input if no file is named.
 data Options {
@@ -33,7 +35,7 @@ fn Options.limits(self) -> Limits {
   Limits {
     tolerance: @tolerance.units,
     ratio: @ratio,
-    area_margin_percent: F64(@area_margin.units) / 1000.0,
+    area_margin_percent: F64(@area_margin.units) / units_per_percent,
   }
 }
 

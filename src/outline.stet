@@ -3,6 +3,7 @@
 import ./course { Course, Distance, Offset, Style }
 import ./curve { Curve }
 import ./deed { Place }
+import ./units { millionths_per_thousandth, thousandths_per_foot }
 
 pub data Leg {
   course: Course,             // As this outline walks it. For a curve, this is the chord.
@@ -43,13 +44,17 @@ pub fn gap(legs: [Leg]) -> Offset {
 // Without that rounding, a gap of exactly the tolerance would pass on some bearings and not others.
 fn is_within(offset: Offset, tolerance: Tolerance) -> Bool {
   claim never panics
-  claim result == is_shorter(offset.north, offset.east, tolerance * 1000 + 500)
+  claim result == is_shorter(offset.north, offset.east, first_too_long(tolerance))
 
-  limit = i128(tolerance) * 1000 + 500
+  limit = i128(tolerance) * millionths_per_thousandth + millionths_per_thousandth / 2
   -limit < offset.north < limit
     and -limit < offset.east < limit
     and offset.north * offset.north + offset.east * offset.east < limit * limit
 }
+
+// The fewest millionths of a foot that round to more than this many thousandths. It has its own
+// figures, so that a slip in units.stet can't change both the code and its claim.
+spec fn first_too_long(thousandths: Int) -> Int { thousandths * 1000 + 500 }
 
 spec fn is_shorter(north: Int, east: Int, limit: Int) -> Bool {
   north * north + east * east < limit * limit
@@ -68,8 +73,11 @@ pub fn one_in(offset: Offset, way_around: i128) -> Int? {
 
   thousandths = offset.length()
   if thousandths == 0 { return none }
-  feet = F64(way_around) / 1000.0
-  (feet * 1000.0 / F64(thousandths)).round().to_int()
+
+  // Going to feet and back can leave the way around a hair short, so a few figures that end in
+  // exactly a half round down. Reports have always printed those so, and a ratio judges by them.
+  feet = F64(way_around) / thousandths_per_foot
+  (feet * thousandths_per_foot / F64(thousandths)).round().to_int()
     else panic("an outline has fewer than 90 million calls")
 }
 
@@ -87,7 +95,7 @@ pub spec fn ends_within(legs: [Leg], closure: Closure) -> Bool {
     :feet(tolerance) => is_shorter(
       legs.sum(leg => leg.course.offset().north),
       legs.sum(leg => leg.course.offset().east),
-      tolerance * 1000 + 500,
+      first_too_long(tolerance),
     )
     :ratio(least) => {
       gap(legs).length() == 0

@@ -33,6 +33,12 @@ test "a ratio goes by the figure once it's rounded" {
   expect closes(legs_of("{sides} 99.963"), :ratio(10_000))
 }
 
+test "a figure that ends in a half rounds up, unless going to feet and back leaves it short" {
+  offset = Offset { north: 50_000, east: 0 }
+  expect one_in(offset, 64_175) == 1284  // This is 1,283.5.
+  expect one_in(offset, 64_225) == 1284  // This is 1,284.5.
+}
+
 test "a gap that's printed as none closes by any ratio" {
   legs = legs_of("N 10 E 0.01; S 50 E 0.01; S 71 W 0.01")
   expect gap(legs) != Offset { north: 0, east: 0 }

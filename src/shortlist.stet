@@ -10,6 +10,7 @@ import ./deed { Place }
 import ./outline { Leg }
 import ./overlap
 import ./survey { Fault, Survey }
+import ./units { to_feet }
 
 // A change to be judged.
 pub data Trial { change: Correction, has_to_mend_all: Bool }
@@ -26,7 +27,7 @@ pub fn Shortlist.new() -> Shortlist { Shortlist {} }
 // The most that a new course can change the area of an outline that has this leg once, if no two of
 // its corners are more than `span` feet apart. It shifts all the corners after the leg alike.
 fn most_gain(change: Retyping, leg: Leg, span: F64) -> F64 {
-  shift = change.guess.course.offset().minus(change.typed.offset()).point().length()
+  shift = change.guess.course.offset().minus(change.typed.offset()).feet()
   shift * span + (area.added_by(change.apply([leg])[0]) - area.added_by(leg)).abs()
 }
 
@@ -60,7 +61,7 @@ fn Shortlist.retypings(edit self, survey: Survey, index: Size, fault: Fault) -> 
   has_a_call_twice = leg_by_source.size < legs.size
   if has_a_call_twice { return changes }
 
-  span = legs.sum(leg => F64(leg.course.distance) / 1000.0)
+  span = legs.sum(leg => to_feet(leg.course.distance))
   changes.filter(change => {
     most_gain(change, leg_by_source[change.source], span) >= least_gain
       or (fault is :overlaps(call) and @upsets(survey, call.neighbor, change))
