@@ -1,8 +1,7 @@
 import random
 import ./course { feet_text }
 import ./resolve
-import ./samples { parcels_of }
-import ./survey { Limits, Survey }
+import ./samples { parcels_of, survey_of }
 
 // For each parcel, the corners that it's in dispute over, with a tolerance of 0.05 ft.
 fn disputes(text: Str) -> List<Text> {
@@ -123,7 +122,7 @@ fn Sketch.disagrees_with(self, other: Sketch) -> Bool {
 
 fn check_against_every_pair(sketches: [Sketch]) {
   text = List.filled_by(sketches.size, at => sketches[at].text(at)).join("")
-  checked = Survey(parcels_of(text), Limits { tolerance: 50, area_margin_percent: 0.1 })
+  checked = survey_of(text)
   for index, sketch in sketches {
     faults = checked.faults(index)
     if faults.last() is some(:disagrees(found)) {
@@ -165,8 +164,7 @@ test "a parcel never disagrees with a neighbor about a line that it follows, wit
       text += "parcel {name}\n{(calls[start..] + calls[..start]).join("\n")}\n"
     }
 
-    limits = Limits { tolerance: 0, ratio: 100, area_margin_percent: 0.1 }
-    checked = Survey(parcels_of(text), limits)
+    checked = survey_of(text, tolerance: 0, ratio: 100)
     for index in 0..2 {
       expect checked.tracings[index].problems == []
       expect not checked.faults(index).any(fault => fault is :open(_) | :disagrees(_))

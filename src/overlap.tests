@@ -2,10 +2,9 @@
 // is. It doesn't look at the words forward and backward, or at which way an outline goes around.
 import random
 import ./course { Point }
-import ./report { Report }
-import ./samples { parcels_of }
+import ./samples { report_of, survey_of }
 import ./subdivision { random_deeds_with_few_areas }
-import ./survey { Limits, Survey }
+import ./survey { Survey }
 
 // Whether the ground that's a step from the middle of a leg is inside the outline. If it is, a ray
 // from there crosses the outline an odd number of times.
@@ -63,12 +62,10 @@ test "a lot with no area fails first for an overlap, just if it shares ground wi
   var overlaps = 0, with_more = 0
   for seed in 0..u64(1500) {
     var rng = random.new(seed)
-    parcels = parcels_of(random_deeds_with_few_areas(edit rng, 0.04).join("\n"))
-    checked = Survey(parcels, Limits { tolerance: 50, area_margin_percent: 0.1 })
-    var report = Report(["deeds"])
-    report.add_survey(checked, 0)
-    for index, parcel in parcels {
-      findings = report.text.lines().filter(line => line.contains(": {parcel.name}: "))
+    checked = survey_of(random_deeds_with_few_areas(edit rng, 0.04).join("\n"))
+    report = report_of(checked, top: 0)
+    for index, parcel in checked.parcels {
+      findings = report.lines().filter(line => line.contains(": {parcel.name}: "))
       expected = expected_finding(checked, index) else {
         expect not findings.any(line => line.contains("overlaps"))
         continue

@@ -2,10 +2,8 @@ import random
 import ./area
 import ./course { Course, Distance }
 import ./curve { Turn }
-import ./report { Report }
-import ./samples { course_of, parcels_of }
+import ./samples { course_of, report_of, survey_of }
 import ./subdivision { random_deeds_with_few_areas }
-import ./survey { Limits, Survey }
 
 fn read(files: [Str]) -> Deeds {
   var deeds = Deeds()
@@ -235,13 +233,6 @@ fn random_ending(edit rng: random.Rng) -> Text {
   ending
 }
 
-fn report_on(lines: [Text]) -> Text {
-  limits = Limits { tolerance: 50, area_margin_percent: 0.1 }
-  var printed = Report(["deeds"])
-  printed.add_survey(Survey(parcels_of(lines.join("\n")), limits), 1_000_000)
-  printed.text
-}
-
 test "marks at the ends of names change nothing in the report" (seed: u64) {
   var rng = random.new(seed), marked = List<Text>()
   lines = random_deeds_with_few_areas(edit rng, 0.08)
@@ -257,7 +248,7 @@ test "marks at the ends of names change nothing in the report" (seed: u64) {
     marked.push(text)
   }
 
-  expect report_on(marked) == report_on(lines)
+  expect report_of(survey_of(marked.join("\n"))) == report_of(survey_of(lines.join("\n")))
 }
 
 test "nor do they change what any name is, or whether its line can be read" {
@@ -314,8 +305,9 @@ test "curly quotes, odd spaces and invisible characters change no verdict or cor
   }
 
   // A name is printed with the quotes that it was first given.
-  straight = report_on(pasted).replace("‘", "'").replace("’", "'").replace("“", "\"")
-  expect straight.replace("”", "\"") == report_on(lines)
+  straight =
+    report_of(survey_of(pasted.join("\n"))).replace("‘", "'").replace("’", "'").replace("“", "\"")
+  expect straight.replace("”", "\"") == report_of(survey_of(lines.join("\n")))
 }
 
 test "nor do they change whether a line can be read" (seed: u64) {

@@ -1,9 +1,7 @@
 // Plants a slip in the text of two sound deeds, and judges the printed report by a plain model,
 // which works on the text with ordinary trigonometry and shares no code with the checker.
 import ./outline { Ratio }
-import ./report { Report }
-import ./samples { parcels_of }
-import ./survey { Limits, Survey }
+import ./samples { report_of, survey_of }
 
 type Radius = Int where 40 <= it <= 900
 type Degrees = Int where 0 <= it < 360
@@ -163,24 +161,22 @@ fn check_planted(sound: [Text], victim: Size, typo: Typo, ratio: Ratio? = none) 
   calls[victim] = with_typo(sound[victim], typo)
   if movement(calls[victim]) is none { return }
 
-  var report = Report(["deeds"])
-  limits = Limits { tolerance: 50, ratio, area_margin_percent: 0.1 }
-  report.add_survey(Survey(parcels_of(deeds(calls)), limits), 1_000_000)
-  if report.text.contains(reroute) {
+  report = report_of(survey_of(deeds(calls), ratio: ratio))
+  if report.contains(reroute) {
     expect model_closes(calls, rerouted_annex_signs, ratio) != false
   }
 
   for (parcel, signs) in [("Lot", lot_signs), ("Annex", annex_signs)] {
-    versions = corrected_versions(report.text, parcel, calls)
+    versions = corrected_versions(report, parcel, calls)
     closes = model_closes(calls, signs, ratio)
     if closes == true {
       // A ratio can let a slip through that's large enough to make the annex cross itself.
-      crosses = ratio is not none and report.text.contains("{parcel}: crosses itself")
-      expect report.text.contains("{parcel}: ok") or crosses
+      crosses = ratio is not none and report.contains("{parcel}: crosses itself")
+      expect report.contains("{parcel}: ok") or crosses
     }
 
     if closes == false {
-      expect report.text.contains("{parcel}: doesn't close")
+      expect report.contains("{parcel}: doesn't close")
       expect versions.any(version => is_same_line(version[victim], sound[victim]))
     }
 

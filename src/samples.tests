@@ -3,8 +3,10 @@ import scan
 import ./course { Course }
 import ./deed { Parcel, Place }
 import ./notation
-import ./outline { Leg }
+import ./outline { Leg, Ratio, Tolerance }
 import ./parse { Deeds }
+import ./report { Report }
+import ./survey { Limits, Survey }
 
 pub fn course_of(text: Str) -> Course {
   var line = scan.new(text)
@@ -30,4 +32,21 @@ pub fn parcels_of(text: Str) -> List<Parcel> {
   deeds.read_file(0, text)
   if deeds.problems.first() is some(problem) { panic("a sample can't be read: {problem.message}") }
   deeds.parcels
+}
+
+// The limits are the command's own, unless they're given. A tolerance is in thousandths of a foot.
+pub fn survey_of(
+  text: Str,
+  tolerance: Tolerance = 50,
+  ratio: Ratio? = none,
+  area_margin_percent: F64 = 0.1,
+) -> Survey {
+  Survey(parcels_of(text), Limits { tolerance, ratio, area_margin_percent })
+}
+
+// The report for a file that's called "deeds", with every correction unless `top` is given.
+pub fn report_of(checked: Survey, top: Size = 1_000_000) -> Text {
+  var printed = Report(["deeds"])
+  printed.add_survey(checked, top)
+  printed.text
 }

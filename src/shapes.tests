@@ -6,8 +6,7 @@ import ./area
 import ./course { Offset, Point, feet_text }
 import ./crossing
 import ./outline { Leg }
-import ./samples { legs_of, parcels_of }
-import ./survey { Limits, Survey }
+import ./samples { legs_of, survey_of }
 
 const steps = 600
 
@@ -221,7 +220,7 @@ fn areas_beside(line: Str) -> (F64, F64) {
     along West backward from B to A
     due east 900
     """
-  checked = Survey(parcels_of(text), Limits { tolerance: 50, area_margin_percent: 0.1 })
+  checked = survey_of(text)
   expect checked.faults(0) == [] and checked.faults(1) == []
   (area.enclosed(checked.tracings[0].legs), area.enclosed(checked.tracings[1].legs))
 }

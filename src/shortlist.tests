@@ -1,9 +1,8 @@
 // Judges every change, and expects the shortlist to have each one that's accepted.
 import random
 import ./course { feet_text }
-import ./samples { parcels_of }
-import ./suggest { that_mend, survey_of }
-import ./survey { Limits }
+import ./samples { survey_of }
+import ./suggest { that_mend }
 
 test "no change to a curve is passed over that would have been accepted" {
   var kinds = Set<Text>()
@@ -69,8 +68,8 @@ test "no new course is passed over that would have mended an area" {
     meant = area.enclosed(survey_of(text.replace("_", width)).tracings[0].legs)
     typed =
       "{text.replace("_", feet_text(100_000 + 100 * rng.below(10)))}area {meant.to_fixed(1)} sq ft"
-    limits = Limits { tolerance: 1000, area_margin_percent: 0.0 }
-    if mending_courses(Survey(parcels_of(typed), limits), 0) != [] { mended += 1 }
+    checked = survey_of(typed, tolerance: 1000, area_margin_percent: 0.0)
+    if mending_courses(checked, 0) != [] { mended += 1 }
   }
 
   expect mended >= 50

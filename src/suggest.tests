@@ -1,10 +1,5 @@
 import ./course { feet_text }
-import ./samples { parcels_of }
-import ./survey { Limits }
-
-pub fn survey_of(text: Str) -> Survey {
-  Survey(parcels_of(text), Limits { tolerance: 50, area_margin_percent: 0.1 })
-}
+import ./samples { survey_of }
 
 fn found_for(checked: Survey, index: Size) -> List<Suggestion> {
   var search = Search(checked)
@@ -24,6 +19,13 @@ fn described(checked: Survey, index: Size) -> List<Text> {
 }
 
 fn suggested(text: Str, index: Size) -> List<Text> { described(survey_of(text), index) }
+
+// The changes that mend everything in a parcel, whatever the shortlist would say.
+pub fn that_mend(checked: Survey, index: Size, changes: [Correction]) -> List<Correction> {
+  var search = Search(checked)
+  legs = checked.tracings[index].legs
+  changes.filter(change => search.judge(index, legs, change, has_to_mend_all: true) is not none)
+}
 
 // Either the first call or the third could be the wrong one.
 const lot = """
@@ -239,17 +241,6 @@ test "but not if it also ends a dispute about a corner" {
   expect suggested(unfit.replace("area 1,350 sq ft", far), 1) == ["7: backward"]
 }
 
-// The changes that mend everything in a parcel, whatever the shortlist would say.
-pub fn that_mend(checked: Survey, index: Size, changes: [Correction]) -> List<Correction> {
-  var search = Search(checked)
-  legs = checked.tracings[index].legs
-  changes.filter(change => search.judge(index, legs, change, has_to_mend_all: true) is not none)
-}
-
-fn ratio_survey_of(text: Str) -> Survey {
-  Survey(parcels_of(text), Limits { tolerance: 50, ratio: 10_000, area_margin_percent: 0.1 })
-}
-
 // It's 0.05 ft out, and 499.95 ft around. That's 1 in 9,999.
 const just_out = """
   parcel Lot
@@ -263,7 +254,7 @@ const just_out = """
 const overshoot = "2: N 00°00'00\" E 150.15"
 
 test "with a ratio, a longer line can close an outline without narrowing its gap" {
-  found = described(ratio_survey_of(just_out), 0)
+  found = described(survey_of(just_out, ratio: 10_000), 0)
   expect found.has(overshoot)
 
   // This leaves the same gap, but a shorter way around.
@@ -273,10 +264,9 @@ test "with a ratio, a longer line can close an outline without narrowing its gap
 test "but one that closes already still has to have its gap narrowed" {
   // Only the overshoot gives this area. The lot is now 1 in 10,003.
   text = "{just_out.replace("99.90", "100.00")}area 15,012.5 sq ft"
-  limits = Limits { tolerance: 50, ratio: 10_000, area_margin_percent: 0.0 }
   meant = text.replace("150.05", "150.15")
-  expect Survey(parcels_of(meant), limits).faults(0) == []
-  checked = Survey(parcels_of(text), limits)
+  expect survey_of(meant, ratio: 10_000, area_margin_percent: 0.0).faults(0) == []
+  checked = survey_of(text, ratio: 10_000, area_margin_percent: 0.0)
   expect checked.faults(0) is [:wrong_area(_, _)]
   expect not described(checked, 0).has(overshoot)
 }
@@ -301,30 +291,31 @@ fn with_arc(arc: Str, next_gap: Str) -> Text {
 const true_arc = "4: right 100.00 104.72"
 
 test "with a ratio, a shorter arc is withheld if it would open a neighbor" {
-  expect described(ratio_survey_of(with_arc("604.72", ".04")), 0).has(true_arc)
-  expect not described(ratio_survey_of(with_arc("604.72", ".05")), each(0, 1)).has(true_arc)
+  expect described(survey_of(with_arc("604.72", ".04"), ratio: 10_000), 0).has(true_arc)
+  expect not described(survey_of(with_arc("604.72", ".05"), ratio: 10_000), each(0, 1))
+    .has(true_arc)
 }
 
 test "and a longer one says which neighbors it closes" {
-  checked = ratio_survey_of(with_arc("14.72", ".04"))
+  checked = survey_of(with_arc("14.72", ".04"), ratio: 10_000)
   expect checked.faults(1) is [:unfit(_), :open(_)]
   expect described(checked, 0) == [true_arc]
   expect found_for(checked, 0)[0].also_closes == [1]
 }
 
 test "a longer arc that fits is suggested for an outline that it closes" {
-  checked = ratio_survey_of(with_arc("14.72", ".04"))
+  checked = survey_of(with_arc("14.72", ".04"), ratio: 10_000)
 
   // Going the long way around Lot closes Next too, and is a more telling kind of slip.
   expect described(checked, 1)[..2] == ["7: forward", true_arc]
   found = found_for(checked, 1).filter(each => each.correction is :reshape(_))
   expect found is [only] and only.faults == [] and only.gap == 40
 
-  expect not described(ratio_survey_of(with_arc("14.72", ".05")), 1).has(true_arc)
+  expect not described(survey_of(with_arc("14.72", ".05"), ratio: 10_000), 1).has(true_arc)
 }
 
 test "even if it leaves another fault" {
-  checked = ratio_survey_of("{with_arc("14.72", ".04")}area 5 acres")
+  checked = survey_of("{with_arc("14.72", ".04")}area 5 acres", ratio: 10_000)
   at = described(checked, 1).find(true_arc) else panic("it isn't suggested")
   expect found_for(checked, 1)[at].faults is [:wrong_area(_, _)]
 }
@@ -347,8 +338,8 @@ const pond = """
 
 test "but not if a neighbor that passes would miss its area" {
   longer = "4: right 500.00 1579.80"
-  expect described(ratio_survey_of(pond), 0).has(longer)
-  checked = ratio_survey_of("{pond}area 327,300 sq ft")
+  expect described(survey_of(pond, ratio: 10_000), 0).has(longer)
+  checked = survey_of("{pond}area 327,300 sq ft", ratio: 10_000)
   expect checked.faults(1) == []
   expect not described(checked, 0).has(longer)
 }

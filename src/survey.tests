@@ -1,6 +1,6 @@
 import random
 import ./course
-import ./samples { parcels_of }
+import ./samples { survey_of }
 
 // The model judges outlines of any shape in whole feet, where its arithmetic is exact.
 type Spot = (Int, Int)
@@ -56,10 +56,7 @@ fn deed_of(spots: [Spot], doubled_square_feet: Int, miss: F64) -> Text {
   text
 }
 
-fn faults_of(text: Str) -> List<Fault> {
-  checked = Survey(parcels_of(text), Limits { tolerance: 50, area_margin_percent: 0.1 })
-  checked.faults(0)
-}
+fn faults_of(text: Str) -> List<Fault> { survey_of(text).faults(0) }
 
 test "an outline of any shape passes just if it closes, doesn't cross and has its area" {
   for seed in 0..u64(2000) {

@@ -5,14 +5,9 @@ import ./corners
 import ./course { Style, feet_text }
 import ./deed { Place }
 import ./outline { Ratio, Tolerance }
-import ./report { Report }
-import ./samples { course_of, parcels_of }
+import ./samples { course_of, report_of, survey_of }
 import ./subdivision { random_deeds, random_deeds_with_few_areas }
-import ./survey { Limits, Survey }
-
-fn survey_of(lines: [Text], tolerance: Tolerance, ratio: Ratio? = none) -> Survey {
-  Survey(parcels_of(lines.join("\n")), Limits { tolerance, ratio, area_margin_percent: 0.1 })
-}
+import ./survey { Survey }
 
 fn is_resolved(checked: Survey, index: Size) -> Bool { checked.tracings[index].problems.is_empty() }
 
@@ -36,10 +31,9 @@ fn Printed.is_reshape(self) -> Bool {
 
 // The corrections under each parcel.
 fn printed_corrections(checked: Survey) -> List<List<Printed>> {
-  var report = Report(["deeds"])
-  report.add_survey(checked, 1_000_000)
   var found = List.filled(checked.parcels.size, List<Printed>()), index = 0
-  lines = report.text.lines()
+  report = report_of(checked)
+  lines = report.lines()
   for row, line in lines {
     if line.starts_with("deeds:") {
       name = line.split_text(": ").list()[1]
@@ -98,7 +92,7 @@ fn check_warning_of_dispute(before: Survey, after: Survey, index: Size, printed:
 fn check_correction(lines: [Text], before: Survey, index: Size, printed: Printed) {
   expect lines[printed.at].contains(printed.typed)
   changed = typed_in(lines, printed.at, printed.typed, printed.meant)
-  after = survey_of(changed, before.limits.tolerance, before.limits.ratio)
+  after = survey_of(changed.join("\n"), before.limits.tolerance, before.limits.ratio)
   expect is_closed(after, index)
   if is_closed(before, index) {
     // A neighbor that had no closed outline until now couldn't be compared with.
@@ -179,7 +173,7 @@ fn check_no_swap_is_missed(lines: [Text], before: Survey, index: Size, printed: 
     neighbor = before.parcels.find_where(each => each.name == reference.neighbor) else continue
     (at, typed) = (call.place.line - 1, reference.direction)
     changed = typed_in(lines, at, typed.name, typed.opposite().name)
-    after = survey_of(changed, before.limits.tolerance, before.limits.ratio)
+    after = survey_of(changed.join("\n"), before.limits.tolerance, before.limits.ratio)
     needs_area = not is_closed(before, index) or before.faults(index) is [:unfit(_)]
     is_confirmed =
       is_ok(after, index) and (not needs_area or before.parcels[index].area is not none)
@@ -199,7 +193,7 @@ fn is_misrouted(checked: Survey, index: Size) -> Bool {
 
 // Returns the corrections that were tried.
 fn check_corrections(lines: [Text], tolerance: Tolerance, ratio: Ratio? = none) -> List<Printed> {
-  before = survey_of(lines, tolerance, ratio)
+  before = survey_of(lines.join("\n"), tolerance, ratio)
   corrections = printed_corrections(before)
   for index, list in corrections {
     expect list.map(printed => printed.standing()).is_sorted()
@@ -216,7 +210,7 @@ fn check_corrections(lines: [Text], tolerance: Tolerance, ratio: Ratio? = none) 
 
 test "lots that were typed without a slip are all ok" (seed: u64) {
   var rng = random.new(seed)
-  checked = survey_of(random_deeds(edit rng, 0.0), 100)
+  checked = survey_of(random_deeds(edit rng, 0.0).join("\n"), tolerance: 100)
   for index in 0..checked.parcels.size { expect is_ok(checked, index) }
 }
 
@@ -258,7 +252,7 @@ test "a swap is suggested by the same rules where the wrong way leaves no outlin
     victim = rng.choice(calls) else continue
     lines[victim] = lines[victim].replace("forward", "backward")
     _ = check_corrections(lines, 50)
-    checked = survey_of(lines, 50)
+    checked = survey_of(lines.join("\n"))
     for index, list in printed_corrections(checked) {
       if is_resolved(checked, index) { continue }
       tried += list
@@ -334,7 +328,7 @@ fn with_curves(edit rng: random.Rng, lines: [Text]) -> List<Text> {
     changed[at] = "curve {["left", "right"][rng.below(2)]} {figures} chord {line}"
   }
 
-  checked = survey_of(changed, 50)
+  checked = survey_of(changed.join("\n"))
   for index, parcel in checked.parcels {
     stated = parcel.area else continue
 
@@ -382,7 +376,7 @@ test "a slip in a curve is among the corrections, and each does what it says whe
     lines[victim] = with_slip(edit rng, sound[victim])
     tried += check_corrections(lines, 50)
 
-    (meant, typed) = (survey_of(sound, 50), survey_of(lines, 50))
+    (meant, typed) = (survey_of(sound.join("\n")), survey_of(lines.join("\n")))
     for index, list in printed_corrections(typed) {
       if typed.tracings[index].legs.any(leg => is_far_from_fitting(lines[leg.source.line - 1])) {
         expect not is_ok(typed, index)
@@ -415,9 +409,8 @@ test "a slip in a curve is among the corrections, and each does what it says whe
 
 // Each parcel's printed figure, by its name. One that closes exactly or doesn't resolve has none.
 fn printed_figures(checked: Survey) -> Map<Text, Int> {
-  var report = Report(["deeds"]), figures = Map<Text, Int>()
-  report.add_survey(checked, 0)
-  for line in report.text.lines() {
+  var figures = Map<Text, Int>()
+  for line in report_of(checked, top: 0).lines() {
     rest = line.cut_text("(1 in ").1 else continue
     figure = rest.cut(')').0.replace(",", "").to_int() else panic("not a figure")
     figures[line.split_text(": ").list()[1]] = figure
@@ -440,9 +433,11 @@ test "with a ratio, the verdict goes by the printed figure, and corrections do w
     lines[victim] = with_slip(edit rng, sound[victim])
 
     // The ratio is one that a lot only just meets, so that a change to its way around matters.
-    figure = rng.choice(printed_figures(survey_of(sound, 50, 100)).values()) else continue
+    figure =
+      rng.choice(printed_figures(survey_of(sound.join("\n"), ratio: 100)).values()) else continue
     ratio = Ratio.of(figure + rng.below(2)) else continue
-    (meant, typed) = (survey_of(sound, 50, ratio), survey_of(lines, 50, ratio))
+    (meant, typed) =
+      (survey_of(sound.join("\n"), ratio: ratio), survey_of(lines.join("\n"), ratio: ratio))
     _ = printed_figures(meant)
     tried += check_corrections(lines, 50, ratio)
 
@@ -482,7 +477,8 @@ test "a small slip in a shared line is corrected, with no word of a dispute that
     tried = check_corrections(lines, 50, 800)
     warnings += tried.count(printed => printed.outcome.contains("but disagrees"))
 
-    (meant, typed) = (survey_of(sound, 50, 800), survey_of(lines, 50, 800))
+    (meant, typed) =
+      (survey_of(sound.join("\n"), ratio: 800), survey_of(lines.join("\n"), ratio: 800))
     for index, list in printed_corrections(typed) {
       has_slip = typed.tracings[index].legs.any(leg => leg.source.line == victim + 1)
       if not has_slip or is_ok(typed, index) or not is_ok(meant, index) { continue }
@@ -529,7 +525,7 @@ expect reroutes(yard) == [11]
 
 test "the wrong way is found when it adds a neighbor's small gap to the outline's own" {
   text = yard.replace("north 100 to B", "north 100.04 to B").replace("100 to F", "99.97 to F")
-  expect not is_closed(survey_of([text], 50), 1)
+  expect not is_closed(survey_of(text), 1)
   expect reroutes(text) == [11]
 }
 
@@ -546,7 +542,7 @@ test "a call is rerouted if its follower would be moved and still close, or woul
     .replace("north 100 to B", "north 100.04 to B")
     .replace("east 5\ndue south 100\n", "east 5\ndue south 99.97\n")
   expect reroutes(text) == [11, 14]
-  expect printed_corrections(survey_of([text], 50))[1][0].outcome.ends_with("also closes Over")
+  expect printed_corrections(survey_of(text))[1][0].outcome.ends_with("also closes Over")
 }
 
 test "a call isn't rerouted if the outline comes back along it by way of a follower" {
@@ -571,7 +567,7 @@ test "a rerouting says that it leaves an overlap with a follower that it closes"
       .replace("due south 100 to F", "along Over forward from E to F")
     + "\nparcel Over\nalong Yard forward from F to C\ndue east 10 to E\ndue south 99.97"
   expect reroutes(text).has(10)
-  expect printed_corrections(survey_of([text], 50))[1].any(
+  expect printed_corrections(survey_of(text))[1].any(
     printed => printed.at == 9 and printed.outcome.ends_with("overlaps Over, also closes Over")
   )
 }
