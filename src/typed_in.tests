@@ -208,6 +208,10 @@ fn check_corrections(lines: [Text], tolerance: Tolerance, ratio: Ratio? = none) 
   corrections.flat_map(list => list)
 }
 
+fn random_line_with(edit rng: random.Rng, lines: [Text], part: Str) -> Size? {
+  rng.choice(List.filled_by(lines.size, at => at).filter(at => lines[at].contains(part)))
+}
+
 test "lots that were typed without a slip are all ok" (seed: u64) {
   var rng = random.new(seed)
   checked = survey_of(random_deeds(edit rng, 0.0).join("\n"), tolerance: 100)
@@ -248,8 +252,7 @@ test "a swap is suggested by the same rules where the wrong way leaves no outlin
   for seed in 0..u64(1500) {
     var rng = random.new(seed)
     var lines = random_deeds_with_few_areas(edit rng, [0.0, 0.04][rng.below(2)])
-    calls = List.filled_by(lines.size, at => at).filter(at => lines[at].contains(" forward "))
-    victim = rng.choice(calls) else continue
+    victim = random_line_with(edit rng, lines, " forward ") else continue
     lines[victim] = lines[victim].replace("forward", "backward")
     _ = check_corrections(lines, 50)
     checked = survey_of(lines.join("\n"))
@@ -356,6 +359,27 @@ fn with_slip(edit rng: random.Rng, curve: Str) -> Text {
   words.join(" ")
 }
 
+// Some deeds before and after a slip in one line, which is at `victim`.
+data Planted { sound: List<Text>, lines: List<Text>, victim: Size }
+
+// Returns none if the deeds happen to have no curve.
+fn plant_slip_in_a_curve(edit rng: random.Rng) -> Planted? {
+  straight = random_deeds_with_few_areas(edit rng, [0.0, 0.08][rng.below(2)])
+  sound = with_curves(edit rng, straight)
+  victim = try random_line_with(edit rng, sound, "curve ")
+  var lines = copy sound
+  lines[victim] = with_slip(edit rng, sound[victim])
+  Planted { sound, lines, victim }
+}
+
+fn Planted.is_in_chord(self) -> Bool {
+  @lines[@victim].cut_text("chord").1 != @sound[@victim].cut_text("chord").1
+}
+
+fn Planted.is_undone_by_any(self, printed: [Printed]) -> Bool {
+  printed.any(each => typed_in(@lines, each.at, each.typed, each.meant) == @sound)
+}
+
 // Rule 1, for curves, from the words of a call.
 fn is_far_from_fitting(call: Str) -> Bool {
   ["curve", _, _, radius, _, arc, _, _, _, _, chord, ..] = call.words().list() else return false
@@ -368,12 +392,8 @@ test "a slip in a curve is among the corrections, and each does what it says whe
   var tried = List<Printed>(), found = 0
   for seed in 0..u64(800) {
     var rng = random.new(seed)
-    straight = random_deeds_with_few_areas(edit rng, [0.0, 0.08][rng.below(2)])
-    sound = with_curves(edit rng, straight)
-    curves = List.filled_by(sound.size, at => at).filter(at => sound[at].starts_with("curve "))
-    victim = rng.choice(curves) else continue
-    var lines = copy sound
-    lines[victim] = with_slip(edit rng, sound[victim])
+    planted = plant_slip_in_a_curve(edit rng) else continue
+    Planted { sound, lines, .. } = planted
     tried += check_corrections(lines, 50)
 
     (meant, typed) = (survey_of(sound.join("\n")), survey_of(lines.join("\n")))
@@ -387,12 +407,12 @@ test "a slip in a curve is among the corrections, and each does what it says whe
       // In an outline that closes, a chord has to narrow the gap, and a shape to spoil no other.
       if is_closed(typed, index) {
         gaps = [meant, typed].map(each => outline.gap(each.tracings[index].legs).length())
-        is_chord = lines[victim].cut_text("chord").1 != sound[victim].cut_text("chord").1
+        is_chord = planted.is_in_chord()
         is_withheld = if is_chord { gaps[0] >= gaps[1] } else { spoils_any(typed, meant) }
         if is_withheld { continue }
       }
 
-      expect list.any(each => typed_in(lines, each.at, each.typed, each.meant) == sound)
+      expect planted.is_undone_by_any(list)
       found += 1
     }
   }
@@ -425,12 +445,8 @@ test "with a ratio, the verdict goes by the printed figure, and corrections do w
   var tried = List<Printed>(), found = 0
   for seed in 0..u64(700) {
     var rng = random.new(seed)
-    straight = random_deeds_with_few_areas(edit rng, [0.0, 0.08][rng.below(2)])
-    sound = with_curves(edit rng, straight)
-    curves = List.filled_by(sound.size, at => at).filter(at => sound[at].starts_with("curve "))
-    victim = rng.choice(curves) else continue
-    var lines = copy sound
-    lines[victim] = with_slip(edit rng, sound[victim])
+    planted = plant_slip_in_a_curve(edit rng) else continue
+    Planted { sound, lines, .. } = planted
 
     // The ratio is one that a lot only just meets, so that a change to its way around matters.
     figure =
@@ -444,9 +460,9 @@ test "with a ratio, the verdict goes by the printed figure, and corrections do w
     // Rule 6.
     for index, list in printed_corrections(typed) {
       if is_closed(typed, index) or not is_closed(meant, index) { continue }
-      is_chord = lines[victim].cut_text("chord").1 != sound[victim].cut_text("chord").1
+      is_chord = planted.is_in_chord()
       if not opens_none(typed, meant) or (not is_chord and spoils_any(typed, meant)) { continue }
-      expect list.any(each => typed_in(lines, each.at, each.typed, each.meant) == sound)
+      expect planted.is_undone_by_any(list)
       if not is_chord { found += 1 }
     }
   }
@@ -467,13 +483,13 @@ test "a small slip in a shared line is corrected, with no word of a dispute that
     var rng = random.new(seed)
     straight = random_deeds(edit rng, 0.0)
     sound = with_curves(edit rng, straight)
-    calls = List.filled_by(sound.size, at => at).filter(at => sound[at].contains("°"))
-    victim = rng.choice(calls) else continue
+    victim = random_line_with(edit rng, sound, "°") else continue
     feet = sound[victim].cut_text(" to ").0.cut_last(' ').1 else panic("no distance")
     tenths = (feet[feet.size - 2] - '0' + u8(rng.between(3, 7))) % 10
     var lines = copy sound
     slipped = "{feet[..feet.size - 2]}{tenths}{feet[feet.size - 1..]}"
     lines[victim] = sound[victim].replace("{feet} to ", "{slipped} to ")
+    planted = Planted { sound, lines, victim }
     tried = check_corrections(lines, 50, 800)
     warnings += tried.count(printed => printed.outcome.contains("but disagrees"))
 
@@ -482,7 +498,7 @@ test "a small slip in a shared line is corrected, with no word of a dispute that
     for index, list in printed_corrections(typed) {
       has_slip = typed.tracings[index].legs.any(leg => leg.source.line == victim + 1)
       if not has_slip or is_ok(typed, index) or not is_ok(meant, index) { continue }
-      expect list.any(each => typed_in(lines, each.at, each.typed, each.meant) == sound)
+      expect planted.is_undone_by_any(list)
       found += 1
     }
   }
