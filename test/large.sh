@@ -1,17 +1,7 @@
 #!/bin/sh
 # Runs the built program, $PROGRAM, on far more than one subdivision's worth of deeds.
 set -eu
-
-expect_failure() {
-  code=0
-  "$PROGRAM" "$@" > out || code=$?
-  [ "$code" = 1 ] || { echo "$1: expected exit code 1, but got $code"; exit 1; }
-}
-
-expect_count() {
-  count=$(grep -cF -- "$2" out || true)
-  [ "$count" = "$1" ] || { echo "expected '$2' $1 times, but got $count"; exit 1; }
-}
+. "$(dirname "$0")/helpers.sh"
 
 # A row of 20,000 lots. Each follows the next one in the file, and every tenth has a slip.
 awk 'BEGIN {
