@@ -160,9 +160,17 @@ pub fn Rerouting.typed_into(self, take parcels: List<Parcel>) -> List<Parcel> {
   parcels
 }
 
-fn repeats_a_corner(legs: [Leg]) -> Bool {
-  names = legs.filter_map(leg => leg.from)
-  Set.of(names).size < names.size
+// Adds the corner where a leg starts, and returns whether it was there already.
+fn is_repeat(edit corners: Set<Text>, leg: Leg) -> Bool {
+  leg.from is some(name) and not corners.add(name)
+}
+
+// Whether it would leave an outline that comes to a corner twice. The wrong way can take in a whole
+// road, so this is asked before that outline is built.
+fn Rerouting.repeats_a_corner(self, legs: [Leg]) -> Bool {
+  var corners = Set<Text>()
+  legs.any(leg => leg.call != @call and is_repeat(edit corners, leg))
+    or @stretch.any(leg => is_repeat(edit corners, leg))
 }
 
 // Each way to swap forward and backward in one of a parcel's calls, which give it these legs.
@@ -172,8 +180,9 @@ pub fn reroutings(tracings: [Tracing], index: Size, typed_legs: [Leg]) -> List<R
     neighbor = tracings[call.neighbor].legs
     stretch = try follow.along(neighbor, typed.direction.opposite(), typed.from, typed.to)
     change = Rerouting { call: call.place, typed, neighbor: call.neighbor, stretch }
+    if change.repeats_a_corner(typed_legs) { return none }
     legs = change.apply(typed_legs)
-    if legs.size < resolve.fewest_legs(legs) or repeats_a_corner(legs) { none } else { change }
+    if legs.size < resolve.fewest_legs(legs) { none } else { change }
   })
 }
 

@@ -231,6 +231,16 @@ fn Tracing.lend(edit self, stretch: [Leg]) {
   for leg in stretch { @lent.add(leg.call) }
 }
 
+// The first call after this line of the input that has no legs in the outline.
+fn Tracing.missing_call_after(self, line: Size) -> Place? {
+  var later = @refused.map(way => way[0].call).filter(call => call.line > line)
+  if @unresolved.first_where(call => call.place.line > line) is some(call) {
+    later.push(call.place)
+  }
+
+  later.min_by(call => call.line)
+}
+
 // Which call that has no legs in the outline is met first on the way forward from a corner.
 fn Tracing.next_missing_call(self, corner: Str) -> Place {
   if @unresolved.first_where(call => call.reference.from == corner) is some(call) {
@@ -239,10 +249,9 @@ fn Tracing.next_missing_call(self, corner: Str) -> Place {
 
   if @refused.first_where(way => way[0].from == corner) is some(way) { return way[0].call }
   leg = @legs.first_where(each => each.from == corner) else panic("a leg or a call starts there")
-  missing = @unresolved.map(call => call.place) + @refused.map(way => way[0].call)
 
-  // The way goes on past the beginning, so the calls that are written earlier come last.
-  missing.min_by(call => (call.line <= leg.call.line, call.line)) else panic("the way is broken")
+  // The way may go on past the beginning.
+  @missing_call_after(leg.call.line) else @missing_call_after(0) else panic("the way is broken")
 }
 
 type Resolver { tracings: List<Tracing>, index_of: Map<Text, Size> }
