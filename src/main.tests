@@ -21,8 +21,20 @@ const nearly = """
   due west 99.96
   """
 
-fn with_tool(scene: fn()) {
-  scenarios.run(main, autostart: false, files: [("square", square), ("nearly", nearly)], scene)
+// Runs the command on a machine that has `deeds` in deeds.txt, and any other files.
+fn deedcheck(
+  arguments: Str,
+  deeds: Str = "",
+  input: Str = "",
+  files: [(Str, Str)] = [],
+) -> CommandResult {
+  var outcome = CommandResult {}
+  scenarios.run(main, autostart: false, files: [("deeds.txt", deeds)], () => {
+    for (name, text) in files { scenarios.write_file(name, text) }
+    outcome = run_command(arguments, input: input)
+  })
+
+  outcome
 }
 
 const example: [u8] = embed "../examples/maple-ridge.txt"
@@ -38,10 +50,8 @@ test "the example in README.md" with scenarios {
     3 parcels: 2 ok, 1 failed
 
     """
-  with_tool(() => {
-    scenarios.write_file("in", example)
-    expect run_command("in") == CommandResult { exit_code: 1, stdout }
-  })
+  expect deedcheck("in", files: [("in", example.utf8_lossy())])
+    == CommandResult { exit_code: 1, stdout }
 }
 
 test "each parcel of each file is reported" with scenarios {
@@ -51,9 +61,8 @@ test "each parcel of each file is reported" with scenarios {
     2 parcels: 2 ok, 0 failed
 
     """
-  with_tool(() => {
-    expect run_command("square nearly") == CommandResult { stdout }
-  })
+  expect deedcheck("square nearly", files: [("square", square), ("nearly", nearly)])
+    == CommandResult { stdout }
 }
 
 test "a gap over the tolerance fails" with scenarios {
@@ -63,9 +72,7 @@ test "a gap over the tolerance fails" with scenarios {
     1 parcel: 0 ok, 1 failed
 
     """
-  with_tool(() => {
-    expect run_command("-t 0.01", input: nearly) == CommandResult { exit_code: 1, stdout }
-  })
+  expect deedcheck("-t 0.01", input: nearly) == CommandResult { exit_code: 1, stdout }
 }
 
 test "corrections are ranked, and located in the file that has the call" with scenarios {
@@ -94,11 +101,10 @@ test "corrections are ranked, and located in the file that has the call" with sc
     2 parcels: 0 ok, 2 failed
 
     """
-  scenarios.run(main, autostart: false, files: [("one", input), ("two", neighbor)], () => {
-    expect run_command("two one") == CommandResult { exit_code: 1, stdout }
-    expect run_command("two one --top 1").stdout
-      .contains("closes Lot 2\n  and 1 more, which a larger --top will show\n")
-  })
+  files: List<(Str, Str)> = [("one", input), ("two", neighbor)]
+  expect deedcheck("two one", files: files) == CommandResult { exit_code: 1, stdout }
+  expect deedcheck("two one --top 1", files: files).stdout
+    .contains("closes Lot 2\n  and 1 more, which a larger --top will show\n")
 }
 
 test "following a neighbor the wrong way is found by the area" with scenarios {
@@ -119,9 +125,8 @@ test "following a neighbor the wrong way is found by the area" with scenarios {
     2 parcels: 1 ok, 1 failed
 
     """
-  scenarios.run(main, autostart: false, files: [("yard", input), ("square", square)], () => {
-    expect run_command("yard square") == CommandResult { exit_code: 1, stdout }
-  })
+  files: List<(Str, Str)> = [("yard", input), ("square", square)]
+  expect deedcheck("yard square", files: files) == CommandResult { exit_code: 1, stdout }
 }
 
 test "a crossing is reported with both of its lines" with scenarios {
@@ -132,9 +137,7 @@ test "a crossing is reported with both of its lines" with scenarios {
     1 parcel: 0 ok, 1 failed
 
     """
-  with_tool(() => {
-    expect run_command("", input: input) == CommandResult { exit_code: 1, stdout }
-  })
+  expect deedcheck("", input: input) == CommandResult { exit_code: 1, stdout }
 }
 
 test "an area has to be within the margin" with scenarios {
@@ -145,10 +148,8 @@ test "an area has to be within the margin" with scenarios {
     1 parcel: 0 ok, 1 failed
 
     """
-  with_tool(() => {
-    expect run_command("", input: input) == CommandResult { exit_code: 1, stdout }
-    expect run_command("--area-margin 1", input: input).exit_code == 0
-  })
+  expect deedcheck("", input: input) == CommandResult { exit_code: 1, stdout }
+  expect deedcheck("--area-margin 1", input: input).exit_code == 0
 }
 
 test "parcels that disagree about shared corners both fail" with scenarios {
@@ -169,15 +170,7 @@ test "parcels that disagree about shared corners both fail" with scenarios {
     2 parcels: 0 ok, 2 failed
 
     """
-  with_tool(() => {
-    expect run_command("", input: input) == CommandResult { exit_code: 1, stdout }
-  })
-}
-
-fn expect_result(deeds: Str, expected: CommandResult, options: Str = "") {
-  scenarios.run(main, autostart: false, files: [("deeds.txt", deeds)], () => {
-    expect run_command("{options} deeds.txt") == expected
-  })
+  expect deedcheck("", input: input) == CommandResult { exit_code: 1, stdout }
 }
 
 const lot_1 = """
@@ -207,7 +200,7 @@ test "a lot that takes in its neighbor fails, though it states no area" with sce
     2 parcels: 1 ok, 1 failed
 
     """
-  expect_result(deeds, CommandResult { exit_code: 1, stdout })
+  expect deedcheck("deeds.txt", deeds) == CommandResult { exit_code: 1, stdout }
 }
 
 test "an overlap passes only with a stated area, from inside or outside" with scenarios {
@@ -237,7 +230,7 @@ test "an overlap passes only with a stated area, from inside or outside" with sc
     4 parcels: 3 ok, 1 failed
 
     """
-  expect_result(deeds, CommandResult { exit_code: 1, stdout })
+  expect deedcheck("deeds.txt", deeds) == CommandResult { exit_code: 1, stdout }
 }
 
 test "a mark after a corner's name doesn't hide a disagreement" with scenarios {
@@ -262,7 +255,7 @@ test "a mark after a corner's name doesn't hide a disagreement" with scenarios {
     2 parcels: 0 ok, 2 failed
 
     """
-  expect_result(deeds, CommandResult { exit_code: 1, stdout })
+  expect deedcheck("deeds.txt", deeds) == CommandResult { exit_code: 1, stdout }
 }
 
 test "marks are left off the ends of names, and kept inside them" with scenarios {
@@ -280,13 +273,13 @@ test "marks are left off the ends of names, and kept inside them" with scenarios
     2 parcels: 2 ok, 0 failed
 
     """
-  expect_result(deeds, CommandResult { stdout })
+  expect deedcheck("deeds.txt", deeds) == CommandResult { stdout }
 }
 
 test "a name that's only a mark is missing" with scenarios {
   deeds = "parcel Lot 6\n  due north 80 to ;\n  due east 60\n  due south 80\n  due west 60\n"
   stderr = "deeds.txt:2:19: expected the name of a corner\n"
-  expect_result(deeds, CommandResult { exit_code: 2, stderr })
+  expect deedcheck("deeds.txt", deeds) == CommandResult { exit_code: 2, stderr }
 }
 
 test "a bearing that's typed with due has no digit to blame" with scenarios {
@@ -305,7 +298,7 @@ test "a bearing that's typed with due has no digit to blame" with scenarios {
     1 parcel: 0 ok, 1 failed
 
     """
-  expect_result(deeds, CommandResult { exit_code: 1, stdout })
+  expect deedcheck("deeds.txt", deeds) == CommandResult { exit_code: 1, stdout }
 }
 
 test "the wrong one of the four directions is corrected" with scenarios {
@@ -327,7 +320,7 @@ test "the wrong one of the four directions is corrected" with scenarios {
     1 parcel: 0 ok, 1 failed
 
     """
-  expect_result(deeds, CommandResult { exit_code: 1, stdout })
+  expect deedcheck("deeds.txt", deeds) == CommandResult { exit_code: 1, stdout }
 }
 
 test "a due call's distance is corrected as it's typed, here leaving an overlap" with scenarios {
@@ -351,7 +344,7 @@ test "a due call's distance is corrected as it's typed, here leaving an overlap"
     2 parcels: 1 ok, 1 failed
 
     """
-  expect_result(deeds, CommandResult { exit_code: 1, stdout })
+  expect deedcheck("deeds.txt", deeds) == CommandResult { exit_code: 1, stdout }
 }
 
 test "a corner lot and the street share a curve" with scenarios {
@@ -374,7 +367,7 @@ test "a corner lot and the street share a curve" with scenarios {
     2 parcels: 2 ok, 0 failed
 
     """
-  expect_result(deeds, CommandResult { stdout })
+  expect deedcheck("deeds.txt", deeds) == CommandResult { stdout }
 }
 
 test "a curve may be over half a circle, and two lines may be a whole outline" with scenarios {
@@ -402,7 +395,7 @@ test "a curve may be over half a circle, and two lines may be a whole outline" w
     3 parcels: 3 ok, 0 failed
 
     """
-  expect_result(deeds, CommandResult { stdout })
+  expect deedcheck("deeds.txt", deeds) == CommandResult { stdout }
 }
 
 test "a curve that turns the wrong way is found by the area" with scenarios {
@@ -423,7 +416,7 @@ test "a curve that turns the wrong way is found by the area" with scenarios {
     1 parcel: 0 ok, 1 failed
 
     """
-  expect_result(deeds, CommandResult { exit_code: 1, stdout })
+  expect deedcheck("deeds.txt", deeds) == CommandResult { exit_code: 1, stdout }
 }
 
 test "a curve that doesn't fit fails its follower, which isn't sent around it" with scenarios {
@@ -452,7 +445,7 @@ test "a curve that doesn't fit fails its follower, which isn't sent around it" w
     2 parcels: 0 ok, 2 failed
 
     """
-  expect_result(deeds, CommandResult { exit_code: 1, stdout })
+  expect deedcheck("deeds.txt", deeds) == CommandResult { exit_code: 1, stdout }
 }
 
 test "a curve that doesn't fit gets corrections to its chord, radius or arc" with scenarios {
@@ -490,7 +483,7 @@ test "a curve that doesn't fit gets corrections to its chord, radius or arc" wit
     2 parcels: 0 ok, 2 failed
 
     """
-  expect_result(deeds, CommandResult { exit_code: 1, stdout })
+  expect deedcheck("deeds.txt", deeds) == CommandResult { exit_code: 1, stdout }
 }
 
 test "a curve that turns the wrong way is found by a crossing" with scenarios {
@@ -509,7 +502,7 @@ test "a curve that turns the wrong way is found by a crossing" with scenarios {
     1 parcel: 0 ok, 1 failed
 
     """
-  expect_result(deeds, CommandResult { exit_code: 1, stdout })
+  expect deedcheck("deeds.txt", deeds) == CommandResult { exit_code: 1, stdout }
 }
 
 test "a curve isn't changed if that would spoil a neighbor's area" with scenarios {
@@ -534,15 +527,13 @@ test "a curve isn't changed if that would spoil a neighbor's area" with scenario
     2 parcels: 1 ok, 1 failed
 
     """
-  expect_result(deeds, CommandResult { exit_code: 1, stdout })
+  expect deedcheck("deeds.txt", deeds) == CommandResult { exit_code: 1, stdout }
 }
 
 // What's said of each parcel, without the corrections and the count.
-fn expect_findings(deeds: Str, expected: [Str]) {
-  scenarios.run(main, autostart: false, () => {
-    lines = run_command("", input: deeds).stdout.lines().map(line => "{line}")
-    expect lines.filter_map(line => line.strip_prefix("<stdin>:")) == expected
-  })
+fn findings(deeds: Str) -> List<Text> {
+  stdout = deedcheck("", input: deeds).stdout
+  stdout.lines().filter_map(line => "{try line.strip_prefix("<stdin>:")}")
 }
 
 const too_tight = "curve left radius 5 arc 80 chord due south 80"
@@ -557,12 +548,12 @@ test "each curve that doesn't fit is reported first, where it's written" with sc
       due south 80
       due west 54
     """
-  expect_findings(deeds, [
+  expect findings(deeds) == [
     "5: Lot 1: {full_circle}",
     "5: Lot 2: {full_circle}",
     "9: Lot 2: curve doesn't fit: radius 200.00 and arc 54.17 give a chord of 54.005, not 45.00",
     "7: Lot 2: doesn't close: ends 9.00 ft N 90°00'00\" W of its beginning (1 in 30)",
-  ])
+  ]
 }
 
 test "such an outline is checked for corners, but not for crossing, area or overlap"
@@ -582,13 +573,13 @@ test "such an outline is checked for corners, but not for crossing, area or over
       due north 70
     """
   (ours, theirs) = ("S 00°00'00\" E 70.00", "S 00°00'00\" E 80.00")
-  expect_findings(deeds, [
+  expect findings(deeds) == [
     "5: Lot 1: {full_circle}",
     "5: Lot 1: disagrees with Knot (<stdin>:12): c to d is {theirs} here, but {ours} there",
     "7: Inside: ok: closes exactly, encloses 400.0 sq ft (no area is stated)",
     "15: Knot: {full_circle}",
     "16: Knot: disagrees with Lot 1 (<stdin>:1): c to d is {ours} here, but {theirs} there",
-  ])
+  ]
 }
 
 test "a curve that doesn't fit is reported even if its parcel doesn't resolve" with scenarios {
@@ -600,12 +591,12 @@ test "a curve that doesn't fit is reported even if its parcel doesn't resolve" w
       due north 80 to a
       {too_tight} to a
     """
-  expect_findings(deeds, [
+  expect findings(deeds) == [
     "3: Lost: {full_circle}",
     "2: Lost: no parcel is called Nowhere",
     "6: Twice: {full_circle}",
     "6: Twice: the outline comes to a a second time",
-  ])
+  ]
 }
 
 test "a crossing names a curve by its chord, on either side" with scenarios {
@@ -623,10 +614,10 @@ test "a crossing names a curve by its chord, on either side" with scenarios {
     due south 10
     """
   (curved, straight) = ("the curve with chord N 90°00'00\" W 100.00", "N 90°00'00\" E 100.00")
-  expect_findings(deeds, [
+  expect findings(deeds) == [
     "5: Last: crosses itself: {curved} meets {straight} of line 3",
     "9: First: crosses itself: {straight} meets {curved} of line 7",
-  ])
+  ]
 }
 
 test "a chord is corrected as it's written, also for a parcel that follows it" with scenarios {
@@ -659,7 +650,7 @@ test "a chord is corrected as it's written, also for a parcel that follows it" w
     2 parcels: 0 ok, 2 failed
 
     """
-  expect_result(deeds, CommandResult { exit_code: 1, stdout })
+  expect deedcheck("deeds.txt", deeds) == CommandResult { exit_code: 1, stdout }
 }
 
 test "a curve with no chord is unreadable" with scenarios {
@@ -671,19 +662,15 @@ test "a curve with no chord is unreadable" with scenarios {
     due south 75
     due west 100
     """
-  expect_result(deeds, CommandResult {
-    exit_code: 2,
-    stderr: "deeds.txt:4:35: expected \"chord\"\n",
-  })
+  expect deedcheck("deeds.txt", deeds)
+    == CommandResult { exit_code: 2, stderr: "deeds.txt:4:35: expected \"chord\"\n" }
 }
 
 test "the message for an unknown statement lists curve with the others" with scenarios {
   deeds = "parcel Lot 1\n  due north 100\n  bend right radius 50 arc 157.08 chord due south 100\n"
   statements = `a bearing, "curve", "along", "begin at", "area" or "parcel"`
-  expect_result(deeds, CommandResult {
-    exit_code: 2,
-    stderr: "deeds.txt:3:3: expected {statements}\n",
-  })
+  expect deedcheck("deeds.txt", deeds)
+    == CommandResult { exit_code: 2, stderr: "deeds.txt:3:3: expected {statements}\n" }
 }
 
 test "corners that don't fit together fail only their own parcel" with scenarios {
@@ -704,9 +691,7 @@ test "corners that don't fit together fail only their own parcel" with scenarios
     3 parcels: 1 ok, 2 failed
 
     """
-  with_tool(() => {
-    expect run_command("", input: input) == CommandResult { exit_code: 1, stdout }
-  })
+  expect deedcheck("", input: input) == CommandResult { exit_code: 1, stdout }
 }
 
 test "the count and the exit code agree with what's said of each parcel" (seed: u64)
@@ -714,48 +699,40 @@ test "the count and the exit code agree with what's said of each parcel" (seed: 
   var rng = random.new(seed)
   lines = random_deeds(edit rng, 0.04)
   names = lines.filter_map(line => line.strip_prefix("parcel "))
-  with_tool(() => {
-    outcome = run_command("", input: lines.join("\n"))
-    var passed = 0
-    for name in names {
-      (findings, oks) = (outcome.stdout.count(": {name}: "), outcome.stdout.count(": {name}: ok: "))
-      expect findings >= 1 and (oks == 0 or findings == 1)
-      passed += oks
-    }
+  outcome = deedcheck("", input: lines.join("\n"))
+  var passed = 0
+  for name in names {
+    (findings, oks) = (outcome.stdout.count(": {name}: "), outcome.stdout.count(": {name}: ok: "))
+    expect findings >= 1 and (oks == 0 or findings == 1)
+    passed += oks
+  }
 
-    expect outcome.stdout.ends_with("parcels: {passed} ok, {names.size - passed} failed\n")
-    expect outcome.exit_code == if passed == names.size { 0 } else { 1 }
-  })
+  expect outcome.stdout.ends_with("parcels: {passed} ok, {names.size - passed} failed\n")
+  expect outcome.exit_code == if passed == names.size { 0 } else { 1 }
 }
 
 test "input that can't be read exits with 2" with scenarios {
-  with_tool(() => {
-    expect run_command("x")
-      == CommandResult { exit_code: 2, stderr: "deedcheck: \"x\": no such file or folder\n" }
-    expect run_command("", input: "// nothing")
-      == CommandResult { exit_code: 2, stderr: "deedcheck: the input has no parcels\n" }
-    expect run_command("square square")
-      == CommandResult { exit_code: 2, stderr: "square:1:8: Square is already described\n" }
-    expect run_command("square --tolerance={each("-1", "0.0001", "wide")}").exit_code == 2
-  })
+  expect deedcheck("x")
+    == CommandResult { exit_code: 2, stderr: "deedcheck: \"x\": no such file or folder\n" }
+  expect deedcheck("", input: "// nothing")
+    == CommandResult { exit_code: 2, stderr: "deedcheck: the input has no parcels\n" }
+  expect deedcheck("square square", files: [("square", square)])
+    == CommandResult { exit_code: 2, stderr: "square:1:8: Square is already described\n" }
+  expect deedcheck("deeds.txt --tolerance={each("-1", "0.0001", "wide")}", square).exit_code == 2
 }
 
 test "an area on the heading's line isn't passed over as part of the name" with scenarios {
   input = nearly.replace("Nearly", "Lot 1, area 5 acres")
   stderr = "<stdin>:1:15: \"area\" needs a line of its own\n"
-  with_tool(() => {
-    expect run_command("", input: input) == CommandResult { exit_code: 2, stderr }
-  })
+  expect deedcheck("", input: input) == CommandResult { exit_code: 2, stderr }
 }
 
 test "a name can't control the terminal" with scenarios {
-  with_tool(() => {
-    expect run_command("", input: "parcel \u{1b}[2J").stdout.starts_with("<stdin>:1: \u{fffd}[2J:")
-  })
+  expect deedcheck("", input: "parcel \u{1b}[2J").stdout.starts_with("<stdin>:1: \u{fffd}[2J:")
 }
 
 test "a reader that goes away ends the tool with 141" with scenarios {
-  with_tool(() => {
+  scenarios.run(main, autostart: false, files: [("square", square)], () => {
     process = start_command("square")
     process.close_output()
     expect process.wait_for_exit(1m) == 141
@@ -791,7 +768,7 @@ test "one ratio passes a farm, and fails the house lot beside it" with scenarios
     2 parcels: 1 ok, 1 failed
 
     """
-  expect_result(deeds, CommandResult { exit_code: 1, stdout }, "--ratio 10000")
+  expect deedcheck("--ratio 10000 deeds.txt", deeds) == CommandResult { exit_code: 1, stdout }
 }
 
 test "an outline that closes by a ratio is corrected and checked as usual" with scenarios {
@@ -819,7 +796,7 @@ test "an outline that closes by a ratio is corrected and checked as usual" with 
     2 parcels: 0 ok, 2 failed
 
     """
-  expect_result(deeds, CommandResult { exit_code: 1, stdout }, "--ratio 10000")
+  expect deedcheck("--ratio 10000 deeds.txt", deeds) == CommandResult { exit_code: 1, stdout }
 }
 
 test "a ratio goes by the printed figure, and can be stricter than the feet" with scenarios {
@@ -861,7 +838,8 @@ test "a ratio goes by the printed figure, and can be stricter than the feet" wit
     4 parcels: 2 ok, 2 failed
 
     """
-  expect_result(deeds, CommandResult { exit_code: 1, stdout }, "--ratio 10000 --top 1")
+  expect deedcheck("--ratio 10000 --top 1 deeds.txt", deeds)
+    == CommandResult { exit_code: 1, stdout }
 }
 
 test "the way around counts followed lines, and a curve by its arc" with scenarios {
@@ -883,7 +861,7 @@ test "the way around counts followed lines, and a curve by its arc" with scenari
     2 parcels: 2 ok, 0 failed
 
     """
-  expect_result(deeds, CommandResult { stdout }, "--ratio 10000")
+  expect deedcheck("--ratio 10000 deeds.txt", deeds) == CommandResult { stdout }
 }
 
 test "with a ratio, the feet still judge a curve's fit" with scenarios {
@@ -904,37 +882,37 @@ test "with a ratio, the feet still judge a curve's fit" with scenarios {
     1 parcel: 0 ok, 1 failed
 
     """
-  expect_result(deeds, CommandResult { exit_code: 1, stdout: unfit }, "--ratio 10000 --top 1")
+  expect deedcheck("--ratio 10000 --top 1 deeds.txt", deeds)
+    == CommandResult { exit_code: 1, stdout: unfit }
   stdout = """
     deeds.txt:1: Bend: ok: closes within 0.321 ft (1 in 18,246), encloses 2,202,886.9 sq ft (no area is stated)
     1 parcel: 1 ok, 0 failed
 
     """
-  expect_result(deeds, CommandResult { stdout }, "--ratio 10000 --tolerance 0.10")
+  expect deedcheck("--ratio 10000 --tolerance 0.10 deeds.txt", deeds) == CommandResult { stdout }
 }
 
 test "and shared corners, but not closing" with scenarios {
   input = "parcel Next\nbegin at D\ndue north 100.2 to C\ndue east 50\ndue south 100.2\ndue west 50"
-  with_tool(() => {
-    scenarios.write_file("next", input)
-    expect run_command("--ratio 100 square next").stdout.count(": disagrees with ") == 2
-    expect run_command("--ratio 100 -t 0.2 square next").exit_code == 0
-    expect run_command("--ratio 8000 -t 0 nearly").exit_code == 0
-    expect run_command("--ratio 8001 -t 5 nearly").exit_code == 1
-  })
+  files: List<(Str, Str)> = [("square", square), ("next", input)]
+  expect deedcheck("--ratio 100 square next", files: files).stdout.count(": disagrees with ") == 2
+  expect deedcheck("--ratio 100 -t 0.2 square next", files: files).exit_code == 0
+  expect deedcheck("--ratio 8000 -t 0 deeds.txt", nearly).exit_code == 0
+  expect deedcheck("--ratio 8001 -t 5 deeds.txt", nearly).exit_code == 1
 }
 
 test "a ratio is a whole number from 100 to 1,000,000" with scenarios {
-  with_tool(() => {
-    for good in ["100", "1000000"] { expect run_command("--ratio {good} square").exit_code == 0 }
-    for bad in ["99", "1000001", "0", "-100", "10,000", "10_000", "100.0", "1e4", "1:100", ""] {
-      outcome = run_command("square --ratio {bad}")
-      expect outcome.exit_code == 2 and outcome.stdout == ""
-      expect outcome.stderr.lines()[0].contains("--ratio")
-    }
+  for good in ["100", "1000000"] {
+    expect deedcheck("--ratio {good} deeds.txt", square).exit_code == 0
+  }
 
-    expect run_command("--help").stdout.contains("--ratio N")
-  })
+  for bad in ["99", "1000001", "0", "-100", "10,000", "10_000", "100.0", "1e4", "1:100", ""] {
+    outcome = deedcheck("deeds.txt --ratio {bad}", square)
+    expect outcome.exit_code == 2 and outcome.stdout == ""
+    expect outcome.stderr.lines()[0].contains("--ratio")
+  }
+
+  expect deedcheck("--help").stdout.contains("--ratio N")
 }
 
 test "curly quotes and odd spaces in names don't hide a disagreement or a neighbor" with scenarios {
@@ -973,7 +951,7 @@ test "curly quotes and odd spaces in names don't hide a disagreement or a neighb
     4 parcels: 2 ok, 2 failed
 
     """
-  expect_result(deeds, CommandResult { exit_code: 1, stdout })
+  expect deedcheck("deeds.txt", deeds) == CommandResult { exit_code: 1, stdout }
 }
 
 test "a corner lot that goes the wrong way, through its own corner, gets the swap" with scenarios {
@@ -1002,7 +980,7 @@ test "a corner lot that goes the wrong way, through its own corner, gets the swa
     2 parcels: 1 ok, 1 failed
 
     """
-  expect_result(deeds, CommandResult { exit_code: 1, stdout })
+  expect deedcheck("deeds.txt", deeds) == CommandResult { exit_code: 1, stdout }
 }
 
 test "so does a lot that the wrong way leaves with two lines" with scenarios {
@@ -1032,7 +1010,7 @@ test "so does a lot that the wrong way leaves with two lines" with scenarios {
     3 parcels: 1 ok, 2 failed
 
     """
-  expect_result(deeds, CommandResult { exit_code: 1, stdout })
+  expect deedcheck("deeds.txt", deeds) == CommandResult { exit_code: 1, stdout }
 }
 
 test "a correction to a followed line isn't said to disagree with the line's owner" with scenarios {
@@ -1067,7 +1045,7 @@ test "a correction to a followed line isn't said to disagree with the line's own
     2 parcels: 1 ok, 1 failed
 
     """
-  expect_result(deeds, CommandResult { exit_code: 1, stdout }, "--ratio 10000")
+  expect deedcheck("--ratio 10000 deeds.txt", deeds) == CommandResult { exit_code: 1, stdout }
 }
 
 test "nor is it withheld for that" with scenarios {
@@ -1098,7 +1076,7 @@ test "nor is it withheld for that" with scenarios {
     2 parcels: 0 ok, 2 failed
 
     """
-  expect_result(deeds, CommandResult { exit_code: 1, stdout }, "--ratio 10000")
+  expect deedcheck("--ratio 10000 deeds.txt", deeds) == CommandResult { exit_code: 1, stdout }
 }
 
 test "with no tolerance, lots that differ by less than their two gaps agree" with scenarios {
@@ -1120,7 +1098,7 @@ test "with no tolerance, lots that differ by less than their two gaps agree" wit
     2 parcels: 2 ok, 0 failed
 
     """
-  expect_result(deeds, CommandResult { stdout }, "--ratio 10000 --tolerance 0")
+  expect deedcheck("--ratio 10000 --tolerance 0 deeds.txt", deeds) == CommandResult { stdout }
 }
 
 test "a ratio doesn't excuse a real disagreement" with scenarios {
@@ -1146,7 +1124,7 @@ test "a ratio doesn't excuse a real disagreement" with scenarios {
     2 parcels: 0 ok, 2 failed
 
     """
-  expect_result(deeds, CommandResult { exit_code: 1, stdout }, "--ratio 5000")
+  expect deedcheck("--ratio 5000 deeds.txt", deeds) == CommandResult { exit_code: 1, stdout }
 }
 
 test "a curve that's nearly a circle has the area of its radius" with scenarios {
@@ -1165,7 +1143,7 @@ test "a curve that's nearly a circle has the area of its radius" with scenarios 
     2 parcels: 2 ok, 0 failed
 
     """
-  expect_result(deeds, CommandResult { stdout })
+  expect deedcheck("deeds.txt", deeds) == CommandResult { stdout }
 }
 
 test "--top limits the corrections that are shown, and counts the rest" with scenarios {
@@ -1198,9 +1176,9 @@ test "--top limits the corrections that are shown, and counts the rest" with sce
     2 parcels: 0 ok, 2 failed
 
     """
-  scenarios.run(main, autostart: false, files: [("lots.txt", lots), ("tract.txt", tract)], () => {
-    expect run_command("--top 1 lots.txt tract.txt") == CommandResult { exit_code: 1, stdout }
-  })
+  files: List<(Str, Str)> = [("lots.txt", lots), ("tract.txt", tract)]
+  expect deedcheck("--top 1 lots.txt tract.txt", files: files)
+    == CommandResult { exit_code: 1, stdout }
 }
 
 test "an area margin is a percentage of the stated area" with scenarios {
@@ -1225,9 +1203,7 @@ test "an area margin is a percentage of the stated area" with scenarios {
     2 parcels: 1 ok, 1 failed
 
     """
-  with_tool(() => {
-    expect run_command("--area-margin 1", input: input) == CommandResult { exit_code: 1, stdout }
-  })
+  expect deedcheck("--area-margin 1", input: input) == CommandResult { exit_code: 1, stdout }
 }
 
 test "two parcels may follow each other, unless neither writes the line out" with scenarios {
@@ -1262,7 +1238,7 @@ test "two parcels may follow each other, unless neither writes the line out" wit
     4 parcels: 2 ok, 2 failed
 
     """
-  expect_result(deeds, CommandResult { exit_code: 1, stdout })
+  expect deedcheck("deeds.txt", deeds) == CommandResult { exit_code: 1, stdout }
 }
 
 test "no swap is tried where a call's way can't be found" with scenarios {
@@ -1286,7 +1262,7 @@ test "no swap is tried where a call's way can't be found" with scenarios {
     2 parcels: 0 ok, 2 failed
 
     """
-  expect_result(deeds, CommandResult { exit_code: 1, stdout })
+  expect deedcheck("deeds.txt", deeds) == CommandResult { exit_code: 1, stdout }
 }
 
 test "a swap for a parcel that doesn't resolve is shown with the fault that it leaves"
@@ -1316,7 +1292,7 @@ test "a swap for a parcel that doesn't resolve is shown with the fault that it l
     2 parcels: 1 ok, 1 failed
 
     """
-  expect_result(deeds, CommandResult { exit_code: 1, stdout })
+  expect deedcheck("deeds.txt", deeds) == CommandResult { exit_code: 1, stdout }
 }
 
 test "a swap is judged against a follower as the swap would leave it" with scenarios {
@@ -1352,7 +1328,7 @@ test "a swap is judged against a follower as the swap would leave it" with scena
     3 parcels: 1 ok, 2 failed
 
     """
-  expect_result(deeds, CommandResult { exit_code: 1, stdout }, "--ratio 10000")
+  expect deedcheck("--ratio 10000 deeds.txt", deeds) == CommandResult { exit_code: 1, stdout }
 }
 
 test "a curve isn't turned if the road that has it would then miss its area" with scenarios {
@@ -1388,7 +1364,7 @@ test "a curve isn't turned if the road that has it would then miss its area" wit
     3 parcels: 1 ok, 2 failed
 
     """
-  expect_result(deeds, CommandResult { exit_code: 1, stdout })
+  expect deedcheck("deeds.txt", deeds) == CommandResult { exit_code: 1, stdout }
 }
 
 test "every unreadable line is listed, and no parcel is checked" with scenarios {
@@ -1405,5 +1381,5 @@ test "every unreadable line is listed, and no parcel is checked" with scenarios 
     deeds.txt:5:8: Lot 1 is already described
 
     """
-  expect_result(deeds, CommandResult { exit_code: 2, stderr })
+  expect deedcheck("deeds.txt", deeds) == CommandResult { exit_code: 2, stderr }
 }
