@@ -42,7 +42,7 @@ test "over three quarters of a circle, it's the radius that counts and not the a
   expect signed(over).is_near((5.0 * pi / 6.0 + 0.75.sqrt() / 2.0) * 50.0 * 50.0, 0.001)
 }
 
-test "unless the radius is too short to join the ends of the chord" {
+test "over three quarters of a circle, the arc counts if the radius can't join the chord's ends" {
   // With an arc of 5.236, it turns through five sixths of a circle.
   curve = "curve left radius 1 arc 5.236 chord due north"
   expect signed(legs_of("{curve} 2")).is_near(pi / 2.0, 0.001)

@@ -172,7 +172,7 @@ test "a parcel never disagrees with a neighbor about a line that it follows, wit
   }
 }
 
-test "but a thousandth more than the two gaps is a dispute" {
+test "a thousandth more than the tolerance and the two gaps is a dispute" {
   west = rectangle("West", "100", "A B C D").replace("north 100", "north 100.004")
   east = rectangle("East", "100.061", "D C E F").replace("south 100.061", "south 100.067")
   expect disputes(west + east) == ["C-D", "D-C"]

@@ -79,12 +79,12 @@ fn agrees_with_the_grid(walk: [(Heading, Int)], tilt: Angle) -> Bool {
   (find(legs) is not none) == meets_itself
 }
 
-test "agrees with a walk on a tilted grid" (walk: List<(Heading, Blocks)>, tilt: Angle) {
+test "crossings agree with a walk on a tilted grid" (walk: List<(Heading, Blocks)>, tilt: Angle) {
   expect agrees_with_the_grid(walk.map(((heading, blocks)) => (heading, Int(blocks))), tilt)
 }
 
 // Most long walks cross somewhere, so the short ones are all tried too.
-test "agrees with every walk of five moves" {
+test "crossings agree with every walk of five moves on a grid" {
   for code in 0..8.pow(5) {
     walk = List.filled_by(5, at => {
       digit = code / 8.pow(at) % 8
@@ -122,7 +122,7 @@ test "a curve touches a line that it comes within 0.0005 ft of" {
   expect not crosses(strip.replace("_", "13.398"))
 }
 
-test "so do two curves that swell toward each other" {
+test "two curves touch if they swell to within 0.0005 ft of each other" {
   waist = "due north _; {arch.replace("west", "east")}; due south _; {arch}"
   expect crosses(waist.replace("_", each("20", "26.795")))
   expect not crosses(waist.replace("_", "26.796"))
@@ -140,7 +140,7 @@ test "a sharp point may cross beside its corner, by up to 0.01 ft" {
   expect crosses(corner.replace("_", "24.30 arc 39.583"))
 }
 
-test "so may a sharp point between two curves" {
+test "a sharp point between two curves may cross beside its corner, by up to 0.01 ft" {
   // With an arc of 78.54, the two would be tangent. These cross by 0.0094 ft and 0.0106 ft.
   horn = "curve right radius 50 arc 157.08 chord due east 100; "
     + "curve left radius 25 arc _ chord due west 50; due west 50"
@@ -161,13 +161,13 @@ test "running back along the same arc is doubling back" {
   expect crosses("{quarter}; {back}")
 }
 
-test "so is running back along a part of it, whichever way that's rounded" {
+test "running back along a part of an arc is doubling back, whichever way that's rounded" {
   back =
     "curve left radius 25 arc {each("19.63", "19.64")} chord N 22-30 W {each("19.13", "19.14")}"
   expect crosses("{quarter}; {back}; due north 20; due west 17.68; due south 12.68")
 }
 
-test "even on a curve so long that a second of its bearing is more than 0.01 ft" {
+test "doubling back is found on a curve so long that a second of its bearing is over 0.01 ft" {
   out = "curve right radius 5000.00 arc 3142.29 chord S 83-40-58 W 3090.84"
   back = "curve left radius 5000.00 arc 2432.13 chord N 87-45-7 E 2408.22"
   expect crosses("{out}; {back}; N 38-47-3 E 413.74; S 79-17-18 E 413.74")

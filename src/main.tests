@@ -556,7 +556,7 @@ test "each curve that doesn't fit is reported first, where it's written" with sc
   ]
 }
 
-test "such an outline is checked for corners, but not for crossing, area or overlap"
+test "an unfit curve stops the checks for crossing, area and overlap, but not for corners"
     with scenarios {
   deeds = """
     {lot_1.replace("due south 80", too_tight)}
@@ -842,7 +842,7 @@ test "a ratio goes by the printed figure, and can be stricter than the feet" wit
     == CommandResult { exit_code: 1, stdout }
 }
 
-test "the way around counts followed lines, and a curve by its arc" with scenarios {
+test "a ratio's way around counts followed lines, and a curve by its arc" with scenarios {
   deeds = """
     parcel Pond
       begin at a
@@ -892,7 +892,7 @@ test "with a ratio, the feet still judge a curve's fit" with scenarios {
   expect deedcheck("--ratio 10000 --tolerance 0.10 deeds.txt", deeds) == CommandResult { stdout }
 }
 
-test "and shared corners, but not closing" with scenarios {
+test "with a ratio, the feet still judge shared corners, but not closing" with scenarios {
   input = "parcel Next\nbegin at D\ndue north 100.2 to C\ndue east 50\ndue south 100.2\ndue west 50"
   files: List<(Str, Str)> = [("square", square), ("next", input)]
   expect deedcheck("--ratio 100 square next", files: files).stdout.count(": disagrees with ") == 2
@@ -983,7 +983,7 @@ test "a corner lot that goes the wrong way, through its own corner, gets the swa
   expect deedcheck("deeds.txt", deeds) == CommandResult { exit_code: 1, stdout }
 }
 
-test "so does a lot that the wrong way leaves with two lines" with scenarios {
+test "a lot that the wrong way leaves with two lines gets the swap" with scenarios {
   deeds = """
     parcel Tract
       begin at a
@@ -1048,7 +1048,7 @@ test "a correction to a followed line isn't said to disagree with the line's own
   expect deedcheck("--ratio 10000 deeds.txt", deeds) == CommandResult { exit_code: 1, stdout }
 }
 
-test "nor is it withheld for that" with scenarios {
+test "a correction isn't withheld for a disagreement that it ends" with scenarios {
   deeds = """
     parcel Farm
       begin at a

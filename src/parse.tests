@@ -251,7 +251,7 @@ test "marks at the ends of names change nothing in the report" (seed: u64) {
   expect report_of(survey_of(marked.join("\n"))) == report_of(survey_of(lines.join("\n")))
 }
 
-test "nor do they change what any name is, or whether its line can be read" {
+test "marks at the end of a name don't change what it is, or whether its line can be read" {
   line = each(
     "parcel _",
     "begin at _",
@@ -310,7 +310,7 @@ test "curly quotes, odd spaces and invisible characters change no verdict or cor
   expect straight.replace("”", "\"") == report_of(survey_of(lines.join("\n")))
 }
 
-test "nor do they change whether a line can be read" (seed: u64) {
+test "odd spaces and invisible characters don't change whether a line can be read" (seed: u64) {
   var rng = random.new(seed)
   for name in ["", ";", "oak.", "Road to Mill", "Road to.", "oak area 5 ac", "oak // to"] {
     line = "N 1 E 5 to {name}"
@@ -326,7 +326,7 @@ test "a column counts the invisible characters before it" {
     == ["1:20: unexpected \"to Mill\""]
 }
 
-test "other look-alikes are different names" {
+test "names that differ by a prime, a dash or another look-alike are different names" {
   other = each("O′Day 1-A", "O`Day 1-A", "OʼDay 1-A", "O'Day 1–A", "O'Day 1-А", "O'D\u{ad}ay 1-A")
   expect problems(["parcel O'Day 1-A\nparcel {other}"]) == []
 }

@@ -209,7 +209,7 @@ test "a planted slip is suggested, and every suggestion closes and opens nothing
 // Sound calls are rounded to the hundredth, so the smallest lot may be no better than 1 in 8,000.
 type UsualRatio = Int where 100 <= it <= 8000
 
-test "so is one with a ratio" (
+test "with a ratio, a planted slip is suggested, and every suggestion closes and opens nothing" (
   radii: [Radius; 5],
   turn: Degrees,
   victim: u8,
@@ -219,7 +219,7 @@ test "so is one with a ratio" (
   check_planted(sound_calls(radii, turn), Int(victim) % 7, typo, ratio)
 }
 
-test "so is a slip in any digit of any call of one pair of deeds" {
+test "a slip in any digit of any call of one pair of deeds is suggested" {
   sound = sound_calls([310, 127, 480, 95, 266], 17)
   for victim in 0..7 {
     for choice in 0..u8(12) {
@@ -229,7 +229,7 @@ test "so is a slip in any digit of any call of one pair of deeds" {
   }
 }
 
-test "so is a slip of each other kind in any call" {
+test "a slip in the point, the letters or the angle's parts of any call is suggested" {
   typo: Typo = each(
     :lose_point,
     :move_point(0),

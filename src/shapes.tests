@@ -198,7 +198,7 @@ test "a curve that's nearly a circle has the size of its radius, for area and fo
   }
 }
 
-test "so it does as the last line, when a gap makes its ends nearer or farther apart" {
+test "a near circle keeps its radius as the last line, when a gap moves one of its ends" {
   (room, gap) = (each(-0.05, 0.05), each("0.02", "0.08"))
   calls = fenced_circle(50, 0.05, 0.0, room)
   curve = calls[0].replace("east 0.05", "east {gap}")

@@ -75,13 +75,13 @@ test "no new course is passed over that would have mended an area" {
   expect mended >= 50
 }
 
-test "or an overlap, by turning a sliver inside out" {
+test "no new course is passed over that would end an overlap by turning a sliver inside out" {
   base = "parcel Base\nbegin at A\ndue north 100 to B\ndue east 50\ndue south 100\ndue west 50\n"
   sliver = "parcel Sliver\nalong Base forward from A to B\ndue east 0.01\nS 0-0-50 E 100"
   expect mending_courses(survey_of(base + sliver), 1) != []
 }
 
-test "or by leaving the neighbor with no inside" {
+test "no new course is passed over that would end an overlap by leaving the neighbor no inside" {
   // Base's notch is 0.01 ft from its west side, and Lot takes in all of Base.
   text = """
     parcel Base

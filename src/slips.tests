@@ -147,7 +147,7 @@ test "every slip in a call is undone by a guess, which is ranked no lower than i
 
 type Zeros = Int where 0 <= it <= 7
 
-test "so is every slip in a generated call" (meant: Course, zeros: Zeros) {
+test "every slip in a generated call is undone by a guess" (meant: Course, zeros: Zeros) {
   // Random distances seldom have a run of zeros, which is where a slip changes the most.
   distance = max(meant.distance - meant.distance / 10 % 10.pow(zeros) * 10, 1)
   Bearing { pole, toward, .. } = meant.bearing

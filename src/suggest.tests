@@ -47,7 +47,7 @@ test "the stated area decides between two corrections" {
   expect suggested("{lot}area 6,300 sq ft", 0) == [shorten, lengthen]
 }
 
-test "a neighbor's own measure of a shared line decides too" {
+test "a neighbor's own measure of a shared line decides between two corrections" {
   neighbor = "parcel Next\nbegin at D\nN 10 E 105 to C\nS 80 E 9\nS 10 W 105\nN 80 W 9"
   expect suggested(lot + neighbor, 0) == [shorten, lengthen]
 }
@@ -153,7 +153,7 @@ test "the wrong way around an open neighbor is found by the area" {
   expect suggested(around_an_open_lot(), 1) == ["7: backward"]
 }
 
-test "but with no area that says so, it could be the right way" {
+test "the way around an open neighbor isn't swapped unless a stated area confirms it" {
   expect suggested(around_an_open_lot().replace("area 1,350 sq ft", each("", "area 9 acres")), 1)
     == []
 }
@@ -201,14 +201,14 @@ test "a curve's shape is only changed if that mends everything" {
   expect suggested(swollen.replace("due west 100", unfit), 0) == []
 }
 
-test "it isn't changed if a neighbor that passes would miss its area" {
+test "a curve's shape isn't changed if a neighbor that passes would miss its area" {
   next = "parcel Next\nalong Lot backward from B to A\ndue east 100\ndue south 100\ndue west 100\n"
   expect suggested("{swollen}{next}area 9,094 sq ft", 0) == []
   expect suggested("{swollen}{next}{each("", "area 10,906 sq ft", "area 5 acres")}", 0)
     == [turn_left]
 }
 
-test "or would cross itself" {
+test "a curve's shape isn't changed if a neighbor that passes would cross itself" {
   strip = "parcel Strip\nalong Lot forward from A to B\ndue west 10\ndue north 100\ndue east 10\n"
   expect suggested("{swollen}{strip}area 1,906 sq ft", 0) == []
 
@@ -235,7 +235,7 @@ test "the other way around a curve that doesn't fit needs the area to confirm it
   expect suggested(text.replace("area 1,350 sq ft", each("", "area 9 acres")), 1) == []
 }
 
-test "but not if it also ends a dispute about a corner" {
+test "the other way around a curve that doesn't fit needs no area if it also ends a dispute" {
   unfit = wrong_way().replace("S 80 E 60", "curve left radius 7 arc 888 chord S 80 E 60")
   far = "parcel Far\nbegin at A\nN 10 E 77 to B\nS 80 E 9\nS 10 W 77\nN 80 W 9"
   expect suggested(unfit.replace("area 1,350 sq ft", far), 1) == ["7: backward"]
@@ -261,7 +261,7 @@ test "with a ratio, a longer line can close an outline without narrowing its gap
   expect not found.has("4: S 00°00'00\" E 150.00")
 }
 
-test "but one that closes already still has to have its gap narrowed" {
+test "with a ratio, a new course for an outline that closes still has to narrow its gap" {
   // Only the overshoot gives this area. The lot is now 1 in 10,003.
   text = "{just_out.replace("99.90", "100.00")}area 15,012.5 sq ft"
   meant = text.replace("150.05", "150.15")
@@ -296,14 +296,14 @@ test "with a ratio, a shorter arc is withheld if it would open a neighbor" {
     .has(true_arc)
 }
 
-test "and a longer one says which neighbors it closes" {
+test "with a ratio, a longer arc says which neighbors it closes" {
   checked = survey_of(with_arc("14.72", ".04"), ratio: 10_000)
   expect checked.faults(1) is [:unfit(_), :open(_)]
   expect described(checked, 0) == [true_arc]
   expect found_for(checked, 0)[0].also_closes == [1]
 }
 
-test "a longer arc that fits is suggested for an outline that it closes" {
+test "with a ratio, a longer arc that fits is suggested for an outline that it closes" {
   checked = survey_of(with_arc("14.72", ".04"), ratio: 10_000)
 
   // Going the long way around Lot closes Next too, and is a more telling kind of slip.
@@ -314,7 +314,7 @@ test "a longer arc that fits is suggested for an outline that it closes" {
   expect not described(survey_of(with_arc("14.72", ".05"), ratio: 10_000), 1).has(true_arc)
 }
 
-test "even if it leaves another fault" {
+test "a longer arc that closes an outline is suggested even if it leaves another fault" {
   checked = survey_of("{with_arc("14.72", ".04")}area 5 acres", ratio: 10_000)
   at = described(checked, 1).find(true_arc) else panic("it isn't suggested")
   expect found_for(checked, 1)[at].faults is [:wrong_area(_, _)]
@@ -336,7 +336,7 @@ const pond = """
 
   """
 
-test "but not if a neighbor that passes would miss its area" {
+test "a longer arc that closes an outline is withheld if a passing neighbor would miss its area" {
   longer = "4: right 500.00 1579.80"
   expect described(survey_of(pond, ratio: 10_000), 0).has(longer)
   checked = survey_of("{pond}area 327,300 sq ft", ratio: 10_000)

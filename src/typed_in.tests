@@ -545,7 +545,7 @@ test "the wrong way is found when it adds a neighbor's small gap to the outline'
   expect reroutes(text) == [11]
 }
 
-test "but not if the other way would leave only two lines" {
+test "a call isn't rerouted if the other way would leave only two lines" {
   base = yard.replace("north 100 to B", "north 100.04 to B").cut_text("parcel Yard").0
   expect reroutes("{base}parcel Slit\nalong Base forward from D to C\ndue south 99.97") == []
 }
