@@ -1,10 +1,45 @@
 # deedcheck
 
-Checks retyped land descriptions. It resolves the corners and lines that parcels share, and then
-checks that each outline closes, doesn't cross itself, matches its stated area and agrees with its
-neighbors. For one that fails, it ranks the single slips that could explain why.
+A deed describes a parcel of land as a list of *calls*. Each call gives a compass bearing and a
+distance, or follows a neighbor's boundary, and together they should lead back to where they began.
+When someone retypes a deed, one slip is enough to leave that outline open.
+
+deedcheck is a command that finds those slips. It checks that each outline closes, doesn't cross
+itself, matches its stated area and agrees with its neighbors. For one that fails, it lists the
+changes to a single call that could explain why, with the most likely first.
 
 ## Running it
+
+These three deeds are in examples/maple-ridge.txt. The one for Lot 3 has `154.00` on line 22, where
+the original has `145.00`.
+
+```
+// Three lots in a row. One number in Lot 3 was mistyped.
+parcel Lot 1
+  area 0.340 acres
+  begin at iron pin
+  N 04°15'36" E 152.12
+  S 84°41'54" E 91.99 to old oak
+  S 04°18'10" E 73.31
+  S 10°14'20" W 77.64 to curb mark
+  N 86°11'24" W 94.81 to iron pin
+
+parcel Lot 2
+  area 12,823 sq ft
+  along Lot 1 backward from curb mark to old oak
+  S 84°40'37" E 92.70 to fence post
+  S 04°19'27" W 147.22 to hydrant
+  N 86°13'42" W 89.69
+
+parcel Lot 3
+  area 12,700 sq ft
+  along Lot 2 backward from hydrant to fence post
+  S 84°42'58" E 86.87
+  S 04°16'17" W 154.00
+  N 86°10'38" W 86.99
+```
+
+From the top of the project, build the program and give it the file:
 
     stet build -o tmp/deedcheck
     tmp/deedcheck examples/maple-ridge.txt
@@ -19,6 +54,9 @@ examples/maple-ridge.txt:18: Lot 3: doesn't close: ends 8.996 ft S 04°14'29" W 
 3 parcels: 2 ok, 1 failed
 ```
 
+Lot 3 ends about 9 feet from where it began, which is its *gap*. "1 in 53" says that the way around
+it is only 53 times that gap. Swapping two digits on line 22 would close it and give it its area.
+
 Name any number of files, whose parcels may refer to each other, or none to read standard input.
 They're never changed.
 
@@ -29,8 +67,8 @@ They're never changed.
 | `--area-margin PERCENT` | 0.1 | How far an area may be from the stated one |
 | `--top N` | 3 | How many corrections to show for each parcel |
 
-It exits with 0 if every parcel passes, 1 if any fails, 2 if the options or the input can't be read,
-and 3 if the report can't be written.
+The command exits with 0 if every parcel passes, 1 if any fails, 2 if the options or the input can't
+be read, and 3 if the report can't be written.
 
 With `--ratio`, an outline closes if it closes exactly, or if its "1 in" figure, rounded as the
 report prints it, is N or more. That can be stricter than the feet as well as looser. The way around
@@ -62,13 +100,9 @@ same corner in every parcel. Names may have several words, in any case, but not 
 of it, so `oak,` is `oak`. Those inside it stay, so `no. 4 rebar` and `no 4 rebar` are two corners.
 
 In a name, ‘ and ’ count as ', and “ and ” as ". Every kind of space counts as a space, and the
-invisible characters U+200B to U+200D, U+2060 and U+FEFF are ignored. Other look-alikes make
-different names, with no warning: a dash and a hyphen, a prime (′) and an apostrophe, or a Cyrillic
-letter and a Latin one.
+invisible characters U+200B to U+200D, U+2060 and U+FEFF are ignored.
 
-Two parcels that name the same two corners have to agree on the line between them. Corners aren't
-checked around a ring of parcels: three that each share one corner with the next pass, however far
-apart they put those corners.
+Two parcels that name the same two corners have to agree on the line between them.
 
 ## Curves
 
@@ -98,17 +132,16 @@ A parcel overlaps a neighbor that it follows when the two lie on the same side o
 lines, as when `forward` is typed for `backward`. If it states no area, it fails. A parent tract or
 an easement overlaps on purpose: to pass one, state its area, which is then checked as usual.
 
-No other overlap is looked for. Parcels may cover the same ground unnoticed if neither follows the
-other, or if they only do so away from the followed lines.
-
 ## Corrections
 
-It tries a reversed direction (of a bearing, or around a neighbor), north for south, east for west,
-swapped digits, a misplaced decimal point, minutes swapped with degrees or seconds, and one wrong,
-extra or dropped digit. Corrections that leave nothing else wrong come first, then those that also
-close a neighbor, then the more telling kinds of slip, and then the smaller gaps. Of those that leave
-something wrong, fewer faults come first, and a crossing last. A correction is a lead to check
-against the original deed, since several may fit equally well.
+A correction is a lead to check against the original deed, since several may fit equally well. The
+program tries a reversed direction (of a bearing, or around a neighbor), north for south, east for
+west, swapped digits, a misplaced decimal point, minutes swapped with degrees or seconds, and one
+wrong, extra or dropped digit.
+
+Corrections that leave nothing else wrong come first, then those that also close a neighbor, then
+the more telling kinds of slip, and then the smaller gaps. Of those that leave something wrong,
+fewer faults come first, and a crossing last.
 
 The wrong way around a neighbor can also bring a lot to one of its corners a second time, or leave
 it too few lines. Then only swaps of forward and backward are tried.
@@ -121,87 +154,34 @@ A correction changes one part of a curve, and shows that part as it's written in
 has the slips of any course, and the radius and the arc those of a distance. Left and right mixed up
 ranks with a reversed direction. A new radius, arc or side has to mend everything, and is withheld
 if it would make a parcel that passes cross itself or miss its area. Of changes to one curve that
-tie, the closer fit comes first.
+tie, the closer fit comes first, before any rounding.
 
 With a ratio, an arc counts toward closing. So a longer one that fits is also suggested for an open
 outline that it closes, even if it leaves another fault, and a shorter one is withheld if it would
 open a neighbor.
 
-## What's proved, and what isn't
+## Limits
 
-The proofs cover the decisions, but not the reading of the text, the geometry or the wording of the
-report. So these are only tested, wherever a rule below relies on them: how far north and east a
-line goes, the "1 in" figure, the chord that a radius and an arc give, whether a curve is a full
-circle, an outline's area, whether it crosses itself, which way it goes around, and whether two
-parcels agree about their corners.
+Some mistakes pass with no warning:
+- An area needs a line of its own. On a heading, `area 9,999 sq. ft.` is only part of the name, so
+  it isn't checked.
+- Look-alikes other than curly quotes and odd spaces make different names. So a dash isn't a hyphen,
+  a prime (′) isn't an apostrophe, and a Cyrillic letter isn't a Latin one.
+- Corners aren't checked around a ring of parcels. Three that each share one corner with the next
+  pass, however far apart they put those corners.
+- Two deeds that each write out a shared curve are compared by its chord alone, so they may give it
+  different shapes.
+- Overlaps are only looked for along followed lines. Parcels may cover the same ground if neither
+  follows the other, or if they only do so away from those lines.
+- A swap of forward and backward moves the parcels that follow that call. It can make one of them
+  miss its stated area, and the correction doesn't say so.
 
-Proved about verdicts:
-- A parcel is called ok exactly when it resolves and passes the checks for fit, closing, crossing,
-  area, overlap and shared corners. All the others are counted as failed.
-- With no ratio, an outline closes exactly when its gap, to the nearest thousandth of a foot, is
-  within the tolerance.
-- With a ratio, a parcel is never ok if its "1 in" figure is under N. An outline closes exactly when
-  its gap rounds to nothing or its figure reaches the ratio, but it's only tested that this ratio is
-  no stricter than your N.
-- A parcel is never ok while one of its curves, written or followed, gives a chord that's more than
-  the tolerance from the typed one.
-- A parcel with no stated area is never ok if it follows a neighbor forward and they go around the
-  same way, or backward and they go opposite ways. That's for a neighbor that closes, doesn't cross
-  itself and has only curves that fit. Listing the neighbors that a parcel follows is only tested.
-- Parcels are only checked if no line was found unreadable, and with the tolerance and any ratio
-  that you gave. Unless the report can't be written, the exit code is then 0 if they all pass, and 1
-  if any doesn't.
+A ratio can allow a large gap, which has two more effects:
+- If an outline closes by the ratio, its true chord isn't suggested when that would widen the gap.
+- A last call that's shorter than the gap can make a crossing, so the verdict can depend on where
+  the deed begins.
 
-Proved about outlines:
-- Degrees, minutes and seconds are stored without loss.
-- A resolved outline has each of its calls once, in the order written, and nothing else. A written
-  call is one line, with its own course and any curve, and an `along` call is an unbroken path
-  between its two corners. That sound deeds do resolve is only tested.
-- Following an outline forward gives its lines in order, from one corner to the other, and never
-  fails if the outline is whole and has both corners. Backward gives the same lines in the opposite
-  order, each of the same length and turned exactly 180°. It's only tested that an `along` call gets
-  these lines from the neighbor that it names, in the direction that it gives.
-- A curve that's followed backward keeps its radius and arc, and turns the other way. The area
-  between its arc and its chord is exactly the same, with the opposite sign.
-
-Proved about corrections:
-- A correction changes one call of the outline that it's for, and no other.
-- A correction to a curve's side, radius or arc changes just one of the three, and moves no chord.
-- A `due` bearing is only changed as a reversed or a wrong direction, and never for a digit. It's
-  only tested that a call typed with `due` is remembered as one, also where it's followed.
-- Corrections are sorted in the order given above. Finding what they're sorted by is only tested:
-  the faults that each leaves, the neighbors that it closes, its kind and its gap. So is the order
-  of ties.
-
-Checked on every suggestion as the program runs, with a proof that none escapes the check:
-- The corrected outline closes within the tolerance, or by the ratio if there is one.
-- A corrected bearing, distance, radius, arc or side opens no other outline that closed.
-- A corrected radius, arc or side makes no other parcel that passes cross itself or miss its area.
-  Unless it closes an open outline by a ratio, it also leaves an outline whose curves all fit, and
-  that doesn't cross itself or miss its area.
-
-Those three are about an outline's lines. That they still hold once the printed correction is typed
-into the text is only tested, and so is that a change between forward and backward opens no other.
-
-Only tested, on generated input:
-- Each line of a file is either kept as it was typed or reported, and so is an area or a beginning
-  that's run on to another statement.
-- Marks at the ends of names change nothing in the report. Curly quotes, odd spaces and invisible
-  characters change no verdict and no correction.
-- Crossings and areas agree with exact arithmetic and with walks on a grid, and shared corners agree
-  with trying every pair. Overlaps agree with testing whose land is beside the followed line.
-- With curves, crossings and areas agree with a walk along each arc in small steps. A curve that's
-  nearly a circle has the size of its radius.
-- The true call is among the corrections, for each kind of slip that's listed above, and is ranked
-  no lower than that kind. NOTES.md says when a change between forward and backward is withheld.
-- A swap of forward and backward that the rules allow is among the corrections, also where the wrong
-  way comes to a corner a second time or leaves too few lines.
-- A wrong digit in a curve, or a wrong side, is among the corrections unless a rule withholds it.
-- With a ratio, closing and corrections agree with a plain model, and a slip that opens an outline
-  is among the corrections, also if it's in an arc.
-- Each printed correction is typed into the deeds, and all the parcels are checked again. It
-  says "but disagrees with" just if it leaves a disagreement with a neighbor that closed already.
-- A parcel never disagrees with a neighbor about a line that it follows from it.
+## Speed
 
 20,000 ordinary lots take under a second, with or without curves. 1,000 lots that all fail along a
 road of 1,000 curves take 3 to 5 seconds, and twice as many take four times as long. Five things are
@@ -220,3 +200,58 @@ much slower:
   another parcel follows that call, or follows any line at second hand through a broken parcel. That
   only shows in one long chain of lots: 400 that all go the wrong way take 25 seconds, and 20,000
   with a tenth wrong and such a broken parcel take 2 minutes.
+
+## What's proved, and what's only tested
+
+The proofs cover the program's decisions. Reading the text, wording the report and the geometry are
+only tested, wherever a rule below relies on them. The geometry is how far north and east a line
+goes, the "1 in" figure, the chord and the turn that a radius and an arc give, an outline's area,
+crossings and way of going around, and whether two parcels agree about their corners.
+
+These are proved:
+- A parcel is called ok exactly when it resolves and passes the checks for fit, closing, crossing,
+  area, overlap and shared corners. Listing the neighbors that it could overlap is only tested.
+- An outline closes exactly when its gap, to the thousandth of a foot, is within the tolerance. With
+  a ratio, it has to close exactly or reach the ratio instead. No parcel is ok with a figure under
+  your N, but it's only tested that the ratio is no stricter than that.
+- Parcels are only checked if no line was found unreadable, and with the tolerance and any ratio
+  that you gave. Once the report is written, the exit code is 0 if they all pass, and otherwise 1.
+- Degrees, minutes and seconds are stored without loss.
+- A resolved outline has each of its calls once, in the order written, and nothing else. That sound
+  deeds do resolve is only tested.
+- Following an outline backward gives the same lines as forward, in the opposite order and each
+  turned exactly 180°. A curve keeps its radius and arc, and takes just the area that it added. It's
+  only tested that an `along` call gets the lines of the neighbor and the direction that it names.
+- A correction changes only one call of its outline. One to a curve's side, radius or arc changes
+  just one of the three, and moves no chord. None blames a digit in a `due` bearing, though
+  remembering which calls those are is only tested.
+- Corrections are sorted in the order given above. Finding what they're sorted by is only tested,
+  and so is the order of ties.
+
+These are checked on every suggestion as the program runs, and it's proved that none escapes:
+- The corrected outline closes.
+- A corrected bearing, distance, radius, arc or side opens no other outline that closed.
+- A corrected radius, arc or side makes no other parcel that passes cross itself or miss its area.
+  Unless it closes an open outline by a ratio, it also leaves an outline whose curves all fit, and
+  that doesn't cross itself or miss its area.
+
+These are only tested, mostly on generated deeds and against plain models:
+- Each line of a file is either kept as it was typed or reported. Marks at the ends of names, curly
+  quotes, odd spaces and invisible characters change no verdict and no correction.
+- The true call is among the corrections for each kind of slip, unless a rule withholds it.
+- Each printed correction does what it says once it's typed into the deeds, and a swap of forward
+  and backward opens no other outline.
+- A parcel never disagrees with a neighbor about a line that it follows from it.
+
+## Working on the code
+
+`stet prove` checks the proofs, and `stet test --scripts` runs the tests. NOTES.md has the rules
+that must always hold, and the smaller ones that this page leaves out.
+
+In src/, parse.stet reads the deeds, resolve.stet turns their calls into outlines, survey.stet
+checks those, and report.stet words the findings. suggest.stet finds the corrections. It judges the
+changes that shortlist.stet proposes, asks effect.stet what each would do to the neighbors, and has
+ranking.stet put them in order. safety.stet says what the proofs ask of every suggestion.
+
+A module's tests are beside it. Those in src/end_to_end/ run the whole command, and the scripts in
+test/ run the built program on large input.
