@@ -2,7 +2,7 @@
 import decimal
 import scan { Scanner }
 import ./area
-import ./course { Angle, Bearing, Course, Distance, Style, Pole, EastOrWest }
+import ./course { Angle, Bearing, Course, Distance, EastOrWest, Pole, Style }
 import ./curve { Curve, Turn }
 
 // What's wrong with a line, and at which of its bytes.

@@ -1,12 +1,12 @@
 // Keeps what's known about each neighbor whose curves the search tries to change. Many failing lots
 // may share one, as they do along a road, so it's only walked once.
-import ./course { Offset }
 import ./checked_shape { CheckedShape }
+import ./course { Offset }
 import ./outline
 import ./survey { Survey }
 
-// What it takes to judge a new shape for one of a parcel's curves. Only one that passes has
-// a `shape` to spoil.
+// What it takes to judge a new shape for one of a parcel's curves. Only one that passes has a
+// `shape` to spoil.
 pub data Profile { gap: Offset, closes: Bool, shape: CheckedShape? }
 
 pub spec fn Profile.is_of(self, survey: Survey, index: Int) -> Bool {

@@ -1,4 +1,4 @@
-// Finds the corrections that would close an outline, and ranks them.
+// Finds the corrections for a parcel that fails, by judging each change on its shortlist.
 import ./correction { Correction }
 import ./effect { Effect, may_move }
 import ./outline { Leg }
@@ -49,6 +49,7 @@ fn Search.judge(
   Suggestion { correction: change, gap: outline.gap(legs).length(), faults, also_closes }
 }
 
+// This is a lemma because the prover is slow to see it among all that `judge_all` knows.
 proof fn ranking_keeps_safety(
   survey: Survey,
   index: Size,
