@@ -236,6 +236,8 @@ pub fn CrossingIndex.first_crossing(self) -> Crossing? {
   claim (result is none) == @is_clear()
 
   sweep = @bounds.sorted_by(bounds => bounds.west)
+
+  // This is why the inner loop may stop at the first rectangle that lies wholly to the east.
   prove every b in 0..sweep.size {
     every a in 0..b { sweep[a].west <= sweep[b].west }
   }
@@ -254,6 +256,7 @@ pub fn CrossingIndex.first_crossing(self) -> Crossing? {
     }
 
     for next in at + 1..sweep.size {
+      // This leg meets none of those that it has been compared with so far.
       invariant every b in at + 1..next {
         not @meet(min(one.leg, sweep[b].leg), max(one.leg, sweep[b].leg))
       }

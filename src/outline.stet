@@ -117,7 +117,6 @@ pub fn positions(legs: [Leg]) -> List<Offset> {
 
   var starts = List<Offset>(), here = Offset { north: 0, east: 0 }
   for at, leg in legs {
-    invariant starts.size == at
     invariant is_end_of(here, legs[..at])
 
     starts.push(here)
