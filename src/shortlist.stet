@@ -120,8 +120,13 @@ fn Shortlist.reshapings(edit self, survey: Survey, index: Size, fault: Fault) ->
 // if the neighbor is open, the other way may only avoid the neighbor's own mistake. Then it takes
 // the stated area to show that it's the right one. So it does if the other way only avoids a curve
 // that doesn't fit.
-fn swaps(survey: Survey, index: Size, typed: [Leg], is_only_unfit: Bool) -> List<Trial> {
-  closes = survey.closes(index)
+fn swaps(
+  survey: Survey,
+  index: Size,
+  typed: [Leg],
+  closes: Bool,
+  is_only_unfit: Bool,
+) -> List<Trial> {
   correction.reroutings(survey.tracings, index, typed).filter_map(change => {
     needs_area = is_only_unfit or (not closes and not survey.closes(change.neighbor))
     if needs_area and survey.parcels[index].area is none { return none }
@@ -134,13 +139,13 @@ pub fn Shortlist.trials(edit self, survey: Survey, index: Size, legs: [Leg]) -> 
   // The wrong way around a neighbor can bring it to a corner twice, or leave it too few lines. The
   // call that's refused needn't be the wrong one.
   if not survey.tracings[index].problems.is_empty() {
-    return swaps(survey, index, legs, is_only_unfit: false)
+    return swaps(survey, index, legs, closes: false, is_only_unfit: false)
   }
 
   closure = survey.limits.closure()
-  closes = outline.closes(legs, closure)
   faults = survey.faults(index)
   fault = faults.first() else return []
+  closes = not faults.any(each => each is :open(_))
   (retypings, reshapings) = if closes {
     (@retypings(survey, index, fault), @reshapings(survey, index, fault))
   } else {
@@ -151,5 +156,5 @@ pub fn Shortlist.trials(edit self, survey: Survey, index: Size, legs: [Leg]) -> 
   // If it closes already, a change explains nothing unless it mends the rest.
   retypings.map(each => Trial { change: :retype(each), has_to_mend_all: closes })
     + reshapings.map(each => Trial { change: :reshape(each), has_to_mend_all: closes })
-    + swaps(survey, index, legs, is_only_unfit: faults is [:unfit(_)])
+    + swaps(survey, index, legs, closes, is_only_unfit: faults is [:unfit(_)])
 }
